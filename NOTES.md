@@ -1,0 +1,19 @@
+# Notes
+
+## Open questions about the spec
+- **Which range is the "densest"?** Taken literally, it would be any single key. Here it's the range
+  in which the keys that are present outnumber those that are absent by the most. So a full run of
+  200,000 keys wins over a distant million-wide range that's 55% occupied. Ties go to the lowest.
+- **Does a direct range have to stay more than half occupied?** The spec says "made direct", so the
+  rule holds each time that the range is chosen. Removals can thin it out until the next time.
+
+## Rules that must always hold
+1. A lookup returns the value that I last stored under that key, or nothing if I removed it. Moving
+   keys between the array and the hash table never changes that.
+2. A range is made direct only if more than half of it is occupied, so a stray key never costs me a
+   huge array.
+3. Iteration visits every key once, in ascending order, including negative and extreme keys.
+4. Removing a range removes every key in it, and no other.
+5. Any Int works as a key or as the end of a range, and none makes the map panic.
+6. Nearly consecutive keys end up in the array, wherever they lie and in whatever order they came,
+   and no order of inserts makes the map spend its time moving keys back and forth.
