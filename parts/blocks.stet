@@ -1,0 +1,26 @@
+// Keys are counted, and made direct, in aligned blocks of 64. A block is one word of the presence
+// bitmap, and blocks' numbers are small enough to add and subtract, even for extreme keys.
+
+pub const block_size = 64
+pub const lowest_block = -(1 << 57)
+pub const end_of_blocks = 1 << 57
+
+pub type Block = Int where lowest_block <= it < end_of_blocks
+pub type Boundary = Int where lowest_block <= it <= end_of_blocks
+
+// The blocks from `first` up to, but not including, `end`.
+pub data Span { first: Block, end: Boundary } where first <= end
+
+pub const no_blocks = Span { first: 0, end: 0 }
+
+pub fn block_of(key: Int) -> Block { key >> 6 }
+
+pub fn first_key(block: Block) -> Int { block * block_size }
+
+pub fn Span.width(self) -> Int { @end - @first }
+
+pub fn Span.is_empty(self) -> Bool { @first == @end }
+
+pub fn Span.has(self, block: Int) -> Bool { @first <= block < @end }
+
+pub fn Span.overlaps(self, other: Span) -> Bool { max(@first, other.first) < min(@end, other.end) }

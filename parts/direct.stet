@@ -1,0 +1,78 @@
+// The array for the keys of one span of blocks, and the bitmap that says which of them are present.
+import ./blocks { Span, block_size, first_key, no_blocks }
+
+pub type Direct<V: Owned + Copy> {
+  pub readonly span: Span = no_blocks,
+  // The key at offset 0.
+  base: Int = 0,
+  // There's a value for each key of the span. An absent key has the map's blank value.
+  values: List<V> = [],
+  // There's a word for each block, with the block's first key in its lowest bit.
+  present: List<u64> = [],
+}
+
+pub fn Direct.new() -> Direct<V> { Direct {} }
+
+fn bit(offset: Int) -> u64 { u64(1) << (offset & 63) }
+
+// Returns a key's position in the array, if it's in the span. It needn't be present.
+pub fn Direct.offset_of(self, key: Int) -> Int? {
+  // The span doesn't pass either end of Int, so a difference that wraps never lands inside it.
+  offset = key -% @base
+  if 0 <= offset < @values.size { offset } else { none }
+}
+
+pub fn Direct.is_present(self, offset: Int) -> Bool { (@present[offset >> 6] & bit(offset)) != 0 }
+
+pub fn Direct.value_at(self, offset: Int) -> edit V { @values[offset] }
+
+// Stores the value of a key that's absent.
+pub fn Direct.add(edit self, offset: Int, take value: V) {
+  @values[offset] = value
+  @present[offset >> 6] |= bit(offset)
+}
+
+pub fn Direct.remove(edit self, offset: Int, blank: V) -> V? {
+  if not @is_present(offset) { return none }
+  @present[offset >> 6] &= ~bit(offset)
+  replace(edit @values[offset], blank)
+}
+
+// Makes the array cover another span. Each key that's outside it is handed to `evict`.
+pub fn Direct.move_to(edit self, span: Span, blank: V, evict: fn(Int, take V)) {
+  if span == @span { return }
+  for index in 0..@present.size {
+    if span.has(@span.first + index) { continue }
+    var bits = @present[index]
+    while bits != 0 {
+      offset = index * block_size + bits.trailing_zeros()
+      evict(@base + offset, replace(edit @values[offset], blank))
+      bits &= bits - 1
+    }
+  }
+
+  reframe(edit @values, @span, span, block_size, blank)
+  reframe(edit @present, @span, span, 1, 0)
+  @span = span
+  @base = first_key(span.first)
+}
+
+// Turns a list with `per_block` items for each block of one span into such a list for another.
+// The blocks that they share keep their items, and the new blocks get `filler`.
+fn reframe<T: Owned + Copy>(edit items: List<T>, from: Span, to: Span, per_block: Int, filler: T) {
+  size = to.width() * per_block
+  if not from.overlaps(to) {
+    items = List.filled(size, filler)
+    return
+  }
+
+  items.truncate((to.end - from.first) * per_block)
+  if to.first > from.first { items.remove_range(0, (to.first - from.first) * per_block) }
+  items.reserve_exact(size - items.size)
+  if to.first < from.first {
+    items.replace_range(0, 0, List.filled((from.first - to.first) * per_block, filler))
+  }
+
+  items.grow_to(size, filler)
+  items.shrink_to_fit()
+}
