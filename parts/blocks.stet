@@ -24,3 +24,5 @@ pub fn Span.is_empty(self) -> Bool { @first == @end }
 pub fn Span.has(self, block: Int) -> Bool { @first <= block < @end }
 
 pub fn Span.overlaps(self, other: Span) -> Bool { max(@first, other.first) < min(@end, other.end) }
+
+pub fn Span.covers(self, other: Span) -> Bool { @first <= other.first and other.end <= @end }

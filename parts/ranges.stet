@@ -1,0 +1,104 @@
+// Decides which range of keys to make direct, from how many keys each block has.
+import ./blocks { Block, Span, block_size, end_of_blocks, lowest_block, no_blocks }
+
+pub const half_block = block_size / 2
+
+// The number of keys in one block. A list of these is in ascending order, and may skip empty
+// blocks.
+pub data Tally { block: Block, keys: Int where 0 <= it <= block_size }
+
+// A span that deserves to be direct, and the number of keys that are in it.
+pub type Stretch { pub readonly span: Span, keys: Size }
+  claim is_empty_or_over_half(@span, @keys)
+
+// Returns the span in which the keys that are present outnumber the absent ones by the most, or an
+// empty span if none is more than half occupied. Of those that tie, it's the one that ends first,
+// and then the shortest.
+pub fn densest(tallies: [Tally]) -> Stretch {
+  require is_ascending(tallies)
+  claim result.keys <= occupied(tallies, result.span)
+  claim is_empty_or_over_half(result.span, occupied(tallies, result.span))
+  claim result.span.is_empty() == tallies.all(tally => tally.keys <= half_block)
+
+  // This is Kadane's maximum subarray. A span's lead is how many keys it has beyond half.
+  var best = Stretch { span: no_blocks, keys: 0 }, best_lead = 0
+  var first: Block = lowest_block, keys = 0
+  for at, tally in tallies {
+    invariant keys <= occupied(tallies[..at], Span { first, end: end_of_blocks })
+    invariant best.keys <= occupied(tallies, best.span)
+    invariant best_lead >= 0 and best.span.is_empty() == (best_lead == 0)
+    invariant if best_lead == 0 {
+      keys <= (if at > 0 { tallies[at - 1].block + 1 - first } else { 0 }) * half_block
+    }
+
+    invariant (best_lead == 0) == every done in tallies[..at] { done.keys <= half_block }
+    invariant if at > 0 { first <= tallies[at - 1].block } else { first == lowest_block }
+
+    var lead = keys - (tally.block - first) * half_block
+    if lead <= 0 { (first, keys, lead) = (tally.block, 0, 0) }
+    keys += tally.keys
+    lead += tally.keys - half_block
+    if lead > best_lead {
+      best = Stretch { span: Span { first, end: tally.block + 1 }, keys }
+      best_lead = lead
+      proof prefix_is_inside(tallies, at, best.span)
+    }
+  }
+
+  best
+}
+
+// Returns the span to make direct in a map that's growing. `dense` is the densest stretch now,
+// `previous` is where that was last time, and `current` is the span that's direct.
+pub fn with_room(tallies: [Tally], dense: Stretch, previous: Span, current: Span) -> Span {
+  proved require dense.keys <= occupied(tallies, dense.span)
+  claim is_empty_or_over_half(result, occupied(tallies, result))
+  claim if dense.span.is_empty() { result.is_empty() } else { result.covers(dense.span) }
+
+  span = dense.span
+  if span.is_empty() { return span }
+
+  // The array isn't moved while it still serves.
+  if current.covers(span) and is_over_half(tallies, current) { return current }
+
+  // The stretch can take on this many empty blocks, and still be more than half occupied. They go
+  // where it has been growing, so that the next keys can be stored directly.
+  spare = (dense.keys - 1) / half_block - span.width()
+  grew_down = previous.is_empty() or span.first < previous.first
+  grew_up = previous.is_empty() or span.end > previous.end
+  share = if grew_down and grew_up { spare / 2 } else { spare }
+  Span {
+    first: if grew_down { max(span.first - share, lowest_block) } else { span.first },
+    end: if grew_up { min(span.end + share, end_of_blocks) } else { span.end },
+  }
+}
+
+fn is_ascending(tallies: [Tally]) -> Bool {
+  every at in 1..tallies.size { tallies[at - 1].block < tallies[at].block }
+}
+
+fn is_over_half(tallies: [Tally], span: Span) -> Bool {
+  keys = tallies.sum(tally => if span.has(tally.block) { tally.keys } else { 0 })
+  keys > i128(span.width()) * half_block
+}
+
+// The claims above are written in terms of these, which share nothing with the code.
+
+pub spec fn occupied(tallies: [Tally], span: Span) -> Int {
+  tallies.sum(tally => if span.first <= tally.block < span.end { tally.keys } else { 0 })
+}
+
+pub spec fn is_empty_or_over_half(span: Span, keys: Int) -> Bool {
+  span.first == span.end or 2 * keys > 64 * (span.end - span.first)
+}
+
+// A span that ends with the tally at `at` has every key from its start up to there.
+proof fn prefix_is_inside(tallies: [Tally], at: Int, span: Span) {
+  require 0 <= at < tallies.size, span.end == tallies[at].block + 1
+  require every i in 0..=at { tallies[i].block <= tallies[at].block }
+  claim occupied(tallies[..at + 1], Span { ..span, end: end_of_blocks }) <= occupied(tallies, span)
+
+  prove occupied(tallies[..at + 1], Span { ..span, end: end_of_blocks })
+    == occupied(tallies[..at + 1], span)
+  prove tallies == tallies[..at + 1] + tallies[at + 1..]
+}

@@ -1,0 +1,70 @@
+fn tallied(counts: [(Int, Int)]) -> List<Tally> {
+  counts.map(((block, keys)) => Tally { block, keys })
+}
+
+fn span(first: Int, end: Int) -> Span { Span { first, end } }
+
+test "exactly half isn't enough" {
+  expect densest([]).span.is_empty()
+  expect densest(tallied([(0, 32), (1, 32)])).span.is_empty()
+  expect densest(tallied([(0, 32), (1, 33)])) == Stretch { span: span(1, 2), keys: 33 }
+}
+
+test "a gap is bridged only if both sides make up for it" {
+  expect densest(tallied([(0, 64), (1, 64), (3, 64), (4, 64)])).span == span(0, 5)
+  expect densest(tallied([(0, 64), (1, 64), (4, 64), (5, 64)])).span == span(0, 2)
+}
+
+test "full blocks at both ends of Int aren't joined" {
+  tallies = tallied([(lowest_block, 63), (end_of_blocks - 1, 64)])
+  expect densest(tallies).span == span(end_of_blocks - 1, end_of_blocks)
+}
+
+type Count = Int where 0 <= it <= 64
+
+// The plain version tries every span, and prefers the one that ends first and then the shortest.
+fn plain_densest(counts: [Count]) -> (Int, Int) {
+  var best = (0, 0), best_margin = 0
+  for end in 1..=counts.size {
+    for first in reverse 0..end {
+      present = counts[first..end].sum(count => Int(count))
+      absent = (end - first) * 64 - present
+      if present - absent > best_margin { (best, best_margin) = ((first, end), present - absent) }
+    }
+  }
+
+  best
+}
+
+test "the densest span is the one that trying every span finds" (drawn: [Count; 12], flip: Bool) {
+  counts = drawn.map(count => Count(if flip { 64 - count } else { count }))
+  tallies = List.filled_by(12, block => Tally { block, keys: counts[block] })
+  found = densest(tallies.filter(tally => tally.keys > 0))
+  expect (found.span.first, found.span.end) == plain_densest(counts)
+  expect found.keys == counts[found.span.first..found.span.end].sum(count => Int(count))
+}
+
+// Ten full blocks may be spread over 19.
+fn room_for_ten_blocks(first: Int, previous: Span, current: Span = no_blocks) -> Span {
+  tallies = List.filled_by(10, n => Tally { block: first + n, keys: 64 })
+  with_room(tallies, densest(tallies), previous, current)
+}
+
+test "room is left on the side where the keys have been arriving" {
+  expect room_for_ten_blocks(100, span(100, 105)) == span(100, 119)
+  expect room_for_ten_blocks(100, span(105, 110)) == span(91, 110)
+  expect room_for_ten_blocks(100, span(102, 108)) == span(96, 114)
+  expect room_for_ten_blocks(100, no_blocks) == span(96, 114)
+  expect room_for_ten_blocks(100, span(100, 110)) == span(100, 110)
+}
+
+test "room stops at the ends of Int" {
+  top = end_of_blocks
+  expect room_for_ten_blocks(lowest_block, no_blocks) == span(lowest_block, lowest_block + 14)
+  expect room_for_ten_blocks(top - 10, no_blocks) == span(top - 14, top)
+}
+
+test "the current span is kept only while it's more than half occupied" {
+  expect room_for_ten_blocks(100, span(100, 110), span(95, 114)) == span(95, 114)
+  expect room_for_ten_blocks(100, span(100, 110), span(95, 115)) == span(100, 110)
+}
