@@ -2,3 +2,127 @@
 // remainder in a hash table.
 
 pub module
+
+import hint
+import ./parts/blocks { Span, block_size, first_key, no_blocks }
+import ./parts/census
+import ./parts/direct { Direct }
+import ./parts/ranges { Tally }
+import ./parts/strays { Strays }
+
+// Choosing a range again takes time in proportion to the map's size. So the hash table is then
+// given room for one more stray for every this many keys, and those inserts pay for the next time.
+const keys_per_spare_slot = 32
+
+// A map from any Int to a V. A key is in the array if it's in the direct range, and otherwise in
+// the hash table.
+pub type HalfMap<V: Owned + Copy> {
+  direct: Direct<V>,
+  strays: Strays<V>,
+  blank: V,
+  // Where the densest stretch was when the keys were last counted, to tell which way it's growing.
+  densest: Span = no_blocks,
+  // The number of keys.
+  pub readonly size: Size = 0,
+}
+
+// Makes an empty map. Unused places hold copies of `blank`, so choose a value that's cheap to copy,
+// such as 0 or "". It's never returned for a missing key, and you can store it like any other
+// value.
+//
+// If an adversary chooses the keys, pass a secret random `seed`, so that they can't work out which
+// keys collide. The seed changes no result.
+pub fn HalfMap.new(take blank: V, seed: u64 = 0) -> HalfMap<V> {
+  HalfMap { direct: Direct.new(), strays: Strays.new(0, blank, seed), blank }
+}
+
+pub fn HalfMap.is_empty(self) -> Bool { @size == 0 }
+
+pub fn HalfMap.has(self, key: Int) -> Bool { @get(key) is not none }
+
+// Returns the value itself and not a copy, so `if edit map.get(key) is some(value)` can change it.
+pub fn HalfMap.get(self, key: Int) -> edit V? {
+  if @direct.offset_of(key) is some(offset) {
+    if @direct.is_present(offset) { @direct.value_at(offset) } else { none }
+  } else {
+    @strays.value_at(try @strays.find(key))
+  }
+}
+
+// Sets a key's value. Returns the value that it replaces, or none if the key is new.
+pub fn HalfMap.put(edit self, key: Int, take value: V) -> ignorable V? {
+  if edit @get(key) is some(stored) { return replace(edit stored, value) }
+  @add(key, value)
+  none
+}
+
+// Returns a key's value to read or change, after storing `value` if the key is new.
+pub fn HalfMap.get_or_insert(edit self, key: Int, take value: V) -> edit V {
+  if not @has(key) { @add(key, value) }
+  @get(key) else panic("a key that was just added is present")
+}
+
+// Removes a key and returns its value, or returns none if it wasn't there.
+pub fn HalfMap.remove(edit self, key: Int) -> ignorable V? {
+  removed = if @direct.offset_of(key) is some(offset) {
+    @direct.remove(offset, @blank)
+  } else {
+    @strays.remove(key, @blank)
+  }
+
+  if removed is not none { @size -= 1 }
+  removed
+}
+
+// Removes every key, and releases the memory that they took.
+pub fn HalfMap.clear(edit self) { self = HalfMap.new(@blank, @strays.seed) }
+
+// Chooses the direct range again, and releases the room that was kept for more keys. The map never
+// does this on a removal, so call it after removing many keys, or when you've finished adding them.
+pub fn HalfMap.compact(edit self) {
+  tallies = census.tally_blocks(@direct, @strays)
+  @densest = ranges.densest(tallies).span
+  @move_keys(tallies, @densest, 0)
+}
+
+// Returns the first and last keys that the array has places for, or none if there's no array.
+pub fn HalfMap.direct_range(self) -> (Int, Int)? {
+  span = @direct.span
+  if span.is_empty() { return none }
+  (first_key(span.first), first_key(span.end - 1) + (block_size - 1))
+}
+
+// Stores a key that isn't in the map yet.
+fn HalfMap.add(edit self, key: Int, take value: V) {
+  if @direct.offset_of(key) is none and @strays.is_full() { @make_room() }
+  @store(key, value)
+  @size += 1
+}
+
+// Puts an absent key in the part where it belongs, which has to have room for it.
+fn HalfMap.store(edit self, key: Int, take value: V) {
+  if @direct.offset_of(key) is some(offset) {
+    @direct.add(offset, value)
+  } else {
+    @strays.add(key, value)
+  }
+}
+
+fn HalfMap.make_room(edit self) {
+  hint.no_inline()
+  tallies = census.tally_blocks(@direct, @strays)
+  dense = ranges.densest(tallies)
+  span = ranges.with_room(tallies, dense, @densest, @direct.span)
+  @densest = dense.span
+  @move_keys(tallies, span, @size / keys_per_spare_slot + 1)
+}
+
+// Makes a span direct, and puts the other keys in a new hash table that has room for `spare` more.
+fn HalfMap.move_keys(edit self, tallies: [Tally], span: Span, spare: Int) {
+  proved require ranges.is_empty_or_over_half(span, ranges.occupied(tallies, span))
+
+  room = @size - ranges.keys_in(tallies, span) + spare
+  old_strays = replace(edit @strays, Strays.new(room, @blank, @strays.seed))
+  @direct.move_to(span, @blank, (key, take value) => { @strays.add(key, value) })
+  old_strays.drain(copy @blank, (key, take value) => @store(key, value))
+}

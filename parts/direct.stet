@@ -26,6 +26,9 @@ pub fn Direct.is_present(self, offset: Int) -> Bool { (@present[offset >> 6] & b
 
 pub fn Direct.value_at(self, offset: Int) -> edit V { @values[offset] }
 
+// The number of keys that are present in one of the span's blocks.
+pub fn Direct.keys_in(self, block: Int) -> Int { @present[block - @span.first].count_ones() }
+
 // Stores the value of a key that's absent.
 pub fn Direct.add(edit self, offset: Int, take value: V) {
   @values[offset] = value

@@ -78,8 +78,11 @@ fn is_ascending(tallies: [Tally]) -> Bool {
 }
 
 fn is_over_half(tallies: [Tally], span: Span) -> Bool {
-  keys = tallies.sum(tally => if span.has(tally.block) { tally.keys } else { 0 })
-  keys > i128(span.width()) * half_block
+  keys_in(tallies, span) > i128(span.width()) * half_block
+}
+
+pub fn keys_in(tallies: [Tally], span: Span) -> Int {
+  tallies.sum(tally => if span.has(tally.block) { tally.keys } else { 0 })
 }
 
 // The claims above are written in terms of these, which share nothing with the code.
