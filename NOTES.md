@@ -15,5 +15,5 @@
 3. Iteration visits every key once, in ascending order, including negative and extreme keys.
 4. Removing a range removes every key in it, and no other.
 5. Any Int works as a key or as the end of a range, and none makes the map panic.
-6. Nearly consecutive keys end up in the array, wherever they lie and in whatever order they came,
-   and no order of inserts makes the map spend its time moving keys back and forth.
+6. Nearly consecutive keys are in the array once the map has next needed room, wherever they lie and
+   in whatever order they came. No order of inserts makes it spend its time counting and moving keys.

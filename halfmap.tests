@@ -1,3 +1,5 @@
+import random
+
 fn map_of(keys: [Int]) -> HalfMap<Text> {
   var map = HalfMap<Text>.new("")
   for key in keys { map.put(key, "{key}") }
@@ -60,4 +62,91 @@ test "the array moves to a denser range, and the keys that it leaves can still b
   map = map_of(keys)
   expect map.direct_range() is some((first, last)) and first <= -1_000_000 and last < 0
   for key in keys { expect map.get(key) == "{key}" }
+}
+
+type Order = ascending | descending | outward | inward | shuffled
+
+fn arranged(keys: [Int], order: Order) -> List<Int> {
+  from_both_ends =
+    List.filled_by(keys.size, n => keys[if n % 2 == 0 { n / 2 } else { keys.size - 1 - n / 2 }])
+  match order {
+    :ascending => keys
+    :descending => keys.reversed()
+    :inward => from_both_ends
+    :outward => from_both_ends.reversed()
+    :shuffled => {
+      var mixed = copy keys, rng = random.new(1)
+      rng.shuffle(edit mixed)
+      mixed
+    }
+  }
+}
+
+test "nearly consecutive keys end up in the array, wherever they are and however they came" {
+  start = each(0, -10_000, 1 << 50, Int.min_value(), Int.max_value() - 20_000)
+  keys = run(start, 20_000).filter(key => key.floor_mod(10) != 3)
+  var map = HalfMap<Int>.new(0)
+  order = each(Order.all)
+  for at, key in arranged(keys, order) {
+    map.put(key, at)
+    if at % 1000 == 0 { map.put((1 << 60) + at * 1_000_003, at) }
+  }
+
+  // In two of the orders, the keys only form one dense range near the end, and the map doesn't look
+  // for it until it next needs room.
+  expect map.size == keys.size + 18
+  if order is not (:inward | :shuffled) { expect map.strays.size < keys.size / 8 }
+
+  var n = 0
+  while map.cost_of_put(-(1 << 60) + n * 1000, 0) == 0 { n += 1 }
+  expect keys.count(key => map.direct.offset_of(key) is none) < 64
+}
+
+test "consecutive keys mostly go straight into the array" {
+  var map = HalfMap<Int>.new(0), hashed = 0
+  for key in arranged(run(5000, 50_000), each(Order.ascending, :descending, :outward)) {
+    map.put(key, key)
+    if map.direct.offset_of(key) is none { hashed += 1 }
+  }
+
+  expect hashed < 50_000 / 4
+}
+
+// Adds a key, and returns the number of keys that were counted to make room for it.
+fn HalfMap.cost_of_put(edit self, key: Int, take value: V) -> Int {
+  is_counted = @direct.offset_of(key) is none and @strays.is_full() and not @has(key)
+  @put(key, value)
+  if is_counted { @size } else { 0 }
+}
+
+// With 33 keys in each block, the array can hardly ever be given room to grow.
+test "the work of making room stays in proportion to the inserts" {
+  keys_per_block = each(1, 32, 33, 48, 64)
+  keys = List.filled_by(30_000, n => n / keys_per_block * 64 + n % keys_per_block)
+  var map = HalfMap<Int>.new(0), cost = 0
+  for key in arranged(keys, each(Order.all)) { cost += map.cost_of_put(key, 0) }
+  expect cost <= 34 * keys.size
+}
+
+test "strays that come and go don't make a large map count its keys again and again" {
+  var map = HalfMap<Int>.new(0), cost = 0
+  for key in 0..10_000 { map.put(key, 0) }
+  map.compact()
+  alive = each(5, 6, 383, 384)
+  for n in 1..10_000 {
+    cost += map.cost_of_put(-1000 * n, 0)
+    if n > alive { map.remove(-1000 * (n - alive)) }
+  }
+
+  expect cost < 3 * map.size
+}
+
+test "a sliding window of keys doesn't need more and more memory" {
+  var map = HalfMap<Int>.new(0)
+  for key in 0..100_000 {
+    map.put(key, key)
+    map.remove(key - 2000)
+  }
+
+  expect map.size == 2000 and map.direct.span.width() * 64 < 4000 and map.strays.size < 200
 }

@@ -1,0 +1,122 @@
+// Compares the package, as a user sees it, with a plain Map.
+import halfmap { HalfMap }
+import random
+
+// Keys are drawn near a few anchors, so that steps meet each other's keys and clusters compete.
+table Anchor | key: Int {
+  zero       | -200
+  nearby     | 300
+  far_below  | -1_000_000_007
+  far_above  | 1 << 40
+  lowest     | Int.min_value()
+  highest    | Int.max_value() - 511
+}
+
+type Offset = Int where 0 <= it < 512
+type Stride = Int where 1 <= it <= 3
+data Spot { anchor: Anchor, offset: Offset }
+
+fn Spot.key(self) -> Int { @anchor.key + @offset }
+
+// The keys from a spot to the top of its anchor's 512, or down to the bottom.
+data Run { from: Spot, stride: Stride, is_descending: Bool }
+
+fn Run.keys(self) -> List<Int> {
+  offsets =
+    List.filled_by(512, n => @from.offset + n * if @is_descending { -@stride } else { @stride })
+  offsets.filter(offset => 0 <= offset < 512).map(offset => @from.anchor.key + offset)
+}
+
+type Step =
+  | put(Spot)
+  | put_run(Run)
+  | get_or_insert(Spot)
+  | remove(Spot)
+  | remove_run(Run)
+  | compact
+
+// Each value that's stored is a new one, so a stale value can't pass for the right one.
+type Pair { map: HalfMap<Text>, model: Map<Int, Text> = Map(), writes: Int = 0 }
+
+fn Pair.put(edit self, key: Int) {
+  @writes += 1
+  before = @map.direct_range()
+  expect @map.put(key, "{@writes}") == @model.get(key)
+
+  // The range has to deserve it even without the key that's being added.
+  if @map.direct_range() != before { @expect_over_half() }
+  @model[key] = "{@writes}"
+}
+
+fn Pair.remove(edit self, key: Int) { expect @map.remove(key) == @model.swap_remove(key) }
+
+fn Pair.apply(edit self, step: Step) {
+  match step {
+    :put(spot) => @put(spot.key())
+    :put_run(run) => for key in run.keys() { @put(key) }
+    :get_or_insert(spot) => {
+      @map.get_or_insert(spot.key(), "new").add("+")
+      @model.get_or_insert(spot.key(), "new").add("+")
+    }
+    :remove(spot) => @remove(spot.key())
+    :remove_run(run) => for key in run.keys() { @remove(key) }
+    :compact => {
+      @map.compact()
+      @expect_over_half()
+    }
+  }
+
+  expect @map.size == @model.size
+}
+
+fn Pair.expect_over_half(self) {
+  (first, last) = @map.direct_range() else return
+  expect 2 * @model.count((key, _) => first <= key <= last) > last - first + 1
+}
+
+fn Pair.expect_same_contents(self) {
+  for anchor in Anchor.all {
+    for offset in 0..512 {
+      expect @map.get(anchor.key + offset) == @model.get(anchor.key + offset)
+    }
+  }
+}
+
+test "it behaves like a Map" (seed: u64, steps: List<Step>) {
+  var pair = Pair { map: HalfMap.new("blank", seed) }
+  for step in steps { pair.apply(step) }
+  pair.expect_same_contents()
+}
+
+fn random_spot(edit rng: random.Rng) -> Spot {
+  Spot { anchor: Anchor.all[rng.below(Anchor.all.size)], offset: rng.below(512) }
+}
+
+fn random_step(edit rng: random.Rng) -> Step {
+  spot = random_spot(edit rng)
+  run = Run { from: spot, stride: 1 + rng.below(3), is_descending: rng.below(2) == 0 }
+  match rng.below(10) {
+    0 => :put(spot)
+    1 => :get_or_insert(spot)
+    2 => :remove(spot)
+    3..=5 => :put_run(run)
+    6..=7 => :remove_run(run)
+    else => :compact
+  }
+}
+
+// Generated lists of steps are short, so this one goes on until the array has moved many times.
+test "it still behaves like a Map after a long history" {
+  var rng = random.new(each(1..=4)), pair = Pair { map: HalfMap.new("blank") }, moves = 0
+  for _ in 0..1000 {
+    before = pair.map.direct_range()
+    pair.apply(random_step(edit rng))
+    if pair.map.direct_range() != before {
+      moves += 1
+      pair.expect_same_contents()
+    }
+  }
+
+  pair.expect_same_contents()
+  expect moves >= 20
+}
