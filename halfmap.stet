@@ -9,6 +9,7 @@ import ./parts/census
 import ./parts/direct { Direct }
 import ./parts/ranges { Tally }
 import ./parts/strays { Strays }
+import ./parts/walk
 
 // Choosing a range again takes time in proportion to the map's size. So the hash table is then
 // given room for one more stray for every this many keys, and those inserts pay for the next time.
@@ -25,6 +26,9 @@ pub type HalfMap<V: Owned + Copy> {
   // The number of keys.
   pub readonly size: Size = 0,
 }
+
+// An iterator over keys and their values, in ascending order. It borrows the map.
+pub type Iter<V: Owned + Copy> = walk.Iter<V>
 
 // Makes an empty map. Unused places hold copies of `blank`, so choose a value that's cheap to copy,
 // such as 0 or "". It's never returned for a missing key, and you can store it like any other
@@ -72,6 +76,15 @@ pub fn HalfMap.remove(edit self, key: Int) -> ignorable V? {
 
   if removed is not none { @size -= 1 }
   removed
+}
+
+// Returns every key and its value, in ascending order, as in `for (key, value) in map.iter()`. Each
+// call sorts the keys that are in the hash table.
+pub fn HalfMap.iter(self) -> Iter<V> { @between(Int.min_value(), Int.max_value()) }
+
+// Like `iter`, for the keys from `first` to `last`, inclusive. There are none if `first > last`.
+pub fn HalfMap.between(self, first: Int, last: Int) -> Iter<V> {
+  walk.between(@direct, @strays, first, last)
 }
 
 // Removes every key, and releases the memory that they took.

@@ -64,6 +64,58 @@ test "the array moves to a denser range, and the keys that it leaves can still b
   for key in keys { expect map.get(key) == "{key}" }
 }
 
+fn keys_of(take entries: Iter<Text>) -> List<Int> {
+  var keys = List<Int>()
+  for (key, value) in take entries {
+    expect value == "{key}"
+    keys.push(key)
+  }
+
+  keys
+}
+
+const extremes: List<Int> = [
+  Int.min_value(),
+  Int.min_value() + 1,
+  -1,
+  0,
+  1,
+  Int.max_value() - 1,
+  Int.max_value(),
+]
+
+test "iteration is ascending, wherever the array is among the strays" {
+  dense = run(each(Int.min_value(), -5000, -100, 5000, Int.max_value() - 199), each(0, 200))
+  keys = extremes.reversed() + dense
+  expect keys_of(map_of(keys).iter()) == Set.of(keys).keys().sorted()
+}
+
+test "an empty map has nothing to visit" { expect map_of([]).iter().count() == 0 }
+
+// Keys on each side of the blocks' edges, of the array's, and of Int's.
+fn edges() -> List<Int> {
+  extremes + [-130, -129, -128, -65, -64, 63, 64, 127, 128, 129, 5000]
+}
+
+// The array covers -128 to 127, and there are enough strays that a short range is looked up key by
+// key.
+fn map_with_edges() -> HalfMap<Text> {
+  var map = map_of(edges() + run(-128, 256) + run(1000, 100, 50))
+  map.compact()
+  expect map.direct_range() == (-128, 127)
+  map
+}
+
+test "a range includes both of its ends" {
+  map = map_with_edges()
+  all = keys_of(map.iter())
+  for first in edges() {
+    for last in edges() {
+      expect keys_of(map.between(first, last)) == all.filter(key => first <= key <= last)
+    }
+  }
+}
+
 type Order = ascending | descending | outward | inward | shuffled
 
 fn arranged(keys: [Int], order: Order) -> List<Int> {

@@ -4,7 +4,7 @@ import ./blocks { Span, block_size, first_key, no_blocks }
 pub type Direct<V: Owned + Copy> {
   pub readonly span: Span = no_blocks,
   // The key at offset 0.
-  base: Int = 0,
+  pub readonly base: Int = 0,
   // There's a value for each key of the span. An absent key has the map's blank value.
   values: List<V> = [],
   // There's a word for each block, with the block's first key in its lowest bit.
@@ -39,6 +39,50 @@ pub fn Direct.remove(edit self, offset: Int, blank: V) -> V? {
   if not @is_present(offset) { return none }
   @present[offset >> 6] &= ~bit(offset)
   replace(edit @values[offset], blank)
+}
+
+// Whether the span has both of these keys, and so every key between them.
+pub fn Direct.covers(self, first: Int, last: Int) -> Bool {
+  @offset_of(first) is not none and @offset_of(last) is not none
+}
+
+// Returns the first and last offsets of the keys from `first` to `last`, if the span has any.
+fn Direct.offsets_between(self, first: Int, last: Int) -> (Int, Int)? {
+  if @values.is_empty() { return none }
+  low = max(first, @base)
+  high = min(last, @base + (@values.size - 1))
+  if low <= high { (low - @base, high - @base) } else { none }
+}
+
+// Returns the bits of one word of the bitmap that stand for offsets from `low` to `high`.
+fn Direct.present_between(self, word: Int, low: Int, high: Int) -> u64 {
+  var bits = @present[word]
+  if word == low >> 6 { bits &= u64.max_value() <<% (low & 63) }
+  if word == high >> 6 { bits &= u64.max_value() >> (63 - (high & 63)) }
+  bits
+}
+
+// A position among the present keys up to the offset `high`. `bits` has those that are left in the
+// bitmap's word number `word`.
+pub type Cursor { word: Int, bits: u64, high: Int }
+
+// Makes a cursor over the present keys from `first` to `last`, inclusive.
+pub fn Direct.cursor(self, first: Int, last: Int) -> Cursor {
+  (low, high) = @offsets_between(first, last) else return Cursor { word: 0, bits: 0, high: 0 }
+  Cursor { word: low >> 6, bits: @present_between(low >> 6, low, high), high }
+}
+
+// Returns the offset of the next key.
+pub fn Cursor.next<V: Owned + Copy>(edit self, direct: Direct<V>) -> Int? {
+  while @bits == 0 {
+    if @word == @high >> 6 { return none }
+    @word += 1
+    @bits = direct.present_between(@word, 0, @high)
+  }
+
+  offset = @word * block_size + @bits.trailing_zeros()
+  @bits &= @bits - 1
+  offset
 }
 
 // Makes the array cover another span. Each key that's outside it is handed to `evict`.

@@ -134,6 +134,26 @@ pub fn Strays.each_key(self, visit: fn(Int, Int)) {
   each_occupied(@tags[..@slots.size], at => visit(@slots[at].key, at))
 }
 
+// A key, and the position of its slot until the table next changes.
+pub data Found { key: Int, at: Int }
+
+// Returns the keys from `first` to `last`, inclusive, in no particular order.
+pub fn Strays.find_between(self, first: Int, last: Int) -> List<Found> {
+  var found = List<Found>()
+  if @size == 0 { return found }
+
+  // Looking a key up costs about as much as scanning a group of slots.
+  if i128(last) - first < @slots.size / group_size {
+    for key in first..=last {
+      if @find(key) is some(at) { found.push(Found { key, at }) }
+    }
+  } else {
+    @each_key((key, at) => if first <= key <= last { found.push(Found { key, at }) })
+  }
+
+  found
+}
+
 // Takes the table apart, and hands over each key and its value in no particular order.
 pub fn Strays.drain(take self, blank: V, receive: fn(Int, take V)) {
   Strays { tags, slots, .. } = take self

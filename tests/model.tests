@@ -33,6 +33,7 @@ type Step =
   | get_or_insert(Spot)
   | remove(Spot)
   | remove_run(Run)
+  | between(Spot, Spot)
   | compact
 
 // Each value that's stored is a new one, so a stale value can't pass for the right one.
@@ -60,6 +61,10 @@ fn Pair.apply(edit self, step: Step) {
     }
     :remove(spot) => @remove(spot.key())
     :remove_run(run) => for key in run.keys() { @remove(key) }
+    :between(from, to) => {
+      seen = @map.between(from.key(), to.key()).map(((key, value)) => (key, copy value))
+      expect seen == @sorted_entries().filter(((key, _)) => from.key() <= key <= to.key())
+    }
     :compact => {
       @map.compact()
       @expect_over_half()
@@ -74,7 +79,12 @@ fn Pair.expect_over_half(self) {
   expect 2 * @model.count((key, _) => first <= key <= last) > last - first + 1
 }
 
+fn Pair.sorted_entries(self) -> List<(Int, Text)> {
+  @model.map((key, value) => (key, copy value)).sorted()
+}
+
 fn Pair.expect_same_contents(self) {
+  expect @map.iter().map(((key, value)) => (key, copy value)) == @sorted_entries()
   for anchor in Anchor.all {
     for offset in 0..512 {
       expect @map.get(anchor.key + offset) == @model.get(anchor.key + offset)
@@ -95,12 +105,13 @@ fn random_spot(edit rng: random.Rng) -> Spot {
 fn random_step(edit rng: random.Rng) -> Step {
   spot = random_spot(edit rng)
   run = Run { from: spot, stride: 1 + rng.below(3), is_descending: rng.below(2) == 0 }
-  match rng.below(10) {
+  match rng.below(11) {
     0 => :put(spot)
     1 => :get_or_insert(spot)
     2 => :remove(spot)
     3..=5 => :put_run(run)
     6..=7 => :remove_run(run)
+    8 => :between(spot, random_spot(edit rng))
     else => :compact
   }
 }
