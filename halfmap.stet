@@ -78,6 +78,15 @@ pub fn HalfMap.remove(edit self, key: Int) -> ignorable V? {
   removed
 }
 
+// Removes the keys from `first` to `last`, inclusive, and returns how many there were. There are
+// none if `first > last`. Unless the array covers the whole range, this may scan the hash table.
+pub fn HalfMap.remove_between(edit self, first: Int, last: Int) -> ignorable Size {
+  var removed = @direct.remove_between(first, last, @blank)
+  if not @direct.covers(first, last) { removed += @strays.remove_between(first, last, @blank) }
+  @size -= removed
+  removed
+}
+
 // Returns every key and its value, in ascending order, as in `for (key, value) in map.iter()`. Each
 // call sorts the keys that are in the hash table.
 pub fn HalfMap.iter(self) -> Iter<V> { @between(Int.min_value(), Int.max_value()) }

@@ -116,6 +116,31 @@ test "a range includes both of its ends" {
   }
 }
 
+test "removing a range removes its keys and no others" {
+  whole = map_with_edges()
+  all = keys_of(whole.iter())
+  first = each(edges())
+  for last in edges() {
+    var map = copy whole
+    kept = all.filter(key => key < first or key > last)
+    expect map.remove_between(first, last) == all.size - kept.size and map.size == kept.size
+    expect keys_of(map.iter()) == kept and all.filter(key => map.has(key)) == kept
+  }
+}
+
+test "removing a range lets go of its values" {
+  var map = map_with_edges()
+  map.remove_between(-100, 100)
+  for key in -100..=100 { expect map.direct.value_at(key + 128) == "" }
+}
+
+test "compacting gives up a range that removals have thinned out" {
+  var map = map_of(run(0, 6400))
+  map.remove_between(10, 6389)
+  map.compact()
+  expect map.direct_range() is none and keys_of(map.iter()) == run(0, 10) + run(6390, 10)
+}
+
 type Order = ascending | descending | outward | inward | shuffled
 
 fn arranged(keys: [Int], order: Order) -> List<Int> {

@@ -62,6 +62,24 @@ fn Direct.present_between(self, word: Int, low: Int, high: Int) -> u64 {
   bits
 }
 
+// Removes the keys from `first` to `last`, inclusive, and returns how many there were.
+pub fn Direct.remove_between(edit self, first: Int, last: Int, blank: V) -> Int {
+  (low, high) = @offsets_between(first, last) else return 0
+  var removed = 0
+  for word in (low >> 6)..=(high >> 6) {
+    bits = @present_between(word, low, high)
+    if bits == 0 { continue }
+    @present[word] &= ~bits
+    removed += bits.count_ones()
+
+    // This frees whatever the values own. Those of the absent keys in between are blank already.
+    start = word * block_size
+    @values[start + bits.trailing_zeros()..start + bits.bit_width()].fill(blank)
+  }
+
+  removed
+}
+
 // A position among the present keys up to the offset `high`. `bits` has those that are left in the
 // bitmap's word number `word`.
 pub type Cursor { word: Int, bits: u64, high: Int }

@@ -154,6 +154,15 @@ pub fn Strays.find_between(self, first: Int, last: Int) -> List<Found> {
   found
 }
 
+// Removes the keys from `first` to `last`, inclusive, and returns how many there were.
+pub fn Strays.remove_between(edit self, first: Int, last: Int, blank: V) -> Int {
+  doomed = @find_between(first, last)
+
+  // Each key is looked up again, since a removal can move the others.
+  for found in doomed { _ = @remove(found.key, blank) }
+  doomed.size
+}
+
 // Takes the table apart, and hands over each key and its value in no particular order.
 pub fn Strays.drain(take self, blank: V, receive: fn(Int, take V)) {
   Strays { tags, slots, .. } = take self

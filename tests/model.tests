@@ -33,6 +33,7 @@ type Step =
   | get_or_insert(Spot)
   | remove(Spot)
   | remove_run(Run)
+  | remove_between(Spot, Spot)
   | between(Spot, Spot)
   | compact
 
@@ -61,6 +62,11 @@ fn Pair.apply(edit self, step: Step) {
     }
     :remove(spot) => @remove(spot.key())
     :remove_run(run) => for key in run.keys() { @remove(key) }
+    :remove_between(from, to) => {
+      size_before = @model.size
+      @model.retain((key, _) => key < from.key() or key > to.key())
+      expect @map.remove_between(from.key(), to.key()) == size_before - @model.size
+    }
     :between(from, to) => {
       seen = @map.between(from.key(), to.key()).map(((key, value)) => (key, copy value))
       expect seen == @sorted_entries().filter(((key, _)) => from.key() <= key <= to.key())
@@ -105,13 +111,14 @@ fn random_spot(edit rng: random.Rng) -> Spot {
 fn random_step(edit rng: random.Rng) -> Step {
   spot = random_spot(edit rng)
   run = Run { from: spot, stride: 1 + rng.below(3), is_descending: rng.below(2) == 0 }
-  match rng.below(11) {
+  match rng.below(12) {
     0 => :put(spot)
     1 => :get_or_insert(spot)
     2 => :remove(spot)
     3..=5 => :put_run(run)
     6..=7 => :remove_run(run)
     8 => :between(spot, random_spot(edit rng))
+    9 => :remove_between(spot, random_spot(edit rng))
     else => :compact
   }
 }
