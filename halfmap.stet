@@ -105,6 +105,7 @@ pub fn HalfMap.compact(edit self) {
   tallies = census.tally_blocks(@direct, @strays)
   @densest = ranges.densest(tallies).span
   @move_keys(tallies, @densest, 0)
+  @direct.shrink_to_fit()
 }
 
 // Returns the first and last keys that the array has places for, or none if there's no array.
@@ -122,7 +123,7 @@ fn HalfMap.add(edit self, key: Int, take value: V) {
 }
 
 // Puts an absent key in the part where it belongs, which has to have room for it.
-fn HalfMap.store(edit self, key: Int, take value: V) {
+inline fn HalfMap.store(edit self, key: Int, take value: V) {
   if @direct.offset_of(key) is some(offset) {
     @direct.add(offset, value)
   } else {

@@ -122,6 +122,11 @@ pub fn Direct.move_to(edit self, span: Span, blank: V, evict: fn(Int, take V)) {
   @base = first_key(span.first)
 }
 
+pub fn Direct.shrink_to_fit(edit self) {
+  @values.shrink_to_fit()
+  @present.shrink_to_fit()
+}
+
 // Turns a list with `per_block` items for each block of one span into such a list for another.
 // The blocks that they share keep their items, and the new blocks get `filler`.
 fn reframe<T: Owned + Copy>(edit items: List<T>, from: Span, to: Span, per_block: Int, filler: T) {
@@ -131,13 +136,16 @@ fn reframe<T: Owned + Copy>(edit items: List<T>, from: Span, to: Span, per_block
     return
   }
 
+  // A list that grows keeps its spare capacity, so that one that grows a little at a time isn't
+  // copied each time.
+  is_shrinking = size < items.size
   items.truncate((to.end - from.first) * per_block)
   if to.first > from.first { items.remove_range(0, (to.first - from.first) * per_block) }
-  items.reserve_exact(size - items.size)
+  items.reserve(size - items.size)
   if to.first < from.first {
     items.replace_range(0, 0, List.filled((from.first - to.first) * per_block, filler))
   }
 
   items.grow_to(size, filler)
-  items.shrink_to_fit()
+  if is_shrinking { items.shrink_to_fit() }
 }

@@ -158,8 +158,9 @@ pub fn Strays.find_between(self, first: Int, last: Int) -> List<Found> {
 pub fn Strays.remove_between(edit self, first: Int, last: Int, blank: V) -> Int {
   doomed = @find_between(first, last)
 
-  // Each key is looked up again, since a removal can move the others.
-  for found in doomed { _ = @remove(found.key, blank) }
+  // Each key is looked up again, since a removal can move the others. Going backward through the
+  // table means that few keys are shifted only to be removed.
+  for found in reverse doomed { _ = @remove(found.key, blank) }
   doomed.size
 }
 
