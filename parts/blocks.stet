@@ -26,3 +26,10 @@ pub fn Span.has(self, block: Int) -> Bool { @first <= block < @end }
 pub fn Span.overlaps(self, other: Span) -> Bool { max(@first, other.first) < min(@end, other.end) }
 
 pub fn Span.covers(self, other: Span) -> Bool { @first <= other.first and other.end <= @end }
+
+// Returns the smallest span that has the blocks of both.
+pub fn Span.joined(self, other: Span) -> Span {
+  if @is_empty() { return other }
+  if other.is_empty() { return self }
+  Span { first: min(@first, other.first), end: max(@end, other.end) }
+}
