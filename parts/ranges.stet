@@ -18,7 +18,7 @@ pub fn densest(tallies: [Tally]) -> Stretch {
   require is_ascending(tallies)
   claim result.keys <= occupied(tallies, result.span)
   claim is_empty_or_over_half(result.span, occupied(tallies, result.span))
-  claim result.span.is_empty() == tallies.all(tally => tally.keys <= half_block)
+  claim (result.span.first < result.span.end) == tallies.any(tally => 2 * tally.keys > 64)
 
   // This is Kadane's maximum subarray. A span's lead is how many keys it has beyond half.
   var best = Stretch { span: no_blocks, keys: 0 }, best_lead = 0
@@ -53,7 +53,9 @@ pub fn densest(tallies: [Tally]) -> Stretch {
 pub fn with_room(tallies: [Tally], dense: Stretch, previous: Span, current: Span) -> Span {
   proved require dense.keys <= occupied(tallies, dense.span)
   claim is_empty_or_over_half(result, occupied(tallies, result))
-  claim if dense.span.is_empty() { result.is_empty() } else { result.covers(dense.span) }
+  claim if dense.span.first < dense.span.end {
+    result.first <= dense.span.first and dense.span.end <= result.end
+  }
 
   span = dense.span
   if span.is_empty() { return span }
