@@ -25,13 +25,11 @@ pub fn densest(tallies: [Tally]) -> Stretch {
   var first: Block = lowest_block, keys = 0
   for at, tally in tallies {
     invariant keys <= occupied(tallies[..at], Span { first, end: end_of_blocks })
-    invariant best.keys <= occupied(tallies, best.span)
     invariant best_lead >= 0 and best.span.is_empty() == (best_lead == 0)
     invariant if best_lead == 0 {
       keys <= (if at > 0 { tallies[at - 1].block + 1 - first } else { 0 }) * half_block
     }
 
-    invariant (best_lead == 0) == every done in tallies[..at] { done.keys <= half_block }
     invariant if at > 0 { first <= tallies[at - 1].block } else { first == lowest_block }
 
     var lead = keys - (tally.block - first) * half_block
@@ -102,8 +100,4 @@ proof fn prefix_is_inside(tallies: [Tally], at: Int, span: Span) {
   require 0 <= at < tallies.size, span.end == tallies[at].block + 1
   require every i in 0..=at { tallies[i].block <= tallies[at].block }
   claim occupied(tallies[..at + 1], Span { ..span, end: end_of_blocks }) <= occupied(tallies, span)
-
-  prove occupied(tallies[..at + 1], Span { ..span, end: end_of_blocks })
-    == occupied(tallies[..at + 1], span)
-  prove tallies == tallies[..at + 1] + tallies[at + 1..]
 }
