@@ -3,7 +3,6 @@
 
 pub module
 
-import hint
 import ./parts/blocks { Span, block_size, first_key, no_blocks }
 import ./parts/census
 import ./parts/direct { Direct }
@@ -132,7 +131,6 @@ inline fn HalfMap.store(edit self, key: Int, take value: V) {
 }
 
 fn HalfMap.make_room(edit self) {
-  hint.no_inline()
   tallies = census.tally_blocks(@direct, @strays)
   dense = ranges.densest(tallies)
   span = ranges.with_room(tallies, dense, @densest, @direct.span)
