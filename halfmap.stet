@@ -22,6 +22,8 @@ pub type HalfMap<V: Owned + Copy> {
   blank: V,
   // Where the densest stretch was when the keys were last counted, to tell which way it's growing.
   densest: Span = no_blocks,
+  // The map needs more room when a key would take the hash table past this many.
+  stray_limit: Int = strays.capacity_for(0),
   // The number of keys.
   pub readonly size: Size = 0,
 }
@@ -114,9 +116,13 @@ pub fn HalfMap.direct_range(self) -> (Int, Int)? {
   (first_key(span.first), first_key(span.end - 1) + (block_size - 1))
 }
 
+fn HalfMap.needs_room_for(self, key: Int) -> Bool {
+  @direct.offset_of(key) is none and @strays.size >= @stray_limit
+}
+
 // Stores a key that isn't in the map yet.
 fn HalfMap.add(edit self, key: Int, take value: V) {
-  if @direct.offset_of(key) is none and @strays.is_full() { @make_room() }
+  if @needs_room_for(key) { @make_room() }
   @store(key, value)
   @size += 1
 }
@@ -146,4 +152,5 @@ fn HalfMap.move_keys(edit self, tallies: [Tally], span: Span, spare: Int) {
   old_strays = replace(edit @strays, Strays.new(room, @blank, @strays.seed))
   @direct.move_to(span, @blank, (key, take value) => { @strays.add(key, value) })
   old_strays.drain(copy @blank, (key, take value) => @store(key, value))
+  @stray_limit = strays.capacity_for(@strays.size + spare)
 }

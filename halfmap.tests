@@ -191,7 +191,7 @@ test "consecutive keys mostly go straight into the array" {
 
 // Adds a key, and returns the number of keys that were counted to make room for it.
 fn HalfMap.cost_of_put(edit self, key: Int, take value: V) -> Int {
-  is_counted = @direct.offset_of(key) is none and @strays.is_full() and not @has(key)
+  is_counted = @needs_room_for(key) and not @has(key)
   @put(key, value)
   if is_counted { @size } else { 0 }
 }

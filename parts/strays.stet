@@ -36,6 +36,13 @@ fn tag_of(hashed: u64) -> u8 { u8.wrap(hashed >> 24) | 0x80 }
 // The most keys that a table may hold. Probes get much longer when it's over three quarters full.
 fn key_limit(slot_count: Int) -> Int { slot_count - slot_count / 4 }
 
+// The number of keys that the smallest table with room for this many can hold.
+pub fn capacity_for(room: Int) -> Int {
+  var capacity = key_limit(group_size)
+  while capacity < room { capacity *= 2 }
+  capacity
+}
+
 // Makes the smallest table that has room for this many keys.
 pub fn Strays.new(room: Int, blank: V, seed: u64) -> Strays<V> {
   var slot_count = group_size

@@ -1,6 +1,7 @@
-// Compares the package, as a user sees it, with a plain Map.
+// Compares the package, as a user sees it, with a plain Map and a plain choice of the direct range.
 import halfmap { HalfMap }
 import random
+import ./layout { PlainLayout }
 
 // Keys are drawn near a few anchors, so that steps meet each other's keys and clusters compete.
 table Anchor | key: Int {
@@ -38,11 +39,17 @@ type Step =
   | compact
 
 // Each value that's stored is a new one, so a stale value can't pass for the right one.
-type Pair { map: HalfMap<Text>, model: Map<Int, Text> = Map(), writes: Int = 0 }
+type Pair {
+  map: HalfMap<Text>,
+  model: Map<Int, Text> = Map(),
+  layout: PlainLayout = PlainLayout.new(),
+  writes: Int = 0,
+}
 
 fn Pair.put(edit self, key: Int) {
   @writes += 1
   before = @map.direct_range()
+  @layout.prepare_for(key, @model)
   expect @map.put(key, "{@writes}") == @model.get(key)
 
   // The range has to deserve it even without the key that's being added.
@@ -57,6 +64,7 @@ fn Pair.apply(edit self, step: Step) {
     :put(spot) => @put(spot.key())
     :put_run(run) => for key in run.keys() { @put(key) }
     :get_or_insert(spot) => {
+      @layout.prepare_for(spot.key(), @model)
       @map.get_or_insert(spot.key(), "new").add("+")
       @model.get_or_insert(spot.key(), "new").add("+")
     }
@@ -73,11 +81,12 @@ fn Pair.apply(edit self, step: Step) {
     }
     :compact => {
       @map.compact()
+      @layout.compact(@model)
       @expect_over_half()
     }
   }
 
-  expect @map.size == @model.size
+  expect @map.size == @model.size and @map.direct_range() == @layout.direct_range()
 }
 
 fn Pair.expect_over_half(self) {

@@ -1,0 +1,87 @@
+// A plain version of the rules in NOTES.md for which range is direct. It shares no code with the
+// package, and recounts every key whenever it needs a number.
+
+// The blocks of 64 keys from `first` up to, but not including, `end`.
+data Blocks { first: Int = 0, end: Int = 0 }
+
+fn Blocks.has(self, key: Int) -> Bool { @first <= key.floor_div(64) < @end }
+
+pub type PlainLayout {
+  direct: Blocks = Blocks {},
+  densest: Blocks = Blocks {},
+  stray_limit: Int = 6,
+}
+
+pub fn PlainLayout.new() -> PlainLayout { PlainLayout {} }
+
+pub fn PlainLayout.direct_range(self) -> (Int, Int)? {
+  if @direct.first == @direct.end { return none }
+  (@direct.first * 64, (@direct.end - 1) * 64 + 63)
+}
+
+// Call this before `key` is stored in `keys`.
+pub fn PlainLayout.prepare_for<V>(edit self, key: Int, keys: Map<Int, V>) {
+  if keys.has(key) or @direct.has(key) or keys.size - keys_in(keys, @direct) < @stray_limit {
+    return
+  }
+
+  dense = densest(keys)
+  is_inside = @direct.first <= dense.first and dense.end <= @direct.end
+  if dense.first == dense.end {
+    @direct = dense
+  } else if not (is_inside and 2 * keys_in(keys, @direct) > 64 * (@direct.end - @direct.first)) {
+    @direct = with_room(dense, keys_in(keys, dense), @densest)
+  }
+
+  @densest = dense
+  @allow_strays(keys.size - keys_in(keys, @direct) + keys.size / 32 + 1)
+}
+
+pub fn PlainLayout.compact<V>(edit self, keys: Map<Int, V>) {
+  @densest = densest(keys)
+  @direct = @densest
+  @allow_strays(keys.size - keys_in(keys, @direct))
+}
+
+fn PlainLayout.allow_strays(edit self, count: Int) {
+  @stray_limit = 6
+  while @stray_limit < count { @stray_limit *= 2 }
+}
+
+fn keys_in<V>(keys: Map<Int, V>, blocks: Blocks) -> Int { keys.count((key, _) => blocks.has(key)) }
+
+// Tries every pair of blocks that have keys, and prefers the lowest end and then the shortest.
+fn densest<V>(keys: Map<Int, V>) -> Blocks {
+  var counts = Map<Int, Int>(), best = Blocks {}, best_margin: i128 = 0
+  for key, _ in keys { counts.increment(key.floor_div(64)) }
+  blocks = counts.map((block, count) => (block, count)).sorted()
+  for at, (last, _) in blocks {
+    var present = 0
+    for (first, count) in reverse blocks[..at + 1] {
+      present += count
+      margin = 2 * i128(present) - 64 * i128(last + 1 - first)
+      if margin > best_margin {
+        (best, best_margin) = (Blocks { first, end: last + 1 }, margin)
+      }
+    }
+  }
+
+  best
+}
+
+fn with_room(dense: Blocks, keys: Int, previous: Blocks) -> Blocks {
+  var spare = 0
+  while 2 * keys > 64 * (dense.end - dense.first + spare + 1) { spare += 1 }
+  is_new = previous.first == previous.end
+  (below, above) = match (
+    is_new or dense.first < previous.first,
+    is_new or dense.end > previous.end,
+  ) {
+    (true, true) => (spare / 2, spare / 2)
+    (true, false) => (spare, 0)
+    (false, true) => (0, spare)
+    (false, false) => (0, 0)
+  }
+
+  Blocks { first: max(dense.first - below, -(1 << 57)), end: min(dense.end + above, 1 << 57) }
+}
