@@ -14,6 +14,9 @@ import ./parts/walk
 // given room for one more stray for every this many keys, and those inserts pay for the next time.
 const keys_per_spare_slot = 32
 
+// The limit on strays is this times a power of two, which makes a hash table three quarters full.
+const least_stray_limit = 6
+
 // A map from any Int to a V. A key is in the array if it's in the direct range, and otherwise in
 // the hash table.
 pub type HalfMap<V: Owned + Copy> {
@@ -23,7 +26,7 @@ pub type HalfMap<V: Owned + Copy> {
   // Where the densest stretch was when the keys were last counted, to tell which way it's growing.
   densest: Span = no_blocks,
   // The map needs more room when a key would take the hash table past this many.
-  stray_limit: Int = strays.capacity_for(0),
+  stray_limit: Int = least_stray_limit,
   // The number of keys.
   pub readonly size: Size = 0,
 }
@@ -83,7 +86,10 @@ pub fn HalfMap.remove(edit self, key: Int) -> ignorable V? {
 // none if `first > last`. Unless the array covers the whole range, this may scan the hash table.
 pub fn HalfMap.remove_between(edit self, first: Int, last: Int) -> ignorable Size {
   var removed = @direct.remove_between(first, last, @blank)
-  if not @direct.covers(first, last) { removed += @strays.remove_between(first, last, @blank) }
+  if not @direct.covers(first, last) {
+    @strays.remove_between(first, last, @blank, (_, take _value) => { removed += 1 })
+  }
+
   @size -= removed
   removed
 }
@@ -110,11 +116,7 @@ pub fn HalfMap.compact(edit self) {
 }
 
 // Returns the first and last keys that the array has places for, or none if there's no array.
-pub fn HalfMap.direct_range(self) -> (Int, Int)? {
-  span = @direct.span
-  if span.is_empty() { return none }
-  (first_key(span.first), first_key(span.end - 1) + (block_size - 1))
-}
+pub fn HalfMap.direct_range(self) -> (Int, Int)? { @direct.span.keys() }
 
 fn HalfMap.needs_room_for(self, key: Int) -> Bool {
   @direct.offset_of(key) is none and @strays.size >= @stray_limit
@@ -132,7 +134,7 @@ inline fn HalfMap.store(edit self, key: Int, take value: V) {
   if @direct.offset_of(key) is some(offset) {
     @direct.add(offset, value)
   } else {
-    @strays.add(key, value)
+    @strays.add(key, value, @blank)
   }
 }
 
@@ -144,13 +146,20 @@ fn HalfMap.make_room(edit self) {
   @move_keys(tallies, span, @size / keys_per_spare_slot + 1)
 }
 
-// Makes a span direct, and puts the other keys in a new hash table that has room for `spare` more.
+// Makes a span direct, and lets the hash table take at least `spare` more keys than it's left with.
 fn HalfMap.move_keys(edit self, tallies: [Tally], span: Span, spare: Int) {
   proved require ranges.is_empty_or_over_half(span, ranges.occupied(tallies, span))
 
-  room = @size - ranges.keys_in(tallies, span) + spare
-  old_strays = replace(edit @strays, Strays.new(room, @blank, @strays.seed))
-  @direct.move_to(span, @blank, (key, take value) => { @strays.add(key, value) })
-  old_strays.drain(copy @blank, (key, take value) => @store(key, value))
-  @stray_limit = strays.capacity_for(@strays.size + spare)
+  if span != @direct.span {
+    @direct.move_to(span, @blank, (key, take value) => { @strays.add(key, value, @blank) })
+    if span.keys() is some((first, last)) {
+      @strays.remove_between(first, last, @blank, (key, take value) => {
+        @direct.add(key - first, value)
+      })
+    }
+  }
+
+  @strays.shrink_to_fit(@blank)
+  @stray_limit = least_stray_limit
+  while @stray_limit < @strays.size + spare { @stray_limit *= 2 }
 }

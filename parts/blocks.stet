@@ -21,6 +21,12 @@ pub fn Span.width(self) -> Int { @end - @first }
 
 pub fn Span.is_empty(self) -> Bool { @first == @end }
 
+// Returns the first and last keys, unless the span is empty.
+pub fn Span.keys(self) -> (Int, Int)? {
+  if @is_empty() { return none }
+  (first_key(@first), first_key(@end - 1) + (block_size - 1))
+}
+
 pub fn Span.has(self, block: Int) -> Bool { @first <= block < @end }
 
 pub fn Span.overlaps(self, other: Span) -> Bool { max(@first, other.first) < min(@end, other.end) }

@@ -1,26 +1,38 @@
 // The hash table for keys that lie outside the direct range.
 //
-// It uses open addressing with linear probing. Each slot has a one-byte tag, so that a probe can
-// test eight slots at once. Removing a key shifts the later ones back, so there are no tombstones.
+// It uses open addressing, in groups of 16 slots. Each slot has a one-byte tag, so that a probe can
+// test a whole group at once.
+//
+// Many strays are neighbors: they're waiting to become direct, or belong to a second series. So a
+// key's first group is chosen by a hash that keeps neighbors together, and they're stored, counted
+// and moved in one sweep through memory. A key that finds that group full goes on to groups that a
+// scrambling hash chooses, so that no pattern of keys makes probes long.
+import masks
 
-const group_size = 8
-const low_bits: u64 = 0x0101_0101_0101_0101
-const high_bits: u64 = 0x8080_8080_8080_8080
+pub const group_size = 16
 
-// The tag of a vacant slot. Any other tag has its high bit set, above seven bits of the key's hash.
+type Tags = [u8; group_size]
+
+// A probe stops at a group that has a vacant slot. So a key that's removed from a full group leaves
+// a tombstone, which another key may take. Any other tag comes from the key's hash.
 const vacant: u8 = 0
+const tombstone: u8 = 1
 
-// A vacant slot holds the map's blank value, and its key means nothing.
-pub data Slot<V: Owned + Copy> { key: Int, value: V }
+// A slot that isn't occupied holds the map's blank value, and its key means nothing.
+data Slot<V: Owned + Copy> { key: Int, value: V }
 
 pub type Strays<V: Owned + Copy> {
-  // The first group's tags are repeated at the end, so that a group can be read at any slot.
-  tags: List<u8>,
+  // The number of groups is a power of two.
+  groups: List<Tags>,
   slots: List<Slot<V>>,
-  // A hash that's shifted right by this is the slot where its probe starts.
-  shift: Int where 0 <= it < 64,
+  // The fraction, out of 2^64, by which `place_of` stretches keys.
+  stretch: u64,
   pub readonly seed: u64,
-  pub readonly size: Size,
+  pub readonly size: Size = 0,
+  // These are bounds: there may be fewer tombstones, and a removal may leave the keys closer.
+  tombstones: Int = 0,
+  pub readonly lowest: Int = Int.max_value(),
+  pub readonly highest: Int = Int.min_value(),
 }
 
 // Scrambles a key. Keys with a regular stride still cluster after one multiplication, so there are
@@ -31,115 +43,170 @@ pub fn hash(key: Int, seed: u64) -> u64 {
   folded *% 0xbf58_476d_1ce4_e5b9
 }
 
-fn tag_of(hashed: u64) -> u8 { u8.wrap(hashed >> 24) | 0x80 }
+// The low bits of `home` are the slot that a key prefers, in a table of any size.
+data Place { home: Int, tag: u8 }
 
-// The most keys that a table may hold. Probes get much longer when it's over three quarters full.
-fn key_limit(slot_count: Int) -> Int { slot_count - slot_count / 4 }
-
-// The number of keys that the smallest table with room for this many can hold.
-pub fn capacity_for(room: Int) -> Int {
-  var capacity = key_limit(group_size)
-  while capacity < room { capacity *= 2 }
-  capacity
+// Multiplies a key by about 1.01. The whole part keeps neighbors together, yet spreads out keys
+// with a large stride. The fraction differs among neighbors, and so makes a good tag.
+inline fn Strays.place_of(self, key: Int) -> Place {
+  bits = u64.wrap(key)
+  Place {
+    home: Int.wrap(bits +% bits.mul_high(@stretch)),
+    tag: max(u8.wrap((bits *% @stretch) >> 56), tombstone + 1),
+  }
 }
 
-// Makes the smallest table that has room for this many keys.
+inline fn lanes_with(tags: Tags, tag: u8) -> u32 { masks.bitmask_x16(lane => tags[lane] == tag) }
+
+inline fn free_lanes(tags: Tags) -> u32 { masks.bitmask_x16(lane => tags[lane] <= tombstone) }
+
+inline fn each_lane(lanes: u32, visit: fn(Int)) {
+  var rest = lanes
+  while rest != 0 {
+    visit(rest.trailing_zeros())
+    rest &= rest - 1
+  }
+}
+
+inline fn occupied_lanes(tags: Tags) -> u32 { free_lanes(tags) ^ 0xffff }
+
+// The most keys that a table may hold. Probes get much longer when it's over three quarters full.
+fn key_limit(slot_count: Int) -> Int { slot_count - (slot_count >> 2) }
+
 pub fn Strays.new(room: Int, blank: V, seed: u64) -> Strays<V> {
   var slot_count = group_size
   while key_limit(slot_count) < room { slot_count *= 2 }
 
   Strays {
-    tags: List.filled(slot_count + group_size, vacant),
+    groups: List.filled(slot_count / group_size, [vacant; group_size]),
     slots: List.filled(slot_count, Slot { key: 0, value: blank }),
-    shift: 64 - slot_count.trailing_zeros(),
+    stretch: (0x9e37_79b9_7f4a_7c15 ^ (hash(0, seed) >> 4)) >> 6,
     seed,
-    size: 0,
   }
 }
 
-pub fn Strays.is_full(self) -> Bool { @size >= key_limit(@slots.size) }
+pub fn Strays.slot_count(self) -> Int { @slots.size }
 
-fn Strays.home(self, hashed: u64) -> Int { Int.wrap(hashed >> @shift) }
+pub fn Strays.key_at(self, at: Int) -> Int { @slots[at].key }
 
-fn Strays.wrapped(self, at: Int) -> Int { at & (@slots.size - 1) }
+pub fn Strays.value_at(self, at: Int) -> edit V { @slots[at].value }
 
-fn Strays.set_tag(edit self, at: Int, tag: u8) {
-  @tags[at] = tag
-  if at < group_size { @tags[@slots.size + at] = tag }
+inline fn Strays.first_group(self, place: Place) -> Int { (place.home >> 4) & (@groups.size - 1) }
+
+// The step is odd, so a probe reaches every group.
+inline fn Strays.next_group(self, group: Int, key: Int) -> Int {
+  (group +% Int.wrap(hash(key, @seed).rotate_left(32) | 1)) & (@groups.size - 1)
 }
 
 // Returns the position of the slot that holds a key.
 pub inline fn Strays.find(self, key: Int) -> Int? {
-  hashed = hash(key, @seed)
-  wanted = low_bits *% u64(tag_of(hashed))
-  var start = @home(hashed)
-  loop {
-    group = @tags.load_le64(start)
+  place = @place_of(key)
+  var group = @first_group(place)
 
-    // This marks each byte that equals the tag. It may mark another occupied slot too, which the
-    // key's comparison rules out, but never a vacant one.
-    difference = group ^ wanted
-    var matches = (difference -% low_bits) & ~difference & high_bits
+  // The key is usually in the slot that it prefers, which can be loaded along with the tags.
+  @slots.prefetch(place.home & (@slots.size - 1))
+  loop {
+    var matches = lanes_with(@groups[group], place.tag)
     while matches != 0 {
-      at = @wrapped(start + matches.trailing_zeros() / 8)
+      at = group * group_size + matches.trailing_zeros()
       if @slots[at].key == key { return at }
       matches &= matches - 1
     }
 
-    if (~group & high_bits) != 0 { return none }
-    start = @wrapped(start + group_size)
+    if lanes_with(@groups[group], vacant) != 0 { return none }
+    group = @next_group(group, key)
   }
 }
 
-pub fn Strays.value_at(self, at: Int) -> edit V { @slots[at].value }
-
 // Stores a key that isn't in the table yet, and returns the position of its slot.
-pub fn Strays.add(edit self, key: Int, take value: V) -> ignorable Int {
-  require not @is_full()
-
-  hashed = hash(key, @seed)
-  at = @first_vacancy(@home(hashed))
-  @set_tag(at, tag_of(hashed))
-  @slots[at] = Slot { key, value }
+pub inline fn Strays.add(edit self, key: Int, take value: V, blank: V) -> ignorable Int {
+  if @size >= key_limit(@slots.size) or @tombstones > 2 * @groups.size { @rehash(blank) }
   @size += 1
+  if key < @lowest { @lowest = key }
+  if key > @highest { @highest = key }
+  @settle(key, value)
+}
+
+// Puts a key in the first group of its probe that has a free slot, at or after the one it prefers.
+inline fn Strays.settle(edit self, key: Int, take value: V) -> ignorable Int {
+  place = @place_of(key)
+  var group = @first_group(place), free = free_lanes(@groups[group])
+  while free == 0 {
+    group = @next_group(group, key)
+    free = free_lanes(@groups[group])
+  }
+
+  preferred = place.home & 15
+  lane = (preferred + ((free | (free <<% 16)) >> preferred).trailing_zeros()) & 15
+  at = group * group_size + lane
+  @groups[group][lane] = place.tag
+  @slots[at] = Slot { key, value }
   at
 }
 
-fn Strays.first_vacancy(self, home: Int) -> Int {
-  var start = home
-  loop {
-    vacancies = ~@tags.load_le64(start) & high_bits
-    if vacancies != 0 { return @wrapped(start + vacancies.trailing_zeros() / 8) }
-    start = @wrapped(start + group_size)
+// Drops the tombstones, and doubles the table if it's full.
+//
+// A key that's in its first group keeps its lane, in that group or in its twin in the new half. The
+// few others are taken out, and settled again.
+fn Strays.rehash(edit self, blank: V) {
+  old_count = @groups.size
+  if @size >= key_limit(@slots.size) {
+    @groups.grow_by(old_count, [vacant; group_size])
+    @slots.grow_by(@slots.size, Slot { key: 0, value: blank })
+  }
+
+  var displaced = List<Slot<V>>()
+  for group in 0..old_count {
+    tags = replace(edit @groups[group], [vacant; group_size])
+    each_lane(occupied_lanes(tags), lane => {
+      at = group * group_size + lane
+      target = @first_group(@place_of(@slots[at].key))
+      if (target & (old_count - 1)) == group {
+        @groups[target][lane] = tags[lane]
+        @slots.swap(at, target * group_size + lane)
+      } else {
+        displaced.push(replace(edit @slots[at], Slot { key: 0, value: blank }))
+      }
+    })
+  }
+
+  for Slot { key, value } in take displaced { @settle(key, value) }
+  @tombstones = 0
+}
+
+// Moves the keys to the smallest table that holds them, if that's smaller than this one.
+pub fn Strays.shrink_to_fit(edit self, blank: V) {
+  if @groups.size == 1 or @size > key_limit(@slots.size / 2) { return }
+  var larger = replace(edit self, Strays.new(@size, blank, @seed))
+  for group, tags in larger.groups {
+    each_lane(occupied_lanes(tags), lane => {
+      edit slot = larger.slots[group * group_size + lane]
+      @add(slot.key, replace(edit slot.value, blank), blank)
+    })
   }
 }
 
 pub fn Strays.remove(edit self, key: Int, blank: V) -> V? {
-  var hole = try @find(key)
-  value = replace(edit @slots[hole].value, blank)
-
-  // A probe stops at a vacancy, so each later key whose probe crosses the hole moves back into it.
-  var at = @wrapped(hole + 1)
-  while @tags[at] != vacant {
-    home = @home(hash(@slots[at].key, @seed))
-    if @wrapped(at - home) >= @wrapped(at - hole) {
-      @slots.swap(hole, at)
-      @set_tag(hole, @tags[at])
-      hole = at
-    }
-
-    at = @wrapped(at + 1)
-  }
-
-  @set_tag(hole, vacant)
+  at = try @find(key)
+  is_full = lanes_with(@groups[at >> 4], vacant) == 0
+  @groups[at >> 4][at & 15] = if is_full { tombstone } else { vacant }
+  @tombstones += Int(is_full)
   @size -= 1
-  value
+  replace(edit @slots[at].value, blank)
 }
 
 // Visits each key and the position of its slot, in no particular order.
-pub fn Strays.each_key(self, visit: fn(Int, Int)) {
-  each_occupied(@tags[..@slots.size], at => visit(@slots[at].key, at))
+pub inline fn Strays.each_key(self, visit: fn(Int, Int)) {
+  for group, tags in @groups {
+    each_lane(occupied_lanes(tags), lane => {
+      at = group * group_size + lane
+      visit(@slots[at].key, at)
+    })
+  }
 }
+
+// The number of keys that can be looked up in about the time that a scan takes.
+pub fn Strays.scan_cost(self) -> Int { @groups.size + @size / 4 }
 
 // A key, and the position of its slot until the table next changes.
 pub data Found { key: Int, at: Int }
@@ -147,43 +214,47 @@ pub data Found { key: Int, at: Int }
 // Returns the keys from `first` to `last`, inclusive, in no particular order.
 pub fn Strays.find_between(self, first: Int, last: Int) -> List<Found> {
   var found = List<Found>()
-  if @size == 0 { return found }
-
-  // Looking a key up costs about as much as scanning a group of slots.
-  if i128(last) - first < @slots.size / group_size {
-    for key in first..=last {
+  (low, high) = (max(first, @lowest), min(last, @highest))
+  if i128(high) - low < @scan_cost() {
+    for key in low..=high {
       if @find(key) is some(at) { found.push(Found { key, at }) }
     }
   } else {
-    @each_key((key, at) => if first <= key <= last { found.push(Found { key, at }) })
+    @each_key((key, at) => if low <= key <= high { found.push(Found { key, at }) })
   }
 
   found
 }
 
-// Removes the keys from `first` to `last`, inclusive, and returns how many there were.
-pub fn Strays.remove_between(edit self, first: Int, last: Int, blank: V) -> Int {
-  doomed = @find_between(first, last)
-
-  // Each key is looked up again, since a removal can move the others. Going backward through the
-  // table means that few keys are shifted only to be removed.
-  for found in reverse doomed { _ = @remove(found.key, blank) }
-  doomed.size
-}
-
-// Takes the table apart, and hands over each key and its value in no particular order.
-pub fn Strays.drain(take self, blank: V, receive: fn(Int, take V)) {
-  Strays { tags, slots, .. } = take self
-  var rest = take slots
-  each_occupied(tags[..rest.size], at => receive(rest[at].key, replace(edit rest[at].value, blank)))
-}
-
-fn each_occupied(tags: [u8], visit: fn(Int)) {
-  for start in 0..tags.size by group_size {
-    var occupied = tags.load_le64(start) & high_bits
-    while occupied != 0 {
-      visit(start + occupied.trailing_zeros() / 8)
-      occupied &= occupied - 1
+// Removes the keys from `first` to `last`, inclusive, and hands each to `receive` with its value.
+pub fn Strays.remove_between(edit self, first: Int, last: Int, blank: V, receive: fn(Int, take V)) {
+  (low, high) = (max(first, @lowest), min(last, @highest))
+  if @size == 0 or low > high { return }
+  if i128(high) - low < @scan_cost() {
+    for key in low..=high {
+      if @remove(key, blank) is some(value) { receive(key, value) }
     }
+
+    return
   }
+
+  var lowest = Int.max_value(), highest = Int.min_value(), removed = 0, tombstones = 0
+  for group, edit tags in @groups {
+    is_full = lanes_with(tags, vacant) == 0
+    each_lane(occupied_lanes(tags), lane => {
+      edit slot = @slots[group * group_size + lane]
+      if low <= slot.key <= high {
+        tags[lane] = if is_full { tombstone } else { vacant }
+        tombstones += Int(is_full)
+        removed += 1
+        receive(slot.key, replace(edit slot.value, blank))
+      } else {
+        (lowest, highest) = (min(lowest, slot.key), max(highest, slot.key))
+      }
+    })
+  }
+
+  (@lowest, @highest) = (lowest, highest)
+  @tombstones += tombstones
+  @size -= removed
 }

@@ -1,48 +1,73 @@
+import random
+
 fn Strays.get(self, key: Int) -> V? { @value_at(try @find(key)) }
 
-// The number of slots between each key and the start of its probe, added up.
+// The number of groups that are passed over on the way to each key, added up.
 fn Strays.displacement(self) -> Int {
   var total = 0
-  @each_key((key, at) => { total += @wrapped(at - @home(hash(key, @seed))) })
+  @each_key((key, at) => {
+    var group = @first_group(@place_of(key))
+    while group != at / group_size {
+      group = @next_group(group, key)
+      total += 1
+    }
+  })
+
   total
 }
 
-type Key = Int where -8 <= it < 8
-type Step = add(Key, Text) | remove(Key)
+type Key = Int where -32 <= it < 32
+type Step = add(Key, Text) | add_run(Key, Key) | remove(Key) | remove_between(Key, Key) | shrink
 
-// The table is small enough to fill up, so probes collide and wrap around its end.
-test "it behaves like a Map" (seed: u64, is_tiny: Bool, steps: List<Step>) {
-  var table = Strays<Text>.new(if is_tiny { 6 } else { 12 }, "", seed), model = Map<Int, Text>()
-  for step in steps {
-    match step {
-      :add(key, value) => if not model.has(key) and not table.is_full() {
-        expect table.add(key, value) == table.find(key)
-        model[key] = value
-      }
-      :remove(key) => expect table.remove(key, "") == model.swap_remove(key)
-    }
+type Pair { table: Strays<Text>, model: Map<Int, Text> = Map() }
 
-    expect table.size == model.size
-    for key in -8..8 { expect table.get(key) == model.get(key) }
-  }
-
-  var drained = List<(Int, Text)>()
-  table.drain("", (key, take value) => drained.push((key, value)))
-  expect drained.size == model.size and Map.of_pairs(drained) == model
+fn Pair.add(edit self, key: Int, value: Str) {
+  if @model.has(key) { return }
+  expect @table.add(key, value, "") == @table.find(key)
+  @model[key] = value
 }
 
-test "keys that all start at the last slot are found after any one is removed" {
-  var table = Strays<Int>.new(24, 0, 0), keys = List<Int>(), candidate = 0
-  while not table.is_full() {
-    if table.home(hash(candidate, 0)) == table.slots.size - 1 {
-      table.add(candidate, -candidate)
+fn Pair.apply(edit self, step: Step) {
+  match step {
+    :add(key, value) => @add(key, value)
+    :add_run(first, last) => for key in first..=last { @add(key, "{key}") }
+    :remove(key) => expect @table.remove(key, "") == @model.swap_remove(key)
+    :remove_between(first, last) => {
+      @table.remove_between(first, last, "", (key, take value) => {
+        expect first <= key <= last and @model.swap_remove(key) == value
+      })
+
+      expect not @model.any((key, _) => first <= key <= last)
+    }
+    :shrink => @table.shrink_to_fit("")
+  }
+
+  expect @table.size == @model.size
+  for key in -32..32 { expect @table.get(key) == @model.get(key) }
+  expect @model.all((key, _) => @table.lowest <= key <= @table.highest)
+  for at, slot in @table.slots {
+    expect @table.groups[at / group_size][at % group_size] > tombstone or slot.value == ""
+  }
+}
+
+// The table is small, and runs fill whole groups, so probes collide and leave tombstones.
+test "it behaves like a Map" (seed: u64, steps: List<Step>) {
+  var pair = Pair { table: Strays.new(0, "", seed) }
+  for step in steps { pair.apply(step) }
+}
+
+test "keys that all start at the last group are found after any one is removed" {
+  var table = Strays<Int>.new(48, 0, 0), keys = List<Int>(), candidate = 0
+  while keys.size < 48 {
+    if table.first_group(table.place_of(candidate)) == table.groups.size - 1 {
+      table.add(candidate, -candidate, 0)
       keys.push(candidate)
     }
 
     candidate += 1
   }
 
-  removed = keys[each(0..24)]
+  removed = keys[each(0..48)]
   expect table.remove(removed, 0) == -removed
   for key in keys {
     expect table.get(key) == if key == removed { none } else { some(-key) }
@@ -51,21 +76,61 @@ test "keys that all start at the last slot are found after any one is removed" {
 
 test "the key that a vacant slot holds isn't found" (seed: u64) {
   var table = Strays<Int>.new(6, 0, seed)
-  for key in 1..=6 { table.add(key, key) }
+  for key in 1..=6 { table.add(key, key, 0) }
   expect table.find(0) is none
 }
 
-// Random keys are 1.5 slots from home on average, in a table that's three quarters full.
+test "keys that come and go don't grow the table, or fill it with tombstones" {
+  var table = Strays<Int>.new(0, 0, 0)
+  stride = each(1, 3, 1 << 20)
+  for n in 0..5000 {
+    table.add(n * stride, n, 0)
+    if n >= 190 { expect table.remove((n - 190) * stride, 0) == n - 190 }
+    expect table.groups.flat_map(tags => tags[..].list()).count(tag => tag == vacant) >= 2
+  }
+
+  expect table.slots.size == 256 and table.size == 190
+}
+
+test "every key survives the table's growing and shrinking" {
+  var table = Strays<Int>.new(0, 0, 0), rng = random.new(1)
+  keys = List.filled_by(5000, n => if n % 2 == 0 { n / 2 } else { Int.wrap(rng.next()) })
+  for key in keys { table.add(key, ~key, 0) }
+  expect keys.all(key => table.get(key) == ~key)
+  table.remove_between(100, Int.max_value(), 0, (_, take _value) => {})
+  table.shrink_to_fit(0)
+  expect table.slots.size == 2048
+  expect keys.all(key => table.get(key) == if key < 100 { some(~key) } else { none })
+}
+
+test "consecutive keys are all in their first group" {
+  var table = Strays<Int>.new(3072, 0, 0)
+  first = each(0, 1 << 50, Int.min_value())
+  for n in 0..3072 { table.add(first + n, n, 0) }
+  expect table.displacement() == 0
+}
+
+// These tables are three quarters full.
 test "keys with a regular stride don't pile up" {
   stride = each(1, 3, 1000, 1_000_000_007, 832_040) * (1 << each(0, 6, 16, 21))
   var table = Strays<Int>.new(3072, 0, 0)
-  for n in -1536..1536 { table.add(n * stride, n) }
-  expect table.is_full() and table.displacement() < 3 * table.size
+  for n in -1536..1536 { table.add(n * stride, n, 0) }
+  expect table.slots.size == 4096 and table.displacement() < 2 * table.size
 }
 
 test "keys that differ only in their highest bits don't pile up" {
   shift = each(32, 40, 48, 52)
   var table = Strays<Int>.new(3072, 0, 0)
-  for n in -1536..1536 { table.add(n * (1 << shift), n) }
-  expect table.displacement() < 3 * table.size
+  for n in -1536..1536 { table.add(n * (1 << shift), n, 0) }
+  expect table.displacement() < 2 * table.size
+}
+
+test "keys that are chosen to share their first group don't pile up" {
+  var table = Strays<Int>.new(768, 0, 0), key = 0
+  while table.size < 768 {
+    if table.first_group(table.place_of(key)) == 0 { table.add(key, 0, 0) }
+    key += 1
+  }
+
+  expect table.displacement() < 2 * table.size
 }
