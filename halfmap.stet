@@ -94,8 +94,8 @@ pub fn HalfMap.remove_between(edit self, first: Int, last: Int) -> ignorable Siz
   removed
 }
 
-// Returns every key and its value, in ascending order, as in `for (key, value) in map.iter()`. Each
-// call sorts the keys that are in the hash table.
+// Returns every key and its value, in ascending order, as in `for (key, value) in map.iter()`. Keys
+// in the hash table are sorted when the iterator reaches them.
 pub fn HalfMap.iter(self) -> Iter<V> { @between(Int.min_value(), Int.max_value()) }
 
 // Like `iter`, for the keys from `first` to `last`, inclusive. There are none if `first > last`.

@@ -84,14 +84,16 @@ pub fn Direct.remove_between(edit self, first: Int, last: Int, blank: V) -> Int 
 // bitmap's word number `word`.
 pub type Cursor { word: Int, bits: u64, high: Int }
 
+pub fn Cursor.empty() -> Cursor { Cursor { word: 0, bits: 0, high: 0 } }
+
 // Makes a cursor over the present keys from `first` to `last`, inclusive.
 pub fn Direct.cursor(self, first: Int, last: Int) -> Cursor {
-  (low, high) = @offsets_between(first, last) else return Cursor { word: 0, bits: 0, high: 0 }
+  (low, high) = @offsets_between(first, last) else return Cursor.empty()
   Cursor { word: low >> 6, bits: @present_between(low >> 6, low, high), high }
 }
 
 // Returns the offset of the next key.
-pub fn Cursor.next<V: Owned + Copy>(edit self, direct: Direct<V>) -> Int? {
+pub inline fn Cursor.next<V: Owned + Copy>(edit self, direct: Direct<V>) -> Int? {
   while @bits == 0 {
     if @word == @high >> 6 { return none }
     @word += 1

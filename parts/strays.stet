@@ -87,6 +87,8 @@ pub fn Strays.new(room: Int, blank: V, seed: u64) -> Strays<V> {
 
 pub fn Strays.slot_count(self) -> Int { @slots.size }
 
+pub fn Strays.prefetch(self, at: Int) { @slots.prefetch(at) }
+
 pub fn Strays.key_at(self, at: Int) -> Int { @slots[at].key }
 
 pub fn Strays.value_at(self, at: Int) -> edit V { @slots[at].value }
@@ -207,24 +209,6 @@ pub inline fn Strays.each_key(self, visit: fn(Int, Int)) {
 
 // The number of keys that can be looked up in about the time that a scan takes.
 pub fn Strays.scan_cost(self) -> Int { @groups.size + @size / 4 }
-
-// A key, and the position of its slot until the table next changes.
-pub data Found { key: Int, at: Int }
-
-// Returns the keys from `first` to `last`, inclusive, in no particular order.
-pub fn Strays.find_between(self, first: Int, last: Int) -> List<Found> {
-  var found = List<Found>()
-  (low, high) = (max(first, @lowest), min(last, @highest))
-  if i128(high) - low < @scan_cost() {
-    for key in low..=high {
-      if @find(key) is some(at) { found.push(Found { key, at }) }
-    }
-  } else {
-    @each_key((key, at) => if low <= key <= high { found.push(Found { key, at }) })
-  }
-
-  found
-}
 
 // Removes the keys from `first` to `last`, inclusive, and hands each to `receive` with its value.
 pub fn Strays.remove_between(edit self, first: Int, last: Int, blank: V, receive: fn(Int, take V)) {

@@ -1,45 +1,113 @@
 // Ascending iteration over both parts of a map.
+//
+// Nothing is done ahead of time, so a caller that stops early only pays for the part that it read.
+import ./blocks { block_size }
 import ./direct { Cursor, Direct }
-import ./strays { Found, Strays }
+import ./order
+import ./strays { Strays }
+
+// How far ahead the slot of a sorted stray is fetched.
+const strays_ahead = 16
 
 // An iterator over keys and their values, in ascending order. It borrows the map, so the map can't
 // be changed while it's in use.
 pub type Iter<V: Owned + Copy> {
   direct: read Direct<V>,
   strays: read Strays<V>,
-  cursor: Cursor,
-  // The strays to visit, in order. The first `below` of them come before the direct keys.
-  sorted: List<Found>,
-  below: Size,
+  // The next keys come from the cursor or from `batch`, and after those, from `rest`.
+  cursor: Cursor = Cursor.empty(),
   visited: Size = 0,
+  rest: Box<Rest>,
+}
+
+type Rest {
+  // The strays that were found last, as `order.sorted_between` gives them.
+  batch: List<u64> = [],
+  // The first key that hasn't been searched for, unless all have been.
+  first: Int?,
+  last: Int,
+  // How many more absent keys may be looked up, before it's better to scan the hash table.
+  patience: Int,
 }
 
 // Makes an iterator over the keys from `first` to `last`, inclusive.
-pub fn between<V: Owned + Copy>(
+pub inline fn between<V: Owned + Copy>(
   direct: Direct<V>,
   strays: Strays<V>,
   first: Int,
   last: Int,
 ) -> Iter<V> {
-  var sorted = if direct.covers(first, last) {
-    List<Found>()
-  } else {
-    strays.find_between(first, last)
+  rest = Rest {
+    first: if first <= last { first } else { none },
+    last,
+    patience: strays.scan_cost() / 16,
   }
 
-  sorted.sort_by_int(found => found.key)
-  below = sorted.partition_point(found => found.key < direct.base)
-  Iter { direct, strays, cursor: direct.cursor(first, last), sorted, below }
+  Iter { direct, strays, rest: Box.of(rest) }
 }
 
 pub Iter<V> is Iterator {
-  fn next(edit self) -> (Int, read V)? {
-    if @visited >= @below and @cursor.next(@direct) is some(offset) {
-      return (@direct.base + offset, @direct.value_at(offset))
+  inline fn next(edit self) -> (Int, read V)? {
+    loop {
+      if @cursor.next(@direct) is some(offset) {
+        return (@direct.base + offset, @direct.value_at(offset))
+      }
+
+      if @rest.batch.get(@visited) is some(item) {
+        if @rest.batch.get(@visited + strays_ahead) is some(later) {
+          @strays.prefetch(order.position_of(@strays, later))
+        }
+
+        @visited += 1
+        at = order.position_of(@strays, item)
+        return (@strays.key_at(at), @strays.value_at(at))
+      }
+
+      @cursor = try @rest.search(@direct, @strays)
+      @visited = 0
+    }
+  }
+}
+
+// Finds the next keys, as a cursor or a batch, of which either may be empty. Returns none at the
+// end.
+fn Rest.search<V: Owned + Copy>(edit self, direct: Direct<V>, strays: Strays<V>) -> Cursor? {
+  first = try @first
+  @batch.clear()
+  var last = @last
+  if direct.span.keys() is some((first_direct, last_direct)) {
+    if first < first_direct {
+      last = min(last, first_direct - 1)
+    } else if first <= last_direct {
+      @pass(min(last, last_direct))
+      return direct.cursor(first, last)
+    }
+  }
+
+  @search_strays(strays, first, last)
+  Cursor.empty()
+}
+
+// Consecutive strays are quicker to look up one by one than to sort, so that's tried first.
+fn Rest.search_strays<V: Owned + Copy>(edit self, strays: Strays<V>, first: Int, last: Int) {
+  (low, high) = (max(first, strays.lowest), min(last, strays.highest))
+  if low > high {
+    @pass(last)
+  } else if @patience > 0 or order.distance(low, high) < u64(strays.scan_cost()) {
+    end = low + Int(min(order.distance(low, high), block_size - 1))
+    for key in low..=end {
+      if strays.find(key) is some(at) { @batch.push(u64(at)) }
     }
 
-    found = try @sorted.get(@visited)
-    @visited += 1
-    (found.key, @strays.value_at(found.at))
+    @patience += 4 * @batch.size - block_size
+    @pass(end)
+  } else {
+    @batch = order.sorted_between(strays, low, high)
+    @pass(last)
   }
+}
+
+// Records that the keys up to this one have been searched for.
+fn Rest.pass(edit self, key: Int) {
+  @first = if key < @last { key + 1 } else { none }
 }
