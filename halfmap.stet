@@ -6,6 +6,7 @@ pub module
 import ./parts/blocks { Span, block_size, first_key, no_blocks }
 import ./parts/census
 import ./parts/direct { Direct }
+import ./parts/gap { Gap, no_gap }
 import ./parts/ranges { Tally }
 import ./parts/strays { Strays }
 import ./parts/walk
@@ -23,6 +24,7 @@ pub type HalfMap<V: Owned + Copy> {
   direct: Direct<V>,
   strays: Strays<V>,
   blank: V,
+  gap: Gap = no_gap,
   // Where the densest stretch was when the keys were last counted, to tell which way it's growing.
   densest: Span = no_blocks,
   // The map needs more room when a key would take the hash table past this many.
@@ -85,11 +87,13 @@ pub fn HalfMap.remove(edit self, key: Int) -> ignorable V? {
 // Removes the keys from `first` to `last`, inclusive, and returns how many there were. There are
 // none if `first > last`. Unless the array covers the whole range, this may scan the hash table.
 pub fn HalfMap.remove_between(edit self, first: Int, last: Int) -> ignorable Size {
-  var removed = @direct.remove_between(first, last, @blank)
-  if not @direct.covers(first, last) {
-    @strays.remove_between(first, last, @blank, (_, take _value) => { removed += 1 })
+  (low, high) = @gap.trim(first, last) else return 0
+  var removed = @direct.remove_between(low, high, @blank)
+  if not @direct.covers(low, high) {
+    @strays.remove_between(low, high, @blank, (_, take _value) => { removed += 1 })
   }
 
+  @gap.include(first, last, @size)
   @size -= removed
   removed
 }
@@ -100,7 +104,8 @@ pub fn HalfMap.iter(self) -> Iter<V> { @between(Int.min_value(), Int.max_value()
 
 // Like `iter`, for the keys from `first` to `last`, inclusive. There are none if `first > last`.
 pub fn HalfMap.between(self, first: Int, last: Int) -> Iter<V> {
-  walk.between(@direct, @strays, first, last)
+  (low, high) = @gap.trim(first, last) else (1, 0)
+  walk.between(@direct, @strays, low, high)
 }
 
 // Removes every key, and releases the memory that they took.
@@ -126,6 +131,7 @@ fn HalfMap.needs_room_for(self, key: Int) -> Bool {
 fn HalfMap.add(edit self, key: Int, take value: V) {
   if @needs_room_for(key) { @make_room() }
   @store(key, value)
+  @gap.exclude(key)
   @size += 1
 }
 

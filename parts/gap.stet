@@ -1,0 +1,49 @@
+// Remembers one range that has no keys, because it was removed.
+//
+// Callers often expire everything up to a cutoff that keeps rising. Each removal then only has to
+// look at the keys past the last cutoff, and not at the whole bitmap and hash table again.
+
+// The keys from `first` to `last`, inclusive. There are none if `first > last`.
+pub type Gap { first: Int, last: Int }
+
+pub const no_gap = Gap { first: Int.max_value(), last: Int.min_value() }
+
+// Records that a key is being stored. The wider side of the gap is kept.
+pub inline fn Gap.exclude(edit self, key: Int) {
+  if key <= @last and key >= @first { self = @without(key) }
+}
+
+fn Gap.without(self, key: Int) -> Gap {
+  if @first == @last {
+    no_gap
+  } else if i128(key) - @first >= i128(@last) - key {
+    Gap { first: @first, last: key - 1 }
+  } else {
+    Gap { first: key + 1, last: @last }
+  }
+}
+
+// Records that a range has been emptied, in a map that has `map_size` keys. It replaces a gap that
+// it doesn't touch if it's wider, or wide enough to be slow to search again.
+pub fn Gap.include(edit self, first: Int, last: Int, map_size: Size) {
+  if first > last { return }
+  if first <= i128(@last) + 1 and @first <= i128(last) + 1 {
+    self = Gap { first: min(@first, first), last: max(@last, last) }
+  } else if i128(last) - first >= min(i128(@last) - @first, map_size) {
+    self = Gap { first, last }
+  }
+}
+
+// Returns the ends of a range, after taking off any end of it that's in the gap. Returns none if
+// nothing is left.
+pub fn Gap.trim(self, first: Int, last: Int) -> (Int, Int)? {
+  if first > last { return none }
+  match (@has(first), @has(last)) {
+    (true, true) => none
+    (true, false) => (@last + 1, last)
+    (false, true) => (first, @first - 1)
+    (false, false) => (first, last)
+  }
+}
+
+fn Gap.has(self, key: Int) -> Bool { @first <= key <= @last }
