@@ -1,87 +1,108 @@
 // Counts a map's keys by block.
-import ./blocks { Span, block_of, no_blocks }
+import sorted/numbers
+import ./blocks { Span, block_of, end_of_blocks, lowest_block, no_blocks }
 import ./direct { Direct }
 import ./ranges { Tally, half_block }
-import ./strays { Strays, hash }
+import ./strays { Strays, group_size, hash }
+
+const sample_size = 256
 
 // Returns the number of keys in each block that has any, in ascending order. It may leave out the
-// blocks below and above all of those that are over half full, since the densest span starts and
-// ends with such a block. That saves sorting keys that are merely scattered.
+// strays below and above all of the blocks that are over half full, since the densest span starts
+// and ends with such a block. That saves sorting keys that are merely scattered.
 pub fn tally_blocks<V: Owned + Copy>(direct: Direct<V>, strays: Strays<V>) -> List<Tally> {
-  span = direct.span.joined(crowded_span(strays))
-  if span.width() <= direct.span.width() + strays.size {
-    tally_in_array(direct, strays, span)
-  } else {
-    tally_by_sorting(direct, strays, span)
-  }
+  tally_with_zone(direct, strays, busiest_zone(strays))
 }
 
-// Returns a span that has every block that's over half full of strays.
-//
-// Blocks share counters by their hash. That can only make a count too high, and so the span too
-// wide.
-fn crowded_span<V: Owned + Copy>(strays: Strays<V>) -> Span {
-  // There are 4 to 8 keys for each counter, so scattered keys hardly ever fill one.
-  bits = max((strays.size / 8).bit_width(), 1)
-  var counters = List.filled(1 << bits, u8(0)), crowded = no_blocks
+// The strays in `zone` are counted in an array, with a byte for each block, and the others by
+// sorting. So the zone only affects the speed.
+fn tally_with_zone<V: Owned + Copy>(
+  direct: Direct<V>,
+  strays: Strays<V>,
+  zone: Span,
+) -> List<Tally> {
+  var counts = List.filled(zone.width(), u8(0)), others = List<Int>()
   strays.each_key((key, _) => {
     block = block_of(key)
-    edit counter = counters[Int(hash(block, strays.seed) >> (64 - bits))]
-    if counter < half_block {
-      counter += 1
+    if counts.get(block - zone.first) is some(count) {
+      counts[block - zone.first] = count + 1
     } else {
-      crowded = crowded.joined(Span { first: block, end: block + 1 })
+      others.push(block)
     }
   })
 
-  crowded
-}
-
-// This takes a byte for each block of the span, so it's for one that's narrow.
-fn tally_in_array<V: Owned + Copy>(
-  direct: Direct<V>,
-  strays: Strays<V>,
-  span: Span,
-) -> List<Tally> {
-  var counts = List.filled(span.width(), u8(0))
-  for block in direct.span.first..direct.span.end {
-    counts[block - span.first] = u8(direct.keys_in(block))
-  }
-
-  if span != direct.span {
-    strays.each_key((key, _) => if span.has(block_of(key)) {
-      counts[block_of(key) - span.first] += 1
-    })
-  }
+  span = direct.span.joined(crowded_part(zone, counts)).joined(crowded_span(others, strays.seed))
+  others.retain(block => span.has(block))
+  numbers.sort_ints(edit others)
 
   var tallies = List<Tally>()
-  for at, keys in counts {
-    if keys > 0 { tallies.push(Tally { block: span.first + at, keys }) }
+  below_zone = others.partition_point(block => block < zone.first)
+  tally_runs(edit tallies, others[..below_zone])
+  for block in max(zone.first, span.first)..min(zone.end, span.end) {
+    keys = counts[block - zone.first]
+    if keys > 0 { tallies.push(Tally { block, keys }) }
   }
 
-  tallies
-}
-
-fn tally_by_sorting<V: Owned + Copy>(
-  direct: Direct<V>,
-  strays: Strays<V>,
-  span: Span,
-) -> List<Tally> {
-  var sorted = List<Int>()
-  strays.each_key((key, _) => if span.has(block_of(key)) { sorted.push(block_of(key)) })
-  sorted.sort_by_int(block => block)
+  tally_runs(edit tallies, others[below_zone..])
 
   // No block has both direct keys and strays, so the strays are all below the array or above it.
-  below = sorted.partition_point(block => block < direct.span.first)
-  var tallies = List<Tally>()
-  tally_runs(edit tallies, sorted[..below])
+  above = tallies.split_off(tallies.partition_point(tally => tally.block < direct.span.first))
   for block in direct.span.first..direct.span.end {
     keys = direct.keys_in(block)
     if keys > 0 { tallies.push(Tally { block, keys }) }
   }
 
-  tally_runs(edit tallies, sorted[below..])
+  tallies.extend(above)
   tallies
+}
+
+// Guesses from a sample where most strays are. The span has about as many blocks as there are
+// strays at most, so that counting in it takes no longer than reading them.
+fn busiest_zone<V: Owned + Copy>(strays: Strays<V>) -> Span {
+  var sample = List<Int>()
+  for at in 0..strays.slot_count() by max(strays.slot_count() / sample_size, group_size) + 1 {
+    if strays.is_occupied(at) { sample.push(block_of(strays.key_at(at))) }
+  }
+
+  if sample.is_empty() { return no_blocks }
+  sample.sort()
+  var best = (0, 0), start = 0
+  for at, block in sample {
+    while block - sample[start] > strays.size { start += 1 }
+    if at - start > best.1 - best.0 { best = (start, at) }
+  }
+
+  // The sample misses the ends of a cluster.
+  (first, last) = (sample[best.0], sample[best.1])
+  margin = (last - first) / 8 + 4
+  Span { first: max(first - margin, lowest_block), end: min(last + margin, end_of_blocks) }
+}
+
+// Returns the smallest span that has every block of a zone that's over half full.
+fn crowded_part(zone: Span, counts: [u8]) -> Span {
+  first = counts.find_where(count => count > half_block) else return no_blocks
+  last = counts.find_last_where(count => count > half_block) else first
+  Span { first: zone.first + first, end: zone.first + last + 1 }
+}
+
+// Takes the block of each key, and returns a span that has every one that's over half full.
+//
+// Blocks share counters by their hash. That can only make a count too high, and so the span too
+// wide.
+fn crowded_span(blocks: [Int], seed: u64) -> Span {
+  // There are 4 to 8 keys for each counter, so scattered keys hardly ever fill one.
+  bits = max((blocks.size / 8).bit_width(), 1)
+  var counters = List.filled(1 << bits, u8(0)), crowded = no_blocks
+  for block in blocks {
+    edit counter = counters[Int(hash(block, seed) >> (64 - bits))]
+    if counter < half_block {
+      counter += 1
+    } else {
+      crowded = crowded.joined(Span { first: block, end: block + 1 })
+    }
+  }
+
+  crowded
 }
 
 // Adds a tally for each run of equal numbers.

@@ -1,5 +1,4 @@
 import random
-import ./blocks { end_of_blocks, lowest_block }
 
 // Splits keys between the two parts, with `span` as the array.
 fn parts_of(keys: [Int], span: Span, seed: u64) -> (Direct<Int>, Strays<Int>) {
@@ -33,15 +32,27 @@ test "no count is wrong, and what's left out doesn't change the densest span" (s
 
   first = rng.below(8) - 4
   (direct, strays) = parts_of(keys, Span { first, end: first + rng.below(4) }, seed)
-  tallies = tally_blocks(direct, strays)
   plain = plain_tallies(keys)
-  expect tallies.is_sorted_by(tally => tally.block) and tallies.all(tally => plain.has(tally))
-  expect ranges.densest(tallies).span == ranges.densest(plain).span
+  zones = [no_blocks, Span { first: -1000, end: 1000 }, Span { first: rng.below(6) - 3, end: 3 }]
+  for tallies in zones.map(zone => tally_with_zone(direct, strays, zone))
+      + [tally_blocks(direct, strays)] {
+    expect ranges.densest(tallies).span == ranges.densest(plain).span
 
-  everything = Span { first: lowest_block, end: end_of_blocks }
-  expect tally_by_sorting(direct, strays, everything) == plain
-  middle = plain.filter(tally => -1000 <= tally.block < 1000)
-  expect tally_in_array(direct, strays, Span { first: -1000, end: 1000 }) == middle
+    // Nothing is left out between the first and last blocks that matter.
+    needed = plain.filter(tally => tally.keys > 32 or direct.span.has(tally.block))
+    expect needed.all(tally => tallies.has(tally))
+    if tallies.first() is some(low) and tallies.last() is some(high) {
+      expect tallies == plain.filter(tally => low.block <= tally.block <= high.block)
+    }
+  }
+}
+
+test "a cluster among scattered keys is counted without sorting" {
+  var rng = random.new(1)
+  cluster = List.filled_by(5000, n => (1 << 40) + 3 * n)
+  (_, strays) = parts_of(List.filled_by(5000, _ => rng.below(1 << 60)) + cluster, no_blocks, 0)
+  zone = busiest_zone(strays)
+  expect cluster.all(key => zone.has(block_of(key))) and zone.width() < 400
 }
 
 test "scattered keys aren't tallied" {

@@ -89,6 +89,8 @@ pub fn Strays.slot_count(self) -> Int { @slots.size }
 
 pub fn Strays.prefetch(self, at: Int) { @slots.prefetch(at) }
 
+pub fn Strays.is_occupied(self, at: Int) -> Bool { @groups[at >> 4][at & 15] > tombstone }
+
 pub fn Strays.key_at(self, at: Int) -> Int { @slots[at].key }
 
 pub fn Strays.value_at(self, at: Int) -> edit V { @slots[at].value }
