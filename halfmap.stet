@@ -89,7 +89,7 @@ pub fn HalfMap.remove(edit self, key: Int) -> ignorable V? {
 pub fn HalfMap.remove_between(edit self, first: Int, last: Int) -> ignorable Size {
   (low, high) = @gap.trim(first, last) else return 0
   var removed = @direct.remove_between(low, high, @blank)
-  if not @direct.covers(low, high) {
+  if not (@direct.covers(low) and @direct.covers(high)) {
     @strays.remove_between(low, high, @blank, (_, take _value) => { removed += 1 })
   }
 
@@ -124,7 +124,7 @@ pub fn HalfMap.compact(edit self) {
 pub fn HalfMap.direct_range(self) -> (Int, Int)? { @direct.span.keys() }
 
 fn HalfMap.needs_room_for(self, key: Int) -> Bool {
-  @direct.offset_of(key) is none and @strays.size >= @stray_limit
+  not @direct.covers(key) and @strays.size >= @stray_limit
 }
 
 // Stores a key that isn't in the map yet.
@@ -137,8 +137,8 @@ fn HalfMap.add(edit self, key: Int, take value: V) {
 
 // Puts an absent key in the part where it belongs, which has to have room for it.
 inline fn HalfMap.store(edit self, key: Int, take value: V) {
-  if @direct.offset_of(key) is some(offset) {
-    @direct.add(offset, value)
+  if @direct.covers(key) {
+    @direct.add(key, value, @blank)
   } else {
     @strays.add(key, value, @blank)
   }
@@ -160,7 +160,7 @@ fn HalfMap.move_keys(edit self, tallies: [Tally], span: Span, spare: Int) {
     @direct.move_to(span, @blank, (key, take value) => { @strays.add(key, value, @blank) })
     if span.keys() is some((first, last)) {
       @strays.remove_between(first, last, @blank, (key, take value) => {
-        @direct.add(key - first, value)
+        @direct.add(key, value, @blank)
       })
     }
   }

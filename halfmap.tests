@@ -131,7 +131,7 @@ test "removing a range removes its keys and no others" {
 test "removing a range lets go of its values" {
   var map = map_with_edges()
   map.remove_between(-100, 100)
-  for key in -100..=100 { expect map.direct.value_at(key + 128) == "" }
+  for key in -100..=100 { expect map.direct.value_of(key) == "" }
 }
 
 test "compacting gives up a range that removals have thinned out" {
@@ -176,14 +176,14 @@ test "nearly consecutive keys end up in the array, wherever they are and however
 
   var n = 0
   while map.cost_of_put(-(1 << 60) + n * 1000, 0) == 0 { n += 1 }
-  expect keys.count(key => map.direct.offset_of(key) is none) < 64
+  expect keys.count(key => not map.direct.covers(key)) < 64
 }
 
 test "consecutive keys mostly go straight into the array" {
   var map = HalfMap<Int>.new(0), hashed = 0
   for key in arranged(run(5000, 50_000), each(Order.ascending, :descending, :outward)) {
     map.put(key, key)
-    if map.direct.offset_of(key) is none { hashed += 1 }
+    if not map.direct.covers(key) { hashed += 1 }
   }
 
   expect hashed < 50_000 / 4

@@ -5,11 +5,7 @@ fn parts_of(keys: [Int], span: Span, seed: u64) -> (Direct<Int>, Strays<Int>) {
   var direct = Direct<Int>.new(), strays = Strays<Int>.new(keys.size, 0, seed)
   direct.move_to(span, 0, (_, take _value) => {})
   for key in keys {
-    if direct.offset_of(key) is some(offset) {
-      direct.add(offset, 0)
-    } else {
-      strays.add(key, 0, 0)
-    }
+    if direct.covers(key) { direct.add(key, 0, 0) } else { strays.add(key, 0, 0) }
   }
 
   (direct, strays)

@@ -1,73 +1,110 @@
 // The array for the keys of one span of blocks, and the bitmap that says which of them are present.
-import ./blocks { Span, block_size, first_key, no_blocks }
+//
+// A list can only grow cheaply at its end. So the array is stored backward while its span is
+// growing downward, and the end of it isn't stored until a key arrives there.
+import ./blocks { Block, Span, block_of, block_size, first_key, no_blocks }
+
+// The lists are lengthened by this many blocks at a time, which stay in the cache until they're
+// used.
+const blocks_per_step = 32
 
 pub type Direct<V: Owned + Copy> {
   pub readonly span: Span = no_blocks,
-  // The key at offset 0.
-  pub readonly base: Int = 0,
-  // There's a value for each key of the span. An absent key has the map's blank value.
+  // This is -1 if the array is stored backward, and otherwise 0. An exclusive or with -1 reverses
+  // the order of all Ints, and maps whole blocks to whole blocks.
+  flip: Int = 0,
+  // The flipped key at offset 0.
+  origin: Int = 0,
+  // An absent key has the map's blank value.
   values: List<V> = [],
-  // There's a word for each block, with the block's first key in its lowest bit.
+  // There's a word for each block of `values`, with the first offset in its lowest bit.
   present: List<u64> = [],
+  // The number of blocks that `values` has memory for.
+  reserved: Int = 0,
 }
 
 pub fn Direct.new() -> Direct<V> { Direct {} }
 
-fn bit(offset: Int) -> u64 { u64(1) << (offset & 63) }
+inline fn bit(offset: Int) -> u64 { u64(1) << (offset & 63) }
 
-// Returns a key's position in the array, if it's in the span. It needn't be present.
-pub fn Direct.offset_of(self, key: Int) -> Int? {
-  // The span doesn't pass either end of Int, so a difference that wraps never lands inside it.
-  offset = key -% @base
+// The span doesn't pass either end of Int, so a difference that wraps never lands inside it.
+inline fn Direct.distance_to(self, key: Int) -> Int { (key ^ @flip) -% @origin }
+
+// Returns a key's position in the array, if that part is stored. The key needn't be present.
+pub inline fn Direct.offset_of(self, key: Int) -> Int? {
+  offset = @distance_to(key)
   if 0 <= offset < @values.size { offset } else { none }
 }
 
-pub fn Direct.is_present(self, offset: Int) -> Bool { (@present[offset >> 6] & bit(offset)) != 0 }
+pub inline fn Direct.is_present(self, offset: Int) -> Bool {
+  (@present[offset >> 6] & bit(offset)) != 0
+}
 
-pub fn Direct.value_at(self, offset: Int) -> edit V { @values[offset] }
+pub inline fn Direct.value_at(self, offset: Int) -> edit V { @values[offset] }
 
-// The number of keys that are present in one of the span's blocks.
-pub fn Direct.keys_in(self, block: Int) -> Int { @present[block - @span.first].count_ones() }
+// Whether a key belongs in the array.
+pub inline fn Direct.covers(self, key: Int) -> Bool { @span.has(block_of(key)) }
+
+// The position of a block's word in the bitmap, which may be outside it.
+inline fn Direct.word_of(self, block: Block) -> Int { (block ^ @flip) - (@origin >> 6) }
+
+// The number of keys that are present in a block.
+pub fn Direct.keys_in(self, block: Block) -> Int {
+  if @present.get(@word_of(block)) is some(bits) { bits.count_ones() } else { 0 }
+}
 
 // Stores the value of a key that's absent.
-pub fn Direct.add(edit self, offset: Int, take value: V) {
+pub inline fn Direct.add_at(edit self, offset: Int, take value: V) {
   @values[offset] = value
   @present[offset >> 6] |= bit(offset)
 }
 
-pub fn Direct.remove(edit self, offset: Int, blank: V) -> V? {
+// Stores the value of a key that's absent, and that may be in the part of the span that isn't
+// stored.
+pub inline fn Direct.add(edit self, key: Int, take value: V, blank: V) {
+  offset = @distance_to(key)
+  if offset >= @values.size {
+    @lengthen(min((offset >> 6) + blocks_per_step, @span.width()), blank)
+  }
+
+  @add_at(offset, value)
+}
+
+fn Direct.lengthen(edit self, blocks: Int, blank: V) {
+  @values.grow_to(blocks * block_size, blank)
+  @present.grow_to(blocks, 0)
+}
+
+pub inline fn Direct.remove(edit self, offset: Int, blank: V) -> V? {
   if not @is_present(offset) { return none }
   @present[offset >> 6] &= ~bit(offset)
   replace(edit @values[offset], blank)
 }
 
-// Whether the span has both of these keys, and so every key between them.
-pub fn Direct.covers(self, first: Int, last: Int) -> Bool {
-  @offset_of(first) is not none and @offset_of(last) is not none
-}
-
-// Returns the first and last offsets of the keys from `first` to `last`, if the span has any.
-fn Direct.offsets_between(self, first: Int, last: Int) -> (Int, Int)? {
+// Returns the first and last of the keys from `first` to `last` that have an offset, if any do.
+pub fn Direct.stored_between(self, first: Int, last: Int) -> (Int, Int)? {
   if @values.is_empty() { return none }
-  low = max(first, @base)
-  high = min(last, @base + (@values.size - 1))
-  if low <= high { (low - @base, high - @base) } else { none }
+  (front, back) = (@origin ^ @flip, (@origin + (@values.size - 1)) ^ @flip)
+  (low, high) = (max(first, min(front, back)), min(last, max(front, back)))
+  if low <= high { (low, high) } else { none }
 }
 
-// Returns the bits of one word of the bitmap that stand for offsets from `low` to `high`.
-fn Direct.present_between(self, word: Int, low: Int, high: Int) -> u64 {
-  var bits = @present[word]
-  if word == low >> 6 { bits &= u64.max_value() <<% (low & 63) }
-  if word == high >> 6 { bits &= u64.max_value() >> (63 - (high & 63)) }
-  bits
+// Clears the bits of a block's word that stand for numbers outside `low` to `high`.
+inline fn clip(bits: u64, block: Int, low: Int, high: Int) -> u64 {
+  var kept = bits
+  if block == block_of(low) { kept &= u64.max_value() <<% (low & 63) }
+  if block == block_of(high) { kept &= u64.max_value() >> (63 - (high & 63)) }
+  kept
 }
 
 // Removes the keys from `first` to `last`, inclusive, and returns how many there were.
 pub fn Direct.remove_between(edit self, first: Int, last: Int, blank: V) -> Int {
-  (low, high) = @offsets_between(first, last) else return 0
+  (low_key, high_key) = @stored_between(first, last) else return 0
+  (from, to) = (@distance_to(low_key), @distance_to(high_key))
+  (low, high) = (min(from, to), max(from, to))
   var removed = 0
   for word in (low >> 6)..=(high >> 6) {
-    bits = @present_between(word, low, high)
+    bits = clip(@present[word], word, low, high)
     if bits == 0 { continue }
     @present[word] &= ~bits
     removed += bits.count_ones()
@@ -80,74 +117,79 @@ pub fn Direct.remove_between(edit self, first: Int, last: Int, blank: V) -> Int 
   removed
 }
 
-// A position among the present keys up to the offset `high`. `bits` has those that are left in the
-// bitmap's word number `word`.
-pub type Cursor { word: Int, bits: u64, high: Int }
-
-pub fn Cursor.empty() -> Cursor { Cursor { word: 0, bits: 0, high: 0 } }
-
-// Makes a cursor over the present keys from `first` to `last`, inclusive.
-pub fn Direct.cursor(self, first: Int, last: Int) -> Cursor {
-  (low, high) = @offsets_between(first, last) else return Cursor.empty()
-  Cursor { word: low >> 6, bits: @present_between(low >> 6, low, high), high }
+// Returns a bit for each key of a stored block that's present and is from `low` to `high`, with the
+// block's first key in the lowest bit.
+pub inline fn Direct.present_in(self, block: Block, low: Int, high: Int) -> u64 {
+  bits = @present[@word_of(block)]
+  clip(if @flip == 0 { bits } else { bits.reverse_bits() }, block, low, high)
 }
 
-// Returns the offset of the next key.
-pub inline fn Cursor.next<V: Owned + Copy>(edit self, direct: Direct<V>) -> Int? {
-  while @bits == 0 {
-    if @word == @high >> 6 { return none }
-    @word += 1
-    @bits = direct.present_between(@word, 0, @high)
-  }
-
-  offset = @word * block_size + @bits.trailing_zeros()
-  @bits &= @bits - 1
-  offset
-}
+// Returns the value of a key that's present.
+pub inline fn Direct.value_of(self, key: Int) -> edit V { @values[@distance_to(key)] }
 
 // Makes the array cover another span. Each key that's outside it is handed to `evict`.
 pub fn Direct.move_to(edit self, span: Span, blank: V, evict: fn(Int, take V)) {
   if span == @span { return }
-  for index in 0..@present.size {
-    if span.has(@span.first + index) { continue }
-    var bits = @present[index]
+  for word in 0..@present.size {
+    if span.has(((@origin >> 6) + word) ^ @flip) { continue }
+    var bits = @present[word]
     while bits != 0 {
-      offset = index * block_size + bits.trailing_zeros()
-      evict(@base + offset, replace(edit @values[offset], blank))
+      offset = word * block_size + bits.trailing_zeros()
+      evict((@origin + offset) ^ @flip, replace(edit @values[offset], blank))
       bits &= bits - 1
     }
   }
 
-  reframe(edit @values, @span, span, block_size, blank)
-  reframe(edit @present, @span, span, 1, 0)
+  if not span.overlaps(@span) {
+    self = Direct { span, origin: first_key(span.first) }
+  } else {
+    (growth_below, growth_above) = (@span.first - span.first, span.end - @span.end)
+    if @flip == 0 and growth_below > max(2 * growth_above, 0) { @turn_around(blank) }
+    if @flip != 0 and growth_above > max(2 * growth_below, 0) { @turn_around(blank) }
+    @reframe(span, blank)
+  }
+
+  // Memory is kept while the span stays about the same size, so that a sliding one isn't copied.
+  if @reserved > 2 * span.width() { @shrink_to_fit() }
+  @values.reserve_exact(span.width() * block_size - @values.size)
+  @reserved = max(@reserved, span.width())
+}
+
+fn Direct.turn_around(edit self, blank: V) {
+  @lengthen(@span.width(), blank)
+  @origin = ~(@origin + (@values.size - 1))
+  @flip = ~@flip
+  @values.reverse()
+  @present.reverse()
+  for edit bits in @present { bits = bits.reverse_bits() }
+}
+
+// Moves to a span that overlaps the present one. The blocks that they share keep their keys.
+fn Direct.reframe(edit self, span: Span, blank: V) {
+  front = if @flip == 0 { span.first } else { ~(span.end - 1) }
+  shift = front - (@origin >> 6)
+  shift_items(edit @values, shift * block_size, span.width() * block_size, blank)
+  shift_items(edit @present, shift, span.width(), 0)
   @span = span
-  @base = first_key(span.first)
+  @origin = first_key(front)
+}
+
+// Drops `shift` items from the front of a list, or adds fillers there if it's negative. The list is
+// left with no more than `limit` items.
+fn shift_items<T: Owned + Copy>(edit items: List<T>, shift: Int, limit: Int, filler: T) {
+  items.truncate(shift + limit)
+  if shift >= 0 {
+    items.remove_range(0, min(shift, items.size))
+  } else {
+    var longer = List.filled(-shift, filler)
+    longer.reserve_exact(limit + shift)
+    longer.append(items.take())
+    items = longer
+  }
 }
 
 pub fn Direct.shrink_to_fit(edit self) {
   @values.shrink_to_fit()
   @present.shrink_to_fit()
-}
-
-// Turns a list with `per_block` items for each block of one span into such a list for another.
-// The blocks that they share keep their items, and the new blocks get `filler`.
-fn reframe<T: Owned + Copy>(edit items: List<T>, from: Span, to: Span, per_block: Int, filler: T) {
-  size = to.width() * per_block
-  if not from.overlaps(to) {
-    items = List.filled(size, filler)
-    return
-  }
-
-  // A list that grows keeps its spare capacity, so that one that grows a little at a time isn't
-  // copied each time.
-  is_shrinking = size < items.size
-  items.truncate((to.end - from.first) * per_block)
-  if to.first > from.first { items.remove_range(0, (to.first - from.first) * per_block) }
-  items.reserve(size - items.size)
-  if to.first < from.first {
-    items.replace_range(0, 0, List.filled((from.first - to.first) * per_block, filler))
-  }
-
-  items.grow_to(size, filler)
-  if is_shrinking { items.shrink_to_fit() }
+  @reserved = @present.size
 }

@@ -1,8 +1,8 @@
 // Ascending iteration over both parts of a map.
 //
 // Nothing is done ahead of time, so a caller that stops early only pays for the part that it read.
-import ./blocks { block_size }
-import ./direct { Cursor, Direct }
+import ./blocks { block_of, block_size, first_key }
+import ./direct { Direct }
 import ./order
 import ./strays { Strays }
 
@@ -15,10 +15,15 @@ pub type Iter<V: Owned + Copy> {
   direct: read Direct<V>,
   strays: read Strays<V>,
   // The next keys come from the cursor or from `batch`, and after those, from `rest`.
-  cursor: Cursor = Cursor.empty(),
+  cursor: Cursor = no_cursor,
   visited: Size = 0,
   rest: Box<Rest>,
 }
+
+// A block of the array, with a bit for each key that's yet to be visited.
+type Cursor { first_key: Int, bits: u64 }
+
+const no_cursor = Cursor { first_key: 0, bits: 0 }
 
 type Rest {
   // The strays that were found last, as `order.sorted_between` gives them.
@@ -49,8 +54,10 @@ pub inline fn between<V: Owned + Copy>(
 pub Iter<V> is Iterator {
   inline fn next(edit self) -> (Int, read V)? {
     loop {
-      if @cursor.next(@direct) is some(offset) {
-        return (@direct.base + offset, @direct.value_at(offset))
+      if @cursor.bits != 0 {
+        key = @cursor.first_key | @cursor.bits.trailing_zeros()
+        @cursor.bits &= @cursor.bits - 1
+        return (key, @direct.value_of(key))
       }
 
       if @rest.batch.get(@visited) is some(item) {
@@ -79,13 +86,32 @@ fn Rest.search<V: Owned + Copy>(edit self, direct: Direct<V>, strays: Strays<V>)
     if first < first_direct {
       last = min(last, first_direct - 1)
     } else if first <= last_direct {
-      @pass(min(last, last_direct))
-      return direct.cursor(first, last)
+      return @search_array(direct, first, min(last, last_direct))
     }
   }
 
   @search_strays(strays, first, last)
-  Cursor.empty()
+  no_cursor
+}
+
+fn Rest.search_array<V: Owned + Copy>(
+  edit self,
+  direct: Direct<V>,
+  first: Int,
+  last: Int,
+) -> Cursor {
+  if direct.stored_between(first, last) is some((low, high)) {
+    for block in block_of(low)..=block_of(high) {
+      bits = direct.present_in(block, low, high)
+      if bits != 0 {
+        @pass(first_key(block) + (block_size - 1))
+        return Cursor { first_key: first_key(block), bits }
+      }
+    }
+  }
+
+  @pass(last)
+  no_cursor
 }
 
 // Consecutive strays are quicker to look up one by one than to sort, so that's tried first.
