@@ -48,10 +48,10 @@ pub fn HalfMap.new(take blank: V, seed: u64 = 0) -> HalfMap<V> {
 
 pub fn HalfMap.is_empty(self) -> Bool { @size == 0 }
 
-pub fn HalfMap.has(self, key: Int) -> Bool { @get(key) is not none }
+pub inline fn HalfMap.has(self, key: Int) -> Bool { @get(key) is not none }
 
 // Returns the value itself and not a copy, so `if edit map.get(key) is some(value)` can change it.
-pub fn HalfMap.get(self, key: Int) -> edit V? {
+pub inline fn HalfMap.get(self, key: Int) -> edit V? {
   if @direct.offset_of(key) is some(offset) {
     if @direct.is_present(offset) { @direct.value_at(offset) } else { none }
   } else {
@@ -60,20 +60,47 @@ pub fn HalfMap.get(self, key: Int) -> edit V? {
 }
 
 // Sets a key's value. Returns the value that it replaces, or none if the key is new.
-pub fn HalfMap.put(edit self, key: Int, take value: V) -> ignorable V? {
-  if edit @get(key) is some(stored) { return replace(edit stored, value) }
-  @add(key, value)
+pub inline fn HalfMap.put(edit self, key: Int, take value: V) -> ignorable V? {
+  if @direct.offset_of(key) is some(offset) {
+    @direct.prefetch(offset)
+    if @direct.is_present(offset) { return replace(edit @direct.value_at(offset), value) }
+    @direct.add_at(offset, value)
+    @count_new(key)
+    return none
+  }
+
+  if @strays.size < @stray_limit
+      and not @direct.covers(key)
+      and @strays.vacancy_for(key) is some(vacancy) {
+    @strays.add_at(vacancy, key, value)
+    @count_new(key)
+    return none
+  }
+
+  @put_elsewhere(key, value)
+}
+
+inline fn HalfMap.count_new(edit self, key: Int) {
+  @gap.exclude(key)
+  @size += 1
+}
+
+simd fn HalfMap.put_elsewhere(edit self, key: Int, take value: V) -> V? {
+  if @strays.find(key) is some(at) { return replace(edit @strays.value_at(at), value) }
+  if @needs_room_for(key) { @make_room() }
+  @store(key, value)
+  @count_new(key)
   none
 }
 
 // Returns a key's value to read or change, after storing `value` if the key is new.
 pub fn HalfMap.get_or_insert(edit self, key: Int, take value: V) -> edit V {
-  if not @has(key) { @add(key, value) }
+  if not @has(key) { @put(key, value) }
   @get(key) else panic("a key that was just added is present")
 }
 
 // Removes a key and returns its value, or returns none if it wasn't there.
-pub fn HalfMap.remove(edit self, key: Int) -> ignorable V? {
+pub inline fn HalfMap.remove(edit self, key: Int) -> ignorable V? {
   removed = if @direct.offset_of(key) is some(offset) {
     @direct.remove(offset, @blank)
   } else {
@@ -127,14 +154,6 @@ fn HalfMap.needs_room_for(self, key: Int) -> Bool {
   not @direct.covers(key) and @strays.size >= @stray_limit
 }
 
-// Stores a key that isn't in the map yet.
-fn HalfMap.add(edit self, key: Int, take value: V) {
-  if @needs_room_for(key) { @make_room() }
-  @store(key, value)
-  @gap.exclude(key)
-  @size += 1
-}
-
 // Puts an absent key in the part where it belongs, which has to have room for it.
 inline fn HalfMap.store(edit self, key: Int, take value: V) {
   if @direct.covers(key) {
@@ -144,7 +163,7 @@ inline fn HalfMap.store(edit self, key: Int, take value: V) {
   }
 }
 
-fn HalfMap.make_room(edit self) {
+simd fn HalfMap.make_room(edit self) {
   tallies = census.tally_blocks(@direct, @strays)
   dense = ranges.densest(tallies)
   span = ranges.with_room(tallies, dense, @densest, @direct.span)

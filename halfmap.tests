@@ -131,7 +131,9 @@ test "removing a range removes its keys and no others" {
 test "removing a range lets go of its values" {
   var map = map_with_edges()
   map.remove_between(-100, 100)
-  for key in -100..=100 { expect map.direct.value_of(key) == "" }
+  for key in -100..=100 {
+    expect map.direct.value_at(try map.direct.offset_of(key)) == ""
+  }
 }
 
 test "compacting gives up a range that removals have thinned out" {

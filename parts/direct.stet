@@ -8,6 +8,9 @@ import ./blocks { Block, Span, block_of, block_size, first_key, no_blocks }
 // used.
 const blocks_per_step = 32
 
+// How far ahead of a cursor the values are fetched.
+const blocks_ahead = 8
+
 pub type Direct<V: Owned + Copy> {
   pub readonly span: Span = no_blocks,
   // This is -1 if the array is stored backward, and otherwise 0. An exclusive or with -1 reverses
@@ -21,7 +24,7 @@ pub type Direct<V: Owned + Copy> {
   present: List<u64> = [],
   // The number of blocks that `values` has memory for.
   reserved: Int = 0,
-}
+} where values.size == present.size * block_size
 
 pub fn Direct.new() -> Direct<V> { Direct {} }
 
@@ -39,6 +42,8 @@ pub inline fn Direct.offset_of(self, key: Int) -> Int? {
 pub inline fn Direct.is_present(self, offset: Int) -> Bool {
   (@present[offset >> 6] & bit(offset)) != 0
 }
+
+pub inline fn Direct.prefetch(self, offset: Int) { @values.prefetch(offset) }
 
 pub inline fn Direct.value_at(self, offset: Int) -> edit V { @values[offset] }
 
@@ -70,7 +75,7 @@ pub inline fn Direct.add(edit self, key: Int, take value: V, blank: V) {
   @add_at(offset, value)
 }
 
-fn Direct.lengthen(edit self, blocks: Int, blank: V) {
+simd fn Direct.lengthen(edit self, blocks: Int, blank: V) {
   @values.grow_to(blocks * block_size, blank)
   @present.grow_to(blocks, 0)
 }
@@ -117,15 +122,43 @@ pub fn Direct.remove_between(edit self, first: Int, last: Int, blank: V) -> Int 
   removed
 }
 
-// Returns a bit for each key of a stored block that's present and is from `low` to `high`, with the
-// block's first key in the lowest bit.
-pub inline fn Direct.present_in(self, block: Block, low: Int, high: Int) -> u64 {
-  bits = @present[@word_of(block)]
-  clip(if @flip == 0 { bits } else { bits.reverse_bits() }, block, low, high)
+// One block, with a bit for each key that's yet to be visited, and the first key's in the lowest.
+pub type Cursor<V: Owned + Copy> {
+  first_key: Int,
+  bits: u64,
+  values: [V],
+  flip: Int where 0 <= it < block_size,
+} where bits == 0 or values.size == block_size
+
+pub inline fn Direct.empty_cursor(self) -> Cursor<V> {
+  Cursor { first_key: 0, bits: 0, values: @values[..0], flip: 0 }
 }
 
-// Returns the value of a key that's present.
-pub inline fn Direct.value_of(self, key: Int) -> edit V { @values[@distance_to(key)] }
+// Makes a cursor over the keys of a stored block that are from `low` to `high`.
+pub inline fn Direct.cursor(self, block: Block, low: Int, high: Int) -> Cursor<V> {
+  word = @word_of(block)
+  bits = if @flip == 0 { @present[word] } else { @present[word].reverse_bits() }
+  for line in 0..8 {
+    @values.prefetch((word + (blocks_ahead ^ @flip)) * block_size + 8 * line)
+  }
+
+  Cursor {
+    first_key: first_key(block),
+    bits: clip(bits, block, low, high),
+    values: @values[word * block_size..(word + 1) * block_size],
+    flip: @flip & 63,
+  }
+}
+
+pub inline fn Cursor.is_empty(self) -> Bool { @bits == 0 }
+
+pub inline fn Cursor.pop(edit self) -> (Int, read V) {
+  require not @is_empty()
+
+  lane = @bits.trailing_zeros()
+  @bits &= @bits - 1
+  (@first_key | lane, @values[lane ^ @flip])
+}
 
 // Makes the array cover another span. Each key that's outside it is handed to `evict`.
 pub fn Direct.move_to(edit self, span: Span, blank: V, evict: fn(Int, take V)) {

@@ -29,6 +29,8 @@ pub type Strays<V: Owned + Copy> {
   stretch: u64,
   pub readonly seed: u64,
   pub readonly size: Size = 0,
+  // The table is rehashed before it takes more keys than this. It's 0 if there are many tombstones.
+  limit: Int,
   // These are bounds: there may be fewer tombstones, and a removal may leave the keys closer.
   tombstones: Int = 0,
   pub readonly lowest: Int = Int.max_value(),
@@ -45,6 +47,11 @@ pub fn hash(key: Int, seed: u64) -> u64 {
 
 // The low bits of `home` are the slot that a key prefers, in a table of any size.
 data Place { home: Int, tag: u8 }
+
+type Lane = Int where 0 <= it < group_size
+
+// A free slot, and the tag of the key that it was found for.
+pub type Vacancy { group: Int, lane: Lane, tag: u8 }
 
 // Multiplies a key by about 1.01. The whole part keeps neighbors together, yet spreads out keys
 // with a large stride. The fraction differs among neighbors, and so makes a good tag.
@@ -82,6 +89,7 @@ pub fn Strays.new(room: Int, blank: V, seed: u64) -> Strays<V> {
     slots: List.filled(slot_count, Slot { key: 0, value: blank }),
     stretch: (0x9e37_79b9_7f4a_7c15 ^ (hash(0, seed) >> 4)) >> 6,
     seed,
+    limit: key_limit(slot_count),
   }
 }
 
@@ -95,7 +103,9 @@ pub fn Strays.key_at(self, at: Int) -> Int { @slots[at].key }
 
 pub fn Strays.value_at(self, at: Int) -> edit V { @slots[at].value }
 
-inline fn Strays.first_group(self, place: Place) -> Int { (place.home >> 4) & (@groups.size - 1) }
+inline fn Strays.preferred_slot(self, place: Place) -> Int { place.home & (@slots.size - 1) }
+
+inline fn Strays.first_group(self, place: Place) -> Int { @preferred_slot(place) >> 4 }
 
 // The step is odd, so a probe reaches every group.
 inline fn Strays.next_group(self, group: Int, key: Int) -> Int {
@@ -105,10 +115,22 @@ inline fn Strays.next_group(self, group: Int, key: Int) -> Int {
 // Returns the position of the slot that holds a key.
 pub inline fn Strays.find(self, key: Int) -> Int? {
   place = @place_of(key)
-  var group = @first_group(place)
+  @prefetch(@preferred_slot(place))
+  group = @first_group(place)
+  matches = lanes_with(@groups[group], place.tag)
+  if matches != 0 {
+    at = group * group_size + matches.trailing_zeros()
+    if @slots[at].key == key { return at }
+  } else if lanes_with(@groups[group], vacant) != 0 {
+    return none
+  }
 
-  // The key is usually in the slot that it prefers, which can be loaded along with the tags.
-  @slots.prefetch(place.home & (@slots.size - 1))
+  @find_by_probing(key)
+}
+
+simd fn Strays.find_by_probing(self, key: Int) -> Int? {
+  place = @place_of(key)
+  var group = @first_group(place)
   loop {
     var matches = lanes_with(@groups[group], place.tag)
     while matches != 0 {
@@ -122,17 +144,38 @@ pub inline fn Strays.find(self, key: Int) -> Int? {
   }
 }
 
-// Stores a key that isn't in the table yet, and returns the position of its slot.
-pub inline fn Strays.add(edit self, key: Int, take value: V, blank: V) -> ignorable Int {
-  if @size >= key_limit(@slots.size) or @tombstones > 2 * @groups.size { @rehash(blank) }
-  @size += 1
-  if key < @lowest { @lowest = key }
-  if key > @highest { @highest = key }
-  @settle(key, value)
+// Returns the slot for a new key, if its first group shows that it's new and has room for it, as it
+// usually does. This is a shortcut for `find` and then `add`.
+pub inline fn Strays.vacancy_for(self, key: Int) -> Vacancy? {
+  place = @place_of(key)
+  @prefetch(@preferred_slot(place))
+  group = @first_group(place)
+  vacancies = lanes_with(@groups[group], vacant)
+  if vacancies == 0 or lanes_with(@groups[group], place.tag) != 0 or @size >= @limit { return none }
+  Vacancy { group, lane: nearest_lane(vacancies, place), tag: place.tag }
 }
 
-// Puts a key in the first group of its probe that has a free slot, at or after the one it prefers.
-inline fn Strays.settle(edit self, key: Int, take value: V) -> ignorable Int {
+// Stores a key in the slot that `vacancy_for` has just returned for it.
+pub inline fn Strays.add_at(edit self, vacancy: Vacancy, key: Int, take value: V) {
+  @count_new(key)
+  @occupy(vacancy, key, value)
+}
+
+// Stores a key that isn't in the table yet, and returns the position of its slot.
+pub inline fn Strays.add(edit self, key: Int, take value: V, blank: V) -> ignorable Int {
+  if @size >= @limit { @rehash(blank) }
+  @count_new(key)
+  @occupy(@free_slot_for(key), key, value)
+}
+
+inline fn Strays.count_new(edit self, key: Int) {
+  @size += 1
+  @lowest = min(@lowest, key)
+  @highest = max(@highest, key)
+}
+
+// Finds the first group of a key's probe that has a free slot.
+inline fn Strays.free_slot_for(self, key: Int) -> Vacancy {
   place = @place_of(key)
   var group = @first_group(place), free = free_lanes(@groups[group])
   while free == 0 {
@@ -140,10 +183,18 @@ inline fn Strays.settle(edit self, key: Int, take value: V) -> ignorable Int {
     free = free_lanes(@groups[group])
   }
 
+  Vacancy { group, lane: nearest_lane(free, place), tag: place.tag }
+}
+
+// Returns the first of these lanes, going round the group from the one that a key prefers.
+inline fn nearest_lane(lanes: u32, place: Place) -> Lane {
   preferred = place.home & 15
-  lane = (preferred + ((free | (free <<% 16)) >> preferred).trailing_zeros()) & 15
-  at = group * group_size + lane
-  @groups[group][lane] = place.tag
+  (preferred + ((lanes | (lanes <<% 16)) >> preferred).trailing_zeros()) & 15
+}
+
+inline fn Strays.occupy(edit self, vacancy: Vacancy, key: Int, take value: V) -> ignorable Int {
+  at = vacancy.group * group_size + vacancy.lane
+  @groups[vacancy.group][vacancy.lane] = vacancy.tag
   @slots[at] = Slot { key, value }
   at
 }
@@ -152,7 +203,7 @@ inline fn Strays.settle(edit self, key: Int, take value: V) -> ignorable Int {
 //
 // A key that's in its first group keeps its lane, in that group or in its twin in the new half. The
 // few others are taken out, and settled again.
-fn Strays.rehash(edit self, blank: V) {
+simd fn Strays.rehash(edit self, blank: V) {
   old_count = @groups.size
   if @size >= key_limit(@slots.size) {
     @groups.grow_by(old_count, [vacant; group_size])
@@ -174,8 +225,15 @@ fn Strays.rehash(edit self, blank: V) {
     })
   }
 
-  for Slot { key, value } in take displaced { @settle(key, value) }
+  for Slot { key, value } in take displaced { @occupy(@free_slot_for(key), key, value) }
   @tombstones = 0
+  @limit = key_limit(@slots.size)
+}
+
+// At least an eighth of the slots always stay vacant, so that probes end soon.
+inline fn Strays.count_tombstones(edit self, count: Int) {
+  @tombstones += count
+  if @tombstones > @slots.size >> 3 { @limit = 0 }
 }
 
 // Moves the keys to the smallest table that holds them, if that's smaller than this one.
@@ -194,7 +252,7 @@ pub fn Strays.remove(edit self, key: Int, blank: V) -> V? {
   at = try @find(key)
   is_full = lanes_with(@groups[at >> 4], vacant) == 0
   @groups[at >> 4][at & 15] = if is_full { tombstone } else { vacant }
-  @tombstones += Int(is_full)
+  @count_tombstones(Int(is_full))
   @size -= 1
   replace(edit @slots[at].value, blank)
 }
@@ -241,6 +299,6 @@ pub fn Strays.remove_between(edit self, first: Int, last: Int, blank: V, receive
   }
 
   (@lowest, @highest) = (lowest, highest)
-  @tombstones += tombstones
+  @count_tombstones(tombstones)
   @size -= removed
 }
