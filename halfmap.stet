@@ -61,35 +61,33 @@ pub inline fn HalfMap.get(self, key: Int) -> edit V? {
 
 // Sets a key's value. Returns the value that it replaces, or none if the key is new.
 pub inline fn HalfMap.put(edit self, key: Int, take value: V) -> ignorable V? {
+  // This is inlined in callers' loops, so it only has the common cases.
   if @direct.offset_of(key) is some(offset) {
     @direct.prefetch(offset)
     if @direct.is_present(offset) { return replace(edit @direct.value_at(offset), value) }
-    @direct.add_at(offset, value)
-    @count_new(key)
-    return none
+    if not @gap.has(key) {
+      @direct.add_at(offset, value)
+      @size += 1
+      return none
+    }
+  } else if @strays.size < @stray_limit and not @direct.covers(key) and not @gap.has(key) {
+    if @strays.vacancy_for(key) is some(vacancy) {
+      @strays.add_at(vacancy, key, value)
+      @size += 1
+      return none
+    }
   }
 
-  if @strays.size < @stray_limit
-      and not @direct.covers(key)
-      and @strays.vacancy_for(key) is some(vacancy) {
-    @strays.add_at(vacancy, key, value)
-    @count_new(key)
-    return none
-  }
-
-  @put_elsewhere(key, value)
+  @put_slowly(key, value)
 }
 
-inline fn HalfMap.count_new(edit self, key: Int) {
-  @gap.exclude(key)
-  @size += 1
-}
-
-simd fn HalfMap.put_elsewhere(edit self, key: Int, take value: V) -> V? {
+// Does the work of `put` for any key that isn't present in the array.
+simd fn HalfMap.put_slowly(edit self, key: Int, take value: V) -> V? {
   if @strays.find(key) is some(at) { return replace(edit @strays.value_at(at), value) }
   if @needs_room_for(key) { @make_room() }
   @store(key, value)
-  @count_new(key)
+  @gap.exclude(key)
+  @size += 1
   none
 }
 
@@ -154,8 +152,8 @@ fn HalfMap.needs_room_for(self, key: Int) -> Bool {
   not @direct.covers(key) and @strays.size >= @stray_limit
 }
 
-// Puts an absent key in the part where it belongs, which has to have room for it.
-inline fn HalfMap.store(edit self, key: Int, take value: V) {
+// Puts an absent key in the part where it belongs.
+simd fn HalfMap.store(edit self, key: Int, take value: V) {
   if @direct.covers(key) {
     @direct.add(key, value, @blank)
   } else {
@@ -177,14 +175,30 @@ fn HalfMap.move_keys(edit self, tallies: [Tally], span: Span, spare: Int) {
 
   if span != @direct.span {
     @direct.move_to(span, @blank, (key, take value) => { @strays.add(key, value, @blank) })
-    if span.keys() is some((first, last)) {
-      @strays.remove_between(first, last, @blank, (key, take value) => {
-        @direct.add(key, value, @blank)
-      })
-    }
+    @absorb_strays(@size - ranges.keys_in(tallies, span))
   }
 
   @strays.shrink_to_fit(@blank)
   @stray_limit = least_stray_limit
   while @stray_limit < @strays.size + spare { @stray_limit *= 2 }
+}
+
+// Moves the strays that the array covers into it, which leaves no more than `left`. If most of them
+// go, it's quicker to put the rest in a new table.
+simd fn HalfMap.absorb_strays(edit self, left: Int) {
+  (first, last) = @direct.span.keys() else return
+  if 2 * left > @strays.size {
+    @strays.remove_between(first, last, @blank, (key, take value) => {
+      @direct.add(key, value, @blank)
+    })
+  } else {
+    larger = replace(edit @strays, Strays.new(left, @blank, @strays.seed))
+    larger.drain((key, take value) => {
+      if @direct.offset_of(key) is some(offset) {
+        @direct.add_at(offset, value)
+      } else {
+        @store(key, value)
+      }
+    })
+  }
 }

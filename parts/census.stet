@@ -21,19 +21,19 @@ fn tally_with_zone<V: Owned + Copy>(
   strays: Strays<V>,
   zone: Span,
 ) -> List<Tally> {
-  var counts = List.filled(zone.width(), u8(0)), others = List<Int>()
-  strays.each_key((key, _) => {
-    block = block_of(key)
-    if counts.get(block - zone.first) is some(count) {
-      counts[block - zone.first] = count + 1
-    } else {
-      others.push(block)
-    }
-  })
+  var counts = List.filled(zone.width(), u8(0))
+  outside = count_blocks(strays, zone, edit counts)
+  span = direct.span.joined(crowded_part(zone, counts)).joined(outside.crowded)
 
-  span = direct.span.joined(crowded_part(zone, counts)).joined(crowded_span(others, strays.seed))
-  others.retain(block => span.has(block))
-  numbers.sort_ints(edit others)
+  var others = List<Int>()
+  if outside.keys > 0 and not span.is_empty() and not is_covered(span, direct.span, zone) {
+    strays.each_key((key, _) => {
+      block = block_of(key)
+      if span.has(block) and not zone.has(block) { others.push(block) }
+    })
+
+    numbers.sort_ints(edit others)
+  }
 
   var tallies = List<Tally>()
   below_zone = others.partition_point(block => block < zone.first)
@@ -47,6 +47,7 @@ fn tally_with_zone<V: Owned + Copy>(
 
   // No block has both direct keys and strays, so the strays are all below the array or above it.
   above = tallies.split_off(tallies.partition_point(tally => tally.block < direct.span.first))
+  tallies.reserve(direct.span.width() + above.size)
   for block in direct.span.first..direct.span.end {
     keys = direct.keys_in(block)
     if keys > 0 { tallies.push(Tally { block, keys }) }
@@ -85,24 +86,36 @@ fn crowded_part(zone: Span, counts: [u8]) -> Span {
   Span { first: zone.first + first, end: zone.first + last + 1 }
 }
 
-// Takes the block of each key, and returns a span that has every one that's over half full.
-//
-// Blocks share counters by their hash. That can only make a count too high, and so the span too
-// wide.
-fn crowded_span(blocks: [Int], seed: u64) -> Span {
-  // There are 4 to 8 keys for each counter, so scattered keys hardly ever fill one.
-  bits = max((blocks.size / 8).bit_width(), 1)
-  var counters = List.filled(1 << bits, u8(0)), crowded = no_blocks
-  for block in blocks {
-    edit counter = counters[Int(hash(block, seed) >> (64 - bits))]
-    if counter < half_block {
-      counter += 1
-    } else {
-      crowded = crowded.joined(Span { first: block, end: block + 1 })
-    }
-  }
+// What's known of the strays outside the zone: their number, and a span that has every block that's
+// over half full of them.
+data Outside { keys: Int, crowded: Span }
 
-  crowded
+// Outside the zone, blocks share counters by their hash. That can only make a count too high, and
+// so the span too wide.
+simd fn count_blocks<V: Owned + Copy>(strays: Strays<V>, zone: Span, edit counts: [u8]) -> Outside {
+  // There are at most 8 keys for each counter, so scattered keys hardly ever fill one.
+  bits = max((strays.size / 8).bit_width(), 1)
+  var shared = List.filled(1 << bits, u8(0)), crowded = no_blocks
+  strays.each_key((key, _) => {
+    block = block_of(key)
+    if edit counts.get(block - zone.first) is some(count) {
+      count += 1
+    } else {
+      edit count = shared[Int(hash(block, strays.seed) >> (64 - bits))]
+      if count < half_block {
+        count += 1
+      } else {
+        crowded = crowded.joined(Span { first: block, end: block + 1 })
+      }
+    }
+  })
+
+  Outside { keys: strays.size - counts.sum(count => Int(count)), crowded }
+}
+
+// Whether every block of a span is in one of two others.
+fn is_covered(span: Span, a: Span, b: Span) -> Bool {
+  a.covers(span) or b.covers(span) or (a.overlaps(b) and a.joined(b).covers(span))
 }
 
 // Adds a tally for each run of equal numbers.

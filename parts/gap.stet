@@ -10,7 +10,7 @@ pub const no_gap = Gap { first: Int.max_value(), last: Int.min_value() }
 
 // Records that a key is being stored. The wider side of the gap is kept.
 pub inline fn Gap.exclude(edit self, key: Int) {
-  if key <= @last and key >= @first { self = @without(key) }
+  if @has(key) { self = @without(key) }
 }
 
 fn Gap.without(self, key: Int) -> Gap {
@@ -46,4 +46,4 @@ pub fn Gap.trim(self, first: Int, last: Int) -> (Int, Int)? {
   }
 }
 
-fn Gap.has(self, key: Int) -> Bool { @first <= key <= @last }
+pub inline fn Gap.has(self, key: Int) -> Bool { key <= @last and key >= @first }

@@ -11,6 +11,9 @@ import masks
 
 pub const group_size = 16
 
+// How far ahead of a scan the slots are fetched.
+const groups_ahead = 16
+
 type Tags = [u8; group_size]
 
 // A probe stops at a group that has a vacant slot. So a key that's removed from a full group leaves
@@ -67,12 +70,25 @@ inline fn lanes_with(tags: Tags, tag: u8) -> u32 { masks.bitmask_x16(lane => tag
 
 inline fn free_lanes(tags: Tags) -> u32 { masks.bitmask_x16(lane => tags[lane] <= tombstone) }
 
-inline fn each_lane(lanes: u32, visit: fn(Int)) {
+inline fn each_lane(lanes: u32, visit: fn(Lane)) {
   var rest = lanes
   while rest != 0 {
-    visit(rest.trailing_zeros())
+    visit(rest.trailing_zeros() & 15)
     rest &= rest - 1
   }
+}
+
+inline fn prefetch_group<V: Owned + Copy>(slots: [Slot<V>], group: Int) {
+  for lane in 0..group_size by 4 { slots.prefetch(group * group_size + lane) }
+}
+
+inline fn only_lanes(tags: Tags, lanes: u32) -> Tags {
+  var kept = tags
+  for lane in 0..group_size {
+    kept[lane] = if ((lanes >> lane) & 1) != 0 { tags[lane] } else { vacant }
+  }
+
+  kept
 }
 
 inline fn occupied_lanes(tags: Tags) -> u32 { free_lanes(tags) ^ 0xffff }
@@ -170,8 +186,8 @@ pub inline fn Strays.add(edit self, key: Int, take value: V, blank: V) -> ignora
 
 inline fn Strays.count_new(edit self, key: Int) {
   @size += 1
-  @lowest = min(@lowest, key)
-  @highest = max(@highest, key)
+  if key < @lowest { @lowest = key }
+  if key > @highest { @highest = key }
 }
 
 // Finds the first group of a key's probe that has a free slot.
@@ -204,30 +220,55 @@ inline fn Strays.occupy(edit self, vacancy: Vacancy, key: Int, take value: V) ->
 // A key that's in its first group keeps its lane, in that group or in its twin in the new half. The
 // few others are taken out, and settled again.
 simd fn Strays.rehash(edit self, blank: V) {
+  var displaced = List<Slot<V>>()
   old_count = @groups.size
-  if @size >= key_limit(@slots.size) {
+  is_doubling = @size >= key_limit(@slots.size)
+  if is_doubling {
     @groups.grow_by(old_count, [vacant; group_size])
-    @slots.grow_by(@slots.size, Slot { key: 0, value: blank })
+    @slots.reserve_exact(@slots.size)
   }
 
-  var displaced = List<Slot<V>>()
   for group in 0..old_count {
-    tags = replace(edit @groups[group], [vacant; group_size])
-    each_lane(occupied_lanes(tags), lane => {
-      at = group * group_size + lane
-      target = @first_group(@place_of(@slots[at].key))
-      if (target & (old_count - 1)) == group {
-        @groups[target][lane] = tags[lane]
-        @slots.swap(at, target * group_size + lane)
-      } else {
-        displaced.push(replace(edit @slots[at], Slot { key: 0, value: blank }))
-      }
+    prefetch_group(@slots, group + groups_ahead)
+    (start, tags) = (group * group_size, @groups[group])
+    Homes { here, twin } = @homes_in(group, old_count)
+    each_lane(occupied_lanes(tags) & ~(here | twin), lane => {
+      displaced.push(replace(edit @slots[start + lane], Slot { key: 0, value: blank }))
     })
+
+    if is_doubling {
+      @groups[group] = only_lanes(tags, here)
+      @groups[old_count + group] = only_lanes(tags, twin)
+
+      // The new half is added a group at a time, so that it's only brought into the cache once.
+      twin_start = @slots.size
+      @slots.grow_by(group_size, Slot { key: 0, value: blank })
+      each_lane(twin, lane => @slots.swap(start + lane, twin_start + lane))
+    } else {
+      @groups[group] = only_lanes(tags, here | twin)
+    }
   }
 
   for Slot { key, value } in take displaced { @occupy(@free_slot_for(key), key, value) }
   @tombstones = 0
   @limit = key_limit(@slots.size)
+}
+
+// The lanes of a group whose keys would start their probes there, or in its twin, if the table's
+// `count` groups were doubled.
+data Homes { here: u32, twin: u32 }
+
+inline fn Strays.homes_in(self, group: Int, count: Int) -> Homes {
+  slots = @slots[group * group_size..(group + 1) * group_size]
+  var here: u32 = 0, twin: u32 = 0
+  for lane in 0..group_size {
+    first_group = (@place_of(slots[lane].key).home >> 4) & (2 * count - 1)
+    here |= u32(first_group == group) << lane
+    twin |= u32(first_group == count + group) << lane
+  }
+
+  occupied = occupied_lanes(@groups[group])
+  Homes { here: here & occupied, twin: twin & occupied }
 }
 
 // At least an eighth of the slots always stay vacant, so that probes end soon.
@@ -239,12 +280,26 @@ inline fn Strays.count_tombstones(edit self, count: Int) {
 // Moves the keys to the smallest table that holds them, if that's smaller than this one.
 pub fn Strays.shrink_to_fit(edit self, blank: V) {
   if @groups.size == 1 or @size > key_limit(@slots.size / 2) { return }
-  var larger = replace(edit self, Strays.new(@size, blank, @seed))
-  for group, tags in larger.groups {
-    each_lane(occupied_lanes(tags), lane => {
-      edit slot = larger.slots[group * group_size + lane]
-      @add(slot.key, replace(edit slot.value, blank), blank)
-    })
+  larger = replace(edit self, Strays.new(@size, blank, @seed))
+  larger.drain((key, take value) => { @add(key, value, blank) })
+}
+
+// Takes the table apart, and hands over each key and its value in no particular order.
+pub inline fn Strays.drain(take self, receive: fn(Int, take V)) {
+  Strays { groups, slots, .. } = take self
+
+  // Slots are popped from the end, since that moves a value without writing anything in its place.
+  var rest = take slots
+  for group, tags in reverse groups {
+    prefetch_group(rest, group - groups_ahead)
+    var lanes = occupied_lanes(tags)
+    while lanes != 0 {
+      lane = lanes.bit_width() - 1
+      lanes ^= u32(1) << lane
+      rest.truncate(group * group_size + lane + 1)
+      Slot { key, value } = rest.pop() else panic("an occupied lane has a slot")
+      receive(key, value)
+    }
   }
 }
 
@@ -260,10 +315,10 @@ pub fn Strays.remove(edit self, key: Int, blank: V) -> V? {
 // Visits each key and the position of its slot, in no particular order.
 pub inline fn Strays.each_key(self, visit: fn(Int, Int)) {
   for group, tags in @groups {
-    each_lane(occupied_lanes(tags), lane => {
-      at = group * group_size + lane
-      visit(@slots[at].key, at)
-    })
+    prefetch_group(@slots, group + groups_ahead)
+    start = group * group_size
+    slots = @slots[start..start + group_size]
+    each_lane(occupied_lanes(tags), lane => visit(slots[lane].key, start + lane))
   }
 }
 
