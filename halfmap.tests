@@ -229,3 +229,28 @@ test "a sliding window of keys doesn't need more and more memory" {
 
   expect map.size == 2000 and map.direct.span.width() * 64 < 4000 and map.strays.size < 200
 }
+
+// Each part is read in its own way: by the bitmap, by looking up consecutive keys, or by sorting.
+test "a second series, an emptied stretch and scattered keys are all visited in order" {
+  var rng = random.new(1)
+  second = each(-(1 << 40), 1 << 40, Int.min_value(), Int.max_value() - 2999)
+  scattered = List.filled_by(each(0, 500), _ => Int.wrap(rng.next()))
+  keys = arranged(run(0, 8000) + run(second, 3000), each(Order.ascending, :descending)) + scattered
+  var map = map_of(keys)
+  map.remove_between(1000, 2500)
+  kept = keys.filter(key => key < 1000 or key > 2500).sorted()
+  expect keys_of(map.iter()) == kept
+  for first in [second + 1500, 900, 1500] {
+    expect keys_of(map.between(first, Int.max_value())) == kept.filter(key => key >= first)
+  }
+}
+
+test "a key that's stored in a range that was removed is found, and removed again" {
+  var map = map_of(run(1000, 5000) + [5, 1 << 40])
+  map.compact()
+  key = each(0, 7, 1000, 2000, 2999, 3000)
+  expect map.remove_between(0, 3000) == 2002
+  map.put(key, "{key}")
+  expect keys_of(map.between(0, 3001)) == [key, 3001]
+  expect map.remove_between(0, 3001) == 2 and not map.has(key)
+}

@@ -134,20 +134,21 @@ pub inline fn Direct.empty_cursor(self) -> Cursor<V> {
   Cursor { first_key: 0, bits: 0, values: @values[..0], flip: 0 }
 }
 
-// Makes a cursor over the keys of a stored block that are from `low` to `high`.
-pub inline fn Direct.cursor(self, block: Block, low: Int, high: Int) -> Cursor<V> {
+// Makes a cursor over the keys of a stored block that are from `low` to `high`, if there are any.
+pub inline fn Direct.cursor(self, block: Block, low: Int, high: Int) -> Cursor<V>? {
   word = @word_of(block)
-  bits = if @flip == 0 { @present[word] } else { @present[word].reverse_bits() }
-  for line in 0..8 {
-    @values.prefetch((word + (blocks_ahead ^ @flip)) * block_size + 8 * line)
+  stored = @present[word]
+  if stored == 0 { return none }
+  bits = clip(if @flip == 0 { stored } else { stored.reverse_bits() }, block, low, high)
+  if bits == 0 { return none }
+
+  if block + blocks_ahead <= block_of(high) {
+    ahead = @word_of(block + blocks_ahead) * block_size
+    for offset in 0..block_size by 8 { @values.prefetch(ahead + offset) }
   }
 
-  Cursor {
-    first_key: first_key(block),
-    bits: clip(bits, block, low, high),
-    values: @values[word * block_size..(word + 1) * block_size],
-    flip: @flip & 63,
-  }
+  values = @values[word * block_size..(word + 1) * block_size]
+  Cursor { first_key: first_key(block), bits, values, flip: @flip & 63 }
 }
 
 pub inline fn Cursor.is_empty(self) -> Bool { @bits == 0 }

@@ -48,11 +48,14 @@ pub inline fn between<V: Owned + Copy>(
     strays,
     first: if first <= last { first } else { none },
     last,
-    patience: strays.scan_cost() / 16,
+    patience: full_patience(strays),
   }
 
   Iter { cursor: direct.empty_cursor(), rest: Box.of(rest) }
 }
+
+// Lookups that find nothing may add a sixteenth to the time that a scan takes.
+fn full_patience<V: Owned + Copy>(strays: Strays<V>) -> Int { strays.scan_cost() / 16 }
 
 pub Iter<V> is Iterator {
   inline fn next(edit self) -> (Int, read V)? {
@@ -81,9 +84,9 @@ inline fn Rest.next_stray(edit self) -> (Int, read V)? {
 simd fn Rest.advance(edit self) -> Cursor<V> {
   loop {
     while @block < @end_block {
-      cursor = @direct.cursor(@block, @low, @high)
+      block = @block
       @block += 1
-      if not cursor.is_empty() { return cursor }
+      if @direct.cursor(block, @low, @high) is some(cursor) { return cursor }
     }
 
     if @has_stray() { break }
@@ -122,7 +125,7 @@ fn Rest.search_strays(edit self, first: Int, last: Int) {
       if @strays.find(key) is some(at) { @batch.push(u64(at)) }
     }
 
-    @patience += 4 * @batch.size - block_size
+    @patience = min(@patience + 4 * @batch.size - block_size, full_patience(@strays))
     @pass(end)
   } else {
     @batch = order.sorted_between(@strays, low, high)
