@@ -1,9 +1,12 @@
 // An integer-keyed map that stores its densest range of keys in a plain array, and the scattered
 // remainder in a hash table.
+//
+// Here and in parts/, `simd` also marks the rare paths of inlined functions. Ordinary code doesn't
+// inline such a function, so a caller's loop keeps its registers for the common case.
 
 pub module
 
-import ./parts/blocks { Span, block_size, first_key, no_blocks }
+import ./parts/blocks { Span, no_blocks }
 import ./parts/census
 import ./parts/direct { Direct }
 import ./parts/gap { Gap, no_gap }
@@ -12,7 +15,7 @@ import ./parts/strays { Strays }
 import ./parts/walk
 
 // Choosing a range again takes time in proportion to the map's size. So the hash table is then
-// given room for one more stray for every this many keys, and those inserts pay for the next time.
+// allowed one more stray for every this many keys, and those inserts pay for the next time.
 const keys_per_spare_slot = 32
 
 // The limit on strays is this times a power of two, which makes a hash table three quarters full.
@@ -24,6 +27,7 @@ pub type HalfMap<V: Owned + Copy> {
   direct: Direct<V>,
   strays: Strays<V>,
   blank: V,
+  // A range that's known to have no keys, in either part.
   gap: Gap = no_gap,
   // Where the densest stretch was when the keys were last counted, to tell which way it's growing.
   densest: Span = no_blocks,

@@ -254,3 +254,12 @@ test "a key that's stored in a range that was removed is found, and removed agai
   expect keys_of(map.between(0, 3001)) == [key, 3001]
   expect map.remove_between(0, 3001) == 2 and not map.has(key)
 }
+
+test "an iterator can be copied, and its entries outlive it" {
+  map = map_with_edges()
+  var entries = map.between(126, 129)
+  first = try entries.next()
+  rest = (copy entries).list()
+  expect first.1 == "126" and rest.map(((key, _)) => key) == [127, 128, 129] and rest[2].1 == "129"
+  expect keys_of(entries) == [127, 128, 129]
+}

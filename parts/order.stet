@@ -5,11 +5,16 @@
 import sorted/numbers
 import ./strays { Strays }
 
-// Packs keys that lie from `low` to `low + width`, and leaves out the low bits that don't fit.
-type Packing { low: Int, position_bits: Int, dropped_bits: Int }
+type Shift = Int where 0 <= it < 64
 
-fn Packing.new(low: Int, width: u64, position_bits: Int) -> Packing {
-  Packing { low, position_bits, dropped_bits: max(width.bit_width() + position_bits - 64, 0) }
+// Packs each key as its distance from `low`, and leaves out the low bits that don't fit.
+type Packing { low: Int, position_bits: Shift, dropped_bits: Shift }
+
+// The distances have up to `key_bits` bits.
+fn Packing.new(low: Int, key_bits: Int, position_bits: Shift) -> Packing {
+  require 0 <= key_bits <= 64
+
+  Packing { low, position_bits, dropped_bits: max(key_bits + position_bits - 64, 0) }
 }
 
 // Two keys can be further apart than the largest Int.
@@ -29,7 +34,7 @@ pub fn sorted_between<V: Owned + Copy>(strays: Strays<V>, low: Int, high: Int) -
   require low <= high
 
   width = distance(low, high)
-  packing = Packing.new(low, width, strays.slot_count().trailing_zeros())
+  packing = Packing.new(low, width.bit_width(), strays.slot_count().trailing_zeros())
 
   // Every key is written and only some are kept, which saves a branch that's hard to predict.
   var items = List.filled(strays.size + 1, u64(0)), count = 0
@@ -44,6 +49,8 @@ pub fn sorted_between<V: Owned + Copy>(strays: Strays<V>, low: Int, high: Int) -
 }
 
 fn sort<V: Owned + Copy>(edit items: [u64], strays: Strays<V>, packing: Packing) {
+  decreases packing.dropped_bits
+
   numbers.sort_u64s(edit items)
   if packing.dropped_bits == 0 { return }
 
@@ -55,7 +62,7 @@ fn sort<V: Owned + Copy>(edit items: [u64], strays: Strays<V>, packing: Packing)
     while end < items.size and (items[end] >> packing.position_bits) == prefix { end += 1 }
     if end - start > 1 {
       low = packing.low +% Int.wrap(prefix << packing.dropped_bits)
-      finer = Packing.new(low, (u64(1) << packing.dropped_bits) - 1, packing.position_bits)
+      finer = Packing.new(low, packing.dropped_bits, packing.position_bits)
       for edit item in items[start..end] {
         at = position_of(strays, item)
         item = finer.pack(strays.key_at(at), at)

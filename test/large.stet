@@ -1,5 +1,6 @@
 // Takes a map of millions of keys through every operation, to catch what only shows at that size.
 import halfmap { HalfMap }
+import random
 
 const dense_count = 5_000_000
 const stray_count = 500_000
@@ -27,7 +28,32 @@ fn count_in_order(map: HalfMap<Int>) -> Int {
   count
 }
 
+// Ten million records with one in ten missing, and 1% strays, in three orders.
+fn check_orders() {
+  first = 7_000_000_000_123
+  var keys = List<Int>(), rng = random.new(1)
+  for n in 0..11_111_111 {
+    if rng.below(10) != 0 { keys.push(first + n) }
+    if n % 111 == 0 { keys.push(stray_key(n)) }
+  }
+
+  for order in ["ascending", "descending", "shuffled"] {
+    if order == "descending" { keys.reverse() }
+    if order == "shuffled" { rng.shuffle(edit keys) }
+    var map = HalfMap<Int>.new(0)
+    for key in keys { map.put(key, value_for(key)) }
+    insist(keys.all(key => map.get(key) == value_for(key)), "every {order} key is found")
+    insist(count_in_order(map) == keys.size, "every {order} key is visited")
+
+    for n in 0..1000 { map.remove_between(0, first + n * 1000) }
+    kept = keys.count(key => key < 0 or key > first + 999_000)
+    insist(map.size == kept and count_in_order(map) == kept, "just the expired keys are removed")
+  }
+}
+
 fn main() {
+  check_orders()
+
   var map = HalfMap<Int>.new(0)
   records = List.filled_by(dense_count, n => first_record + n)
   strays = List.filled_by(stray_count, n => stray_key(n))

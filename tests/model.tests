@@ -147,3 +147,31 @@ test "it still behaves like a Map after a long history" {
   pair.expect_same_contents()
   expect moves >= 20
 }
+
+// These runs are long enough that the array has parts that aren't stored, turns around and slides.
+// The plain choice of range is too slow for them, so only the contents are compared.
+test "it behaves like a Map with thousands of keys" (seed: u64) {
+  set_time_limit(120s)
+  var rng = random.new(seed), map = HalfMap<Int>.new(-1, seed), model = Map<Int, Int>()
+  var ends = [0, 0, 1 << 40, Int.min_value() + 100_000]
+  for round in 0..12 {
+    edit end = ends[rng.below(4)]
+    stride = [1, -1, 1, -1, 2, 1000][rng.below(6)]
+    for _ in 0..rng.below(5000) {
+      end += stride
+      key = if rng.below(50) == 0 { Int.wrap(rng.next()) } else { end }
+      expect map.put(key, round) == model.get(key)
+      model[key] = round
+    }
+
+    first = if rng.below(4) == 0 { Int.min_value() } else { end - rng.below(8000) }
+    (last, size_before) = (end - rng.below(3000), model.size)
+    model.retain((key, _) => key < first or key > last)
+    expect map.remove_between(first, last) == size_before - model.size and map.size == model.size
+    if rng.below(8) == 0 { map.compact() }
+  }
+
+  expect model.all((key, value) => map.get(key) == value)
+  sorted = model.map((key, value) => (key, value)).sorted()
+  expect map.iter().map(((key, value)) => (key, copy value)) == sorted
+}
