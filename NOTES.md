@@ -21,9 +21,11 @@
 ## Other rules that a user would notice
 - The direct range is made of whole blocks of 64 keys, each starting at a multiple of 64. So a map of
   32 keys or fewer is never given an array, and the few keys at a run's ragged end may stay hashed.
-- "Needs more room" means that a new key falls outside the array while the hash table is three
-  quarters full. Until then, keys that have become dense stay in the hash table.
+- "Needs more room" means that a new key falls outside the array while the hash table has reached
+  its limit of keys. Until then, keys that have become dense stay in the hash table.
 - A growing range takes on empty blocks on the side where it has been growing, for as long as it
   stays more than half occupied. It stays put while it's over half occupied and has the densest range.
-- After making room, the hash table has space for at least one more key for every 32 in the map.
+- After making room, the hash table may take at least one more key for every 32 in the map. Its limit
+  is the smallest of 6, 12, 24 and so on that allows that, whatever the seed. It only takes the memory
+  for those keys as they come.
 - A range whose first key is above its last is empty, and isn't an error.

@@ -43,22 +43,32 @@ blank, store an optional and pass `none`. If an adversary chooses the keys, pass
 
 ## Speed
 Lookups, puts and removals take constant time on average, though a put that makes room takes time in
-proportion to the map's size. The hash table has no order. So iterating over a range, or removing
-one, scans that table unless the range is short or is all in the array, and iteration also sorts the
-strays that it finds. If most of your keys are scattered and you use many ranges, use a `SortedMap`.
+proportion to the map's size. The hash table has no order, so a range that isn't all in the array can
+cost a scan of that table:
+- An iterator only looks for strays when it gets to them. Reading a few entries from a key in the
+  array is quick, even with no upper bound. Consecutive strays are looked up in turn, and scattered
+  ones are scanned for and sorted.
+- A range removal scans unless the range is short. But the map remembers one range that it emptied,
+  so if you expire everything up to a rising cutoff, only the first call scans.
+
+If most of your keys are scattered and you use many ranges, use a `SortedMap`.
 
 These are nanoseconds per key, for a million Int values on one x86-64 machine, with the standard
 `Map` in brackets. Lookups are in random order, and the Map's entries are sorted to iterate.
 
 | Keys | Put | Lookup | Iterate |
 |-|-:|-:|-:|
-| Consecutive, descending | 14 (38) | 12 (62) | 2 (10) |
-| Consecutive, with 1% strays | 8 (35) | 12 (58) | 3 (45) |
-| Consecutive, shuffled | 131 (53) | 11 (59) | 2 (42) |
-| Scattered | 83 (50) | 66 (68) | 76 (60) |
+| Consecutive, descending | 10 (33) | 8 (38) | 2 (9) |
+| Consecutive, with 1% strays | 7 (28) | 7 (39) | 2 (33) |
+| Consecutive, shuffled | 47 (42) | 7 (37) | 2 (35) |
+| Scattered | 55 (40) | 29 (47) | 25 (37) |
 
-To measure your own, run `stet build bench/main.stet -o tmp/bench && tmp/bench`. A hundred million
-consecutive keys took under 2 seconds to add, and 1.5 GB, since the array keeps room to grow.
+To measure your own, run `stet build bench/main.stet -o tmp/bench && tmp/bench`. bench/load/main.stet
+times a larger and more mixed load.
+
+A hundred million consecutive keys took 0.7 seconds to add, and 830 MB. The room that the array keeps
+for growth isn't filled until keys reach it, unless it grows at both ends. Shuffled keys are hashed
+until over half of their range has arrived, so ten million of those briefly take 230 MB, and then 95.
 
 ## What's proved, and what's tested
 **Proved:** going by the counts of keys that it's given, the map only makes a range direct if more
@@ -66,10 +76,11 @@ than half of it is occupied, and that includes the room that it leaves for growt
 range finds one whenever those counts show an aligned block of 64 keys that's more than half occupied.
 
 **Only tested:**
-- that those counts are right, that the range is the densest, and that the array then covers it
+- that those counts are right, that the range is the densest, and that the array then covers it.
+  tests/layout.tests has a plain version of that choice, to compare with.
 - that lookups, removals and iteration agree with a plain Map as keys move between the two parts,
   including negative keys and those at both ends of Int (tests/model.tests, and test/large.stet for
-  5.5 million keys)
+  10 million keys)
 - that consecutive keys reach the array in any of five orders, and that the work of making room stays
   in proportion to the inserts
 
