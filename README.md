@@ -48,8 +48,12 @@ cost a scan of that table:
 - An iterator only looks for strays when it gets to them. Reading a few entries from a key in the
   array is quick, even with no upper bound. Consecutive strays are looked up in turn, and scattered
   ones are scanned for and sorted.
-- A range removal scans unless the range is short. But the map remembers one range that it emptied,
-  so if you expire everything up to a rising cutoff, only the first call scans.
+- A range removal looks up each number in the range that could be a stray, or scans if that's quicker.
+  The map remembers one range that it emptied, so if you expire everything up to a rising cutoff, a
+  call only pays for the numbers since the last cutoff. That's cheap if the keys are close together.
+  **If they're scattered, as timestamps are, every call can scan.** With a million keys, expiring the
+  next 100 took under 0.1 microseconds if they were consecutive, 0.2 ms if they were a thousand apart,
+  and 1 to 5 ms if they were a million apart.
 
 If most of your keys are scattered and you use many ranges, use a `SortedMap`.
 
