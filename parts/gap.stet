@@ -11,6 +11,11 @@ pub const no_gap = Gap { first: Int.max_value(), last: Int.min_value() }
 
 // Records that a key is being stored. The wider side of the gap is kept.
 pub inline fn Gap.exclude(edit self, key: Int) {
+  claim not @contains(key)
+  claim every other: Int {
+    if @contains(other) { (old self).contains(other) }
+  }
+
   if @has(key) { self = @without(key) }
 }
 
@@ -27,6 +32,10 @@ fn Gap.without(self, key: Int) -> Gap {
 // Records that a range has been emptied, in a map that has `map_size` keys. It replaces a gap that
 // it doesn't touch if it's wider, or wide enough to be slow to search again.
 pub fn Gap.include(edit self, first: Int, last: Int, map_size: Size) {
+  claim every key: Int {
+    if @contains(key) { (old self).contains(key) or first <= key <= last }
+  }
+
   if first > last { return }
   if first <= i128(@last) + 1 and @first <= i128(last) + 1 {
     self = Gap { first: min(@first, first), last: max(@last, last) }
@@ -38,6 +47,11 @@ pub fn Gap.include(edit self, first: Int, last: Int, map_size: Size) {
 // Returns the ends of a range, after taking off any end of it that's in the gap. Returns none if
 // nothing is left.
 pub fn Gap.trim(self, first: Int, last: Int) -> (Int, Int)? {
+  claim if result is some((low, high)) { first <= low <= high <= last }
+  claim every key in first..=last {
+    @contains(key) or (result is some((low, high)) and low <= key <= high)
+  }
+
   if first > last { return none }
   match (@has(first), @has(last)) {
     (true, true) => none
@@ -48,3 +62,6 @@ pub fn Gap.trim(self, first: Int, last: Int) -> (Int, Int)? {
 }
 
 pub inline fn Gap.has(self, key: Int) -> Bool { key <= @last and key >= @first }
+
+// The claims use this, and not the code's `has`.
+pub spec fn Gap.contains(self, key: Int) -> Bool { @first <= key <= @last }
