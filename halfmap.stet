@@ -178,7 +178,14 @@ fn HalfMap.move_keys(edit self, tallies: [Tally], span: Span, spare: Int) {
   proved require ranges.is_empty_or_over_half(span, ranges.occupied(tallies, span))
 
   if span != @direct.span {
-    @direct.move_to(span, @blank, (key, take value) => { @strays.add(key, value, @blank) })
+    for block in @direct.span.first..@direct.span.end {
+      if span.has(block) { continue }
+      while @direct.pop_from(block, @blank) is some((key, value)) {
+        @strays.add(key, value, @blank)
+      }
+    }
+
+    @direct.move_to(span, @blank)
     @absorb_strays(@size - ranges.keys_in(tallies, span))
   }
 

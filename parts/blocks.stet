@@ -39,3 +39,6 @@ pub fn Span.joined(self, other: Span) -> Span {
   if other.is_empty() { return self }
   Span { first: min(@first, other.first), end: max(@end, other.end) }
 }
+
+// Whether one of the span's blocks has a key. The claims use this, and the code doesn't.
+pub spec fn Span.has_key(self, key: Int) -> Bool { 64 * @first <= key < 64 * @end }

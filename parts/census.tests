@@ -3,7 +3,7 @@ import random
 // Splits keys between the two parts, with `span` as the array.
 fn parts_of(keys: [Int], span: Span, seed: u64) -> (Direct<Int>, Strays<Int>) {
   var direct = Direct<Int>.new(), strays = Strays<Int>.new(keys.size, 0, seed)
-  direct.move_to(span, 0, (_, take _value) => {})
+  direct.move_to(span, 0)
   for key in keys {
     if direct.covers(key) { direct.add(key, 0, 0) } else { strays.add(key, 0, 0) }
   }

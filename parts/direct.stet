@@ -3,6 +3,9 @@
 // A list can only grow cheaply at its end. So the array is stored backward while its span is
 // growing downward, and the end of it isn't stored until a key arrives there.
 import ./blocks { Block, Span, block_of, block_size, first_key, no_blocks }
+import ./counting { count_in }
+
+part proofs/direct
 
 // The lists are lengthened by this many blocks at a time, which stay in the cache until they're
 // used.
@@ -10,6 +13,9 @@ const blocks_per_step = 32
 
 // How far ahead of a cursor the values are fetched.
 const blocks_ahead = 8
+
+// No map has the keys to fill half of this many blocks.
+pub const widest_span = 1 << 52
 
 pub type Direct<V: Owned + Copy> {
   pub readonly span: Span = no_blocks,
@@ -25,8 +31,14 @@ pub type Direct<V: Owned + Copy> {
   // The number of blocks that `values` has memory for.
   reserved: Int = 0,
 } where values.size == present.size * block_size
+  claim (@flip == 0 and @origin == 64 * @span.first) or (@flip == -1 and @origin == -64 * @span.end)
+  claim @present.size <= @span.end - @span.first <= widest_span
 
-pub fn Direct.new() -> Direct<V> { Direct {} }
+pub fn Direct.new() -> Direct<V> {
+  claim result.span == no_blocks and every key: Int { not result.has(key) }
+
+  Direct {}
+}
 
 inline fn bit(offset: Int) -> u64 { u64(1) << (offset & 63) }
 
@@ -35,11 +47,17 @@ inline fn Direct.distance_to(self, key: Int) -> Int { (key ^ @flip) -% @origin }
 
 // Returns a key's position in the array, if that part is stored. The key needn't be present.
 pub inline fn Direct.offset_of(self, key: Int) -> Int? {
+  claim if result is some(offset) { offset == @place(key) }
+  claim (result is not none) == @is_stored(key)
+
   offset = @distance_to(key)
   if 0 <= offset < @values.size { offset } else { none }
 }
 
 pub inline fn Direct.is_present(self, offset: Int) -> Bool {
+  proved require @is_offset(offset)
+  claim result == is_set(@present, offset)
+
   (@present[offset >> 6] & bit(offset)) != 0
 }
 
@@ -55,11 +73,28 @@ inline fn Direct.word_of(self, block: Block) -> Int { (block ^ @flip) - (@origin
 
 // The number of keys that are present in a block.
 pub fn Direct.keys_in(self, block: Block) -> Int {
+  claim result == @count(64 * block, 64 * block + 64)
+
+  proof @counts_by_offset(64 * block, 64 * block + 63)
+  proof counts_a_word(
+    @present.get(@word_of(block)) else 0,
+    64 * @word_of(block),
+    at => is_set(@present, at),
+  )
   if @present.get(@word_of(block)) is some(bits) { bits.count_ones() } else { 0 }
 }
 
 // Stores the value of a key that's absent.
 pub inline fn Direct.add_at(edit self, offset: Int, take value: V) {
+  proved require @is_offset(offset)
+  claim @span == old @span
+  claim every key: Int {
+    identical(
+      @lookup(key),
+      if (old self).place(key) == offset { some(value) } else { (old self).lookup(key) },
+    )
+  }
+
   @values[offset] = value
   @present[offset >> 6] |= bit(offset)
 }
@@ -67,6 +102,12 @@ pub inline fn Direct.add_at(edit self, offset: Int, take value: V) {
 // Stores the value of a key that's absent, and that may be in the part of the span that isn't
 // stored.
 pub inline fn Direct.add(edit self, key: Int, take value: V, blank: V) {
+  proved require @span.has_key(key)
+  claim @span == old @span
+  claim every other: Int {
+    identical(@lookup(other), if other == key { some(value) } else { (old self).lookup(other) })
+  }
+
   offset = @distance_to(key)
   if offset >= @values.size {
     @lengthen(min((offset >> 6) + blocks_per_step, @span.width()), blank)
@@ -76,18 +117,61 @@ pub inline fn Direct.add(edit self, key: Int, take value: V, blank: V) {
 }
 
 simd fn Direct.lengthen(edit self, blocks: Int, blank: V) {
+  proved require @present.size <= blocks <= @span.end - @span.first
+  claim @span == old @span and @flip == old @flip and @present.size == blocks
+  claim every key: Int { identical(@lookup(key), (old self).lookup(key)) }
+
   @values.grow_to(blocks * block_size, blank)
   @present.grow_to(blocks, 0)
 }
 
 pub inline fn Direct.remove(edit self, offset: Int, blank: V) -> V? {
+  proved require @is_offset(offset)
+  claim @span == old @span
+  claim every key: Int {
+    if (old self).place(key) == offset {
+      identical(result, (old self).lookup(key)) and not @has(key)
+    } else {
+      identical(@lookup(key), (old self).lookup(key))
+    }
+  }
+
   if not @is_present(offset) { return none }
   @present[offset >> 6] &= ~bit(offset)
   replace(edit @values[offset], blank)
 }
 
+// Removes one of a block's keys and returns it with its value, unless there are none left.
+pub inline fn Direct.pop_from(edit self, block: Block, blank: V) -> (Int, V)? {
+  claim @span == old @span
+  claim if result is some((key, value)) {
+    64 * block <= key < 64 * block + 64
+      and identical(some(value), (old self).lookup(key))
+      and not @has(key)
+      and every other: Int {
+        other == key or identical(@lookup(other), (old self).lookup(other))
+      }
+  } else {
+    identical(self, old self) and every key in 64 * block..64 * block + 64 { not @has(key) }
+  }
+
+  word = @word_of(block)
+  bits = try @present.get(word)
+  if bits == 0 { return none }
+  offset = word * block_size + bits.trailing_zeros()
+  ((@origin + offset) ^ @flip, try @remove(offset, blank))
+}
+
 // Returns the first and last of the keys from `first` to `last` that have an offset, if any do.
 pub fn Direct.stored_between(self, first: Int, last: Int) -> (Int, Int)? {
+  claim if result is some((low, high)) {
+    first <= low <= high <= last and @is_stored(low) and @is_stored(high)
+  }
+
+  claim every key in first..=last {
+    if @is_stored(key) { result is some((low, high)) and low <= key <= high }
+  }
+
   if @values.is_empty() { return none }
   (front, back) = (@origin ^ @flip, (@origin + (@values.size - 1)) ^ @flip)
   (low, high) = (max(first, min(front, back)), min(last, max(front, back)))
@@ -96,6 +180,12 @@ pub fn Direct.stored_between(self, first: Int, last: Int) -> (Int, Int)? {
 
 // Clears the bits of a block's word that stand for numbers outside `low` to `high`.
 inline fn clip(bits: u64, block: Int, low: Int, high: Int) -> u64 {
+  claim if low >> 6 <= block <= high >> 6 {
+    every k in 0..64 {
+      has_bit(result, k) == (has_bit(bits, k) and low <= 64 * block + k <= high)
+    }
+  }
+
   var kept = bits
   if block == block_of(low) { kept &= u64.max_value() <<% (low & 63) }
   if block == block_of(high) { kept &= u64.max_value() >> (63 - (high & 63)) }
@@ -104,21 +194,74 @@ inline fn clip(bits: u64, block: Int, low: Int, high: Int) -> u64 {
 
 // Removes the keys from `first` to `last`, inclusive, and returns how many there were.
 pub fn Direct.remove_between(edit self, first: Int, last: Int, blank: V) -> Int {
-  (low_key, high_key) = @stored_between(first, last) else return 0
+  claim @span == old @span
+  claim every key: Int {
+    if first <= key <= last {
+      not @has(key)
+    } else {
+      identical(@lookup(key), (old self).lookup(key))
+    }
+  }
+
+  claim result == (old self).count(first, last + 1)
+
+  (low_key, high_key) = @stored_between(first, last) else {
+    proof counting.is_zero(first, last + 1, key => @has(key))
+    return 0
+  }
+
+  proof counting.narrows(first, low_key, high_key + 1, last + 1, key => @has(key))
+  proof @counts_by_offset(low_key, high_key)
+  spec before = @present
   (from, to) = (@distance_to(low_key), @distance_to(high_key))
   (low, high) = (min(from, to), max(from, to))
   var removed = 0
-  for word in (low >> 6)..=(high >> 6) {
+  for word in (low >> 6)..(high >> 6) + 1 {
+    invariant @present.size == old @present.size
+    invariant every at in 0..@values.size {
+      is_set(@present, at)
+        == (is_set(old @present, at) and not (low <= at <= high and at < 64 * word))
+    }
+
+    invariant every at in 0..@values.size {
+      low <= at <= high or identical(@values[at], (old @values)[at])
+    }
+
+    invariant removed
+      == count_in(64 * (low >> 6), 64 * word, at => low <= at <= high and is_set(before, at))
+
     bits = clip(@present[word], word, low, high)
+    proof counts_a_word(bits, 64 * word, at => low <= at <= high and is_set(before, at))
+    proof counting.splits(
+      64 * (low >> 6),
+      64 * word,
+      64 * word + 64,
+      at => low <= at <= high and is_set(before, at),
+    )
     if bits == 0 { continue }
     @present[word] &= ~bits
     removed += bits.count_ones()
 
     // This frees whatever the values own. Those of the absent keys in between are blank already.
     start = word * block_size
+    prove has_bit(bits, bits.trailing_zeros()) and has_bit(bits, bits.bit_width() - 1)
+    prove low <= start + bits.trailing_zeros() and start + bits.bit_width() - 1 <= high
     @values[start + bits.trailing_zeros()..start + bits.bit_width()].fill(blank)
   }
 
+  proof counting.narrows(
+    64 * (low >> 6),
+    low,
+    high + 1,
+    64 * (high >> 6) + 64,
+    at => low <= at <= high and is_set(before, at),
+  )
+  proof counting.matches(
+    low,
+    high + 1,
+    at => low <= at <= high and is_set(before, at),
+    at => is_set(before, at),
+  )
   removed
 }
 
@@ -161,19 +304,15 @@ pub inline fn Cursor.pop(edit self) -> (Int, read V) {
   (@first_key | lane, @values[lane ^ @flip])
 }
 
-// Makes the array cover another span. Each key that's outside it is handed to `evict`.
-pub fn Direct.move_to(edit self, span: Span, blank: V, evict: fn(Int, take V)) {
-  if span == @span { return }
-  for word in 0..@present.size {
-    if span.has(((@origin >> 6) + word) ^ @flip) { continue }
-    var bits = @present[word]
-    while bits != 0 {
-      offset = word * block_size + bits.trailing_zeros()
-      evict((@origin + offset) ^ @flip, replace(edit @values[offset], blank))
-      bits &= bits - 1
-    }
+// Makes the array cover another span. Any keys that are outside it are dropped.
+pub fn Direct.move_to(edit self, span: Span, blank: V) {
+  proved require span.end - span.first <= widest_span
+  claim @span == span
+  claim every key: Int {
+    if span.has_key(key) { identical(@lookup(key), (old self).lookup(key)) } else { not @has(key) }
   }
 
+  if span == @span { return }
   if not span.overlaps(@span) {
     self = Direct { span, origin: first_key(span.first) }
   } else {
@@ -190,16 +329,43 @@ pub fn Direct.move_to(edit self, span: Span, blank: V, evict: fn(Int, take V)) {
 }
 
 fn Direct.turn_around(edit self, blank: V) {
+  proved require @span.first < @span.end
+  claim @span == old @span
+  claim every key: Int { identical(@lookup(key), (old self).lookup(key)) }
+
   @lengthen(@span.width(), blank)
+  spec before = self
   @origin = ~(@origin + (@values.size - 1))
   @flip = ~@flip
   @values.reverse()
-  @present.reverse()
-  for edit bits in @present { bits = bits.reverse_bits() }
+  reverse_bitmap(edit @present)
+  prove every key: Int { identical(@lookup(key), before.lookup(key)) }
+}
+
+fn reverse_bitmap(edit words: [u64]) {
+  claim every at in 0..64 * words.size {
+    is_set(words, at) == is_set(old words, 64 * words.size - 1 - at)
+  }
+
+  words.reverse()
+  spec before = words
+  for word, edit bits in words {
+    invariant every at in word..words.size { words[at] == before[at] }
+    invariant every at in 0..word { is_mirror(words[at], before[at]) }
+
+    proof mirrors_a_word(bits)
+    bits = bits.reverse_bits()
+  }
 }
 
 // Moves to a span that overlaps the present one. The blocks that they share keep their keys.
 fn Direct.reframe(edit self, span: Span, blank: V) {
+  proved require span.overlaps(@span) and span.end - span.first <= widest_span
+  claim @span == span
+  claim every key: Int {
+    if span.has_key(key) { identical(@lookup(key), (old self).lookup(key)) }
+  }
+
   front = if @flip == 0 { span.first } else { ~(span.end - 1) }
   shift = front - (@origin >> 6)
   shift_items(edit @values, shift * block_size, span.width() * block_size, blank)
@@ -211,6 +377,12 @@ fn Direct.reframe(edit self, span: Span, blank: V) {
 // Drops `shift` items from the front of a list, or adds fillers there if it's negative. The list is
 // left with no more than `limit` items.
 fn shift_items<T: Owned + Copy>(edit items: List<T>, shift: Int, limit: Int, filler: T) {
+  proved require 0 < shift + limit, 0 < limit
+  claim items.size == max(min(old items.size - shift, limit), 0)
+  claim every at, item in items {
+    identical(item, if at + shift < 0 { filler } else { (old items)[at + shift] })
+  }
+
   items.truncate(shift + limit)
   if shift >= 0 {
     items.remove_range(0, min(shift, items.size))
@@ -223,7 +395,36 @@ fn shift_items<T: Owned + Copy>(edit items: List<T>, shift: Int, limit: Int, fil
 }
 
 pub fn Direct.shrink_to_fit(edit self) {
+  claim @span == old @span
+  claim every key: Int { identical(@lookup(key), (old self).lookup(key)) }
+
   @values.shrink_to_fit()
   @present.shrink_to_fit()
   @reserved = @present.size
+}
+
+// The claims above are written in terms of these, which share nothing with the code.
+
+// A key's distance from the end of the span that's stored first.
+pub spec fn Direct.place(self, key: Int) -> Int {
+  if @flip == 0 { key - 64 * @span.first } else { 64 * @span.end - 1 - key }
+}
+
+pub spec fn Direct.is_offset(self, offset: Int) -> Bool { 0 <= offset < @values.size }
+
+pub spec fn Direct.is_stored(self, key: Int) -> Bool { @is_offset(@place(key)) }
+
+pub spec fn Direct.has(self, key: Int) -> Bool { is_set(@present, @place(key)) }
+
+pub spec fn Direct.lookup(self, key: Int) -> V? {
+  if @has(key) { @values[@place(key)] } else { none }
+}
+
+// The number of keys from `first` up to, but not including, `end`.
+pub spec fn Direct.count(self, first: Int, end: Int) -> Int {
+  count_in(first, end, key => @has(key))
+}
+
+spec fn is_set(words: [u64], at: Int) -> Bool {
+  0 <= at < 64 * words.size and has_bit(words[at / 64], at % 64)
 }

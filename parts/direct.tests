@@ -5,9 +5,19 @@ fn Direct.get(self, key: Int) -> V? {
   if @is_present(offset) { @value_at(offset) } else { none }
 }
 
+// Moves as the map does, after taking out the keys that the span has no places for.
+fn Direct.move_evicting(edit self, span: Span, blank: V, evict: fn(Int, take V)) {
+  for block in @span.first..@span.end {
+    if span.has(block) { continue }
+    while @pop_from(block, blank) is some((key, value)) { evict(key, value) }
+  }
+
+  @move_to(span, blank)
+}
+
 fn covering(span: Span) -> Direct<Text> {
   var direct = Direct<Text>.new()
-  direct.move_to(span, "", (_, take _value) => panic("an empty array has nothing to evict"))
+  direct.move_to(span, "")
   direct
 }
 
@@ -46,7 +56,7 @@ test "moving between any two spans keeps the keys that they share, and evicts th
   }
 
   if each(false, true) and not from.is_empty() { direct.turn_around("") }
-  direct.move_to(to, "", (key, take value) => { evicted[key] = value })
+  direct.move_evicting(to, "", (key, take value) => { evicted[key] = value })
   expect direct.values.size == direct.present.size * 64 and direct.present.size <= to.width()
   for key in -192..192 {
     stored: Text? = if key % 3 == 0 and from.has(block_of(key)) { "{key}" } else { none }
@@ -61,7 +71,7 @@ test "room to grow isn't stored until keys reach it, on either side" {
   direct.add(0, "zero", "")
   (span, near, far) =
     each((Span { first: 0, end: 1000 }, 64, 63_999), (Span { first: -999, end: 1 }, -1, -63_936))
-  direct.move_to(span, "", (_, take _value) => panic("the span only grows"))
+  direct.move_evicting(span, "", (_, take _value) => panic("the span only grows"))
   direct.add(near, "near", "")
   expect direct.present.size == 1 + blocks_per_step and direct.get(far) is none
   direct.add(far, "far", "")
@@ -77,7 +87,7 @@ test "it behaves like a Map as it moves and turns around" (steps: List<Step>) {
   var direct = covering(Span { first: -50, end: 50 }), model = Map<Int, Text>()
   for step in steps {
     match step {
-      :move_to(first, width) => direct.move_to(
+      :move_to(first, width) => direct.move_evicting(
         Span { first, end: first + width },
         "",
         (key, take value) => { expect model.swap_remove(key) == value },

@@ -1,0 +1,53 @@
+// Lemmas about how many numbers in a range pass a test. None of this is compiled.
+
+// The range is from `first` up to, but not including, `end`.
+pub spec fn count_in(first: Int, end: Int, test: fn(Int) -> Bool) -> Int {
+  claim 0 <= result <= max(end - first, 0)
+
+  range_list(first, end).count(test)
+}
+
+pub proof fn splits(first: Int, middle: Int, end: Int, test: fn(Int) -> Bool) {
+  require first <= middle <= end
+  claim count_in(first, end, test) == count_in(first, middle, test) + count_in(middle, end, test)
+}
+
+pub proof fn is_zero(first: Int, end: Int, test: fn(Int) -> Bool) {
+  require every n in first..end { not test(n) }
+  claim count_in(first, end, test) == 0
+}
+
+// Nothing passes outside the range from `low` to `high`.
+pub proof fn narrows(first: Int, low: Int, high: Int, end: Int, test: fn(Int) -> Bool) {
+  require first <= low <= high <= end, every n in first..end { low <= n < high or not test(n) }
+  claim count_in(first, end, test) == count_in(low, high, test)
+
+  splits(first, low, end, test)
+  splits(low, high, end, test)
+  is_zero(first, low, test)
+  is_zero(high, end, test)
+}
+
+pub proof fn matches(first: Int, end: Int, f: fn(Int) -> Bool, g: fn(Int) -> Bool) {
+  require every n in first..end { f(n) == g(n) }
+  claim count_in(first, end, f) == count_in(first, end, g)
+}
+
+pub proof fn shifts(first: Int, end: Int, shift: Int, f: fn(Int) -> Bool, g: fn(Int) -> Bool) {
+  require every n in first..end { f(n) == g(n + shift) }
+  decreases end - first
+  claim count_in(first, end, f) == count_in(first + shift, end + shift, g)
+
+  if first < end { shifts(first, end - 1, shift, f, g) }
+}
+
+pub proof fn mirrors(first: Int, end: Int, top: Int, f: fn(Int) -> Bool, g: fn(Int) -> Bool) {
+  require every n in first..end { f(n) == g(top - 1 - n) }
+  decreases end - first
+  claim count_in(first, end, f) == count_in(top - end, top - first, g)
+
+  if first < end {
+    mirrors(first, end - 1, top, f, g)
+    splits(top - end, top - end + 1, top - first, g)
+  }
+}
