@@ -119,7 +119,7 @@ pub fn HalfMap.remove_between(edit self, first: Int, last: Int) -> ignorable Siz
   (low, high) = @gap.trim(first, last) else return 0
   var removed = @direct.remove_between(low, high, @blank)
   if not (@direct.covers(low) and @direct.covers(high)) {
-    @strays.remove_between(low, high, @blank, (_, take _value) => { removed += 1 })
+    removed += @strays.remove_between(low, high, @blank, edit @direct)
   }
 
   @gap.include(first, last, @size)
@@ -199,17 +199,15 @@ fn HalfMap.move_keys(edit self, tallies: [Tally], span: Span, spare: Int) {
 simd fn HalfMap.absorb_strays(edit self, left: Int) {
   (first, last) = @direct.span.keys() else return
   if 2 * left > @strays.size {
-    @strays.remove_between(first, last, @blank, (key, take value) => {
-      @direct.add(key, value, @blank)
-    })
+    @strays.remove_between(first, last, @blank, edit @direct)
   } else {
-    larger = replace(edit @strays, Strays.new(left, @blank, @strays.seed))
-    larger.drain((key, take value) => {
+    var larger = replace(edit @strays, Strays.new(left, @blank, @strays.seed)).drain()
+    while larger.pop() is some((key, value)) {
       if @direct.offset_of(key) is some(offset) {
         @direct.add_at(offset, value)
       } else {
         @store(key, value)
       }
-    })
+    }
   }
 }

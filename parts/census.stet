@@ -3,7 +3,7 @@ import sorted/numbers
 import ./blocks { Span, block_of, end_of_blocks, lowest_block, no_blocks }
 import ./direct { Direct }
 import ./ranges { Tally, half_block }
-import ./strays { Strays, group_size, hash }
+import ./strays { Scan, Strays, group_size, hash }
 
 const sample_size = 256
 
@@ -27,10 +27,11 @@ fn tally_with_zone<V: Owned + Copy>(
 
   var others = List<Int>()
   if outside.keys > 0 and not span.is_empty() and not is_covered(span, direct.span, zone) {
-    strays.each_key((key, _) => {
-      block = block_of(key)
+    var scan = Scan.new()
+    while strays.next_slot(edit scan) is some(at) {
+      block = block_of(strays.key_at(at))
       if span.has(block) and not zone.has(block) { others.push(block) }
-    })
+    }
 
     numbers.sort_ints(edit others)
   }
@@ -96,8 +97,9 @@ simd fn count_blocks<V: Owned + Copy>(strays: Strays<V>, zone: Span, edit counts
   // There are at most 8 keys for each counter, so scattered keys hardly ever fill one.
   bits = max((strays.size / 8).bit_width(), 1)
   var shared = List.filled(1 << bits, u8(0)), crowded = no_blocks
-  strays.each_key((key, _) => {
-    block = block_of(key)
+  var scan = Scan.new()
+  while strays.next_slot(edit scan) is some(at) {
+    block = block_of(strays.key_at(at))
     if edit counts.get(block - zone.first) is some(count) {
       count += 1
     } else {
@@ -108,7 +110,7 @@ simd fn count_blocks<V: Owned + Copy>(strays: Strays<V>, zone: Span, edit counts
         crowded = crowded.joined(Span { first: block, end: block + 1 })
       }
     }
-  })
+  }
 
   Outside { keys: strays.size - counts.sum(count => Int(count)), crowded }
 }

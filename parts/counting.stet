@@ -1,5 +1,9 @@
 // Lemmas about how many numbers in a range pass a test. None of this is compiled.
 
+pub spec fn end_of_keys() -> Int { Int.max_value() + 1 }
+
+pub spec fn is_int(n: Int) -> Bool { Int.min_value() <= n <= Int.max_value() }
+
 // The range is from `first` up to, but not including, `end`.
 pub spec fn count_in(first: Int, end: Int, test: fn(Int) -> Bool) -> Int {
   claim 0 <= result <= max(end - first, 0)
@@ -10,6 +14,11 @@ pub spec fn count_in(first: Int, end: Int, test: fn(Int) -> Bool) -> Int {
 pub proof fn splits(first: Int, middle: Int, end: Int, test: fn(Int) -> Bool) {
   require first <= middle <= end
   claim count_in(first, end, test) == count_in(first, middle, test) + count_in(middle, end, test)
+}
+
+pub proof fn takes_one_more(first: Int, end: Int, test: fn(Int) -> Bool) {
+  require first <= end
+  claim count_in(first, end + 1, test) == count_in(first, end, test) + Int(test(end))
 }
 
 pub proof fn is_zero(first: Int, end: Int, test: fn(Int) -> Bool) {
@@ -31,6 +40,23 @@ pub proof fn narrows(first: Int, low: Int, high: Int, end: Int, test: fn(Int) ->
 pub proof fn matches(first: Int, end: Int, f: fn(Int) -> Bool, g: fn(Int) -> Bool) {
   require every n in first..end { f(n) == g(n) }
   claim count_in(first, end, f) == count_in(first, end, g)
+}
+
+pub proof fn is_at_most(first: Int, end: Int, f: fn(Int) -> Bool, g: fn(Int) -> Bool) {
+  require every n in first..end { not f(n) or g(n) }
+  claim count_in(first, end, f) <= count_in(first, end, g)
+}
+
+pub proof fn differs_at(first: Int, end: Int, at: Int, f: fn(Int) -> Bool, g: fn(Int) -> Bool) {
+  require every n in first..end { n == at or f(n) == g(n) }
+  claim count_in(first, end, f) - Int(first <= at < end and f(at))
+    == count_in(first, end, g) - Int(first <= at < end and g(at))
+
+  if first <= at < end {
+    count_differs_at(range_list(first, end), at - first, f, g)
+  } else {
+    matches(first, end, f, g)
+  }
 }
 
 pub proof fn shifts(first: Int, end: Int, shift: Int, f: fn(Int) -> Bool, g: fn(Int) -> Bool) {

@@ -3,7 +3,7 @@
 // Plain numbers sort much faster than pairs do, in half the memory. So each key becomes a number
 // that has as much of the key as fits in its high bits, and the slot's position in its low bits.
 import sorted/numbers
-import ./strays { Strays }
+import ./strays { Scan, Strays }
 
 type Shift = Int where 0 <= it < 64
 
@@ -38,10 +38,12 @@ pub fn sorted_between<V: Owned + Copy>(strays: Strays<V>, low: Int, high: Int) -
 
   // Every key is written and only some are kept, which saves a branch that's hard to predict.
   var items = List.filled(strays.size + 1, u64(0)), count = 0
-  strays.each_key((key, at) => {
+  var scan = Scan.new()
+  while strays.next_slot(edit scan) is some(at) {
+    key = strays.key_at(at)
     items[count] = packing.pack(key, at)
     count += Int(distance(low, key) <= width)
-  })
+  }
 
   items.truncate(count)
   sort(edit items, strays, packing)

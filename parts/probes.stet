@@ -48,6 +48,34 @@ pub proof fn Probe.skips_nothing(self, group: Int) {
   }
 }
 
+// The code masks an odd number to get the stride.
+pub proof fn masks_a_stride(n: Int, odd: Int) {
+  require is_power_of_two(n), Int.min_value() <= odd <= Int.max_value(), odd & 1 == 1
+  claim is_stride(n, odd & (n - 1))
+
+  unfold is_power_of_two(n)
+}
+
+// The code adds and masks to go round.
+pub proof fn masks_a_step(n: Int, group: Int, odd: Int) {
+  require is_power_of_two(n), Int.min_value() <= odd <= Int.max_value(), 0 <= group < n
+  claim (group +% odd) & (n - 1)
+    == if group + (odd & (n - 1)) < n {
+      group + (odd & (n - 1))
+    } else {
+      group + (odd & (n - 1)) - n
+    }
+
+  unfold is_power_of_two(n)
+}
+
+pub proof fn masks_one_more_bit(n: Int, x: Int) {
+  require is_power_of_two(n), Int.min_value() <= x <= Int.max_value()
+  claim x & (2 * n - 1) == x & (n - 1) or x & (2 * n - 1) == (x & (n - 1)) + n
+
+  unfold is_power_of_two(n)
+}
+
 pub proof fn halves(n: Int) {
   require is_power_of_two(n), n > 1
   claim n % 2 == 0 and is_power_of_two(n / 2)

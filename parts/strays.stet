@@ -8,6 +8,12 @@
 // and moved in one sweep through memory. A key that finds that group full goes on to groups that a
 // scrambling hash chooses, so that no pattern of keys makes probes long.
 import masks
+import ./counting { end_of_keys, is_int }
+import ./direct { Direct }
+import ./layout { Layout, Scheme, tag_for }
+import ./probes { is_power_of_two }
+
+part proofs/strays
 
 pub const group_size = 16
 
@@ -49,7 +55,7 @@ pub fn hash(key: Int, seed: u64) -> u64 {
 }
 
 // The low bits of `home` are the slot that a key prefers, in a table of any size.
-data Place { home: Int, tag: u8 }
+pub data Place { home: Int, tag: u8 }
 
 type Lane = Int where 0 <= it < group_size
 
@@ -58,24 +64,60 @@ pub type Vacancy { group: Int, lane: Lane, tag: u8 }
 
 // Multiplies a key by about 1.01. The whole part keeps neighbors together, yet spreads out keys
 // with a large stride. The fraction differs among neighbors, and so makes a good tag.
-inline fn Strays.place_of(self, key: Int) -> Place {
+pub inline fn place_for(key: Int, stretch: u64) -> Place {
   bits = u64.wrap(key)
   Place {
-    home: Int.wrap(bits +% bits.mul_high(@stretch)),
-    tag: max(u8.wrap((bits *% @stretch) >> 56), tombstone + 1),
+    home: Int.wrap(bits +% bits.mul_high(stretch)),
+    tag: max(u8.wrap((bits *% stretch) >> 56), tombstone + 1),
   }
 }
 
-inline fn lanes_with(tags: Tags, tag: u8) -> u32 { masks.bitmask_x16(lane => tags[lane] == tag) }
+inline fn Strays.place_of(self, key: Int) -> Place { place_for(key, @stretch) }
 
-inline fn free_lanes(tags: Tags) -> u32 { masks.bitmask_x16(lane => tags[lane] <= tombstone) }
+// The stride is odd, so a probe reaches every group.
+pub inline fn stride_for(key: Int, seed: u64) -> Int {
+  Int.wrap(hash(key, seed).rotate_left(32) | 1)
+}
 
-inline fn each_lane(lanes: u32, visit: fn(Lane)) {
-  var rest = lanes
-  while rest != 0 {
-    visit(rest.trailing_zeros() & 15)
-    rest &= rest - 1
+inline fn lanes_with(tags: Tags, tag: u8) -> u32 {
+  claim result < 1 << 16 and every lane in 0..16 { has_lane(result, lane) == (tags[lane] == tag) }
+  claim (result == 0) == every lane in 0..16 { tags[lane] != tag }
+
+  masks.bitmask_x16(lane => tags[lane] == tag)
+}
+
+inline fn free_lanes(tags: Tags) -> u32 {
+  claim result < 1 << 16 and every lane in 0..16 { has_lane(result, lane) == (tags[lane] <= 1) }
+  claim (result == 0) == every lane in 0..16 { tags[lane] > 1 }
+
+  masks.bitmask_x16(lane => tags[lane] <= tombstone)
+}
+
+// Removes the lowest of some lanes, and returns it.
+inline fn pop_lane(edit lanes: u32) -> Lane {
+  proved require 0 < lanes < 1 << 16
+  claim lanes < old lanes and has_lane(old lanes, result)
+  claim every lane in 0..result { not has_lane(old lanes, lane) }
+  claim every lane in 0..16 {
+    has_lane(lanes, lane) == (has_lane(old lanes, lane) and lane != result)
   }
+
+  lane = lanes.trailing_zeros() & 15
+  lanes &= lanes - 1
+  lane
+}
+
+inline fn pop_last_lane(edit lanes: u32) -> Lane {
+  proved require 0 < lanes < 1 << 16
+  claim lanes < old lanes and has_lane(old lanes, result)
+  claim every lane in result + 1..32 { not has_lane(old lanes, lane) }
+  claim every lane in 0..32 {
+    has_lane(lanes, lane) == (has_lane(old lanes, lane) and lane != result)
+  }
+
+  lane = (lanes.bit_width() - 1) & 15
+  lanes ^= u32(1) << lane
+  lane
 }
 
 inline fn prefetch_group<V: Owned + Copy>(slots: [Slot<V>], group: Int) {
@@ -83,6 +125,10 @@ inline fn prefetch_group<V: Owned + Copy>(slots: [Slot<V>], group: Int) {
 }
 
 inline fn only_lanes(tags: Tags, lanes: u32) -> Tags {
+  claim every lane in 0..16 {
+    result[lane] == if has_lane(lanes, lane) { tags[lane] } else { 0 }
+  }
+
   var kept = tags
   for lane in 0..group_size {
     kept[lane] = if ((lanes >> lane) & 1) != 0 { tags[lane] } else { vacant }
@@ -91,14 +137,27 @@ inline fn only_lanes(tags: Tags, lanes: u32) -> Tags {
   kept
 }
 
-inline fn occupied_lanes(tags: Tags) -> u32 { free_lanes(tags) ^ 0xffff }
+inline fn occupied_lanes(tags: Tags) -> u32 {
+  claim result < 1 << 16 and every lane in 0..16 { has_lane(result, lane) == (tags[lane] > 1) }
+
+  free_lanes(tags) ^ 0xffff
+}
 
 // The most keys that a table may hold. Probes get much longer when it's over three quarters full.
 fn key_limit(slot_count: Int) -> Int { slot_count - (slot_count >> 2) }
 
 pub fn Strays.new(room: Int, blank: V, seed: u64) -> Strays<V> {
+  proved require room <= 1 << 56
+  claim result.is_valid() and result.size == 0 and every key: Int { not result.has(key) }
+
   var slot_count = group_size
-  while key_limit(slot_count) < room { slot_count *= 2 }
+  while key_limit(slot_count) < room {
+    invariant slot_count % 16 == 0 and slot_count <= 1 << 58 and is_power_of_two(slot_count / 16)
+    decreases (1 << 58) - slot_count
+
+    proof probes.doubles(slot_count / 16)
+    slot_count *= 2
+  }
 
   Strays {
     groups: List.filled(slot_count / group_size, [vacant; group_size]),
@@ -123,19 +182,25 @@ inline fn Strays.preferred_slot(self, place: Place) -> Int { place.home & (@slot
 
 inline fn Strays.first_group(self, place: Place) -> Int { @preferred_slot(place) >> 4 }
 
-// The step is odd, so a probe reaches every group.
 inline fn Strays.next_group(self, group: Int, key: Int) -> Int {
-  (group +% Int.wrap(hash(key, @seed).rotate_left(32) | 1)) & (@groups.size - 1)
+  (group +% stride_for(key, @seed)) & (@groups.size - 1)
 }
 
 // Returns the position of the slot that holds a key.
 pub inline fn Strays.find(self, key: Int) -> Int? {
+  proved require @is_valid()
+  claim result == @layout().position(key)
+
   place = @place_of(key)
   @prefetch(@preferred_slot(place))
   group = @first_group(place)
+  proof @starts_probing(key)
+  proof @reads_group(key, group)
   matches = lanes_with(@groups[group], place.tag)
   if matches != 0 {
     at = group * group_size + matches.trailing_zeros()
+    prove has_lane(matches, matches.trailing_zeros())
+    proof @layout().is_placed(at)
     if @slots[at].key == key { return at }
   } else if lanes_with(@groups[group], vacant) != 0 {
     return none
@@ -145,17 +210,37 @@ pub inline fn Strays.find(self, key: Int) -> Int? {
 }
 
 simd fn Strays.find_by_probing(self, key: Int) -> Int? {
+  proved require @is_valid()
+  claim result == @layout().position(key)
+
   place = @place_of(key)
   var group = @first_group(place)
+  proof @starts_probing(key)
   loop {
+    invariant @layout().is_probing(key, group)
+    decreases @steps_left(key, group)
+
+    proof @reads_group(key, group)
     var matches = lanes_with(@groups[group], place.tag)
     while matches != 0 {
-      at = group * group_size + matches.trailing_zeros()
+      invariant matches < 1 << 16
+      invariant every lane in 0..16 {
+        if has_lane(matches, lane) { @groups[group][lane] == place.tag }
+      }
+
+      invariant if @layout().position(key) is some(at) and at / 16 == group {
+        has_lane(matches, at % 16)
+      }
+
+      decreases matches
+
+      at = group * group_size + pop_lane(edit matches)
+      proof @layout().is_placed(at)
       if @slots[at].key == key { return at }
-      matches &= matches - 1
     }
 
     if lanes_with(@groups[group], vacant) != 0 { return none }
+    proof @keeps_probing(key, group)
     group = @next_group(group, key)
   }
 }
@@ -163,38 +248,59 @@ simd fn Strays.find_by_probing(self, key: Int) -> Int? {
 // Returns the slot for a new key, if its first group shows that it's new and has room for it, as it
 // usually does. This is a shortcut for `find` and then `add`.
 pub inline fn Strays.vacancy_for(self, key: Int) -> Vacancy? {
+  proved require @is_valid()
+  claim if result is some(vacancy) { @can_add(vacancy, key) and not @has(key) }
+
   place = @place_of(key)
   @prefetch(@preferred_slot(place))
   group = @first_group(place)
+  proof @starts_probing(key)
+  proof @reads_group(key, group)
   vacancies = lanes_with(@groups[group], vacant)
   if vacancies == 0 or lanes_with(@groups[group], place.tag) != 0 or @size >= @limit { return none }
   Vacancy { group, lane: nearest_lane(vacancies, place), tag: place.tag }
 }
 
 // Stores a key in the slot that `vacancy_for` has just returned for it.
-pub inline fn Strays.add_at(edit self, vacancy: Vacancy, key: Int, take value: V) {
-  @count_new(key)
+pub inline fn Strays.add_at(edit self, vacancy: Vacancy, key: Int, take value: V) -> ignorable Int {
+  proved require @is_valid() and @can_add(vacancy, key)
+  claim @is_valid() and @size == old @size + 1 and @layout().position(key) == result
+  claim every other: Int {
+    identical(@lookup(other), if other == key { some(value) } else { (old self).lookup(other) })
+  }
+
+  @size += 1
+  if key < @lowest { @lowest = key }
+  if key > @highest { @highest = key }
   @occupy(vacancy, key, value)
 }
 
 // Stores a key that isn't in the table yet, and returns the position of its slot.
 pub inline fn Strays.add(edit self, key: Int, take value: V, blank: V) -> ignorable Int {
-  if @size >= @limit { @rehash(blank) }
-  @count_new(key)
-  @occupy(@free_slot_for(key), key, value)
-}
+  proved require @is_valid() and not @has(key)
+  claim @is_valid() and @size == old @size + 1 and @layout().position(key) == result
+  claim every other: Int {
+    identical(@lookup(other), if other == key { some(value) } else { (old self).lookup(other) })
+  }
 
-inline fn Strays.count_new(edit self, key: Int) {
-  @size += 1
-  if key < @lowest { @lowest = key }
-  if key > @highest { @highest = key }
+  if @size >= @limit { @rehash(blank) }
+  @add_at(@free_slot_for(key), key, value)
 }
 
 // Finds the first group of a key's probe that has a free slot.
 inline fn Strays.free_slot_for(self, key: Int) -> Vacancy {
+  proved require @can_probe() and not @has(key)
+  claim @fits(result, key)
+
   place = @place_of(key)
   var group = @first_group(place), free = free_lanes(@groups[group])
+  proof @starts_probing(key)
   while free == 0 {
+    invariant @layout().is_probing(key, group) and free == free_lanes(@groups[group])
+    decreases @steps_left(key, group)
+
+    proof @reads_group(key, group)
+    proof @keeps_probing(key, group)
     group = @next_group(group, key)
     free = free_lanes(@groups[group])
   }
@@ -204,14 +310,29 @@ inline fn Strays.free_slot_for(self, key: Int) -> Vacancy {
 
 // Returns the first of these lanes, going round the group from the one that a key prefers.
 inline fn nearest_lane(lanes: u32, place: Place) -> Lane {
+  proved require 0 < lanes < 1 << 16
+  claim has_lane(lanes, result)
+
   preferred = place.home & 15
   (preferred + ((lanes | (lanes <<% 16)) >> preferred).trailing_zeros()) & 15
 }
 
 inline fn Strays.occupy(edit self, vacancy: Vacancy, key: Int, take value: V) -> ignorable Int {
+  proved require @layout().is_sound() and @fits(vacancy, key)
+  claim @layout().is_sound() and @layout().position(key) == result
+  claim identical(self, Strays { ..old self, groups: @groups, slots: @slots })
+    and @slots.size == old @slots.size
+  claim @layout().occupied() == (old self).layout().occupied() + 1
+  claim @layout().tombstones() <= (old self).layout().tombstones()
+  claim every other: Int {
+    identical(@lookup(other), if other == key { some(value) } else { (old self).lookup(other) })
+  }
+
+  spec before = @layout()
   at = vacancy.group * group_size + vacancy.lane
   @groups[vacancy.group][vacancy.lane] = vacancy.tag
   @slots[at] = Slot { key, value }
+  proof layout.adding(before, @layout(), key, at)
   at
 }
 
@@ -220,38 +341,141 @@ inline fn Strays.occupy(edit self, vacancy: Vacancy, key: Int, take value: V) ->
 // A key that's in its first group keeps its lane, in that group or in its twin in the new half. The
 // few others are taken out, and settled again.
 simd fn Strays.rehash(edit self, blank: V) {
+  proved require @is_valid()
+  claim @is_valid() and @size == old @size and @has_room()
+  claim every key: Int { identical(@lookup(key), (old self).lookup(key)) }
+
+  spec before = self
+  displaced = @send_home(@size >= key_limit(@slots.size), blank)
+  spec (all, slot_count) = (displaced, @slots.size)
+  for done, Slot { key, value } in take displaced {
+    invariant @layout().is_sound() and @layout().tombstones() == 0 and @slots.size == slot_count
+    invariant identical(self, Strays { ..before, groups: @groups, slots: @slots })
+    invariant @lacks_just(before, all, done)
+
+    proof @lacks_the_next(before, all, done)
+    spec without = self
+    @occupy(@free_slot_for(key), key, value)
+    proof @lacks_one_less(without, before, all, done)
+  }
+
+  proof @lacks_nothing(before, all)
+  @tombstones = 0
+  @limit = key_limit(@slots.size)
+}
+
+// Leaves only the keys that are in their first group, and returns the others.
+inline fn Strays.send_home(edit self, is_doubling: Bool, blank: V) -> List<Slot<V>> {
+  proved require @layout().is_sound()
+  claim @layout().is_sound() and @layout().tombstones() == 0 and @lacks_just(old self, result, 0)
+  claim identical(self, Strays { ..old self, groups: @groups, slots: @slots })
+  claim @slots.size == if is_doubling { 2 * old @slots.size } else { old @slots.size }
+
   var displaced = List<Slot<V>>()
   old_count = @groups.size
-  is_doubling = @size >= key_limit(@slots.size)
+  spec (before, count) = (self, if is_doubling { 2 * old_count } else { old_count })
+  spec var sources = List<Int>()
+  proof probes.doubles(old_count)
   if is_doubling {
     @groups.grow_by(old_count, [vacant; group_size])
     @slots.reserve_exact(@slots.size)
   }
 
   for group in 0..old_count {
+    invariant @groups.size == count
+      and @slots.size == 16 * (old_count + if is_doubling { group } else { 0 })
+    invariant @is_split_below(before, group)
+    invariant before.has_displaced(displaced, sources, count, 16 * group)
+
     prefetch_group(@slots, group + groups_ahead)
     (start, tags) = (group * group_size, @groups[group])
+    spec unsplit = self
+    proof @has_yet_to_split(before, group)
     Homes { here, twin } = @homes_in(group, old_count)
-    each_lane(occupied_lanes(tags) & ~(here | twin), lane => {
-      displaced.push(replace(edit @slots[start + lane], Slot { key: 0, value: blank }))
-    })
+    proof before.reads_homes(self, group, count, here, twin)
+    var rest = occupied_lanes(tags) & ~(here | twin)
+    spec var next = 0
+    while rest != 0 {
+      invariant rest < 1 << 16 and 0 <= next <= 16 and @slots.size == unsplit.slots.size
+      invariant every lane in 0..16 {
+        has_lane(rest, lane) == (lane >= next and before.layout().is_displaced(start + lane, count))
+      }
 
+      invariant every at, slot in @slots {
+        (start <= at < start + next and before.layout().is_displaced(at, count))
+          or identical(slot, unsplit.slots[at])
+      }
+
+      invariant before.has_displaced(displaced, sources, count, start + next)
+      decreases rest
+
+      at = start + pop_lane(edit rest)
+      proof before.displaces(displaced, sources, count, start + next, at)
+      displaced.push(replace(edit @slots[at], Slot { key: 0, value: blank }))
+      spec sources = sources + [at]
+      spec next = at - start + 1
+    }
+
+    proof before.displaces_none(displaced, sources, count, start + next, start + 16)
     if is_doubling {
       @groups[group] = only_lanes(tags, here)
       @groups[old_count + group] = only_lanes(tags, twin)
 
       // The new half is added a group at a time, so that it's only brought into the cache once.
-      twin_start = @slots.size
-      @slots.grow_by(group_size, Slot { key: 0, value: blank })
-      each_lane(twin, lane => @slots.swap(start + lane, twin_start + lane))
+      add_twin_group(edit @slots, start, twin, blank)
     } else {
       @groups[group] = only_lanes(tags, here | twin)
     }
+
+    proof @splits_a_group(unsplit, before, group)
   }
 
-  for Slot { key, value } in take displaced { @occupy(@free_slot_for(key), key, value) }
-  @tombstones = 0
-  @limit = key_limit(@slots.size)
+  proof @is_split(before, displaced, sources)
+  displaced
+}
+
+// Adds a group of slots, and moves these lanes there from the group at `start`.
+inline fn add_twin_group<V: Owned + Copy>(
+  edit slots: List<Slot<V>>,
+  start: Int,
+  lanes: u32,
+  blank: V,
+) {
+  proved require 0 <= start <= slots.size - 16 and lanes < 1 << 16
+  claim slots.size == old slots.size + 16
+  claim every at, slot in old slots {
+    has_lane(lanes, at - start) and at < start + 16 or identical(slots[at], slot)
+  }
+
+  claim every lane in 0..16 {
+    if has_lane(lanes, lane) {
+      identical(slots[old slots.size + lane], (old slots)[start + lane])
+    }
+  }
+
+  twin_start = slots.size
+  slots.grow_by(group_size, Slot { key: 0, value: blank })
+  var rest = lanes
+  while rest != 0 {
+    invariant rest < 1 << 16 and slots.size == twin_start + 16
+    invariant every at in 0..twin_start {
+      (start <= at < start + 16 and has_lane(lanes, at - start) and not has_lane(rest, at - start))
+        or identical(slots[at], (old slots)[at])
+    }
+
+    invariant every lane in 0..16 {
+      if has_lane(rest, lane) {
+        has_lane(lanes, lane)
+      } else {
+        not has_lane(lanes, lane) or identical(slots[twin_start + lane], (old slots)[start + lane])
+      }
+    }
+
+    decreases rest
+
+    lane = pop_lane(edit rest)
+    slots.swap(start + lane, twin_start + lane)
+  }
 }
 
 // The lanes of a group whose keys would start their probes there, or in its twin, if the table's
@@ -259,10 +483,26 @@ simd fn Strays.rehash(edit self, blank: V) {
 data Homes { here: u32, twin: u32 }
 
 inline fn Strays.homes_in(self, group: Int, count: Int) -> Homes {
+  proved require 0 <= group < count <= @groups.size and 16 * count <= @slots.size
+  claim @has_homes(group, count, result.here, result.twin)
+
   slots = @slots[group * group_size..(group + 1) * group_size]
   var here: u32 = 0, twin: u32 = 0
   for lane in 0..group_size {
+    invariant every k in 0..32 {
+      has_lane(here, k) == (k < lane and doubled_home(slots[k].key, @stretch, count) == group)
+    }
+
+    invariant every k in 0..32 {
+      has_lane(twin, k)
+        == (k < lane and doubled_home(slots[k].key, @stretch, count) == count + group)
+    }
+
     first_group = (@place_of(slots[lane].key).home >> 4) & (2 * count - 1)
+    prove first_group == doubled_home(slots[lane].key, @stretch, count) by {
+      unfold doubled_home(slots[lane].key, @stretch, count)
+    }
+
     here |= u32(first_group == group) << lane
     twin |= u32(first_group == count + group) << lane
   }
@@ -279,81 +519,333 @@ inline fn Strays.count_tombstones(edit self, count: Int) {
 
 // Moves the keys to the smallest table that holds them, if that's smaller than this one.
 pub fn Strays.shrink_to_fit(edit self, blank: V) {
+  proved require @is_valid()
+  claim @is_valid() and every key: Int { identical(@lookup(key), (old self).lookup(key)) }
+
   if @groups.size == 1 or @size > key_limit(@slots.size / 2) { return }
-  larger = replace(edit self, Strays.new(@size, blank, @seed))
-  larger.drain((key, take value) => { @add(key, value, blank) })
+  var larger = replace(edit self, Strays.new(@size, blank, @seed)).drain()
+  while larger.pop() is some((key, value)) {
+    invariant @is_valid()
+    invariant every other: Int {
+      identical(larger.lookup(other) else @lookup(other), (old self).lookup(other))
+        and not (larger.has(other) and @has(other))
+    }
+
+    decreases larger.slots_left()
+
+    @add(key, value, blank)
+  }
 }
 
-// Takes the table apart, and hands over each key and its value in no particular order.
-pub inline fn Strays.drain(take self, receive: fn(Int, take V)) {
-  Strays { groups, slots, .. } = take self
-
-  // Slots are popped from the end, since that moves a value without writing anything in its place.
-  var rest = take slots
-  for group, tags in reverse groups {
-    prefetch_group(rest, group - groups_ahead)
-    var lanes = occupied_lanes(tags)
-    while lanes != 0 {
-      lane = lanes.bit_width() - 1
-      lanes ^= u32(1) << lane
-      rest.truncate(group * group_size + lane + 1)
-      Slot { key, value } = rest.pop() else panic("an occupied lane has a slot")
-      receive(key, value)
-    }
+// A table that's being taken apart. Slots are popped from the end, since that moves a value without
+// writing anything in its place.
+pub type Drain<V: Owned + Copy> {
+  groups: List<Tags>,
+  slots: List<Slot<V>>,
+  // The last group that was started, and its lanes that still have keys.
+  group: Int,
+  lanes: u32 = 0,
+  layout: ProofOnly<Layout>,
+}
+  claim @layout.is_sound() and @layout.tags == flattened(@groups)
+  claim 0 <= @group <= @groups.size
+    and 16 * @group <= @slots.size <= min(16 * @group + 16, @layout.tags.size)
+  claim every at, slot in @slots { slot.key == @layout.keys[at] }
+  claim @lanes < 1 << 16 and every lane in 0..16 {
+    has_lane(@lanes, lane)
+      == (16 * @group + lane < @slots.size and @layout.is_occupied(16 * @group + lane))
   }
+
+pub inline fn Strays.drain(take self) -> Drain<V> {
+  proved require @is_valid()
+  claim every key: Int { identical(result.lookup(key), @lookup(key)) }
+
+  spec whole = @layout()
+  Strays { groups, slots, .. } = take self
+  Drain { group: groups.size, groups, slots, layout: proof_only(whole) }
+}
+
+// Removes any one key, and returns it with its value.
+pub inline fn Drain.pop(edit self) -> (Int, V)? {
+  claim if result is some((key, value)) {
+    identical(some(value), (old self).lookup(key))
+      and not @has(key)
+      and 0 <= @slots_left() < (old self).slots_left()
+      and every other: Int {
+        other == key or identical(@lookup(other), (old self).lookup(other))
+      }
+  } else {
+    every key: Int { not (old self).has(key) }
+  }
+
+  var group = @group, lanes = @lanes
+  while lanes == 0 {
+    invariant 0 <= group <= @group and lanes < 1 << 16
+    invariant every at in 16 * group + 16..@slots.size { not @layout.is_occupied(at) }
+    invariant every lane in 0..16 {
+      has_lane(lanes, lane)
+        == (16 * group + lane < @slots.size and @layout.is_occupied(16 * group + lane))
+    }
+
+    decreases group
+
+    proof has_no_lanes(lanes, 16 * group, @slots.size, @layout)
+    if group == 0 { return none }
+    group -= 1
+    prefetch_group(@slots, group - groups_ahead)
+    lanes = occupied_lanes(@groups[group])
+  }
+
+  lane = pop_last_lane(edit lanes)
+  spec at = 16 * group + lane
+  prove every later in at + 1..@slots.size { not @layout.is_occupied(later) } by {
+    prove not has_lane(lanes, later - 16 * group)
+  }
+
+  proof @layout.is_placed(at)
+  (@group, @lanes) = (group, lanes)
+  @slots.truncate(group * group_size + lane + 1)
+  Slot { key, value } = @slots.pop() else never
+  (key, value)
 }
 
 pub fn Strays.remove(edit self, key: Int, blank: V) -> V? {
+  proved require @is_valid()
+  claim @is_valid() and identical(result, (old self).lookup(key))
+  claim @size == old @size - Int(result is not none)
+  claim every other: Int {
+    if other == key { not @has(other) } else { identical(@lookup(other), (old self).lookup(other)) }
+  }
+
   at = try @find(key)
-  is_full = lanes_with(@groups[at >> 4], vacant) == 0
+  proof @reads_fullness(at / 16)
+  @vacate(at, lanes_with(@groups[at >> 4], vacant) == 0, blank)
+}
+
+// Removes the key in a slot, and returns its value. `is_full` says whether its group is full.
+inline fn Strays.vacate(edit self, at: Int, is_full: Bool, blank: V) -> V {
+  spec before = (old self).layout()
+  proved require @is_valid() and @layout().is_occupied(at) and is_full == @layout().is_full(at / 16)
+  claim @is_valid()
+    and @size == old @size - 1
+    and identical(some(result), (old self).lookup(before.keys[at]))
+  claim @lowest == old @lowest and @highest == old @highest
+  claim @layout().keys == before.keys
+    and @layout().tags == before.tags.with_item_at(at, u8(is_full))
+  claim @layout().is_full(at / 16) == is_full
+  claim every other: Int {
+    if other == before.keys[at] {
+      not @has(other)
+    } else {
+      identical(@lookup(other), (old self).lookup(other))
+    }
+  }
+
   @groups[at >> 4][at & 15] = if is_full { tombstone } else { vacant }
   @count_tombstones(Int(is_full))
   @size -= 1
-  replace(edit @slots[at].value, blank)
+  value = replace(edit @slots[at].value, blank)
+  proof before.is_placed(at)
+  proof layout.removing(before, @layout(), at)
+  value
 }
 
-// Visits each key and the position of its slot, in no particular order.
-pub inline fn Strays.each_key(self, visit: fn(Int, Int)) {
-  for group, tags in @groups {
-    prefetch_group(@slots, group + groups_ahead)
-    start = group * group_size
-    slots = @slots[start..start + group_size]
-    each_lane(occupied_lanes(tags), lane => visit(slots[lane].key, start + lane))
+// A pass over the slots that have keys, in order. It's for one table, and the only change that it
+// allows there is to remove the key that it's at.
+pub type Scan {
+  // The last group that was started, and its occupied lanes that are yet to be visited.
+  group: Int = -1,
+  lanes: u32 = 0,
+  is_full: Bool = false,
+  // The number of slots that it has passed.
+  pub readonly done: ProofOnly<Int> = proof_only(0),
+}
+
+pub inline fn Scan.new() -> Scan { Scan {} }
+
+// Returns the position of the next slot that has a key.
+pub inline fn Strays.next_slot(self, edit scan: Scan) -> Int? {
+  proved require @layout().is_sound() and scan.is_in(@layout())
+  claim if result is some(at) {
+    scan.is_in(@layout())
+      and old scan.done <= at
+      and scan.done == at + 1
+      and @layout().is_occupied(at)
+      and scan.is_full_at(@layout(), at)
   }
+
+  claim every at in old scan.done..(result else @layout().tags.size) {
+    not @layout().is_occupied(at)
+  }
+
+  while scan.lanes == 0 {
+    invariant scan.is_in(@layout()) and old scan.done <= scan.done
+    invariant every at in old scan.done..scan.done { not @layout().is_occupied(at) }
+    decreases @groups.size - scan.group
+
+    proof scan.skips_to(@layout(), 16 * scan.group + 16)
+    if scan.group + 1 == @groups.size { return none }
+    scan.group += 1
+    prefetch_group(@slots, scan.group + groups_ahead)
+    scan.lanes = occupied_lanes(@groups[scan.group])
+    scan.is_full = lanes_with(@groups[scan.group], vacant) == 0
+    scan.done = proof_only(16 * scan.group)
+    proof @reads_fullness(scan.group)
+  }
+
+  spec before = scan
+  at = scan.group * group_size + pop_lane(edit scan.lanes)
+  proof before.skips_to(@layout(), at)
+  scan.done = proof_only(at + 1)
+  at
 }
 
 // The number of keys that can be looked up in about the time that a scan takes.
 pub fn Strays.scan_cost(self) -> Int { @groups.size + @size / 4 }
 
-// Removes the keys from `first` to `last`, inclusive, and hands each to `receive` with its value.
-pub fn Strays.remove_between(edit self, first: Int, last: Int, blank: V, receive: fn(Int, take V)) {
-  (low, high) = (max(first, @lowest), min(last, @highest))
-  if @size == 0 or low > high { return }
-  if i128(high) - low < @scan_cost() {
-    for key in low..=high {
-      if @remove(key, blank) is some(value) { receive(key, value) }
-    }
-
-    return
+// Removes the keys from `first` to `last`, inclusive, and returns how many there were. Those
+// that `direct` covers are moved there.
+pub fn Strays.remove_between(
+  edit self,
+  first: Int,
+  last: Int,
+  blank: V,
+  edit direct: Direct<V>,
+) -> ignorable Int {
+  proved require @is_valid()
+  claim @is_valid() and direct.span == old direct.span and result == old @size - @size
+  claim every key: Int {
+    @hands_over(direct, old self, old direct, key, first <= key <= last)
   }
 
-  var lowest = Int.max_value(), highest = Int.min_value(), removed = 0, tombstones = 0
-  for group, edit tags in @groups {
-    is_full = lanes_with(tags, vacant) == 0
-    each_lane(occupied_lanes(tags), lane => {
-      edit slot = @slots[group * group_size + lane]
-      if low <= slot.key <= high {
-        tags[lane] = if is_full { tombstone } else { vacant }
-        tombstones += Int(is_full)
-        removed += 1
-        receive(slot.key, replace(edit slot.value, blank))
-      } else {
-        (lowest, highest) = (min(lowest, slot.key), max(highest, slot.key))
+  (low, high) = (max(first, @lowest), min(last, @highest))
+  size_before = @size
+  proof @has_no_keys_if_empty()
+  if @size == 0 or low > high { return 0 }
+  if i128(high) - low < @scan_cost() {
+    for step in 0..high - low + 1 {
+      invariant @is_valid() and direct.span == old direct.span
+      invariant every key: Int {
+        @hands_over(direct, old self, old direct, key, low <= key < low + step)
       }
-    })
+
+      key = low + step
+      if @remove(key, blank) is some(value) and direct.covers(key) { direct.add(key, value, blank) }
+    }
+
+    return size_before - @size
+  }
+
+  spec before = @layout()
+  var scan = Scan.new(), lowest = Int.max_value(), highest = Int.min_value()
+  while @next_slot(edit scan) is some(at) {
+    invariant @is_valid() and direct.span == old direct.span and scan.is_in(@layout())
+    invariant @layout().keys == before.keys
+    invariant every later in scan.done..before.tags.size {
+      @layout().tags[later] == before.tags[later]
+    }
+
+    invariant every key: Int {
+      @hands_over(
+        direct,
+        old self,
+        old direct,
+        key,
+        low <= key <= high and before.is_before(key, scan.done),
+      )
+    }
+
+    invariant every key: Int {
+      if @has(key) and before.is_before(key, scan.done) { lowest <= key <= highest }
+    }
+
+    decreases before.tags.size - scan.done
+
+    key = @slots[at].key
+    proof before.is_placed(at)
+    if low <= key <= high {
+      value = @vacate(at, scan.is_full, blank)
+      if direct.covers(key) { direct.add(key, value, blank) }
+    } else {
+      (lowest, highest) = (min(lowest, key), max(highest, key))
+    }
   }
 
   (@lowest, @highest) = (lowest, highest)
-  @count_tombstones(tombstones)
-  @size -= removed
+  size_before - @size
+}
+
+// The claims above are written in terms of these, which are never compiled.
+
+pub spec fn Strays.layout(self) -> Layout {
+  Layout {
+    scheme: Scheme { groups: @groups.size, stretch: @stretch, seed: @seed },
+    tags: flattened(@groups),
+    keys: @slots.map(slot => slot.key),
+  }
+}
+
+pub spec fn Strays.has(self, key: Int) -> Bool { @layout().has(key) }
+
+// A key's value, found by trying every slot.
+pub spec fn Strays.lookup(self, key: Int) -> V? {
+  if @layout().position(key) is some(at) { @slots[at].value } else { none }
+}
+
+pub spec fn Strays.is_valid(self) -> Bool {
+  @layout().is_sound()
+    and @size == @layout().occupied()
+    and 4 * @size <= 3 * @slots.size
+    and @layout().tombstones() <= @tombstones
+    and 8 * (@size + @tombstones) <= 7 * @slots.size
+    and (@limit == 0 or (4 * @limit == 3 * @slots.size and 8 * @tombstones <= @slots.size))
+    and @layout().is_within(@lowest, @highest)
+}
+
+pub spec fn Strays.can_add(self, vacancy: Vacancy, key: Int) -> Bool {
+  @has_room() and @fits(vacancy, key)
+}
+
+// If the key is chosen, it has left the table, and is in the array if it belongs there. Nothing
+// else about it has changed.
+pub spec fn Strays.hands_over(
+  self,
+  direct: Direct<V>,
+  before: Strays<V>,
+  direct_before: Direct<V>,
+  key: Int,
+  is_chosen: Bool,
+) -> Bool {
+  identical(@lookup(key), if is_chosen { none } else { before.lookup(key) })
+    and identical(
+      direct.lookup(key),
+      if is_chosen and before.has(key) and direct.span.has_key(key) {
+        before.lookup(key)
+      } else {
+        direct_before.lookup(key)
+      },
+    )
+}
+
+pub spec fn Drain.slots_left(self) -> Int { @slots.size }
+
+pub spec fn Drain.has(self, key: Int) -> Bool { @layout.is_before(key, @slots.size) }
+
+pub spec fn Drain.lookup(self, key: Int) -> V? {
+  if @layout.position(key) is some(at) and at < @slots.size { @slots[at].value } else { none }
+}
+
+pub spec fn Scan.is_in(self, layout: Layout) -> Bool {
+  -1 <= @group < layout.scheme.groups
+    and max(16 * @group, 0) <= @done <= 16 * @group + 16
+    and (@group < 0 or @is_full == layout.is_full(@group))
+    and @lanes < 1 << 16
+    and every lane in 0..16 {
+      has_lane(@lanes, lane)
+        == (16 * @group + lane >= @done and layout.is_occupied(16 * @group + lane))
+    }
+}
+
+pub spec fn Scan.is_full_at(self, layout: Layout, at: Int) -> Bool {
+  @group == at / 16 and @is_full == layout.is_full(at / 16)
 }

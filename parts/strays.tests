@@ -1,17 +1,20 @@
 import random
+import ./blocks { Span }
 
 fn Strays.get(self, key: Int) -> V? { @value_at(try @find(key)) }
 
 // The number of groups that are passed over on the way to each key, added up.
 fn Strays.displacement(self) -> Int {
   var total = 0
-  @each_key((key, at) => {
+  var scan = Scan.new()
+  while @next_slot(edit scan) is some(at) {
+    key = @key_at(at)
     var group = @first_group(@place_of(key))
     while group != at / group_size {
       group = @next_group(group, key)
       total += 1
     }
-  })
+  }
 
   total
 }
@@ -33,9 +36,15 @@ fn Pair.apply(edit self, step: Step) {
     :add_run(first, last) => for key in first..=last { @add(key, "{key}") }
     :remove(key) => expect @table.remove(key, "") == @model.swap_remove(key)
     :remove_between(first, last) => {
-      @table.remove_between(first, last, "", (key, take value) => {
-        expect first <= key <= last and @model.swap_remove(key) == value
-      })
+      var direct = Direct<Text>.new()
+      direct.move_to(Span { first: -1, end: 1 }, "")
+      count = @table.remove_between(first, last, "", edit direct)
+      expect count == direct.keys_in(-1) + direct.keys_in(0)
+      for block in -1..1 {
+        while direct.pop_from(block, "") is some((key, value)) {
+          expect first <= key <= last and @model.swap_remove(key) == value
+        }
+      }
 
       expect not @model.any((key, _) => first <= key <= last)
     }
@@ -97,7 +106,8 @@ test "every key survives the table's growing and shrinking" {
   keys = List.filled_by(5000, n => if n % 2 == 0 { n / 2 } else { Int.wrap(rng.next()) })
   for key in keys { table.add(key, ~key, 0) }
   expect keys.all(key => table.get(key) == ~key)
-  table.remove_between(100, Int.max_value(), 0, (_, take _value) => {})
+  var direct = Direct<Int>.new()
+  table.remove_between(100, Int.max_value(), 0, edit direct)
   table.shrink_to_fit(0)
   expect table.slots.size == 2048
   expect keys.all(key => table.get(key) == if key < 100 { some(~key) } else { none })
