@@ -21,6 +21,14 @@ pub proof fn takes_one_more(first: Int, end: Int, test: fn(Int) -> Bool) {
   claim count_in(first, end + 1, test) == count_in(first, end, test) + Int(test(end))
 }
 
+pub proof fn grows(first: Int, low: Int, high: Int, end: Int, test: fn(Int) -> Bool) {
+  require first <= low <= high <= end
+  claim count_in(low, high, test) <= count_in(first, end, test)
+
+  splits(first, low, end, test)
+  splits(low, high, end, test)
+}
+
 pub proof fn is_zero(first: Int, end: Int, test: fn(Int) -> Bool) {
   require every n in first..end { not test(n) }
   claim count_in(first, end, test) == 0
@@ -35,6 +43,29 @@ pub proof fn narrows(first: Int, low: Int, high: Int, end: Int, test: fn(Int) ->
   splits(low, high, end, test)
   is_zero(first, low, test)
   is_zero(high, end, test)
+}
+
+// Nothing passes outside the range from `low` to `high`, which may be anywhere.
+pub proof fn is_bounded(first: Int, end: Int, low: Int, high: Int, test: fn(Int) -> Bool) {
+  require low <= high, every n in first..end { low <= n < high or not test(n) }
+  claim count_in(first, end, test) <= high - low
+
+  if max(first, low) <= min(end, high) {
+    narrows(first, max(first, low), min(end, high), end, test)
+  } else {
+    is_zero(first, end, test)
+  }
+}
+
+pub proof fn adds(
+  first: Int,
+  end: Int,
+  both: fn(Int) -> Bool,
+  f: fn(Int) -> Bool,
+  g: fn(Int) -> Bool,
+) {
+  require every n in first..end { both(n) == (f(n) or g(n)) and not (f(n) and g(n)) }
+  claim count_in(first, end, both) == count_in(first, end, f) + count_in(first, end, g)
 }
 
 pub proof fn matches(first: Int, end: Int, f: fn(Int) -> Bool, g: fn(Int) -> Bool) {
@@ -56,6 +87,33 @@ pub proof fn differs_at(first: Int, end: Int, at: Int, f: fn(Int) -> Bool, g: fn
     count_differs_at(range_list(first, end), at - first, f, g)
   } else {
     matches(first, end, f, g)
+  }
+}
+
+// `after` is `before`, without the range from `low` to `high`.
+pub proof fn removes(
+  first: Int,
+  low: Int,
+  high: Int,
+  end: Int,
+  before: fn(Int) -> Bool,
+  after: fn(Int) -> Bool,
+) {
+  require first <= low,
+    high <= end,
+    every n in first..end { after(n) == (before(n) and not (low <= n < high)) }
+  claim count_in(first, end, before) == count_in(first, end, after) + count_in(low, high, before)
+
+  if low < high {
+    splits(first, low, end, before)
+    splits(low, high, end, before)
+    splits(first, low, end, after)
+    splits(low, high, end, after)
+    matches(first, low, before, after)
+    is_zero(low, high, after)
+    matches(high, end, before, after)
+  } else {
+    matches(first, end, before, after)
   }
 }
 

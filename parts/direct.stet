@@ -73,9 +73,9 @@ inline fn Direct.word_of(self, block: Block) -> Int { (block ^ @flip) - (@origin
 
 // The number of keys that are present in a block.
 pub fn Direct.keys_in(self, block: Block) -> Int {
-  claim result == @count(64 * block, 64 * block + 64)
+  claim result == @bitmap().count(64 * block, 64 * block + 64)
 
-  proof @counts_by_offset(64 * block, 64 * block + 63)
+  proof @bitmap().counts_by_offset(64 * block, 64 * block + 63)
   proof counts_a_word(
     @present.get(@word_of(block)) else 0,
     64 * @word_of(block),
@@ -136,6 +136,9 @@ pub inline fn Direct.remove(edit self, offset: Int, blank: V) -> V? {
     }
   }
 
+  claim @flip == old @flip and @present.size == old @present.size
+  claim if result is not none { @present[offset / 64] < (old @present)[offset / 64] }
+
   if not @is_present(offset) { return none }
   @present[offset >> 6] &= ~bit(offset)
   replace(edit @values[offset], blank)
@@ -154,6 +157,8 @@ pub inline fn Direct.pop_from(edit self, block: Block, blank: V) -> (Int, V)? {
   } else {
     identical(self, old self) and every key in 64 * block..64 * block + 64 { not @has(key) }
   }
+
+  claim if result is not none { 0 <= @bits_for(block) < (old self).bits_for(block) }
 
   word = @word_of(block)
   bits = try @present.get(word)
@@ -194,7 +199,7 @@ inline fn clip(bits: u64, block: Int, low: Int, high: Int) -> u64 {
 
 // Removes the keys from `first` to `last`, inclusive, and returns how many there were.
 pub fn Direct.remove_between(edit self, first: Int, last: Int, blank: V) -> Int {
-  claim @span == old @span
+  claim @span == old @span and result == (old self).bitmap().count(first, last + 1)
   claim every key: Int {
     if first <= key <= last {
       not @has(key)
@@ -203,41 +208,51 @@ pub fn Direct.remove_between(edit self, first: Int, last: Int, blank: V) -> Int 
     }
   }
 
-  claim result == (old self).count(first, last + 1)
-
-  (low_key, high_key) = @stored_between(first, last) else {
-    proof counting.is_zero(first, last + 1, key => @has(key))
+  spec before = @bitmap()
+  (low, high) = @stored_between(first, last) else {
+    proof counting.is_zero(first, last + 1, key => before.has(key))
     return 0
   }
 
-  proof counting.narrows(first, low_key, high_key + 1, last + 1, key => @has(key))
-  proof @counts_by_offset(low_key, high_key)
-  spec before = @present
-  (from, to) = (@distance_to(low_key), @distance_to(high_key))
-  (low, high) = (min(from, to), max(from, to))
+  proof counting.narrows(first, low, high + 1, last + 1, key => before.has(key))
+  proof before.counts_by_offset(low, high)
+  (from, to) = (@distance_to(low), @distance_to(high))
+  prove from == @place(low) and to == @place(high)
+  prove every key: Int {
+    if @is_stored(key) {
+      (first <= key <= last) == (min(from, to) <= @place(key) <= max(from, to))
+    }
+  }
+
+  @remove_offsets(min(from, to), max(from, to), blank)
+}
+
+inline fn Direct.remove_offsets(edit self, low: Int, high: Int, blank: V) -> Int {
+  spec before = old @present
+  proved require 0 <= low <= high < @values.size
+  claim @span == old @span and @flip == old @flip and @present.size == before.size
+  claim result == count_in(low, high + 1, at => is_set(before, at))
+  claim every at in 0..@values.size {
+    if low <= at <= high {
+      not is_set(@present, at)
+    } else {
+      is_set(@present, at) == is_set(before, at) and identical(@values[at], (old @values)[at])
+    }
+  }
+
   var removed = 0
   for word in (low >> 6)..(high >> 6) + 1 {
-    invariant @present.size == old @present.size
+    invariant @present.size == before.size and removed == set_between(before, low, high, word)
     invariant every at in 0..@values.size {
-      is_set(@present, at)
-        == (is_set(old @present, at) and not (low <= at <= high and at < 64 * word))
+      is_set(@present, at) == (is_set(before, at) and not (low <= at <= high and at < 64 * word))
     }
 
     invariant every at in 0..@values.size {
       low <= at <= high or identical(@values[at], (old @values)[at])
     }
 
-    invariant removed
-      == count_in(64 * (low >> 6), 64 * word, at => low <= at <= high and is_set(before, at))
-
     bits = clip(@present[word], word, low, high)
-    proof counts_a_word(bits, 64 * word, at => low <= at <= high and is_set(before, at))
-    proof counting.splits(
-      64 * (low >> 6),
-      64 * word,
-      64 * word + 64,
-      at => low <= at <= high and is_set(before, at),
-    )
+    proof counts_one_more_word(before, low, high, word, bits)
     if bits == 0 { continue }
     @present[word] &= ~bits
     removed += bits.count_ones()
@@ -249,19 +264,7 @@ pub fn Direct.remove_between(edit self, first: Int, last: Int, blank: V) -> Int 
     @values[start + bits.trailing_zeros()..start + bits.bit_width()].fill(blank)
   }
 
-  proof counting.narrows(
-    64 * (low >> 6),
-    low,
-    high + 1,
-    64 * (high >> 6) + 64,
-    at => low <= at <= high and is_set(before, at),
-  )
-  proof counting.matches(
-    low,
-    high + 1,
-    at => low <= at <= high and is_set(before, at),
-    at => is_set(before, at),
-  )
+  proof counts_every_word(before, low, high)
   removed
 }
 
@@ -405,24 +408,42 @@ pub fn Direct.shrink_to_fit(edit self) {
 
 // The claims above are written in terms of these, which share nothing with the code.
 
+// Which keys are present, without their values.
+pub spec data Bitmap { span: Span, is_backward: Bool, words: List<u64> }
+
+pub spec fn Bitmap.is_valid(self) -> Bool { @words.size <= @span.end - @span.first }
+
 // A key's distance from the end of the span that's stored first.
-pub spec fn Direct.place(self, key: Int) -> Int {
-  if @flip == 0 { key - 64 * @span.first } else { 64 * @span.end - 1 - key }
+pub spec fn Bitmap.place(self, key: Int) -> Int {
+  if @is_backward { 64 * @span.end - 1 - key } else { key - 64 * @span.first }
 }
+
+pub spec fn Bitmap.has(self, key: Int) -> Bool { is_set(@words, @place(key)) }
+
+// The number of keys from `first` up to, but not including, `end`.
+pub spec fn Bitmap.count(self, first: Int, end: Int) -> Int {
+  count_in(first, end, key => @has(key))
+}
+
+pub spec fn Direct.bitmap(self) -> Bitmap {
+  Bitmap { span: @span, is_backward: @flip != 0, words: @present }
+}
+
+pub spec fn Direct.place(self, key: Int) -> Int { @bitmap().place(key) }
 
 pub spec fn Direct.is_offset(self, offset: Int) -> Bool { 0 <= offset < @values.size }
 
 pub spec fn Direct.is_stored(self, key: Int) -> Bool { @is_offset(@place(key)) }
 
-pub spec fn Direct.has(self, key: Int) -> Bool { is_set(@present, @place(key)) }
+pub spec fn Direct.has(self, key: Int) -> Bool { @bitmap().has(key) }
 
 pub spec fn Direct.lookup(self, key: Int) -> V? {
   if @has(key) { @values[@place(key)] } else { none }
 }
 
-// The number of keys from `first` up to, but not including, `end`.
-pub spec fn Direct.count(self, first: Int, end: Int) -> Int {
-  count_in(first, end, key => @has(key))
+// A block's word of the bitmap, which gets smaller as its keys are removed.
+pub spec fn Direct.bits_for(self, block: Int) -> Int {
+  @present.get(@place(64 * block).floor_div(64)) else 0
 }
 
 spec fn is_set(words: [u64], at: Int) -> Bool {

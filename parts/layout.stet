@@ -377,6 +377,30 @@ pub proof fn Layout.counts_by_slot(self, first: Int, end: Int) {
   counting.matches(first, end, key => @has(key), key => @is_before(key, @tags.size))
 }
 
+// A scan has gone on from the slot `from` to the next key, which is at `at`.
+pub proof fn Layout.visits(self, from: Int, at: Int, first: Int, end: Int) {
+  require @is_sound(), 0 <= from <= at, @is_occupied(at)
+  require every skipped in from..at { not @is_occupied(skipped) }
+  claim @count_before(at + 1, first, end)
+    == @count_before(from, first, end) + Int(first <= @keys[at] < end)
+  claim @count_before(at + 1, first, end) <= @count(first, end)
+
+  counting.narrows(0, 0, from, at, slot => @is_between(slot, first, end))
+  counting.takes_one_more(0, at, slot => @is_between(slot, first, end))
+  counting.splits(0, at + 1, @tags.size, slot => @is_between(slot, first, end))
+  @counts_by_slot(first, end)
+}
+
+// A scan has found no more keys from the slot `from` on.
+pub proof fn Layout.has_visited_all(self, from: Int, first: Int, end: Int) {
+  require @is_sound(), 0 <= from <= @tags.size
+  require every skipped in from..@tags.size { not @is_occupied(skipped) }
+  claim @count_before(from, first, end) == @count(first, end)
+
+  counting.narrows(0, 0, from, @tags.size, slot => @is_between(slot, first, end))
+  @counts_by_slot(first, end)
+}
+
 pub proof fn Layout.counts_all(self) {
   require @is_sound()
   claim @count(Int.min_value(), end_of_keys()) == @occupied()

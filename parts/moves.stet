@@ -1,0 +1,146 @@
+// Moves keys between a map's two parts.
+import ./blocks { Span }
+import ./direct { Direct, widest_span }
+import ./strays { Strays }
+
+// Puts an absent key in the part where it belongs.
+pub simd fn store<V: Owned + Copy>(
+  edit direct: Direct<V>,
+  edit strays: Strays<V>,
+  key: Int,
+  take value: V,
+  blank: V,
+) {
+  proved require strays.is_valid() and not strays.has(key)
+  claim strays.is_valid() and direct.span == old direct.span
+  claim every other: Int {
+    identical(
+      direct.lookup(other),
+      if other == key and direct.span.has_key(key) {
+        some(value)
+      } else {
+        (old direct).lookup(other)
+      },
+    )
+      and identical(
+        strays.lookup(other),
+        if other == key and not direct.span.has_key(key) {
+          some(value)
+        } else {
+          (old strays).lookup(other)
+        },
+      )
+  }
+
+  if direct.covers(key) { direct.add(key, value, blank) } else { strays.add(key, value, blank) }
+}
+
+// Makes a span direct. `left` is a guess at how many strays that leaves, and only affects the
+// speed.
+pub fn make_direct<V: Owned + Copy>(
+  edit direct: Direct<V>,
+  edit strays: Strays<V>,
+  span: Span,
+  left: Size,
+  blank: V,
+) {
+  proved require are_apart(direct, strays) and span.end - span.first <= widest_span
+  claim are_apart(direct, strays) and direct.span == span
+  claim every key: Int {
+    identical(lookup(direct, strays, key), lookup(old direct, old strays, key))
+  }
+
+  evict(edit direct, edit strays, span, blank)
+  direct.move_to(span, blank)
+  absorb(edit direct, edit strays, left, blank)
+}
+
+// Moves the keys that are outside a span from the array to the hash table.
+fn evict<V: Owned + Copy>(edit direct: Direct<V>, edit strays: Strays<V>, span: Span, blank: V) {
+  proved require are_apart(direct, strays)
+  claim keeps_keys(direct, strays, old direct, old strays)
+  claim every key: Int {
+    if direct.has(key) { span.has_key(key) }
+  }
+
+  for block in direct.span.first..direct.span.end {
+    invariant keeps_keys(direct, strays, old direct, old strays)
+    invariant every key: Int {
+      if direct.has(key) { key >= 64 * block or span.has_key(key) }
+    }
+
+    if span.has(block) { continue }
+    while direct.pop_from(block, blank) is some((key, value)) {
+      invariant keeps_keys(direct, strays, old direct, old strays)
+      invariant every other: Int {
+        if direct.has(other) { other >= 64 * block or span.has_key(other) }
+      }
+
+      decreases direct.bits_for(block)
+
+      strays.add(key, value, blank)
+    }
+  }
+}
+
+// Moves the strays that the array covers into it. If most of them go, it's quicker to put the rest
+// in a new table.
+simd fn absorb<V: Owned + Copy>(
+  edit direct: Direct<V>,
+  edit strays: Strays<V>,
+  left: Size,
+  blank: V,
+) {
+  proved require strays.is_valid() and every key: Int { not (direct.has(key) and strays.has(key)) }
+  claim are_apart(direct, strays) and keeps_keys(direct, strays, old direct, old strays)
+
+  (first, last) = direct.span.keys() else return
+  if 2 * left > strays.size {
+    strays.remove_between(first, last, blank, edit direct)
+    return
+  }
+
+  var larger = replace(edit strays, Strays.new(left, blank, strays.seed)).drain()
+  while larger.pop() is some((key, value)) {
+    invariant are_apart(direct, strays) and direct.span == old direct.span
+    invariant every other: Int {
+      identical(
+        larger.lookup(other) else lookup(direct, strays, other),
+        lookup(old direct, old strays, other),
+      ) and not (larger.has(other) and (direct.has(other) or strays.has(other)))
+    }
+
+    decreases larger.slots_left()
+
+    if direct.offset_of(key) is some(offset) {
+      direct.add_at(offset, value)
+    } else {
+      store(edit direct, edit strays, key, value, blank)
+    }
+  }
+}
+
+// The claims above are written in terms of these, which are never compiled.
+
+// A key's value, whichever part it's in.
+pub spec fn lookup<V: Owned + Copy>(direct: Direct<V>, strays: Strays<V>, key: Int) -> V? {
+  if direct.has(key) { direct.lookup(key) } else { strays.lookup(key) }
+}
+
+// The hash table is valid, and has no key that belongs in the array.
+pub spec fn are_apart<V: Owned + Copy>(direct: Direct<V>, strays: Strays<V>) -> Bool {
+  strays.is_valid() and every key: Int { not (strays.has(key) and direct.span.has_key(key)) }
+}
+
+// Each key that was in one of the parts is still in just one, with the same value.
+spec fn keeps_keys<V: Owned + Copy>(
+  direct: Direct<V>,
+  strays: Strays<V>,
+  direct_before: Direct<V>,
+  strays_before: Strays<V>,
+) -> Bool {
+  strays.is_valid() and direct.span == direct_before.span and every key: Int {
+    identical(lookup(direct, strays, key), lookup(direct_before, strays_before, key))
+      and not (direct.has(key) and strays.has(key))
+  }
+}

@@ -1,0 +1,197 @@
+part of census
+
+spec fn ascends(tallies: [Tally]) -> Bool {
+  every j in 0..tallies.size {
+    every i in 0..j { tallies[i].block < tallies[j].block }
+  }
+}
+
+spec fn is_in_order(blocks: [Int]) -> Bool {
+  every j in 0..blocks.size {
+    every i in 0..j { blocks[i] <= blocks[j] }
+  }
+}
+
+spec fn has_block(tallies: [Tally], block: Int) -> Bool {
+  any tally in tallies { tally.block == block }
+}
+
+spec fn strays_in(table: Layout, block: Int) -> Int {
+  claim 0 <= result <= 64
+
+  table.count(64 * block, 64 * block + 64)
+}
+
+spec fn strays_before(table: Layout, slots: Int, block: Int) -> Int {
+  table.count_before(slots, 64 * block, 64 * block + 64)
+}
+
+spec fn counter_for(block: Int, seed: u64, bits: Int) -> Int {
+  opaque
+  if lowest_block <= block < end_of_blocks and 1 <= bits <= 64 {
+    Int(hash(block, seed) >> (64 - bits))
+  } else {
+    0
+  }
+}
+
+spec fn lists_whole_blocks(sorted: [Int], table: Layout) -> Bool {
+  is_in_order(sorted) and every block in sorted {
+    lowest_block <= block < end_of_blocks
+      and sorted.count(other => other == block) == strays_in(table, block)
+  }
+}
+
+proof fn visits(table: Layout, from: Int, at: Int) {
+  require table.is_sound(), 0 <= from <= at, table.is_occupied(at)
+  require every skipped in from..at { not table.is_occupied(skipped) }
+  claim every block in lowest_block..end_of_blocks {
+    strays_before(table, at + 1, block)
+      == strays_before(table, from, block) + Int(table.keys[at] >> 6 == block)
+      <= 64
+  } by {
+    table.visits(from, at, 64 * block, 64 * block + 64)
+  }
+}
+
+proof fn has_visited_all(table: Layout, from: Int) {
+  require table.is_sound(), 0 <= from <= table.tags.size
+  require every skipped in from..table.tags.size { not table.is_occupied(skipped) }
+  claim every block in lowest_block..end_of_blocks {
+    strays_before(table, from, block) == strays_in(table, block)
+  } by {
+    table.has_visited_all(from, 64 * block, 64 * block + 64)
+  }
+}
+
+proof fn leaves_none_outside(table: Layout, zone: Span) {
+  require table.is_sound()
+  claim every block in lowest_block..end_of_blocks {
+    zone.has(block)
+      or table.count(64 * zone.first, 64 * zone.end) + strays_in(table, block) <= table.occupied()
+  } by {
+    table.counts_all()
+    counting.splits(Int.min_value(), 64 * zone.first, end_of_keys(), key => table.has(key))
+    counting.splits(64 * zone.first, 64 * zone.end, end_of_keys(), key => table.has(key))
+    if block < zone.first {
+      counting.grows(
+        Int.min_value(),
+        64 * block,
+        64 * block + 64,
+        64 * zone.first,
+        key => table.has(key),
+      )
+    } else {
+      counting.grows(
+        64 * zone.end,
+        64 * block,
+        64 * block + 64,
+        end_of_keys(),
+        key => table.has(key),
+      )
+    }
+  }
+}
+
+proof fn keeps_blocks(before: [Tally], after: [Tally]) {
+  require before.is_prefix_of(after)
+  claim every block: Int {
+    if has_block(before, block) { has_block(after, block) }
+  }
+
+  claim every tally in after { has_block(after, tally.block) }
+
+  prove every at, tally in before { after[at] == tally }
+}
+
+proof fn joins(front: [Tally], back: [Tally], whole: [Tally]) {
+  require whole == front + back
+  claim every block: Int {
+    has_block(whole, block) == (has_block(front, block) or has_block(back, block))
+  }
+
+  prove every at, tally in front { whole[at] == tally }
+  prove every at, tally in back { whole[front.size + at] == tally }
+}
+
+proof fn counts_a_run(sorted: [Int], start: Int, end: Int) {
+  require is_in_order(sorted), 0 <= start < end <= sorted.size, sorted[start] == sorted[end - 1]
+  require start == 0 or sorted[start - 1] < sorted[start],
+    end == sorted.size or sorted[end] > sorted[start]
+  claim sorted.count(other => other == sorted[end - 1]) == end - start
+
+  block = sorted[end - 1]
+  prove sorted == sorted[..start] + sorted[start..end] + sorted[end..]
+  count_range(sorted[..start], other => other == block)
+  count_range(sorted[end..], other => other == block)
+  prove sorted[start..end].all(other => other == block)
+  prove sorted[start..end].count(other => other == block) == end - start
+}
+
+// The blocks below the zone, and those above it, can be tallied separately.
+proof fn splits_runs(sorted: [Int], at: Int, zone: Span, table: Layout) {
+  require lists_whole_blocks(sorted, table), 0 <= at <= sorted.size
+  require sorted[..at].all(block => block < zone.first),
+    sorted[at..].all(block => block >= zone.end)
+  claim lists_whole_blocks(sorted[..at], table) and lists_whole_blocks(sorted[at..], table)
+
+  prove sorted == sorted[..at] + sorted[at..]
+  prove every block in sorted[..at] {
+    sorted[..at].count(other => other == block) == strays_in(table, block)
+  } by {
+    count_join(sorted[..at], sorted[at..], other => other == block)
+    count_range(sorted[at..], other => other == block)
+  }
+
+  prove every block in sorted[at..] {
+    sorted[at..].count(other => other == block) == strays_in(table, block)
+  } by {
+    count_join(sorted[..at], sorted[at..], other => other == block)
+    count_range(sorted[..at], other => other == block)
+  }
+}
+
+proof fn counts_one_part(all: Keys, block: Int) {
+  require all.are_apart(), lowest_block <= block < end_of_blocks
+  claim if all.bitmap.span.has(block) {
+    all.in_block(block) == all.bitmap.count(64 * block, 64 * block + 64)
+      and strays_in(all.table, block) == 0
+  } else {
+    all.in_block(block) == strays_in(all.table, block)
+  }
+
+  all.counts_each_part(64 * block, 64 * block + 64)
+  if all.bitmap.span.has(block) {
+    counting.is_zero(64 * block, 64 * block + 64, key => all.table.has(key))
+  } else {
+    counting.is_zero(64 * block, 64 * block + 64, key => all.bitmap.has(key))
+  }
+}
+
+proof fn has_no_direct_blocks(tallies: [Tally], all: Keys) {
+  require all.are_apart(),
+    every tally in tallies { tally.keys == strays_in(all.table, tally.block) > 0 }
+  claim every tally in tallies {
+    not all.bitmap.span.has(tally.block) and tally.keys == all.in_block(tally.block)
+  } by {
+    counts_one_part(all, tally.block)
+  }
+}
+
+proof fn never_overcounts_below(tallies: [Tally], size: Int, all: Keys, span: Span, end: Int) {
+  require is_census(tallies, all), 0 <= size <= tallies.size, span.first <= end <= span.end
+  require every at in 0..size { not span.has(tallies[at].block) or tallies[at].block < end }
+  decreases size
+  claim 0 <= ranges.occupied(tallies[..size], span) <= all.count(64 * span.first, 64 * end)
+
+  if size > 0 {
+    block = tallies[size - 1].block
+    if span.has(block) {
+      never_overcounts_below(tallies, size - 1, all, span, block)
+      counting.splits(64 * span.first, 64 * block, 64 * end, key => all.has(key))
+      counting.splits(64 * block, 64 * block + 64, 64 * end, key => all.has(key))
+    } else {
+      never_overcounts_below(tallies, size - 1, all, span, end)
+    }
+  }
+}
