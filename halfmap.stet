@@ -180,10 +180,18 @@ pub fn HalfMap.remove_between(edit self, first: Int, last: Int) -> ignorable Siz
 
 // Returns every key and its value, in ascending order, as in `for (key, value) in map.iter()`. Keys
 // in the hash table are sorted when the iterator reaches them.
-pub fn HalfMap.iter(self) -> Iter<V> { @between(Int.min_value(), Int.max_value()) }
+pub fn HalfMap.iter(self) -> Iter<V> {
+  claim every key: Int { identical(result.lookup(key), @lookup(key)) }
+
+  @between(Int.min_value(), Int.max_value())
+}
 
 // Like `iter`, for the keys from `first` to `last`, inclusive. There are none if `first > last`.
 pub fn HalfMap.between(self, first: Int, last: Int) -> Iter<V> {
+  claim every key: Int {
+    identical(result.lookup(key), if first <= key <= last { @lookup(key) } else { none })
+  }
+
   (low, high) = @gap.trim(first, last) else (1, 0)
   walk.between(@direct, @strays, low, high)
 }

@@ -275,17 +275,34 @@ pub type Cursor<V: Owned + Copy> {
   values: [V],
   flip: Int where 0 <= it < block_size,
 } where bits == 0 or values.size == block_size
+  claim @first_key % 64 == 0 and (@flip == 0 or @flip == 63)
 
 pub inline fn Direct.empty_cursor(self) -> Cursor<V> {
+  claim result.is_empty() and every key: Int { not result.has(key) }
+
   Cursor { first_key: 0, bits: 0, values: @values[..0], flip: 0 }
 }
 
 // Makes a cursor over the keys of a stored block that are from `low` to `high`, if there are any.
 pub inline fn Direct.cursor(self, block: Block, low: Int, high: Int) -> Cursor<V>? {
+  proved require low >> 6 <= block <= high >> 6 and @is_stored(low) and @is_stored(high)
+  claim if result is some(cursor) { not cursor.is_empty() }
+  claim every key: Int {
+    identical(
+      if result is some(cursor) { cursor.lookup(key) } else { none },
+      if key >> 6 == block and low <= key <= high { @lookup(key) } else { none },
+    )
+  }
+
   word = @word_of(block)
   stored = @present[word]
+  proof @reads_a_word(block, word)
   if stored == 0 { return none }
-  bits = clip(if @flip == 0 { stored } else { stored.reverse_bits() }, block, low, high)
+  bits = clip(@in_key_order(stored), block, low, high)
+  prove every key in 64 * block..64 * block + 64 {
+    has_bit(bits, key - 64 * block) == (@has(key) and low <= key <= high)
+  }
+
   if bits == 0 { return none }
 
   if block + blocks_ahead <= block_of(high) {
@@ -297,10 +314,25 @@ pub inline fn Direct.cursor(self, block: Block, low: Int, high: Int) -> Cursor<V
   Cursor { first_key: first_key(block), bits, values, flip: @flip & 63 }
 }
 
+inline fn Direct.in_key_order(self, bits: u64) -> u64 {
+  claim if @flip == 0 { result == bits } else { is_mirror(result, bits) }
+
+  proof mirrors_a_word(bits)
+  if @flip == 0 { bits } else { bits.reverse_bits() }
+}
+
 pub inline fn Cursor.is_empty(self) -> Bool { @bits == 0 }
 
 pub inline fn Cursor.pop(edit self) -> (Int, read V) {
   require not @is_empty()
+  claim identical(some(result.1), (old self).lookup(result.0))
+  claim every key: Int {
+    if (old self).has(key) { key >= result.0 }
+  }
+
+  claim every key: Int {
+    identical(@lookup(key), if key == result.0 { none } else { (old self).lookup(key) })
+  }
 
   lane = @bits.trailing_zeros()
   @bits &= @bits - 1
@@ -439,6 +471,17 @@ pub spec fn Direct.has(self, key: Int) -> Bool { @bitmap().has(key) }
 
 pub spec fn Direct.lookup(self, key: Int) -> V? {
   if @has(key) { @values[@place(key)] } else { none }
+}
+
+pub spec fn Cursor.has(self, key: Int) -> Bool { has_bit(@bits, key - @first_key) }
+
+pub spec fn Cursor.lookup(self, key: Int) -> V? {
+  lane = key - @first_key
+  if @has(key) {
+    @values[if @flip == 0 { lane } else { 63 - lane }]
+  } else {
+    none
+  }
 }
 
 // A block's word of the bitmap, which gets smaller as its keys are removed.

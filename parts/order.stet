@@ -79,6 +79,30 @@ pub fn sorted_between<V: Owned + Copy>(strays: Strays<V>, low: Int, high: Int) -
   items
 }
 
+// Fills an empty list as `sorted_between` would, by looking up each key of a short range.
+pub inline fn look_up_between<V: Owned + Copy>(
+  edit items: List<u64>,
+  strays: Strays<V>,
+  low: Int,
+  high: Int,
+) {
+  spec table = strays.layout()
+  proved require strays.is_valid() and items.is_empty() and 0 <= high - low < 64
+  claim lists_keys(items, table, low, high) and items.size <= 64
+
+  for step in 0..high - low + 1 {
+    invariant lists_keys(items, table, low, low + step - 1) and items.size <= step
+
+    if strays.find(low + step) is some(at) {
+      proof is_an_item(table, at)
+      spec before = items
+      items.push(u64(at))
+      prove key_of(table, items[before.size]) == low + step
+        and every n, item in before { items[n] == item }
+    }
+  }
+}
+
 fn sort<V: Owned + Copy>(edit items: [u64], strays: Strays<V>, packing: Packing) {
   spec table = strays.layout()
   decreases packing.dropped_bits
@@ -171,13 +195,4 @@ pub spec fn lists_keys(items: [u64], table: Layout, low: Int, high: Int) -> Bool
         any item in items { key_of(table, item) == key }
       }
     }
-}
-
-// A slot's position is an item too.
-pub proof fn is_an_item(table: Layout, at: Int) {
-  require table.is_sound(), table.keys.size <= 1 << 56, 0 <= at < table.keys.size
-  claim slot_of(table, u64(at)) == at
-
-  has_position_bits(table, table.keys.size)
-  unfold slot_of(table, u64(at))
 }

@@ -3,7 +3,8 @@
 // Nothing is done ahead of time, so a caller that stops early only pays for the part that it read.
 import ./blocks { block_of, block_size }
 import ./direct { Cursor, Direct }
-import ./order
+import ./moves
+import ./order { key_of, slot_of }
 import ./strays { Strays }
 
 // How far ahead the slot of a sorted stray is fetched.
@@ -17,6 +18,7 @@ pub type Iter<V: Owned + Copy> {
   cursor: Cursor<V>,
   rest: Box<Rest<V>>,
 }
+  claim @rest.is_valid() and @rest.is_after(@cursor)
 
 type Rest<V: Owned + Copy> {
   direct: read Direct<V>,
@@ -43,6 +45,14 @@ pub inline fn between<V: Owned + Copy>(
   first: Int,
   last: Int,
 ) -> Iter<V> {
+  proved require moves.are_apart(direct, strays)
+  claim every key: Int {
+    identical(
+      result.lookup(key),
+      if first <= key <= last { moves.lookup(direct, strays, key) } else { none },
+    )
+  }
+
   rest = Rest {
     direct,
     strays,
@@ -59,6 +69,16 @@ fn full_patience<V: Owned + Copy>(strays: Strays<V>) -> Int { strays.scan_cost()
 
 pub Iter<V> is Iterator {
   inline fn next(edit self) -> (Int, read V)? {
+    // It gives the lowest of the entries that are left, and keeps the others for later.
+    claim if result is some((key, value)) {
+      identical(some(value), (old self).lookup(key)) and every other: Int {
+        (other >= key or (old self).lookup(other) is none)
+          and identical(@lookup(other), if other == key { none } else { (old self).lookup(other) })
+      }
+    } else {
+      every key: Int { (old self).lookup(key) is none and @lookup(key) is none }
+    }
+
     if @cursor.is_empty() {
       if not @rest.has_stray() { @cursor = @rest.advance() }
       if @cursor.is_empty() { return @rest.next_stray() }
@@ -71,6 +91,17 @@ pub Iter<V> is Iterator {
 inline fn Rest.has_stray(self) -> Bool { @visited < @batch.size }
 
 inline fn Rest.next_stray(edit self) -> (Int, read V)? {
+  proved require @is_valid() and (@has_stray() or @is_finished())
+  claim @is_valid() and (result is none) == (old self).is_finished()
+  claim if result is some((key, value)) {
+    identical(some(value), (old self).lookup(key)) and every other: Int {
+      (other >= key or not (old self).has(other))
+        and identical(@lookup(other), if other == key { none } else { (old self).lookup(other) })
+    }
+  } else {
+    identical(self, old self)
+  }
+
   at = order.position_of(@strays, try @batch.get(@visited))
   if @batch.get(@visited + strays_ahead) is some(later) {
     @strays.prefetch(order.position_of(@strays, later))
@@ -82,8 +113,23 @@ inline fn Rest.next_stray(edit self) -> (Int, read V)? {
 
 // Returns a cursor over the next keys. If it's empty, they're in the batch, or there are no more.
 simd fn Rest.advance(edit self) -> Cursor<V> {
+  proved require @is_valid()
+  claim @is_valid()
+    and @is_after(result)
+    and (not result.is_empty() or @has_stray() or @is_finished())
+  claim every key: Int {
+    identical(result.lookup(key) else @lookup(key), (old self).lookup(key))
+  }
+
   loop {
+    invariant @is_valid() and @has_same_entries(old self)
+    decreases @keys_to_search()
+
+    spec searched = @first
     while @block < @end_block {
+      invariant @is_valid() and @has_same_entries(old self) and @first == searched
+      decreases @end_block - @block
+
       block = @block
       @block += 1
       if @direct.cursor(block, @low, @high) is some(cursor) { return cursor }
@@ -98,6 +144,11 @@ simd fn Rest.advance(edit self) -> Cursor<V> {
 
 // Looks for the next keys from `first` up, and may find none.
 simd fn Rest.search(edit self, first: Int) {
+  proved require @is_valid() and @is_searching_from(first)
+  claim @is_valid()
+    and @has_same_entries(old self)
+    and 0 <= @keys_to_search() < (old self).keys_to_search()
+
   (first_direct, last_direct) = @direct.span.keys() else return @search_strays(first, @last)
   if first < first_direct {
     @search_strays(first, min(@last, first_direct - 1))
@@ -114,6 +165,12 @@ simd fn Rest.search(edit self, first: Int) {
 
 // Consecutive strays are quicker to look up one by one than to sort, so that's tried first.
 fn Rest.search_strays(edit self, first: Int, last: Int) {
+  proved require @is_valid() and @is_searching_from(first) and first <= last <= @last
+  proved require every key in first..=last { not @direct.has(key) }
+  claim @is_valid()
+    and @has_same_entries(old self)
+    and 0 <= @keys_to_search() < (old self).keys_to_search()
+
   @batch.clear()
   @visited = 0
   (low, high) = (max(first, @strays.lowest), min(last, @strays.highest))
@@ -121,10 +178,7 @@ fn Rest.search_strays(edit self, first: Int, last: Int) {
     @pass(last)
   } else if @patience > 0 or order.distance(low, high) < u64(@strays.scan_cost()) {
     end = low + Int(min(order.distance(low, high), block_size - 1))
-    for key in low..=end {
-      if @strays.find(key) is some(at) { @batch.push(u64(at)) }
-    }
-
+    order.look_up_between(edit @batch, @strays, low, end)
     @patience = min(@patience + 4 * @batch.size - block_size, full_patience(@strays))
     @pass(end)
   } else {
@@ -136,4 +190,73 @@ fn Rest.search_strays(edit self, first: Int, last: Int) {
 // Records that the keys up to this one have been searched for.
 fn Rest.pass(edit self, key: Int) {
   @first = if key < @last { key + 1 } else { none }
+}
+
+// The claims above are written in terms of these, which are never compiled.
+
+// The value of a key that the iterator has yet to give.
+pub spec fn Iter.lookup(self, key: Int) -> V? { @cursor.lookup(key) else @rest.lookup(key) }
+
+spec fn Rest.lookup(self, key: Int) -> V? {
+  if @has(key) { moves.lookup(@direct, @strays, key) } else { none }
+}
+
+spec fn Rest.has(self, key: Int) -> Bool {
+  @is_in_blocks(key)
+    or @is_in_batch(key)
+    or (@first is some(first) and first <= key <= @last and (@direct.has(key) or @strays.has(key)))
+}
+
+spec fn Rest.is_in_blocks(self, key: Int) -> Bool {
+  @direct.has(key) and @low <= key <= @high and @block <= key >> 6 < @end_block
+}
+
+spec fn Rest.is_in_batch(self, key: Int) -> Bool {
+  any at in @visited..@batch.size { key_of(@strays.layout(), @batch[at]) == key }
+}
+
+// It has either blocks or a batch to visit, and those come before any key that it has yet to search
+// for.
+spec fn Rest.is_valid(self) -> Bool {
+  table = @strays.layout()
+  end = @first else Int.max_value() + 1
+  moves.are_apart(@direct, @strays)
+    and (@first is none or end <= @last)
+    and (@block >= @end_block
+      or (@visited >= @batch.size
+        and @high < end
+        and @low >> 6 <= @block
+        and @end_block == (@high >> 6) + 1
+        and @direct.is_stored(@low)
+        and @direct.is_stored(@high)))
+    and (every at in @visited..@batch.size {
+      table.is_occupied(slot_of(table, @batch[at])) and key_of(table, @batch[at]) < end
+    })
+    and every j in @visited..@batch.size {
+      every i in @visited..j { key_of(table, @batch[i]) < key_of(table, @batch[j]) }
+    }
+}
+
+spec fn Rest.is_after(self, cursor: Cursor<V>) -> Bool {
+  every key: Int {
+    every later: Int {
+      if cursor.has(key) and @has(later) { key < later }
+    }
+  }
+}
+
+spec fn Rest.is_searching_from(self, first: Int) -> Bool {
+  @block >= @end_block and @visited >= @batch.size and @first == first
+}
+
+spec fn Rest.is_finished(self) -> Bool {
+  @block >= @end_block and @visited >= @batch.size and @first is none
+}
+
+spec fn Rest.has_same_entries(self, before: Rest<V>) -> Bool {
+  every key: Int { identical(@lookup(key), before.lookup(key)) }
+}
+
+spec fn Rest.keys_to_search(self) -> Int {
+  if @first is some(first) { @last - first + 1 } else { 0 }
 }

@@ -48,6 +48,15 @@ proof fn is_a_shift(groups: Int) {
     and 16 * groups == 1 << (16 * groups).trailing_zeros() by bits
 }
 
+// A slot's position is an item too.
+proof fn is_an_item(table: Layout, at: Int) {
+  require table.is_sound(), table.keys.size <= 1 << 56, 0 <= at < table.keys.size
+  claim slot_of(table, u64(at)) == at
+
+  has_position_bits(table, table.keys.size)
+  unfold slot_of(table, u64(at))
+}
+
 // An item gives back both of the numbers that went into it, if they fit.
 proof fn unpacks(high: u64, at: u64, bits: Int) {
   require 0 < bits <= 56, high >> (64 - bits) == 0, at >> bits == 0
