@@ -1,0 +1,67 @@
+// Laws about the calls that a user makes. This file has no `pub module` line, so it's only here for
+// its proofs. They tie `lookup`, which the claims in halfmap.stet use, to `get` and to a `for`
+// loop.
+import ./halfmap { HalfMap }
+
+pub fn value_of(map: HalfMap<Int>, key: Int) -> Int? {
+  claim result == map.lookup(key)
+
+  map.get(key)
+}
+
+// Writing through `get` changes that key's value if it has one, and nothing else.
+pub fn overwrite(edit map: HalfMap<Int>, key: Int, value: Int) {
+  claim map.is_update_of(old map, key, if (old map).has(key) { value } else { none })
+  claim map.size == old map.size and map.direct_range() == (old map).direct_range()
+
+  if edit map.get(key) is some(place) { place = value }
+}
+
+// `get_or_insert` lends the value that the key had, or else the new one.
+pub fn exchange(edit map: HalfMap<Int>, key: Int, initial: Int, value: Int) -> Int {
+  claim result == ((old map).lookup(key) else initial) and map.is_update_of(old map, key, value)
+  claim map.direct_range() == (old map).direct_range() or map.is_over_half()
+
+  replace(edit map.get_or_insert(key, initial), value)
+}
+
+// A loop over a range ends, and visits every entry in it once, in ascending order.
+pub fn entries_between(map: HalfMap<Int>, first: Int, last: Int) -> List<(Int, Int)> {
+  claim every (key, value) in result { first <= key <= last and map.lookup(key) == value }
+  claim every at in 1..result.size { result[at - 1].0 < result[at].0 }
+  claim every key in first..=last {
+    if map.has(key) {
+      any entry in result { entry.0 == key }
+    }
+  }
+
+  claim terminates
+
+  var entries = List<(Int, Int)>()
+  spec var from = first
+  for (key, value) in map.between(first, last) {
+    invariant from >= first and every other: Int {
+      _rest.lookup(other) == if from <= other <= last { map.lookup(other) } else { none }
+    }
+
+    invariant every entry in entries {
+      first <= entry.0 < from and entry.0 <= last and map.lookup(entry.0) == entry.1
+    }
+
+    invariant every at in 1..entries.size { entries[at - 1].0 < entries[at].0 }
+    invariant every other in first..min(from, last + 1) {
+      if map.lookup(other) is not none {
+        any entry in entries { entry.0 == other }
+      }
+    }
+
+    decreases last + 1 - from
+
+    spec before = entries
+    entries.push((key, value))
+    prove entries[before.size].0 == key and every at, entry in before { entries[at] == entry }
+    spec from = key + 1
+  }
+
+  entries
+}
