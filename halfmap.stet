@@ -166,6 +166,7 @@ pub fn HalfMap.remove_between(edit self, first: Int, last: Int) -> ignorable Siz
     return 0
   }
 
+  proof @direct.bitmap().has_few_keys(low, high + 1)
   var removed = @direct.remove_between(low, high, @blank)
   if not (@direct.covers(low) and @direct.covers(high)) {
     removed += @strays.remove_between(low, high, @blank, edit @direct)

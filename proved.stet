@@ -65,3 +65,44 @@ pub fn entries_between(map: HalfMap<Int>, first: Int, last: Int) -> List<(Int, I
 
   entries
 }
+
+pub type Call =
+  | has(Int)
+  | get(Int)
+  | put(Int, Int)
+  | get_or_insert(Int, Int)
+  | remove(Int)
+  | remove_between(Int, Int)
+  | between(Int, Int)
+  | iter
+  | compact
+  | clear
+  | direct_range
+  | is_empty
+  | renew(u64)
+
+// No call on any map panics or runs forever. A new method needs a case here.
+//
+// This isn't a `must not panic` line in halfmap.stet, since each importer's release would then have
+// to prove the same of its own values, and fails to. The one recursion is the sort's, which drops
+// fewer bits at each level.
+pub fn make_any_call(edit map: HalfMap<Int>, call: Call) {
+  claim never panics except ["deep recursion"]
+  claim terminates
+
+  match call {
+    :has(key) => _ = map.has(key)
+    :get(key) => _ = value_of(map, key)
+    :put(key, value) => map.put(key, value)
+    :get_or_insert(key, value) => _ = exchange(edit map, key, value, value)
+    :remove(key) => map.remove(key)
+    :remove_between(first, last) => map.remove_between(first, last)
+    :between(first, last) => _ = entries_between(map, first, last)
+    :iter => _ = map.iter()
+    :compact => map.compact()
+    :clear => map.clear()
+    :direct_range => _ = map.direct_range()
+    :is_empty => _ = map.is_empty()
+    :renew(seed) => map = HalfMap.new(0, seed)
+  }
+}

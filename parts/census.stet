@@ -179,6 +179,8 @@ fn busiest_zone<V: Owned + Copy>(strays: Strays<V>) -> Span {
   sample.sort()
   var best = (0, 0), start = 0
   for at, block in sample {
+    invariant 0 <= start <= at and 0 <= best.0 <= best.1 < sample.size
+
     while block - sample[start] > strays.size { start += 1 }
     if at - start > best.1 - best.0 { best = (start, at) }
   }

@@ -75,6 +75,7 @@ inline fn Direct.word_of(self, block: Block) -> Int { (block ^ @flip) - (@origin
 pub fn Direct.keys_in(self, block: Block) -> Int {
   claim result == @bitmap().count(64 * block, 64 * block + 64)
 
+  prove @word_of(block) == if @flip == 0 { block - @span.first } else { @span.end - 1 - block }
   proof @bitmap().counts_by_offset(64 * block, 64 * block + 63)
   proof counts_a_word(
     @present.get(@word_of(block)) else 0,
@@ -412,7 +413,7 @@ fn Direct.reframe(edit self, span: Span, blank: V) {
 // Drops `shift` items from the front of a list, or adds fillers there if it's negative. The list is
 // left with no more than `limit` items.
 fn shift_items<T: Owned + Copy>(edit items: List<T>, shift: Int, limit: Int, filler: T) {
-  proved require 0 < shift + limit, 0 < limit
+  proved require 0 < shift + limit <= 1 << 60, 0 < limit <= 1 << 60
   claim items.size == max(min(old items.size - shift, limit), 0)
   claim every at, item in items {
     identical(item, if at + shift < 0 { filler } else { (old items)[at + shift] })

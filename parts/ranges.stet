@@ -15,7 +15,7 @@ pub type Stretch { pub readonly span: Span, keys: Size }
 // empty span if none is more than half occupied. Of those that tie, it's the one that ends first,
 // and then the shortest.
 pub fn densest(tallies: [Tally]) -> Stretch {
-  require is_ascending(tallies)
+  proved require is_ascending(tallies)
   claim result.keys <= occupied(tallies, result.span)
   claim is_empty_or_over_half(result.span, occupied(tallies, result.span))
   claim (result.span.first < result.span.end) == tallies.any(tally => 2 * tally.keys > 64)
@@ -73,7 +73,7 @@ pub fn with_room(tallies: [Tally], dense: Stretch, previous: Span, current: Span
   }
 }
 
-fn is_ascending(tallies: [Tally]) -> Bool {
+spec fn is_ascending(tallies: [Tally]) -> Bool {
   every at in 1..tallies.size { tallies[at - 1].block < tallies[at].block }
 }
 

@@ -172,9 +172,17 @@ pub fn Strays.slot_count(self) -> Int { @slots.size }
 
 pub fn Strays.prefetch(self, at: Int) { @slots.prefetch(at) }
 
-pub fn Strays.is_occupied(self, at: Int) -> Bool { @groups[at >> 4][at & 15] > tombstone }
+pub fn Strays.is_occupied(self, at: Int) -> Bool {
+  proved require @is_valid() and 0 <= at < @slot_count()
 
-pub fn Strays.key_at(self, at: Int) -> Int { @slots[at].key }
+  @groups[at >> 4][at & 15] > tombstone
+}
+
+pub fn Strays.key_at(self, at: Int) -> Int {
+  proved require 0 <= at < @slot_count()
+
+  @slots[at].key
+}
 
 pub fn Strays.value_at(self, at: Int) -> edit V { @slots[at].value }
 
@@ -211,6 +219,7 @@ pub inline fn Strays.find(self, key: Int) -> Int? {
 
 simd fn Strays.find_by_probing(self, key: Int) -> Int? {
   proved require @is_valid()
+  claim if result is some(at) { 0 <= at < @slots.size }
   claim result == @layout().position(key)
 
   place = @place_of(key)

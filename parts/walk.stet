@@ -35,7 +35,7 @@ type Rest<V: Owned + Copy> {
   first: Int?,
   last: Int,
   // How many more absent keys may be looked up, before it's better to scan the hash table.
-  patience: Int,
+  patience: Size,
 }
 
 // Makes an iterator over the keys from `first` to `last`, inclusive.
@@ -65,7 +65,7 @@ pub inline fn between<V: Owned + Copy>(
 }
 
 // Lookups that find nothing may add a sixteenth to the time that a scan takes.
-fn full_patience<V: Owned + Copy>(strays: Strays<V>) -> Int { strays.scan_cost() / 16 }
+fn full_patience<V: Owned + Copy>(strays: Strays<V>) -> Size { strays.scan_cost() / 16 }
 
 pub Iter<V> is Iterator {
   inline fn next(edit self) -> (Int, read V)? {
@@ -179,7 +179,7 @@ fn Rest.search_strays(edit self, first: Int, last: Int) {
   } else if @patience > 0 or order.distance(low, high) < u64(@strays.scan_cost()) {
     end = low + Int(min(order.distance(low, high), block_size - 1))
     order.look_up_between(edit @batch, @strays, low, end)
-    @patience = min(@patience + 4 * @batch.size - block_size, full_patience(@strays))
+    @patience = (@patience + 4 * @batch.size - block_size).clamp(0, full_patience(@strays))
     @pass(end)
   } else {
     @batch = order.sorted_between(@strays, low, high)
