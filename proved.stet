@@ -1,5 +1,5 @@
 // Laws about the calls that a user makes. This file has no `pub module` line, so it's only here for
-// its proofs. They tie `lookup`, which the claims in halfmap.stet use, to `get` and to a `for`
+// its proofs. They tie `lookup`, which the claims in parts/map.stet use, to `get` and to a `for`
 // loop.
 import ./halfmap { HalfMap }
 

@@ -16,7 +16,7 @@ const sample_size = 256
 // Returns the number of keys in each block that has any, in ascending order. It may leave out the
 // strays below and above all of the blocks that are over half full, since the densest span starts
 // and ends with such a block. That saves sorting keys that are merely scattered.
-pub fn tally_blocks<V: Owned + Copy>(direct: Direct<V>, strays: Strays<V>) -> List<Tally> {
+internal fn tally_blocks<V: Owned + Copy>(direct: Direct<V>, strays: Strays<V>) -> List<Tally> {
   proved require moves.are_apart(direct, strays)
   claim is_census(result, Keys.of(direct, strays))
 

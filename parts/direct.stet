@@ -54,7 +54,7 @@ pub inline fn Direct.offset_of(self, key: Int) -> Int? {
   if 0 <= offset < @values.size { offset } else { none }
 }
 
-pub inline fn Direct.is_present(self, offset: Int) -> Bool {
+internal inline fn Direct.is_present(self, offset: Int) -> Bool {
   proved require @is_offset(offset)
   claim result == is_set(@present, offset)
 
@@ -86,7 +86,7 @@ pub fn Direct.keys_in(self, block: Block) -> Int {
 }
 
 // Stores the value of a key that's absent.
-pub inline fn Direct.add_at(edit self, offset: Int, take value: V) {
+internal inline fn Direct.add_at(edit self, offset: Int, take value: V) {
   proved require @is_offset(offset)
   claim @span == old @span
   claim every key: Int {
@@ -102,7 +102,7 @@ pub inline fn Direct.add_at(edit self, offset: Int, take value: V) {
 
 // Stores the value of a key that's absent, and that may be in the part of the span that isn't
 // stored.
-pub inline fn Direct.add(edit self, key: Int, take value: V, blank: V) {
+internal inline fn Direct.add(edit self, key: Int, take value: V, blank: V) {
   proved require @span.has_key(key)
   claim @span == old @span
   claim every other: Int {
@@ -126,7 +126,7 @@ simd fn Direct.lengthen(edit self, blocks: Int, blank: V) {
   @present.grow_to(blocks, 0)
 }
 
-pub inline fn Direct.remove(edit self, offset: Int, blank: V) -> V? {
+internal inline fn Direct.remove(edit self, offset: Int, blank: V) -> V? {
   proved require @is_offset(offset)
   claim @span == old @span
   claim every key: Int {
@@ -285,7 +285,7 @@ pub inline fn Direct.empty_cursor(self) -> Cursor<V> {
 }
 
 // Makes a cursor over the keys of a stored block that are from `low` to `high`, if there are any.
-pub inline fn Direct.cursor(self, block: Block, low: Int, high: Int) -> Cursor<V>? {
+internal inline fn Direct.cursor(self, block: Block, low: Int, high: Int) -> Cursor<V>? {
   proved require low >> 6 <= block <= high >> 6 and @is_stored(low) and @is_stored(high)
   claim if result is some(cursor) { not cursor.is_empty() }
   claim every key: Int {
@@ -341,7 +341,7 @@ pub inline fn Cursor.pop(edit self) -> (Int, read V) {
 }
 
 // Makes the array cover another span. Any keys that are outside it are dropped.
-pub fn Direct.move_to(edit self, span: Span, blank: V) {
+internal fn Direct.move_to(edit self, span: Span, blank: V) {
   proved require span.end - span.first <= widest_span
   claim @span == span
   claim every key: Int {

@@ -4,7 +4,7 @@ import ./direct { Direct, widest_span }
 import ./strays { Strays }
 
 // Puts an absent key in the part where it belongs.
-pub simd fn store<V: Owned + Copy>(
+internal simd fn store<V: Owned + Copy>(
   edit direct: Direct<V>,
   edit strays: Strays<V>,
   key: Int,
@@ -37,7 +37,7 @@ pub simd fn store<V: Owned + Copy>(
 
 // Makes a span direct. `left` is a guess at how many strays that leaves, and only affects the
 // speed.
-pub fn make_direct<V: Owned + Copy>(
+internal fn make_direct<V: Owned + Copy>(
   edit direct: Direct<V>,
   edit strays: Strays<V>,
   span: Span,

@@ -33,7 +33,7 @@ inline fn Packing.pack(self, key: Int, at: Int) -> u64 {
 }
 
 // Returns the position of the slot that an item of `sorted_between`'s list stands for.
-pub inline fn position_of<V: Owned + Copy>(strays: Strays<V>, item: u64) -> Int {
+internal inline fn position_of<V: Owned + Copy>(strays: Strays<V>, item: u64) -> Int {
   proved require strays.is_valid()
   claim result == slot_of(strays.layout(), item)
 
@@ -42,7 +42,7 @@ pub inline fn position_of<V: Owned + Copy>(strays: Strays<V>, item: u64) -> Int 
 }
 
 // Returns an item for each key from `low` to `high`, inclusive, in ascending order of the keys.
-pub fn sorted_between<V: Owned + Copy>(strays: Strays<V>, low: Int, high: Int) -> List<u64> {
+internal fn sorted_between<V: Owned + Copy>(strays: Strays<V>, low: Int, high: Int) -> List<u64> {
   spec table = strays.layout()
   require low <= high
   proved require strays.is_valid()
@@ -80,7 +80,7 @@ pub fn sorted_between<V: Owned + Copy>(strays: Strays<V>, low: Int, high: Int) -
 }
 
 // Fills an empty list as `sorted_between` would, by looking up each key of a short range.
-pub inline fn look_up_between<V: Owned + Copy>(
+internal inline fn look_up_between<V: Owned + Copy>(
   edit items: List<u64>,
   strays: Strays<V>,
   low: Int,

@@ -14,7 +14,7 @@ pub type Stretch { pub readonly span: Span, keys: Size }
 // Returns the span in which the keys that are present outnumber the absent ones by the most, or an
 // empty span if none is more than half occupied. Of those that tie, it's the one that ends first,
 // and then the shortest.
-pub fn densest(tallies: [Tally]) -> Stretch {
+internal fn densest(tallies: [Tally]) -> Stretch {
   proved require is_ascending(tallies)
   claim result.keys <= occupied(tallies, result.span)
   claim is_empty_or_over_half(result.span, occupied(tallies, result.span))
@@ -48,7 +48,7 @@ pub fn densest(tallies: [Tally]) -> Stretch {
 
 // Returns the span to make direct in a map that's growing. `dense` is the densest stretch now,
 // `previous` is where that was last time, and `current` is the span that's direct.
-pub fn with_room(tallies: [Tally], dense: Stretch, previous: Span, current: Span) -> Span {
+internal fn with_room(tallies: [Tally], dense: Stretch, previous: Span, current: Span) -> Span {
   proved require dense.keys <= occupied(tallies, dense.span)
   claim is_empty_or_over_half(result, occupied(tallies, result))
   claim if dense.span.first < dense.span.end {

@@ -146,7 +146,7 @@ inline fn occupied_lanes(tags: Tags) -> u32 {
 // The most keys that a table may hold. Probes get much longer when it's over three quarters full.
 fn key_limit(slot_count: Int) -> Int { slot_count - (slot_count >> 2) }
 
-pub fn Strays.new(room: Int, blank: V, seed: u64) -> Strays<V> {
+internal fn Strays.new(room: Int, blank: V, seed: u64) -> Strays<V> {
   proved require room <= 1 << 56
   claim result.is_valid() and result.size == 0 and every key: Int { not result.has(key) }
 
@@ -172,13 +172,13 @@ pub fn Strays.slot_count(self) -> Int { @slots.size }
 
 pub fn Strays.prefetch(self, at: Int) { @slots.prefetch(at) }
 
-pub fn Strays.is_occupied(self, at: Int) -> Bool {
+internal fn Strays.is_occupied(self, at: Int) -> Bool {
   proved require @is_valid() and 0 <= at < @slot_count()
 
   @groups[at >> 4][at & 15] > tombstone
 }
 
-pub fn Strays.key_at(self, at: Int) -> Int {
+internal fn Strays.key_at(self, at: Int) -> Int {
   proved require 0 <= at < @slot_count()
 
   @slots[at].key
@@ -195,7 +195,7 @@ inline fn Strays.next_group(self, group: Int, key: Int) -> Int {
 }
 
 // Returns the position of the slot that holds a key.
-pub inline fn Strays.find(self, key: Int) -> Int? {
+internal inline fn Strays.find(self, key: Int) -> Int? {
   proved require @is_valid()
   claim result == @layout().position(key)
 
@@ -256,7 +256,7 @@ simd fn Strays.find_by_probing(self, key: Int) -> Int? {
 
 // Returns the slot for a new key, if its first group shows that it's new and has room for it, as it
 // usually does. This is a shortcut for `find` and then `add`.
-pub inline fn Strays.vacancy_for(self, key: Int) -> Vacancy? {
+internal inline fn Strays.vacancy_for(self, key: Int) -> Vacancy? {
   proved require @is_valid()
   claim if result is some(vacancy) { @can_add(vacancy, key) and not @has(key) }
 
@@ -271,7 +271,12 @@ pub inline fn Strays.vacancy_for(self, key: Int) -> Vacancy? {
 }
 
 // Stores a key in the slot that `vacancy_for` has just returned for it.
-pub inline fn Strays.add_at(edit self, vacancy: Vacancy, key: Int, take value: V) -> ignorable Int {
+internal inline fn Strays.add_at(
+  edit self,
+  vacancy: Vacancy,
+  key: Int,
+  take value: V,
+) -> ignorable Int {
   proved require @is_valid() and @can_add(vacancy, key)
   claim @is_valid() and @size == old @size + 1 and @layout().position(key) == result
   claim every other: Int {
@@ -285,7 +290,7 @@ pub inline fn Strays.add_at(edit self, vacancy: Vacancy, key: Int, take value: V
 }
 
 // Stores a key that isn't in the table yet, and returns the position of its slot.
-pub inline fn Strays.add(edit self, key: Int, take value: V, blank: V) -> ignorable Int {
+internal inline fn Strays.add(edit self, key: Int, take value: V, blank: V) -> ignorable Int {
   proved require @is_valid() and not @has(key)
   claim @is_valid() and @size == old @size + 1 and @layout().position(key) == result
   claim every other: Int {
@@ -527,7 +532,7 @@ inline fn Strays.count_tombstones(edit self, count: Int) {
 }
 
 // Moves the keys to the smallest table that holds them, if that's smaller than this one.
-pub fn Strays.shrink_to_fit(edit self, blank: V) {
+internal fn Strays.shrink_to_fit(edit self, blank: V) {
   proved require @is_valid()
   claim @is_valid() and every key: Int { identical(@lookup(key), (old self).lookup(key)) }
 
@@ -565,7 +570,7 @@ pub type Drain<V: Owned + Copy> {
       == (16 * @group + lane < @slots.size and @layout.is_occupied(16 * @group + lane))
   }
 
-pub inline fn Strays.drain(take self) -> Drain<V> {
+internal inline fn Strays.drain(take self) -> Drain<V> {
   proved require @is_valid()
   claim every key: Int { identical(result.lookup(key), @lookup(key)) }
 
@@ -618,7 +623,7 @@ pub inline fn Drain.pop(edit self) -> (Int, V)? {
   (key, value)
 }
 
-pub fn Strays.remove(edit self, key: Int, blank: V) -> V? {
+internal fn Strays.remove(edit self, key: Int, blank: V) -> V? {
   proved require @is_valid()
   claim @is_valid() and identical(result, (old self).lookup(key))
   claim @size == old @size - Int(result is not none)
@@ -673,7 +678,7 @@ pub type Scan {
 pub inline fn Scan.new() -> Scan { Scan {} }
 
 // Returns the position of the next slot that has a key.
-pub inline fn Strays.next_slot(self, edit scan: Scan) -> Int? {
+internal inline fn Strays.next_slot(self, edit scan: Scan) -> Int? {
   proved require @layout().is_sound() and scan.is_in(@layout())
   claim if result is some(at) {
     scan.is_in(@layout())
@@ -714,7 +719,7 @@ pub fn Strays.scan_cost(self) -> Int { @groups.size + @size / 4 }
 
 // Removes the keys from `first` to `last`, inclusive, and returns how many there were. Those
 // that `direct` covers are moved there.
-pub fn Strays.remove_between(
+internal fn Strays.remove_between(
   edit self,
   first: Int,
   last: Int,

@@ -39,7 +39,7 @@ type Rest<V: Owned + Copy> {
 }
 
 // Makes an iterator over the keys from `first` to `last`, inclusive.
-pub inline fn between<V: Owned + Copy>(
+internal inline fn between<V: Owned + Copy>(
   direct: Direct<V>,
   strays: Strays<V>,
   first: Int,

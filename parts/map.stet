@@ -1,0 +1,302 @@
+// The map itself, which halfmap.stet gives to users.
+//
+// In this folder, `simd` also marks the rare paths of inlined functions. Ordinary code doesn't
+// inline such a function, so a caller's loop keeps its registers for the common case.
+//
+// A function that has a `proved require` is `internal` and not `pub`, or else every importer's
+// release would have to prove it again. That's why the map is in this folder too.
+import ./blocks { Span, end_of_blocks, lowest_block, no_blocks }
+import ./census
+import ./counting { end_of_keys }
+import ./direct { Direct }
+import ./gap { Gap, no_gap }
+import ./keys { Keys }
+import ./moves
+import ./ranges { Tally }
+import ./strays { Strays }
+import ./walk { Iter }
+
+// Choosing a range again takes time in proportion to the map's size. So the hash table is then
+// allowed one more stray for every this many keys, and those inserts pay for the next time.
+const keys_per_spare_slot = 32
+
+// The limit on strays is this times a power of two, which makes a hash table three quarters full.
+const least_stray_limit = 6
+
+// A map from any Int to a V. A key is in the array if it's in the direct range, and otherwise in
+// the hash table.
+pub type HalfMap<V: Owned + Copy> {
+  direct: Direct<V>,
+  strays: Strays<V>,
+  blank: V,
+  // A range that's known to have no keys, in either part.
+  gap: Gap = no_gap,
+  // Where the densest stretch was when the keys were last counted, to tell which way it's growing.
+  densest: Span = no_blocks,
+  // The map needs more room when a key would take the hash table past this many.
+  stray_limit: Int = least_stray_limit,
+  // The number of keys.
+  pub readonly size: Size = 0,
+}
+  claim moves.are_apart(@direct, @strays)
+  claim every key: Int { not (@gap.contains(key) and @keys().has(key)) }
+  // The size is the number of keys that a lookup finds.
+  claim @size == @count(Int.min_value(), Int.max_value())
+  // A range is made direct only if more than half of it is occupied.
+  claim every pub method except [get, get_or_insert] {
+    @direct.span == old @direct.span or @is_over_half()
+  }
+
+// Makes an empty map. Unused places hold copies of `blank`, so choose a value that's cheap to copy,
+// such as 0 or "". It's never returned for a missing key, and you can store it like any other
+// value.
+//
+// If an adversary chooses the keys, pass a secret random `seed`, so that they can't work out which
+// keys collide. The seed changes no result.
+pub fn HalfMap.new(take blank: V, seed: u64 = 0) -> HalfMap<V> {
+  claim every key: Int { result.lookup(key) is none }
+  claim result.direct_range() is none
+
+  map = HalfMap { direct: Direct.new(), strays: Strays.new(0, blank, seed), blank }
+  proof counting.is_zero(Int.min_value(), end_of_keys(), key => map.keys().has(key))
+  map
+}
+
+pub fn HalfMap.is_empty(self) -> Bool { @size == 0 }
+
+pub inline fn HalfMap.has(self, key: Int) -> Bool {
+  claim result == (@lookup(key) is not none)
+
+  @get(key) is not none
+}
+
+// Returns the value itself and not a copy, so `if edit map.get(key) is some(value)` can change it.
+pub inline fn HalfMap.get(self, key: Int) -> edit V? {
+  if @direct.offset_of(key) is some(offset) {
+    if @direct.is_present(offset) { @direct.value_at(offset) } else { none }
+  } else {
+    @strays.value_at(try @strays.find(key))
+  }
+}
+
+// Sets a key's value. Returns the value that it replaces, or none if the key is new.
+pub inline fn HalfMap.put(edit self, key: Int, take value: V) -> ignorable V? {
+  claim identical(result, (old self).lookup(key)) and @is_update_of(old self, key, value)
+  claim @size == old @size + Int(result is none)
+
+  // This is inlined in callers' loops, so it only has the common cases.
+  proof @keys().adds_up()
+  if @direct.offset_of(key) is some(offset) {
+    @direct.prefetch(offset)
+    if @direct.is_present(offset) { return replace(edit @direct.value_at(offset), value) }
+    if not @gap.has(key) {
+      @direct.add_at(offset, value)
+      @size += 1
+      proof @keys().differs_at((old self).keys(), key)
+      return none
+    }
+  } else if @strays.size < @stray_limit and not @direct.covers(key) and not @gap.has(key) {
+    if @strays.vacancy_for(key) is some(vacancy) {
+      @strays.add_at(vacancy, key, value)
+      @size += 1
+      proof @keys().differs_at((old self).keys(), key)
+      return none
+    }
+  }
+
+  @put_slowly(key, value)
+}
+
+// Does the work of `put` for any key that isn't present in the array.
+simd fn HalfMap.put_slowly(edit self, key: Int, take value: V) -> V? {
+  proved require not @direct.has(key)
+  claim identical(result, (old self).lookup(key)) and @is_update_of(old self, key, value)
+  claim @size == old @size + Int(result is none)
+  claim @direct.span == old @direct.span or @is_over_half()
+
+  if @strays.find(key) is some(at) { return replace(edit @strays.value_at(at), value) }
+  if @needs_room_for(key) { @make_room() }
+  proof @keys().adds_up()
+  spec before = @keys()
+  moves.store(edit @direct, edit @strays, key, value, @blank)
+  @gap.exclude(key)
+  @size += 1
+  proof @keys().differs_at(before, key)
+  proof @keys().only_adds(before, @direct.span)
+  none
+}
+
+// Returns a key's value to read or change, after storing `value` if the key is new.
+pub fn HalfMap.get_or_insert(edit self, key: Int, take value: V) -> edit V {
+  if not @has(key) { @put(key, value) }
+  @get(key) else panic("a key that was just added is present")
+}
+
+// Removes a key and returns its value, or returns none if it wasn't there.
+pub inline fn HalfMap.remove(edit self, key: Int) -> ignorable V? {
+  claim identical(result, (old self).lookup(key)) and @is_update_of(old self, key, none)
+  claim @size == old @size - Int(result is not none)
+
+  removed = if @direct.offset_of(key) is some(offset) {
+    @direct.remove(offset, @blank)
+  } else {
+    @strays.remove(key, @blank)
+  }
+
+  proof @keys().differs_at((old self).keys(), key)
+  if removed is not none { @size -= 1 }
+  removed
+}
+
+// Removes the keys from `first` to `last`, inclusive, and returns how many there were. There are
+// none if `first > last`. Unless the array covers the whole range, this may scan the hash table.
+pub fn HalfMap.remove_between(edit self, first: Int, last: Int) -> ignorable Size {
+  claim every key: Int {
+    identical(@lookup(key), if first <= key <= last { none } else { (old self).lookup(key) })
+  }
+
+  claim result == (old self).count(first, last) and @size == old @size - result
+
+  (low, high) = @gap.trim(first, last) else {
+    proof @keys().loses_a_range(@keys(), first, last)
+    return 0
+  }
+
+  proof @direct.bitmap().has_few_keys(low, high + 1)
+  var removed = @direct.remove_between(low, high, @blank)
+  if not (@direct.covers(low) and @direct.covers(high)) {
+    removed += @strays.remove_between(low, high, @blank, edit @direct)
+  }
+
+  proof @keys().loses_a_range((old self).keys(), first, last)
+  proof @keys().adds_up_losses((old self).keys(), low, high)
+  @gap.include(first, last, @size)
+  @size -= removed
+  removed
+}
+
+// Returns every key and its value, in ascending order, as in `for (key, value) in map.iter()`. Keys
+// in the hash table are sorted when the iterator reaches them.
+pub fn HalfMap.iter(self) -> Iter<V> {
+  claim every key: Int { identical(result.lookup(key), @lookup(key)) }
+
+  @between(Int.min_value(), Int.max_value())
+}
+
+// Like `iter`, for the keys from `first` to `last`, inclusive. There are none if `first > last`.
+pub fn HalfMap.between(self, first: Int, last: Int) -> Iter<V> {
+  claim every key: Int {
+    identical(result.lookup(key), if first <= key <= last { @lookup(key) } else { none })
+  }
+
+  (low, high) = @gap.trim(first, last) else (1, 0)
+  walk.between(@direct, @strays, low, high)
+}
+
+// Removes every key, and releases the memory that they took.
+pub fn HalfMap.clear(edit self) {
+  claim every key: Int { @lookup(key) is none }
+
+  self = HalfMap.new(@blank, @strays.seed)
+}
+
+// Chooses the direct range again, and releases the room that was kept for more keys. The map never
+// does this on a removal, so call it after removing many keys, or when you've finished adding them.
+pub fn HalfMap.compact(edit self) {
+  claim @has_same_entries(old self) and @size == old @size
+  claim @is_over_half() and @uses_array_if_dense()
+
+  tallies = census.tally_blocks(@direct, @strays)
+  @densest = ranges.densest(tallies).span
+  @move_keys(tallies, @densest, 0)
+  spec before = @keys()
+  @direct.shrink_to_fit()
+  proof @keys().keeps_counts(before)
+}
+
+// Returns the first and last keys that the array has places for, or none if there's no array.
+pub fn HalfMap.direct_range(self) -> (Int, Int)? { @direct.span.keys() }
+
+fn HalfMap.needs_room_for(self, key: Int) -> Bool {
+  not @direct.covers(key) and @strays.size >= @stray_limit
+}
+
+simd fn HalfMap.make_room(edit self) {
+  claim @has_same_entries(old self) and @size == old @size
+  claim @is_over_half() and @uses_array_if_dense()
+
+  tallies = census.tally_blocks(@direct, @strays)
+  dense = ranges.densest(tallies)
+  span = ranges.with_room(tallies, dense, @densest, @direct.span)
+  @densest = dense.span
+  @move_keys(tallies, span, @size / keys_per_spare_slot + 1)
+}
+
+// Makes a span direct, and lets the hash table take at least `spare` more keys than it's left with.
+fn HalfMap.move_keys(edit self, tallies: [Tally], span: Span, spare: Size) {
+  proved require census.is_census(tallies, @keys())
+  proved require ranges.is_empty_or_over_half(span, ranges.occupied(tallies, span))
+  proved require span.first < span.end or not tallies.any(tally => 2 * tally.keys > 64)
+  claim @has_same_entries(old self) and @size == old @size
+  claim @direct.span == span and @is_over_half() and @uses_array_if_dense()
+
+  proof census.never_overcounts(tallies, @keys(), span)
+  proof @keys().adds_up()
+  proof @keys().has_all_of(span)
+  if span != @direct.span {
+    left = @size - ranges.keys_in(tallies, span)
+    moves.make_direct(edit @direct, edit @strays, span, left, @blank)
+  }
+
+  @strays.shrink_to_fit(@blank)
+  @stray_limit = limit_for(@strays.size + spare)
+  proof @keys().keeps_counts((old self).keys())
+}
+
+fn limit_for(strays: Int) -> Int {
+  proved require strays <= 1 << 57
+  claim result >= strays
+
+  var limit = least_stray_limit
+  while limit < strays {
+    invariant limit > 0
+    decreases strays - limit
+
+    limit *= 2
+  }
+
+  limit
+}
+
+// The claims above are written in terms of these, which are never compiled.
+
+// The value that `get` returns for a key, as proved.stet shows.
+pub spec fn HalfMap.lookup(self, key: Int) -> V? { moves.lookup(@direct, @strays, key) }
+
+spec fn HalfMap.keys(self) -> Keys { Keys.of(@direct, @strays) }
+
+// The number of keys from `first` to `last`, inclusive.
+pub spec fn HalfMap.count(self, first: Int, last: Int) -> Int { @keys().count(first, last + 1) }
+
+pub spec fn HalfMap.has_same_entries(self, before: HalfMap<V>) -> Bool {
+  every key: Int { identical(@lookup(key), before.lookup(key)) }
+}
+
+// One key now has this value, or none, and every other key is as it was.
+pub spec fn HalfMap.is_update_of(self, before: HalfMap<V>, key: Int, value: V?) -> Bool {
+  every other: Int {
+    identical(@lookup(other), if other == key { value } else { before.lookup(other) })
+  }
+}
+
+// There's no direct range, or more than half of its keys are present.
+pub spec fn HalfMap.is_over_half(self) -> Bool {
+  span = @direct.span
+  ranges.is_empty_or_over_half(span, @count(64 * span.first, 64 * span.end - 1))
+}
+
+// There's a direct range if any aligned block of 64 keys is more than half occupied.
+pub spec fn HalfMap.uses_array_if_dense(self) -> Bool {
+  @direct.span.first < @direct.span.end
+    or every block in lowest_block..end_of_blocks { @count(64 * block, 64 * block + 63) <= 32 }
+}
