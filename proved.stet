@@ -2,11 +2,39 @@
 // its proofs. They tie `lookup`, which the claims in parts/map.stet use, to `get` and to a `for`
 // loop.
 import ./halfmap { HalfMap }
+import ./parts/counting
 
 pub fn value_of(map: HalfMap<Int>, key: Int) -> Int? {
   claim result == map.lookup(key)
 
   map.get(key)
+}
+
+// The counts in the claims, and so the size, are the numbers of keys that a lookup finds.
+pub proof fn counts_what_is_found(map: HalfMap<Int>, first: Int, last: Int) {
+  claim map.count(first, last)
+    == range_list(first, last + 1).count(key => map.lookup(key) is not none)
+}
+
+pub proof fn is_empty_if_nothing_is_found(map: HalfMap<Int>) {
+  claim map.is_empty() == every key: Int { map.lookup(key) is none }
+
+  counts_what_is_found(map, Int.min_value(), Int.max_value())
+  counting.is_zero_just_if_none(
+    Int.min_value(),
+    Int.max_value() + 1,
+    key => map.lookup(key) is not none,
+  )
+}
+
+// "More than half" is about the very range that a user is told of.
+pub proof fn is_over_half_of_direct_range(map: HalfMap<Int>) {
+  claim map.is_over_half()
+    == if map.direct_range() is some((first, last)) {
+      2 * map.count(first, last) > last - first + 1
+    } else {
+      true
+    }
 }
 
 // Writing through `get` changes that key's value if it has one, and nothing else.

@@ -34,6 +34,14 @@ pub proof fn is_zero(first: Int, end: Int, test: fn(Int) -> Bool) {
   claim count_in(first, end, test) == 0
 }
 
+pub proof fn is_zero_just_if_none(first: Int, end: Int, test: fn(Int) -> Bool) {
+  claim (count_in(first, end, test) == 0) == every n in first..end { not test(n) }
+
+  prove every n in first..end { not test(n) or count_in(first, end, test) > 0 } by {
+    grows(first, n, n + 1, end, test)
+  }
+}
+
 // Nothing passes outside the range from `low` to `high`.
 pub proof fn narrows(first: Int, low: Int, high: Int, end: Int, test: fn(Int) -> Bool) {
   require first <= low <= high <= end, every n in first..end { low <= n < high or not test(n) }

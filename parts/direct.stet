@@ -165,7 +165,10 @@ pub inline fn Direct.pop_from(edit self, block: Block, blank: V) -> (Int, V)? {
   bits = try @present.get(word)
   if bits == 0 { return none }
   offset = word * block_size + bits.trailing_zeros()
-  ((@origin + offset) ^ @flip, try @remove(offset, blank))
+  key = (@origin + offset) ^ @flip
+  prove has_bit(bits, bits.trailing_zeros()) and is_set(@present, offset)
+  prove @place(key) == offset and 64 * block <= key < 64 * block + 64
+  (key, try @remove(offset, blank))
 }
 
 // Returns the first and last of the keys from `first` to `last` that have an offset, if any do.

@@ -204,7 +204,7 @@ pub fn HalfMap.clear(edit self) {
 // does this on a removal, so call it after removing many keys, or when you've finished adding them.
 pub fn HalfMap.compact(edit self) {
   claim @has_same_entries(old self) and @size == old @size
-  claim @is_over_half() and @uses_array_if_dense()
+  claim @direct.span == @densest and @is_over_half() and @uses_array_if_dense()
 
   tallies = census.tally_blocks(@direct, @strays)
   @densest = ranges.densest(tallies).span
@@ -215,7 +215,20 @@ pub fn HalfMap.compact(edit self) {
 }
 
 // Returns the first and last keys that the array has places for, or none if there's no array.
-pub fn HalfMap.direct_range(self) -> (Int, Int)? { @direct.span.keys() }
+pub fn HalfMap.direct_range(self) -> (Int, Int)? {
+  claim (result is none) == (@direct.span.first == @direct.span.end)
+
+  // Every key in that range is in the array, and every other key is in the hash table.
+  claim every key: Int {
+    if result is some((first, last)) and first <= key <= last {
+      @direct.span.has_key(key) and not @strays.has(key)
+    } else {
+      not @direct.span.has_key(key) and not @direct.has(key)
+    }
+  }
+
+  @direct.span.keys()
+}
 
 fn HalfMap.needs_room_for(self, key: Int) -> Bool {
   not @direct.covers(key) and @strays.size >= @stray_limit
@@ -224,6 +237,8 @@ fn HalfMap.needs_room_for(self, key: Int) -> Bool {
 simd fn HalfMap.make_room(edit self) {
   claim @has_same_entries(old self) and @size == old @size
   claim @is_over_half() and @uses_array_if_dense()
+  claim @densest.first == @densest.end
+    or (@direct.span.first <= @densest.first and @densest.end <= @direct.span.end)
 
   tallies = census.tally_blocks(@direct, @strays)
   dense = ranges.densest(tallies)
@@ -238,7 +253,8 @@ fn HalfMap.move_keys(edit self, tallies: [Tally], span: Span, spare: Size) {
   proved require ranges.is_empty_or_over_half(span, ranges.occupied(tallies, span))
   proved require span.first < span.end or not tallies.any(tally => 2 * tally.keys > 64)
   claim @has_same_entries(old self) and @size == old @size
-  claim @direct.span == span and @is_over_half() and @uses_array_if_dense()
+  claim @direct.span == span and @densest == old @densest
+  claim @is_over_half() and @uses_array_if_dense()
 
   proof census.never_overcounts(tallies, @keys(), span)
   proof @keys().adds_up()
