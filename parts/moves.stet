@@ -118,6 +118,8 @@ simd fn absorb<V: Owned + Copy>(
       store(edit direct, edit strays, key, value, blank)
     }
   }
+
+  larger.finish()
 }
 
 // The claims above are written in terms of these, which are never compiled.

@@ -549,6 +549,8 @@ internal fn Strays.shrink_to_fit(edit self, blank: V) {
 
     @add(key, value, blank)
   }
+
+  larger.finish()
 }
 
 // A table that's being taken apart. Slots are popped from the end, since that moves a value without
@@ -577,6 +579,13 @@ internal inline fn Strays.drain(take self) -> Drain<V> {
   spec whole = @layout()
   Strays { groups, slots, .. } = take self
   Drain { group: groups.size, groups, slots, layout: proof_only(whole) }
+}
+
+// Frees the lists. Dropping the whole Drain would keep it out of registers in the caller's loop.
+pub inline fn Drain.finish(take self) {
+  Drain { groups, slots, .. } = take self
+  _ = groups
+  _ = slots
 }
 
 // Removes any one key, and returns it with its value.
@@ -717,8 +726,8 @@ internal inline fn Strays.next_slot(self, edit scan: Scan) -> Int? {
 // The number of keys that can be looked up in about the time that a scan takes.
 pub fn Strays.scan_cost(self) -> Int { @groups.size + @size / 4 }
 
-// Removes the keys from `first` to `last`, inclusive, and returns how many there were. Those
-// that `direct` covers are moved there.
+// Removes the keys from `first` to `last`, inclusive, and returns how many there were. If
+// `direct` covers that whole range, they're moved there.
 internal fn Strays.remove_between(
   edit self,
   first: Int,
@@ -729,22 +738,29 @@ internal fn Strays.remove_between(
   proved require @is_valid()
   claim @is_valid() and direct.span == old direct.span and result == old @size - @size
   claim every key: Int {
-    @hands_over(direct, old self, old direct, key, first <= key <= last)
+    @hands_over(
+      direct,
+      old self,
+      old direct,
+      key,
+      first <= key <= last,
+      (old direct).span.has_key(first) and (old direct).span.has_key(last),
+    )
   }
 
   (low, high) = (max(first, @lowest), min(last, @highest))
-  size_before = @size
+  (size_before, is_moving) = (@size, direct.covers(first) and direct.covers(last))
   proof @has_no_keys_if_empty()
   if @size == 0 or low > high { return 0 }
   if i128(high) - low < @scan_cost() {
     for step in 0..high - low + 1 {
       invariant @is_valid() and direct.span == old direct.span
       invariant every key: Int {
-        @hands_over(direct, old self, old direct, key, low <= key < low + step)
+        @hands_over(direct, old self, old direct, key, low <= key < low + step, is_moving)
       }
 
       key = low + step
-      if @remove(key, blank) is some(value) and direct.covers(key) { direct.add(key, value, blank) }
+      if @remove(key, blank) is some(value) and is_moving { direct.add(key, value, blank) }
     }
 
     return size_before - @size
@@ -766,6 +782,7 @@ internal fn Strays.remove_between(
         old direct,
         key,
         low <= key <= high and before.is_before(key, scan.done),
+        is_moving,
       )
     }
 
@@ -779,7 +796,7 @@ internal fn Strays.remove_between(
     proof before.is_placed(at)
     if low <= key <= high {
       value = @vacate(at, scan.is_full, blank)
-      if direct.covers(key) { direct.add(key, value, blank) }
+      if is_moving { direct.add(key, value, blank) }
     } else {
       (lowest, highest) = (min(lowest, key), max(highest, key))
     }
@@ -820,7 +837,7 @@ pub spec fn Strays.can_add(self, vacancy: Vacancy, key: Int) -> Bool {
   @has_room() and @fits(vacancy, key)
 }
 
-// If the key is chosen, it has left the table, and is in the array if it belongs there. Nothing
+// If the key is chosen, it has left the table, and is in the array if it's moving there. Nothing
 // else about it has changed.
 pub spec fn Strays.hands_over(
   self,
@@ -829,11 +846,12 @@ pub spec fn Strays.hands_over(
   direct_before: Direct<V>,
   key: Int,
   is_chosen: Bool,
+  is_moving: Bool,
 ) -> Bool {
   identical(@lookup(key), if is_chosen { none } else { before.lookup(key) })
     and identical(
       direct.lookup(key),
-      if is_chosen and before.has(key) and direct.span.has_key(key) {
+      if is_chosen and is_moving and before.has(key) {
         before.lookup(key)
       } else {
         direct_before.lookup(key)
