@@ -263,3 +263,60 @@ test "an iterator can be copied, and its entries outlive it" {
   expect first.1 == "126" and rest.map(((key, _)) => key) == [127, 128, 129] and rest[2].1 == "129"
   expect keys_of(entries) == [127, 128, 129]
 }
+
+// The proofs say nothing about time, memory or the seed, so the rest of these are about those.
+
+test "after a rising cutoff, only the range past it is searched" {
+  var map = map_of(run(0, 3000) + run(1 << 40, 100, 1_000_000))
+  for cutoff in 100..3000 by 100 {
+    map.remove_between(Int.min_value(), cutoff)
+    map.put(3000 + cutoff, "")
+    expect map.gap.trim(Int.min_value(), cutoff + 100) == (cutoff + 1, cutoff + 100)
+  }
+}
+
+test "expiring scattered keys removes just those, and narrows the bounds on the rest" {
+  keys = run(-50_000_000, 2000, 1_000_000)
+  var map = map_of(keys)
+  for expired in 100..2000 by 100 {
+    expect map.remove_between(Int.min_value(), keys[expired] - 1) == 100
+    expect keys_of(map.iter()) == keys[expired..] and map.strays.lowest == keys[expired]
+  }
+}
+
+test "no copy of a value stays behind, however its key was removed or moved" {
+  var map = map_of(run(0, 300) + run(5000, 300, 1000) + run(-1_000_000, 3000))
+  for key in [-1_000_000, 7, 6000] { map.remove(key) }
+  for (first, last) in [(-999_000, -998_500), (10, 12), (100_000, 200_000)] {
+    map.remove_between(first, last)
+  }
+
+  (first, last) = try map.direct_range()
+  stored = List.filled_by(last - first + 1, n => first + n).count(key => {
+    map.direct.offset_of(key) is some(offset) and map.direct.value_at(offset) != ""
+  })
+
+  hashed = run(0, map.strays.slot_count()).count(at => map.strays.value_at(at) != "")
+  expect stored + hashed == map.size
+}
+
+test "compacting shrinks a hash table that removals have emptied" {
+  var map = map_of(run(0, 5000, 1000))
+  map.remove_between(10_000, Int.max_value())
+  map.compact()
+  expect map.size == 10 and map.strays.slot_count() == 16
+}
+
+test "the seed outlasts every new hash table" {
+  var map = HalfMap<Int>.new(0, 77)
+  for key in arranged(run(0, 5000), :shuffled) + run(1 << 40, 500, 1000) {
+    map.put(key, 0)
+    expect map.strays.seed == 77
+  }
+
+  map.remove_between(1 << 40, 1 << 41)
+  map.compact()
+  expect map.strays.seed == 77
+  map.clear()
+  expect map.strays.seed == 77
+}
