@@ -76,7 +76,6 @@ pub fn entries_between(map: HalfMap<Int>, first: Int, last: Int) -> List<(Int, I
       first <= entry.0 < from and entry.0 <= last and map.lookup(entry.0) == entry.1
     }
 
-    invariant every at in 1..entries.size { entries[at - 1].0 < entries[at].0 }
     invariant every other in first..min(from, last + 1) {
       if map.lookup(other) is not none {
         any entry in entries { entry.0 == other }
@@ -85,9 +84,7 @@ pub fn entries_between(map: HalfMap<Int>, first: Int, last: Int) -> List<(Int, I
 
     decreases last + 1 - from
 
-    spec before = entries
     entries.push((key, value))
-    prove entries[before.size].0 == key and every at, entry in before { entries[at] == entry }
     spec from = key + 1
   }
 

@@ -42,7 +42,6 @@ fn tally_with_zone<V: Owned + Copy>(
   tallies.reserve(direct.span.width() + above.size)
   spec below = tallies
   for block in direct.span.first..direct.span.end {
-    invariant ascends(tallies) and below.is_prefix_of(tallies)
     invariant every tally in tallies {
       tally.block < block and tally.keys == all.in_block(tally.block)
     }
@@ -53,21 +52,13 @@ fn tally_with_zone<V: Owned + Copy>(
 
     keys = direct.keys_in(block)
     proof counts_one_part(all, block)
-    spec before = tallies
     if keys > 0 { tallies.push(Tally { block, keys }) }
-    proof keeps_blocks(before, tallies)
   }
 
   spec middle = tallies
   tallies.extend(above)
   proof joins(middle, above, tallies)
   proof joins(below, above, of_strays)
-  proof keeps_blocks(below, middle)
-  prove every block in lowest_block..end_of_blocks {
-    all.in_block(block) <= 32 or has_block(tallies, block)
-  } by {
-    counts_one_part(all, block)
-  }
 
   tallies
 }
@@ -91,19 +82,12 @@ fn tally_strays<V: Owned + Copy>(strays: Strays<V>, zone: Span, direct: Span) ->
   prove every block in lowest_block..end_of_blocks {
     others.count(other => other == block)
       == if span.has(block) and not zone.has(block) { strays_in(table, block) } else { 0 }
-  } by {
-    if direct.has(block) {
-      counting.is_zero(64 * block, 64 * block + 64, key => table.has(key))
-    }
   }
 
   var tallies = List<Tally>()
   below_zone = others.partition_point(block => block < zone.first)
-  proof splits_runs(others, below_zone, zone, table)
   tally_runs(edit tallies, others[..below_zone], proof_only(table))
-  spec below = tallies
   for block in max(zone.first, span.first)..min(zone.end, span.end) {
-    invariant ascends(tallies) and below.is_prefix_of(tallies)
     invariant every tally in tallies {
       tally.block < min(block, zone.end) and tally.keys == strays_in(table, tally.block) > 0
     }
@@ -113,20 +97,14 @@ fn tally_strays<V: Owned + Copy>(strays: Strays<V>, zone: Span, direct: Span) ->
     }
 
     keys = counts[block - zone.first]
-    spec before = tallies
     if keys > 0 { tallies.push(Tally { block, keys }) }
-    proof keeps_blocks(before, tallies)
   }
 
-  spec middle = tallies
   tally_runs(edit tallies, others[below_zone..], proof_only(table))
-  proof keeps_blocks(below, middle)
-  proof keeps_blocks(middle, tallies)
   prove every block in lowest_block..end_of_blocks {
     strays_in(table, block) <= 32 or has_block(tallies, block)
   } by {
     if strays_in(table, block) > 32 {
-      prove span.has(block)
       if not zone.has(block) { count_range(others, other => other == block) }
     }
   }
@@ -179,8 +157,6 @@ fn busiest_zone<V: Owned + Copy>(strays: Strays<V>) -> Span {
   sample.sort()
   var best = (0, 0), start = 0
   for at, block in sample {
-    invariant 0 <= start <= at and 0 <= best.0 <= best.1 < sample.size
-
     while block - sample[start] > strays.size { start += 1 }
     if at - start > best.1 - best.0 { best = (start, at) }
   }
@@ -283,25 +259,13 @@ fn tally_runs(edit tallies: List<Tally>, sorted: [Int], table: ProofOnly<Layout>
 
   var start = 0
   for at, block in sorted {
-    invariant 0 <= start <= at
-      and (start < at or at == 0 or at == sorted.size or sorted[at - 1] < sorted[at])
-    invariant start == at
-      or (at < sorted.size
-        and sorted[start] == sorted[at]
-        and (start == 0 or sorted[start - 1] < sorted[start]))
-    invariant ascends(tallies) and (old tallies).is_prefix_of(tallies)
     invariant every tally in tallies { start == sorted.size or tally.block < sorted[start] }
-    invariant every tally in tallies[old tallies.size..] {
-      sorted.has(tally.block) and tally.keys == strays_in(table, tally.block) > 0
-    }
 
     invariant every n in 0..start { has_block(tallies, sorted[n]) }
 
     if at + 1 == sorted.size or sorted[at + 1] != block {
       proof counts_a_run(sorted, start, at + 1)
-      spec before = tallies
       tallies.push(Tally { block, keys: at + 1 - start })
-      proof keeps_blocks(before, tallies)
       start = at + 1
     }
   }

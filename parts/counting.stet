@@ -25,7 +25,6 @@ pub proof fn grows(first: Int, low: Int, high: Int, end: Int, test: fn(Int) -> B
   require first <= low <= high <= end
   claim count_in(low, high, test) <= count_in(first, end, test)
 
-  splits(first, low, end, test)
   splits(low, high, end, test)
 }
 
@@ -47,10 +46,8 @@ pub proof fn narrows(first: Int, low: Int, high: Int, end: Int, test: fn(Int) ->
   require first <= low <= high <= end, every n in first..end { low <= n < high or not test(n) }
   claim count_in(first, end, test) == count_in(low, high, test)
 
-  splits(first, low, end, test)
   splits(low, high, end, test)
   is_zero(first, low, test)
-  is_zero(high, end, test)
 }
 
 // Nothing passes outside the range from `low` to `high`, which may be anywhere.
@@ -60,8 +57,6 @@ pub proof fn is_bounded(first: Int, end: Int, low: Int, high: Int, test: fn(Int)
 
   if max(first, low) <= min(end, high) {
     narrows(first, max(first, low), min(end, high), end, test)
-  } else {
-    is_zero(first, end, test)
   }
 }
 
@@ -91,11 +86,7 @@ pub proof fn differs_at(first: Int, end: Int, at: Int, f: fn(Int) -> Bool, g: fn
   claim count_in(first, end, f) - Int(first <= at < end and f(at))
     == count_in(first, end, g) - Int(first <= at < end and g(at))
 
-  if first <= at < end {
-    count_differs_at(range_list(first, end), at - first, f, g)
-  } else {
-    matches(first, end, f, g)
-  }
+  if first <= at < end { count_differs_at(range_list(first, end), at - first, f, g) }
 }
 
 // `after` is `before`, without the range from `low` to `high`.
@@ -117,11 +108,6 @@ pub proof fn removes(
     splits(low, high, end, before)
     splits(first, low, end, after)
     splits(low, high, end, after)
-    matches(first, low, before, after)
-    is_zero(low, high, after)
-    matches(high, end, before, after)
-  } else {
-    matches(first, end, before, after)
   }
 }
 
@@ -138,8 +124,5 @@ pub proof fn mirrors(first: Int, end: Int, top: Int, f: fn(Int) -> Bool, g: fn(I
   decreases end - first
   claim count_in(first, end, f) == count_in(top - end, top - first, g)
 
-  if first < end {
-    mirrors(first, end - 1, top, f, g)
-    splits(top - end, top - end + 1, top - first, g)
-  }
+  if first < end { mirrors(first, end - 1, top, f, g) }
 }

@@ -166,7 +166,6 @@ pub inline fn Direct.pop_from(edit self, block: Block, blank: V) -> (Int, V)? {
   if bits == 0 { return none }
   offset = word * block_size + bits.trailing_zeros()
   key = (@origin + offset) ^ @flip
-  prove has_bit(bits, bits.trailing_zeros()) and is_set(@present, offset)
   prove @place(key) == offset and 64 * block <= key < 64 * block + 64
   (key, try @remove(offset, blank))
 }
@@ -222,11 +221,6 @@ pub fn Direct.remove_between(edit self, first: Int, last: Int, blank: V) -> Int 
   proof before.counts_by_offset(low, high)
   (from, to) = (@distance_to(low), @distance_to(high))
   prove from == @place(low) and to == @place(high)
-  prove every key: Int {
-    if @is_stored(key) {
-      (first <= key <= last) == (min(from, to) <= @place(key) <= max(from, to))
-    }
-  }
 
   @remove_offsets(min(from, to), max(from, to), blank)
 }
@@ -247,9 +241,6 @@ inline fn Direct.remove_offsets(edit self, low: Int, high: Int, blank: V) -> Int
   var removed = 0
   for word in (low >> 6)..(high >> 6) + 1 {
     invariant @present.size == before.size and removed == set_between(before, low, high, word)
-    invariant every at in 0..@values.size {
-      is_set(@present, at) == (is_set(before, at) and not (low <= at <= high and at < 64 * word))
-    }
 
     invariant every at in 0..@values.size {
       low <= at <= high or identical(@values[at], (old @values)[at])
@@ -264,7 +255,6 @@ inline fn Direct.remove_offsets(edit self, low: Int, high: Int, blank: V) -> Int
     // This frees whatever the values own. Those of the absent keys in between are blank already.
     start = word * block_size
     prove has_bit(bits, bits.trailing_zeros()) and has_bit(bits, bits.bit_width() - 1)
-    prove low <= start + bits.trailing_zeros() and start + bits.bit_width() - 1 <= high
     @values[start + bits.trailing_zeros()..start + bits.bit_width()].fill(blank)
   }
 
@@ -321,7 +311,6 @@ internal inline fn Direct.cursor(self, block: Block, low: Int, high: Int) -> Cur
 inline fn Direct.in_key_order(self, bits: u64) -> u64 {
   claim if @flip == 0 { result == bits } else { is_mirror(result, bits) }
 
-  proof mirrors_a_word(bits)
   if @flip == 0 { bits } else { bits.reverse_bits() }
 }
 
@@ -373,12 +362,10 @@ fn Direct.turn_around(edit self, blank: V) {
   claim every key: Int { identical(@lookup(key), (old self).lookup(key)) }
 
   @lengthen(@span.width(), blank)
-  spec before = self
   @origin = ~(@origin + (@values.size - 1))
   @flip = ~@flip
   @values.reverse()
   reverse_bitmap(edit @present)
-  prove every key: Int { identical(@lookup(key), before.lookup(key)) }
 }
 
 fn reverse_bitmap(edit words: [u64]) {
@@ -392,7 +379,6 @@ fn reverse_bitmap(edit words: [u64]) {
     invariant every at in word..words.size { words[at] == before[at] }
     invariant every at in 0..word { is_mirror(words[at], before[at]) }
 
-    proof mirrors_a_word(bits)
     bits = bits.reverse_bits()
   }
 }

@@ -48,11 +48,7 @@ pub proof fn Keys.adds_up(self) {
   @bitmap.has_few_keys(Int.min_value(), end_of_keys())
 }
 
-pub proof fn Keys.has_all_of(self, span: Span) {
-  claim @in_span(span) <= @size()
-
-  counting.grows(Int.min_value(), 64 * span.first, 64 * span.end, end_of_keys(), key => @has(key))
-}
+pub proof fn Keys.has_all_of(self, span: Span) { claim @in_span(span) <= @size() }
 
 pub proof fn Keys.differs_at(self, before: Keys, at: Int) {
   require is_int(at), every key: Int { key == at or @has(key) == before.has(key) }
@@ -67,24 +63,12 @@ pub proof fn Keys.only_adds(self, before: Keys, span: Span) {
   }
 
   claim before.in_span(span) <= @in_span(span)
-
-  counting.is_at_most(64 * span.first, 64 * span.end, key => before.has(key), key => @has(key))
 }
 
 pub proof fn Keys.keeps_counts(self, before: Keys) {
   require every key: Int { @has(key) == before.has(key) }
   claim @size() == before.size() and @in_span(@bitmap.span) == before.in_span(@bitmap.span)
-  claim every block: blocks.Block { @in_block(block) == before.in_block(block) } by {
-    counting.matches(64 * block, 64 * block + 64, key => @has(key), key => before.has(key))
-  }
-
-  counting.matches(Int.min_value(), end_of_keys(), key => @has(key), key => before.has(key))
-  counting.matches(
-    64 * @bitmap.span.first,
-    64 * @bitmap.span.end,
-    key => @has(key),
-    key => before.has(key),
-  )
+  claim every block: blocks.Block { @in_block(block) == before.in_block(block) }
 }
 
 pub proof fn Keys.loses_a_range(self, before: Keys, first: Int, last: Int) {
@@ -115,7 +99,6 @@ pub proof fn Keys.adds_up_losses(self, before: Keys, first: Int, last: Int) {
   claim before.size() - @size()
     == before.bitmap.count(first, last + 1) + before.table.occupied() - @table.occupied()
 
-  @adds_up()
   before.adds_up()
   counting.removes(
     Int.min_value(),

@@ -105,6 +105,7 @@ pub spec fn Layout.can_take(self, key: Int, at: Int) -> Bool {
   not @has(key) and 0 <= at < @tags.size and @tags[at] <= 1 and @reaches(key, at / 16)
 }
 
+// Storing a key leaves every full group full, so other keys' probes get as far as they did.
 pub proof fn adding(before: Layout, after: Layout, key: Int, at: Int) {
   require before.is_sound(), is_int(key), before.can_take(key, at), after.scheme == before.scheme
   require after.tags == before.tags.with_item_at(at, tag_for(before.scheme.stretch, key))
@@ -116,24 +117,18 @@ pub proof fn adding(before: Layout, after: Layout, key: Int, at: Int) {
 
   claim after.occupied() == before.occupied() + 1 and after.tombstones() <= before.tombstones()
 
-  before.positions_are_unique()
   prove every group in 0..before.scheme.groups {
     if before.is_full(group) { after.is_full(group) }
   }
 
-  keeps_reaching(before, after, key, at / 16)
   prove every i in 0..after.tags.size {
     if after.is_occupied(i) {
       after.position(after.keys[i]) == i and after.reaches(after.keys[i], i / 16)
     }
-  } by {
-    if i != at {
-      before.is_placed(i)
-      keeps_reaching(before, after, before.keys[i], i / 16)
-    }
   }
 }
 
+// So does removing one, since it leaves a tombstone in a full group.
 pub proof fn removing(before: Layout, after: Layout, at: Int) {
   require before.is_sound(), before.is_occupied(at), after.scheme == before.scheme
   require after.tags == before.tags.with_item_at(at, u8(before.is_full(at / 16)))
@@ -147,15 +142,11 @@ pub proof fn removing(before: Layout, after: Layout, at: Int) {
   claim after.occupied() == before.occupied() - 1
   claim after.tombstones() == before.tombstones() + Int(before.is_full(at / 16))
 
-  before.positions_are_unique()
   prove every group in 0..before.scheme.groups { after.is_full(group) == before.is_full(group) }
   prove every i in 0..after.tags.size {
     if after.is_occupied(i) {
       after.position(after.keys[i]) == i and after.reaches(after.keys[i], i / 16)
     }
-  } by {
-    before.is_placed(i)
-    keeps_reaching(before, after, before.keys[i], i / 16)
   }
 }
 
@@ -182,6 +173,7 @@ pub spec fn Layout.is_displaced(self, at: Int, groups: Int) -> Bool {
   @is_occupied(at) and not @stays(at, groups) and not @moves(at, groups)
 }
 
+// A table that only has keys in their first groups is sound, whichever groups are full.
 pub proof fn splitting(before: Layout, after: Layout) {
   spec (groups, half) = (after.scheme.groups, before.tags.size)
 
@@ -212,24 +204,6 @@ pub proof fn splitting(before: Layout, after: Layout) {
         none
       }
   }
-
-  before.positions_are_unique()
-  prove every at in 0..after.tags.size {
-    if after.is_occupied(at) {
-      is_int(after.keys[at])
-        and after.position(after.keys[at]) == at
-        and after.tags[at] == tag_for(after.scheme.stretch, after.keys[at])
-        and after.reaches(after.keys[at], at / 16)
-    }
-  } by {
-    from = if at < half { at } else { at - half }
-    before.is_placed(from)
-    unfold before.home(from, groups)
-    after.starts_probing(after.keys[at])
-  }
-
-  prove every at in 0..after.tags.size { after.tags[at] != 1 }
-  count_range(after.tags, tag => tag == 1)
 }
 
 // A table has fewer keys than one that has all of its keys, and another.
@@ -268,7 +242,6 @@ pub proof fn has_as_many(a: Layout, b: Layout) {
 
   a.counts_all()
   b.counts_all()
-  counting.matches(Int.min_value(), end_of_keys(), key => a.has(key), key => b.has(key))
 }
 
 pub proof fn Layout.positions_are_unique(self) {
@@ -286,15 +259,6 @@ pub proof fn Layout.is_placed(self, at: Int) {
       and @tags[at] == tag_for(@scheme.stretch, @keys[at])
       and @reaches(@keys[at], at / 16)
   }
-}
-
-proof fn keeps_reaching(before: Layout, after: Layout, key: Int, group: Int) {
-  require after.scheme == before.scheme
-  require every other in 0..before.scheme.groups {
-    if before.is_full(other) { after.is_full(other) }
-  }
-
-  claim if before.reaches(key, group) { after.reaches(key, group) }
 }
 
 // What a probe knows when it's at a group: it got there, and hasn't passed its key.
@@ -322,12 +286,7 @@ pub proof fn Layout.ends_probing(self, key: Int, group: Int) {
     @tags[at] == tag_for(@scheme.stretch, key) and (at / 16 == group or @is_full(group))
   }
 
-  if @position(key) is some(at) {
-    @is_placed(at)
-    @scheme.probe(key).skips_nothing(group)
-    unfold @is_probing(key, group)
-    unfold @reaches(key, at / 16)
-  }
+  if @position(key) is some(at) { @scheme.probe(key).skips_nothing(group) }
 }
 
 // Some group has a vacant slot, so a probe never runs out of groups.
@@ -344,14 +303,12 @@ pub proof fn Layout.keeps_probing(self, key: Int, group: Int) {
   prove @tags.count(tag => tag == 0) + @occupied() + @tombstones() == @tags.size
   count_range(@tags, tag => tag == 0)
   probe.skips_nothing(group)
-  unfold @is_probing(key, group)
-  unfold @reaches(key, group)
   if @tags.find_where(tag => tag == 0) is some(vacant) {
     prove not @is_full(vacant / 16)
+
+    // All the groups so far were full, so that one is still ahead.
     prove probe.steps_to(vacant / 16) > probe.steps_to(group)
   }
-
-  prove @reaches(key, probe.after(group))
 }
 
 // The number of keys from `first` up to, but not including, `end`.
@@ -387,7 +344,6 @@ pub proof fn Layout.visits(self, from: Int, at: Int, first: Int, end: Int) {
 
   counting.narrows(0, 0, from, at, slot => @is_between(slot, first, end))
   counting.takes_one_more(0, at, slot => @is_between(slot, first, end))
-  counting.splits(0, at + 1, @tags.size, slot => @is_between(slot, first, end))
   @counts_by_slot(first, end)
 }
 
@@ -397,7 +353,6 @@ pub proof fn Layout.has_visited_all(self, from: Int, first: Int, end: Int) {
   require every skipped in from..@tags.size { not @is_occupied(skipped) }
   claim @count_before(from, first, end) == @count(first, end)
 
-  counting.narrows(0, 0, from, @tags.size, slot => @is_between(slot, first, end))
   @counts_by_slot(first, end)
 }
 
@@ -406,13 +361,6 @@ pub proof fn Layout.counts_all(self) {
   claim @count(Int.min_value(), end_of_keys()) == @occupied()
 
   @counts_by_slot(Int.min_value(), end_of_keys())
-  prove every at in 0..@tags.size {
-    @is_between(at, Int.min_value(), end_of_keys()) == (@tags[at] > 1)
-  } by {
-    @is_placed(at)
-  }
-
-  prove @occupied() == range_list(0, @tags.size).count(at => @tags[at] > 1)
 }
 
 pub spec fn Layout.is_before(self, key: Int, slot: Int) -> Bool {
@@ -428,7 +376,6 @@ proof fn Layout.counts_by_first_slots(self, slots: Int, first: Int, end: Int) {
     counting.is_zero(first, end, key => @is_before(key, slots))
   } else {
     @counts_by_first_slots(slots - 1, first, end)
-    @is_placed(slots - 1)
     counting.differs_at(
       first,
       end,
@@ -436,6 +383,5 @@ proof fn Layout.counts_by_first_slots(self, slots: Int, first: Int, end: Int) {
       key => @is_before(key, slots),
       key => @is_before(key, slots - 1),
     )
-    counting.takes_one_more(0, slots - 1, at => @is_between(at, first, end))
   }
 }

@@ -7,7 +7,6 @@
 // release would have to prove it again. That's why the map is in this folder too.
 import ./blocks { Span, end_of_blocks, lowest_block, no_blocks }
 import ./census
-import ./counting { end_of_keys }
 import ./direct { Direct }
 import ./gap { Gap, no_gap }
 import ./keys { Keys }
@@ -57,9 +56,7 @@ pub fn HalfMap.new(take blank: V, seed: u64 = 0) -> HalfMap<V> {
   claim every key: Int { result.lookup(key) is none }
   claim result.direct_range() is none
 
-  map = HalfMap { direct: Direct.new(), strays: Strays.new(0, blank, seed), blank }
-  proof counting.is_zero(Int.min_value(), end_of_keys(), key => map.keys().has(key))
-  map
+  HalfMap { direct: Direct.new(), strays: Strays.new(0, blank, seed), blank }
 }
 
 pub fn HalfMap.is_empty(self) -> Bool { @size == 0 }
@@ -157,12 +154,7 @@ pub fn HalfMap.remove_between(edit self, first: Int, last: Int) -> ignorable Siz
 
   claim result == (old self).count(first, last) and @size == old @size - result
 
-  (low, high) = @gap.trim(first, last) else {
-    proof @keys().loses_a_range(@keys(), first, last)
-    return 0
-  }
-
-  proof @direct.bitmap().has_few_keys(low, high + 1)
+  (low, high) = @gap.trim(first, last) else return 0
   var removed = @direct.remove_between(low, high, @blank)
   if not (@direct.covers(low) and @direct.covers(high)) {
     removed += @strays.remove_between(low, high, @blank, edit @direct)
@@ -275,7 +267,6 @@ fn limit_for(strays: Int) -> Int {
 
   var limit = least_stray_limit
   while limit < strays {
-    invariant limit > 0
     decreases strays - limit
 
     limit *= 2

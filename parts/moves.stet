@@ -64,11 +64,6 @@ fn evict<V: Owned + Copy>(edit direct: Direct<V>, edit strays: Strays<V>, span: 
   }
 
   for block in direct.span.first..direct.span.end {
-    invariant keeps_keys(direct, strays, old direct, old strays)
-    invariant every key: Int {
-      if direct.has(key) { key >= 64 * block or span.has_key(key) }
-    }
-
     if span.has(block) { continue }
     while direct.pop_from(block, blank) is some((key, value)) {
       invariant keeps_keys(direct, strays, old direct, old strays)

@@ -37,7 +37,6 @@ internal inline fn position_of<V: Owned + Copy>(strays: Strays<V>, item: u64) ->
   proved require strays.is_valid()
   claim result == slot_of(strays.layout(), item)
 
-  proof unfold slot_of(strays.layout(), item)
   Int.wrap(item) & (strays.slot_count() - 1)
 }
 
@@ -95,10 +94,7 @@ internal inline fn look_up_between<V: Owned + Copy>(
 
     if strays.find(low + step) is some(at) {
       proof is_an_item(table, at)
-      spec before = items
       items.push(u64(at))
-      prove key_of(table, items[before.size]) == low + step
-        and every n, item in before { items[n] == item }
     }
   }
 }
@@ -159,12 +155,7 @@ inline fn Packing.repack<V: Owned + Copy>(self, edit run: [u64], strays: Strays<
 
   low = @low +% Int.wrap((run[0] >> @position_bits) <<% @dropped_bits)
   finer = Packing.new(low, @dropped_bits, @position_bits)
-  for done, edit item in run {
-    invariant every at in done..run.size { run[at] == (old run)[at] }
-    invariant every at in 0..done {
-      finer.is_packed(run[at], table) and slot_of(table, run[at]) == slot_of(table, (old run)[at])
-    }
-
+  for edit item in run {
     at = position_of(strays, item)
     proof @narrows_to(finer, table, item, (old run)[0])
     item = finer.pack(strays.key_at(at), at)

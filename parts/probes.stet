@@ -42,9 +42,6 @@ pub proof fn Probe.skips_nothing(self, group: Int) {
   } by {
     strides_differ(@groups, @stride, minus(@groups, other, @first), minus(@groups, group, @first))
     one_stride_less(@groups, @stride, minus(@groups, @after(group), @first))
-    unfold @steps_to(other)
-    unfold @steps_to(group)
-    unfold @steps_to(@after(group))
   }
 }
 
@@ -52,8 +49,6 @@ pub proof fn Probe.skips_nothing(self, group: Int) {
 pub proof fn masks_a_stride(n: Int, odd: Int) {
   require is_power_of_two(n), Int.min_value() <= odd <= Int.max_value(), odd & 1 == 1
   claim is_stride(n, odd & (n - 1))
-
-  unfold is_power_of_two(n)
 }
 
 // The code adds and masks to go round.
@@ -72,24 +67,16 @@ pub proof fn masks_a_step(n: Int, group: Int, odd: Int) {
 pub proof fn masks_one_more_bit(n: Int, x: Int) {
   require is_power_of_two(n), Int.min_value() <= x <= Int.max_value()
   claim x & (2 * n - 1) == x & (n - 1) or x & (2 * n - 1) == (x & (n - 1)) + n
-
-  unfold is_power_of_two(n)
 }
 
 pub proof fn halves(n: Int) {
   require is_power_of_two(n), n > 1
   claim n % 2 == 0 and is_power_of_two(n / 2)
-
-  unfold is_power_of_two(n)
-  unfold is_power_of_two(n / 2)
 }
 
 pub proof fn doubles(n: Int) {
   require is_power_of_two(n), n < 1 << 60
   claim is_power_of_two(2 * n)
-
-  unfold is_power_of_two(n)
-  unfold is_power_of_two(2 * n)
 }
 
 spec fn is_stride(n: Int, stride: Int) -> Bool {
@@ -140,7 +127,6 @@ proof fn strides_differ(n: Int, stride: Int, a: Int, b: Int) {
 
   if a != 0 and b != 0 {
     one_stride_less(n, stride, a)
-    one_stride_less(n, stride, b)
     strides_differ(n, stride, minus(n, a, stride), minus(n, b, stride))
   }
 }

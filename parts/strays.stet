@@ -226,13 +226,11 @@ simd fn Strays.find_by_probing(self, key: Int) -> Int? {
   var group = @first_group(place)
   proof @starts_probing(key)
   loop {
-    invariant @layout().is_probing(key, group)
     decreases @steps_left(key, group)
 
     proof @reads_group(key, group)
     var matches = lanes_with(@groups[group], place.tag)
     while matches != 0 {
-      invariant matches < 1 << 16
       invariant every lane in 0..16 {
         if has_lane(matches, lane) { @groups[group][lane] == place.tag }
       }
@@ -313,7 +311,6 @@ inline fn Strays.free_slot_for(self, key: Int) -> Vacancy {
     invariant @layout().is_probing(key, group) and free == free_lanes(@groups[group])
     decreases @steps_left(key, group)
 
-    proof @reads_group(key, group)
     proof @keeps_probing(key, group)
     group = @next_group(group, key)
     free = free_lanes(@groups[group])
@@ -364,8 +361,6 @@ simd fn Strays.rehash(edit self, blank: V) {
   spec (all, slot_count) = (displaced, @slots.size)
   for done, Slot { key, value } in take displaced {
     invariant @layout().is_sound() and @layout().tombstones() == 0 and @slots.size == slot_count
-    invariant identical(self, Strays { ..before, groups: @groups, slots: @slots })
-    invariant @lacks_just(before, all, done)
 
     proof @lacks_the_next(before, all, done)
     spec without = self
@@ -399,12 +394,10 @@ inline fn Strays.send_home(edit self, is_doubling: Bool, blank: V) -> List<Slot<
     invariant @groups.size == count
       and @slots.size == 16 * (old_count + if is_doubling { group } else { 0 })
     invariant @is_split_below(before, group)
-    invariant before.has_displaced(displaced, sources, count, 16 * group)
 
     prefetch_group(@slots, group + groups_ahead)
     (start, tags) = (group * group_size, @groups[group])
     spec unsplit = self
-    proof @has_yet_to_split(before, group)
     Homes { here, twin } = @homes_in(group, old_count)
     proof before.reads_homes(self, group, count, here, twin)
     var rest = occupied_lanes(tags) & ~(here | twin)
@@ -424,13 +417,11 @@ inline fn Strays.send_home(edit self, is_doubling: Bool, blank: V) -> List<Slot<
       decreases rest
 
       at = start + pop_lane(edit rest)
-      proof before.displaces(displaced, sources, count, start + next, at)
       displaced.push(replace(edit @slots[at], Slot { key: 0, value: blank }))
       spec sources = sources + [at]
       spec next = at - start + 1
     }
 
-    proof before.displaces_none(displaced, sources, count, start + next, start + 16)
     if is_doubling {
       @groups[group] = only_lanes(tags, here)
       @groups[old_count + group] = only_lanes(tags, twin)
@@ -471,7 +462,6 @@ inline fn add_twin_group<V: Owned + Copy>(
   slots.grow_by(group_size, Slot { key: 0, value: blank })
   var rest = lanes
   while rest != 0 {
-    invariant rest < 1 << 16 and slots.size == twin_start + 16
     invariant every at in 0..twin_start {
       (start <= at < start + 16 and has_lane(lanes, at - start) and not has_lane(rest, at - start))
         or identical(slots[at], (old slots)[at])
@@ -513,9 +503,7 @@ inline fn Strays.homes_in(self, group: Int, count: Int) -> Homes {
     }
 
     first_group = (@place_of(slots[lane].key).home >> 4) & (2 * count - 1)
-    prove first_group == doubled_home(slots[lane].key, @stretch, count) by {
-      unfold doubled_home(slots[lane].key, @stretch, count)
-    }
+    prove first_group == doubled_home(slots[lane].key, @stretch, count)
 
     here |= u32(first_group == group) << lane
     twin |= u32(first_group == count + group) << lane
@@ -539,7 +527,6 @@ internal fn Strays.shrink_to_fit(edit self, blank: V) {
   if @groups.size == 1 or @size > key_limit(@slots.size / 2) { return }
   var larger = replace(edit self, Strays.new(@size, blank, @seed)).drain()
   while larger.pop() is some((key, value)) {
-    invariant @is_valid()
     invariant every other: Int {
       identical(larger.lookup(other) else @lookup(other), (old self).lookup(other))
         and not (larger.has(other) and @has(other))
@@ -603,7 +590,6 @@ pub inline fn Drain.pop(edit self) -> (Int, V)? {
 
   var group = @group, lanes = @lanes
   while lanes == 0 {
-    invariant 0 <= group <= @group and lanes < 1 << 16
     invariant every at in 16 * group + 16..@slots.size { not @layout.is_occupied(at) }
     invariant every lane in 0..16 {
       has_lane(lanes, lane)
@@ -612,7 +598,6 @@ pub inline fn Drain.pop(edit self) -> (Int, V)? {
 
     decreases group
 
-    proof has_no_lanes(lanes, 16 * group, @slots.size, @layout)
     if group == 0 { return none }
     group -= 1
     prefetch_group(@slots, group - groups_ahead)
@@ -620,12 +605,7 @@ pub inline fn Drain.pop(edit self) -> (Int, V)? {
   }
 
   lane = pop_last_lane(edit lanes)
-  spec at = 16 * group + lane
-  prove every later in at + 1..@slots.size { not @layout.is_occupied(later) } by {
-    prove not has_lane(lanes, later - 16 * group)
-  }
 
-  proof @layout.is_placed(at)
   (@group, @lanes) = (group, lanes)
   @slots.truncate(group * group_size + lane + 1)
   Slot { key, value } = @slots.pop() else never
@@ -668,7 +648,6 @@ inline fn Strays.vacate(edit self, at: Int, is_full: Bool, blank: V) -> V {
   @count_tombstones(Int(is_full))
   @size -= 1
   value = replace(edit @slots[at].value, blank)
-  proof before.is_placed(at)
   proof layout.removing(before, @layout(), at)
   value
 }
@@ -706,7 +685,6 @@ internal inline fn Strays.next_slot(self, edit scan: Scan) -> Int? {
     invariant every at in old scan.done..scan.done { not @layout().is_occupied(at) }
     decreases @groups.size - scan.group
 
-    proof scan.skips_to(@layout(), 16 * scan.group + 16)
     if scan.group + 1 == @groups.size { return none }
     scan.group += 1
     prefetch_group(@slots, scan.group + groups_ahead)
@@ -716,9 +694,7 @@ internal inline fn Strays.next_slot(self, edit scan: Scan) -> Int? {
     proof @reads_fullness(scan.group)
   }
 
-  spec before = scan
   at = scan.group * group_size + pop_lane(edit scan.lanes)
-  proof before.skips_to(@layout(), at)
   scan.done = proof_only(at + 1)
   at
 }
@@ -750,11 +726,9 @@ internal fn Strays.remove_between(
 
   (low, high) = (max(first, @lowest), min(last, @highest))
   (size_before, is_moving) = (@size, direct.covers(first) and direct.covers(last))
-  proof @has_no_keys_if_empty()
   if @size == 0 or low > high { return 0 }
   if i128(high) - low < @scan_cost() {
     for step in 0..high - low + 1 {
-      invariant @is_valid() and direct.span == old direct.span
       invariant every key: Int {
         @hands_over(direct, old self, old direct, key, low <= key < low + step, is_moving)
       }

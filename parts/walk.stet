@@ -125,9 +125,7 @@ simd fn Rest.advance(edit self) -> Cursor<V> {
     invariant @is_valid() and @has_same_entries(old self)
     decreases @keys_to_search()
 
-    spec searched = @first
     while @block < @end_block {
-      invariant @is_valid() and @has_same_entries(old self) and @first == searched
       decreases @end_block - @block
 
       block = @block

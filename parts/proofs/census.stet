@@ -71,7 +71,6 @@ proof fn leaves_none_outside(table: Layout, zone: Span) {
       or table.count(64 * zone.first, 64 * zone.end) + strays_in(table, block) <= table.occupied()
   } by {
     table.counts_all()
-    counting.splits(Int.min_value(), 64 * zone.first, end_of_keys(), key => table.has(key))
     counting.splits(64 * zone.first, 64 * zone.end, end_of_keys(), key => table.has(key))
     if block < zone.first {
       counting.grows(
@@ -93,25 +92,11 @@ proof fn leaves_none_outside(table: Layout, zone: Span) {
   }
 }
 
-proof fn keeps_blocks(before: [Tally], after: [Tally]) {
-  require before.is_prefix_of(after)
-  claim every block: Int {
-    if has_block(before, block) { has_block(after, block) }
-  }
-
-  claim every tally in after { has_block(after, tally.block) }
-
-  prove every at, tally in before { after[at] == tally }
-}
-
 proof fn joins(front: [Tally], back: [Tally], whole: [Tally]) {
   require whole == front + back
   claim every block: Int {
     has_block(whole, block) == (has_block(front, block) or has_block(back, block))
   }
-
-  prove every at, tally in front { whole[at] == tally }
-  prove every at, tally in back { whole[front.size + at] == tally }
 }
 
 proof fn counts_a_run(sorted: [Int], start: Int, end: Int) {
@@ -119,36 +104,6 @@ proof fn counts_a_run(sorted: [Int], start: Int, end: Int) {
   require start == 0 or sorted[start - 1] < sorted[start],
     end == sorted.size or sorted[end] > sorted[start]
   claim sorted.count(other => other == sorted[end - 1]) == end - start
-
-  block = sorted[end - 1]
-  prove sorted == sorted[..start] + sorted[start..end] + sorted[end..]
-  count_range(sorted[..start], other => other == block)
-  count_range(sorted[end..], other => other == block)
-  prove sorted[start..end].all(other => other == block)
-  prove sorted[start..end].count(other => other == block) == end - start
-}
-
-// The blocks below the zone, and those above it, can be tallied separately.
-proof fn splits_runs(sorted: [Int], at: Int, zone: Span, table: Layout) {
-  require lists_whole_blocks(sorted, table), 0 <= at <= sorted.size
-  require sorted[..at].all(block => block < zone.first),
-    sorted[at..].all(block => block >= zone.end)
-  claim lists_whole_blocks(sorted[..at], table) and lists_whole_blocks(sorted[at..], table)
-
-  prove sorted == sorted[..at] + sorted[at..]
-  prove every block in sorted[..at] {
-    sorted[..at].count(other => other == block) == strays_in(table, block)
-  } by {
-    count_join(sorted[..at], sorted[at..], other => other == block)
-    count_range(sorted[at..], other => other == block)
-  }
-
-  prove every block in sorted[at..] {
-    sorted[at..].count(other => other == block) == strays_in(table, block)
-  } by {
-    count_join(sorted[..at], sorted[at..], other => other == block)
-    count_range(sorted[..at], other => other == block)
-  }
 }
 
 proof fn counts_one_part(all: Keys, block: Int) {
@@ -160,11 +115,8 @@ proof fn counts_one_part(all: Keys, block: Int) {
     all.in_block(block) == strays_in(all.table, block)
   }
 
-  all.counts_each_part(64 * block, 64 * block + 64)
   if all.bitmap.span.has(block) {
     counting.is_zero(64 * block, 64 * block + 64, key => all.table.has(key))
-  } else {
-    counting.is_zero(64 * block, 64 * block + 64, key => all.bitmap.has(key))
   }
 }
 
@@ -188,7 +140,6 @@ proof fn never_overcounts_below(tallies: [Tally], size: Int, all: Keys, span: Sp
     block = tallies[size - 1].block
     if span.has(block) {
       never_overcounts_below(tallies, size - 1, all, span, block)
-      counting.splits(64 * span.first, 64 * block, 64 * end, key => all.has(key))
       counting.splits(64 * block, 64 * block + 64, 64 * end, key => all.has(key))
     } else {
       never_overcounts_below(tallies, size - 1, all, span, end)

@@ -40,12 +40,6 @@ proof fn counts_one_more_word(words: [u64], low: Int, high: Int, word: Int, bits
     == set_between(words, low, high, word) + bits.count_ones()
 
   counts_a_word(bits, 64 * word, at => low <= at <= high and is_set(words, at))
-  counting.splits(
-    64 * (low >> 6),
-    64 * word,
-    64 * word + 64,
-    at => low <= at <= high and is_set(words, at),
-  )
 }
 
 proof fn counts_every_word(words: [u64], low: Int, high: Int) {
@@ -60,20 +54,12 @@ proof fn counts_every_word(words: [u64], low: Int, high: Int) {
     64 * (high >> 6) + 64,
     at => low <= at <= high and is_set(words, at),
   )
-  counting.matches(
-    low,
-    high + 1,
-    at => low <= at <= high and is_set(words, at),
-    at => is_set(words, at),
-  )
 }
 
 spec fn is_mirror(a: u64, b: u64) -> Bool {
   opaque
   every k in 0..64 { has_bit(a, k) == has_bit(b, 63 - k) }
 }
-
-proof fn mirrors_a_word(bits: u64) { claim is_mirror(bits.reverse_bits(), bits) }
 
 pub proof fn Bitmap.has_few_keys(self, first: Int, end: Int) {
   claim @count(first, end) <= 64 * @words.size

@@ -38,7 +38,6 @@ proof fn has_position_bits(table: Layout, slots: Int) {
   require table.is_sound(), slots == table.keys.size <= 1 << 56
   claim 0 <= slots.trailing_zeros() <= 56 and slots == 1 << slots.trailing_zeros()
 
-  unfold probes.is_power_of_two(table.scheme.groups)
   is_a_shift(table.scheme.groups)
 }
 
@@ -52,9 +51,6 @@ proof fn is_a_shift(groups: Int) {
 proof fn is_an_item(table: Layout, at: Int) {
   require table.is_sound(), table.keys.size <= 1 << 56, 0 <= at < table.keys.size
   claim slot_of(table, u64(at)) == at
-
-  has_position_bits(table, table.keys.size)
-  unfold slot_of(table, u64(at))
 }
 
 // An item gives back both of the numbers that went into it, if they fit.
@@ -80,8 +76,6 @@ proof fn Packing.packs(self, table: Layout, at: Int, key_bits: Int) {
 
   drops_enough(distance(@low, key), key_bits, @position_bits)
   unpacks(distance(@low, key) >> @dropped_bits, u64(at), @position_bits)
-  unfold slot_of(table, @pack(key, at))
-  unfold @prefix_for(key)
 }
 
 // The items are for the keys up to `high` in the slots before `end`, one for each.
@@ -123,20 +117,7 @@ proof fn Packing.packs_one_more(
     == if @low <= table.keys[at] <= high { before + [@pack(table.keys[at], at)] } else { before }
   claim @has_packed(items, table, high, at + 1)
 
-  if @low <= table.keys[at] <= high {
-    fits_its_width(distance(@low, table.keys[at]), distance(@low, high))
-    @packs(table, at, distance(@low, high).bit_width())
-    prove every n, item in before { items[n] == item }
-    prove slot_of(table, items[before.size]) == at
-  }
-
-  unfold @has_packed(before, table, high, from)
-  unfold @has_packed(items, table, high, at + 1)
-}
-
-proof fn fits_its_width(distance: u64, width: u64) {
-  require distance <= width
-  claim width.bit_width() == 64 or distance >> width.bit_width() == 0 by bits
+  if @low <= table.keys[at] <= high { @packs(table, at, distance(@low, high).bit_width()) }
 }
 
 // The same for the whole table, in terms that sorting the items doesn't change.
@@ -153,9 +134,6 @@ proof fn Packing.has_packed_all(self, items: [u64], table: Layout, high: Int, en
     every at in end..table.tags.size { not table.is_occupied(at) }
   claim items.all(item => @is_packed(item, table))
     and lists_slots(slots_of(items, table), table, @low, high)
-
-  unfold @has_packed(items, table, high, end)
-  prove every n, item in items { slots_of(items, table)[n] == slot_of(table, item) }
 }
 
 proof fn lists_sorted_keys(unsorted: [u64], items: [u64], table: Layout, low: Int, high: Int) {
@@ -164,29 +142,16 @@ proof fn lists_sorted_keys(unsorted: [u64], items: [u64], table: Layout, low: In
   claim lists_keys(items, table, low, high)
 
   slots = slots_of(items, table)
-  permutation_distinct(slots, slots_of(unsorted, table), at => at)
   permutation_has_same_items(slots, slots_of(unsorted, table))
   prove lists_slots(slots, table, low, high)
   prove every n, item in items { slots[n] == slot_of(table, item) }
   table.positions_are_unique()
 }
 
-proof fn shifts_keep_order(a: u64, b: u64, bits: Int) {
-  require a <= b, 0 <= bits < 64
-  claim a >> bits <= b >> bits by bits
-}
-
 proof fn Packing.keeps_order(self, a: Int, b: Int) {
   require @is_above_low(a), @is_above_low(b)
   claim if @prefix_for(a) < @prefix_for(b) { a < b }
   claim if @dropped_bits == 0 and @prefix_for(a) == @prefix_for(b) { a == b }
-
-  if b <= a {
-    shifts_keep_order(u64.wrap(b - @low), u64.wrap(a - @low), @dropped_bits)
-  }
-
-  unfold @prefix_for(a)
-  unfold @prefix_for(b)
 }
 
 // The items before `end` are in their final order, and the rest are still as `sorted` has them,
@@ -224,16 +189,11 @@ proof fn Packing.sorts_by_prefix(self, unsorted: [u64], sorted: [u64], table: La
     and @has_ordered_prefixes(sorted)
   claim if @dropped_bits == 0 { is_in_order(sorted, table) }
 
-  permutation_map(sorted, unsorted, item => slot_of(table, item))
-  permutation_all(sorted, unsorted, item => @is_packed(item, table))
   prove every j in 0..sorted.size {
     every i in 0..j {
       @prefix(sorted[i]) <= @prefix(sorted[j])
         and (@dropped_bits != 0 or key_of(table, sorted[i]) <= key_of(table, sorted[j]))
     }
-  } by {
-    shifts_keep_order(sorted[i], sorted[j], @position_bits)
-    @keeps_order(key_of(table, sorted[i]), key_of(table, sorted[j]))
   }
 }
 
@@ -258,8 +218,6 @@ proof fn Packing.refines_a_run(
   claim @is_refined_to(items, sorted, table, end)
 
   keeps_other_slots(before, items, table, start, end)
-  permutation_transitive(slots_of(items, table), slots_of(before, table), slots_of(sorted, table))
-  unfold @has_ordered_prefixes(sorted)
   prove every at in start..end {
     @is_above_low(key_of(table, items[at]))
       and @prefix_for(key_of(table, items[at])) == @prefix(sorted[start])
@@ -271,18 +229,12 @@ proof fn Packing.refines_a_run(
     every i in 0..j { key_of(table, items[i]) <= key_of(table, items[j]) }
   } by {
     @keeps_order(key_of(table, items[i]), key_of(table, items[j]))
-    if start <= i {
-      prove items[i] == items[start..end][i - start] and items[j] == items[start..end][j - start]
-    }
   }
 }
 
 proof fn comes_from(items: [u64], before: [u64], table: Layout, at: Int) {
   require has_same_slots(items, before, table), 0 <= at < items.size
   claim any item in before { slot_of(table, item) == slot_of(table, items[at]) }
-
-  permutation_has_same_items(slots_of(items, table), slots_of(before, table))
-  prove slots_of(before, table).has(slots_of(items, table)[at])
 }
 
 proof fn keeps_other_slots(before: [u64], items: [u64], table: Layout, start: Int, end: Int) {
@@ -311,7 +263,6 @@ proof fn Packing.narrows_to(self, finer: Packing, table: Layout, item: u64, firs
 
   unfold @prefix_for(key)
   splits_a_distance(distance(@low, key), @dropped_bits)
-  prove finer.low == @low + (@prefix(first) <<% @dropped_bits)
   finer.packs(table, at, @dropped_bits)
 }
 

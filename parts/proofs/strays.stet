@@ -35,8 +35,6 @@ proof fn Strays.starts_probing(self, key: Int) {
   claim @place_of(key).tag == tag_for(@stretch, key)
 
   @layout().starts_probing(key)
-  unfold @layout().scheme.probe(key)
-  unfold tag_for(@stretch, key)
   masks_a_home(@place_of(key).home, @groups.size)
 }
 
@@ -65,8 +63,6 @@ proof fn Strays.reads_fullness(self, group: Int) {
   claim @layout().is_full(group) == every lane in 0..16 { @groups[group][lane] != 0 }
 
   prove every lane in 0..16 { @groups[group][lane] == @layout().tags[16 * group + lane] }
-
-  unfold @layout().is_full(group)
 }
 
 proof fn Strays.keeps_probing(self, key: Int, group: Int) {
@@ -77,33 +73,6 @@ proof fn Strays.keeps_probing(self, key: Int, group: Int) {
 
   @layout().keeps_probing(key, group)
   probes.masks_a_step(@groups.size, group, stride_for(key, @seed))
-  unfold @layout().scheme.probe(key)
-}
-
-proof fn Strays.has_no_keys_if_empty(self) {
-  require @is_valid()
-  claim @size > 0 or every key: Int { not @has(key) }
-
-  count_range(@layout().tags, tag => tag > 1)
-}
-
-proof fn has_no_lanes(lanes: u32, start: Int, end: Int, layout: Layout) {
-  require lanes == 0
-  require every lane in 0..16 {
-    has_lane(lanes, lane) == (start + lane < end and layout.is_occupied(start + lane))
-  }
-
-  claim every at in start..min(start + 16, end) { not layout.is_occupied(at) } by {
-    prove not has_lane(lanes, at - start)
-  }
-}
-
-proof fn Scan.skips_to(self, layout: Layout, end: Int) {
-  require @is_in(layout), end <= 16 * @group + 16
-  require every lane in 0..end - 16 * @group { not has_lane(@lanes, lane) }
-  claim every at in @done..end { not layout.is_occupied(at) } by {
-    prove not has_lane(@lanes, at - 16 * @group)
-  }
 }
 
 // The rest is about a rehash.
@@ -126,7 +95,6 @@ proof fn Strays.lacks_the_next(self, before: Strays<V>, slots: [Slot<V>], done: 
   require @layout().is_sound(), before.layout().is_sound()
   claim not @has(slots[done].key) and @layout().occupied() < before.layout().occupied()
 
-  unfold @lacks_just(before, slots, done)
   layout.has_fewer(@layout(), before.layout(), slots[done].key)
 }
 
@@ -146,9 +114,6 @@ proof fn Strays.lacks_one_less(
   }
 
   claim @lacks_just(before, slots, done + 1)
-
-  unfold without.lacks_just(before, slots, done)
-  unfold @lacks_just(before, slots, done + 1)
 }
 
 proof fn Strays.lacks_nothing(self, before: Strays<V>, slots: [Slot<V>]) {
@@ -156,7 +121,6 @@ proof fn Strays.lacks_nothing(self, before: Strays<V>, slots: [Slot<V>]) {
   claim every key: Int { identical(@lookup(key), before.lookup(key)) }
   claim @layout().occupied() == before.layout().occupied()
 
-  unfold @lacks_just(before, slots, slots.size)
   layout.has_as_many(@layout(), before.layout())
 }
 
@@ -173,16 +137,6 @@ spec fn Strays.is_split_below(self, before: Strays<V>, group: Int) -> Bool {
       } else {
         @layout().tags[at] == 0
       }
-  }
-}
-
-proof fn Strays.has_yet_to_split(self, before: Strays<V>, group: Int) {
-  require @is_split_below(before, group), 0 <= group < before.groups.size
-  claim every lane in 0..16 {
-    @groups[group][lane] == before.layout().tags[16 * group + lane]
-      and identical(@slots[16 * group + lane], before.slots[16 * group + lane])
-  } by {
-    prove @groups[group][lane] == @layout().tags[16 * group + lane]
   }
 }
 
@@ -246,38 +200,6 @@ spec fn Strays.has_displaced(
     }
 }
 
-proof fn Strays.displaces_none(
-  self,
-  slots: [Slot<V>],
-  sources: [Int],
-  groups: Int,
-  from: Int,
-  end: Int,
-) {
-  require @has_displaced(slots, sources, groups, from), from <= end
-  require every lane in 0..16 {
-    not (from <= end - 16 + lane) or not @layout().is_displaced(end - 16 + lane, groups)
-  }
-
-  require end - 16 <= from
-  claim @has_displaced(slots, sources, groups, end)
-
-  prove every at in from..end { not @layout().is_displaced(at, groups) } by {
-    cases at - (end - 16)
-  }
-}
-
-proof fn Strays.displaces(self, slots: [Slot<V>], sources: [Int], groups: Int, from: Int, at: Int) {
-  require @has_displaced(slots, sources, groups, from),
-    from <= at,
-    @layout().is_displaced(at, groups)
-  require every skipped in from..at { not @layout().is_displaced(skipped, groups) }
-  claim @has_displaced(slots + [@slots[at]], sources + [at], groups, at + 1)
-
-  unfold @has_displaced(slots, sources, groups, from)
-  unfold @has_displaced(slots + [@slots[at]], sources + [at], groups, at + 1)
-}
-
 proof fn Strays.is_split(self, before: Strays<V>, displaced: [Slot<V>], sources: [Int]) {
   require before.layout().is_sound(),
     @layout().is_shaped(),
@@ -292,7 +214,6 @@ proof fn Strays.is_split(self, before: Strays<V>, displaced: [Slot<V>], sources:
   before.layout().positions_are_unique()
   unfold before.has_displaced(displaced, sources, @groups.size, before.slots.size)
   prove every n, slot in displaced { before.layout().position(slot.key) == sources[n] }
-  unfold @lacks_just(before, displaced, 0)
 }
 
 // A key's first group in a table of twice this many.
@@ -353,8 +274,6 @@ proof fn Strays.reads_a_home(self, at: Int, count: Int) {
   if @layout().is_occupied(at) {
     key = @slots[at].key
     unfold @layout().home(at, count)
-    unfold doubled_home(key, @stretch, @groups.size)
-    unfold Scheme { ..@layout().scheme, groups: count }.probe(key)
     probes.masks_one_more_bit(@groups.size, @place_of(key).home >> 4)
   }
 }
