@@ -75,18 +75,45 @@ for growth isn't filled until keys reach it, unless it grows at both ends. Shuff
 until over half of their range has arrived, so ten million of those briefly take 230 MB, and then 95.
 
 ## What's proved, and what's tested
-**Proved:** going by the counts of keys that it's given, the map only makes a range direct if more
-than half of it is occupied, and that includes the room that it leaves for growth. The search for a
-range finds one whenever those counts show an aligned block of 64 keys that's more than half occupied.
+**Proved,** for every key, seed and history of calls:
+- **Lookups.** `get` and `has` find the value that was last stored under a key, or nothing if it was
+  removed. `put`, `get_or_insert`, `remove` and a write through `get` change only that key, and `put`
+  and `remove` return the value that it had. Moving keys between the array and the hash table, in a
+  put or in `compact`, changes no lookup.
+- **The size** is the number of keys that a lookup finds.
+- **Removing a range** removes every key in it and no other, and returns how many there were.
+- **Iteration** gives every key of the map or the range once, with its value, in ascending order.
+- **More than half occupied.** Whenever a call leaves a new direct range, more than half of that
+  range's keys are in the map, and that includes the room for growth. The keys in `direct_range()`
+  are always in the array, and all others are in the hash table.
+- Each time that the range is chosen, there is one if any aligned block of 64 keys is more than half
+  occupied, and the array covers the stretch that the search picked.
+- **No call panics or runs forever,** so every probe of the hash table ends.
+
+These are proofs of the code that runs, including its remembered empty range, its backward and partly
+stored array, its tombstones, its doubling in place and its sort of packed keys. The claims are in
+parts/map.stet, on `next` in parts/walk.stet, and in proved.stet.
+
+**Where the proofs stop:**
+- They're checked for Int values. The code can't look at a value, and the tests use Text too.
+- They don't cover running out of memory, or of stack in the sort, which is at most four calls deep.
+- They rely on what Stet's own libraries claim, such as that `sort_u64s` sorts.
+- They say nothing about time or memory.
 
 **Only tested:**
-- that those counts are right, that the range is the densest, and that the array then covers it.
-  tests/layout.tests has a plain version of that choice, to compare with.
-- that lookups, removals and iteration agree with a plain Map as keys move between the two parts,
-  including negative keys and those at both ends of Int (tests/model.tests, and test/large.stet for
-  10 million keys)
-- that consecutive keys reach the array in any of five orders, and that the work of making room stays
-  in proportion to the inserts
+- that the range is the densest, how much room it gets, and when it's chosen again. tests/layout.tests
+  has a plain version of those rules, to compare with.
+- that nearly consecutive keys reach the array in any of five orders, and that the work of making room
+  stays in proportion to the inserts
+- that a rising cutoff is remembered, that an iterator doesn't search ahead of time, and that probes
+  stay short
+- that removed values are let go of, that `compact` shrinks the hash table, and that the seed is kept.
+  Nothing checks that `compact` releases the array's spare memory.
 
-Indexes and sums that the compiler can't prove safe are checked at run time. That none of those
-checks fails is only tested.
+The tests also compare the map with a plain Map (tests/model.tests), and take 10 million keys through
+it (test/large.stet). Some indexes and sums are still checked at run time, and `stet add` counts
+those, but it's proved that none fails.
+
+Your own release doesn't normally repeat these proofs. If your type of value has a `claim`, it repeats
+some, which can take ten seconds or so for each type of map, the first time. slow/other_values.sh
+tries that for eleven types.

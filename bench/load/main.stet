@@ -1,4 +1,4 @@
-// Times the load that TICKET.md describes, phase by phase. The times go to stderr, and a checksum
+// Times a large, mixed load, phase by phase. The times go to stderr, and a checksum
 // of every answer goes to the output, so that `stet profile` can compare two builds.
 //
 // The arguments are the number of rounds, and a number to divide every size by. Both default to 1.
