@@ -1,6 +1,7 @@
 // The proofs say nothing about time, so these put limits on it, through the calls that a user
 // makes. A test measures CPU time in steps, so the results are the same on every machine.
 import halfmap { HalfMap }
+import random
 import tasks
 
 // What a call may cost, if it only reads or removes a few keys of the array.
@@ -30,4 +31,63 @@ test "taking the lowest key again and again is quick" {
       map.remove(key)
     }
   })
+}
+
+const records = 1 << 18
+
+// This many calls outweigh the copying of the map.
+const repeats = 500
+
+type Emptying = key_by_key | in_short_ranges | in_long_ranges
+
+// Returns a map that had `records` consecutive keys in its array, and now has only the `kept` ones.
+fn thinned_out(first: Int, kept: [Int], is_descending: Bool, emptying: Emptying) -> HalfMap<Int> {
+  var map = HalfMap<Int>.new(0), from = first
+  for n in 0..records {
+    map.put(first + if is_descending { records - 1 - n } else { n }, 0)
+  }
+
+  map.compact()
+  for end in kept + [first + records] {
+    match emptying {
+      :key_by_key => for key in from..end { map.remove(key) }
+      :in_short_ranges => for key in from..end by 50 {
+        map.remove_between(key, min(key + 49, end - 1))
+      }
+      :in_long_ranges => map.remove_between(from, end - 1)
+    }
+
+    from = end + 1
+  }
+
+  map
+}
+
+test "a range of the array costs time for the keys that it has, and not those that it had" (
+  seed: u64,
+  is_descending: Bool,
+  emptying: Emptying,
+) {
+  var rng = random.new(seed)
+  first = [0, -records / 2, Int.min_value() + 64, Int.max_value() - 63 - records][rng.below(4)]
+  kept = Set.of(List.filled_by(rng.below(5), _ => first + rng.below(records))).keys().sorted()
+  map = thinned_out(first, kept, is_descending, emptying)
+  ends = [Int.min_value(), first, first + rng.below(records), first + records - 1, Int.max_value()]
+  for at, low in ends {
+    for high in ends[at + 1..] {
+      inside = kept.filter(key => low <= key <= high)
+      expect_quick(map, repeats * (inside.size + 1), (edit changed) => {
+        for _ in 0..repeats {
+          expect changed.between(low, high).map(((key, _)) => key) == inside
+        }
+      })
+
+      expect_quick(map, repeats * (inside.size + 1), (edit changed) => {
+        for _ in 0..repeats {
+          expect changed.remove_between(low, high) == inside.size
+          for key in inside { changed.put(key, 0) }
+        }
+      })
+    }
+  }
 }
