@@ -4,6 +4,7 @@
 // growing downward, and the end of it isn't stored until a key arrives there.
 import ./blocks { Block, Span, block_of, block_size, first_key, no_blocks }
 import ./counting { count_in }
+import ./marks { bit, is_set }
 
 part proofs/direct
 
@@ -39,8 +40,6 @@ pub fn Direct.new() -> Direct<V> {
 
   Direct {}
 }
-
-inline fn bit(offset: Int) -> u64 { u64(1) << (offset & 63) }
 
 // The span doesn't pass either end of Int, so a difference that wraps never lands inside it.
 inline fn Direct.distance_to(self, key: Int) -> Int { (key ^ @flip) -% @origin }
@@ -477,8 +476,4 @@ pub spec fn Cursor.lookup(self, key: Int) -> V? {
 // A block's word of the bitmap, which gets smaller as its keys are removed.
 pub spec fn Direct.bits_for(self, block: Int) -> Int {
   @present.get(@place(64 * block).floor_div(64)) else 0
-}
-
-spec fn is_set(words: [u64], at: Int) -> Bool {
-  0 <= at < 64 * words.size and has_bit(words[at / 64], at % 64)
 }

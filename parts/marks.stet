@@ -1,0 +1,91 @@
+// A set of small numbers, which finds its next member quickly however far off that is.
+
+pub type Marks {
+  // There's a bit for each number.
+  fine: List<u64> = [],
+  // There's a bit for each word of `fine`, which is set if that word has any set. So one word here
+  // stands for 4,096 numbers.
+  coarse: List<u64> = [],
+}
+  claim @fine.size <= 64 * @coarse.size
+  claim every at in 0..64 * @coarse.size {
+    is_set(@coarse, at) == (at < @fine.size and @fine[at] != 0)
+  }
+
+// Makes an empty set, with room for the numbers from 0 up to, but not including, `room`.
+pub fn Marks.new(room: Size) -> Marks {
+  claim result.room() >= room and every n: Int { not result.has(n) }
+
+  words = room.ceil_div(64)
+  Marks { fine: List.filled(words, u64(0)), coarse: List.filled(words.ceil_div(64), u64(0)) }
+}
+
+pub inline fn bit(n: Int) -> u64 { u64(1) << (n & 63) }
+
+internal inline fn Marks.add(edit self, n: Int) {
+  proved require 0 <= n < @room()
+  claim @room() == (old self).room()
+  claim every other: Int { @has(other) == (other == n or (old self).has(other)) }
+
+  @fine[n >> 6] |= bit(n)
+  @coarse[n >> 12] |= bit(n >> 6)
+}
+
+internal inline fn Marks.remove(edit self, n: Int) {
+  proved require 0 <= n < @room()
+  claim @room() == (old self).room()
+  claim every other: Int { @has(other) == (other != n and (old self).has(other)) }
+
+  @fine[n >> 6] &= ~bit(n)
+  if @fine[n >> 6] == 0 { @coarse[n >> 12] &= ~bit(n >> 6) }
+}
+
+// Returns the lowest member that's at least `from`.
+internal fn Marks.next(self, from: Int) -> Int? {
+  proved require from >= 0
+  claim is_first_set(@fine, from, result)
+
+  if next_in_word(@fine, from) is some(n) { return n }
+  word = try next_set(@coarse, (from >> 6) + 1)
+  next_in_word(@fine, 64 * word)
+}
+
+// Returns the first bit that's set, from this one to the end of the list.
+fn next_set(words: [u64], from: Int) -> Int? {
+  proved require from >= 0
+  claim is_first_set(words, from, result)
+
+  for word in from >> 6..words.size {
+    invariant every at in from..64 * word { not is_set(words, at) }
+
+    if next_in_word(words, max(from, 64 * word)) is some(at) { return at }
+  }
+
+  none
+}
+
+// Returns the first bit that's set, from this one to the end of its word.
+inline fn next_in_word(words: [u64], from: Int) -> Int? {
+  spec end = 64 * (from / 64 + 1)
+  proved require from >= 0
+  claim if result is some(at) { from <= at < end and is_set(words, at) }
+  claim every at in from..(result else end) { not is_set(words, at) }
+
+  bits = (try words.get(from >> 6)) >> (from & 63)
+  if bits == 0 { none } else { from + bits.trailing_zeros() }
+}
+
+// The claims above are written in terms of these, which are never compiled.
+
+pub spec fn Marks.room(self) -> Int { 64 * @fine.size }
+
+pub spec fn Marks.has(self, n: Int) -> Bool { is_set(@fine, n) }
+
+pub spec fn is_set(words: [u64], at: Int) -> Bool {
+  0 <= at < 64 * words.size and has_bit(words[at / 64], at % 64)
+}
+
+pub spec fn is_first_set(words: [u64], from: Int, found: Int?) -> Bool {
+  (if found is some(at) { from <= at and is_set(words, at) })
+    and every at in from..(found else (64 * words.size)) { not is_set(words, at) }
+}

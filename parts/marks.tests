@@ -1,0 +1,37 @@
+import tasks
+
+// These are at the edges of the words, on both levels.
+const numbers: List<Int> = [0, 1, 63, 64, 127, 4095, 4096, 4160, 8191, 20_000]
+
+type Pick = Int where 0 <= it < 10
+type Step = add(Pick) | remove(Pick)
+
+test "it finds the next member, as a search of a plain Set does" (steps: List<Step>) {
+  var marks = Marks.new(20_001), model = Set<Int>()
+  for step in steps {
+    match step {
+      :add(at) => {
+        marks.add(numbers[at])
+        _ = model.add(numbers[at])
+      }
+      :remove(at) => {
+        marks.remove(numbers[at])
+        _ = model.swap_remove(numbers[at])
+      }
+    }
+
+    for from in numbers + numbers.map(n => n + 1) + [Int.max_value()] {
+      expect marks.next(from) == model.keys().filter(n => n >= from).min()
+    }
+  }
+}
+
+// That's as many as there are blocks in an array of 67 million keys.
+test "a member is found across a million numbers in a few microseconds" {
+  var marks = Marks.new(1 << 20)
+  for n in 0..1 << 20 { marks.add(n) }
+  for n in 0..(1 << 20) - 1 { marks.remove(n) }
+  tasks.isolated(limits: tasks.Limits { cpu: :total(10ms) }, () => {
+    for from in 0..1000 { expect marks.next(from) == (1 << 20) - 1 }
+  })
+}
