@@ -43,8 +43,11 @@ blank, store an optional and pass `none`. If an adversary chooses the keys, pass
 
 ## Speed
 Lookups, puts and removals take constant time on average, though a put that makes room takes time in
-proportion to the map's size. The hash table has no order, so a range that isn't all in the array can
-cost a scan of that table:
+proportion to the map's size. In the array, a range costs time for the keys that it has, since empty
+stretches are skipped a quarter of a million numbers at a time. So it's cheap to take the lowest key
+again and again.
+
+The hash table has no order, so a range that isn't all in the array can cost a scan of that table:
 - An iterator only looks for strays when it gets to them. Reading a few entries from a key in the
   array is quick, even with no upper bound. Consecutive strays are looked up in turn, and scattered
   ones are scanned for and sorted.

@@ -4,7 +4,7 @@
 // growing downward, and the end of it isn't stored until a key arrives there.
 import ./blocks { Block, Span, block_of, block_size, first_key, no_blocks }
 import ./counting { count_in }
-import ./marks { bit, is_set }
+import ./marks { Marks, bit, is_set }
 
 part proofs/direct
 
@@ -29,11 +29,15 @@ pub type Direct<V: Owned + Copy> {
   values: List<V> = [],
   // There's a word for each block of `values`, with the first offset in its lowest bit.
   present: List<u64> = [],
+  // The blocks that have keys, numbered from the span's lowest, whichever way round the array is.
+  occupied: Marks = Marks.new(0),
   // The number of blocks that `values` has memory for.
   reserved: Int = 0,
 } where values.size == present.size * block_size
   claim (@flip == 0 and @origin == 64 * @span.first) or (@flip == -1 and @origin == -64 * @span.end)
   claim @present.size <= @span.end - @span.first <= widest_span
+  claim @occupied.room() >= @span.end - @span.first
+  claim every word, bits in @present { bits == 0 or @occupied.has(rank_of(word, @span, @flip)) }
 
 pub fn Direct.new() -> Direct<V> {
   claim result.span == no_blocks and every key: Int { not result.has(key) }
@@ -70,6 +74,19 @@ pub inline fn Direct.covers(self, key: Int) -> Bool { @span.has(block_of(key)) }
 // The position of a block's word in the bitmap, which may be outside it.
 inline fn Direct.word_of(self, block: Block) -> Int { (block ^ @flip) - (@origin >> 6) }
 
+// The number that `occupied` has for the block of a word of the bitmap.
+inline fn rank_of(word: Int, span: Span, flip: Int) -> Int {
+  if flip == 0 { word } else { span.width() - 1 - word }
+}
+
+// Returns the lowest block that has keys from this one up, or the span's end if there's none.
+internal fn Direct.next_block(self, from: Int) -> Int {
+  proved require @span.first <= from <= @span.end
+  claim from <= result and every key in 64 * from..64 * result { not @has(key) }
+
+  if @occupied.next(from - @span.first) is some(rank) { @span.first + rank } else { @span.end }
+}
+
 // The number of keys that are present in a block.
 pub fn Direct.keys_in(self, block: Block) -> Int {
   claim result == @bitmap().count(64 * block, 64 * block + 64)
@@ -96,7 +113,9 @@ internal inline fn Direct.add_at(edit self, offset: Int, take value: V) {
   }
 
   @values[offset] = value
-  @present[offset >> 6] |= bit(offset)
+  word = offset >> 6
+  if @present[word] == 0 { @occupied.add(rank_of(word, @span, @flip)) }
+  @present[word] |= bit(offset)
 }
 
 // Stores the value of a key that's absent, and that may be in the part of the span that isn't
@@ -140,8 +159,15 @@ internal inline fn Direct.remove(edit self, offset: Int, blank: V) -> V? {
   claim if result is not none { @present[offset / 64] < (old @present)[offset / 64] }
 
   if not @is_present(offset) { return none }
-  @present[offset >> 6] &= ~bit(offset)
+  @clear_bits(offset >> 6, bit(offset))
   replace(edit @values[offset], blank)
+}
+
+inline fn Direct.clear_bits(edit self, word: Int, bits: u64) {
+  proved require 0 <= word < @present.size
+
+  @present[word] &= ~bits
+  if @present[word] == 0 { @occupied.remove(rank_of(word, @span, @flip)) }
 }
 
 // Removes one of a block's keys and returns it with its value, unless there are none left.
@@ -217,7 +243,42 @@ pub fn Direct.remove_between(edit self, first: Int, last: Int, blank: V) -> Int 
   }
 
   proof counting.narrows(first, low, high + 1, last + 1, key => before.has(key))
-  proof before.counts_by_offset(low, high)
+  var removed = 0, block: Int = block_of(low)
+  while block <= block_of(high) {
+    spec done = max(low, min(64 * block, high + 1))
+
+    invariant @span == old @span and @flip == old @flip and @present.size == old @present.size
+    invariant block >= low >> 6 and removed == before.count(low, done)
+    invariant every key: Int {
+      if low <= key < done {
+        not @has(key)
+      } else {
+        identical(@lookup(key), (old self).lookup(key))
+      }
+    }
+
+    decreases (high >> 6) + 1 - block
+
+    (from, to) = (max(low, first_key(block)), min(high, first_key(block) + (block_size - 1)))
+    proof counting.matches(from, to + 1, key => before.has(key), key => @bitmap().has(key))
+    removed += @remove_in_block(from, to, blank)
+    block = if to < high { @next_block(block + 1) } else { block + 1 }
+    proof before.counts_up_to_a_gap(low, from, to + 1, min(64 * block, high + 1))
+  }
+
+  removed
+}
+
+// Does the work of `remove_between` for a range that's within one stored block.
+inline fn Direct.remove_in_block(edit self, low: Int, high: Int, blank: V) -> Int {
+  proved require low <= high and low >> 6 == high >> 6 and @is_stored(low)
+  claim @span == old @span and @flip == old @flip and @present.size == old @present.size
+  claim result == (old self).bitmap().count(low, high + 1)
+  claim every key: Int {
+    if low <= key <= high { not @has(key) } else { identical(@lookup(key), (old self).lookup(key)) }
+  }
+
+  proof @bitmap().counts_by_offset(low, high)
   (from, to) = (@distance_to(low), @distance_to(high))
   prove from == @place(low) and to == @place(high)
 
@@ -226,7 +287,7 @@ pub fn Direct.remove_between(edit self, first: Int, last: Int, blank: V) -> Int 
 
 inline fn Direct.remove_offsets(edit self, low: Int, high: Int, blank: V) -> Int {
   spec before = old @present
-  proved require 0 <= low <= high < @values.size
+  proved require 0 <= low <= high < @values.size and low >> 6 == high >> 6
   claim @span == old @span and @flip == old @flip and @present.size == before.size
   claim result == count_in(low, high + 1, at => is_set(before, at))
   claim every at in 0..@values.size {
@@ -237,28 +298,17 @@ inline fn Direct.remove_offsets(edit self, low: Int, high: Int, blank: V) -> Int
     }
   }
 
-  var removed = 0
-  for word in (low >> 6)..(high >> 6) + 1 {
-    invariant @present.size == before.size and removed == set_between(before, low, high, word)
+  word = low >> 6
+  bits = clip(@present[word], word, low, high)
+  proof counts_part_of_a_word(before, low, high, bits)
+  if bits == 0 { return 0 }
+  @clear_bits(word, bits)
 
-    invariant every at in 0..@values.size {
-      low <= at <= high or identical(@values[at], (old @values)[at])
-    }
-
-    bits = clip(@present[word], word, low, high)
-    proof counts_one_more_word(before, low, high, word, bits)
-    if bits == 0 { continue }
-    @present[word] &= ~bits
-    removed += bits.count_ones()
-
-    // This frees whatever the values own. Those of the absent keys in between are blank already.
-    start = word * block_size
-    prove has_bit(bits, bits.trailing_zeros()) and has_bit(bits, bits.bit_width() - 1)
-    @values[start + bits.trailing_zeros()..start + bits.bit_width()].fill(blank)
-  }
-
-  proof counts_every_word(before, low, high)
-  removed
+  // This frees whatever the values own. Those of the absent keys in between are blank already.
+  start = word * block_size
+  prove has_bit(bits, bits.trailing_zeros()) and has_bit(bits, bits.bit_width() - 1)
+  @values[start + bits.trailing_zeros()..start + bits.bit_width()].fill(blank)
+  bits.count_ones()
 }
 
 // One block, with a bit for each key that's yet to be visited, and the first key's in the lowest.
@@ -341,7 +391,7 @@ internal fn Direct.move_to(edit self, span: Span, blank: V) {
 
   if span == @span { return }
   if not span.overlaps(@span) {
-    self = Direct { span, origin: first_key(span.first) }
+    self = Direct { span, origin: first_key(span.first), occupied: Marks.new(span.width()) }
   } else {
     (growth_below, growth_above) = (@span.first - span.first, span.end - @span.end)
     if @flip == 0 and growth_below > max(2 * growth_above, 0) { @turn_around(blank) }
@@ -396,6 +446,20 @@ fn Direct.reframe(edit self, span: Span, blank: V) {
   shift_items(edit @present, shift, span.width(), 0)
   @span = span
   @origin = first_key(front)
+  @occupied = occupied_blocks(@present, span, @flip)
+}
+
+fn occupied_blocks(present: [u64], span: Span, flip: Int) -> Marks {
+  proved require present.size <= span.end - span.first <= widest_span
+  claim result.room() >= span.end - span.first
+  claim every word, bits in present { bits == 0 or result.has(rank_of(word, span, flip)) }
+
+  var occupied = Marks.new(span.width())
+  for word, bits in present {
+    if bits != 0 { occupied.add(rank_of(word, span, flip)) }
+  }
+
+  occupied
 }
 
 // Drops `shift` items from the front of a list, or adds fillers there if it's negative. The list is

@@ -131,6 +131,7 @@ simd fn Rest.advance(edit self) -> Cursor<V> {
       block = @block
       @block += 1
       if @direct.cursor(block, @low, @high) is some(cursor) { return cursor }
+      if @block < @end_block { @block = @direct.next_block(@block) }
     }
 
     if @has_stray() { break }

@@ -25,35 +25,27 @@ proof fn counts_a_word(bits: u64, start: Int, test: fn(Int) -> Bool) {
   counting.shifts(0, 64, start, k => has_bit(bits, k), test)
 }
 
-// The number of bits from `low` to `high` that are set, in the words before `end`.
-spec fn set_between(words: [u64], low: Int, high: Int, end: Int) -> Int {
-  count_in(64 * (low >> 6), 64 * end, at => low <= at <= high and is_set(words, at))
-}
+proof fn counts_part_of_a_word(words: [u64], low: Int, high: Int, bits: u64) {
+  spec start = 64 * (low >> 6)
 
-proof fn counts_one_more_word(words: [u64], low: Int, high: Int, word: Int, bits: u64) {
-  require low >> 6 <= word
+  require low <= high < start + 64
   require every k in 0..64 {
-    has_bit(bits, k) == (low <= 64 * word + k <= high and is_set(words, 64 * word + k))
+    has_bit(bits, k) == (low <= start + k <= high and is_set(words, start + k))
   }
 
-  claim set_between(words, low, high, word + 1)
-    == set_between(words, low, high, word) + bits.count_ones()
+  claim bits.count_ones() == count_in(low, high + 1, at => is_set(words, at))
 
-  counts_a_word(bits, 64 * word, at => low <= at <= high and is_set(words, at))
+  counts_a_word(bits, start, at => low <= at <= high and is_set(words, at))
+  counting.narrows(start, low, high + 1, start + 64, at => low <= at <= high and is_set(words, at))
 }
 
-proof fn counts_every_word(words: [u64], low: Int, high: Int) {
-  require low <= high
-  claim set_between(words, low, high, (high >> 6) + 1)
-    == count_in(low, high + 1, at => is_set(words, at))
+// There are no keys from `gap` up to `end`, so a count can skip those.
+proof fn Bitmap.counts_up_to_a_gap(self, first: Int, middle: Int, gap: Int, end: Int) {
+  require first <= middle <= gap <= end, every key in gap..end { not @has(key) }
+  claim @count(first, end) == @count(first, middle) + @count(middle, gap)
 
-  counting.narrows(
-    64 * (low >> 6),
-    low,
-    high + 1,
-    64 * (high >> 6) + 64,
-    at => low <= at <= high and is_set(words, at),
-  )
+  counting.splits(first, middle, end, key => @has(key))
+  counting.narrows(middle, middle, gap, end, key => @has(key))
 }
 
 spec fn is_mirror(a: u64, b: u64) -> Bool {
