@@ -91,3 +91,22 @@ test "a range of the array costs time for the keys that it has, and not those th
     }
   }
 }
+
+// The records are from 1,024 up. One key in a hundred is a stray, far below or above them.
+fn records_with_strays(count: Int) -> HalfMap<Int> {
+  var map = consecutive(1024, count)
+  for n in 1..=count / 200 {
+    map.put(-(1 << 60) - n * 1_000_003, 0)
+    map.put((1 << 60) + n * 1_000_003, 0)
+  }
+
+  map
+}
+
+test "expiring up to a rising cutoff is quick, after a wide removal elsewhere" {
+  var map = records_with_strays(65_536)
+  map.remove_between(1 << 40, 1 << 50)
+  expect_quick(map, 65_536, (edit changed) => {
+    for cutoff in 1024..1024 + 65_536 { expect changed.remove_between(0, cutoff) == 1 }
+  })
+}
