@@ -110,3 +110,42 @@ test "expiring up to a rising cutoff is quick, after a wide removal elsewhere" {
     for cutoff in 1024..1024 + 65_536 { expect changed.remove_between(0, cutoff) == 1 }
   })
 }
+
+// No range between two numbers of one of these lists has a record.
+const below_records: List<Int> = [Int.min_value(), -(1 << 50), -1_000_000, -5000, -1, 0, 1000]
+const above_records: List<Int> = [100_000, 105_000, 1_000_000, 1 << 40, 1 << 50, 1 << 59, 1 << 61]
+
+type Pick = Int where 0 <= it < 7
+type Earlier = remove_below(Pick, Pick) | remove_above(Pick, Pick) | put_below(Pick) | compact
+
+test "expiring up to a moving cutoff is quick, whatever the map did before" (
+  history: List<Earlier>,
+  start: Pick,
+  is_falling: Bool,
+  has_short_removals: Bool,
+) {
+  count = 32_768
+  var map = records_with_strays(count)
+  for earlier in history {
+    match earlier {
+      :remove_below(from, to) => map.remove_between(below_records[from], below_records[to])
+      :remove_above(from, to) => map.remove_between(above_records[from], above_records[to])
+      :put_below(at) => map.put(below_records[at], 0)
+      :compact => map.compact()
+    }
+  }
+
+  expect_quick(map, count, (edit changed) => {
+    for n in 0..count {
+      if is_falling {
+        changed.remove_between(1023 + count - n, above_records[start])
+      } else {
+        changed.remove_between(below_records[start], 1024 + n)
+      }
+
+      if has_short_removals and n % 100 == 0 { changed.remove_between(200_000, 200_009) }
+    }
+
+    expect first_of(changed.between(1024, 1023 + count)) is none
+  })
+}
