@@ -5,7 +5,12 @@
 // hash table too if the new part is short.
 
 // The keys from `first` to `last`, inclusive. There are none if `first > last`.
-pub type Gap { first: Int, last: Int }
+pub type Gap {
+  first: Int,
+  last: Int,
+  // How many numbers have been emptied elsewhere, and not remembered, since the gap last changed.
+  passed_over: Size = 0,
+}
 
 pub const no_gap = Gap { first: Int.max_value(), last: Int.min_value() }
 
@@ -30,7 +35,8 @@ fn Gap.without(self, key: Int) -> Gap {
 }
 
 // Records that a range has been emptied, in a map that has `map_size` keys. It replaces a gap that
-// it doesn't touch if it's wider, or wide enough to be slow to search again.
+// it doesn't touch if it's wider, or wide enough to be slow to search again. The ranges that were
+// passed over count toward its width, so that a gap that's no longer of use soon gives way.
 pub fn Gap.include(edit self, first: Int, last: Int, map_size: Size) {
   claim every key: Int {
     if @contains(key) { (old self).contains(key) or first <= key <= last }
@@ -39,8 +45,10 @@ pub fn Gap.include(edit self, first: Int, last: Int, map_size: Size) {
   if first > last { return }
   if first <= i128(@last) + 1 and @first <= i128(last) + 1 {
     self = Gap { first: min(@first, first), last: max(@last, last) }
-  } else if i128(last) - first >= min(i128(@last) - @first, map_size) {
+  } else if i128(last) - first + @passed_over >= min(i128(@last) - @first, map_size) {
     self = Gap { first, last }
+  } else {
+    @passed_over += last - first + 1
   }
 }
 

@@ -47,3 +47,12 @@ test "a rising cutoff is remembered past short removals elsewhere, and past a st
   gap.exclude(50_990)
   expect gap.trim(0, 52_000) == (50_990, 52_000) and gap.trim(5, 6) is none
 }
+
+test "short removals elsewhere never add up to displace a cutoff that keeps rising" {
+  var gap = no_gap
+  for cutoff in 50_000..50_100 {
+    gap.include(0, cutoff, 10_000)
+    gap.include(70_000, 71_000, 10_000)
+    expect gap.trim(0, cutoff + 1) == (cutoff + 1, cutoff + 1)
+  }
+}
