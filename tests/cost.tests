@@ -149,3 +149,14 @@ test "expiring up to a moving cutoff is quick, whatever the map did before" (
     expect first_of(changed.between(1024, 1023 + count)) is none
   })
 }
+
+test "taking the lowest key again and again is quick, if some are strays" {
+  map = records_with_strays(65_536)
+  keys = map.iter().map(((key, _)) => key)
+  expect_quick(map, keys.size, (edit changed) => {
+    for key in keys {
+      expect first_of(changed.iter()) == key
+      changed.remove(key)
+    }
+  })
+}
