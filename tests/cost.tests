@@ -160,3 +160,47 @@ test "taking the lowest key again and again is quick, if some are strays" {
     }
   })
 }
+
+table Sides | has_below: Bool | has_above: Bool {
+  below     | true            | false
+  above     | false           | true
+  both      | true            | true
+}
+
+test "a side of the array costs a range no time, once its strays are gone" (
+  seed: u64,
+  emptied: Sides,
+  is_put_first: Bool,
+) {
+  var rng = random.new(seed), map = HalfMap<Int>.new(0, seed)
+  middle = [0, -(1 << 61), 1 << 61][rng.below(3)]
+  strays = List.filled_by(2000, n => {
+    middle + [-1, 1][n % 2] * (10_000 + rng.below(1 << (10 + rng.below(50))))
+  })
+
+  // The array is either there before the strays, or is made in between them.
+  for key in if is_put_first { strays } else { [] } { map.put(key, 0) }
+  for key in middle..middle + 64 { map.put(key, 0) }
+  map.compact()
+  for key in strays { map.put(key, 0) }
+  map.remove_between(middle + 1, middle + 63)
+
+  low = if emptied.has_below { Int.min_value() } else { middle }
+  high = if emptied.has_above { Int.max_value() } else { middle }
+  for key in strays.filter(stray => low <= stray <= high) {
+    if rng.below(10) == 0 { map.remove_between(key, key) } else { map.remove(key) }
+  }
+
+  expect_quick(map, 2 * repeats, (edit changed) => {
+    for _ in 0..repeats {
+      expect changed.between(low, high).map(((key, _)) => key) == [middle]
+    }
+  })
+
+  expect_quick(map, 2 * repeats, (edit changed) => {
+    for _ in 0..repeats {
+      expect changed.remove_between(low, high) == 1
+      changed.put(middle, 0)
+    }
+  })
+}
