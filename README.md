@@ -47,7 +47,8 @@ proportion to the map's size. In the array, a range costs time for the keys that
 stretches are skipped a quarter of a million numbers at a time. So it's cheap to take the lowest key
 again and again.
 
-The hash table has no order, so a range that isn't all in the array can cost a scan of that table:
+The hash table has no order, so a range can cost a scan of that table if it reaches past the array on
+a side that has strays:
 - An iterator only looks for strays when it gets to them. Reading a few entries from a key in the
   array is quick, even with no upper bound. Consecutive strays are looked up in turn, and scattered
   ones are scanned for and sorted.

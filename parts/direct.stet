@@ -71,6 +71,9 @@ pub inline fn Direct.value_at(self, offset: Int) -> edit V { @values[offset] }
 // Whether a key belongs in the array.
 pub inline fn Direct.covers(self, key: Int) -> Bool { @span.has(block_of(key)) }
 
+// Whether the whole array is above a key.
+pub inline fn Direct.is_above(self, key: Int) -> Bool { block_of(key) < @span.first }
+
 // The position of a block's word in the bitmap, which may be outside it.
 inline fn Direct.word_of(self, block: Block) -> Int { (block ^ @flip) - (@origin >> 6) }
 

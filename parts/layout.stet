@@ -316,6 +316,8 @@ pub spec fn Layout.count(self, first: Int, end: Int) -> Int {
   count_in(first, end, key => @has(key))
 }
 
+pub spec fn Layout.count_below(self, end: Int) -> Int { @count(Int.min_value(), end) }
+
 pub spec fn Layout.is_between(self, at: Int, first: Int, end: Int) -> Bool {
   @is_occupied(at) and @keys.get(at) is some(key) and first <= key < end
 }
@@ -361,6 +363,40 @@ pub proof fn Layout.counts_all(self) {
   claim @count(Int.min_value(), end_of_keys()) == @occupied()
 
   @counts_by_slot(Int.min_value(), end_of_keys())
+}
+
+// The count below a key tells whether either side of it is empty.
+pub proof fn Layout.counts_each_side(self, middle: Int) {
+  require @is_sound(), is_int(middle)
+  claim @count_below(middle) + @count(middle, end_of_keys()) == @occupied()
+  claim if @count_below(middle) == 0 {
+    every key in Int.min_value()..middle { not @has(key) }
+  }
+
+  claim if @count_below(middle) == @occupied() {
+    every key in middle..end_of_keys() { not @has(key) }
+  }
+
+  @counts_all()
+  counting.splits(Int.min_value(), middle, end_of_keys(), key => @has(key))
+  counting.is_zero_just_if_none(Int.min_value(), middle, key => @has(key))
+  counting.is_zero_just_if_none(middle, end_of_keys(), key => @has(key))
+}
+
+// A table has only changed below `middle`, or only from there up.
+pub proof fn Layout.changes_one_side(self, before: Layout, middle: Int, is_below: Bool) {
+  require @is_sound(), before.is_sound(), is_int(middle)
+  require every key: Int { (key < middle) == is_below or @has(key) == before.has(key) }
+  claim @count_below(middle) - before.count_below(middle)
+    == if is_below { @occupied() - before.occupied() } else { 0 }
+
+  @counts_each_side(middle)
+  before.counts_each_side(middle)
+  if is_below {
+    counting.matches(middle, end_of_keys(), key => @has(key), key => before.has(key))
+  } else {
+    counting.matches(Int.min_value(), middle, key => @has(key), key => before.has(key))
+  }
 }
 
 pub spec fn Layout.is_before(self, key: Int, slot: Int) -> Bool {

@@ -5,7 +5,7 @@
 //
 // A function that has a `proved require` is `internal` and not `pub`, or else every importer's
 // release would have to prove it again. That's why the map is in this folder too.
-import ./blocks { Span, end_of_blocks, lowest_block, no_blocks }
+import ./blocks { Span, block_of, end_of_blocks, first_key, lowest_block, no_blocks }
 import ./census
 import ./direct { Direct }
 import ./gap { Gap, no_gap }
@@ -28,6 +28,9 @@ pub type HalfMap<V: Owned + Copy> {
   direct: Direct<V>,
   strays: Strays<V>,
   blank: V,
+  // How many of the strays are below the array. The rest are above it, and a range needn't search a
+  // side that has none.
+  strays_below: Size = 0,
   // A range that's known to have no keys, in either part.
   gap: Gap = no_gap,
   // Where the densest stretch was when the keys were last counted, to tell which way it's growing.
@@ -38,6 +41,7 @@ pub type HalfMap<V: Owned + Copy> {
   pub readonly size: Size = 0,
 }
   claim moves.are_apart(@direct, @strays)
+  claim @strays_below == @strays.layout().count_below(64 * @direct.span.first)
   claim every key: Int { not (@gap.contains(key) and @keys().has(key)) }
   // The size is the number of keys that a lookup finds.
   claim @size == @count(Int.min_value(), Int.max_value())
@@ -56,7 +60,9 @@ pub fn HalfMap.new(take blank: V, seed: u64 = 0) -> HalfMap<V> {
   claim every key: Int { result.lookup(key) is none }
   claim result.direct_range() is none
 
-  HalfMap { direct: Direct.new(), strays: Strays.new(0, blank, seed), blank }
+  strays = Strays.new(0, blank, seed)
+  proof strays.layout().counts_each_side(0)
+  HalfMap { direct: Direct.new(), strays, blank }
 }
 
 pub fn HalfMap.is_empty(self) -> Bool { @size == 0 }
@@ -95,6 +101,8 @@ pub inline fn HalfMap.put(edit self, key: Int, take value: V) -> ignorable V? {
   } else if @strays.size < @stray_limit and not @direct.covers(key) and not @gap.has(key) {
     if @strays.vacancy_for(key) is some(vacancy) {
       @strays.add_at(vacancy, key, value)
+      proof @keys().differs_below((old self).keys(), key)
+      @strays_below += Int(@direct.is_above(key))
       @size += 1
       proof @keys().differs_at((old self).keys(), key)
       return none
@@ -117,6 +125,8 @@ simd fn HalfMap.put_slowly(edit self, key: Int, take value: V) -> V? {
   spec before = @keys()
   moves.store(edit @direct, edit @strays, key, value, @blank)
   @gap.exclude(key)
+  proof @keys().differs_below(before, key)
+  @strays_below += Int(@direct.is_above(key))
   @size += 1
   proof @keys().differs_at(before, key)
   proof @keys().only_adds(before, @direct.span)
@@ -137,7 +147,10 @@ pub inline fn HalfMap.remove(edit self, key: Int) -> ignorable V? {
   removed = if @direct.offset_of(key) is some(offset) {
     @direct.remove(offset, @blank)
   } else {
-    @strays.remove(key, @blank)
+    stray = @strays.remove(key, @blank)
+    proof @keys().differs_below((old self).keys(), key)
+    if stray is not none { @strays_below -= Int(@direct.is_above(key)) }
+    stray
   }
 
   proof @keys().differs_at((old self).keys(), key)
@@ -154,12 +167,9 @@ pub fn HalfMap.remove_between(edit self, first: Int, last: Int) -> ignorable Siz
 
   claim result == (old self).count(first, last) and @size == old @size - result
 
-  (low, high) = @gap.trim(first, last) else return 0
+  (low, high) = @trim(first, last) else return 0
   var removed = @direct.remove_between(low, high, @blank)
-  if not (@direct.covers(low) and @direct.covers(high)) {
-    removed += @strays.remove_between(low, high, @blank, edit @direct)
-  }
-
+  removed += moves.remove_strays(edit @direct, edit @strays, edit @strays_below, low, high, @blank)
   proof @keys().loses_a_range((old self).keys(), first, last)
   proof @keys().adds_up_losses((old self).keys(), low, high)
   @gap.include(first, last, @size)
@@ -181,7 +191,7 @@ pub fn HalfMap.between(self, first: Int, last: Int) -> Iter<V> {
     identical(result.lookup(key), if first <= key <= last { @lookup(key) } else { none })
   }
 
-  (low, high) = @gap.trim(first, last) else (1, 0)
+  (low, high) = @trim(first, last) else (1, 0)
   walk.between(@direct, @strays, low, high)
 }
 
@@ -222,6 +232,26 @@ pub fn HalfMap.direct_range(self) -> (Int, Int)? {
   @direct.span.keys()
 }
 
+// Returns the ends of a range, after taking off what's known to have no keys. Returns none if
+// nothing is left.
+fn HalfMap.trim(self, first: Int, last: Int) -> (Int, Int)? {
+  claim if result is some((low, high)) { first <= low <= high <= last }
+  claim every key in first..=last {
+    if @keys().has(key) { result is some((low, high)) and low <= key <= high }
+  }
+
+  var (low, high) = try @gap.trim(first, last)
+  span = @direct.span
+  proof @strays.layout().counts_each_side(64 * span.first)
+  if @strays_below == 0 { low = max(low, first_key(span.first)) }
+  if @strays_below == @strays.size and block_of(high) >= span.end {
+    if block_of(low) >= span.end { return none }
+    high = first_key(span.end) - 1
+  }
+
+  if low <= high { (low, high) } else { none }
+}
+
 fn HalfMap.needs_room_for(self, key: Int) -> Bool {
   not @direct.covers(key) and @strays.size >= @stray_limit
 }
@@ -254,9 +284,12 @@ fn HalfMap.move_keys(edit self, tallies: [Tally], span: Span, spare: Size) {
   if span != @direct.span {
     left = @size - ranges.keys_in(tallies, span)
     moves.make_direct(edit @direct, edit @strays, span, left, @blank)
+    @strays_below = @strays.count_below(first_key(span.first))
   }
 
+  spec roomy = @strays.layout()
   @strays.shrink_to_fit(@blank)
+  proof @strays.layout().changes_one_side(roomy, 64 * span.first, false)
   @stray_limit = limit_for(@strays.size + spare)
   proof @keys().keeps_counts((old self).keys())
 }

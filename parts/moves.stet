@@ -1,5 +1,6 @@
-// Moves keys between a map's two parts.
-import ./blocks { Span }
+// Changes that involve both of a map's parts, such as moving keys between them.
+import ./blocks { Span, block_of, first_key }
+import ./counting
 import ./direct { Direct, widest_span }
 import ./strays { Strays }
 
@@ -33,6 +34,51 @@ internal simd fn store<V: Owned + Copy>(
   }
 
   if direct.covers(key) { direct.add(key, value, blank) } else { strays.add(key, value, blank) }
+}
+
+// Removes the strays from `low` to `high`, and returns how many there were. `below` is kept as the
+// number of strays below the array, so each side is searched by itself.
+internal inline fn remove_strays<V: Owned + Copy>(
+  edit direct: Direct<V>,
+  edit strays: Strays<V>,
+  edit below: Size,
+  low: Int,
+  high: Int,
+  blank: V,
+) -> Int {
+  spec middle = 64 * (old direct).span.first
+  proved require are_apart(direct, strays) and below == strays.layout().count_below(middle)
+  claim are_apart(direct, strays) and below == strays.layout().count_below(middle)
+  claim direct.span == old direct.span and result == old strays.size - strays.size
+  claim every key: Int {
+    strays.hands_over(direct, old strays, old direct, key, low <= key <= high, false)
+  }
+
+  span = direct.span
+  reaches_above = block_of(high) >= span.end
+
+  // If none will be left below, there's nothing to count, and one scan does for both sides.
+  if reaches_above and low <= strays.lowest {
+    below = 0
+    removed = strays.remove_between(low, high, blank, edit direct)
+    proof counting.is_zero(Int.min_value(), middle, key => strays.layout().has(key))
+    return removed
+  }
+
+  var removed = 0
+  if block_of(low) < span.first {
+    removed = strays.remove_between(low, min(high, first_key(span.first) - 1), blank, edit direct)
+  }
+
+  spec halfway = strays.layout()
+  proof halfway.changes_one_side((old strays).layout(), middle, true)
+  below -= removed
+  if reaches_above {
+    removed += strays.remove_between(max(low, first_key(span.end)), high, blank, edit direct)
+  }
+
+  proof strays.layout().changes_one_side(halfway, middle, false)
+  removed
 }
 
 // Makes a span direct. `left` is a guess at how many strays that leaves, and only affects the

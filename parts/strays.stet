@@ -699,6 +699,28 @@ internal inline fn Strays.next_slot(self, edit scan: Scan) -> Int? {
   at
 }
 
+// Returns the number of keys that are less than `end`, by a scan.
+internal fn Strays.count_below(self, end: Int) -> Size {
+  spec table = @layout()
+  proved require @is_valid()
+  claim result == table.count_below(end)
+
+  var count = 0, scan = Scan.new()
+  spec var done = 0
+  while @next_slot(edit scan) is some(at) {
+    invariant scan.is_in(table) and done == scan.done
+    invariant count == table.count_before(done, Int.min_value(), end)
+    decreases table.tags.size - scan.done
+
+    count += Int(@key_at(at) < end)
+    proof table.visits(done, at, Int.min_value(), end)
+    spec done = at + 1
+  }
+
+  proof table.has_visited_all(done, Int.min_value(), end)
+  count
+}
+
 // The number of keys that can be looked up in about the time that a scan takes.
 pub fn Strays.scan_cost(self) -> Int { @groups.size + @size / 4 }
 
