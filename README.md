@@ -90,8 +90,9 @@ until over half of their range has arrived, so ten million of those briefly take
 - **More than half occupied.** Whenever a call leaves a new direct range, more than half of that
   range's keys are in the map, and that includes the room for growth. The keys in `direct_range()`
   are always in the array, and all others are in the hash table.
-- Each time that the range is chosen, there is one if any aligned block of 64 keys is more than half
-  occupied, and the array covers the stretch that the search picked.
+- **The densest range.** Each time that the range is chosen, the array covers a densest stretch: in
+  no other run of aligned blocks of 64 do the present keys outnumber the absent ones by more. After
+  `compact` it covers just that. So there's an array if any such block is more than half occupied.
 - **No call panics or runs forever,** so every probe of the hash table ends.
 
 These are proofs of the code that runs, including its remembered empty range, its backward and partly
@@ -105,8 +106,8 @@ parts/map.stet, on `next` in parts/walk.stet, and in proved.stet.
 - They say nothing about time or memory.
 
 **Only tested:**
-- that the range is the densest, how much room it gets, and when it's chosen again. tests/layout.tests
-  has a plain version of those rules, to compare with.
+- which of two equally dense ranges wins, how much room it gets, and when it's chosen again.
+  tests/layout.tests has a plain version of those rules, to compare with.
 - that nearly consecutive keys reach the array in any of five orders, and that the work of making room
   stays in proportion to the inserts
 - that a rising cutoff is remembered, that an iterator doesn't search ahead of time, and that probes

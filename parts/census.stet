@@ -46,6 +46,8 @@ fn tally_with_zone<V: Owned + Copy>(
       tally.block < block and tally.keys == all.in_block(tally.block)
     }
 
+    invariant below.is_prefix_of(tallies)
+    invariant every tally in tallies[below.size..] { direct.span.has(tally.block) }
     invariant every done in direct.span.first..block {
       all.in_block(done) == 0 or has_block(tallies, done)
     }
@@ -59,6 +61,7 @@ fn tally_with_zone<V: Owned + Copy>(
   tallies.extend(above)
   proof joins(middle, above, tallies)
   proof joins(below, above, of_strays)
+  proof leaves_no_hole(tallies, of_strays, all)
 
   tallies
 }
@@ -72,6 +75,10 @@ fn tally_strays<V: Owned + Copy>(strays: Strays<V>, zone: Span, direct: Span) ->
     and every tally in result { tally.keys == strays_in(table, tally.block) > 0 }
   claim every block in lowest_block..end_of_blocks {
     strays_in(table, block) <= 32 or has_block(result, block)
+  }
+
+  claim every block in lowest_block..end_of_blocks {
+    strays_in(table, block) == 0 or has_block(result, block) or is_beyond(result, direct, block)
   }
 
   var counts = List.filled(zone.width(), u8(0))
@@ -92,6 +99,7 @@ fn tally_strays<V: Owned + Copy>(strays: Strays<V>, zone: Span, direct: Span) ->
       tally.block < min(block, zone.end) and tally.keys == strays_in(table, tally.block) > 0
     }
 
+    invariant every tally in tallies { span.has(tally.block) }
     invariant every done in max(zone.first, span.first)..block {
       strays_in(table, done) == 0 or has_block(tallies, done)
     }
@@ -107,6 +115,13 @@ fn tally_strays<V: Owned + Copy>(strays: Strays<V>, zone: Span, direct: Span) ->
     if strays_in(table, block) > 32 {
       if not zone.has(block) { count_range(others, other => other == block) }
     }
+  }
+
+  prove every tally in tallies { span.has(tally.block) }
+  prove every block in span.first..span.end {
+    strays_in(table, block) == 0 or has_block(tallies, block)
+  } by {
+    if not zone.has(block) { count_range(others, other => other == block) }
   }
 
   tallies
@@ -273,12 +288,14 @@ fn tally_runs(edit tallies: List<Tally>, sorted: [Int], table: ProofOnly<Layout>
 
 // The claims above are written in terms of these, which are never compiled.
 
-// The tallies ascend, each has the right count, and every block that's over half full has one.
+// The tallies ascend, and each has the right count. Every block that's over half full has one, and
+// so does every block between two tallies, unless it's empty.
 pub spec fn is_census(tallies: [Tally], all: Keys) -> Bool {
   ascends(tallies)
     and (every tally in tallies { tally.keys == all.in_block(tally.block) })
     and every block in lowest_block..end_of_blocks {
-      all.in_block(block) <= 32 or has_block(tallies, block)
+      has_block(tallies, block)
+        or all.in_block(block) <= if is_beyond(tallies, no_blocks, block) { 32 } else { 0 }
     }
 }
 
@@ -288,4 +305,21 @@ pub proof fn never_overcounts(tallies: [Tally], all: Keys, span: Span) {
   claim 0 <= ranges.occupied(tallies, span) <= all.in_span(span)
 
   never_overcounts_below(tallies, tallies.size, all, span, span.end)
+}
+
+// A span that no other beats by the tallies isn't beaten by the real counts either.
+pub proof fn finds_the_densest(tallies: [Tally], all: Keys, best: Span) {
+  spec best_margin = ranges.margin(best, ranges.occupied(tallies, best))
+
+  require is_census(tallies, all)
+  require every span: Span {
+    ranges.margin(span, ranges.occupied(tallies, span)) <= best_margin
+  }
+
+  claim every span: Span {
+    ranges.margin(span, all.in_span(span)) <= ranges.margin(best, all.in_span(best))
+  } by {
+    is_no_denser(tallies, all, best_margin, span)
+    never_overcounts(tallies, all, best)
+  }
 }

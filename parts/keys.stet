@@ -88,7 +88,8 @@ pub proof fn Keys.only_adds(self, before: Keys, span: Span) {
 
 pub proof fn Keys.keeps_counts(self, before: Keys) {
   require every key: Int { @has(key) == before.has(key) }
-  claim @size() == before.size() and @in_span(@bitmap.span) == before.in_span(@bitmap.span)
+  claim @size() == before.size()
+  claim every span: Span { @in_span(span) == before.in_span(span) }
   claim every block: blocks.Block { @in_block(block) == before.in_block(block) }
 }
 

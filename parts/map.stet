@@ -207,9 +207,12 @@ pub fn HalfMap.clear(edit self) {
 pub fn HalfMap.compact(edit self) {
   claim @has_same_entries(old self) and @size == old @size
   claim @direct.span == @densest and @is_over_half() and @uses_array_if_dense()
+  claim @is_densest(@direct.span)
 
   tallies = census.tally_blocks(@direct, @strays)
-  @densest = ranges.densest(tallies).span
+  dense = ranges.densest(tallies)
+  proof census.finds_the_densest(tallies, @keys(), dense.span)
+  @densest = dense.span
   @move_keys(tallies, @densest, 0)
   spec before = @keys()
   @direct.shrink_to_fit()
@@ -258,12 +261,13 @@ fn HalfMap.needs_room_for(self, key: Int) -> Bool {
 
 simd fn HalfMap.make_room(edit self) {
   claim @has_same_entries(old self) and @size == old @size
-  claim @is_over_half() and @uses_array_if_dense()
+  claim @is_over_half() and @uses_array_if_dense() and @is_densest(@densest)
   claim @densest.first == @densest.end
     or (@direct.span.first <= @densest.first and @densest.end <= @direct.span.end)
 
   tallies = census.tally_blocks(@direct, @strays)
   dense = ranges.densest(tallies)
+  proof census.finds_the_densest(tallies, @keys(), dense.span)
   span = ranges.with_room(tallies, dense, @densest, @direct.span)
   @densest = dense.span
   @move_keys(tallies, span, @size / keys_per_spare_slot + 1)
@@ -276,6 +280,7 @@ fn HalfMap.move_keys(edit self, tallies: [Tally], span: Span, spare: Size) {
   proved require span.first < span.end or not tallies.any(tally => 2 * tally.keys > 64)
   claim @has_same_entries(old self) and @size == old @size
   claim @direct.span == span and @densest == old @densest
+  claim every other: Span { @keys().in_span(other) == (old self).keys().in_span(other) }
   claim @is_over_half() and @uses_array_if_dense()
 
   proof census.never_overcounts(tallies, @keys(), span)
@@ -333,6 +338,13 @@ pub spec fn HalfMap.is_update_of(self, before: HalfMap<V>, key: Int, value: V?) 
 pub spec fn HalfMap.is_over_half(self) -> Bool {
   span = @direct.span
   ranges.is_empty_or_over_half(span, @count(64 * span.first, 64 * span.end - 1))
+}
+
+// In no other span do the keys that are present outnumber the absent ones by more.
+spec fn HalfMap.is_densest(self, span: Span) -> Bool {
+  every other: Span {
+    ranges.margin(other, @keys().in_span(other)) <= ranges.margin(span, @keys().in_span(span))
+  }
 }
 
 // There's a direct range if any aligned block of 64 keys is more than half occupied.

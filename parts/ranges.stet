@@ -19,6 +19,9 @@ internal fn densest(tallies: [Tally]) -> Stretch {
   claim result.keys <= occupied(tallies, result.span)
   claim is_empty_or_over_half(result.span, occupied(tallies, result.span))
   claim (result.span.first < result.span.end) == tallies.any(tally => 2 * tally.keys > 64)
+  claim every other: Span {
+    margin(other, occupied(tallies, other)) <= margin(result.span, result.keys)
+  }
 
   // This is Kadane's maximum subarray. A span's lead is how many keys it has beyond half.
   var best = Stretch { span: no_blocks, keys: 0 }, best_lead = 0
@@ -31,6 +34,22 @@ internal fn densest(tallies: [Tally]) -> Stretch {
     }
 
     invariant if at > 0 { first <= tallies[at - 1].block } else { first == lowest_block }
+    invariant margin(best.span, best.keys) == 2 * best_lead
+
+    // No span has done better so far, or could by going on from here.
+    invariant every other: Span {
+      (seen, end) = (
+        occupied(tallies[..at], other),
+        if at > 0 { tallies[at - 1].block + 1 } else { lowest_block },
+      )
+      margin(other, seen) <= 2 * best_lead
+        and seen
+          <= if other.first >= end {
+            0
+          } else {
+            max(keys - 32 * (end - first), 0) + 32 * (end - other.first)
+          }
+    }
 
     var lead = keys - (tally.block - first) * half_block
     if lead <= 0 { (first, keys, lead) = (tally.block, 0, 0) }
@@ -90,6 +109,9 @@ pub fn keys_in(tallies: [Tally], span: Span) -> Int {
 pub spec fn occupied(tallies: [Tally], span: Span) -> Int {
   tallies.sum(tally => if span.first <= tally.block < span.end { tally.keys } else { 0 })
 }
+
+// By how many the keys that are present in a span outnumber those that are absent.
+pub spec fn margin(span: Span, keys: Int) -> Int { keys - (64 * (span.end - span.first) - keys) }
 
 pub spec fn is_empty_or_over_half(span: Span, keys: Int) -> Bool {
   span.first == span.end or 2 * keys > 64 * (span.end - span.first)

@@ -16,6 +16,13 @@ spec fn has_block(tallies: [Tally], block: Int) -> Bool {
   any tally in tallies { tally.block == block }
 }
 
+// Whether a block is above all of these tallies and a span, or below them all.
+spec fn is_beyond(tallies: [Tally], span: Span, block: Int) -> Bool {
+  is_empty = span.first == span.end
+  ((is_empty or span.end <= block) and every tally in tallies { tally.block < block })
+    or ((is_empty or block < span.first) and every tally in tallies { block < tally.block })
+}
+
 spec fn strays_in(table: Layout, block: Int) -> Int {
   claim 0 <= result <= 64
 
@@ -130,6 +137,31 @@ proof fn has_no_direct_blocks(tallies: [Tally], all: Keys) {
   }
 }
 
+// The strays' tallies leave nothing out on the way to the array, so with the array's, there's no
+// hole.
+proof fn leaves_no_hole(tallies: [Tally], of_strays: [Tally], all: Keys) {
+  spec direct = all.bitmap.span
+
+  require all.are_apart()
+  require every tally in tallies { direct.has(tally.block) or has_block(of_strays, tally.block) }
+  require every block: Int { not has_block(of_strays, block) or has_block(tallies, block) }
+  require every block in direct.first..direct.end {
+    all.in_block(block) == 0 or has_block(tallies, block)
+  }
+
+  require every block in lowest_block..end_of_blocks {
+    strays_in(all.table, block) == 0
+      or has_block(of_strays, block)
+      or is_beyond(of_strays, direct, block)
+  }
+
+  claim every block in lowest_block..end_of_blocks {
+    all.in_block(block) == 0 or has_block(tallies, block) or is_beyond(tallies, no_blocks, block)
+  } by {
+    counts_one_part(all, block)
+  }
+}
+
 proof fn never_overcounts_below(tallies: [Tally], size: Int, all: Keys, span: Span, end: Int) {
   require is_census(tallies, all), 0 <= size <= tallies.size, span.first <= end <= span.end
   require every at in 0..size { not span.has(tallies[at].block) or tallies[at].block < end }
@@ -144,5 +176,49 @@ proof fn never_overcounts_below(tallies: [Tally], size: Int, all: Keys, span: Sp
     } else {
       never_overcounts_below(tallies, size - 1, all, span, end)
     }
+  }
+}
+
+// A span loses nothing by dropping an end that's at most half full. Once it has none, all of its
+// keys are tallied.
+proof fn is_no_denser(tallies: [Tally], all: Keys, best: Int, span: Span) {
+  require is_census(tallies, all)
+  require every other: Span {
+    ranges.margin(other, ranges.occupied(tallies, other)) <= best
+  }
+
+  decreases span.end - span.first
+  claim ranges.margin(span, all.in_span(span)) <= best
+
+  if span.first == span.end {
+    never_undercounts(tallies, all, span)
+  } else if all.in_block(span.end - 1) <= 32 {
+    is_no_denser(tallies, all, best, Span { ..span, end: span.end - 1 })
+    counting.splits(64 * span.first, 64 * span.end - 64, 64 * span.end, key => all.has(key))
+  } else if all.in_block(span.first) <= 32 {
+    is_no_denser(tallies, all, best, Span { ..span, first: span.first + 1 })
+    counting.splits(64 * span.first, 64 * span.first + 64, 64 * span.end, key => all.has(key))
+  } else {
+    prove has_block(tallies, span.first) and has_block(tallies, span.end - 1)
+    never_undercounts(tallies, all, span)
+  }
+}
+
+proof fn never_undercounts(tallies: [Tally], all: Keys, span: Span) {
+  require every tally in tallies { tally.keys == all.in_block(tally.block) }
+  require every block in span.first..span.end {
+    all.in_block(block) == 0 or has_block(tallies, block)
+  }
+
+  decreases span.end - span.first
+  claim all.in_span(span) <= ranges.occupied(tallies, span)
+
+  if span.first < span.end {
+    (rest, last) = (Span { ..span, end: span.end - 1 }, Span { ..span, first: span.end - 1 })
+    never_undercounts(tallies, all, rest)
+    counting.splits(64 * span.first, 64 * span.end - 64, 64 * span.end, key => all.has(key))
+    prove ranges.occupied(tallies, span)
+      == ranges.occupied(tallies, rest) + ranges.occupied(tallies, last)
+    prove all.in_block(span.end - 1) <= ranges.occupied(tallies, last)
   }
 }
