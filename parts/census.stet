@@ -46,7 +46,6 @@ fn tally_with_zone<V: Owned + Copy>(
       tally.block < block and tally.keys == all.in_block(tally.block)
     }
 
-    invariant below.is_prefix_of(tallies)
     invariant every tally in tallies[below.size..] { direct.span.has(tally.block) }
     invariant every done in direct.span.first..block {
       all.in_block(done) == 0 or has_block(tallies, done)
@@ -61,7 +60,6 @@ fn tally_with_zone<V: Owned + Copy>(
   tallies.extend(above)
   proof joins(middle, above, tallies)
   proof joins(below, above, of_strays)
-  proof leaves_no_hole(tallies, of_strays, all)
 
   tallies
 }
@@ -86,6 +84,8 @@ fn tally_strays<V: Owned + Copy>(strays: Strays<V>, zone: Span, direct: Span) ->
   span = direct.joined(crowded_part(zone, counts)).joined(outside.crowded)
   is_sorting = outside.keys > 0 and not span.is_empty() and not is_covered(span, direct, zone)
   others = if is_sorting { sorted_blocks(strays, span, zone) } else { List<Int>() }
+
+  // Whether or not they were sorted, `others` has every stray of the span that the zone leaves out.
   prove every block in lowest_block..end_of_blocks {
     others.count(other => other == block)
       == if span.has(block) and not zone.has(block) { strays_in(table, block) } else { 0 }
@@ -109,15 +109,7 @@ fn tally_strays<V: Owned + Copy>(strays: Strays<V>, zone: Span, direct: Span) ->
   }
 
   tally_runs(edit tallies, others[below_zone..], proof_only(table))
-  prove every block in lowest_block..end_of_blocks {
-    strays_in(table, block) <= 32 or has_block(tallies, block)
-  } by {
-    if strays_in(table, block) > 32 {
-      if not zone.has(block) { count_range(others, other => other == block) }
-    }
-  }
 
-  prove every tally in tallies { span.has(tally.block) }
   prove every block in span.first..span.end {
     strays_in(table, block) == 0 or has_block(tallies, block)
   } by {

@@ -16,11 +16,6 @@ pub proof fn splits(first: Int, middle: Int, end: Int, test: fn(Int) -> Bool) {
   claim count_in(first, end, test) == count_in(first, middle, test) + count_in(middle, end, test)
 }
 
-pub proof fn takes_one_more(first: Int, end: Int, test: fn(Int) -> Bool) {
-  require first <= end
-  claim count_in(first, end + 1, test) == count_in(first, end, test) + Int(test(end))
-}
-
 pub proof fn grows(first: Int, low: Int, high: Int, end: Int, test: fn(Int) -> Bool) {
   require first <= low <= high <= end
   claim count_in(low, high, test) <= count_in(first, end, test)

@@ -250,7 +250,6 @@ pub fn Direct.remove_between(edit self, first: Int, last: Int, blank: V) -> Int 
   while block <= block_of(high) {
     spec done = max(low, min(64 * block, high + 1))
 
-    invariant @span == old @span and @flip == old @flip and @present.size == old @present.size
     invariant block >= low >> 6 and removed == before.count(low, done)
     invariant every key: Int {
       if low <= key < done {

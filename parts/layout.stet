@@ -301,7 +301,6 @@ pub proof fn Layout.keeps_probing(self, key: Int, group: Int) {
   claim probe.steps_to(probe.after(group)) == probe.steps_to(group) + 1
 
   prove @tags.count(tag => tag == 0) + @occupied() + @tombstones() == @tags.size
-  count_range(@tags, tag => tag == 0)
   probe.skips_nothing(group)
   if @tags.find_where(tag => tag == 0) is some(vacant) {
     prove not @is_full(vacant / 16)
@@ -345,7 +344,6 @@ pub proof fn Layout.visits(self, from: Int, at: Int, first: Int, end: Int) {
   claim @count_before(at + 1, first, end) <= @count(first, end)
 
   counting.narrows(0, 0, from, at, slot => @is_between(slot, first, end))
-  counting.takes_one_more(0, at, slot => @is_between(slot, first, end))
   @counts_by_slot(first, end)
 }
 
@@ -378,8 +376,6 @@ pub proof fn Layout.counts_each_side(self, middle: Int) {
   }
 
   @counts_all()
-  counting.splits(Int.min_value(), middle, end_of_keys(), key => @has(key))
-  counting.is_zero_just_if_none(Int.min_value(), middle, key => @has(key))
   counting.is_zero_just_if_none(middle, end_of_keys(), key => @has(key))
 }
 
@@ -392,11 +388,6 @@ pub proof fn Layout.changes_one_side(self, before: Layout, middle: Int, is_below
 
   @counts_each_side(middle)
   before.counts_each_side(middle)
-  if is_below {
-    counting.matches(middle, end_of_keys(), key => @has(key), key => before.has(key))
-  } else {
-    counting.matches(Int.min_value(), middle, key => @has(key), key => before.has(key))
-  }
 }
 
 pub spec fn Layout.is_before(self, key: Int, slot: Int) -> Bool {

@@ -709,6 +709,8 @@ internal fn Strays.count_below(self, end: Int) -> Size {
   spec var done = 0
   while @next_slot(edit scan) is some(at) {
     invariant scan.is_in(table) and done == scan.done
+
+    // It has counted the keys in the slots so far.
     invariant count == table.count_before(done, Int.min_value(), end)
     decreases table.tags.size - scan.done
 

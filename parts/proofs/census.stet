@@ -137,31 +137,6 @@ proof fn has_no_direct_blocks(tallies: [Tally], all: Keys) {
   }
 }
 
-// The strays' tallies leave nothing out on the way to the array, so with the array's, there's no
-// hole.
-proof fn leaves_no_hole(tallies: [Tally], of_strays: [Tally], all: Keys) {
-  spec direct = all.bitmap.span
-
-  require all.are_apart()
-  require every tally in tallies { direct.has(tally.block) or has_block(of_strays, tally.block) }
-  require every block: Int { not has_block(of_strays, block) or has_block(tallies, block) }
-  require every block in direct.first..direct.end {
-    all.in_block(block) == 0 or has_block(tallies, block)
-  }
-
-  require every block in lowest_block..end_of_blocks {
-    strays_in(all.table, block) == 0
-      or has_block(of_strays, block)
-      or is_beyond(of_strays, direct, block)
-  }
-
-  claim every block in lowest_block..end_of_blocks {
-    all.in_block(block) == 0 or has_block(tallies, block) or is_beyond(tallies, no_blocks, block)
-  } by {
-    counts_one_part(all, block)
-  }
-}
-
 proof fn never_overcounts_below(tallies: [Tally], size: Int, all: Keys, span: Span, end: Int) {
   require is_census(tallies, all), 0 <= size <= tallies.size, span.first <= end <= span.end
   require every at in 0..size { not span.has(tallies[at].block) or tallies[at].block < end }
@@ -172,7 +147,6 @@ proof fn never_overcounts_below(tallies: [Tally], size: Int, all: Keys, span: Sp
     block = tallies[size - 1].block
     if span.has(block) {
       never_overcounts_below(tallies, size - 1, all, span, block)
-      counting.splits(64 * block, 64 * block + 64, 64 * end, key => all.has(key))
     } else {
       never_overcounts_below(tallies, size - 1, all, span, end)
     }
@@ -190,16 +164,12 @@ proof fn is_no_denser(tallies: [Tally], all: Keys, best: Int, span: Span) {
   decreases span.end - span.first
   claim ranges.margin(span, all.in_span(span)) <= best
 
-  if span.first == span.end {
-    never_undercounts(tallies, all, span)
-  } else if all.in_block(span.end - 1) <= 32 {
+  if span.first < span.end and all.in_block(span.end - 1) <= 32 {
     is_no_denser(tallies, all, best, Span { ..span, end: span.end - 1 })
     counting.splits(64 * span.first, 64 * span.end - 64, 64 * span.end, key => all.has(key))
-  } else if all.in_block(span.first) <= 32 {
+  } else if span.first < span.end and all.in_block(span.first) <= 32 {
     is_no_denser(tallies, all, best, Span { ..span, first: span.first + 1 })
-    counting.splits(64 * span.first, 64 * span.first + 64, 64 * span.end, key => all.has(key))
   } else {
-    prove has_block(tallies, span.first) and has_block(tallies, span.end - 1)
     never_undercounts(tallies, all, span)
   }
 }
@@ -216,7 +186,6 @@ proof fn never_undercounts(tallies: [Tally], all: Keys, span: Span) {
   if span.first < span.end {
     (rest, last) = (Span { ..span, end: span.end - 1 }, Span { ..span, first: span.end - 1 })
     never_undercounts(tallies, all, rest)
-    counting.splits(64 * span.first, 64 * span.end - 64, 64 * span.end, key => all.has(key))
     prove ranges.occupied(tallies, span)
       == ranges.occupied(tallies, rest) + ranges.occupied(tallies, last)
     prove all.in_block(span.end - 1) <= ranges.occupied(tallies, last)

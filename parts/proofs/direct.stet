@@ -44,7 +44,6 @@ proof fn Bitmap.counts_up_to_a_gap(self, first: Int, middle: Int, gap: Int, end:
   require first <= middle <= gap <= end, every key in gap..end { not @has(key) }
   claim @count(first, end) == @count(first, middle) + @count(middle, gap)
 
-  counting.splits(first, middle, end, key => @has(key))
   counting.narrows(middle, middle, gap, end, key => @has(key))
 }
 
