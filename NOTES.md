@@ -1,6 +1,12 @@
 # Notes
 
 ## Open questions about the spec
+- **Must ranges be quick among the strays too?** The spec promises quick range removal and iteration
+  however the keys are distributed, and also puts the strays in open-addressed slots, which have no
+  order. Here they're only in those slots, so a range that reaches them can cost a scan: about 2 ms
+  for a million. Expiring scattered timestamps, or two series by turns, pays that on every call, and
+  so does taking the lowest stray again and again. The alternative is an ordered index of the strays,
+  which would cost memory, and slow each put and removal of one.
 - **Which range is the "densest"?** Taken literally, it would be any single key. Here it's the range
   in which the keys that are present outnumber those that are absent by the most. So a full run of
   200,000 keys wins over a distant million-wide range that's 55% occupied. Ties go to the lowest.
@@ -15,8 +21,11 @@
 3. Iteration visits every key once, in ascending order, including negative and extreme keys.
 4. Removing a range removes every key in it, and no other.
 5. Any Int works as a key or as the end of a range, and none makes the map panic.
-6. Nearly consecutive keys are in the array once the map has next needed room, wherever they lie and
-   in whatever order they came. No order of inserts makes it spend its time counting and moving keys.
+6. My densest run of nearly consecutive keys is in the array once the map has next needed room,
+   wherever it lies and in whatever order it came. No order of inserts makes the map spend its time
+   counting and moving keys.
+7. Keys that I've removed don't slow down a range that's in the array, or one that reaches past it on
+   a side that has no strays left.
 
 ## Other rules that a user would notice
 - The direct range is made of whole blocks of 64 keys, each starting at a multiple of 64. So a map of

@@ -44,20 +44,22 @@ blank, store an optional and pass `none`. If an adversary chooses the keys, pass
 ## Speed
 Lookups, puts and removals take constant time on average, though a put that makes room takes time in
 proportion to the map's size. In the array, a range costs time for the keys that it has, since empty
-stretches are skipped a quarter of a million numbers at a time. So it's cheap to take the lowest key
-again and again.
+stretches are skipped a quarter of a million numbers at a time. So it's cheap to take the array's
+lowest key again and again.
 
 The hash table has no order, so a range can cost a scan of that table if it reaches past the array on
-a side that has strays:
+a side that has strays. A scan takes time for the table's slots, which removals don't release.
 - An iterator only looks for strays when it gets to them. Reading a few entries from a key in the
   array is quick, even with no upper bound. Consecutive strays are looked up in turn, and scattered
-  ones are scanned for and sorted.
+  ones are scanned for and sorted. **Each new iterator does that again.** So to work through keys in
+  order, read many with one iterator, and then remove them with `remove_between`.
 - A range removal looks up each number in the range that could be a stray, or scans if that's quicker.
   The map remembers one range that it emptied, so if you expire everything up to a rising cutoff, a
   call only pays for the numbers since the last cutoff. That's cheap if the keys are close together.
   **If they're scattered, as timestamps are, every call can scan.** With a million keys, expiring the
   next 100 took under 0.1 microseconds if they were consecutive, 0.2 ms if they were a thousand apart,
-  and 1 to 5 ms if they were a million apart.
+  and 1 to 5 ms if they were a million apart. Every call can scan, too, if you take turns between two
+  cutoffs or other wide ranges, since only one is remembered.
 
 If most of your keys are scattered and you use many ranges, use a `SortedMap`.
 
@@ -95,9 +97,10 @@ until over half of their range has arrived, so ten million of those briefly take
   `compact` it covers just that. So there's an array if any such block is more than half occupied.
 - **No call panics or runs forever,** so every probe of the hash table ends.
 
-These are proofs of the code that runs, including its remembered empty range, its backward and partly
-stored array, its tombstones, its doubling in place and its sort of packed keys. The claims are in
-parts/map.stet, on `next` in parts/walk.stet, and in proved.stet.
+These are proofs of the code that runs, including its remembered empty range, its skipping of empty
+blocks and sides, its backward and partly stored array, its tombstones, its doubling in place and its
+sort of packed keys. The claims are in parts/map.stet, on `next` in parts/walk.stet, and in
+proved.stet.
 
 **Where the proofs stop:**
 - They're checked for Int values. The code can't look at a value, and the tests use Text too.
@@ -110,15 +113,16 @@ parts/map.stet, on `next` in parts/walk.stet, and in proved.stet.
   tests/layout.tests has a plain version of those rules, to compare with.
 - that nearly consecutive keys reach the array in any of five orders, and that the work of making room
   stays in proportion to the inserts
-- that a rising cutoff is remembered, that an iterator doesn't search ahead of time, and that probes
-  stay short
-- that removed values are let go of, that `compact` shrinks the hash table, and that the seed is kept.
-  Nothing checks that `compact` releases the array's spare memory.
+- that an emptied stretch of the array, or a side whose strays are gone, costs a range next to no
+  time, and that a moving cutoff is remembered whatever came before (tests/cost.tests)
+- that an iterator doesn't search ahead of time, and that probes stay short
+- that `compact` and `clear` release memory (tests/memory.tests), that removed values are let go of,
+  and that the seed is kept
 
 The tests also compare the map with a plain Map (tests/model.tests), and take 10 million keys through
 it (test/large.stet). Some indexes and sums are still checked at run time, and `stet add` counts
 those, but it's proved that none fails.
 
 Your own release doesn't normally repeat these proofs. If your type of value has a `claim`, it repeats
-some, which can take ten seconds or so for each type of map, the first time. slow/other_values.sh
+some, which can take up to half a minute for each type of map, the first time. slow/other_values.sh
 tries that for eleven types.

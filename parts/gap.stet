@@ -1,8 +1,8 @@
 // Remembers one range that has no keys, because it was removed.
 //
 // Callers often expire everything up to a cutoff that keeps rising. Each removal then only has to
-// look at the range past the last cutoff. That spares it the bitmap below there, and a scan of the
-// hash table too if the new part is short.
+// look at the range past the last cutoff. That spares it a scan of the hash table, if the new part
+// is short.
 
 // The keys from `first` to `last`, inclusive. There are none if `first > last`.
 pub type Gap {

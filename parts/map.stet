@@ -159,7 +159,7 @@ pub inline fn HalfMap.remove(edit self, key: Int) -> ignorable V? {
 }
 
 // Removes the keys from `first` to `last`, inclusive, and returns how many there were. There are
-// none if `first > last`. Unless the array covers the whole range, this may scan the hash table.
+// none if `first > last`. This may scan the hash table, if the range reaches past the array.
 pub fn HalfMap.remove_between(edit self, first: Int, last: Int) -> ignorable Size {
   claim every key: Int {
     identical(@lookup(key), if first <= key <= last { none } else { (old self).lookup(key) })
