@@ -1,33 +1,31 @@
 # Notes
 
 ## Open questions about the spec
-- **Must ranges be quick among the strays too?** The spec promises quick range removal and iteration
-  however the keys are distributed, and also puts the strays in open-addressed slots, which have no
-  order. Here they're only in those slots, so a range that reaches them can cost a scan: about 2 ms
-  for a million. Expiring scattered timestamps, or two series by turns, pays that on every call, and
-  so does taking the lowest stray again and again. The alternative is an ordered index of the strays,
-  which would cost memory, and slow each put and removal of one.
-- **Which range is the "densest"?** Taken literally, it would be any single key. Here it's the range
-  in which the keys that are present outnumber those that are absent by the most. So a full run of
-  200,000 keys wins over a distant million-wide range that's 55% occupied. Ties go to the lowest.
-- **Does a direct range have to stay more than half occupied?** The spec says "made direct", so the
-  rule holds each time that the range is chosen. Removals can thin it out until the next time.
+None.
 
 ## Rules that must always hold
 1. A lookup returns the value that I last stored under that key, or nothing if I removed it. Moving
    keys between the array and the hash table never changes that.
 2. A range is made direct only if more than half of it is occupied, so a stray key never costs me a
-   huge array.
-3. Iteration visits every key once, in ascending order, including negative and extreme keys.
+   huge array. That holds each time that the range is chosen, and removals may thin it afterwards.
+3. Iteration gives every key once, in ascending order, including negative and extreme keys. Each
+   comes with the value that a lookup finds, even if it was removed and put back, or moved between
+   the two parts.
 4. Removing a range removes every key in it, and no other.
 5. Any Int works as a key or as the end of a range, and none makes the map panic.
 6. My densest run of nearly consecutive keys is in the array once the map has next needed room,
-   wherever it lies and in whatever order it came. No order of inserts makes the map spend its time
-   counting and moving keys.
-7. Keys that I've removed don't slow down a range that's in the array, or one that reaches past it on
-   a side that has no strays left.
+   wherever it lies and in whatever order it came. Only that run gets the array. No order of inserts
+   makes the map spend its time counting and moving keys.
+7. A range costs me time for the keys that I read or remove, and next to none for the rest of the
+   map, however my keys are distributed and whatever I did before. The rest costs no more than the
+   square of the logarithm of the map's size. That may be an average over my calls, but repeating a
+   read never repeats a large cost, and an iterator that I drop early only pays for what it gave.
+8. A map whose keys come and go doesn't keep growing.
 
 ## Other rules that a user would notice
+- The densest range is the one in which the keys that are present outnumber those that are absent by
+  the most, and ties go to the lowest. So a full run of 200,000 keys wins over a distant million-wide
+  range that's 55% occupied.
 - The direct range is made of whole blocks of 64 keys, each starting at a multiple of 64. So a map of
   32 keys or fewer is never given an array, and the few keys at a run's ragged end may stay hashed.
 - "Needs more room" means that a new key falls outside the array while the hash table has reached
