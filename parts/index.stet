@@ -54,6 +54,21 @@ pub fn Index.read(self, first: Int, last: Int, edit keys: List<Int>) -> Int {
   end
 }
 
+// Removes the keys from `first` to `last`, inclusive. It returns them in any order, with repeats,
+// and along with some that were removed earlier.
+pub fn Index.remove_between(edit self, first: Int, last: Int) -> List<Int> {
+  var removed = List<Int>()
+  @root.cut(first, last, edit removed)
+  @fit_height()
+  removed
+}
+
+// Drops every trace of the keys that were removed, and releases spare memory.
+pub fn Index.compact(edit self) {
+  @root.compact()
+  @fit_height()
+}
+
 // Drops the levels that have only one node, or adds one above a root that's too large.
 fn Index.fit_height(edit self) {
   while @root.children.size == 1 {
@@ -170,4 +185,32 @@ fn Node.split(edit self) -> Node {
   @log.shrink_to_fit()
   @children.shrink_to_fit()
   high
+}
+
+// Moves what the logs have from `first` to `last` to `removed`.
+simd fn Node.cut(edit self, first: Int, last: Int, edit removed: List<Int>) {
+  size_before = removed.size
+  for at in @child_for(first)..@children.size {
+    edit child = @children[at]
+    if child.first > last { break }
+    child.cut(first, last, edit removed)
+    if child.room() <= 0 { child.settle() }
+  }
+
+  if removed.size > size_before { @rebalance() }
+  count = copy_between(@log, first, last, edit removed)
+  if count == @log.size {
+    (@log, @sorted) = ([], 0)
+  } else if count > 0 {
+    @sorted -= @log[..@sorted].count(key => first <= key <= last)
+    @log.retain(key => key < first or key > last)
+  }
+}
+
+fn Node.compact(edit self) {
+  @settle()
+  for edit child in @children { child.compact() }
+  @rebalance()
+  @log.shrink_to_fit()
+  @children.shrink_to_fit()
 }

@@ -29,7 +29,7 @@ fn key_at(at: Int) -> Int {
 
 type Pair { index: Index = Index.new(), has: List<Bool> = List.filled(key_count, false) }
 
-type Step = add | remove | toggle_at_random
+type Step = add | remove | toggle_at_random | remove_range | remove_most_in_ranges | compact
 
 fn Pair.toggle(edit self, at: Int) {
   @index.toggle(key_at(at))
@@ -47,8 +47,28 @@ fn Pair.apply(edit self, step: Step, from: Int, to: Int, edit rng: random.Rng) {
       }
     }
     :toggle_at_random => for _ in from..=to { @toggle(from + rng.below(to - from + 1)) }
+    :remove_range => @remove_range(from, to)
+    :remove_most_in_ranges => {
+      stride = 2 + rng.below(3000)
+      for at in from..to - stride by stride { @remove_range(at, at + stride - 2) }
+    }
+    :compact => {
+      @index.compact()
+      expect @index.root.log_sizes() == @has.count(has => has)
+    }
   }
 }
+
+fn Pair.remove_range(edit self, from: Int, to: Int) {
+  (first, last) = (key_at(from), key_at(to))
+  var removed = @index.remove_between(first, last)
+  expect removed.all(key => first <= key <= last)
+  cancel_pairs(edit removed)
+  expect removed == @keys(from, to)
+  @has[from..to + 1].fill(false)
+}
+
+fn Node.log_sizes(self) -> Int { @log.size + @children.sum(child => child.log_sizes()) }
 
 fn Pair.keys(self, from: Int, to: Int) -> List<Int> {
   List.filled_by(to - from + 1, n => from + n).filter(at => @has[at]).map(at => key_at(at))
@@ -78,6 +98,22 @@ test "the tree grows with its keys, and shrinks when they go" {
   var rng = random.new(each(1..=4)), pair = Pair {}
   pair.apply(:add, 0, key_count - 1, edit rng)
   expect pair.index.root.expect_balanced(true) == 3
-  pair.apply(:remove, 0, key_count - 1, edit rng)
+  pair.apply(each(Step.remove, :remove_range), 0, key_count - 1, edit rng)
   expect pair.index.root.expect_balanced(true) == 1
+}
+
+// Each cluster waits in the log of a different branch, and then those branches are all joined.
+test "logs don't pile up in a branch when everything between them is removed" {
+  var index = Index.new()
+  for n in 0..100_000 { index.toggle(n * 1000) }
+  for cluster in 0..20 {
+    for n in 1..=120 { index.toggle(cluster * 5_000_000 + n) }
+  }
+
+  for cluster in 0..20 {
+    _ = index.remove_between(cluster * 5_000_000 + 1000, (cluster + 1) * 5_000_000 - 1)
+    _ = index.root.expect_balanced(true)
+  }
+
+  expect index.keys_between(Int.min_value(), Int.max_value()).size == 20 * 121
 }
