@@ -8,7 +8,7 @@
 // A reader can't tidy up, so it's the writers that keep removed keys from piling up. Below the
 // root, a leaf always has at least 32 keys, and a branch has more keys under it than its log can
 // cancel.
-import ./logs { cancel_pairs, copy_between }
+import ./logs { cancel_pairs, copy_between, is_odd }
 
 // How many toggles a branch or the root takes before it's settled.
 const batch_size = 128
@@ -213,4 +213,12 @@ fn Node.compact(edit self) {
   @rebalance()
   @log.shrink_to_fit()
   @children.shrink_to_fit()
+}
+
+// The claims are written in terms of these, which are never compiled.
+
+pub spec fn Index.has(self, key: Int) -> Bool { @root.has(key) }
+
+spec fn Node.has(self, key: Int) -> Bool {
+  is_odd(@log, key) != @children.any(child => child.has(key))
 }

@@ -43,3 +43,7 @@ inline fn ascends(keys: [Int]) -> Bool {
   for at in 1..keys.size { falls += Int(keys[at - 1] >= keys[at]) }
   falls == 0
 }
+
+// The claims are written in terms of this, which is never compiled.
+
+pub spec fn is_odd(log: [Int], key: Int) -> Bool { log.count_of(key) % 2 == 1 }

@@ -9,6 +9,7 @@ import ./blocks { Span, block_of, end_of_blocks, first_key, lowest_block, no_blo
 import ./census
 import ./direct { Direct }
 import ./gap { Gap, no_gap }
+import ./index { Index }
 import ./keys { Keys }
 import ./moves
 import ./ranges { Tally }
@@ -27,6 +28,8 @@ const least_stray_limit = 6
 pub type HalfMap<V: Owned + Copy> {
   direct: Direct<V>,
   strays: Strays<V>,
+  // The keys of `strays`, in order.
+  index: Index = Index.new(),
   blank: V,
   // How many of the strays are below the array. The rest are above it, and a range needn't search a
   // side that has none.
@@ -40,7 +43,7 @@ pub type HalfMap<V: Owned + Copy> {
   // The number of keys.
   pub readonly size: Size = 0,
 }
-  claim moves.are_apart(@direct, @strays)
+  claim moves.are_apart(@direct, @strays) and moves.is_indexed(@strays, @index)
   claim @strays_below == @strays.layout().count_below(64 * @direct.span.first)
   claim every key: Int { not (@gap.contains(key) and @keys().has(key)) }
   // The size is the number of keys that a lookup finds.
@@ -101,6 +104,7 @@ pub inline fn HalfMap.put(edit self, key: Int, take value: V) -> ignorable V? {
   } else if @strays.size < @stray_limit and not @direct.covers(key) and not @gap.has(key) {
     if @strays.vacancy_for(key) is some(vacancy) {
       @strays.add_at(vacancy, key, value)
+      @index.toggle(key)
       proof @keys().differs_below((old self).keys(), key)
       @strays_below += Int(@direct.is_above(key))
       @size += 1
@@ -124,6 +128,7 @@ simd fn HalfMap.put_slowly(edit self, key: Int, take value: V) -> V? {
   proof @keys().adds_up()
   spec before = @keys()
   moves.store(edit @direct, edit @strays, key, value, @blank)
+  if not @direct.covers(key) { @index.toggle(key) }
   @gap.exclude(key)
   proof @keys().differs_below(before, key)
   @strays_below += Int(@direct.is_above(key))
@@ -149,7 +154,11 @@ pub inline fn HalfMap.remove(edit self, key: Int) -> ignorable V? {
   } else {
     stray = @strays.remove(key, @blank)
     proof @keys().differs_below((old self).keys(), key)
-    if stray is not none { @strays_below -= Int(@direct.is_above(key)) }
+    if stray is not none {
+      @index.toggle(key)
+      @strays_below -= Int(@direct.is_above(key))
+    }
+
     stray
   }
 
@@ -170,6 +179,7 @@ pub fn HalfMap.remove_between(edit self, first: Int, last: Int) -> ignorable Siz
   (low, high) = @trim(first, last) else return 0
   var removed = @direct.remove_between(low, high, @blank)
   removed += moves.remove_strays(edit @direct, edit @strays, edit @strays_below, low, high, @blank)
+  if not (@direct.covers(low) and @direct.covers(high)) { _ = @index.remove_between(low, high) }
   proof @keys().loses_a_range((old self).keys(), first, last)
   proof @keys().adds_up_losses((old self).keys(), low, high)
   @gap.include(first, last, @size)
@@ -177,8 +187,7 @@ pub fn HalfMap.remove_between(edit self, first: Int, last: Int) -> ignorable Siz
   removed
 }
 
-// Returns every key and its value, in ascending order, as in `for (key, value) in map.iter()`. Keys
-// in the hash table are sorted when the iterator reaches them.
+// Returns every key and its value, in ascending order, as in `for (key, value) in map.iter()`.
 pub fn HalfMap.iter(self) -> Iter<V> {
   claim every key: Int { identical(result.lookup(key), @lookup(key)) }
 
@@ -192,7 +201,7 @@ pub fn HalfMap.between(self, first: Int, last: Int) -> Iter<V> {
   }
 
   (low, high) = @trim(first, last) else (1, 0)
-  walk.between(@direct, @strays, low, high)
+  walk.between(@direct, @strays, @index, low, high)
 }
 
 // Removes every key, and releases the memory that they took.
@@ -216,6 +225,7 @@ pub fn HalfMap.compact(edit self) {
   @move_keys(tallies, @densest, 0)
   spec before = @keys()
   @direct.shrink_to_fit()
+  @index.compact()
   proof @keys().keeps_counts(before)
 }
 
@@ -288,7 +298,7 @@ fn HalfMap.move_keys(edit self, tallies: [Tally], span: Span, spare: Size) {
   proof @keys().has_all_of(span)
   if span != @direct.span {
     left = @size - ranges.keys_in(tallies, span)
-    moves.make_direct(edit @direct, edit @strays, span, left, @blank)
+    moves.make_direct(edit @direct, edit @strays, edit @index, span, left, @blank)
     @strays_below = @strays.count_below(first_key(span.first))
   }
 

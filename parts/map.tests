@@ -230,7 +230,6 @@ test "a sliding window of keys doesn't need more and more memory" {
   expect map.size == 2000 and map.direct.span.width() * 64 < 4000 and map.strays.size < 200
 }
 
-// Each part is read in its own way: by the bitmap, by looking up consecutive keys, or by sorting.
 test "a second series, an emptied stretch and scattered keys are all visited in order" {
   var rng = random.new(1)
   second = each(-(1 << 40), 1 << 40, Int.min_value(), Int.max_value() - 2999)

@@ -2,6 +2,7 @@
 import ./blocks { Span, block_of, first_key }
 import ./counting
 import ./direct { Direct, widest_span }
+import ./index { Index }
 import ./strays { Strays }
 
 // Puts an absent key in the part where it belongs.
@@ -86,25 +87,34 @@ internal inline fn remove_strays<V: Owned + Copy>(
 internal fn make_direct<V: Owned + Copy>(
   edit direct: Direct<V>,
   edit strays: Strays<V>,
+  edit index: Index,
   span: Span,
   left: Size,
   blank: V,
 ) {
-  proved require are_apart(direct, strays) and span.end - span.first <= widest_span
-  claim are_apart(direct, strays) and direct.span == span
+  proved require are_apart(direct, strays) and is_indexed(strays, index)
+  proved require span.end - span.first <= widest_span
+  claim are_apart(direct, strays) and is_indexed(strays, index) and direct.span == span
   claim every key: Int {
     identical(lookup(direct, strays, key), lookup(old direct, old strays, key))
   }
 
-  evict(edit direct, edit strays, span, blank)
+  evict(edit direct, edit strays, edit index, span, blank)
   direct.move_to(span, blank)
   absorb(edit direct, edit strays, left, blank)
+  if span.keys() is some((first, last)) { _ = index.remove_between(first, last) }
 }
 
 // Moves the keys that are outside a span from the array to the hash table.
-fn evict<V: Owned + Copy>(edit direct: Direct<V>, edit strays: Strays<V>, span: Span, blank: V) {
-  proved require are_apart(direct, strays)
-  claim keeps_keys(direct, strays, old direct, old strays)
+fn evict<V: Owned + Copy>(
+  edit direct: Direct<V>,
+  edit strays: Strays<V>,
+  edit index: Index,
+  span: Span,
+  blank: V,
+) {
+  proved require are_apart(direct, strays) and is_indexed(strays, index)
+  claim keeps_keys(direct, strays, old direct, old strays) and is_indexed(strays, index)
   claim every key: Int {
     if direct.has(key) { span.has_key(key) }
   }
@@ -112,7 +122,7 @@ fn evict<V: Owned + Copy>(edit direct: Direct<V>, edit strays: Strays<V>, span: 
   for block in direct.span.first..direct.span.end {
     if span.has(block) { continue }
     while direct.pop_from(block, blank) is some((key, value)) {
-      invariant keeps_keys(direct, strays, old direct, old strays)
+      invariant keeps_keys(direct, strays, old direct, old strays) and is_indexed(strays, index)
       invariant every other: Int {
         if direct.has(other) { other >= 64 * block or span.has_key(other) }
       }
@@ -120,6 +130,7 @@ fn evict<V: Owned + Copy>(edit direct: Direct<V>, edit strays: Strays<V>, span: 
       decreases direct.bits_for(block)
 
       strays.add(key, value, blank)
+      index.toggle(key)
     }
   }
 }
@@ -173,6 +184,11 @@ pub spec fn lookup<V: Owned + Copy>(direct: Direct<V>, strays: Strays<V>, key: I
 // The hash table is valid, and has no key that belongs in the array.
 pub spec fn are_apart<V: Owned + Copy>(direct: Direct<V>, strays: Strays<V>) -> Bool {
   strays.is_valid() and every key: Int { not (strays.has(key) and direct.span.has_key(key)) }
+}
+
+// The index has the hash table's keys, and no others.
+pub spec fn is_indexed<V: Owned + Copy>(strays: Strays<V>, index: Index) -> Bool {
+  every key: Int { index.has(key) == strays.has(key) }
 }
 
 // Each key that was in one of the parts is still in just one, with the same value.

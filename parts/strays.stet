@@ -17,6 +17,9 @@ part proofs/strays
 
 pub const group_size = 16
 
+// How far ahead, in a list of keys to look up, `prefetch_key` should be.
+pub const keys_ahead = 16
+
 // How far ahead of a scan the slots are fetched.
 const groups_ahead = 16
 
@@ -170,7 +173,7 @@ internal fn Strays.new(room: Int, blank: V, seed: u64) -> Strays<V> {
 
 pub fn Strays.slot_count(self) -> Int { @slots.size }
 
-pub fn Strays.prefetch(self, at: Int) { @slots.prefetch(at) }
+fn Strays.prefetch(self, at: Int) { @slots.prefetch(at) }
 
 internal fn Strays.is_occupied(self, at: Int) -> Bool {
   proved require @is_valid() and 0 <= at < @slot_count()
@@ -192,6 +195,13 @@ inline fn Strays.first_group(self, place: Place) -> Int { @preferred_slot(place)
 
 inline fn Strays.next_group(self, group: Int, key: Int) -> Int {
   (group +% stride_for(key, @seed)) & (@groups.size - 1)
+}
+
+// Starts to fetch what `find` is likely to read for a key.
+pub inline fn Strays.prefetch_key(self, key: Int) {
+  group = @first_group(@place_of(key))
+  @groups.prefetch(group)
+  prefetch_group(@slots, group)
 }
 
 // Returns the position of the slot that holds a key.

@@ -1,14 +1,11 @@
 // Ascending iteration over both parts of a map.
 //
 // Nothing is done ahead of time, so a caller that stops early only pays for the part that it read.
-import ./blocks { block_of, block_size }
+import ./blocks { block_of }
 import ./direct { Cursor, Direct }
+import ./index { Index }
 import ./moves
-import ./order { key_of, slot_of }
-import ./strays { Strays }
-
-// How far ahead the slot of a sorted stray is fetched.
-const strays_ahead = 16
+import ./strays { Strays, keys_ahead }
 
 // An iterator over keys and their values, in ascending order. It borrows the map, so the map can't
 // be changed while it's in use.
@@ -23,29 +20,29 @@ pub type Iter<V: Owned + Copy> {
 type Rest<V: Owned + Copy> {
   direct: read Direct<V>,
   strays: read Strays<V>,
+  index: read Index,
   // The array's blocks that are yet to be visited, and the range of keys that's wanted from them.
   block: Int = 0,
   end_block: Int = 0,
   low: Int = 0,
   high: Int = 0,
-  // The strays that were found last, as `order.sorted_between` gives them.
-  batch: List<u64> = [],
+  // The strays that were found last, in ascending order.
+  batch: List<Int> = [],
   visited: Size = 0,
   // The first key that hasn't been searched for, unless all have been.
   first: Int?,
   last: Int,
-  // How many more absent keys may be looked up, before it's better to scan the hash table.
-  patience: Size,
 }
 
 // Makes an iterator over the keys from `first` to `last`, inclusive.
 internal inline fn between<V: Owned + Copy>(
   direct: Direct<V>,
   strays: Strays<V>,
+  index: Index,
   first: Int,
   last: Int,
 ) -> Iter<V> {
-  proved require moves.are_apart(direct, strays)
+  proved require moves.are_apart(direct, strays) and moves.is_indexed(strays, index)
   claim every key: Int {
     identical(
       result.lookup(key),
@@ -53,19 +50,9 @@ internal inline fn between<V: Owned + Copy>(
     )
   }
 
-  rest = Rest {
-    direct,
-    strays,
-    first: if first <= last { first } else { none },
-    last,
-    patience: full_patience(strays),
-  }
-
+  rest = Rest { direct, strays, index, first: if first <= last { first } else { none }, last }
   Iter { cursor: direct.empty_cursor(), rest: Box.of(rest) }
 }
-
-// Lookups that find nothing may add a sixteenth to the time that a scan takes.
-fn full_patience<V: Owned + Copy>(strays: Strays<V>) -> Size { strays.scan_cost() / 16 }
 
 pub Iter<V> is Iterator {
   inline fn next(edit self) -> (Int, read V)? {
@@ -102,13 +89,10 @@ inline fn Rest.next_stray(edit self) -> (Int, read V)? {
     identical(self, old self)
   }
 
-  at = order.position_of(@strays, try @batch.get(@visited))
-  if @batch.get(@visited + strays_ahead) is some(later) {
-    @strays.prefetch(order.position_of(@strays, later))
-  }
-
+  key = try @batch.get(@visited)
+  if @batch.get(@visited + keys_ahead) is some(later) { @strays.prefetch_key(later) }
   @visited += 1
-  (@strays.key_at(at), @strays.value_at(at))
+  (key, @strays.value_at(@strays.find(key) else panic("a key in the index is a stray")))
 }
 
 // Returns a cursor over the next keys. If it's empty, they're in the batch, or there are no more.
@@ -162,7 +146,6 @@ simd fn Rest.search(edit self, first: Int) {
   }
 }
 
-// Consecutive strays are quicker to look up one by one than to sort, so that's tried first.
 fn Rest.search_strays(edit self, first: Int, last: Int) {
   proved require @is_valid() and @is_searching_from(first) and first <= last <= @last
   proved require every key in first..=last { not @direct.has(key) }
@@ -170,20 +153,9 @@ fn Rest.search_strays(edit self, first: Int, last: Int) {
     and @has_same_entries(old self)
     and 0 <= @keys_to_search() < (old self).keys_to_search()
 
-  @batch.clear()
   @visited = 0
-  (low, high) = (max(first, @strays.lowest), min(last, @strays.highest))
-  if low > high {
-    @pass(last)
-  } else if @patience > 0 or order.distance(low, high) < u64(@strays.scan_cost()) {
-    end = low + Int(min(order.distance(low, high), block_size - 1))
-    order.look_up_between(edit @batch, @strays, low, end)
-    @patience = (@patience + 4 * @batch.size - block_size).clamp(0, full_patience(@strays))
-    @pass(end)
-  } else {
-    @batch = order.sorted_between(@strays, low, high)
-    @pass(last)
-  }
+  @pass(@index.read(first, last, edit @batch))
+  for key in @batch.first_items(keys_ahead) { @strays.prefetch_key(key) }
 }
 
 // Records that the keys up to this one have been searched for.
@@ -211,15 +183,15 @@ spec fn Rest.is_in_blocks(self, key: Int) -> Bool {
 }
 
 spec fn Rest.is_in_batch(self, key: Int) -> Bool {
-  any at in @visited..@batch.size { key_of(@strays.layout(), @batch[at]) == key }
+  any at in @visited..@batch.size { @batch[at] == key }
 }
 
 // It has either blocks or a batch to visit, and those come before any key that it has yet to search
 // for.
 spec fn Rest.is_valid(self) -> Bool {
-  table = @strays.layout()
   end = @first else Int.max_value() + 1
   moves.are_apart(@direct, @strays)
+    and moves.is_indexed(@strays, @index)
     and (@first is none or end <= @last)
     and (@block >= @end_block
       or (@visited >= @batch.size
@@ -228,11 +200,9 @@ spec fn Rest.is_valid(self) -> Bool {
         and @end_block == (@high >> 6) + 1
         and @direct.is_stored(@low)
         and @direct.is_stored(@high)))
-    and (every at in @visited..@batch.size {
-      table.is_occupied(slot_of(table, @batch[at])) and key_of(table, @batch[at]) < end
-    })
+    and (every at in @visited..@batch.size { @strays.has(@batch[at]) and @batch[at] < end })
     and every j in @visited..@batch.size {
-      every i in @visited..j { key_of(table, @batch[i]) < key_of(table, @batch[j]) }
+      every i in @visited..j { @batch[i] < @batch[j] }
     }
 }
 
