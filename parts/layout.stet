@@ -90,12 +90,6 @@ pub spec fn Layout.position(self, key: Int) -> Int? {
 
 pub spec fn Layout.has(self, key: Int) -> Bool { @position(key) is not none }
 
-pub spec fn Layout.is_within(self, lowest: Int, highest: Int) -> Bool {
-  every key: Int {
-    if @has(key) { lowest <= key <= highest }
-  }
-}
-
 pub spec fn Layout.occupied(self) -> Int { @tags.count(tag => tag > 1) }
 
 pub spec fn Layout.tombstones(self) -> Int { @tags.count(tag => tag == 1) }

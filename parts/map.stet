@@ -168,7 +168,7 @@ pub inline fn HalfMap.remove(edit self, key: Int) -> ignorable V? {
 }
 
 // Removes the keys from `first` to `last`, inclusive, and returns how many there were. There are
-// none if `first > last`. This may scan the hash table, if the range reaches past the array.
+// none if `first > last`.
 pub fn HalfMap.remove_between(edit self, first: Int, last: Int) -> ignorable Size {
   claim every key: Int {
     identical(@lookup(key), if first <= key <= last { none } else { (old self).lookup(key) })
@@ -178,8 +178,18 @@ pub fn HalfMap.remove_between(edit self, first: Int, last: Int) -> ignorable Siz
 
   (low, high) = @trim(first, last) else return 0
   var removed = @direct.remove_between(low, high, @blank)
-  removed += moves.remove_strays(edit @direct, edit @strays, edit @strays_below, low, high, @blank)
-  if not (@direct.covers(low) and @direct.covers(high)) { _ = @index.remove_between(low, high) }
+  if not (@direct.covers(low) and @direct.covers(high)) {
+    removed += moves.remove_strays(
+      edit @direct,
+      edit @strays,
+      edit @index,
+      edit @strays_below,
+      low,
+      high,
+      @blank,
+    )
+  }
+
   proof @keys().loses_a_range((old self).keys(), first, last)
   proof @keys().adds_up_losses((old self).keys(), low, high)
   @gap.include(first, last, @size)

@@ -274,12 +274,12 @@ test "after a rising cutoff, only the range past it is searched" {
   }
 }
 
-test "expiring scattered keys removes just those, and narrows the bounds on the rest" {
+test "expiring scattered keys removes just those" {
   keys = run(-50_000_000, 2000, 1_000_000)
   var map = map_of(keys)
   for expired in 100..2000 by 100 {
     expect map.remove_between(Int.min_value(), keys[expired] - 1) == 100
-    expect keys_of(map.iter()) == keys[expired..] and map.strays.lowest == keys[expired]
+    expect keys_of(map.iter()) == keys[expired..]
   }
 }
 

@@ -1,9 +1,9 @@
 // Changes that involve both of a map's parts, such as moving keys between them.
-import ./blocks { Span, block_of, first_key }
+import ./blocks { Span, first_key }
 import ./counting
 import ./direct { Direct, widest_span }
 import ./index { Index }
-import ./strays { Strays }
+import ./strays { Strays, keys_ahead }
 
 // Puts an absent key in the part where it belongs.
 internal simd fn store<V: Owned + Copy>(
@@ -38,48 +38,39 @@ internal simd fn store<V: Owned + Copy>(
 }
 
 // Removes the strays from `low` to `high`, and returns how many there were. `below` is kept as the
-// number of strays below the array, so each side is searched by itself.
-internal inline fn remove_strays<V: Owned + Copy>(
+// number of strays below the array.
+internal simd fn remove_strays<V: Owned + Copy>(
   edit direct: Direct<V>,
   edit strays: Strays<V>,
+  edit index: Index,
   edit below: Size,
   low: Int,
   high: Int,
   blank: V,
 ) -> Int {
   spec middle = 64 * (old direct).span.first
-  proved require are_apart(direct, strays) and below == strays.layout().count_below(middle)
-  claim are_apart(direct, strays) and below == strays.layout().count_below(middle)
+  proved require are_apart(direct, strays) and is_indexed(strays, index)
+  proved require below == strays.layout().count_below(middle)
+  claim are_apart(direct, strays) and is_indexed(strays, index)
+  claim below == strays.layout().count_below(middle)
   claim direct.span == old direct.span and result == old strays.size - strays.size
   claim every key: Int {
     strays.hands_over(direct, old strays, old direct, key, low <= key <= high, false)
   }
 
-  span = direct.span
-  reaches_above = block_of(high) >= span.end
-
-  // If none will be left below, there's nothing to count, and one scan does for both sides.
-  if reaches_above and low <= strays.lowest {
-    below = 0
-    removed = strays.remove_between(low, high, blank, edit direct)
-    proof counting.is_zero(Int.min_value(), middle, key => strays.layout().has(key))
-    return removed
+  size_before = strays.size
+  keys = index.remove_between(low, high)
+  if keys.size >= strays.scan_cost() {
+    strays.remove_between(low, high, blank, edit direct)
+    below = strays.count_below(first_key(direct.span.first))
+  } else {
+    for at, key in keys {
+      if keys.get(at + keys_ahead) is some(later) { strays.prefetch_key(later) }
+      if strays.remove(key, blank) is not none { below -= Int(direct.is_above(key)) }
+    }
   }
 
-  var removed = 0
-  if block_of(low) < span.first {
-    removed = strays.remove_between(low, min(high, first_key(span.first) - 1), blank, edit direct)
-  }
-
-  spec halfway = strays.layout()
-  proof halfway.changes_one_side((old strays).layout(), middle, true)
-  below -= removed
-  if reaches_above {
-    removed += strays.remove_between(max(low, first_key(span.end)), high, blank, edit direct)
-  }
-
-  proof strays.layout().changes_one_side(halfway, middle, false)
-  removed
+  size_before - strays.size
 }
 
 // Makes a span direct. `left` is a guess at how many strays that leaves, and only affects the

@@ -43,10 +43,8 @@ pub type Strays<V: Owned + Copy> {
   pub readonly size: Size = 0,
   // The table is rehashed before it takes more keys than this. It's 0 if there are many tombstones.
   limit: Int,
-  // These are bounds: there may be fewer tombstones, and a removal may leave the keys closer.
+  // This is a bound, and there may be fewer.
   tombstones: Int = 0,
-  pub readonly lowest: Int = Int.max_value(),
-  pub readonly highest: Int = Int.min_value(),
 }
 
 // Scrambles a key. Keys with a regular stride still cluster after one multiplication, so there are
@@ -292,8 +290,6 @@ internal inline fn Strays.add_at(
   }
 
   @size += 1
-  if key < @lowest { @lowest = key }
-  if key > @highest { @highest = key }
   @occupy(vacancy, key, value)
 }
 
@@ -642,7 +638,6 @@ inline fn Strays.vacate(edit self, at: Int, is_full: Bool, blank: V) -> V {
   claim @is_valid()
     and @size == old @size - 1
     and identical(some(result), (old self).lookup(before.keys[at]))
-  claim @lowest == old @lowest and @highest == old @highest
   claim @layout().keys == before.keys
     and @layout().tags == before.tags.with_item_at(at, u8(is_full))
   claim @layout().is_full(at / 16) == is_full
@@ -736,17 +731,17 @@ internal fn Strays.count_below(self, end: Int) -> Size {
 // The number of keys that can be looked up in about the time that a scan takes.
 pub fn Strays.scan_cost(self) -> Int { @groups.size + @size / 4 }
 
-// Removes the keys from `first` to `last`, inclusive, and returns how many there were. If
-// `direct` covers that whole range, they're moved there.
+// Removes the keys from `first` to `last`, inclusive, by a scan. If `direct` covers that whole
+// range, they're moved there.
 internal fn Strays.remove_between(
   edit self,
   first: Int,
   last: Int,
   blank: V,
   edit direct: Direct<V>,
-) -> ignorable Int {
+) {
   proved require @is_valid()
-  claim @is_valid() and direct.span == old direct.span and result == old @size - @size
+  claim @is_valid() and direct.span == old direct.span
   claim every key: Int {
     @hands_over(
       direct,
@@ -758,24 +753,9 @@ internal fn Strays.remove_between(
     )
   }
 
-  (low, high) = (max(first, @lowest), min(last, @highest))
-  (size_before, is_moving) = (@size, direct.covers(first) and direct.covers(last))
-  if @size == 0 or low > high { return 0 }
-  if i128(high) - low < @scan_cost() {
-    for step in 0..high - low + 1 {
-      invariant every key: Int {
-        @hands_over(direct, old self, old direct, key, low <= key < low + step, is_moving)
-      }
-
-      key = low + step
-      if @remove(key, blank) is some(value) and is_moving { direct.add(key, value, blank) }
-    }
-
-    return size_before - @size
-  }
-
   spec before = @layout()
-  var scan = Scan.new(), lowest = Int.max_value(), highest = Int.min_value()
+  is_moving = direct.covers(first) and direct.covers(last)
+  var scan = Scan.new()
   while @next_slot(edit scan) is some(at) {
     invariant @is_valid() and direct.span == old direct.span and scan.is_in(@layout())
     invariant @layout().keys == before.keys
@@ -789,29 +769,20 @@ internal fn Strays.remove_between(
         old self,
         old direct,
         key,
-        low <= key <= high and before.is_before(key, scan.done),
+        first <= key <= last and before.is_before(key, scan.done),
         is_moving,
       )
-    }
-
-    invariant every key: Int {
-      if @has(key) and before.is_before(key, scan.done) { lowest <= key <= highest }
     }
 
     decreases before.tags.size - scan.done
 
     key = @slots[at].key
     proof before.is_placed(at)
-    if low <= key <= high {
+    if first <= key <= last {
       value = @vacate(at, scan.is_full, blank)
       if is_moving { direct.add(key, value, blank) }
-    } else {
-      (lowest, highest) = (min(lowest, key), max(highest, key))
     }
   }
-
-  (@lowest, @highest) = (lowest, highest)
-  size_before - @size
 }
 
 // The claims above are written in terms of these, which are never compiled.
@@ -838,7 +809,6 @@ pub spec fn Strays.is_valid(self) -> Bool {
     and @layout().tombstones() <= @tombstones
     and 8 * (@size + @tombstones) <= 7 * @slots.size
     and (@limit == 0 or (4 * @limit == 3 * @slots.size and 8 * @tombstones <= @slots.size))
-    and @layout().is_within(@lowest, @highest)
 }
 
 pub spec fn Strays.can_add(self, vacancy: Vacancy, key: Int) -> Bool {

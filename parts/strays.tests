@@ -38,8 +38,8 @@ fn Pair.apply(edit self, step: Step) {
     :remove_between(first, last) => {
       var direct = Direct<Text>.new()
       direct.move_to(Span { first: -1, end: 1 }, "")
-      count = @table.remove_between(first, last, "", edit direct)
-      expect count == direct.keys_in(-1) + direct.keys_in(0)
+      @table.remove_between(first, last, "", edit direct)
+      expect @model.size - @table.size == direct.keys_in(-1) + direct.keys_in(0)
       for block in -1..1 {
         while direct.pop_from(block, "") is some((key, value)) {
           expect first <= key <= last and @model.swap_remove(key) == value
@@ -53,7 +53,6 @@ fn Pair.apply(edit self, step: Step) {
 
   expect @table.size == @model.size
   for key in -32..32 { expect @table.get(key) == @model.get(key) }
-  expect @model.all((key, _) => @table.lowest <= key <= @table.highest)
   for at, slot in @table.slots {
     expect @table.groups[at / group_size][at % group_size] > tombstone or slot.value == ""
   }
