@@ -1,75 +1,34 @@
-// Remembers one range that has no keys, because it was removed.
+// The numbers on each side of the array that are known to have no strays.
 //
-// Callers often expire everything up to a cutoff that keeps rising. Each removal then only has to
-// look at the range past the last cutoff. That spares it a scan of the hash table, if the new part
-// is short.
+// Callers often expire the array's keys with a range that starts well outside it. This spares each
+// such call a search of the index, which would take five times as long as the rest of it.
+import ./blocks { Span, first_key }
+import ./layout { Layout }
 
-// The keys from `first` to `last`, inclusive. There are none if `first > last`.
-pub type Gap {
-  first: Int,
-  last: Int,
-  // How many numbers have been emptied elsewhere, and not remembered, since the gap last changed.
-  passed_over: Size = 0,
+// No stray that's below the array is above `floor`, and none that's above it is below `ceiling`.
+pub data Gap { floor: Int, ceiling: Int }
+
+// Returns the gap around an array that has just moved, when nothing more is known.
+pub fn Gap.around(span: Span) -> Gap {
+  (floor, ceiling) = span.keys() else (first_key(span.first), first_key(span.first))
+  Gap { floor, ceiling }
 }
 
-pub const no_gap = Gap { first: Int.max_value(), last: Int.min_value() }
-
-// Records that a key is being stored. The wider side of the gap is kept.
-pub inline fn Gap.exclude(edit self, key: Int) {
-  claim not @contains(key)
-  claim every other: Int {
-    if @contains(other) { (old self).contains(other) }
-  }
-
-  if @has(key) { self = @without(key) }
+// Records that a stray is being stored.
+pub inline fn Gap.exclude(edit self, key: Int, is_below: Bool) {
+  if key > @floor and is_below { @floor = key }
+  if key < @ceiling and not is_below { @ceiling = key }
 }
 
-fn Gap.without(self, key: Int) -> Gap {
-  if @first == @last {
-    no_gap
-  } else if i128(key) - @first >= i128(@last) - key {
-    Gap { first: @first, last: key - 1 }
-  } else {
-    Gap { first: key + 1, last: @last }
-  }
+// Records that a range has been emptied. The ends of Int will do as bounds, with nothing past them.
+pub fn Gap.include(edit self, first: Int, last: Int) {
+  if first <= @floor <= last { @floor = first.saturating_sub(1) }
+  if first <= @ceiling <= last { @ceiling = last.saturating_add(1) }
 }
 
-// Records that a range has been emptied, in a map that has `map_size` keys. It replaces a gap that
-// it doesn't touch if it's wider, or wide enough to be slow to search again. The ranges that were
-// passed over count toward its width, so that a gap that's no longer of use soon gives way.
-pub fn Gap.include(edit self, first: Int, last: Int, map_size: Size) {
-  claim every key: Int {
-    if @contains(key) { (old self).contains(key) or first <= key <= last }
-  }
-
-  if first > last { return }
-  if first <= i128(@last) + 1 and @first <= i128(last) + 1 {
-    self = Gap { first: min(@first, first), last: max(@last, last) }
-  } else if i128(last) - first + @passed_over >= min(i128(@last) - @first, map_size) {
-    self = Gap { first, last }
-  } else {
-    @passed_over += last - first + 1
+// Whether it's true of a hash table, beside an array for this span. This is never compiled.
+pub spec fn Gap.holds(self, table: Layout, span: Span) -> Bool {
+  every key: Int {
+    not table.has(key) or if key < 64 * span.first { key <= @floor } else { key >= @ceiling }
   }
 }
-
-// Returns the ends of a range, after taking off any end of it that's in the gap. Returns none if
-// nothing is left.
-pub fn Gap.trim(self, first: Int, last: Int) -> (Int, Int)? {
-  claim if result is some((low, high)) { first <= low <= high <= last }
-  claim every key in first..=last {
-    @contains(key) or (result is some((low, high)) and low <= key <= high)
-  }
-
-  if first > last { return none }
-  match (@has(first), @has(last)) {
-    (true, true) => none
-    (true, false) => (@last + 1, last)
-    (false, true) => (first, @first - 1)
-    (false, false) => (first, last)
-  }
-}
-
-pub inline fn Gap.has(self, key: Int) -> Bool { key <= @last and key >= @first }
-
-// The claims use this, and not the code's `has`.
-pub spec fn Gap.contains(self, key: Int) -> Bool { @first <= key <= @last }

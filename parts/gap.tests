@@ -1,58 +1,57 @@
+// The array is for the keys from 0 to 127.
+const around_array = Gap.around(Span { first: 0, end: 2 })
+
+test "it widens over a removed range that reaches one of its ends, and over no other" {
+  var gap = around_array
+  gap.include(-1000, -500)
+  gap.include(5, 10)
+  gap.include(500, 1000)
+  expect gap == around_array
+  gap.include(-1000, 5)
+  expect gap == Gap { floor: -1001, ceiling: 127 }
+  gap.include(100, 1000)
+  expect gap == Gap { floor: -1001, ceiling: 1001 }
+}
+
+test "a new stray narrows its own side, if it's inside" {
+  var gap = around_array
+  gap.include(Int.min_value(), Int.max_value())
+  for key in [-50, -70] { gap.exclude(key, true) }
+  expect gap == Gap { floor: -50, ceiling: Int.max_value() }
+  for key in [500, 700] { gap.exclude(key, false) }
+  expect gap == Gap { floor: -50, ceiling: 500 }
+}
+
 const points: List<Int> = [
   Int.min_value(),
   Int.min_value() + 1,
   -2,
   -1,
   0,
-  1,
-  2,
-  9,
+  127,
+  128,
+  129,
   Int.max_value() - 1,
   Int.max_value(),
 ]
 
 type Point = Int where 0 <= it < 10
-type Step = store(Point) | remove(Point, Point, Size)
+type Step = store(Point) | remove(Point, Point)
 
-test "trimming a range never loses a key" (steps: List<Step>) {
-  var gap = no_gap, stored = Set.of(points)
+test "it never has a stray" (steps: List<Step>) {
+  var gap = around_array, strays = Set.of(points.filter(key => key < 0 or key > 127))
   for step in steps {
     match step {
-      :store(at) => {
-        gap.exclude(points[at])
-        _ = stored.add(points[at])
+      :store(at) => if points[at] < 0 or points[at] > 127 {
+        gap.exclude(points[at], points[at] < 0)
+        _ = strays.add(points[at])
       }
-      :remove(from, to, map_size) => {
-        gap.include(points[from], points[to], map_size)
-        stored.retain(key => key < points[from] or key > points[to])
-      }
-    }
-
-    for first in points {
-      for last in points {
-        (low, high) = gap.trim(first, last) else (1, 0)
-        expect stored.all(key => (low <= key <= high) == (first <= key <= last))
+      :remove(from, to) => {
+        gap.include(points[from], points[to])
+        strays.retain(key => key < points[from] or key > points[to])
       }
     }
-  }
-}
 
-test "a rising cutoff is remembered past short removals elsewhere, and past a stale gap" {
-  var gap = no_gap
-  gap.include(Int.min_value(), -1_000_000, 10_000)
-  gap.include(0, 50_000, 10_000)
-  gap.include(70_000, 71_000, 10_000)
-  expect gap.trim(0, 51_000) == (50_001, 51_000)
-  gap.include(0, 51_000, 10_000)
-  gap.exclude(50_990)
-  expect gap.trim(0, 52_000) == (50_990, 52_000) and gap.trim(5, 6) is none
-}
-
-test "short removals elsewhere never add up to displace a cutoff that keeps rising" {
-  var gap = no_gap
-  for cutoff in 50_000..50_100 {
-    gap.include(0, cutoff, 10_000)
-    gap.include(70_000, 71_000, 10_000)
-    expect gap.trim(0, cutoff + 1) == (cutoff + 1, cutoff + 1)
+    expect strays.all(key => if key < 0 { key <= gap.floor } else { key >= gap.ceiling })
   }
 }

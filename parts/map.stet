@@ -8,7 +8,7 @@
 import ./blocks { Span, block_of, end_of_blocks, first_key, lowest_block, no_blocks }
 import ./census
 import ./direct { Direct }
-import ./gap { Gap, no_gap }
+import ./gap { Gap }
 import ./index { Index }
 import ./keys { Keys }
 import ./moves
@@ -34,8 +34,8 @@ pub type HalfMap<V: Owned + Copy> {
   // How many of the strays are below the array. The rest are above it, and a range needn't search a
   // side that has none.
   strays_below: Size = 0,
-  // A range that's known to have no keys, in either part.
-  gap: Gap = no_gap,
+  // Nor need it search the part of a side that's in this gap.
+  gap: Gap = Gap.around(no_blocks),
   // Where the densest stretch was when the keys were last counted, to tell which way it's growing.
   densest: Span = no_blocks,
   // The map needs more room when a key would take the hash table past this many.
@@ -45,7 +45,7 @@ pub type HalfMap<V: Owned + Copy> {
 }
   claim moves.are_apart(@direct, @strays) and moves.is_indexed(@strays, @index)
   claim @strays_below == @strays.layout().count_below(64 * @direct.span.first)
-  claim every key: Int { not (@gap.contains(key) and @keys().has(key)) }
+  claim @gap.holds(@strays.layout(), @direct.span)
   // The size is the number of keys that a lookup finds.
   claim @size == @count(Int.min_value(), Int.max_value())
   // A range is made direct only if more than half of it is occupied.
@@ -95,18 +95,17 @@ pub inline fn HalfMap.put(edit self, key: Int, take value: V) -> ignorable V? {
   if @direct.offset_of(key) is some(offset) {
     @direct.prefetch(offset)
     if @direct.is_present(offset) { return replace(edit @direct.value_at(offset), value) }
-    if not @gap.has(key) {
-      @direct.add_at(offset, value)
-      @size += 1
-      proof @keys().differs_at((old self).keys(), key)
-      return none
-    }
-  } else if @strays.size < @stray_limit and not @direct.covers(key) and not @gap.has(key) {
+    @direct.add_at(offset, value)
+    @size += 1
+    proof @keys().differs_at((old self).keys(), key)
+    return none
+  } else if @strays.size < @stray_limit and not @direct.covers(key) {
     if @strays.vacancy_for(key) is some(vacancy) {
       @strays.add_at(vacancy, key, value)
       @index.toggle(key)
       proof @keys().differs_below((old self).keys(), key)
       @strays_below += Int(@direct.is_above(key))
+      @gap.exclude(key, @direct.is_above(key))
       @size += 1
       proof @keys().differs_at((old self).keys(), key)
       return none
@@ -128,8 +127,11 @@ simd fn HalfMap.put_slowly(edit self, key: Int, take value: V) -> V? {
   proof @keys().adds_up()
   spec before = @keys()
   moves.store(edit @direct, edit @strays, key, value, @blank)
-  if not @direct.covers(key) { @index.toggle(key) }
-  @gap.exclude(key)
+  if not @direct.covers(key) {
+    @index.toggle(key)
+    @gap.exclude(key, @direct.is_above(key))
+  }
+
   proof @keys().differs_below(before, key)
   @strays_below += Int(@direct.is_above(key))
   @size += 1
@@ -192,7 +194,7 @@ pub fn HalfMap.remove_between(edit self, first: Int, last: Int) -> ignorable Siz
 
   proof @keys().loses_a_range((old self).keys(), first, last)
   proof @keys().adds_up_losses((old self).keys(), low, high)
-  @gap.include(first, last, @size)
+  @gap.include(first, last)
   @size -= removed
   removed
 }
@@ -263,11 +265,11 @@ fn HalfMap.trim(self, first: Int, last: Int) -> (Int, Int)? {
     if @keys().has(key) { result is some((low, high)) and low <= key <= high }
   }
 
-  var (low, high) = try @gap.trim(first, last)
+  var (low, high) = (first, last)
   span = @direct.span
   proof @strays.layout().counts_each_side(64 * span.first)
-  if @strays_below == 0 { low = max(low, first_key(span.first)) }
-  if @strays_below == @strays.size and block_of(high) >= span.end {
+  if @strays_below == 0 or low > @gap.floor { low = max(low, first_key(span.first)) }
+  if (@strays_below == @strays.size or high < @gap.ceiling) and block_of(high) >= span.end {
     if block_of(low) >= span.end { return none }
     high = first_key(span.end) - 1
   }
@@ -310,6 +312,7 @@ fn HalfMap.move_keys(edit self, tallies: [Tally], span: Span, spare: Size) {
     left = @size - ranges.keys_in(tallies, span)
     moves.make_direct(edit @direct, edit @strays, edit @index, span, left, @blank)
     @strays_below = @strays.count_below(first_key(span.first))
+    @gap = Gap.around(span)
   }
 
   spec roomy = @strays.layout()

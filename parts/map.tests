@@ -265,12 +265,13 @@ test "an iterator can be copied, and its entries outlive it" {
 
 // The proofs say nothing about time, memory or the seed, so the rest of these are about those.
 
-test "after a rising cutoff, only the range past it is searched" {
-  var map = map_of(run(0, 3000) + run(1 << 40, 100, 1_000_000))
+test "after a rising cutoff, only the array is searched" {
+  var map = map_of(run(0, 3000) + run(-(1 << 40), 200, 1 << 34))
+  map.compact()
   for cutoff in 100..3000 by 100 {
-    map.remove_between(Int.min_value(), cutoff)
-    map.put(3000 + cutoff, "")
-    expect map.gap.trim(Int.min_value(), cutoff + 100) == (cutoff + 1, cutoff + 100)
+    map.remove_between(-(1 << 39), cutoff)
+    map.put((1 << 50) + cutoff, "")
+    expect map.trim(-(1 << 39), cutoff + 100) == (0, cutoff + 100)
   }
 }
 
