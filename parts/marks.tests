@@ -35,3 +35,13 @@ test "a member is found across a million numbers in a few microseconds" {
     for from in 0..1000 { expect marks.next(from) == (1 << 20) - 1 }
   })
 }
+
+// That's an array of a billion keys, nearly all of which have been removed.
+test "the time to find a member doesn't grow with the distance to it" {
+  room = 1 << each(12, 18, 24)
+  var marks = Marks.new(room)
+  marks.add(room - 1)
+  tasks.isolated(limits: tasks.Limits { cpu: :total(1ms) }, () => {
+    for from in 0..1000 { expect marks.next(from) == room - 1 }
+  })
+}
