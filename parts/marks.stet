@@ -3,41 +3,46 @@
 pub type Marks {
   // There's a bit for each number.
   fine: List<u64> = [],
-  // There's a bit for each word of `fine`, which is set if that word has any set. So one word here
-  // stands for 4,096 numbers.
-  coarse: List<u64> = [],
+  // The positions of the words of `fine` that have any bit set, unless there's only one word.
+  coarse: Box<Marks>? = none,
 }
-  claim @fine.size <= 64 * @coarse.size
-  claim every at in 0..64 * @coarse.size {
-    is_set(@coarse, at) == (at < @fine.size and @fine[at] != 0)
+  claim if @coarse is some(coarse) {
+    @fine.size <= coarse.room()
+      and every at: Int { coarse.has(at) == (0 <= at < @fine.size and @fine[at] != 0) }
+  } else {
+    @fine.size <= 1
   }
 
 // Makes an empty set, with room for the numbers from 0 up to, but not including, `room`.
 pub fn Marks.new(room: Size) -> Marks {
+  decreases room
   claim result.room() >= room and every n: Int { not result.has(n) }
 
   words = room.ceil_div(64)
-  Marks { fine: List.filled(words, u64(0)), coarse: List.filled(words.ceil_div(64), u64(0)) }
+  Marks {
+    fine: List.filled(words, u64(0)),
+    coarse: if words > 1 { Box.of(Marks.new(words)) } else { none },
+  }
 }
 
 pub inline fn bit(n: Int) -> u64 { u64(1) << (n & 63) }
 
-internal inline fn Marks.add(edit self, n: Int) {
+internal fn Marks.add(edit self, n: Int) {
   proved require 0 <= n < @room()
   claim @room() == (old self).room()
   claim every other: Int { @has(other) == (other == n or (old self).has(other)) }
 
+  if @fine[n >> 6] == 0 and edit @coarse is some(coarse) { coarse.add(n >> 6) }
   @fine[n >> 6] |= bit(n)
-  @coarse[n >> 12] |= bit(n >> 6)
 }
 
-internal inline fn Marks.remove(edit self, n: Int) {
+internal fn Marks.remove(edit self, n: Int) {
   proved require 0 <= n < @room()
   claim @room() == (old self).room()
   claim every other: Int { @has(other) == (other != n and (old self).has(other)) }
 
   @fine[n >> 6] &= ~bit(n)
-  if @fine[n >> 6] == 0 { @coarse[n >> 12] &= ~bit(n >> 6) }
+  if @fine[n >> 6] == 0 and edit @coarse is some(coarse) { coarse.remove(n >> 6) }
 }
 
 // Returns the lowest member that's at least `from`.
@@ -46,22 +51,8 @@ internal fn Marks.next(self, from: Int) -> Int? {
   claim is_first_set(@fine, from, result)
 
   if next_in_word(@fine, from) is some(n) { return n }
-  word = try next_set(@coarse, (from >> 6) + 1)
+  word = try (try @coarse).next((from >> 6) + 1)
   next_in_word(@fine, 64 * word)
-}
-
-// Returns the first bit that's set, from this one to the end of the list.
-fn next_set(words: [u64], from: Int) -> Int? {
-  proved require from >= 0
-  claim is_first_set(words, from, result)
-
-  for word in from >> 6..words.size {
-    invariant every at in from..64 * word { not is_set(words, at) }
-
-    if next_in_word(words, max(from, 64 * word)) is some(at) { return at }
-  }
-
-  none
 }
 
 // Returns the first bit that's set, from this one to the end of its word.

@@ -1,6 +1,6 @@
 import tasks
 
-// These are at the edges of the words, on both levels.
+// These are at the edges of the words, on each level.
 const numbers: List<Int> = [0, 1, 63, 64, 127, 4095, 4096, 4160, 8191, 20_000]
 
 type Pick = Int where 0 <= it < 10
