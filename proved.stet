@@ -109,8 +109,8 @@ pub type Call =
 // No call on any map panics or runs forever. A new method needs a case here.
 //
 // This isn't a `must not panic` line in halfmap.stet, since each importer's release would then have
-// to prove the same of its own values, and fails to. The one recursion is the sort's, which drops
-// fewer bits at each level.
+// to prove the same of its own values, and fails to. The only recursions are down the levels of the
+// index and of the array's marks.
 pub fn make_any_call(edit map: HalfMap<Int>, call: Call) {
   claim never panics except ["deep recursion"]
   claim terminates

@@ -8,7 +8,7 @@
 // A reader can't tidy up, so it's the writers that keep removed keys from piling up. Below the
 // root, a leaf always has at least 32 keys, and a branch has more keys under it than its log can
 // cancel.
-import ./logs { cancel_pairs, copy_between, is_odd }
+import ./logs { cancel_pairs, copy_between, cut_between, has_gained, is_ascending, is_odd }
 
 // How many toggles a branch or the root takes before it's settled.
 const batch_size = 128
@@ -18,6 +18,7 @@ const most_keys = 256
 const most_children = 32
 
 pub type Index { root: Node }
+  claim @root.first == Int.min_value() and @root.last == Int.max_value()
 
 // The part of the index for the keys from `first` to `last`, inclusive.
 type Node {
@@ -28,26 +29,43 @@ type Node {
   sorted: Size = 0,
   // These divide the node's range between them. A leaf has none.
   children: List<Node> = [],
+  // All leaves are equally deep, so neighbors can be joined.
+  level: ProofOnly<Height> = proof_only(Height { levels: 0 }),
 }
+  claim @first <= @last and every key in @log { @first <= key <= @last }
+  claim @sorted <= @log.size and is_ascending(@log[..@sorted])
+  claim are_in_line(@children, @first, @last)
+  claim @level.levels >= 0 and (@level.levels == 0) == @children.is_empty()
+  claim every child in @children { child.level.levels == @level.levels - 1 }
 
 pub fn Index.new() -> Index {
+  claim every key: Int { not result.has(key) }
+
   Index { root: Node { first: Int.min_value(), last: Int.max_value() } }
 }
 
 // Adds a key that's absent, or removes one that's present.
 pub inline fn Index.toggle(edit self, key: Int) {
+  claim every other: Int { @has(other) == ((old self).has(other) != (other == key)) }
+
   @root.log.push(key)
   if @root.log.size - @root.sorted >= batch_size { @settle() }
 }
 
 simd fn Index.settle(edit self) {
+  claim every key: Int { @has(key) == (old self).has(key) }
+
   @root.settle()
   @fit_height()
 }
 
 // Puts the next few keys from `first` to `last` in `keys`, in ascending order. It returns how far
 // it has looked, and there may be no keys up to there.
-pub fn Index.read(self, first: Int, last: Int, edit keys: List<Int>) -> Int {
+internal fn Index.read(self, first: Int, last: Int, edit keys: List<Int>) -> Int {
+  proved require first <= last
+  claim first <= result <= last and is_ascending(keys)
+  claim every key: Int { keys.has(key) == (first <= key <= result and @has(key)) }
+
   keys.clear()
   end = @root.gather(first, last, edit keys)
   cancel_pairs(edit keys)
@@ -57,6 +75,13 @@ pub fn Index.read(self, first: Int, last: Int, edit keys: List<Int>) -> Int {
 // Removes the keys from `first` to `last`, inclusive. It returns them in any order, with repeats,
 // and along with some that were removed earlier.
 pub fn Index.remove_between(edit self, first: Int, last: Int) -> List<Int> {
+  claim every key: Int {
+    @has(key) == ((old self).has(key) and not (first <= key <= last))
+  }
+
+  claim every key in result { first <= key <= last }
+  claim every key in first..=last { not (old self).has(key) or result.has(key) }
+
   var removed = List<Int>()
   @root.cut(first, last, edit removed)
   @fit_height()
@@ -65,13 +90,20 @@ pub fn Index.remove_between(edit self, first: Int, last: Int) -> List<Int> {
 
 // Drops every trace of the keys that were removed, and releases spare memory.
 pub fn Index.compact(edit self) {
+  claim every key: Int { @has(key) == (old self).has(key) }
+
   @root.compact()
   @fit_height()
 }
 
 // Drops the levels that have only one node, or adds one above a root that's too large.
 fn Index.fit_height(edit self) {
+  claim every key: Int { @has(key) == (old self).has(key) }
+
   while @root.children.size == 1 {
+    invariant every key: Int { @has(key) == (old self).has(key) }
+    decreases @root.height()
+
     var Node { log, children, .. } = replace(edit self, Index.new()).root
     var child = children.remove(0)
     child.log.append(log)
@@ -82,7 +114,13 @@ fn Index.fit_height(edit self) {
   if @root.is_large() {
     var low = replace(edit self, Index.new()).root
     high = low.split()
-    @root.children = [low, high]
+    spec level = Height { levels: low.height() + 1 }
+    @root = Node {
+      first: low.first,
+      last: high.last,
+      children: [low, high],
+      level: proof_only(level),
+    }
   }
 }
 
@@ -102,12 +140,20 @@ fn Node.room(self) -> Int {
 }
 
 inline fn Node.child_for(self, key: Int) -> Int {
+  claim 0 <= result <= @children.size
+  claim every at, child in @children { (at < result) == (child.last < key) }
+
   @children.partition_point(child => child.last < key)
 }
 
 // Appends what the logs have from `first` to `last`, or to the end of the leaf for `first` if
 // that's sooner. Returns where it stopped.
 simd fn Node.gather(self, first: Int, last: Int, edit keys: List<Int>) -> Int {
+  proved require @first <= first <= min(last, @last) and keys.is_empty()
+  decreases @height()
+  claim first <= result <= min(last, @last)
+  claim every key: Int { is_odd(keys, key) == (first <= key <= result and @has(key)) }
+
   end = if @is_leaf() {
     min(last, @last)
   } else {
@@ -120,34 +166,54 @@ simd fn Node.gather(self, first: Int, last: Int, edit keys: List<Int>) -> Int {
 
 // Leaves a leaf's log with just its keys, or passes a branch's down to its children.
 simd fn Node.settle(edit self) {
+  decreases (@height(), 1)
+  claim @has_shape_of(old self) and @has_keys_of(old self)
+
   cancel_pairs(edit @log)
-  if @is_leaf() {
-    @log.shrink_to_fit()
-    @sorted = @log.size
-    return
-  }
+  @sorted = @log.size
+  if @is_leaf() { return @log.shrink_to_fit() }
 
   for child in @children { child.log.prefetch(child.log.size) }
   var start = 0
-  for edit child in @children {
+  spec before = @children
+  for at, edit child in @children {
+    invariant @children.size == before.size and 0 <= start <= @log.size
+    invariant every n, key in @log { (n < start) == (at > 0 and key <= before[at - 1].last) }
+    invariant every n in at..before.size { identical(@children[n], before[n]) }
+    invariant every n in 0..at {
+      @children[n].has_shape_of(before[n]) and @children[n].has_taken(@log, before[n])
+    }
+
     var end = start
     while end < @log.size and @log[end] <= child.last { end += 1 }
+    proof logs.slices_a_range(@log, start, end, child.first, child.last)
     if end == start { continue }
     child.log.reserve_exact(max(child.room(), end - start))
     child.log.extend(@log[start..end])
+    prove child.has_taken(@log, before[at])
     if child.room() <= 0 { child.settle() }
     start = end
   }
 
   @log.clear()
   @sorted = 0
+  prove every key: Int { @has(key) == (old self).has(key) } by {
+    has_one_for(before, @first, @last, key)
+  }
+
   @rebalance()
 }
 
 // Joins each child that's too small to a neighbor, and then splits those that are too large.
 fn Node.rebalance(edit self) {
+  decreases (@height(), 0)
+  claim @has_shape_of(old self) and @has_keys_of(old self)
+
   var at = 0
   while at < @children.size and @children.size > 1 {
+    invariant at >= 0 and @has_shape_of(old self) and @has_keys_of(old self)
+    decreases 2 * @children.size - at
+
     if @children[at].is_small() {
       at = min(at, @children.size - 2)
       high = @children.remove(at + 1)
@@ -168,6 +234,10 @@ fn Node.rebalance(edit self) {
 
 // Takes over the node that comes next.
 fn Node.join(edit self, take high: Node) {
+  proved require @last + 1 == high.first and @height() == high.height()
+  claim @first == old @first and @last == high.last and @height() == high.height()
+  claim every key: Int { @has(key) == ((old self).has(key) or high.has(key)) }
+
   Node { last, log, children, .. } = take high
   @last = last
   @log.append(log)
@@ -176,11 +246,24 @@ fn Node.join(edit self, take high: Node) {
 
 // Gives up the upper half, as a new node.
 fn Node.split(edit self) -> Node {
+  proved require @is_large()
+  claim @first == old @first and @last + 1 == result.first and result.last == old @last
+  claim @height() == (old self).height() and result.height() == @height()
+  claim every key: Int { (old self).has(key) == (@has(key) or result.has(key)) }
+
   half = @children.size / 2
   first = if @is_leaf() { @log[@sorted / 2] } else { @children[half].first }
   cancel_pairs(edit @log)
   log = @log.split_off(@log.partition_point(key => key < first))
-  high = Node { first, last: @last, sorted: log.size, log, children: @children.split_off(half) }
+  high = Node {
+    first,
+    last: @last,
+    sorted: log.size,
+    log,
+    children: @children.split_off(half),
+    level: @level,
+  }
+
   (@last, @sorted) = (first - 1, @log.size)
   @log.shrink_to_fit()
   @children.shrink_to_fit()
@@ -189,25 +272,45 @@ fn Node.split(edit self) -> Node {
 
 // Moves what the logs have from `first` to `last` to `removed`.
 simd fn Node.cut(edit self, first: Int, last: Int, edit removed: List<Int>) {
+  decreases @height()
+  claim @has_shape_of(old self) and @lacks(first, last, old self)
+  claim has_gained(removed, old removed, first, last)
+  claim every key in first..=last { not (old self).has(key) or removed.has(key) }
+
   size_before = removed.size
+  spec before = @children
   for at in @child_for(first)..@children.size {
+    invariant @children.size == before.size and has_gained(removed, old removed, first, last)
+    invariant every n in at..before.size { identical(@children[n], before[n]) }
+    invariant every n in 0..at {
+      @children[n].has_shape_of(before[n]) and @children[n].lacks(first, last, before[n])
+    }
+
+    invariant every n in 0..at {
+      every key in first..=last { not before[n].has(key) or removed.has(key) }
+    }
+
     edit child = @children[at]
     if child.first > last { break }
     child.cut(first, last, edit removed)
     if child.room() <= 0 { child.settle() }
   }
 
-  if removed.size > size_before { @rebalance() }
-  count = copy_between(@log, first, last, edit removed)
-  if count == @log.size {
-    (@log, @sorted) = ([], 0)
-  } else if count > 0 {
-    @sorted -= @log[..@sorted].count(key => first <= key <= last)
-    @log.retain(key => key < first or key > last)
+  prove every n, child in @children {
+    child.has_shape_of(before[n]) and child.lacks(first, last, before[n])
   }
+
+  prove every key in first..=last { not before.any(child => child.has(key)) or removed.has(key) }
+  has_shrunk = removed.size > size_before
+  cut_between(edit @log, edit @sorted, first, last, edit removed)
+  prove @lacks(first, last, old self)
+  if has_shrunk { @rebalance() }
 }
 
 fn Node.compact(edit self) {
+  decreases @height()
+  claim @has_shape_of(old self) and @has_keys_of(old self)
+
   @settle()
   for edit child in @children { child.compact() }
   @rebalance()
@@ -220,5 +323,52 @@ fn Node.compact(edit self) {
 pub spec fn Index.has(self, key: Int) -> Bool { @root.has(key) }
 
 spec fn Node.has(self, key: Int) -> Bool {
+  claim if result { @first <= key <= @last }
+
   is_odd(@log, key) != @children.any(child => child.has(key))
+}
+
+// A leaf's is 0. It's a spec type so that the number has no limit.
+spec data Height { levels: Int }
+
+spec fn Node.height(self) -> Int { @level.levels }
+
+// If there are any nodes, they divide the range between them, in order.
+spec fn are_in_line(nodes: [Node], first: Int, last: Int) -> Bool {
+  (nodes.is_empty() or (nodes[0].first == first and nodes[nodes.size - 1].last == last))
+    and (every at in 1..nodes.size { nodes[at - 1].last + 1 == nodes[at].first })
+    and every j in 0..nodes.size {
+      every i in 0..j { nodes[i].last < nodes[j].first }
+    }
+}
+
+spec fn Node.has_shape_of(self, before: Node) -> Bool {
+  @first == before.first and @last == before.last and @height() == before.height()
+}
+
+spec fn Node.has_keys_of(self, before: Node) -> Bool {
+  every key: Int { @has(key) == before.has(key) }
+}
+
+spec fn Node.has_taken(self, log: [Int], before: Node) -> Bool {
+  every key: Int {
+    @has(key) == (before.has(key) != (@first <= key <= @last and is_odd(log, key)))
+  }
+}
+
+spec fn Node.lacks(self, first: Int, last: Int, before: Node) -> Bool {
+  every key: Int {
+    @has(key) == (before.has(key) and not (first <= key <= last))
+  }
+}
+
+proof fn has_one_for(nodes: [Node], first: Int, last: Int, key: Int) {
+  require are_in_line(nodes, first, last), not nodes.is_empty()
+  claim if first <= key <= last {
+    any node in nodes { node.first <= key <= node.last }
+  }
+
+  if nodes.find_where(node => node.last >= key) is some(at) and first <= key {
+    prove nodes[at].first <= key
+  }
 }

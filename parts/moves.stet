@@ -3,6 +3,7 @@ import ./blocks { Span, first_key }
 import ./counting
 import ./direct { Direct, widest_span }
 import ./index { Index }
+import ./keys { Keys }
 import ./strays { Strays, keys_ahead }
 
 // Puts an absent key in the part where it belongs.
@@ -65,8 +66,19 @@ internal simd fn remove_strays<V: Owned + Copy>(
     below = strays.count_below(first_key(direct.span.first))
   } else {
     for at, key in keys {
+      invariant strays.is_valid() and below == strays.layout().count_below(middle)
+      invariant every other: Int {
+        identical(
+          strays.lookup(other),
+          if keys[..at].has(other) { none } else { (old strays).lookup(other) },
+        )
+      }
+
       if keys.get(at + keys_ahead) is some(later) { strays.prefetch_key(later) }
-      if strays.remove(key, blank) is not none { below -= Int(direct.is_above(key)) }
+      spec before = Keys.of(direct, strays)
+      removed = strays.remove(key, blank)
+      proof Keys.of(direct, strays).differs_below(before, key)
+      if removed is not none { below -= Int(direct.is_above(key)) }
     }
   }
 
