@@ -46,3 +46,40 @@ test "clearing releases the memory" {
     map
   })
 }
+
+// The hash table has 8,192 slots of 17 bytes for this many strays.
+const stray_count = 5000
+const table_bytes = 8192 * 17
+
+// Scatters numbers over all of Int, or spaces them out in order.
+fn stray_key(n: Int, is_scattered: Bool) -> Int {
+  if is_scattered { n *% 0x5851_f42d_4c95_7f2d } else { n * 1_000_000 }
+}
+
+test "a stray takes under 16 bytes beside its slot, however many have come and gone" {
+  (is_scattered, is_by_range) = (each(false, true), each(false, true))
+  replaced = each(0, 5 * stray_count)
+  expect_small(table_bytes + 16 * stray_count, () => {
+    var map = HalfMap<Int>.new(0)
+    for n in 0..stray_count + replaced {
+      map.put(stray_key(n, is_scattered), 0)
+      if n < stray_count { continue }
+      oldest = stray_key(n - stray_count, is_scattered)
+      if is_by_range { map.remove_between(oldest, oldest) } else { map.remove(oldest) }
+    }
+
+    map
+  })
+}
+
+test "compacting releases what removed strays took" {
+  is_scattered = each(false, true)
+  kept = each(0, 10, 700)
+  expect_small(35 * kept, () => {
+    var map = HalfMap<Int>.new(0)
+    for n in 0..stray_count { map.put(stray_key(n, is_scattered), 0) }
+    for n in kept..stray_count { map.remove(stray_key(n, is_scattered)) }
+    map.compact()
+    map
+  })
+}
