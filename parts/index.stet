@@ -17,6 +17,9 @@ const batch_size = 128
 const most_keys = 256
 const most_children = 32
 
+// A log grows by this many keys at a time, since doubling would waste memory.
+const log_step = 32
+
 pub type Index { root: Node }
   claim @root.first == Int.min_value() and @root.last == Int.max_value()
 
@@ -134,9 +137,9 @@ fn Node.is_small(self) -> Bool {
   if @is_leaf() { @sorted < most_keys / 4 } else { @children.size < most_children / 4 }
 }
 
-// How many more toggles the log takes before it's settled. A leaf's can't cancel half of its keys.
-fn Node.room(self) -> Int {
-  (if @is_leaf() { @sorted + @sorted / 2 } else { batch_size }) - @log.size
+// Whether it's time to settle the log. A leaf's toggles never get to cancel half of its keys.
+fn Node.is_full(self) -> Bool {
+  @log.size >= if @is_leaf() { @sorted + @sorted / 2 } else { batch_size }
 }
 
 inline fn Node.child_for(self, key: Int) -> Int {
@@ -188,10 +191,10 @@ simd fn Node.settle(edit self) {
     while end < @log.size and @log[end] <= child.last { end += 1 }
     proof logs.slices_a_range(@log, start, end, child.first, child.last)
     if end == start { continue }
-    child.log.reserve_exact(max(child.room(), end - start))
+    child.log.reserve_exact((child.log.size + end - start).round_up(log_step) - child.log.size)
     child.log.extend(@log[start..end])
     prove child.has_taken(@log, before[at])
-    if child.room() <= 0 { child.settle() }
+    if child.is_full() { child.settle() }
     start = end
   }
 
@@ -293,7 +296,7 @@ simd fn Node.cut(edit self, first: Int, last: Int, edit removed: List<Int>) {
     edit child = @children[at]
     if child.first > last { break }
     child.cut(first, last, edit removed)
-    if child.room() <= 0 { child.settle() }
+    if child.is_full() { child.settle() }
   }
 
   prove every n, child in @children {

@@ -13,7 +13,7 @@ fn Index.keys_between(self, first: Int, last: Int) -> List<Int> {
 // Checks the limits that the cost of a range depends on, and returns the node's height.
 fn Node.expect_balanced(self, is_root: Bool) -> Int {
   expect @log.size - @sorted < batch_size or @is_leaf() and not is_root
-  expect is_root or (@room() > 0 and not @is_small())
+  expect is_root or not (@is_full() or @is_small())
   expect @sorted <= 2 * most_keys and @children.size <= 2 * most_children and @children.size != 1
   heights = @children.map(child => child.expect_balanced(false))
   expect heights.min() == heights.max()
