@@ -170,6 +170,7 @@ simd fn Node.gather(self, first: Int, last: Int, edit keys: List<Int>) -> Int {
 // Leaves a leaf's log with just its keys, or passes a branch's down to its children.
 simd fn Node.settle(edit self) {
   decreases (@height(), 1)
+  claim terminates
   claim @has_shape_of(old self) and @has_keys_of(old self)
 
   cancel_pairs(edit @log)
@@ -276,6 +277,7 @@ fn Node.split(edit self) -> Node {
 // Moves what the logs have from `first` to `last` to `removed`.
 simd fn Node.cut(edit self, first: Int, last: Int, edit removed: List<Int>) {
   decreases @height()
+  claim terminates
   claim @has_shape_of(old self) and @lacks(first, last, old self)
   claim has_gained(removed, old removed, first, last)
   claim every key in first..=last { not (old self).has(key) or removed.has(key) }
@@ -312,6 +314,7 @@ simd fn Node.cut(edit self, first: Int, last: Int, edit removed: List<Int>) {
 
 fn Node.compact(edit self) {
   decreases @height()
+  claim terminates
   claim @has_shape_of(old self) and @has_keys_of(old self)
 
   @settle()
