@@ -1,0 +1,128 @@
+// Times the work on strays, in nanoseconds per key or per call. Each figure is the best of five
+// runs. The argument is the number of strays, which is a million by default.
+import halfmap { HalfMap }
+import random
+
+type BadCount {}
+
+BadCount is Shown {
+  fn text(self) -> Text { "the number of strays has to be at least 10,000" }
+}
+
+const runs = 5
+
+type Shape = scattered | timestamps | second_series
+
+// Returns twice `count` keys, so that the later ones can replace the earlier ones.
+fn make_keys(shape: Shape, count: Int) -> List<Int> {
+  var rng = random.new(1)
+  List.filled_by(2 * count, n => match shape {
+    :scattered => rng.below(1 << 62)
+    :timestamps => n * 1_000_000
+    :second_series => 9_000_000_000 + n
+  })
+}
+
+// A second series only stays hashed beside a longer one, which this puts below 0.
+fn empty_of_strays(shape: Shape, count: Int) -> HalfMap<Int> {
+  var map = HalfMap<Int>.new(0)
+  if shape == :second_series {
+    for key in -2 * count..0 { map.put(key, 0) }
+    map.compact()
+  }
+
+  map
+}
+
+// Returns the nanoseconds for each of `count` things that `work` does to a copy of the map.
+fn time(map: HalfMap<Int>, count: Int, work: fn(edit HalfMap<Int>) -> Int) -> Text {
+  var best = F64.infinity(), answers = Set<Int>()
+  for _ in 0..runs {
+    var changed = copy map
+    start = Clock.monotonic()
+    answer = work(edit changed)
+    best = min(best, (Clock.monotonic() - start).float_seconds() * 1e9 / F64(count))
+    answers.add(answer +% changed.size)
+  }
+
+  if answers.size > 1 { panic("the runs' answers differ") }
+  best.to_fixed(1)
+}
+
+fn read_from(map: HalfMap<Int>, first: Int, limit: Int) -> Int {
+  var total = 0, count = 0
+  for (key, value) in map.between(first, Int.max_value()) {
+    total = total *% 3 +% key +% value
+    count += 1
+    if count == limit { break }
+  }
+
+  total
+}
+
+fn time_shape(shape: Shape, count: Int) -> List<Text> {
+  all = make_keys(shape, count)
+  (keys, later) = (all[..count], all[count..])
+  sorted = keys.sorted()
+  var shuffled = copy keys, rng = random.new(2)
+  rng.shuffle(edit shuffled)
+
+  empty = empty_of_strays(shape, count)
+  var full = copy empty
+  for key in keys { full.put(key, 1) }
+  calls = count / 1000
+  [
+    time(empty, count, (edit map) => keys.count(key => map.put(key, 1) is none)),
+    time(full, count, (edit map) => shuffled.sum(key => map.get(key) else 0)),
+    time(full, count, (edit map) => keys.sum(key => map.remove(key) else 0)),
+    time(full, count, (edit map) => shuffled.sum(key => map.remove(key) else 0)),
+    time(full, count, (edit map) => {
+      for n, key in later {
+        map.remove(keys[n])
+        map.put(key, 1)
+      }
+
+      0
+    }),
+    time(full, count, (edit map) => read_from(map, 0, count)),
+    time(full, count, (edit map) => map.remove_between(0, Int.max_value())),
+    time(full, calls, (edit map) => shuffled[..calls].sum(key => read_from(map, key, 50) & 255)),
+    time(full, calls, (edit map) => {
+      for _ in 0..calls {
+        var entries = map.between(0, Int.max_value())
+        key = (entries.next() else panic("there are strays left")).0
+        map.remove(key)
+      }
+
+      0
+    }),
+    time(full, calls, (edit map) => {
+      for n in 0..calls { map.remove_between(0, sorted[100 * n + 99]) }
+      0
+    }),
+  ]
+}
+
+fn main() {
+  count = if Env.args() is [given] { given.to_int() else fail BadCount {} } else { 1_000_000 }
+  if count < 10_000 { fail BadCount {} }
+
+  jobs = [
+    "put",
+    "look up",
+    "remove, oldest first",
+    "remove, shuffled",
+    "remove and put",
+    "iterate",
+    "remove as one range",
+    "read 50, per call",
+    "take lowest, per call",
+    "expire 100, per call",
+  ]
+
+  columns = Shape.all.map(shape => time_shape(shape, count))
+  Console.print("".pad_end(22) + Shape.all.map(shape => shape.name.pad_start(15)).join(""))
+  for row, job in jobs {
+    Console.print(job.pad_end(22) + columns.map(cells => cells[row].pad_start(15)).join(""))
+  }
+}
