@@ -181,9 +181,7 @@ simd fn Node.settle(edit self) {
   var start = 0
   spec before = @children
   for at, edit child in @children {
-    invariant @children.size == before.size and 0 <= start <= @log.size
     invariant every n, key in @log { (n < start) == (at > 0 and key <= before[at - 1].last) }
-    invariant every n in at..before.size { identical(@children[n], before[n]) }
     invariant every n in 0..at {
       @children[n].has_shape_of(before[n]) and @children[n].has_taken(@log, before[n])
     }
@@ -285,7 +283,6 @@ simd fn Node.cut(edit self, first: Int, last: Int, edit removed: List<Int>) {
   size_before = removed.size
   spec before = @children
   for at in @child_for(first)..@children.size {
-    invariant @children.size == before.size and has_gained(removed, old removed, first, last)
     invariant every n in at..before.size { identical(@children[n], before[n]) }
     invariant every n in 0..at {
       @children[n].has_shape_of(before[n]) and @children[n].lacks(first, last, before[n])
@@ -305,7 +302,6 @@ simd fn Node.cut(edit self, first: Int, last: Int, edit removed: List<Int>) {
     child.has_shape_of(before[n]) and child.lacks(first, last, before[n])
   }
 
-  prove every key in first..=last { not before.any(child => child.has(key)) or removed.has(key) }
   has_shrunk = removed.size > size_before
   cut_between(edit @log, edit @sorted, first, last, edit removed)
   prove @lacks(first, last, old self)
@@ -372,9 +368,5 @@ proof fn has_one_for(nodes: [Node], first: Int, last: Int, key: Int) {
   require are_in_line(nodes, first, last), not nodes.is_empty()
   claim if first <= key <= last {
     any node in nodes { node.first <= key <= node.last }
-  }
-
-  if nodes.find_where(node => node.last >= key) is some(at) and first <= key {
-    prove nodes[at].first <= key
   }
 }

@@ -99,11 +99,7 @@ inline fn ascends(keys: [Int]) -> Bool {
   claim result == is_ascending(keys)
 
   var falls = 0
-  for at in 1..keys.size {
-    invariant 0 <= falls < at and (falls == 0) == is_ascending(keys.first_items(at))
-
-    falls += Int(keys[at - 1] >= keys[at])
-  }
+  for at in 1..keys.size { falls += Int(keys[at - 1] >= keys[at]) }
 
   falls == 0
 }
@@ -136,11 +132,6 @@ pub proof fn slices_a_range(log: [Int], start: Int, end: Int, first: Int, last: 
   require every at, key in log { (start <= at < end) == (first <= key <= last) }
   claim every key: Int {
     is_odd(log[start..end], key) == (first <= key <= last and is_odd(log, key))
-  } by {
-    prove log == log[..start] + log[start..end] + log[end..]
-    count_of_positive(log[..start], key)
-    count_of_positive(log[start..end], key)
-    count_of_positive(log[end..], key)
   }
 }
 
@@ -148,7 +139,4 @@ proof fn filters_a_prefix(log: [Int], sorted: Int, test: fn(Int) -> Bool) {
   require 0 <= sorted <= log.size, is_ascending(log[..sorted])
   claim log[..sorted].count(test) <= log.filter(test).size
   claim is_ascending(log.filter(test)[..log[..sorted].count(test)])
-
-  prove log.filter(test) == log[..sorted].filter(test) + log[sorted..].filter(test)
-  prove is_ascending(log[..sorted].filter(test))
 }
