@@ -1,6 +1,5 @@
 // Changes that involve both of a map's parts, such as moving keys between them.
 import ./blocks { Span, first_key }
-import ./counting
 import ./direct { Direct, widest_span }
 import ./index { Index }
 import ./keys { Keys }
