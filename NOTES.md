@@ -1,7 +1,10 @@
 # Notes
 
 ## Open questions about the spec
-None.
+- **Does "about three times as long" for putting or removing a stray apply to small maps too?** Here
+  it's taken to be at a million keys, where the ticket measured, and it's at most 2.5 times there.
+  With 20,000 scattered strays the hash table fits in the cache, and a removal takes about five times
+  as long as it did without the index: 36 ns against 7.
 
 ## Rules that must always hold
 1. A lookup returns the value that I last stored under that key, or nothing if I removed it. Moving
