@@ -1,10 +1,7 @@
 # Notes
 
 ## Open questions about the spec
-- **Does "about three times as long" for putting or removing a stray apply to small maps too?** Here
-  it's taken to be at a million keys, where the ticket measured, and it's at most 2.5 times there.
-  With 20,000 scattered strays the hash table fits in the cache, and a removal takes about five times
-  as long as it did without the index: 36 ns against 7.
+None.
 
 ## Rules that must always hold
 1. A lookup returns the value that I last stored under that key, or nothing if I removed it. Moving
@@ -13,7 +10,7 @@
    huge array. That holds each time that the range is chosen, and removals may thin it afterwards.
 3. Iteration gives every key once, in ascending order, including negative and extreme keys. Each
    comes with the value that a lookup finds, even if it was removed and put back, or moved between
-   the two parts.
+   the two parts. Reading downward gives exactly the same entries in reverse order, for any range.
 4. Removing a range removes every key in it, and no other.
 5. Any Int works as a key or as the end of a range, and none makes the map panic.
 6. My densest run of nearly consecutive keys is in the array once the map has next needed room,
@@ -23,7 +20,15 @@
    map, however my keys are distributed and whatever I did before. The rest costs no more than the
    square of the logarithm of the map's size. That may be an average over my calls, but repeating a
    read never repeats a large cost, and an iterator that I drop early only pays for what it gave.
-8. A map whose keys come and go doesn't keep growing.
+   It covers both directions, the lowest, highest and nearest entries, and taking from an end.
+8. A map whose keys come and go doesn't keep growing, and that includes a queue or a stack.
+9. The lowest, highest or nearest entry is the true one. No key lies nearer on that side, its value
+   is what a lookup finds, and I get nothing only if there's no such key. Any Int may be asked
+   about, and the search never wraps around.
+10. Taking from an end removes just the entry that it returns. The direct range doesn't move, and
+    the map lets go of the value.
+11. No answer depends on which part holds a key, on the order in which keys came, or on the seed. An
+    unused place in the array is never an entry, and a stored value that equals the blank always is.
 
 ## Other rules that a user would notice
 - The densest range is the one in which the keys that are present outnumber those that are absent by
@@ -39,3 +44,7 @@
   is the smallest of 6, 12, 24 and so on that allows that, whatever the seed. It only takes the memory
   for those keys as they come.
 - A range whose first key is above its last is empty, and isn't an error.
+- Descending takes at most about twice as long per key as ascending, in either part. Getting one entry
+  takes about as long as a new iterator's first, or less.
+- In a large map, the index makes putting or removing a stray take at most about three times as long.
+  That limit doesn't apply to small maps.
