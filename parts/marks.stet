@@ -1,4 +1,4 @@
-// A set of small numbers, which finds its next member quickly however far off that is.
+// A set of small numbers, which finds its next or previous member quickly however far off that is.
 
 pub type Marks {
   // There's a bit for each number.
@@ -66,6 +66,28 @@ inline fn next_in_word(words: [u64], from: Int) -> Int? {
   if bits == 0 { none } else { from + bits.trailing_zeros() }
 }
 
+// Returns the highest member that's at most `from`.
+internal fn Marks.previous(self, from: Int) -> Int? {
+  proved require from < @room()
+  claim is_last_set(@fine, from, result)
+
+  if from < 0 { return none }
+  if previous_in_word(@fine, from) is some(n) { return n }
+  word = try (try @coarse).previous((from >> 6) - 1)
+  previous_in_word(@fine, 64 * word + 63)
+}
+
+// Returns the last bit that's set, from the start of this one's word up to it.
+inline fn previous_in_word(words: [u64], from: Int) -> Int? {
+  spec start = 64 * (from / 64)
+  proved require 0 <= from < 64 * words.size
+  claim if result is some(at) { start <= at <= from and is_set(words, at) }
+  claim every at in (result else (start - 1)) + 1..=from { not is_set(words, at) }
+
+  bits = words[from >> 6] & (u64.max_value() >> (63 - (from & 63)))
+  if bits == 0 { none } else { (from & ~63) + bits.bit_width() - 1 }
+}
+
 // The claims above are written in terms of these, which are never compiled.
 
 pub spec fn Marks.room(self) -> Int { 64 * @fine.size }
@@ -79,4 +101,9 @@ pub spec fn is_set(words: [u64], at: Int) -> Bool {
 pub spec fn is_first_set(words: [u64], from: Int, found: Int?) -> Bool {
   (if found is some(at) { from <= at and is_set(words, at) })
     and every at in from..(found else (64 * words.size)) { not is_set(words, at) }
+}
+
+pub spec fn is_last_set(words: [u64], from: Int, found: Int?) -> Bool {
+  (if found is some(at) { at <= from and is_set(words, at) })
+    and every at in (found else -1) + 1..=from { not is_set(words, at) }
 }

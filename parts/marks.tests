@@ -6,7 +6,7 @@ const numbers: List<Int> = [0, 1, 63, 64, 127, 4095, 4096, 4160, 8191, 20_000]
 type Pick = Int where 0 <= it < 10
 type Step = add(Pick) | remove(Pick)
 
-test "it finds the next member, as a search of a plain Set does" (steps: List<Step>) {
+test "it finds the next and previous members, as a search of a plain Set does" (steps: List<Step>) {
   var marks = Marks.new(20_001), model = Set<Int>()
   for step in steps {
     match step {
@@ -22,6 +22,10 @@ test "it finds the next member, as a search of a plain Set does" (steps: List<St
 
     for from in numbers + numbers.map(n => n + 1) + [Int.max_value()] {
       expect marks.next(from) == model.keys().filter(n => n >= from).min()
+    }
+
+    for from in numbers + numbers.map(n => n - 1) + [Int.min_value()] {
+      expect marks.previous(from) == model.keys().filter(n => n <= from).max()
     }
   }
 }
@@ -43,5 +47,14 @@ test "the time to find a member doesn't grow with the distance to it" {
   marks.add(room - 1)
   tasks.isolated(limits: tasks.Limits { cpu: :total(1ms) }, () => {
     for from in 0..1000 { expect marks.next(from) == room - 1 }
+  })
+}
+
+test "nor does the time to find the previous member" {
+  room = 1 << each(12, 18, 24)
+  var marks = Marks.new(room)
+  marks.add(0)
+  tasks.isolated(limits: tasks.Limits { cpu: :total(1ms) }, () => {
+    for from in room - 1000..room { expect marks.previous(from) == 0 }
   })
 }
