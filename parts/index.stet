@@ -62,17 +62,17 @@ simd fn Index.settle(edit self) {
   @fit_height()
 }
 
-// Puts the next few keys from `first` to `last` in `keys`, in ascending order. It returns how far
-// it has looked, and there may be no keys up to there.
-internal fn Index.read(self, first: Int, last: Int, edit keys: List<Int>) -> Int {
-  proved require first <= last
-  claim first <= result <= last and is_ascending(keys)
-  claim every key: Int { keys.has(key) == (first <= key <= result and @has(key)) }
+// Looks at a short stretch of the range from `first` to `last` that includes `near`. It returns
+// that stretch's ends, and puts its keys in `keys`, in ascending order. There may be none.
+internal fn Index.read(self, first: Int, last: Int, near: Int, edit keys: List<Int>) -> (Int, Int) {
+  proved require first <= near <= last
+  claim first <= result.0 <= near <= result.1 <= last and is_ascending(keys)
+  claim every key: Int { keys.has(key) == (result.0 <= key <= result.1 and @has(key)) }
 
   keys.clear()
-  end = @root.gather(first, last, edit keys)
+  stretch = @root.gather(first, last, near, edit keys)
   cancel_pairs(edit keys)
-  end
+  stretch
 }
 
 // Removes the keys from `first` to `last`, inclusive. It returns them in any order, with repeats,
@@ -149,22 +149,24 @@ inline fn Node.child_for(self, key: Int) -> Int {
   @children.partition_point(child => child.last < key)
 }
 
-// Appends what the logs have from `first` to `last`, or to the end of the leaf for `first` if
-// that's sooner. Returns where it stopped.
-simd fn Node.gather(self, first: Int, last: Int, edit keys: List<Int>) -> Int {
-  proved require @first <= first <= min(last, @last) and keys.is_empty()
+// Appends what the logs have for the part of a range that's in the leaf for `near`, and returns the
+// ends of that part.
+simd fn Node.gather(self, first: Int, last: Int, near: Int, edit keys: List<Int>) -> (Int, Int) {
+  proved require max(first, @first) <= near <= min(last, @last) and keys.is_empty()
   decreases @height()
-  claim first <= result <= min(last, @last)
-  claim every key: Int { is_odd(keys, key) == (first <= key <= result and @has(key)) }
-
-  end = if @is_leaf() {
-    min(last, @last)
-  } else {
-    @children[@child_for(first)].gather(first, last, edit keys)
+  claim max(first, @first) <= result.0 <= near <= result.1 <= min(last, @last)
+  claim every key: Int {
+    is_odd(keys, key) == (result.0 <= key <= result.1 and @has(key))
   }
 
-  _ = copy_between(@log, first, end, edit keys)
-  end
+  (low, high) = if @is_leaf() {
+    (max(first, @first), min(last, @last))
+  } else {
+    @children[@child_for(near)].gather(first, last, near, edit keys)
+  }
+
+  _ = copy_between(@log, low, high, edit keys)
+  (low, high)
 }
 
 // Leaves a leaf's log with just its keys, or passes a branch's down to its children.

@@ -3,10 +3,21 @@ import random
 fn Index.keys_between(self, first: Int, last: Int) -> List<Int> {
   var all = List<Int>(), keys = List<Int>(), from = first
   loop {
-    end = @read(from, last, edit keys)
+    (_, end) = @read(from, last, from, edit keys)
     all.extend(keys)
     if end == last { return all }
     from = end + 1
+  }
+}
+
+// Returns the same keys, but reads them from the top down.
+fn Index.keys_from_the_top(self, first: Int, last: Int) -> List<Int> {
+  var all = List<Int>(), keys = List<Int>(), from = last
+  loop {
+    (start, _) = @read(first, from, from, edit keys)
+    all.extend(keys.reversed())
+    if start == first { return all.reversed() }
+    from = start - 1
   }
 }
 
@@ -89,6 +100,7 @@ test "it has the keys that a plain list has, and stays balanced" (seed: u64, ste
     _ = pair.index.root.expect_balanced(true)
     (low, high) = draw_range(edit rng)
     expect pair.index.keys_between(key_at(low), key_at(high)) == pair.keys(low, high)
+    expect pair.index.keys_from_the_top(key_at(low), key_at(high)) == pair.keys(low, high)
   }
 
   expect pair.index.keys_between(Int.min_value(), Int.max_value()) == pair.keys(0, key_count - 1)

@@ -154,7 +154,7 @@ fn Rest.search_strays(edit self, first: Int, last: Int) {
     and 0 <= @keys_to_search() < (old self).keys_to_search()
 
   @visited = 0
-  @pass(@index.read(first, last, edit @batch))
+  @pass(@index.read(first, last, first, edit @batch).1)
   for key in @batch.first_items(keys_ahead) { @strays.prefetch_key(key) }
 }
 
