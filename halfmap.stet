@@ -9,5 +9,5 @@ import ./parts/walk
 // A map from any Int to a V. Its methods and their claims are in parts/map.stet.
 pub type HalfMap<V: Owned + Copy> = map.HalfMap<V>
 
-// An iterator over keys and their values, in ascending order. It borrows the map.
+// An iterator over keys and their values, in ascending or descending order. It borrows the map.
 pub type Iter<V: Owned + Copy> = walk.Iter<V>

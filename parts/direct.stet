@@ -4,6 +4,7 @@
 // growing downward, and the end of it isn't stored until a key arrives there.
 import ./blocks { Block, Span, block_of, block_size, first_key, no_blocks }
 import ./counting { count_in }
+import ./direction { Direction }
 import ./marks { Marks, bit, is_set }
 
 part proofs/direct
@@ -88,6 +89,16 @@ internal fn Direct.next_block(self, from: Int) -> Int {
   claim from <= result and every key in 64 * from..64 * result { not @has(key) }
 
   if @occupied.next(from - @span.first) is some(rank) { @span.first + rank } else { @span.end }
+}
+
+// Returns the end of the highest block that has keys below `end`, or the span's start if there's
+// none.
+internal fn Direct.previous_end(self, end: Int) -> Int {
+  proved require @span.first <= end <= @span.end
+  claim result <= end and every key in 64 * result..64 * end { not @has(key) }
+
+  rank = @occupied.previous(end - 1 - @span.first) else return @span.first
+  @span.first + rank + 1
 }
 
 // The number of keys that are present in a block.
@@ -315,12 +326,13 @@ inline fn Direct.remove_offsets(edit self, low: Int, high: Int, blank: V) -> Int
 
 // One block, with a bit for each key that's yet to be visited, and the first key's in the lowest.
 pub type Cursor<V: Owned + Copy> {
+  // This is the block's highest key if it's read downward, so that `pop` is the same either way.
   first_key: Int,
   bits: u64,
   values: [V],
   flip: Int where 0 <= it < block_size,
 } where bits == 0 or values.size == block_size
-  claim @first_key % 64 == 0 and (@flip == 0 or @flip == 63)
+  claim (@first_key % 64 == 0 or @first_key.floor_mod(64) == 63) and (@flip == 0 or @flip == 63)
 
 pub inline fn Direct.empty_cursor(self) -> Cursor<V> {
   claim result.is_empty() and every key: Int { not result.has(key) }
@@ -329,9 +341,15 @@ pub inline fn Direct.empty_cursor(self) -> Cursor<V> {
 }
 
 // Makes a cursor over the keys of a stored block that are from `low` to `high`, if there are any.
-internal inline fn Direct.cursor(self, block: Block, low: Int, high: Int) -> Cursor<V>? {
+internal inline fn Direct.cursor(
+  self,
+  block: Block,
+  low: Int,
+  high: Int,
+  direction: Direction,
+) -> Cursor<V>? {
   proved require low >> 6 <= block <= high >> 6 and @is_stored(low) and @is_stored(high)
-  claim if result is some(cursor) { not cursor.is_empty() }
+  claim if result is some(cursor) { not cursor.is_empty() and cursor.direction() == direction }
   claim every key: Int {
     identical(
       if result is some(cursor) { cursor.lookup(key) } else { none },
@@ -350,13 +368,27 @@ internal inline fn Direct.cursor(self, block: Block, low: Int, high: Int) -> Cur
 
   if bits == 0 { return none }
 
-  if block + blocks_ahead <= block_of(high) {
-    ahead = @word_of(block + blocks_ahead) * block_size
+  later = if direction == :ascending { block + blocks_ahead } else { block - blocks_ahead }
+  if block_of(low) <= later <= block_of(high) {
+    ahead = @word_of(later) * block_size
     for offset in 0..block_size by 8 { @values.prefetch(ahead + offset) }
   }
 
   values = @values[word * block_size..(word + 1) * block_size]
-  Cursor { first_key: first_key(block), bits, values, flip: @flip & 63 }
+  cursor = Cursor { first_key: first_key(block), bits, values, flip: @flip & 63 }
+  if direction == :ascending { cursor } else { cursor.reversed() }
+}
+
+inline fn Cursor.reversed(self) -> Cursor<V> {
+  claim result.direction() != @direction() and result.is_empty() == @is_empty()
+  claim every key: Int { identical(result.lookup(key), @lookup(key)) }
+
+  Cursor {
+    first_key: @first_key ^ 63,
+    bits: @bits.reverse_bits(),
+    values: @values,
+    flip: @flip ^ 63,
+  }
 }
 
 inline fn Direct.in_key_order(self, bits: u64) -> u64 {
@@ -370,8 +402,8 @@ pub inline fn Cursor.is_empty(self) -> Bool { @bits == 0 }
 pub inline fn Cursor.pop(edit self) -> (Int, read V) {
   require not @is_empty()
   claim identical(some(result.1), (old self).lookup(result.0))
-  claim every key: Int {
-    if (old self).has(key) { key >= result.0 }
+  claim @direction() == (old self).direction() and every key: Int {
+    if (old self).has(key) { not @direction().precedes(key, result.0) }
   }
 
   claim every key: Int {
@@ -380,7 +412,7 @@ pub inline fn Cursor.pop(edit self) -> (Int, read V) {
 
   lane = @bits.trailing_zeros()
   @bits &= @bits - 1
-  (@first_key | lane, @values[lane ^ @flip])
+  (@first_key ^ lane, @values[lane ^ @flip])
 }
 
 // Makes the array cover another span. Any keys that are outside it are dropped.
@@ -528,10 +560,18 @@ pub spec fn Direct.lookup(self, key: Int) -> V? {
   if @has(key) { @values[@place(key)] } else { none }
 }
 
-pub spec fn Cursor.has(self, key: Int) -> Bool { has_bit(@bits, key - @first_key) }
+pub spec fn Cursor.direction(self) -> Direction {
+  if @first_key % 64 == 0 { :ascending } else { :descending }
+}
+
+spec fn Cursor.lane_of(self, key: Int) -> Int {
+  if @direction() == :ascending { key - @first_key } else { @first_key - key }
+}
+
+pub spec fn Cursor.has(self, key: Int) -> Bool { has_bit(@bits, @lane_of(key)) }
 
 pub spec fn Cursor.lookup(self, key: Int) -> V? {
-  lane = key - @first_key
+  lane = @lane_of(key)
   if @has(key) {
     @values[if @flip == 0 { lane } else { 63 - lane }]
   } else {

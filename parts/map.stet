@@ -8,6 +8,7 @@
 import ./blocks { Span, block_of, end_of_blocks, first_key, lowest_block, no_blocks }
 import ./census
 import ./direct { Direct }
+import ./direction { Direction }
 import ./gap { Gap }
 import ./index { Index }
 import ./keys { Keys }
@@ -201,6 +202,7 @@ pub fn HalfMap.remove_between(edit self, first: Int, last: Int) -> ignorable Siz
 
 // Returns every key and its value, in ascending order, as in `for (key, value) in map.iter()`.
 pub fn HalfMap.iter(self) -> Iter<V> {
+  claim not result.is_descending()
   claim every key: Int { identical(result.lookup(key), @lookup(key)) }
 
   @between(Int.min_value(), Int.max_value())
@@ -208,12 +210,32 @@ pub fn HalfMap.iter(self) -> Iter<V> {
 
 // Like `iter`, for the keys from `first` to `last`, inclusive. There are none if `first > last`.
 pub fn HalfMap.between(self, first: Int, last: Int) -> Iter<V> {
-  claim every key: Int {
-    identical(result.lookup(key), if first <= key <= last { @lookup(key) } else { none })
-  }
+  claim not result.is_descending() and @is_range(result, first, last)
+
+  @read(first, last, :ascending)
+}
+
+// Like `iter`, in descending order.
+pub fn HalfMap.descending(self) -> Iter<V> {
+  claim result.is_descending()
+  claim every key: Int { identical(result.lookup(key), @lookup(key)) }
+
+  @descending_between(Int.min_value(), Int.max_value())
+}
+
+// Like `between`, in descending order. The lower end still comes first, so it starts at `last`, and
+// there are no keys if `first > last`.
+pub fn HalfMap.descending_between(self, first: Int, last: Int) -> Iter<V> {
+  claim result.is_descending() and @is_range(result, first, last)
+
+  @read(first, last, :descending)
+}
+
+inline fn HalfMap.read(self, first: Int, last: Int, direction: Direction) -> Iter<V> {
+  claim result.is_descending() == (direction == :descending) and @is_range(result, first, last)
 
   (low, high) = @trim(first, last) else (1, 0)
-  walk.between(@direct, @strays, @index, low, high)
+  walk.between(@direct, @strays, @index, low, high, direction)
 }
 
 // Removes every key, and releases the memory that they took.
@@ -354,6 +376,13 @@ pub spec fn HalfMap.has_same_entries(self, before: HalfMap<V>) -> Bool {
 pub spec fn HalfMap.is_update_of(self, before: HalfMap<V>, key: Int, value: V?) -> Bool {
   every other: Int {
     identical(@lookup(other), if other == key { value } else { before.lookup(other) })
+  }
+}
+
+// The iterator has yet to give just the entries from `first` to `last`, inclusive.
+pub spec fn HalfMap.is_range(self, entries: Iter<V>, first: Int, last: Int) -> Bool {
+  every key: Int {
+    identical(entries.lookup(key), if first <= key <= last { @lookup(key) } else { none })
   }
 }
 

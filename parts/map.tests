@@ -84,10 +84,11 @@ const extremes: List<Int> = [
   Int.max_value(),
 ]
 
-test "iteration is ascending, wherever the array is among the strays" {
+test "iteration is in order either way, wherever the array is among the strays" {
   dense = run(each(Int.min_value(), -5000, -100, 5000, Int.max_value() - 199), each(0, 200))
   keys = extremes.reversed() + dense
-  expect keys_of(map_of(keys).iter()) == Set.of(keys).keys().sorted()
+  (map, sorted) = (map_of(keys), Set.of(keys).keys().sorted())
+  expect keys_of(map.iter()) == sorted and keys_of(map.descending()) == sorted.reversed()
 }
 
 test "an empty map has nothing to visit" { expect map_of([]).iter().count() == 0 }
@@ -111,7 +112,9 @@ test "a range includes both of its ends" {
   all = keys_of(map.iter())
   for first in edges() {
     for last in edges() {
-      expect keys_of(map.between(first, last)) == all.filter(key => first <= key <= last)
+      inside = all.filter(key => first <= key <= last)
+      expect keys_of(map.between(first, last)) == inside
+      expect keys_of(map.descending_between(first, last)) == inside.reversed()
     }
   }
 }
@@ -238,9 +241,11 @@ test "a second series, an emptied stretch and scattered keys are all visited in 
   var map = map_of(keys)
   map.remove_between(1000, 2500)
   kept = keys.filter(key => key < 1000 or key > 2500).sorted()
-  expect keys_of(map.iter()) == kept
+  expect keys_of(map.iter()) == kept and keys_of(map.descending()) == kept.reversed()
   for first in [second + 1500, 900, 1500] {
     expect keys_of(map.between(first, Int.max_value())) == kept.filter(key => key >= first)
+    expect keys_of(map.descending_between(Int.min_value(), first))
+      == kept.filter(key => key <= first).reversed()
   }
 }
 

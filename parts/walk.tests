@@ -15,18 +15,19 @@ fn parts_with_stride(stride: Int) -> (Direct<Int>, Strays<Int>, Index) {
 
 test "no stray is searched for until the iterator gets to it" {
   (direct, strays, index) = parts_with_stride(1000)
-  var entries = between(direct, strays, index, 0, Int.max_value())
+  var entries = between(direct, strays, index, 0, Int.max_value(), :ascending)
   for key in 0..128 {
     expect (try entries.next()).0 == key and entries.rest.batch.is_empty()
   }
 }
 
 test "strays are read a few hundred at a time, however far apart they are" {
-  stride = each(1, 2, 1000)
+  (stride, direction) = (each(1, 2, 1000), each(Direction.all))
   (direct, strays, index) = parts_with_stride(stride)
-  var entries = between(direct, strays, index, 128, Int.max_value()), largest_batch = 0
+  var entries = between(direct, strays, index, 128, Int.max_value(), direction), largest_batch = 0
   for n in 0..5000 {
-    expect (try entries.next()).0 == 1000 + n * stride
+    expect (try entries.next()).0
+      == 1000 + stride * if direction == :ascending { n } else { 4999 - n }
     largest_batch = max(largest_batch, entries.rest.batch.size)
   }
 

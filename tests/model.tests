@@ -78,6 +78,8 @@ fn Pair.apply(edit self, step: Step) {
     :between(from, to) => {
       seen = @map.between(from.key(), to.key()).map(((key, value)) => (key, copy value))
       expect seen == @sorted_entries().filter(((key, _)) => from.key() <= key <= to.key())
+      downward = @map.descending_between(from.key(), to.key())
+      expect downward.map(((key, value)) => (key, copy value)) == seen.reversed()
     }
     :compact => {
       @map.compact()
@@ -100,6 +102,7 @@ fn Pair.sorted_entries(self) -> List<(Int, Text)> {
 
 fn Pair.expect_same_contents(self) {
   expect @map.iter().map(((key, value)) => (key, copy value)) == @sorted_entries()
+  expect @map.descending().map(((key, value)) => (key, copy value)) == @sorted_entries().reversed()
   for anchor in Anchor.all {
     for offset in 0..512 {
       expect @map.get(anchor.key + offset) == @model.get(anchor.key + offset)
@@ -174,6 +177,7 @@ test "it behaves like a Map with thousands of keys" (seed: u64) {
   expect model.all((key, value) => map.get(key) == value)
   sorted = model.map((key, value) => (key, value)).sorted()
   expect map.iter().map(((key, value)) => (key, copy value)) == sorted
+  expect map.descending().map(((key, value)) => (key, copy value)) == sorted.reversed()
 }
 
 fn values_of(map: HalfMap<Int>) -> List<Int> { map.iter().map(((_, value)) => copy value) }
