@@ -238,6 +238,51 @@ inline fn HalfMap.read(self, first: Int, last: Int, direction: Direction) -> Ite
   walk.between(@direct, @strays, @index, low, high, direction)
 }
 
+// Returns the lowest key and its value, or none if the map is empty. Like an iterator, this and the
+// next five calls lend the value, and don't copy it.
+pub fn HalfMap.lowest(self) -> (Int, read V)? {
+  claim @is_lowest_between(result, Int.min_value(), Int.max_value())
+
+  @at_or_above(Int.min_value())
+}
+
+// Returns the highest key and its value, or none if the map is empty.
+pub fn HalfMap.highest(self) -> (Int, read V)? {
+  claim @is_highest_between(result, Int.min_value(), Int.max_value())
+
+  @at_or_below(Int.max_value())
+}
+
+// Returns the entry with the highest key that's at most `number`, if there is one.
+pub fn HalfMap.at_or_below(self, number: Int) -> (Int, read V)? {
+  claim @is_highest_between(result, Int.min_value(), number)
+
+  var entries = @descending_between(Int.min_value(), number)
+  entries.next()
+}
+
+// Returns the entry with the highest key that's less than `number`, if there is one.
+pub fn HalfMap.below(self, number: Int) -> (Int, read V)? {
+  claim @is_highest_between(result, Int.min_value(), number - 1)
+
+  @at_or_below(try number.checked_sub(1))
+}
+
+// Returns the entry with the lowest key that's at least `number`, if there is one.
+pub fn HalfMap.at_or_above(self, number: Int) -> (Int, read V)? {
+  claim @is_lowest_between(result, number, Int.max_value())
+
+  var entries = @between(number, Int.max_value())
+  entries.next()
+}
+
+// Returns the entry with the lowest key that's greater than `number`, if there is one.
+pub fn HalfMap.above(self, number: Int) -> (Int, read V)? {
+  claim @is_lowest_between(result, number + 1, Int.max_value())
+
+  @at_or_above(try number.checked_add(1))
+}
+
 // Removes every key, and releases the memory that they took.
 pub fn HalfMap.clear(edit self) {
   claim every key: Int { @lookup(key) is none }
@@ -384,6 +429,24 @@ pub spec fn HalfMap.is_range(self, entries: Iter<V>, first: Int, last: Int) -> B
   every key: Int {
     identical(entries.lookup(key), if first <= key <= last { @lookup(key) } else { none })
   }
+}
+
+// It's the entry with the lowest key from `first` to `last`, inclusive, or none if there's no key.
+pub spec fn HalfMap.is_lowest_between(self, entry: (Int, V)?, first: Int, last: Int) -> Bool {
+  (key, value) = entry else return @has_none_between(first, last)
+  first <= key <= last
+    and identical(@lookup(key), some(value))
+    and @has_none_between(first, key - 1)
+}
+
+// It's the entry with the highest key from `first` to `last`, inclusive, or none if there's no key.
+pub spec fn HalfMap.is_highest_between(self, entry: (Int, V)?, first: Int, last: Int) -> Bool {
+  (key, value) = entry else return @has_none_between(first, last)
+  first <= key <= last and identical(@lookup(key), some(value)) and @has_none_between(key + 1, last)
+}
+
+pub spec fn HalfMap.has_none_between(self, first: Int, last: Int) -> Bool {
+  every key in first..=last { @lookup(key) is none }
 }
 
 // There's no direct range, or more than half of its keys are present.

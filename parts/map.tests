@@ -119,6 +119,26 @@ test "a range includes both of its ends" {
   }
 }
 
+fn key_of(entry: (Int, read Text)?) -> Int? {
+  (key, value) = try entry
+  expect value == "{key}"
+  key
+}
+
+test "the nearest key is found across the edges of blocks, of the array and of Int" {
+  var map = map_with_edges()
+  (first, last) = each((1, 0), (-64, 63), (-128, 127), (Int.min_value(), 0), (0, Int.max_value()))
+  map.remove_between(first, last)
+  all = keys_of(map.iter())
+  expect key_of(map.lowest()) == all.first() and key_of(map.highest()) == all.last()
+  for number in edges() {
+    expect key_of(map.at_or_below(number)) == all.filter(key => key <= number).max()
+    expect key_of(map.below(number)) == all.filter(key => key < number).max()
+    expect key_of(map.at_or_above(number)) == all.filter(key => key >= number).min()
+    expect key_of(map.above(number)) == all.filter(key => key > number).min()
+  }
+}
+
 test "removing a range removes its keys and no others" {
   whole = map_with_edges()
   all = keys_of(whole.iter())

@@ -36,6 +36,7 @@ type Step =
   | remove_run(Run)
   | remove_between(Spot, Spot)
   | between(Spot, Spot)
+  | nearest(Spot)
   | compact
 
 // Each value that's stored is a new one, so a stale value can't pass for the right one.
@@ -81,6 +82,7 @@ fn Pair.apply(edit self, step: Step) {
       downward = @map.descending_between(from.key(), to.key())
       expect downward.map(((key, value)) => (key, copy value)) == seen.reversed()
     }
+    :nearest(spot) => @expect_nearest(spot.key())
     :compact => {
       @map.compact()
       @layout.compact(@model)
@@ -89,6 +91,19 @@ fn Pair.apply(edit self, step: Step) {
   }
 
   expect @map.size == @model.size and @map.direct_range() == @layout.direct_range()
+}
+
+fn owned(entry: (Int, read Text)?) -> (Int, Text)? {
+  entry.map(((key, value)) => (key, copy value))
+}
+
+fn Pair.expect_nearest(self, number: Int) {
+  entries = @sorted_entries()
+  expect owned(@map.lowest()) == entries.first() and owned(@map.highest()) == entries.last()
+  expect owned(@map.at_or_below(number)) == entries.last_where(((key, _)) => key <= number)
+  expect owned(@map.below(number)) == entries.last_where(((key, _)) => key < number)
+  expect owned(@map.at_or_above(number)) == entries.first_where(((key, _)) => key >= number)
+  expect owned(@map.above(number)) == entries.first_where(((key, _)) => key > number)
 }
 
 fn Pair.expect_over_half(self) {
@@ -123,7 +138,7 @@ fn random_spot(edit rng: random.Rng) -> Spot {
 fn random_step(edit rng: random.Rng) -> Step {
   spot = random_spot(edit rng)
   run = Run { from: spot, stride: 1 + rng.below(3), is_descending: rng.below(2) == 0 }
-  match rng.below(12) {
+  match rng.below(13) {
     0 => :put(spot)
     1 => :get_or_insert(spot)
     2 => :remove(spot)
@@ -131,6 +146,7 @@ fn random_step(edit rng: random.Rng) -> Step {
     6..=7 => :remove_run(run)
     8 => :between(spot, random_spot(edit rng))
     9 => :remove_between(spot, random_spot(edit rng))
+    10 => :nearest(spot)
     else => :compact
   }
 }
