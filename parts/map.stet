@@ -283,6 +283,24 @@ pub fn HalfMap.above(self, number: Int) -> (Int, read V)? {
   @at_or_above(try number.checked_add(1))
 }
 
+// Removes the lowest key and returns it with its value, or returns none if the map is empty.
+pub fn HalfMap.take_lowest(edit self) -> ignorable (Int, V)? {
+  claim (old self).is_lowest_between(result, Int.min_value(), Int.max_value())
+  claim @lacks_just(result, old self) and @direct_range() == (old self).direct_range()
+
+  key = (try @lowest()).0
+  (key, @remove(key) else panic("the lowest key is present"))
+}
+
+// Removes the highest key and returns it with its value, or returns none if the map is empty.
+pub fn HalfMap.take_highest(edit self) -> ignorable (Int, V)? {
+  claim (old self).is_highest_between(result, Int.min_value(), Int.max_value())
+  claim @lacks_just(result, old self) and @direct_range() == (old self).direct_range()
+
+  key = (try @highest()).0
+  (key, @remove(key) else panic("the highest key is present"))
+}
+
 // Removes every key, and releases the memory that they took.
 pub fn HalfMap.clear(edit self) {
   claim every key: Int { @lookup(key) is none }
@@ -422,6 +440,12 @@ pub spec fn HalfMap.is_update_of(self, before: HalfMap<V>, key: Int, value: V?) 
   every other: Int {
     identical(@lookup(other), if other == key { value } else { before.lookup(other) })
   }
+}
+
+// This entry has gone, if there is one, and every other key is as it was.
+pub spec fn HalfMap.lacks_just(self, entry: (Int, V)?, before: HalfMap<V>) -> Bool {
+  (key, _) = entry else return @has_same_entries(before) and @size == before.size
+  @is_update_of(before, key, none) and @size == before.size - 1
 }
 
 // The iterator has yet to give just the entries from `first` to `last`, inclusive.

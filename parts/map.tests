@@ -312,6 +312,11 @@ test "expiring scattered keys removes just those" {
 test "no copy of a value stays behind, however its key was removed or moved" {
   var map = map_of(run(0, 300) + run(5000, 300, 1000) + run(-1_000_000, 3000))
   for key in [-1_000_000, 7, 6000] { map.remove(key) }
+  for _ in 0..5 {
+    map.take_lowest()
+    map.take_highest()
+  }
+
   for (first, last) in [(-999_000, -998_500), (10, 12), (100_000, 200_000)] {
     map.remove_between(first, last)
   }

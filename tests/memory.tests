@@ -83,3 +83,41 @@ test "compacting releases what removed strays took" {
     map
   })
 }
+
+// The keys rise or fall, and are consecutive or far apart. Those that pass through would take 160
+// kB.
+test "a queue or a stack doesn't keep growing" {
+  (is_queue, stride) = (each(false, true), each(1, -1, 1_000_000, -1_000_000))
+  tasks.isolated(limits: tasks.Limits { memory: 100_000 }, () => {
+    var map = HalfMap<Int>.new(0)
+    for n in -250..0 { map.put(n * stride, n) }
+    for start in 0..20_000 by 250 {
+      for n in start..start + 250 { map.put(n * stride, n) }
+      for n in 0..250 {
+        taken = if is_queue == (stride > 0) { map.take_lowest() } else { map.take_highest() }
+        expected = if is_queue { start - 250 + n } else { start + 249 - n }
+        expect taken == (expected * stride, expected)
+      }
+    }
+  })
+}
+
+test "a value isn't copied to be read or taken, in either part" {
+  key = each(7, 1 << 40)
+  tasks.isolated(limits: tasks.Limits { memory: 1_500_000 }, () => {
+    var map = HalfMap<List<u8>>.new([])
+    for n in 0..64 { map.put(n, []) }
+    map.compact()
+    map.remove_between(0, 63)
+    map.put(key, List.filled(1_000_000, u8(1)))
+    for (_, value) in map.descending() { expect value.size == 1_000_000 }
+    nearest = [map.at_or_below(key), map.below(key + 1), map.at_or_above(key), map.above(key - 1)]
+    for entry in nearest[..] + [map.lowest(), map.highest()] {
+      expect entry is some((_, value)) and value.size == 1_000_000
+    }
+
+    (_, value) = map.take_lowest() else panic("there's one entry")
+    map.put(key, value)
+    expect map.take_highest() is some((_, taken)) and taken.size == 1_000_000
+  })
+}

@@ -37,6 +37,8 @@ type Step =
   | remove_between(Spot, Spot)
   | between(Spot, Spot)
   | nearest(Spot)
+  | take_lowest
+  | take_highest
   | compact
 
 // Each value that's stored is a new one, so a stale value can't pass for the right one.
@@ -83,6 +85,8 @@ fn Pair.apply(edit self, step: Step) {
       expect downward.map(((key, value)) => (key, copy value)) == seen.reversed()
     }
     :nearest(spot) => @expect_nearest(spot.key())
+    :take_lowest => @expect_taken(@map.take_lowest(), @model.keys().min())
+    :take_highest => @expect_taken(@map.take_highest(), @model.keys().max())
     :compact => {
       @map.compact()
       @layout.compact(@model)
@@ -91,6 +95,10 @@ fn Pair.apply(edit self, step: Step) {
   }
 
   expect @map.size == @model.size and @map.direct_range() == @layout.direct_range()
+}
+
+fn Pair.expect_taken(edit self, taken: (Int, Text)?, key: Int?) {
+  expect taken == if key is some(end) { (end, try @model.swap_remove(end)) } else { none }
 }
 
 fn owned(entry: (Int, read Text)?) -> (Int, Text)? {
@@ -138,7 +146,7 @@ fn random_spot(edit rng: random.Rng) -> Spot {
 fn random_step(edit rng: random.Rng) -> Step {
   spot = random_spot(edit rng)
   run = Run { from: spot, stride: 1 + rng.below(3), is_descending: rng.below(2) == 0 }
-  match rng.below(13) {
+  match rng.below(15) {
     0 => :put(spot)
     1 => :get_or_insert(spot)
     2 => :remove(spot)
@@ -147,6 +155,8 @@ fn random_step(edit rng: random.Rng) -> Step {
     8 => :between(spot, random_spot(edit rng))
     9 => :remove_between(spot, random_spot(edit rng))
     10 => :nearest(spot)
+    11 => :take_lowest
+    12 => :take_highest
     else => :compact
   }
 }
