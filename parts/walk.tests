@@ -1,6 +1,6 @@
 import ./blocks { Span }
 
-// The array has the keys from 0 to 127, and there are 5,000 strays above it.
+// The array has the keys from 0 to 127, and there are 5,000 strays from 1,000 on.
 fn parts_with_stride(stride: Int) -> (Direct<Int>, Strays<Int>, Index) {
   var direct = Direct<Int>.new(), strays = Strays<Int>.new(0, 0, 0), index = Index.new()
   direct.move_to(Span { first: 0, end: 2 }, 0)
@@ -19,6 +19,16 @@ test "no stray is searched for until the iterator gets to it" {
   for key in 0..128 {
     expect (try entries.next()).0 == key and entries.rest.batch.is_empty()
   }
+}
+
+test "nor is one that's below the array, when descending" {
+  (direct, strays, index) = parts_with_stride(-2000)
+  var entries = between(direct, strays, index, Int.min_value(), 127, :descending)
+  for key in reverse 0..128 {
+    expect (try entries.next()).0 == key and entries.rest.batch.is_empty()
+  }
+
+  expect (try entries.next()).0 == -1000
 }
 
 test "strays are read a few hundred at a time, however far apart they are" {

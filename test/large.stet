@@ -15,7 +15,7 @@ fn insist(is_true: Bool, what: Str) {
   if not is_true { panic("expected that {what}") }
 }
 
-// Returns the number of keys that iteration visits.
+// Returns the number of keys that iteration visits, which is the same in both directions.
 fn count_in_order(map: HalfMap<Int>) -> Int {
   var count = 0, previous = 0
   for (key, value) in map.iter() {
@@ -25,6 +25,15 @@ fn count_in_order(map: HalfMap<Int>) -> Int {
     count += 1
   }
 
+  var count_down = 0
+  for (key, value) in map.descending() {
+    insist(if count_down == 0 { key == previous } else { key < previous }, "keys descend")
+    insist(value == value_for(key), "each key has its own value on the way down")
+    previous = key
+    count_down += 1
+  }
+
+  insist(count_down == count, "as many keys are visited either way")
   count
 }
 

@@ -1,5 +1,5 @@
-// Takes a million strays through many small ranges. Each job has ten seconds, and would need
-// minutes or hours if a range paid for the whole map.
+// Takes large maps through many small ranges, searches for the nearest key, and removals from an
+// end. Each job has ten seconds, and would need minutes or hours if a call paid for the whole map.
 import halfmap { HalfMap }
 import tasks
 
@@ -56,13 +56,19 @@ fn expire_timestamps() {
   insist(map.is_empty(), "all have expired")
 }
 
-fn expire_two_series() {
+// Each key has itself as its value.
+fn two_series() -> HalfMap<Int> {
   var map = HalfMap<Int>.new(0)
   for n in 0..500_000 {
     map.put(n, n)
-    map.put(9_000_000_000 + n, n)
+    map.put(9_000_000_000 + n, 9_000_000_000 + n)
   }
 
+  map
+}
+
+fn expire_two_series() {
+  var map = two_series()
   for round in 0..500_000 {
     insist(map.remove_between(Int.min_value(), round) == 1, "one of the first series expires")
     insist(
@@ -86,6 +92,72 @@ fn read_the_last_ten() {
   }
 }
 
+fn value_of(entry: (Int, read Int)?) -> Int? { (try entry).1 }
+
+fn find_the_nearest() {
+  map = timestamps()
+  for i in 0..million {
+    key = i * million
+    insist(value_of(map.at_or_below(key + 999_999)) == i, "the one in force is found")
+    insist(value_of(map.below(key)) == if i > 0 { i - 1 } else { none }, "so is the one before")
+    insist(value_of(map.above(key)) == if i < 999_999 { i + 1 } else { none }, "and the one after")
+  }
+}
+
+fn read_pages_downward() {
+  map = timestamps(7919)
+  var to = Int.max_value(), expected = 999_999
+  for page in 0..=20_000 {
+    var count = 0
+    for (key, value) in map.descending_between(Int.min_value(), to) {
+      insist(value == expected, "the values come in reverse order")
+      (to, expected, count) = (key - 1, expected - 1, count + 1)
+      if count == 50 { break }
+    }
+
+    insist(count == if page < 20_000 { 50 } else { 0 }, "only the last page is empty")
+  }
+}
+
+fn take_from_both_ends() {
+  var map = two_series()
+  for round in 0..500_000 {
+    high = 9_000_499_999 - round
+    insist(map.take_lowest() == (round, round), "the lowest is of the first series")
+    insist(map.take_highest() == (high, high), "the highest is of the second")
+  }
+
+  insist(map.is_empty(), "all have been taken")
+}
+
+fn take_the_highest() {
+  var map = timestamps()
+  for i in reverse 10..million {
+    insist(map.take_highest() == (i * million, i), "each round takes the newest")
+  }
+
+  for _ in 0..million {
+    insist(map.highest() is some((9_000_000, 9)), "the tenth is the highest that's left")
+  }
+}
+
+fn cross_an_emptied_array(is_descending: Bool) {
+  last = 9_999_999
+  var map = HalfMap<Int>.new(0)
+  for n in 0..=last {
+    key = if is_descending { last - n } else { n }
+    map.put(key, key)
+  }
+
+  map.compact()
+  for key in 1..=last { map.remove(key) }
+  for _ in 0..million {
+    map.put(last, 1)
+    insist(map.take_highest() == (last, 1), "the new key is taken")
+    insist(map.highest() is some((0, 0)), "the highest is then at the other end")
+  }
+}
+
 fn time(name: Str, job: concurrent fn()) {
   start = Clock.monotonic()
   tasks.isolated(limits: tasks.Limits { cpu: :total(10s) }, () => job())
@@ -98,4 +170,10 @@ fn main() {
   time("expire timestamps", () => expire_timestamps())
   time("expire two series", () => expire_two_series())
   time("read the last ten", () => read_the_last_ten())
+  time("find the nearest", () => find_the_nearest())
+  time("read pages downward", () => read_pages_downward())
+  time("take from both ends", () => take_from_both_ends())
+  time("take the highest", () => take_the_highest())
+  time("cross an emptied array", () => cross_an_emptied_array(false))
+  time("cross one that was filled downward", () => cross_an_emptied_array(true))
 }

@@ -33,6 +33,15 @@ test "taking the lowest key again and again is quick" {
   })
 }
 
+test "taking from both ends again and again is quick" {
+  expect_quick(consecutive(1024, 65_536), 65_536, (edit map) => {
+    for n in 0..32_768 {
+      expect map.take_lowest() == (1024 + n, n)
+      expect map.take_highest() == (1024 + 65_535 - n, 65_535 - n)
+    }
+  })
+}
+
 const records = 1 << 18
 
 // This many calls outweigh the copying of the map.
@@ -84,12 +93,29 @@ test "a range of the array costs time for the keys that it has, and not those th
 
       expect_quick(map, repeats * (inside.size + 1), (edit changed) => {
         for _ in 0..repeats {
+          expect changed.descending_between(low, high).map(((key, _)) => key) == inside.reversed()
+        }
+      })
+
+      expect_quick(map, repeats * (inside.size + 1), (edit changed) => {
+        for _ in 0..repeats {
           expect changed.remove_between(low, high) == inside.size
           for key in inside { changed.put(key, 0) }
         }
       })
     }
   }
+}
+
+test "the nearest key is found quickly across an emptied array" {
+  map = thinned_out(0, [0, records - 1], each(false, true), each(Emptying.all))
+  expect_quick(map, 4 * repeats, (edit changed) => {
+    for _ in 0..repeats {
+      expect changed.below(records - 1)?.0 == 0 and changed.above(0)?.0 == records - 1
+      expect changed.take_highest() == (records - 1, 0) and changed.highest()?.0 == 0
+      changed.put(records - 1, 0)
+    }
+  })
 }
 
 // The records are from 1,024 up. One key in a hundred is a stray, far below or above them.

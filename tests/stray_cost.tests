@@ -92,6 +92,28 @@ fn Subject.expect_quick_ranges(self, from: Int, count: Int) {
   })
 }
 
+// Reads `count` keys from below a position down again and again, and then takes from both ends.
+fn Subject.expect_quick_descents(self, end: Int, count: Int) {
+  last = if end == key_count { Int.max_value() } else { @keys[end - 1] }
+  page = @keys[..end].filter(key => @map.has(key)).last_items(count).reversed()
+  expect_quick(@map, 2 * repeats, repeats * page.size, (edit map) => {
+    for _ in 0..repeats {
+      var entries = map.descending_between(Int.min_value(), last)
+      for key in page { expect (try entries.next()).0 == key }
+      expect page.size == count or entries.next() is none
+      expect map.at_or_below(last)?.0 == page.first()
+    }
+  })
+
+  present = @keys.filter(key => @map.has(key))
+  expect_quick(@map, 2 * repeats, 0, (edit map) => {
+    for n in 0..min(repeats, present.size / 2) {
+      expect map.take_lowest()?.0 == present[n]
+      expect map.take_highest()?.0 == present[present.size - 1 - n]
+    }
+  })
+}
+
 test "a range costs time for its own keys, wherever they lie and whatever came before" (
   seed: u64,
   shape: Shape,
@@ -107,6 +129,10 @@ test "a range costs time for its own keys, wherever they lie and whatever came b
     subject.apply(change, from, end)
     for start in [0, from, rng.below(key_count)] {
       subject.expect_quick_ranges(start, [1, 50, 400][rng.below(3)])
+    }
+
+    for top in [key_count, end] {
+      subject.expect_quick_descents(top, [1, 50, 400][rng.below(3)])
     }
   }
 }
