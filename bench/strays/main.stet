@@ -2,14 +2,13 @@
 // runs. The argument is the number of strays, which is a million by default.
 import halfmap { HalfMap }
 import random
+import ../timing { time }
 
 type BadCount {}
 
 BadCount is Shown {
   fn text(self) -> Text { "the number of strays has to be at least 10,000" }
 }
-
-const runs = 5
 
 type Shape = scattered | timestamps | second_series
 
@@ -32,21 +31,6 @@ fn empty_of_strays(shape: Shape, count: Int) -> HalfMap<Int> {
   }
 
   map
-}
-
-// Returns the nanoseconds for each of `count` things that `work` does to a copy of the map.
-fn time(map: HalfMap<Int>, count: Int, work: fn(edit HalfMap<Int>) -> Int) -> Text {
-  var best = F64.infinity(), answers = Set<Int>()
-  for _ in 0..runs {
-    var changed = copy map
-    start = Clock.monotonic()
-    answer = work(edit changed)
-    best = min(best, (Clock.monotonic() - start).float_seconds() * 1e9 / F64(count))
-    answers.add(answer +% changed.size)
-  }
-
-  if answers.size > 1 { panic("the runs' answers differ") }
-  best.to_fixed(1)
 }
 
 fn read_from(map: HalfMap<Int>, first: Int, limit: Int) -> Int {
