@@ -288,8 +288,7 @@ pub fn HalfMap.take_lowest(edit self) -> ignorable (Int, V)? {
   claim (old self).is_lowest_between(result, Int.min_value(), Int.max_value())
   claim @lacks_just(result, old self) and @direct_range() == (old self).direct_range()
 
-  key = (try @lowest()).0
-  (key, @remove(key) else panic("the lowest key is present"))
+  @take_end((try @lowest()).0)
 }
 
 // Removes the highest key and returns it with its value, or returns none if the map is empty.
@@ -297,8 +296,20 @@ pub fn HalfMap.take_highest(edit self) -> ignorable (Int, V)? {
   claim (old self).is_highest_between(result, Int.min_value(), Int.max_value())
   claim @lacks_just(result, old self) and @direct_range() == (old self).direct_range()
 
-  key = (try @highest()).0
-  (key, @remove(key) else panic("the highest key is present"))
+  @take_end((try @highest()).0)
+}
+
+fn HalfMap.take_end(edit self, key: Int) -> (Int, V) {
+  proved require @lookup(key) is not none
+  claim result.0 == key and identical(some(result.1), (old self).lookup(key))
+  claim @lacks_just(result, old self) and @direct.span == old @direct.span
+
+  value = @remove(key) else panic("a key that was just found is present")
+
+  // This clears the key out of the index's logs, or else each later read at this end would have to
+  // sort them to see that it has gone.
+  if not @direct.covers(key) { _ = @index.remove_between(key, key) }
+  (key, value)
 }
 
 // Removes every key, and releases the memory that they took.

@@ -350,3 +350,14 @@ test "the seed outlasts every new hash table" {
   map.clear()
   expect map.strays.seed == 77
 }
+
+test "a stray that's taken from an end leaves nothing in the index for a reader to sort" {
+  var map = map_of(run(0, 5000, 1000))
+  for _ in 0..300 {
+    map.take_lowest()
+    map.take_highest()
+  }
+
+  expect map.index.remove_between(Int.min_value(), 299_000).is_empty()
+  expect map.index.remove_between(4_700_000, Int.max_value()).is_empty()
+}
