@@ -91,6 +91,44 @@ pub fn entries_between(map: HalfMap<Int>, first: Int, last: Int) -> List<(Int, I
   entries
 }
 
+// A descending loop does the same, in descending order.
+pub fn entries_downward(map: HalfMap<Int>, first: Int, last: Int) -> List<(Int, Int)> {
+  claim every (key, value) in result { first <= key <= last and map.lookup(key) == value }
+  claim every at in 1..result.size { result[at - 1].0 > result[at].0 }
+  claim every key in first..=last {
+    if map.has(key) {
+      any entry in result { entry.0 == key }
+    }
+  }
+
+  claim terminates
+
+  var entries = List<(Int, Int)>()
+  spec var to = last
+  for (key, value) in map.descending_between(first, last) {
+    invariant _rest.is_descending() and to <= last and every other: Int {
+      _rest.lookup(other) == if first <= other <= to { map.lookup(other) } else { none }
+    }
+
+    invariant every entry in entries {
+      to < entry.0 <= last and entry.0 >= first and map.lookup(entry.0) == entry.1
+    }
+
+    invariant every other in max(to + 1, first)..=last {
+      if map.lookup(other) is not none {
+        any entry in entries { entry.0 == other }
+      }
+    }
+
+    decreases to + 1 - first
+
+    entries.push((key, value))
+    spec to = key - 1
+  }
+
+  entries
+}
+
 pub type Call =
   | has(Int)
   | get(Int)
@@ -100,6 +138,16 @@ pub type Call =
   | remove_between(Int, Int)
   | between(Int, Int)
   | iter
+  | descending_between(Int, Int)
+  | descending
+  | lowest
+  | highest
+  | at_or_below(Int)
+  | below(Int)
+  | at_or_above(Int)
+  | above(Int)
+  | take_lowest
+  | take_highest
   | compact
   | clear
   | direct_range
@@ -124,6 +172,16 @@ pub fn make_any_call(edit map: HalfMap<Int>, call: Call) {
     :remove_between(first, last) => map.remove_between(first, last)
     :between(first, last) => _ = entries_between(map, first, last)
     :iter => _ = map.iter()
+    :descending_between(first, last) => _ = entries_downward(map, first, last)
+    :descending => _ = map.descending()
+    :lowest => _ = map.lowest()
+    :highest => _ = map.highest()
+    :at_or_below(number) => _ = map.at_or_below(number)
+    :below(number) => _ = map.below(number)
+    :at_or_above(number) => _ = map.at_or_above(number)
+    :above(number) => _ = map.above(number)
+    :take_lowest => map.take_lowest()
+    :take_highest => map.take_highest()
     :compact => map.compact()
     :clear => map.clear()
     :direct_range => _ = map.direct_range()

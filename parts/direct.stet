@@ -383,6 +383,8 @@ inline fn Cursor.reversed(self) -> Cursor<V> {
   claim result.direction() != @direction() and result.is_empty() == @is_empty()
   claim every key: Int { identical(result.lookup(key), @lookup(key)) }
 
+  prove (@first_key ^ 63) == @first_key + if @direction() == :ascending { 63 } else { -63 }
+  prove is_mirror(@bits.reverse_bits(), @bits)
   Cursor {
     first_key: @first_key ^ 63,
     bits: @bits.reverse_bits(),
@@ -411,6 +413,8 @@ pub inline fn Cursor.pop(edit self) -> (Int, read V) {
   }
 
   lane = @bits.trailing_zeros()
+  prove @lane_of(@first_key ^ lane) == lane
+  prove (lane ^ @flip) == if @flip == 0 { lane } else { 63 - lane }
   @bits &= @bits - 1
   (@first_key ^ lane, @values[lane ^ @flip])
 }

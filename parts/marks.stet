@@ -84,8 +84,18 @@ inline fn previous_in_word(words: [u64], from: Int) -> Int? {
   claim if result is some(at) { start <= at <= from and is_set(words, at) }
   claim every at in (result else (start - 1)) + 1..=from { not is_set(words, at) }
 
-  bits = words[from >> 6] & (u64.max_value() >> (63 - (from & 63)))
-  if bits == 0 { none } else { (from & ~63) + bits.bit_width() - 1 }
+  from - from % 64 + (try last_bit_up_to(words[from / 64], from % 64))
+}
+
+inline fn last_bit_up_to(bits: u64, lane: Int) -> Int? {
+  proved require 0 <= lane < 64
+  claim if result is some(at) { 0 <= at <= lane and has_bit(bits, at) }
+  claim every at in 0..64 {
+    if (result else -1) < at <= lane { not has_bit(bits, at) }
+  }
+
+  kept = bits & (u64.max_value() >> (63 - lane))
+  if kept == 0 { none } else { kept.bit_width() - 1 }
 }
 
 // The claims above are written in terms of these, which are never compiled.
