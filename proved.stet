@@ -129,6 +129,17 @@ pub fn entries_downward(map: HalfMap<Int>, first: Int, last: Int) -> List<(Int, 
   entries
 }
 
+// Reading downward gives exactly the entries that reading upward gives, in reverse order.
+pub proof fn reads_the_same_both_ways(map: HalfMap<Int>, first: Int, last: Int) {
+  require counting.is_int(first), counting.is_int(last)
+  claim entries_downward(map, first, last).reversed() == entries_between(map, first, last)
+
+  (upward, downward) = (entries_between(map, first, last), entries_downward(map, first, last))
+  prove every entry in upward { downward.has(entry) }
+  prove every entry in downward { upward.has(entry) }
+  same_members_sorted(upward, downward.reversed(), (a, b) => a.0 < b.0)
+}
+
 pub type Call =
   | has(Int)
   | get(Int)
