@@ -29,6 +29,9 @@ fn use<V: Owned + Copy>(blank: V, value: V) {
   map.remove_between(0, 1997)
   map.compact()
   for (id, _) in map.iter() { Console.print("{id}") }
+  for (id, _) in map.descending() { Console.print("{id}") }
+  Console.print("{map.below(1999)?.0 else 0}\n{map.above(-5)?.0 else 0}")
+  Console.print("{map.take_highest()?.0 else 0}\n{map.take_lowest()?.0 else 0}")
 }
 
 fn main() {

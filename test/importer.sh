@@ -22,6 +22,9 @@ fn main() {
   readings.remove_between(0, 1997)
   readings.compact()
   for (id, reading) in readings.iter() { Console.print("{id} {reading?.place else ""}") }
+  for (id, _) in readings.descending() { Console.print("{id}") }
+  Console.print("{readings.below(1999)?.0 else 0} {readings.above(-5)?.0 else 0}")
+  Console.print("{readings.take_highest()?.0 else 0} {readings.take_lowest()?.0 else 0}")
 }
 END
 
@@ -32,4 +35,8 @@ if grep '^Proved' log; then
 fi
 
 test "$(out/main)" = "-5 roof
-1999 attic"
+1999 attic
+1999
+-5
+-5 1999
+1999 -5"
