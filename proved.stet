@@ -135,8 +135,6 @@ pub proof fn reads_the_same_both_ways(map: HalfMap<Int>, first: Int, last: Int) 
   claim entries_downward(map, first, last).reversed() == entries_between(map, first, last)
 
   (upward, downward) = (entries_between(map, first, last), entries_downward(map, first, last))
-  prove every entry in upward { downward.has(entry) }
-  prove every entry in downward { upward.has(entry) }
   same_members_sorted(upward, downward.reversed(), (a, b) => a.0 < b.0)
 }
 
