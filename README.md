@@ -22,6 +22,21 @@ fn main() {
 }
 ```
 
+You can also work from either end, or from the key that's nearest to a number:
+
+```stet
+import local/halfmap { HalfMap }
+
+fn main() {
+  var readings = HalfMap<F64>.new(0.0)
+  for (time, degrees) in [(900, 11.5), (1200, 16.0), (1500, 14.5)] { readings.put(time, degrees) }
+
+  if readings.at_or_below(1300) is some((time, degrees)) { Console.print("{degrees} since {time}") }  // 16 since 1200
+  for (time, _) in readings.descending_between(1000, 2000) { Console.print("{time}") }  // 1500, 1200
+  if readings.take_lowest() is some((time, _)) { Console.print("dropped {time}") }  // dropped 900
+}
+```
+
 demo/main.stet is a longer example, which `stet run demo/main.stet` runs.
 
 | Call | What it does |
@@ -34,9 +49,16 @@ demo/main.stet is a longer example, which `stet run demo/main.stet` runs.
 | `remove(key)` | Removes a key, and returns its value. |
 | `remove_between(first, last)` | Removes a range, **including both ends**, and returns the number of keys. |
 | `iter()`, `between(first, last)` | Give `(key, value)` pairs in ascending order, for all keys or for a range with both its ends. |
+| `descending()`, `descending_between(first, last)` | Give the same pairs in descending order. The range's **lower end still comes first**. |
+| `lowest()`, `highest()` | Return the `(key, value)` at that end, or none if the map is empty. |
+| `at_or_below(number)`, `below(number)`, `at_or_above(number)`, `above(number)` | Return the nearest `(key, value)` on that side of any Int, or none. `below` and `above` are strict. |
+| `take_lowest()`, `take_highest()` | Remove the `(key, value)` at that end and return it, or return none if the map is empty. |
 | `compact()` | Chooses the direct range now, and releases spare memory. Removals never shrink the array or the hash table. |
 | `clear()` | Removes everything, and releases the memory. |
 | `direct_range()` | Returns the first and last keys that the array has places for, or none. |
+
+The iterators, and the calls that find an end or the nearest entry, lend values and don't copy them.
+An iterator in either direction is a `halfmap.Iter<V>`.
 
 Values have to be copyable, and can't hold borrows. If your type has no cheap value to use as the
 blank, store an optional and pass `none`. If an adversary chooses the keys, pass a secret random
@@ -50,7 +72,8 @@ room takes time in proportion to the map's size.
 Reading or removing a range takes time for the keys that it gives or removes, plus a small cost for
 finding them, which grows no faster than the square of the logarithm of the map's size. That holds
 wherever the keys lie and whatever you did before, and an iterator that you drop early only pays for
-what it gave. So it's cheap to take the lowest key, read a page or expire old keys again and again.
+what it gave. The same goes for reading downward, and for finding or taking one entry. So it's cheap
+to take from an end, read a page or expire old keys again and again.
 
 These are nanoseconds per key, for a million Int values on one x86-64 machine, with the standard
 `Map` in brackets. Lookups are in random order, and the Map's entries are sorted to iterate.
@@ -60,21 +83,39 @@ These are nanoseconds per key, for a million Int values on one x86-64 machine, w
 | Consecutive, descending | 6 (27) | 6 (67) | 1 (5) |
 | Consecutive, with 1% strays | 5 (40) | 12 (77) | 1 (24) |
 | Consecutive, shuffled | 87 (51) | 6 (78) | 1 (19) |
-| Scattered | 79 (50) | 37 (81) | 21 (39) |
+| Scattered | 79 (50) | 37 (81) | 27 (36) |
+
+These are nanoseconds in each direction, also for a million keys, with upward first. Timestamps are a
+million apart, and were put in ascending or in mixed order.
+
+| | Consecutive | Scattered | Timestamps | Mixed timestamps |
+|-|-:|-:|-:|-:|
+| Iterate, per key | 1.7, 1.5 | 24, 27 | 18, 21 | 25, 24 |
+| Read a page of 50 | 180, 180 | 3,600, 4,200 | 2,000, 2,100 | 3,800, 3,600 |
+| A new ascending iterator's first entry | 44 | 2,000 | 800 | 2,000 |
+| `above`, `below` | 41, 45 | 2,000, 2,000 | 780, 820 | 2,000, 2,000 |
+| `lowest`, `highest` | 24, 29 | 1,100, 1,500 | 230, 270 | 1,200, 1,500 |
+| `take_lowest`, `take_highest` | 34, 39 | 890, 850 | 770, 670 | 920, 790 |
 
 This is what the index costs and saves, for a million strays. The figures in brackets are for this
-package without it. Timestamps are a million apart, and a second series is consecutive.
+package without it. A second series is consecutive.
 
 | | Scattered | Timestamps | Second series |
 |-|-:|-:|-:|
 | Put, in ns | 85 (34) | 50 (25) | 28 (23) |
 | Remove, oldest first, in ns | 93 (46) | 59 (50) | 24 (11) |
 | Remove, shuffled, in ns | 111 (47) | 90 (54) | 88 (42) |
-| Iterate, in ns per key | 16 (16) | 14 (16) | 6 (4) |
+| Iterate, in ns per key | 31 (28) | 21 (24) | 9 (6) |
 | Remove all as one range, in ns per key | 6 (3) | 7 (3) | 5 (3) |
-| Take the lowest key, in µs | 1.1 (7,600) | 1.0 (6,500) | 1.0 (0.7) |
+| Remove an iterator's first key, in µs | 1.1 (7,600) | 1.0 (6,500) | 1.0 (0.7) |
 | Read a page of 50, in µs | 2.8 (5,800) | 1.5 (4,200) | 0.7 (0.3) |
 | Expire 100, in µs | 4.1 (2,600) | 2.8 (2,100) | 2.1 (1.3) |
+
+The index can make iterating over strays take about one and a half times as long. The figures for that
+are medians of first passes, and depend on the keys and on the map's history. A million keys from all
+over Int took 34 ns each (25), then 38 (25) after two million had been replaced, and 24 (23) after
+`compact`. Four million took 46 (30). On a busy machine, single passes took over 100, with or without
+the index.
 
 In a table that fits in the cache, the index is a larger share. With 20,000 scattered strays, a put
 takes 32 ns (15), and a removal 36 (7).
@@ -84,7 +125,8 @@ When a million scattered strays had each been replaced thirty times, it was 17, 
 allocator holds on to.
 
 To measure your own, run `stet build bench/main.stet -o tmp/bench && tmp/bench`. bench/strays/main.stet
-times the work on strays, and bench/load/main.stet a larger and more mixed load.
+times the work on strays, bench/ends/main.stet both directions and single entries, and
+bench/load/main.stet a larger and more mixed load.
 
 A hundred million consecutive keys took 0.7 seconds to add, and 830 MB. The room that the array keeps
 for growth isn't filled until keys reach it, unless it grows at both ends. Shuffled keys are hashed
@@ -99,6 +141,11 @@ until over half of their range has arrived, so ten million of those briefly take
 - **The size** is the number of keys that a lookup finds.
 - **Removing a range** removes every key in it and no other, and returns how many there were.
 - **Iteration** gives every key of the map or the range once, with its value, in ascending order.
+  Descending gives exactly the same entries in reverse.
+- **The lowest, highest and nearest entries** are the true ones, for any Int. No key lies nearer on
+  that side, the value is the one that a lookup finds, and you get none only if there's no such key.
+- **Taking from an end** returns the lowest or highest entry, or none only if the map is empty. It
+  removes just that entry, the size falls by one, and the direct range doesn't move.
 - **More than half occupied.** Whenever a call leaves a new direct range, more than half of that
   range's keys are in the map, and that includes the room for growth. The keys in `direct_range()`
   are always in the array, and all others are in the hash table.
@@ -124,12 +171,16 @@ proved.stet.
   tests/layout.tests has a plain version of those rules, to compare with.
 - that nearly consecutive keys reach the array in any of five orders, and that the work of making room
   stays in proportion to the inserts
-- that a range costs time for its own keys and next to none for the rest, in the array
-  (tests/cost.tests) and among the strays (tests/stray_cost.tests, and test/ranges.stet with a million)
+- that a range in either direction, or one entry, costs time for its own keys and next to none for
+  the rest, in the array (tests/cost.tests) and among the strays (tests/stray_cost.tests).
+  test/ranges.stet tries that with a million keys or more. How the two directions' speeds compare is
+  only measured.
 - that the index stays balanced, and that removed keys don't pile up in it (parts/index.tests)
 - that an iterator doesn't search ahead of time, and that probes stay short
-- that strays that come and go don't grow the map, and that `compact` and `clear` release memory
-  (tests/memory.tests), that removed values are let go of, and that the seed is kept
+- that strays that come and go don't grow the map, and nor does use as a queue or a stack, that
+  `compact` and `clear` release memory, and that reading or taking an entry doesn't copy its value
+  (tests/memory.tests)
+- that removed values are let go of, and that the seed is kept
 
 The tests also compare the map with a plain Map (tests/model.tests), and take 10 million keys through
 it (test/large.stet). Some indexes and sums are still checked at run time, and `stet add` counts
