@@ -1,7 +1,12 @@
 # Notes
 
 ## Open questions about the spec
-None.
+- **What should a shift do if a key would pass either end of Int?** The ticket doesn't say. Wrapping
+  would change the order, dropping or clamping would lose entries, and rule 5 forbids a panic. So the
+  whole shift is refused with a failure that names the key, and the map is left as it was.
+- **May a shift take a run out of the array, if keeping it would break rule 2?** Here it does, since
+  that rule must always hold. It happens when removals have left runs far apart in the array, or when
+  the new blocks of 64 leave a short or barely dense range no more than half occupied.
 
 ## Rules that must always hold
 1. A lookup returns the value that I last stored under that key, or nothing if I removed it. Moving
@@ -21,7 +26,8 @@ None.
    square of the logarithm of the map's size. That may be an average over my calls, but repeating a
    read never repeats a large cost, and an iterator that I drop early only pays for what it gave.
    It covers both directions, the lowest, highest and nearest entries, and taking from an end.
-8. A map whose keys come and go doesn't keep growing, and that includes a queue or a stack.
+8. A map whose keys come and go doesn't keep growing, and that includes a queue or a stack. Nor
+   does one that's shifted again and again.
 9. The lowest, highest or nearest entry is the true one. No key lies nearer on that side, its value
    is what a lookup finds, and I get nothing only if there's no such key. Any Int may be asked
    about, and the search never wraps around.
@@ -29,6 +35,8 @@ None.
     the map lets go of the value.
 11. No answer depends on which part holds a key, on the order in which keys came, or on the seed. An
     unused place in the array is never an entry, and a stored value that equals the blank always is.
+12. A shift moves all keys by the same amount, and neither loses nor adds an entry. Each entry keeps
+    its value and its place in the order. If any key wouldn't fit in an Int, nothing changes.
 
 ## Other rules that a user would notice
 - The densest range is the one in which the keys that are present outnumber those that are absent by
@@ -48,3 +56,10 @@ None.
   takes about as long as a new iterator's first, or less.
 - In a large map, the index makes putting or removing a stray take at most about three times as long.
   That limit doesn't apply to small maps.
+- A shift keeps the array's runs in the array: everything from its first block that's over half full
+  to its last. If that isn't over half occupied, before the shift or after, it keeps the densest part.
+  The densest range of the whole map is added if it overlaps that, or if nothing was kept. A denser
+  run elsewhere waits until the map next needs room.
+- Like `compact`, a shift drops the room for growth, and leaves the hash table the smallest limit that
+  holds its keys. Shifting by zero does nothing at all.
+- A shift takes about as long as copying the entries to a new map, or less.
