@@ -11,3 +11,7 @@ pub type HalfMap<V: Owned + Copy> = map.HalfMap<V>
 
 // An iterator over keys and their values, in ascending or descending order. It borrows the map.
 pub type Iter<V: Owned + Copy> = walk.Iter<V>
+
+// What `shift` fails with if a key would pass either end of Int. It has that `key`, and the
+// `amount`.
+pub type KeyOverflow = map.KeyOverflow

@@ -40,5 +40,13 @@ pub fn Span.joined(self, other: Span) -> Span {
   Span { first: min(@first, other.first), end: max(@end, other.end) }
 }
 
+// Returns the blocks that the span's keys land in if `amount` is added to each. It leaves out any
+// that would be past an end of Int, where there are no keys.
+pub fn Span.shifted(self, amount: Int) -> Span {
+  first = max(@first + amount.floor_div(block_size), lowest_block)
+  end = min(@end + amount.ceil_div(block_size), end_of_blocks)
+  if @is_empty() or first >= end { no_blocks } else { Span { first, end } }
+}
+
 // Whether one of the span's blocks has a key. The claims use this, and the code doesn't.
 pub spec fn Span.has_key(self, key: Int) -> Bool { 64 * @first <= key < 64 * @end }

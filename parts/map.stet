@@ -54,6 +54,15 @@ pub type HalfMap<V: Owned + Copy> {
     @direct.span == old @direct.span or @is_over_half()
   }
 
+// A shift was refused, since this key plus the amount doesn't fit in an Int.
+pub data KeyOverflow { key: Int, amount: Int }
+
+pub KeyOverflow is Shown {
+  fn text(self) -> Text {
+    "can't shift the key {@key} by {@amount}: the sum doesn't fit in an Int"
+  }
+}
+
 // Makes an empty map. Unused places hold copies of `blank`, so choose a value that's cheap to copy,
 // such as 0 or "". It's never returned for a missing key, and you can store it like any other
 // value.
@@ -310,6 +319,20 @@ fn HalfMap.take_end(edit self, key: Int) -> (Int, V) {
   // sort them to see that it has gone.
   if not @direct.covers(key) { _ = @index.remove_between(key, key) }
   (key, value)
+}
+
+// Adds `amount` to every key. If that would take a key past either end of Int, it fails and changes
+// nothing.
+pub fn HalfMap.shift(edit self, amount: Int) fails KeyOverflow {
+  if amount == 0 { return }
+  (key, _) = (if amount < 0 { @lowest() } else { @highest() }) else return
+  if key.checked_add(amount) is none { fail KeyOverflow { key, amount } }
+
+  span = @direct.span.shifted(amount)
+  moves.shift(edit @direct, edit @strays, edit @index, amount, span, @blank)
+  @strays_below = @strays.count_below(first_key(span.first))
+  @gap = Gap.around(span)
+  @compact()
 }
 
 // Removes every key, and releases the memory that they took.

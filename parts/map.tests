@@ -361,3 +361,11 @@ test "a stray that's taken from an end leaves nothing in the index for a reader 
   expect map.index.remove_between(Int.min_value(), 299_000).is_empty()
   expect map.index.remove_between(4_700_000, Int.max_value()).is_empty()
 }
+
+test "a shift keeps the blank and the seed" {
+  var map = HalfMap<Text>.new("blank", 77)
+  for key in run(0, 100) + run(101, 100) + [1 << 40] { map.put(key, "") }
+  map.shift(5)
+  expect map.blank == "blank" and map.strays.seed == 77
+  expect map.direct.value_at(try map.direct.offset_of(105)) == "blank"
+}

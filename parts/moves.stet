@@ -176,6 +176,46 @@ simd fn absorb<V: Owned + Copy>(
   larger.finish()
 }
 
+// Moves every entry to new parts, under its key plus `amount`. The new array covers `span`.
+internal fn shift<V: Owned + Copy>(
+  edit direct: Direct<V>,
+  edit strays: Strays<V>,
+  edit index: Index,
+  amount: Int,
+  span: Span,
+  blank: V,
+) {
+  var array = replace(edit direct, Direct.new())
+  var hashed = replace(edit strays, Strays.new(strays.size, blank, strays.seed)).drain()
+  index = Index.new()
+  direct.move_to(span, blank)
+  for block in array.span.first..array.span.end {
+    while array.pop_from(block, blank) is some((key, value)) {
+      place(edit direct, edit strays, edit index, key + amount, value, blank)
+    }
+  }
+
+  while hashed.pop() is some((key, value)) {
+    place(edit direct, edit strays, edit index, key + amount, value, blank)
+  }
+
+  hashed.finish()
+}
+
+// Like `store`, but it keeps the index up to date, and is quick for a key of the array.
+inline fn place<V: Owned + Copy>(
+  edit direct: Direct<V>,
+  edit strays: Strays<V>,
+  edit index: Index,
+  key: Int,
+  take value: V,
+  blank: V,
+) {
+  if direct.offset_of(key) is some(offset) { return direct.add_at(offset, value) }
+  store(edit direct, edit strays, key, value, blank)
+  if not direct.covers(key) { index.toggle(key) }
+}
+
 // The claims above are written in terms of these, which are never compiled.
 
 // A key's value, whichever part it's in.

@@ -1,0 +1,90 @@
+// Examples of shifting every key.
+import halfmap { HalfMap, KeyOverflow }
+
+fn entries_of(map: HalfMap<Int>) -> List<(Int, Int)> {
+  map.iter().map(((key, value)) => (key, copy value))
+}
+
+fn owned(entry: (Int, read Int)?) -> (Int, Int)? { entry.map(((key, value)) => (key, copy value)) }
+
+fn run(first: Int, count: Int) -> List<Int> { List.filled_by(count, n => first + n) }
+
+// Each key has itself as its value.
+fn compacted(keys: [Int]) -> HalfMap<Int> {
+  var map = HalfMap<Int>.new(0)
+  for key in keys { map.put(key, key) }
+  map.compact()
+  map
+}
+
+test "a shift moves every key, and the opposite one moves them back" {
+  entries: List<(Int, Int)> = [(-5, 1), (0, 0), (7, 3), (9_000_000_000, 4)]
+  var map = HalfMap<Int>.new(0)
+  for (key, value) in entries { map.put(key, value) }
+  map.shift(10)
+  expect entries_of(map) == [(5, 1), (10, 0), (17, 3), (9_000_000_010, 4)]
+  expect map.get(-5) is none and map.get(0) is none and map.get(7) is none and map.size == 4
+  map.shift(-10)
+  expect entries_of(map) == entries
+}
+
+test "a key can move to where another was" {
+  var map = HalfMap<Int>.new(0)
+  map.shift(5)
+  expect map.is_empty() and entries_of(map) == []
+  for key in 1..=3 { map.put(key, 10 * key) }
+  map.shift(1)
+  expect map.get(2) == 10 and map.get(3) == 20 and map.get(4) == 30 and map.get(1) is none
+  map.shift(-3)
+  expect entries_of(map) == [(-1, 10), (0, 20), (1, 30)]
+  map.shift(0)
+  expect entries_of(map) == [(-1, 10), (0, 20), (1, 30)]
+}
+
+test "the other calls work on the new keys" {
+  var map = compacted(run(0, 128) + [-1000, 5000])
+  map.shift(6400)
+  expect map.direct_range() == (6400, 6527)
+  expect owned(map.lowest()) == (5400, -1000) and owned(map.highest()) == (11_400, 5000)
+  expect owned(map.at_or_below(11_399)) == (6527, 127)
+  expect map.remove_between(0, 6409) == 11 and map.size == 119
+}
+
+// The outermost keys are in the array, or are strays.
+test "keys can be shifted right up to either end of Int, and no further" {
+  outer = each(99, 5000)
+  var map = compacted(run(-99, 199) + [-outer, outer])
+  (before, range) = (entries_of(map), map.direct_range())
+  (key, amount, step) =
+    each((outer, Int.max_value() - outer, 1), (-outer, Int.min_value() + outer, -1))
+
+  expect map.shift(amount + step) fails KeyOverflow { .. }
+  expect entries_of(map) == before and map.direct_range() == range
+  map.shift(amount)
+  expect entries_of(map) == before.map(((old_key, value)) => (old_key + amount, value))
+  expect map.get(key + amount) == key and map.direct_range() is not none
+}
+
+test "a refusal names the key that wouldn't fit" {
+  var map = compacted([Int.min_value(), 0, Int.max_value()])
+  map.shift(0)
+  expect map.shift(1) fails KeyOverflow { key: 9_223_372_036_854_775_807, amount: 1 }
+  expect map.shift(-2) fails KeyOverflow { key: -9_223_372_036_854_775_808, amount: -2 }
+  expect "{KeyOverflow { key: 7, amount: 9 }}"
+    == "can't shift the key 7 by 9: the sum doesn't fit in an Int"
+}
+
+test "the amount can be either end of Int" {
+  var map = compacted(run(0, 128))
+  map.shift(Int.min_value())
+  expect map.direct_range() == (Int.min_value(), Int.min_value() + 127)
+  map.shift(Int.max_value())
+  expect entries_of(map) == run(0, 128).map(key => (key - 1, key))
+}
+
+test "keys that were removed don't stop a shift" {
+  var map = compacted(run(Int.max_value() - 127, 128) + [0])
+  map.remove_between(1, Int.max_value())
+  map.shift(Int.max_value())
+  expect entries_of(map) == [(Int.max_value(), 0)]
+}
