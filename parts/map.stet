@@ -323,16 +323,25 @@ fn HalfMap.take_end(edit self, key: Int) -> (Int, V) {
 
 // Adds `amount` to every key. If that would take a key past either end of Int, it fails and changes
 // nothing.
+//
+// It takes time in proportion to the map's size. A run of keys that was in the array stays there,
+// apart from its ragged ends.
 pub fn HalfMap.shift(edit self, amount: Int) fails KeyOverflow {
   if amount == 0 { return }
   (key, _) = (if amount < 0 { @lowest() } else { @highest() }) else return
   if key.checked_add(amount) is none { fail KeyOverflow { key, amount } }
 
-  span = @direct.span.shifted(amount)
-  moves.shift(edit @direct, edit @strays, edit @index, amount, span, @blank)
-  @strays_below = @strays.count_below(first_key(span.first))
-  @gap = Gap.around(span)
-  @compact()
+  runs = ranges.runs_in(census.tally_blocks(@direct, @strays), @direct.span)
+  window = runs.shifted(amount)
+  moves.shift(edit @direct, edit @strays, edit @index, amount, window, @blank)
+  @strays_below = @strays.count_below(first_key(window.first))
+  @gap = Gap.around(window)
+
+  // The keys now fall into different blocks, so they're counted again.
+  tallies = census.tally_blocks(@direct, @strays)
+  dense = ranges.densest(tallies)
+  @densest = dense.span
+  @move_keys(tallies, ranges.after_shift(tallies, dense, window), 0)
 }
 
 // Removes every key, and releases the memory that they took.

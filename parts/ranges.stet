@@ -92,6 +92,23 @@ internal fn with_room(tallies: [Tally], dense: Stretch, previous: Span, current:
   }
 }
 
+// Returns the part of `window` from its first block that's over half full to its last. If too much
+// of that is empty for it to be direct, it returns the densest part.
+internal fn runs_in(tallies: [Tally], window: Span) -> Span {
+  inside = tallies.filter(tally => window.has(tally.block))
+  lowest = inside.first_where(tally => tally.keys > half_block) else return no_blocks
+  highest = inside.last_where(tally => tally.keys > half_block) else lowest
+  runs = Span { first: lowest.block, end: highest.block + 1 }
+  if is_over_half(tallies, runs) { runs } else { densest(inside).span }
+}
+
+// Returns the span to make direct after a shift, which has taken the array's runs to `window`. They
+// keep the array, even if `dense`, the densest stretch, is somewhere else.
+internal fn after_shift(tallies: [Tally], dense: Stretch, window: Span) -> Span {
+  runs = runs_in(tallies, window)
+  if runs.is_empty() or runs.overlaps(dense.span) { runs.joined(dense.span) } else { runs }
+}
+
 spec fn is_ascending(tallies: [Tally]) -> Bool {
   every at in 1..tallies.size { tallies[at - 1].block < tallies[at].block }
 }

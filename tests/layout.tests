@@ -43,6 +43,43 @@ pub fn PlainLayout.compact<V>(edit self, keys: Map<Int, V>) {
   @allow_strays(keys.size - keys_in(keys, @direct))
 }
 
+// Call this with the keys as they were before a shift, and as they are after it.
+pub fn PlainLayout.shift<V>(edit self, amount: Int, before: Map<Int, V>, after: Map<Int, V>) {
+  if amount == 0 or before.is_empty() { return }
+  kept = runs_in(before, @direct)
+  landed = Blocks {
+    first: Int((64 * i128(kept.first) + amount) >> 6),
+    end: Int((64 * i128(kept.end) - 1 + amount) >> 6) + 1,
+  }
+
+  @direct = if kept.first == kept.end { kept } else { runs_in(after, landed) }
+  @densest = densest(after)
+  if @direct.first == @direct.end {
+    @direct = @densest
+  } else if @direct.first < @densest.end and @densest.first < @direct.end {
+    @direct = Blocks {
+      first: min(@direct.first, @densest.first),
+      end: max(@direct.end, @densest.end),
+    }
+  }
+
+  @allow_strays(after.size - keys_in(after, @direct))
+}
+
+fn runs_in<V>(keys: Map<Int, V>, blocks: Blocks) -> Blocks {
+  var inside = Map<Int, Bool>(), counts = Map<Int, Int>()
+  for key, _ in keys {
+    if not blocks.has(key) { continue }
+    inside[key] = true
+    counts.increment(key.floor_div(64))
+  }
+
+  crowded = counts.keys().filter(block => counts[block] > 32).sorted()
+  if crowded.is_empty() { return Blocks {} }
+  all = Blocks { first: crowded[0], end: crowded[crowded.size - 1] + 1 }
+  if 2 * keys_in(keys, all) > 64 * (all.end - all.first) { all } else { densest(inside) }
+}
+
 fn PlainLayout.allow_strays(edit self, count: Int) {
   @stray_limit = 6
   while @stray_limit < count { @stray_limit *= 2 }

@@ -1,5 +1,5 @@
 // Compares the package, as a user sees it, with a plain Map and a plain choice of the direct range.
-import halfmap { HalfMap }
+import halfmap { HalfMap, KeyOverflow }
 import random
 import ./layout { PlainLayout }
 
@@ -14,6 +14,7 @@ table Anchor | key: Int {
 }
 
 type Offset = Int where 0 <= it < 512
+type Nudge = Int where -130 <= it <= 130
 type Stride = Int where 1 <= it <= 3
 data Spot { anchor: Anchor, offset: Offset }
 
@@ -40,6 +41,8 @@ type Step =
   | take_lowest
   | take_highest
   | compact
+  | nudge(Nudge)
+  | shift(Spot, Spot)
 
 // Each value that's stored is a new one, so a stale value can't pass for the right one.
 type Pair {
@@ -61,6 +64,19 @@ fn Pair.put(edit self, key: Int) {
 }
 
 fn Pair.remove(edit self, key: Int) { expect @map.remove(key) == @model.swap_remove(key) }
+
+fn Pair.shift(edit self, amount: Int) {
+  if @model.any((key, _) => key.checked_add(amount) is none) {
+    expect @map.shift(amount) fails KeyOverflow { .. }
+    return
+  }
+
+  (range, before) = (@map.direct_range(), copy @model)
+  @map.shift(amount)
+  @model = Map.of_pairs(before.map((key, value) => (key + amount, copy value)))
+  @layout.shift(amount, before, @model)
+  if @map.direct_range() != range { @expect_over_half() }
+}
 
 fn Pair.apply(edit self, step: Step) {
   match step {
@@ -92,6 +108,8 @@ fn Pair.apply(edit self, step: Step) {
       @layout.compact(@model)
       @expect_over_half()
     }
+    :nudge(amount) => @shift(amount)
+    :shift(from, to) => @shift(to.key() -% from.key())
   }
 
   expect @map.size == @model.size and @map.direct_range() == @layout.direct_range()
@@ -177,6 +195,32 @@ test "it still behaves like a Map after a long history" {
   expect moves >= 20
 }
 
+// Keys at both ends of Int stop every shift, so those are often removed first.
+test "it behaves like a Map after a long history with shifts" {
+  var rng = random.new(each(1..=4)), pair = Pair { map: HalfMap.new("blank") }, shifts = 0
+  for _ in 0..100 {
+    for _ in 0..rng.below(6) { pair.apply(random_step(edit rng)) }
+    for anchor in [Anchor.lowest, Anchor.highest] {
+      if rng.below(4) == 0 { continue }
+      pair.apply(:remove_between(Spot { anchor, offset: 0 }, Spot { anchor, offset: 511 }))
+    }
+
+    before = pair.sorted_entries()
+    pair.apply(
+      if rng.below(8) == 0 {
+        :shift(random_spot(edit rng), random_spot(edit rng))
+      } else {
+        :nudge(rng.below(261) - 130)
+      }
+    )
+
+    pair.expect_same_contents()
+    shifts += Int(pair.sorted_entries() != before)
+  }
+
+  expect shifts >= 30
+}
+
 // These runs are long enough that the array has parts that aren't stored, turns around and slides.
 // The plain choice of range is too slow for them, so only the contents are compared.
 test "it behaves like a Map with thousands of keys" (seed: u64) {
@@ -204,6 +248,10 @@ test "it behaves like a Map with thousands of keys" (seed: u64) {
   sorted = model.map((key, value) => (key, value)).sorted()
   expect map.iter().map(((key, value)) => (key, copy value)) == sorted
   expect map.descending().map(((key, value)) => (key, copy value)) == sorted.reversed()
+
+  amount = rng.below(20_000) - 10_000
+  map.shift(amount)
+  expect map.iter().map(((key, value)) => (key - amount, copy value)) == sorted
 }
 
 fn values_of(map: HalfMap<Int>) -> List<Int> { map.iter().map(((_, value)) => copy value) }

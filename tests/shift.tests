@@ -88,3 +88,78 @@ test "keys that were removed don't stop a shift" {
   map.shift(Int.max_value())
   expect entries_of(map) == [(Int.max_value(), 0)]
 }
+
+fn covers(map: HalfMap<Int>, first: Int, last: Int) -> Bool {
+  map.direct_range() is some((low, high)) and low <= first and last <= high
+}
+
+test "a run stays in the array, even if the shift makes another one denser" {
+  var map = compacted(run(0, 640) + run(100_020, 640))
+  expect map.direct_range() == (0, 639)
+  map.shift(28)
+  expect map.direct_range() == (0, 639)
+
+  // The other gets the array when the map next needs room.
+  for n in 1..=200 { map.put(-1000 * n, 0) }
+  expect covers(map, 100_048, 100_671)
+}
+
+test "two runs both stay in the array, if together they're over half of their range" {
+  var map = compacted(run(0, 10_000))
+  for (first, last) in [(1, 2999), (4000, 5499), (6500, 9998)] { map.remove_between(first, last) }
+  amount = each(1, 32, 64, -45, 1 << 50)
+  map.shift(amount)
+  expect covers(map, 3032 + amount, 6467 + amount)
+}
+
+test "the rest of a run joins the array, if it was waiting in the hash table" {
+  var map = compacted(run(0, 640) + List.filled_by(400, n => -1000 - 1000 * n))
+  for key in 640..960 { map.put(key, key) }
+  expect map.direct_range() == (0, 639)
+  map.shift(64)
+  expect map.direct_range() == (64, 1023)
+}
+
+test "of runs that removals have left far apart, only the densest keeps the array" {
+  var map = compacted(run(0, 6400))
+  map.remove_between(128, 6207)
+  map.shift(64)
+  expect map.direct_range() == (6272, 6463) and map.size == 320
+}
+
+test "a short run leaves the array while it fills only half of its blocks" {
+  var map = compacted(run(0, 64))
+  map.shift(32)
+  expect map.direct_range() is none
+  map.shift(32)
+  expect map.direct_range() == (64, 127)
+}
+
+test "shifting by zero leaves a thinned range alone" {
+  var map = compacted(run(0, 6400))
+  map.remove_between(1, 6398)
+  map.shift(0)
+  expect map.direct_range() == (0, 6399)
+}
+
+// The sparse run has every other key, and one more in every 200. Only a whole block with one of
+// those is over half full, so its ragged ends are longer.
+test "many small shifts don't wear a run away" {
+  (is_sparse, step) = (each(false, true), each(1, -7))
+  var map = compacted(run(0, 2000).filter(key => not is_sparse or key % 2 == 0 or key % 200 == 1))
+  (first, last) = if is_sparse { (201, 1801) } else { (32, 1967) }
+  for done in 1..=200 {
+    map.shift(step)
+    expect covers(map, first + done * step, last + done * step)
+  }
+}
+
+test "shifts don't put off making room for a denser run" {
+  var map = compacted(run(0, 640))
+  for n in 0..1600 {
+    map.put(100_000 + n + 64 * (n / 10), 0)
+    if n % 10 == 9 { map.shift(64) }
+  }
+
+  expect covers(map, 110_400, 111_000)
+}
