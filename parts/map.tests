@@ -309,6 +309,17 @@ test "expiring scattered keys removes just those" {
   }
 }
 
+// Counts the places in both parts that don't hold the blank.
+fn stored_values(map: HalfMap<Text>) -> Int? {
+  (first, last) = try map.direct_range()
+  stored = List.filled_by(last - first + 1, n => first + n).count(key => {
+    map.direct.offset_of(key) is some(offset) and map.direct.value_at(offset) != ""
+  })
+
+  hashed = run(0, map.strays.slot_count()).count(at => map.strays.value_at(at) != "")
+  stored + hashed
+}
+
 test "no copy of a value stays behind, however its key was removed or moved" {
   var map = map_of(run(0, 300) + run(5000, 300, 1000) + run(-1_000_000, 3000))
   for key in [-1_000_000, 7, 6000] { map.remove(key) }
@@ -321,13 +332,13 @@ test "no copy of a value stays behind, however its key was removed or moved" {
     map.remove_between(first, last)
   }
 
-  (first, last) = try map.direct_range()
-  stored = List.filled_by(last - first + 1, n => first + n).count(key => {
-    map.direct.offset_of(key) is some(offset) and map.direct.value_at(offset) != ""
-  })
+  expect stored_values(map) == map.size
+}
 
-  hashed = run(0, map.strays.slot_count()).count(at => map.strays.value_at(at) != "")
-  expect stored + hashed == map.size
+test "no copy of a value stays behind after a shift" {
+  var map = map_of(run(0, 300) + run(5000, 300, 1000) + run(-1_000_000, 3000))
+  map.shift(each(1, 32, -1000))
+  expect stored_values(map) == map.size
 }
 
 test "compacting shrinks a hash table that removals have emptied" {

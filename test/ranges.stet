@@ -1,5 +1,6 @@
 // Takes large maps through many small ranges, searches for the nearest key, and removals from an
 // end. Each job has ten seconds, and would need minutes or hours if a call paid for the whole map.
+// The last few jobs shift large maps.
 import halfmap { HalfMap }
 import tasks
 
@@ -158,6 +159,41 @@ fn cross_an_emptied_array(is_descending: Bool) {
   }
 }
 
+fn shift(edit map: HalfMap<Int>, amount: Int) {
+  map.shift(amount) catch e { panic("{e}") }
+}
+
+fn renumber_records() {
+  var map = HalfMap<Int>.new(0)
+  for key in 0..10 * million { map.put(key, key) }
+  shift(edit map, 5_000_001)
+  for key in 5_000_001..=15_000_000 { insist(map.get(key) == key - 5_000_001, "each has moved") }
+  insist(map.size == 10 * million and not map.has(5_000_000), "there are no others")
+  (first, last) = map.direct_range() else panic("expected an array")
+  insist(first <= 5_000_064 and last >= 14_999_999, "the records are still in the array")
+}
+
+fn correct_a_clock() {
+  var map = timestamps(), expected = million
+  shift(edit map, -3_600_000)
+  insist(map.at_or_below(0) is some((-600_000, 3)), "the fourth is the last before 0")
+  insist(map.above(0) is some((400_000, 4)), "the fifth is the first after it")
+  for (key, value) in map.descending() {
+    expected -= 1
+    insist(value == expected and key == expected * million - 3_600_000, "each has moved")
+  }
+
+  insist(expected == 0, "every timestamp is visited")
+}
+
+fn shift_again_and_again() {
+  var map = HalfMap<Int>.new(0)
+  for key in 0..10_000 { map.put(key, key) }
+  for _ in 0..1000 { shift(edit map, 1) }
+  entries = map.iter().map(((key, value)) => (key, copy value))
+  insist(entries == List.filled_by(10_000, n => (1000 + n, n)), "the shifts add up")
+}
+
 fn time(name: Str, job: concurrent fn()) {
   start = Clock.monotonic()
   tasks.isolated(limits: tasks.Limits { cpu: :total(10s) }, () => job())
@@ -176,4 +212,7 @@ fn main() {
   time("take the highest", () => take_the_highest())
   time("cross an emptied array", () => cross_an_emptied_array(false))
   time("cross one that was filled downward", () => cross_an_emptied_array(true))
+  time("renumber records", () => renumber_records())
+  time("correct a clock", () => correct_a_clock())
+  time("shift again and again", () => shift_again_and_again())
 }

@@ -230,3 +230,10 @@ test "a side of the array costs a range no time, once its strays are gone" (
     }
   })
 }
+
+// A shift may take a tenth of a call's time for each key.
+test "a shift costs time in proportion to the map's size, whatever the amount" {
+  map = records_with_strays(65_536)
+  amount = each(1, -32, 1 << 61)
+  expect_quick(map, map.size / 10, (edit changed) => changed.shift(amount) catch e { panic("{e}") })
+}

@@ -121,3 +121,41 @@ test "a value isn't copied to be read or taken, in either part" {
     expect map.take_highest() is some((_, taken)) and taken.size == 1_000_000
   })
 }
+
+// It holds about 36 kB at first, and a shift has the old parts and the new ones at once.
+test "shifting again and again doesn't grow the map" {
+  amount = each(1, -1, 64, 1_000_003)
+  tasks.isolated(limits: tasks.Limits { memory: 120_000 }, () => {
+    var map = HalfMap<Int>.new(0)
+    for n in 0..3000 { map.put(n, n) }
+    for n in 1..=300 { map.put(n << 40, n) }
+    map.compact()
+    for _ in 0..300 { map.shift(amount) }
+    expect map.size == 3300 and map.get(300 * amount) == 0
+  })
+}
+
+// The array has 800 kB.
+test "a shift doesn't make a second array for a range that removals have emptied" {
+  var map = HalfMap<Int>.new(0)
+  for n in 0..100_000 { map.put(n, n) }
+  map.compact()
+  map.remove_between(100, 99_899)
+  tasks.isolated(limits: tasks.Limits { memory: 1_000_000 }, () => {
+    var shifted = copy map
+    shifted.shift(1)
+    expect shifted.size == 200
+  })
+}
+
+test "a value isn't copied to be shifted, in either part" {
+  key = each(7, 1 << 40)
+  tasks.isolated(limits: tasks.Limits { memory: 1_500_000 }, () => {
+    var map = HalfMap<List<u8>>.new([])
+    for n in 0..64 { map.put(n, []) }
+    map.compact()
+    map.put(key, List.filled(1_000_000, u8(1)))
+    for _ in 0..4 { map.shift(16) }
+    expect map.get(key + 64)?.size == 1_000_000
+  })
+}
