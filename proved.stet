@@ -138,6 +138,25 @@ pub proof fn reads_the_same_both_ways(map: HalfMap<Int>, first: Int, last: Int) 
   same_members_sorted(upward, downward.reversed(), (a, b) => a.0 < b.0)
 }
 
+// A shift neither loses nor adds an entry, and each keeps its value and its place in the order.
+// `shift` claims this law's requirements of every call that succeeds.
+pub proof fn shifts_every_entry(before: HalfMap<Int>, after: HalfMap<Int>, amount: Int) {
+  require before.can_shift(amount), after.is_shift_of(before, amount)
+  claim entries_between(after, Int.min_value(), Int.max_value())
+    == entries_between(before, Int.min_value(), Int.max_value())
+      .map(entry => (entry.0 + amount, entry.1))
+
+  entries = entries_between(before, Int.min_value(), Int.max_value())
+  found = entries_between(after, Int.min_value(), Int.max_value())
+  expected = entries.map(entry => (entry.0 + amount, entry.1))
+  prove every at in 1..expected.size { expected[at - 1].0 < expected[at].0 }
+  prove every at in 0..entries.size { after.lookup(entries[at].0 + amount) == entries[at].1 }
+  prove every entry in expected { found.has(entry) }
+  prove every entry in found { entries.has((entry.0 - amount, entry.1)) }
+  prove every entry in found { expected.has(entry) }
+  same_members_sorted(found, expected, (a, b) => a.0 < b.0)
+}
+
 pub type Call =
   | has(Int)
   | get(Int)
@@ -157,6 +176,7 @@ pub type Call =
   | above(Int)
   | take_lowest
   | take_highest
+  | shift(Int)
   | compact
   | clear
   | direct_range
@@ -191,6 +211,7 @@ pub fn make_any_call(edit map: HalfMap<Int>, call: Call) {
     :above(number) => _ = map.above(number)
     :take_lowest => map.take_lowest()
     :take_highest => map.take_highest()
+    :shift(amount) => map.shift(amount) catch _ {}
     :compact => map.compact()
     :clear => map.clear()
     :direct_range => _ = map.direct_range()

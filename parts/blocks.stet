@@ -43,6 +43,8 @@ pub fn Span.joined(self, other: Span) -> Span {
 // Returns the blocks that the span's keys land in if `amount` is added to each. It leaves out any
 // that would be past an end of Int, where there are no keys.
 pub fn Span.shifted(self, amount: Int) -> Span {
+  claim result.end - result.first <= @end - @first + 1
+
   first = max(@first + amount.floor_div(block_size), lowest_block)
   end = min(@end + amount.ceil_div(block_size), end_of_blocks)
   if @is_empty() or first >= end { no_blocks } else { Span { first, end } }

@@ -93,6 +93,27 @@ pub proof fn Keys.keeps_counts(self, before: Keys) {
   claim every block: blocks.Block { @in_block(block) == before.in_block(block) }
 }
 
+pub proof fn Keys.keeps_size_if_shifted(self, before: Keys, amount: Int) {
+  spec (low, high) = (Int.min_value() + max(amount, 0), end_of_keys() + min(amount, 0))
+
+  require is_int(amount), every key: Int { not before.has(key) or is_int(key + amount) }
+  require every key: Int {
+    @has(key) == (is_int(key - amount) and before.has(key - amount))
+  }
+
+  claim @size() == before.size()
+
+  counting.narrows(Int.min_value(), low, high, end_of_keys(), key => @has(key))
+  counting.narrows(
+    Int.min_value(),
+    low - amount,
+    high - amount,
+    end_of_keys(),
+    key => before.has(key),
+  )
+  counting.shifts(low, high, -amount, key => @has(key), key => before.has(key))
+}
+
 pub proof fn Keys.loses_a_range(self, before: Keys, first: Int, last: Int) {
   require is_int(first), is_int(last)
   require every key: Int {

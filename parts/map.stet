@@ -7,6 +7,7 @@
 // release would have to prove it again. That's why the map is in this folder too.
 import ./blocks { Span, block_of, end_of_blocks, first_key, lowest_block, no_blocks }
 import ./census
+import ./counting { is_int }
 import ./direct { Direct }
 import ./direction { Direction }
 import ./gap { Gap }
@@ -327,15 +328,20 @@ fn HalfMap.take_end(edit self, key: Int) -> (Int, V) {
 // It takes time in proportion to the map's size. A run of keys that was in the array stays there,
 // apart from its ragged ends.
 pub fn HalfMap.shift(edit self, amount: Int) fails KeyOverflow {
+  claim succeeds == (old self).can_shift(amount) and @size == old @size
+  claim if succeeds { @is_shift_of(old self, amount) } else { identical(self, old self) }
+
   if amount == 0 { return }
   (key, _) = (if amount < 0 { @lowest() } else { @highest() }) else return
   if key.checked_add(amount) is none { fail KeyOverflow { key, amount } }
 
   runs = ranges.runs_in(census.tally_blocks(@direct, @strays), @direct.span)
+  proof @keys().adds_up()
   window = runs.shifted(amount)
   moves.shift(edit @direct, edit @strays, edit @index, amount, window, @blank)
   @strays_below = @strays.count_below(first_key(window.first))
   @gap = Gap.around(window)
+  proof @keys().keeps_size_if_shifted((old self).keys(), amount)
 
   // The keys now fall into different blocks, so they're counted again.
   tallies = census.tally_blocks(@direct, @strays)
@@ -489,6 +495,18 @@ pub spec fn HalfMap.is_update_of(self, before: HalfMap<V>, key: Int, value: V?) 
 pub spec fn HalfMap.lacks_just(self, entry: (Int, V)?, before: HalfMap<V>) -> Bool {
   (key, _) = entry else return @has_same_entries(before) and @size == before.size
   @is_update_of(before, key, none) and @size == before.size - 1
+}
+
+// Every key plus the amount fits in an Int.
+pub spec fn HalfMap.can_shift(self, amount: Int) -> Bool {
+  every key: Int { @lookup(key) is none or is_int(key + amount) }
+}
+
+// Each key has the value that was `amount` below it, or none if there was none.
+pub spec fn HalfMap.is_shift_of(self, before: HalfMap<V>, amount: Int) -> Bool {
+  every key: Int {
+    identical(@lookup(key), if is_int(key - amount) { before.lookup(key - amount) } else { none })
+  }
 }
 
 // The iterator has yet to give just the entries from `first` to `last`, inclusive.

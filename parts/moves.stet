@@ -1,5 +1,6 @@
 // Changes that involve both of a map's parts, such as moving keys between them.
 import ./blocks { Span, first_key }
+import ./counting { is_int }
 import ./direct { Direct, widest_span }
 import ./index { Index }
 import ./keys { Keys }
@@ -185,17 +186,62 @@ internal fn shift<V: Owned + Copy>(
   span: Span,
   blank: V,
 ) {
+  proved require are_apart(direct, strays) and span.end - span.first <= widest_span
+  proved require every key: Int { lookup(direct, strays, key) is none or is_int(key + amount) }
+  claim are_apart(direct, strays) and is_indexed(strays, index) and direct.span == span
+  claim every key: Int {
+    identical(
+      lookup(direct, strays, key),
+      if is_int(key - amount) { lookup(old direct, old strays, key - amount) } else { none },
+    )
+  }
+
   var array = replace(edit direct, Direct.new())
   var hashed = replace(edit strays, Strays.new(strays.size, blank, strays.seed)).drain()
   index = Index.new()
   direct.move_to(span, blank)
   for block in array.span.first..array.span.end {
     while array.pop_from(block, blank) is some((key, value)) {
+      invariant are_apart(direct, strays) and is_indexed(strays, index) and direct.span == span
+      invariant every other: Int {
+        not array.has(other)
+          or (other >= 64 * block and identical(array.lookup(other), (old direct).lookup(other)))
+      }
+
+      invariant every other: Int {
+        was = other - amount
+        identical(
+          lookup(direct, strays, other),
+          if is_int(was) and not array.has(was) { (old direct).lookup(was) } else { none },
+        )
+      }
+
+      decreases array.bits_for(block)
+
       place(edit direct, edit strays, edit index, key + amount, value, blank)
     }
   }
 
   while hashed.pop() is some((key, value)) {
+    invariant are_apart(direct, strays) and is_indexed(strays, index) and direct.span == span
+    invariant every other: Int {
+      not hashed.has(other) or identical(hashed.lookup(other), (old strays).lookup(other))
+    }
+
+    invariant every other: Int {
+      was = other - amount
+      identical(
+        lookup(direct, strays, other),
+        if is_int(was) and not hashed.has(was) {
+          lookup(old direct, old strays, was)
+        } else {
+          none
+        },
+      )
+    }
+
+    decreases hashed.slots_left()
+
     place(edit direct, edit strays, edit index, key + amount, value, blank)
   }
 
@@ -211,6 +257,15 @@ inline fn place<V: Owned + Copy>(
   take value: V,
   blank: V,
 ) {
+  proved require are_apart(direct, strays) and is_indexed(strays, index) and not strays.has(key)
+  claim are_apart(direct, strays) and is_indexed(strays, index) and direct.span == old direct.span
+  claim every other: Int {
+    identical(
+      lookup(direct, strays, other),
+      if other == key { some(value) } else { lookup(old direct, old strays, other) },
+    )
+  }
+
   if direct.offset_of(key) is some(offset) { return direct.add_at(offset, value) }
   store(edit direct, edit strays, key, value, blank)
   if not direct.covers(key) { index.toggle(key) }

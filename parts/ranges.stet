@@ -95,6 +95,9 @@ internal fn with_room(tallies: [Tally], dense: Stretch, previous: Span, current:
 // Returns the part of `window` from its first block that's over half full to its last. If too much
 // of that is empty for it to be direct, it returns the densest part.
 internal fn runs_in(tallies: [Tally], window: Span) -> Span {
+  proved require is_ascending(tallies)
+  claim is_empty_or_over_half(result, occupied(tallies, result))
+
   inside = tallies.filter(tally => window.has(tally.block))
   lowest = inside.first_where(tally => tally.keys > half_block) else return no_blocks
   highest = inside.last_where(tally => tally.keys > half_block) else lowest
@@ -105,7 +108,17 @@ internal fn runs_in(tallies: [Tally], window: Span) -> Span {
 // Returns the span to make direct after a shift, which has taken the array's runs to `window`. They
 // keep the array, even if `dense`, the densest stretch, is somewhere else.
 internal fn after_shift(tallies: [Tally], dense: Stretch, window: Span) -> Span {
+  proved require is_ascending(tallies)
+  proved require is_empty_or_over_half(dense.span, occupied(tallies, dense.span))
+  proved require every other: Span {
+    margin(other, occupied(tallies, other)) <= margin(dense.span, occupied(tallies, dense.span))
+  }
+
+  claim is_empty_or_over_half(result, occupied(tallies, result))
+  claim result.first < result.end or dense.span.first == dense.span.end
+
   runs = runs_in(tallies, window)
+  proof counts_overlaps_once(tallies, runs, dense.span)
   if runs.is_empty() or runs.overlaps(dense.span) { runs.joined(dense.span) } else { runs }
 }
 
@@ -139,4 +152,13 @@ proof fn prefix_is_inside(tallies: [Tally], at: Int, span: Span) {
   require 0 <= at < tallies.size, span.end == tallies[at].block + 1
   require every i in 0..=at { tallies[i].block <= tallies[at].block }
   claim occupied(tallies[..at + 1], Span { ..span, end: end_of_blocks }) <= occupied(tallies, span)
+}
+
+// What two spans share is no denser than the densest, so joining that to a span never thins it.
+proof fn counts_overlaps_once(tallies: [Tally], a: Span, b: Span) {
+  claim if a.overlaps(b) {
+    shared = Span { first: max(a.first, b.first), end: min(a.end, b.end) }
+    occupied(tallies, a.joined(b)) + occupied(tallies, shared)
+      == occupied(tallies, a) + occupied(tallies, b)
+  }
 }
