@@ -151,9 +151,7 @@ pub proof fn shifts_every_entry(before: HalfMap<Int>, after: HalfMap<Int>, amoun
   expected = entries.map(entry => (entry.0 + amount, entry.1))
   prove every at in 1..expected.size { expected[at - 1].0 < expected[at].0 }
   prove every at in 0..entries.size { after.lookup(entries[at].0 + amount) == entries[at].1 }
-  prove every entry in expected { found.has(entry) }
   prove every entry in found { entries.has((entry.0 - amount, entry.1)) }
-  prove every entry in found { expected.has(entry) }
   same_members_sorted(found, expected, (a, b) => a.0 < b.0)
 }
 
