@@ -27,7 +27,9 @@ fn use<V: Owned + Copy>(blank: V, value: V) {
   if edit map.get(1999) is some(place) { place = value }
   map.remove(1998)
   map.remove_between(0, 1997)
+  map.shift(70)
   map.compact()
+  map.shift(-70)
   for (id, _) in map.iter() { Console.print("{id}") }
   for (id, _) in map.descending() { Console.print("{id}") }
   Console.print("{map.below(1999)?.0 else 0}\n{map.above(-5)?.0 else 0}")

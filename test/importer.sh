@@ -24,6 +24,8 @@ fn main() {
   for (id, reading) in readings.iter() { Console.print("{id} {reading?.place else ""}") }
   for (id, _) in readings.descending() { Console.print("{id}") }
   Console.print("{readings.below(1999)?.0 else 0} {readings.above(-5)?.0 else 0}")
+  readings.shift(Int.max_value()) catch e { Console.print("{e.key} won't fit") }
+  readings.shift(10)
   Console.print("{readings.take_highest()?.0 else 0} {readings.take_lowest()?.0 else 0}")
 }
 END
@@ -39,4 +41,5 @@ test "$(out/main)" = "-5 roof
 1999
 -5
 -5 1999
-1999 -5"
+1999 won't fit
+2009 5"
