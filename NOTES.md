@@ -62,4 +62,4 @@
   run elsewhere waits until the map next needs room.
 - Like `compact`, a shift drops the room for growth, and leaves the hash table the smallest limit that
   holds its keys. Shifting by zero does nothing at all.
-- A shift takes about as long as copying the entries to a new map, or less.
+- A shift takes about as long as copying the entries to a new map by hand.

@@ -53,12 +53,17 @@ demo/main.stet is a longer example, which `stet run demo/main.stet` runs.
 | `lowest()`, `highest()` | Return the `(key, value)` at that end, or none if the map is empty. |
 | `at_or_below(number)`, `below(number)`, `at_or_above(number)`, `above(number)` | Return the nearest `(key, value)` on that side of any Int, or none. `below` and `above` are strict. |
 | `take_lowest()`, `take_highest()` | Remove the `(key, value)` at that end and return it, or return none if the map is empty. |
+| `shift(amount)` | Adds any Int to every key. If a key would pass either end of Int, it **fails with `KeyOverflow { key, amount }`** and changes nothing. |
 | `compact()` | Chooses the direct range now, and releases spare memory. Removals never shrink the array or the hash table. |
 | `clear()` | Removes everything, and releases the memory. |
 | `direct_range()` | Returns the first and last keys that the array has places for, or none. |
 
 The iterators, and the calls that find an end or the nearest entry, lend values and don't copy them.
 An iterator in either direction is a `halfmap.Iter<V>`.
+
+A shift keeps the size, the blank and the seed, and moves values without copying them. A run that was
+in the array stays there, apart from its ragged ends, so long as the new direct range can be more than
+half occupied. If removals have left runs too far apart for that, only the densest part stays.
 
 Values have to be copyable, and can't hold borrows. If your type has no cheap value to use as the
 blank, store an optional and pass `none`. If an adversary chooses the keys, pass a secret random
@@ -97,6 +102,16 @@ million apart, and were put in ascending or in mixed order.
 | `lowest`, `highest` | 24, 29 | 1,100, 1,500 | 230, 270 | 1,200, 1,500 |
 | `take_lowest`, `take_highest` | 34, 39 | 890, 850 | 770, 670 | 920, 790 |
 
+A shift takes time in proportion to the map's size, whatever the amount. The first after many removals
+also passes over the array's empty blocks. It holds the old parts and the new ones at once, so it
+briefly takes about twice the memory, and repeating it doesn't grow the map. These are nanoseconds per
+key, for a million keys. A hundred million consecutive keys took a second.
+
+| | Consecutive | With 1% strays | Two series | Scattered | Timestamps |
+|-|-:|-:|-:|-:|-:|
+| `shift` | 10 | 9 | 28 | 79 | 73 |
+| Copying to a new map by hand | 6 to 10 | 6 | 21 | 79 | 71 |
+
 This is what the index costs and saves, for a million strays. The figures in brackets are for this
 package without it. A second series is consecutive.
 
@@ -125,8 +140,8 @@ When a million scattered strays had each been replaced thirty times, it was 17, 
 allocator holds on to.
 
 To measure your own, run `stet build bench/main.stet -o tmp/bench && tmp/bench`. bench/strays/main.stet
-times the work on strays, bench/ends/main.stet both directions and single entries, and
-bench/load/main.stet a larger and more mixed load.
+times the work on strays, bench/ends/main.stet both directions and single entries,
+bench/shift/main.stet a shift, and bench/load/main.stet a larger and more mixed load.
 
 A hundred million consecutive keys took 0.7 seconds to add, and 830 MB. The room that the array keeps
 for growth isn't filled until keys reach it, unless it grows at both ends. Shuffled keys are hashed
@@ -146,12 +161,16 @@ until over half of their range has arrived, so ten million of those briefly take
   that side, the value is the one that a lookup finds, and you get none only if there's no such key.
 - **Taking from an end** returns the lowest or highest entry, or none only if the map is empty. It
   removes just that entry, the size falls by one, and the direct range doesn't move.
+- **A shift** moves every key by the amount, and neither loses nor adds an entry. Each keeps its value
+  and its place in the order, and the size stays the same. It fails if and only if some key plus the
+  amount doesn't fit in an Int, and then the map is unchanged.
 - **More than half occupied.** Whenever a call leaves a new direct range, more than half of that
   range's keys are in the map, and that includes the room for growth. The keys in `direct_range()`
   are always in the array, and all others are in the hash table.
-- **The densest range.** Each time that the range is chosen, the array covers a densest stretch: in
+- **The densest range.** Each time that the map makes room, the array covers a densest stretch: in
   no other run of aligned blocks of 64 do the present keys outnumber the absent ones by more. After
-  `compact` it covers just that. So there's an array if any such block is more than half occupied.
+  `compact` it covers just that. So there's then an array if any such block is more than half
+  occupied. A shift keeps the array's own runs instead, even if another is denser.
 - **No call panics or runs forever,** so every probe of the hash table ends.
 
 These are proofs of the code that runs, including its index, which always has just the strays' keys,
@@ -169,6 +188,9 @@ proved.stet.
 **Only tested:**
 - which of two equally dense ranges wins, how much room it gets, and when it's chosen again.
   tests/layout.tests has a plain version of those rules, to compare with.
+- that a shift keeps the array's runs in the array, and which key a refusal names (tests/shift.tests),
+  and that it keeps the blank, takes time in proportion to the size, doesn't copy values and doesn't
+  grow the map. How it compares with copying by hand is only measured.
 - that nearly consecutive keys reach the array in any of five orders, and that the work of making room
   stays in proportion to the inserts
 - that a range in either direction, or one entry, costs time for its own keys and next to none for
@@ -187,5 +209,5 @@ it (test/large.stet). Some indexes and sums are still checked at run time, and `
 those, but it's proved that none fails.
 
 Your own release doesn't normally repeat these proofs. If your type of value has a `claim`, it repeats
-some, which can take up to half a minute for each type of map, the first time. slow/other_values.sh
+some, which can take about half a minute for each type of map, the first time. slow/other_values.sh
 tries that for eleven types.
