@@ -165,32 +165,30 @@ until over half of their range has arrived, so ten million of those briefly take
   and its place in the order, and the size stays the same. It fails if and only if some key plus the
   amount doesn't fit in an Int, and then the map is unchanged.
 - **More than half occupied.** Whenever a call leaves a new direct range, more than half of that
-  range's keys are in the map, and that includes the room for growth. The keys in `direct_range()`
-  are always in the array, and all others are in the hash table.
-- **The densest range.** Each time that the map makes room, the array covers a densest stretch: in
-  no other run of aligned blocks of 64 do the present keys outnumber the absent ones by more. After
-  `compact` it covers just that. So there's then an array if any such block is more than half
-  occupied. A shift keeps the array's own runs instead, even if another is denser.
+  range's keys are in the map, counting its room for growth. Removals may thin it afterwards. The keys
+  in `direct_range()` are always in the array, and all others are in the hash table.
+- **The densest range** is in the array just after the map has made room, and is the whole array after
+  `compact`. It's the range in which present keys outnumber absent ones by the most, if they do in any.
+  Ranges are made of whole blocks of 64 keys, each starting at a multiple of 64. That a put makes room
+  when it should is only tested, and so is which range has the array after a shift.
 - **No call panics or runs forever,** so every probe of the hash table ends.
 
-These are proofs of the code that runs, including its index, which always has just the strays' keys,
-its skipping of empty blocks and sides, its backward and partly stored array, its tombstones and its
-doubling in place. The claims are in parts/map.stet, on `next` in parts/walk.stet, and in
-proved.stet.
+These are proofs of the code that runs: the array, the hash table and the index, with all their
+shortcuts. The claims are in parts/map.stet, on `next` in parts/walk.stet, and in proved.stet.
 
 **Where the proofs stop:**
 - They're checked for Int values. The code can't look at a value, and the tests use Text too.
-- They don't cover running out of memory, or of stack. The only recursions go down the levels of the
-  index, and of the marks on the array's occupied blocks, and each has only a few.
+- They don't cover running out of memory, or of stack. The code only recurses a few levels deep.
 - They rely on what Stet's own libraries claim, such as that `sort_ints` sorts.
 - They say nothing about time or memory.
 
 **Only tested:**
-- which of two equally dense ranges wins, how much room it gets, and when it's chosen again.
+- which of two equally dense ranges wins, how much room for growth it gets, and when it's chosen again.
   tests/layout.tests has a plain version of those rules, to compare with.
-- that a shift keeps the array's runs in the array, and which key a refusal names (tests/shift.tests),
-  and that it keeps the blank, takes time in proportion to the size, doesn't copy values and doesn't
-  grow the map. How it compares with copying by hand is only measured.
+- that a shift keeps the array's runs in the array, even if a hashed run is denser, and which key a
+  refused shift names (tests/shift.tests)
+- that a shift keeps the blank, takes time in proportion to the size and doesn't copy values, and that
+  repeating it doesn't grow the map. How it compares with copying by hand is only measured.
 - that nearly consecutive keys reach the array in any of five orders, and that the work of making room
   stays in proportion to the inserts
 - that a range in either direction, or one entry, costs time for its own keys and next to none for
