@@ -1,0 +1,73 @@
+// Checks which keys have the array in large maps with a past, such as a backlog or an earlier run.
+// Each job has ten seconds. Every key is stored as its own value.
+import halfmap { HalfMap }
+import tasks
+
+const million = 1_000_000
+
+fn insist(is_true: Bool, what: Str) {
+  if not is_true { panic("expected that {what}") }
+}
+
+fn put_run(edit map: HalfMap<Int>, first: Int, last: Int) {
+  for key in first..=last { map.put(key, key) }
+}
+
+fn covers(map: HalfMap<Int>, first: Int, last: Int) -> Bool {
+  map.direct_range() is some((low, high)) and low <= first and last <= high
+}
+
+fn emptied_of_timestamps() -> HalfMap<Int> {
+  var map = HalfMap<Int>.new(0)
+  for i in 0..million { map.put(i * million, i * million) }
+  for i in 0..million { map.remove(i * million) }
+  map
+}
+
+// The map has the 10,000 keys from `lowest` up.
+fn run_a_queue(edit map: HalfMap<Int>, lowest: Int) {
+  var direct = 0
+  for round in 0..10 * million {
+    key = lowest + 10_000 + round
+    map.put(key, key)
+    direct += Int(round >= 5 * million and covers(map, key, key))
+    insist(map.take_lowest() == (lowest + round, lowest + round), "the oldest key is taken")
+  }
+
+  insist(direct >= 4_500_000, "the queue gets the array back, but only {direct} puts went there")
+}
+
+fn recover_from_a_backlog() {
+  var map = HalfMap<Int>.new(0)
+  put_run(edit map, 0, 999_999)
+  map.remove_between(0, 989_999)
+  run_a_queue(edit map, 990_000)
+}
+
+fn recover_from_timestamps() {
+  var map = emptied_of_timestamps()
+  put_run(edit map, 0, 9999)
+  run_a_queue(edit map, 0)
+}
+
+fn pass_strays_by_a_large_run() {
+  var map = HalfMap<Int>.new(0)
+  put_run(edit map, 0, 9_999_999)
+  for round in 1..=10 * million {
+    map.put(-round * million, -round * million)
+    map.remove(-round * million)
+    insist(covers(map, 0, 8_999_999) and map.size == 10 * million, "the run stays in the array")
+  }
+}
+
+fn time(name: Str, job: concurrent fn()) {
+  start = Clock.monotonic()
+  tasks.isolated(limits: tasks.Limits { cpu: :total(10s) }, () => job())
+  Console.print("{name}: {(Clock.monotonic() - start).ms()} ms")
+}
+
+fn main() {
+  time("pass strays by a large run", () => pass_strays_by_a_large_run())
+  time("recover from a backlog", () => recover_from_a_backlog())
+  time("recover from timestamps", () => recover_from_timestamps())
+}
