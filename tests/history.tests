@@ -1,0 +1,131 @@
+// What a map once held shouldn't decide where today's keys go. These tests only ask what a user
+// would notice, so they don't share the rules that tests/layout.tests has in common with the code.
+import halfmap { HalfMap }
+import random
+import tasks
+
+fn covers(map: HalfMap<Int>, key: Int) -> Bool {
+  map.direct_range() is some((first, last)) and first <= key <= last
+}
+
+type Past = rising_run | falling_run | timestamps | scattered | thin_out | compact | shift
+
+// Returns a map with this past, which now has only a few of those keys, and the most that it held.
+fn emptied_after(past: [Past], edit rng: random.Rng) -> (HalfMap<Int>, Int) {
+  var map = HalfMap<Int>.new(0, rng.next()), most = 0
+  for event in past {
+    (start, count) = ([0, -5000, 1 << 40][rng.below(3)], 2000 + rng.below(10_000))
+    match event {
+      :rising_run => for n in 0..count { map.put(start + n, 0) }
+      :falling_run => for n in 0..count { map.put(start - n, 0) }
+      :timestamps => for n in 0..count { map.put(start + n * 1_000_000, 0) }
+      :scattered => for _ in 0..count { map.put(rng.below(1 << 60), 0) }
+      :thin_out => for n in -count..count by 2 { map.remove(start + n) }
+      :compact => map.compact()
+      :shift => map.shift(count)
+    }
+
+    most = max(most, map.size)
+  }
+
+  for key in map.iter().map(((key, _)) => key) {
+    if rng.below(2000) != 0 { map.remove(key) }
+  }
+
+  (map, most)
+}
+
+// The keys go from `start` in steps of 1 or -1. After each `batch` of puts, the oldest keys are
+// removed until `length` are left.
+data Queue { start: Int, step: Int, length: Int, batch: Int }
+
+// Returns how many of the puts from `from` up to `end` left their key in the direct range.
+fn Queue.run(self, edit map: HalfMap<Int>, from: Int, end: Int) -> Int {
+  var direct = 0
+  for n in from..end {
+    map.put(@start + n * @step, 0)
+    direct += Int(covers(map, @start + n * @step))
+    if (n + 1) % @batch != 0 { continue }
+    for done in n + 1 - @batch..=n { map.remove(@start + (done - @length) * @step) }
+  }
+
+  direct
+}
+
+test "a queue soon uses the array as it would in a new map, whatever the map held before" (
+  seed: u64,
+  past: [Past; 3],
+  is_falling: Bool,
+) {
+  set_time_limit(120s)
+  var rng = random.new(seed)
+  var (map, most) = emptied_after(past, edit rng)
+  queue = Queue {
+    start: [0, 7000, -(1 << 50)][rng.below(3)],
+    step: if is_falling { -1 } else { 1 },
+    length: 200 + rng.below(300),
+    batch: [1, 10, 64][rng.below(3)],
+  }
+
+  (settled, measured) = (4 * max(most, 500), 10_000)
+  var fresh = HalfMap<Int>.new(0)
+  _ = queue.run(edit map, 0, settled) + queue.run(edit fresh, 0, settled)
+  expected = queue.run(edit fresh, settled, settled + measured)
+  expect expected > measured / 2
+  expect queue.run(edit map, settled, settled + measured) >= expected * 9 / 10
+}
+
+// Looking for a run again mustn't cost the maps that have none to find.
+
+type Resident = nothing | run | thinned_run | emptied_run | timestamps | two_runs
+
+fn map_with(resident: Resident) -> HalfMap<Int> {
+  var map = HalfMap<Int>.new(0)
+  for n in 0..50_000 {
+    match resident {
+      :nothing => {}
+      :run | :thinned_run | :emptied_run => map.put(n, 0)
+      :timestamps => map.put(n * 1_000_000, 0)
+      :two_runs => map.put(n / 2 + n % 2 * (1 << 40), 0)
+    }
+  }
+
+  // This makes the map count its keys as they are now, and leaves room for a few strays.
+  map.compact()
+  for n in 1..=20 { map.put(-n << 50, 0) }
+  for n in 1..=20 { map.remove(-n << 50) }
+  if resident == :emptied_run { map.remove_between(0, 50_000) }
+  if resident == :thinned_run {
+    for n in 0..50_000 {
+      if n % 5 < 3 { map.remove(n) }
+    }
+  }
+
+  map
+}
+
+const rounds = 300_000
+
+fn pass_through(edit map: HalfMap<Int>, stride: Int, alive: Int) {
+  for n in 1..=rounds {
+    map.put(-(1 << 40) - n * stride, 0)
+    if n > alive { map.remove(-(1 << 40) - (n - alive) * stride) }
+  }
+}
+
+test "keys that come and go take little time each, whatever else the map has" {
+  set_time_limit(120s)
+  map = map_with(each(Resident.all))
+  (stride, alive) = each((1_000_000, 1), (1, 40), (1, 1500))
+  tasks.isolated(limits: tasks.Limits { cpu: :total(3us * rounds) }, () => {
+    var changed = copy map
+    pass_through(edit changed, stride, alive)
+  })
+}
+
+test "strays that come and go don't take the array from a run, even a thinned one" {
+  var map = map_with(each(Resident.run, :thinned_run))
+  range = map.direct_range()
+  pass_through(edit map, 1_000_000, 5)
+  expect map.direct_range() == range and covers(map, 25_000)
+}
