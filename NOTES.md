@@ -19,8 +19,8 @@
 4. Removing a range removes every key in it, and no other.
 5. Any Int works as a key or as the end of a range, and none makes the map panic.
 6. My densest run of nearly consecutive keys is in the array once the map has next needed room,
-   wherever it lies and in whatever order it came. Only that run gets the array. No order of inserts
-   makes the map spend its time counting and moving keys.
+   wherever it lies and in whatever order it came. Only that run gets the array. No order of puts and
+   removals makes the map spend its time counting and moving keys.
 7. A range costs me time for the keys that I read or remove, and next to none for the rest of the
    map, however my keys are distributed and whatever I did before. The rest costs no more than the
    square of the logarithm of the map's size. That may be an average over my calls, but repeating a
@@ -37,6 +37,9 @@
     unused place in the array is never an entry, and a stored value that equals the blank always is.
 12. A shift moves all keys by the same amount, and neither loses nor adds an entry. Each entry keeps
     its value and its place in the order. If any key wouldn't fit in an Int, nothing changes.
+13. What my map once held doesn't keep a run that I'm still adding to out of the array for good. A
+    queue gets the array back within a number of puts in proportion to the most keys that the map has
+    held, and then runs like one that never had a backlog. Removals never move the direct range.
 
 ## Other rules that a user would notice
 - The densest range is the one in which the keys that are present outnumber those that are absent by
@@ -46,6 +49,10 @@
   32 keys or fewer is never given an array, and the few keys at a run's ragged end may stay hashed.
 - "Needs more room" means that a new key falls outside the array while the hash table has reached
   its limit of keys. Until then, keys that have become dense stay in the hash table.
+- The map also counts its keys when enough new ones have been hashed since it last did, even if
+  they've been removed again. That takes two for each key that it had then, one for each block of the
+  array, and 256 more. If the densest range isn't all in the array, the map needs more room. Otherwise
+  the array stays, however thin it is, and the hash table gets the limit that making room would give it.
 - A growing range takes on empty blocks on the side where it has been growing, for as long as it
   stays more than half occupied. It stays put while it's over half occupied and has the densest range.
 - After making room, the hash table may take at least one more key for every 32 in the map. Its limit

@@ -5,6 +5,7 @@
 //
 // A function that has a `proved require` is `internal` and not `pub`, or else every importer's
 // release would have to prove it again. That's why the map is in this folder too.
+import ./arrivals { Arrivals }
 import ./blocks { Span, block_of, end_of_blocks, first_key, lowest_block, no_blocks }
 import ./census
 import ./counting { is_int }
@@ -42,6 +43,8 @@ pub type HalfMap<V: Owned + Copy> {
   densest: Span = no_blocks,
   // The map needs more room when a key would take the hash table past this many.
   stray_limit: Int = least_stray_limit,
+  // It may also need room when the hash table has had enough of these.
+  arrivals: Arrivals = Arrivals.new(0, 0),
   // The number of keys.
   pub readonly size: Size = 0,
 }
@@ -110,10 +113,11 @@ pub inline fn HalfMap.put(edit self, key: Int, take value: V) -> ignorable V? {
     @size += 1
     proof @keys().differs_at((old self).keys(), key)
     return none
-  } else if @strays.size < @stray_limit and not @direct.covers(key) {
+  } else if not @is_time_to_count() and not @direct.covers(key) {
     if @strays.vacancy_for(key) is some(vacancy) {
       @strays.add_at(vacancy, key, value)
       @index.toggle(key)
+      @arrivals.add()
       proof @keys().differs_below((old self).keys(), key)
       @strays_below += Int(@direct.is_above(key))
       @gap.exclude(key, @direct.is_above(key))
@@ -134,12 +138,16 @@ simd fn HalfMap.put_slowly(edit self, key: Int, take value: V) -> V? {
   claim @direct.span == old @direct.span or @is_over_half()
 
   if @strays.find(key) is some(at) { return replace(edit @strays.value_at(at), value) }
-  if @needs_room_for(key) { @make_room() }
+  if @counts_keys_for(key) {
+    if @needs_room() { @make_room() } else { @allow_strays(@spare_slots()) }
+  }
+
   proof @keys().adds_up()
   spec before = @keys()
   moves.store(edit @direct, edit @strays, key, value, @blank)
   if not @direct.covers(key) {
     @index.toggle(key)
+    @arrivals.add()
     @gap.exclude(key, @direct.is_above(key))
   }
 
@@ -411,9 +419,24 @@ fn HalfMap.trim(self, first: Int, last: Int) -> (Int, Int)? {
   if low <= high { (low, high) } else { none }
 }
 
-fn HalfMap.needs_room_for(self, key: Int) -> Bool {
-  not @direct.covers(key) and @strays.size >= @stray_limit
+inline fn HalfMap.is_time_to_count(self) -> Bool {
+  @strays.size >= @stray_limit or @arrivals.are_enough()
 }
+
+// Whether the keys are counted before this new one is stored.
+fn HalfMap.counts_keys_for(self, key: Int) -> Bool {
+  not @direct.covers(key) and @is_time_to_count()
+}
+
+// A hash table that's under its limit is only a reason to move the array if it has some of the
+// densest stretch. Otherwise a few strays that came and went would cost a thinned range its array.
+simd fn HalfMap.needs_room(self) -> Bool {
+  if @strays.size >= @stray_limit { return true }
+  dense = ranges.densest(census.tally_blocks(@direct, @strays)).span
+  not dense.is_empty() and not @direct.span.covers(dense)
+}
+
+fn HalfMap.spare_slots(self) -> Size { @size / keys_per_spare_slot + 1 }
 
 simd fn HalfMap.make_room(edit self) {
   claim @has_same_entries(old self) and @size == old @size
@@ -426,7 +449,7 @@ simd fn HalfMap.make_room(edit self) {
   proof census.finds_the_densest(tallies, @keys(), dense.span)
   span = ranges.with_room(tallies, dense, @densest, @direct.span)
   @densest = dense.span
-  @move_keys(tallies, span, @size / keys_per_spare_slot + 1)
+  @move_keys(tallies, span, @spare_slots())
 }
 
 // Makes a span direct, and lets the hash table take at least `spare` more keys than it's left with.
@@ -449,10 +472,20 @@ fn HalfMap.move_keys(edit self, tallies: [Tally], span: Span, spare: Size) {
     @gap = Gap.around(span)
   }
 
-  spec roomy = @strays.layout()
+  proof @keys().keeps_counts((old self).keys())
+  @allow_strays(spare)
+}
+
+// Fits the hash table and its limits to the keys that the map has now, and at least `spare` more.
+fn HalfMap.allow_strays(edit self, spare: Size) {
+  claim @has_same_entries(old self) and @size == old @size
+  claim @direct.span == old @direct.span and @densest == old @densest
+  claim every other: Span { @keys().in_span(other) == (old self).keys().in_span(other) }
+
   @strays.shrink_to_fit(@blank)
-  proof @strays.layout().changes_one_side(roomy, 64 * span.first, false)
+  proof @strays.layout().changes_one_side((old @strays).layout(), 64 * @direct.span.first, false)
   @stray_limit = limit_for(@strays.size + spare)
+  @arrivals = Arrivals.new(@size, @direct.span.width())
   proof @keys().keeps_counts((old self).keys())
 }
 

@@ -216,7 +216,7 @@ test "consecutive keys mostly go straight into the array" {
 
 // Adds a key, and returns the number of keys that were counted to make room for it.
 fn HalfMap.cost_of_put(edit self, key: Int, take value: V) -> Int {
-  is_counted = @needs_room_for(key) and not @has(key)
+  is_counted = @counts_keys_for(key) and not @has(key)
   @put(key, value)
   if is_counted { @size } else { 0 }
 }
@@ -241,6 +241,19 @@ test "strays that come and go don't make a large map count its keys again and ag
   }
 
   expect cost < 3 * map.size
+}
+
+test "an emptied array's blocks aren't counted more often than the puts pay for" {
+  var map = HalfMap<Int>.new(0), counts = 0
+  for key in 0..64_000 { map.put(key, 0) }
+  map.remove_between(0, 64_000)
+  for n in 1..=300_000 {
+    counts += Int(map.counts_keys_for(-n))
+    map.put(-n, 0)
+    map.remove(-n)
+  }
+
+  expect map.direct.span.width() >= 1000 and counts * map.direct.span.width() <= 300_000
 }
 
 test "a sliding window of keys doesn't need more and more memory" {

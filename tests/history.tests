@@ -63,16 +63,20 @@ test "a queue soon uses the array as it would in a new map, whatever the map hel
   queue = Queue {
     start: [0, 7000, -(1 << 50)][rng.below(3)],
     step: if is_falling { -1 } else { 1 },
-    length: 200 + rng.below(300),
+    length: 200 + rng.below([300, 3000][rng.below(2)]),
     batch: [1, 10, 64][rng.below(3)],
   }
 
-  (settled, measured) = (4 * max(most, 500), 10_000)
+  (settled, measured) = (4 * max(most, queue.length), 20_000)
   var fresh = HalfMap<Int>.new(0)
+  for (key, _) in map.iter() { fresh.put(key, 0) }
   _ = queue.run(edit map, 0, settled) + queue.run(edit fresh, 0, settled)
   expected = queue.run(edit fresh, settled, settled + measured)
   expect expected > measured / 2
-  expect queue.run(edit map, settled, settled + measured) >= expected * 9 / 10
+
+  // Even in a new map, where in a block the keys are counted can cost a block for each turnover.
+  ragged = 64 * measured / queue.length
+  expect queue.run(edit map, settled, settled + measured) >= expected * 19 / 20 - ragged
 }
 
 // Looking for a run again mustn't cost the maps that have none to find.

@@ -6,10 +6,17 @@ data Blocks { first: Int = 0, end: Int = 0 }
 
 fn Blocks.has(self, key: Int) -> Bool { @first <= key.floor_div(64) < @end }
 
+fn Blocks.covers(self, other: Blocks) -> Bool {
+  other.first == other.end or (@first <= other.first and other.end <= @end)
+}
+
 pub type PlainLayout {
   direct: Blocks = Blocks {},
   densest: Blocks = Blocks {},
   stray_limit: Int = 6,
+  // The new keys that have been hashed since the keys were counted, and how many may be.
+  hashed: List<Int> = [],
+  patience: Int = 256,
 }
 
 pub fn PlainLayout.new() -> PlainLayout { PlainLayout {} }
@@ -21,26 +28,32 @@ pub fn PlainLayout.direct_range(self) -> (Int, Int)? {
 
 // Call this before `key` is stored in `keys`.
 pub fn PlainLayout.prepare_for<V>(edit self, key: Int, keys: Map<Int, V>) {
-  if keys.has(key) or @direct.has(key) or keys.size - keys_in(keys, @direct) < @stray_limit {
-    return
+  if keys.has(key) or @direct.has(key) { return }
+  is_full = keys.size - keys_in(keys, @direct) >= @stray_limit
+  if is_full or @hashed.size >= @patience {
+    dense = densest(keys)
+    if is_full or not @direct.covers(dense) { @make_room(dense, keys) }
+    @allow_strays(keys, keys.size / 32 + 1)
   }
 
-  dense = densest(keys)
-  is_inside = @direct.first <= dense.first and dense.end <= @direct.end
+  if not @direct.has(key) { @hashed.push(key) }
+}
+
+fn PlainLayout.make_room<V>(edit self, dense: Blocks, keys: Map<Int, V>) {
+  is_over_half = 2 * keys_in(keys, @direct) > 64 * (@direct.end - @direct.first)
   if dense.first == dense.end {
     @direct = dense
-  } else if not (is_inside and 2 * keys_in(keys, @direct) > 64 * (@direct.end - @direct.first)) {
+  } else if not (@direct.covers(dense) and is_over_half) {
     @direct = with_room(dense, keys_in(keys, dense), @densest)
   }
 
   @densest = dense
-  @allow_strays(keys.size - keys_in(keys, @direct) + keys.size / 32 + 1)
 }
 
 pub fn PlainLayout.compact<V>(edit self, keys: Map<Int, V>) {
   @densest = densest(keys)
   @direct = @densest
-  @allow_strays(keys.size - keys_in(keys, @direct))
+  @allow_strays(keys, 0)
 }
 
 // Call this with the keys as they were before a shift, and as they are after it.
@@ -63,7 +76,7 @@ pub fn PlainLayout.shift<V>(edit self, amount: Int, before: Map<Int, V>, after: 
     }
   }
 
-  @allow_strays(after.size - keys_in(after, @direct))
+  @allow_strays(after, 0)
 }
 
 fn runs_in<V>(keys: Map<Int, V>, blocks: Blocks) -> Blocks {
@@ -80,9 +93,12 @@ fn runs_in<V>(keys: Map<Int, V>, blocks: Blocks) -> Blocks {
   if 2 * keys_in(keys, all) > 64 * (all.end - all.first) { all } else { densest(inside) }
 }
 
-fn PlainLayout.allow_strays(edit self, count: Int) {
+fn PlainLayout.allow_strays<V>(edit self, keys: Map<Int, V>, spare: Int) {
+  needed = keys.size - keys_in(keys, @direct) + spare
   @stray_limit = 6
-  while @stray_limit < count { @stray_limit *= 2 }
+  while @stray_limit < needed { @stray_limit *= 2 }
+  @hashed = []
+  @patience = 2 * keys.size + (@direct.end - @direct.first) + 256
 }
 
 fn keys_in<V>(keys: Map<Int, V>, blocks: Blocks) -> Int { keys.count((key, _) => blocks.has(key)) }

@@ -195,6 +195,22 @@ test "it still behaves like a Map after a long history" {
   expect moves >= 20
 }
 
+// The hash table is left far under its limit, so only the keys that pass through it can make the
+// map count again. They're a queue, or too far apart for the array.
+test "it behaves like a Map while keys come and go after a backlog" {
+  var pair = Pair { map: HalfMap.new("blank") }
+  (backlog_stride, stride) = (each(1, 1000), each(1, -1, 1000))
+  for n in 0..200 { pair.put(n * backlog_stride) }
+  for n in 0..200 { pair.remove(n * backlog_stride) }
+  for n in 0..1500 {
+    pair.put(-1_000_000 + n * stride)
+    pair.remove(-1_000_000 + (n - 70) * stride)
+    expect pair.map.direct_range() == pair.layout.direct_range()
+  }
+
+  pair.expect_same_contents()
+}
+
 // Keys at both ends of Int stop every shift, so those are often removed first.
 test "it behaves like a Map after a long history with shifts" {
   var rng = random.new(each(1..=4)), pair = Pair { map: HalfMap.new("blank") }, shifts = 0
