@@ -60,6 +60,28 @@ fn pass_strays_by_a_large_run() {
   }
 }
 
+fn overtake_a_short_run() {
+  var rising = HalfMap<Int>.new(0), falling = HalfMap<Int>.new(0)
+  put_run(edit rising, million, 1_000_999)
+  put_run(edit falling, -million, -999_001)
+  for n in 0..3000 {
+    rising.put(n, n)
+    falling.put(-1 - n, -1 - n)
+    insist(rising.direct_range() is some((low, _)) and low >= 0, "there's no room below 0")
+    insist(falling.direct_range() is some((_, high)) and high < 0, "there's no room above -1")
+  }
+
+  insist(covers(rising, 0, 2047) and covers(falling, -2048, -1), "the new runs have the arrays")
+}
+
+fn overtake_a_long_run() {
+  var map = HalfMap<Int>.new(0)
+  put_run(edit map, 9_000_000_000, 9_004_999_999)
+  put_run(edit map, 0, 7_499_999)
+  insist(map.size == 12_500_000, "every key is new")
+  insist(covers(map, 0, 7_499_999) and not covers(map, -1, -1), "the room is above the run")
+}
+
 fn time(name: Str, job: concurrent fn()) {
   start = Clock.monotonic()
   tasks.isolated(limits: tasks.Limits { cpu: :total(10s) }, () => job())
@@ -70,4 +92,6 @@ fn main() {
   time("pass strays by a large run", () => pass_strays_by_a_large_run())
   time("recover from a backlog", () => recover_from_a_backlog())
   time("recover from timestamps", () => recover_from_timestamps())
+  time("overtake a short run", () => overtake_a_short_run())
+  time("overtake a long run", () => overtake_a_long_run())
 }
