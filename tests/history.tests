@@ -79,6 +79,73 @@ test "a queue soon uses the array as it would in a new map, whatever the map hel
   expect queue.run(edit map, settled, settled + measured) >= expected * 19 / 20 - ragged
 }
 
+// Where the earlier run lies, as the new one sees it. The new one catches up with one just ahead.
+type Place = far_behind | just_behind | just_ahead | far_ahead
+
+// What else is put along with the new run.
+type Company = nothing | strays | slower_run
+
+test "a run gets its room on the side where it grows, whichever run had the array before" (
+  seed: u64,
+  place: Place,
+  company: Company,
+  is_falling: Bool,
+  was_falling: Bool,
+  is_emptied: Bool,
+) {
+  var rng = random.new(seed), map = HalfMap<Int>.new(0, seed)
+  (start, step) = (rng.below(2000) - 1000, if is_falling { -1 } else { 1 })
+  (count, gap) = (200 + rng.below(3000), 200 + rng.below(3000))
+  distance = match place {
+    :far_behind => -1_000_000
+    :just_behind => -2 * count - 2 * gap
+    :just_ahead => count + gap
+    :far_ahead => 1_000_000
+  }
+
+  earlier = List.filled_by(count, n => start + (distance + n) * step)
+  for key in if was_falling == is_falling { earlier } else { earlier.reversed() } {
+    map.put(key, 0)
+  }
+
+  for key in if is_emptied { earlier } else { [] } { map.remove(key) }
+
+  for n in 0..20_000 {
+    before = map.direct_range()
+    map.put(start + n * step, 0)
+    match company {
+      :nothing => {}
+      :strays => map.put(rng.below(1 << 60), 0)
+      :slower_run => map.put((1 << 40) - n / 2 * step, 0)
+    }
+
+    if map.direct_range() == before or not covers(map, start + n / 2 * step) { continue }
+
+    // The map can't tell which way a run grows while it's inside the array of one that it's
+    // joining.
+    is_inside = before is some((low, high)) and low <= start + n * step <= high
+    if place == :just_ahead and is_inside { continue }
+
+    // A range has just been chosen for the run. It has no room behind its keys, and some ahead.
+    rearmost = if place == :just_behind and not is_emptied { earlier[0] } else { start }
+    expect not covers(map, rearmost - 64 * step)
+    expect n < 300 or covers(map, start + (n + 64) * step)
+  }
+
+  expect covers(map, start + 5000 * step)
+}
+
+// Each page of keys comes in the opposite order to the pages.
+test "keys that come a little out of order don't move a long run's room to the wrong side" {
+  (step, page) = (each(1, -1), each(10, 100, 300))
+  var map = HalfMap<Int>.new(0)
+  for n in 0..600_000 {
+    before = map.direct_range()
+    map.put((n / page * page + page - 1 - n % page) * step, 0)
+    if n > 256 * page and map.direct_range() != before { expect not covers(map, -64 * step) }
+  }
+}
+
 // Looking for a run again mustn't cost the maps that have none to find.
 
 type Resident = nothing | run | thinned_run | emptied_run | timestamps | two_runs
