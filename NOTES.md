@@ -55,6 +55,12 @@
   the array stays, however thin it is, and the hash table gets the limit that making room would give it.
 - A growing range takes on empty blocks on the side where it has been growing, for as long as it
   stays more than half occupied. It stays put while it's over half occupied and has the densest range.
+- Which way the densest range is growing is told from the last 8 keys that were hashed since the map
+  counted, if they're in it or within a block of it. Such a key is heading away from the side where the
+  range has more keys near it, or if that's a tie, away from the key before. "Near" is one block, and
+  one more for every 256 keys hashed since then. An end that has gained blocks and is still inside the
+  array is heading outward. If those signs disagree, or there are none, README.md's rule applies. A
+  range that has gained no blocks gets no room.
 - After making room, the hash table may take at least one more key for every 32 in the map. Its limit
   is the smallest of 6, 12, 24 and so on that allows that, whatever the seed. It only takes the memory
   for those keys as they come.

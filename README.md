@@ -65,6 +65,11 @@ A shift keeps the size, the blank and the seed, and moves values without copying
 in the array stays there, apart from its ragged ends, so long as the new direct range can be more than
 half occupied. If removals have left runs too far apart for that, only the densest part stays.
 
+The array keeps room for growth above a rising run and below a falling one, whichever run had it
+before. The map tells which from the last few keys that it hashed. If it can't tell, the room is split
+evenly between the ends that have gained keys since the range was last chosen, which is both ends for a
+new run.
+
 Values have to be copyable, and can't hold borrows. If your type has no cheap value to use as the
 blank, store an optional and pass `none`. If an adversary chooses the keys, pass a secret random
 `seed`, or they could pick keys that collide and slow the map down.

@@ -1,15 +1,23 @@
 // The new keys that have gone to the hash table since the map last counted its keys.
 //
 // Removals can keep the table under its limit for good, but they don't undo an arrival. So enough
-// arrivals make the map count its keys again, in case they belong in the array.
+// arrivals make the map count its keys again, in case they belong in the array. The latest ones
+// show which way a run is growing.
+import ./blocks { Span, block_of, block_size }
+import ./ranges { Sides, Tally }
 
 // Even a tiny map takes a while to count its keys, so it waits for this many.
 const least_patience = 256
+
+// This many are remembered, so that a run is still seen when strays or other runs come in between.
+const remembered = 8
 
 pub type Arrivals {
   count: Int = 0,
   // How many it takes to pay for counting the keys again.
   patience: Int,
+  // Each overwrites the oldest.
+  latest: [Int; remembered] = [0; remembered],
 }
 
 // Counting takes time for each key, and for each of the array's blocks, even if it's empty. A map
@@ -20,4 +28,37 @@ pub fn Arrivals.new(keys: Size, blocks: Int) -> Arrivals {
 
 pub inline fn Arrivals.are_enough(self) -> Bool { @count >= @patience }
 
-pub inline fn Arrivals.add(edit self) { @count += 1 }
+pub inline fn Arrivals.add(edit self, key: Int) {
+  @latest[@count & (remembered - 1)] = key
+  @count += 1
+}
+
+// Returns the ways in which the latest arrivals in or beside a stretch are heading. A run's newest
+// keys have more neighbors behind them than ahead, even as it closes in on another run.
+pub fn Arrivals.headings(self, tallies: [Tally], stretch: Span) -> Sides {
+  // Looking this far sees past keys that came a little out of order, but not past a new run's
+  // start.
+  reach = @count / (4 * block_size) + 1
+  var headings = Sides { down: false, up: false }, previous: Int? = none
+  for n in max(@count - remembered, 0)..@count {
+    key = @latest[n & (remembered - 1)]
+    block = block_of(key)
+    if not (stretch.first - 1 <= block <= stretch.end) { continue }
+    below = keys_between(tallies, max(block - reach, stretch.first), block - 1)
+    above = keys_between(tallies, block + 1, min(block + reach, stretch.end - 1))
+
+    // The sides are level if the last of a gap is within this block, and then the order decides.
+    before = previous else key
+    if (below, key) < (above, before) { headings.down = true }
+    if (below, key) > (above, before) { headings.up = true }
+    previous = key
+  }
+
+  headings
+}
+
+// The number of keys in the blocks from `first` to `last`, inclusive.
+fn keys_between(tallies: [Tally], first: Int, last: Int) -> Int {
+  rest = tallies[tallies.partition_point(tally => tally.block < first)..]
+  rest[..rest.partition_point(tally => tally.block <= last)].sum(tally => Int(tally.keys))
+}

@@ -117,7 +117,7 @@ pub inline fn HalfMap.put(edit self, key: Int, take value: V) -> ignorable V? {
     if @strays.vacancy_for(key) is some(vacancy) {
       @strays.add_at(vacancy, key, value)
       @index.toggle(key)
-      @arrivals.add()
+      @arrivals.add(key)
       proof @keys().differs_below((old self).keys(), key)
       @strays_below += Int(@direct.is_above(key))
       @gap.exclude(key, @direct.is_above(key))
@@ -147,7 +147,7 @@ simd fn HalfMap.put_slowly(edit self, key: Int, take value: V) -> V? {
   moves.store(edit @direct, edit @strays, key, value, @blank)
   if not @direct.covers(key) {
     @index.toggle(key)
-    @arrivals.add()
+    @arrivals.add(key)
     @gap.exclude(key, @direct.is_above(key))
   }
 
@@ -447,7 +447,9 @@ simd fn HalfMap.make_room(edit self) {
   tallies = census.tally_blocks(@direct, @strays)
   dense = ranges.densest(tallies)
   proof census.finds_the_densest(tallies, @keys(), dense.span)
-  span = ranges.with_room(tallies, dense, @densest, @direct.span)
+  headings = @arrivals.headings(tallies, dense.span)
+  sides = ranges.growing_sides(dense.span, @densest, @direct.span, headings)
+  span = ranges.with_room(tallies, dense, sides, @direct.span)
   @densest = dense.span
   @move_keys(tallies, span, @spare_slots())
 }

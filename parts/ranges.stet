@@ -65,9 +65,28 @@ internal fn densest(tallies: [Tally]) -> Stretch {
   best
 }
 
-// Returns the span to make direct in a map that's growing. `dense` is the densest stretch now,
-// `previous` is where that was last time, and `current` is the span that's direct.
-internal fn with_room(tallies: [Tally], dense: Stretch, previous: Span, current: Span) -> Span {
+pub data Sides { down: Bool, up: Bool }
+
+// Returns the sides on which the densest stretch is growing. `previous` is where that was last
+// time, `current` is the span that's direct, and `hashed` is where its latest hashed keys are
+// heading.
+pub fn growing_sides(dense: Span, previous: Span, current: Span, hashed: Sides) -> Sides {
+  // The place of another run says nothing about this one.
+  if not dense.overlaps(previous) {
+    return if hashed.down or hashed.up { hashed } else { Sides { down: true, up: true } }
+  }
+
+  // An end also gains blocks when another run joins it, so the latest keys count for more. But an
+  // end that's growing inside the array has none that were hashed.
+  gained = Sides { down: dense.first < previous.first, up: dense.end > previous.end }
+  down = hashed.down or (gained.down and current.has(dense.first - 1))
+  up = hashed.up or (gained.up and current.has(dense.end))
+  if down != up and (gained.down or gained.up) { Sides { down, up } } else { gained }
+}
+
+// Returns the span to make direct in a map that's growing. `dense` is the densest stretch, and
+// `current` is the span that's direct.
+internal fn with_room(tallies: [Tally], dense: Stretch, growing: Sides, current: Span) -> Span {
   proved require dense.keys <= occupied(tallies, dense.span)
   claim is_empty_or_over_half(result, occupied(tallies, result))
   claim if dense.span.first < dense.span.end {
@@ -83,12 +102,10 @@ internal fn with_room(tallies: [Tally], dense: Stretch, previous: Span, current:
   // The stretch can take on this many empty blocks, and still be more than half occupied. They go
   // where it has been growing, so that the next keys can be stored directly.
   spare = (dense.keys - 1) / half_block - span.width()
-  grew_down = previous.is_empty() or span.first < previous.first
-  grew_up = previous.is_empty() or span.end > previous.end
-  share = if grew_down and grew_up { spare / 2 } else { spare }
+  share = if growing.down and growing.up { spare / 2 } else { spare }
   Span {
-    first: if grew_down { max(span.first - share, lowest_block) } else { span.first },
-    end: if grew_up { min(span.end + share, end_of_blocks) } else { span.end },
+    first: if growing.down { max(span.first - share, lowest_block) } else { span.first },
+    end: if growing.up { min(span.end + share, end_of_blocks) } else { span.end },
   }
 }
 

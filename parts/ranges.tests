@@ -44,10 +44,16 @@ test "the densest span is the one that trying every span finds" (drawn: [Count; 
   expect found.keys == counts[found.span.first..found.span.end].sum(count => Int(count))
 }
 
+const neither = Sides { down: false, up: false }
+const down = Sides { down: true, up: false }
+const up = Sides { down: false, up: true }
+const both = Sides { down: true, up: true }
+
 // Ten full blocks may be spread over 19.
 fn room_for_ten_blocks(first: Int, previous: Span, current: Span = no_blocks) -> Span {
   tallies = List.filled_by(10, n => Tally { block: first + n, keys: 64 })
-  with_room(tallies, densest(tallies), previous, current)
+  dense = densest(tallies)
+  with_room(tallies, dense, growing_sides(dense.span, previous, current, neither), current)
 }
 
 test "room is left on the side where the keys have been arriving" {
@@ -56,6 +62,26 @@ test "room is left on the side where the keys have been arriving" {
   expect room_for_ten_blocks(100, span(102, 108)) == span(96, 114)
   expect room_for_ten_blocks(100, no_blocks) == span(96, 114)
   expect room_for_ten_blocks(100, span(100, 110)) == span(100, 110)
+}
+
+test "a run that overtakes another grows where its own keys are heading, or else both ways" {
+  previous = each(no_blocks, span(0, 100), span(200, 5000))
+  for hashed in [down, up, both] {
+    expect growing_sides(span(100, 200), previous, previous, hashed) == hashed
+  }
+
+  expect growing_sides(span(100, 200), previous, previous, neither) == both
+}
+
+test "the latest keys outweigh the end that has gained blocks, unless they disagree" {
+  previous = span(110, 200)
+  expect growing_sides(span(100, 200), previous, previous, up) == up
+  expect growing_sides(span(100, 200), previous, previous, both) == down
+}
+
+test "an end that has gained blocks inside the array may still be growing" {
+  expect growing_sides(span(100, 200), span(120, 180), span(60, 180), up) == both
+  expect growing_sides(span(100, 200), span(120, 180), span(120, 180), up) == up
 }
 
 test "room stops at the ends of Int" {

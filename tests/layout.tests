@@ -4,7 +4,9 @@
 // The blocks of 64 keys from `first` up to, but not including, `end`.
 data Blocks { first: Int = 0, end: Int = 0 }
 
-fn Blocks.has(self, key: Int) -> Bool { @first <= key.floor_div(64) < @end }
+fn Blocks.has_block(self, block: Int) -> Bool { @first <= block < @end }
+
+fn Blocks.has(self, key: Int) -> Bool { @has_block(key.floor_div(64)) }
 
 fn Blocks.covers(self, other: Blocks) -> Bool {
   other.first == other.end or (@first <= other.first and other.end <= @end)
@@ -44,7 +46,7 @@ fn PlainLayout.make_room<V>(edit self, dense: Blocks, keys: Map<Int, V>) {
   if dense.first == dense.end {
     @direct = dense
   } else if not (@direct.covers(dense) and is_over_half) {
-    @direct = with_room(dense, keys_in(keys, dense), @densest)
+    @direct = with_room(dense, keys_in(keys, dense), @sides_of(dense, keys))
   }
 
   @densest = dense
@@ -122,14 +124,31 @@ fn densest<V>(keys: Map<Int, V>) -> Blocks {
   best
 }
 
-fn with_room(dense: Blocks, keys: Int, previous: Blocks) -> Blocks {
+// Returns whether a range is growing down, and whether it's growing up.
+fn PlainLayout.sides_of<V>(self, dense: Blocks, keys: Map<Int, V>) -> (Bool, Bool) {
+  is_new = max(dense.first, @densest.first) >= min(dense.end, @densest.end)
+  (down, up) = (is_new or dense.first < @densest.first, is_new or dense.end > @densest.end)
+  if not (down or up) { return (false, false) }
+
+  var signs = Set<Int>()
+  if not is_new and down and @direct.has_block(dense.first - 1) { signs.add(-1) }
+  if not is_new and up and @direct.has_block(dense.end) { signs.add(1) }
+  reach = @hashed.size / 256 + 1
+  near = @hashed.last_items(8).filter(key => dense.first - 1 <= key.floor_div(64) <= dense.end)
+  for at, key in near {
+    block = key.floor_div(64)
+    below = keys_in(keys, Blocks { first: max(block - reach, dense.first), end: block })
+    above = keys_in(keys, Blocks { first: block + 1, end: min(block + 1 + reach, dense.end) })
+    signs.add((if below == above and at > 0 { key - near[at - 1] } else { below - above }).sign())
+  }
+
+  if signs.has(-1) != signs.has(1) { (signs.has(-1), signs.has(1)) } else { (down, up) }
+}
+
+fn with_room(dense: Blocks, keys: Int, sides: (Bool, Bool)) -> Blocks {
   var spare = 0
   while 2 * keys > 64 * (dense.end - dense.first + spare + 1) { spare += 1 }
-  is_new = previous.first == previous.end
-  (below, above) = match (
-    is_new or dense.first < previous.first,
-    is_new or dense.end > previous.end,
-  ) {
+  (below, above) = match sides {
     (true, true) => (spare / 2, spare / 2)
     (true, false) => (spare, 0)
     (false, true) => (0, spare)
