@@ -354,6 +354,17 @@ test "no copy of a value stays behind after a shift" {
   expect stored_values(map) == map.size
 }
 
+test "the room of a run that has just taken the array isn't filled, whichever way it grows" {
+  step = each(1, -1)
+  var map = map_of(run(each(-1_000_000, 1_000_000), 5000)), key = 0
+  while not map.direct.covers(100 * step) {
+    map.put(key, "")
+    key += step
+  }
+
+  expect map.direct.covers(key + 4000 * step) and map.direct.offset_of(key + 4000 * step) is none
+}
+
 test "compacting shrinks a hash table that removals have emptied" {
   var map = map_of(run(0, 5000, 1000))
   map.remove_between(10_000, Int.max_value())
