@@ -419,8 +419,9 @@ pub inline fn Cursor.pop(edit self) -> (Int, read V) {
   (@first_key ^ lane, @values[lane ^ @flip])
 }
 
-// Makes the array cover another span. Any keys that are outside it are dropped.
-internal fn Direct.move_to(edit self, span: Span, blank: V) {
+// Makes the array cover another span. Any keys that are outside it are dropped. If the spans don't
+// overlap, `is_falling` says whether to store the new one backward.
+internal fn Direct.move_to(edit self, span: Span, blank: V, is_falling: Bool = false) {
   proved require span.end - span.first <= widest_span
   claim @span == span
   claim every key: Int {
@@ -429,7 +430,8 @@ internal fn Direct.move_to(edit self, span: Span, blank: V) {
 
   if span == @span { return }
   if not span.overlaps(@span) {
-    self = Direct { span, origin: first_key(span.first), occupied: Marks.new(span.width()) }
+    (flip, front) = if is_falling { (-1, ~(span.end - 1)) } else { (0, span.first) }
+    self = Direct { span, flip, origin: first_key(front), occupied: Marks.new(span.width()) }
   } else {
     (growth_below, growth_above) = (@span.first - span.first, span.end - @span.end)
     if @flip == 0 and growth_below > max(2 * growth_above, 0) { @turn_around(blank) }

@@ -469,7 +469,8 @@ fn HalfMap.move_keys(edit self, tallies: [Tally], span: Span, spare: Size) {
   proof @keys().has_all_of(span)
   if span != @direct.span {
     left = @size - ranges.keys_in(tallies, span)
-    moves.make_direct(edit @direct, edit @strays, edit @index, span, left, @blank)
+    is_falling = span.first < @densest.first and span.end == @densest.end
+    moves.make_direct(edit @direct, edit @strays, edit @index, span, left, is_falling, @blank)
     @strays_below = @strays.count_below(first_key(span.first))
     @gap = Gap.around(span)
   }

@@ -85,14 +85,15 @@ internal simd fn remove_strays<V: Owned + Copy>(
   size_before - strays.size
 }
 
-// Makes a span direct. `left` is a guess at how many strays that leaves, and only affects the
-// speed.
+// Makes a span direct. `left` is a guess at how many strays that leaves, and `is_falling` says that
+// its room is below its keys. Those only affect the speed and the memory.
 internal fn make_direct<V: Owned + Copy>(
   edit direct: Direct<V>,
   edit strays: Strays<V>,
   edit index: Index,
   span: Span,
   left: Size,
+  is_falling: Bool,
   blank: V,
 ) {
   proved require are_apart(direct, strays) and is_indexed(strays, index)
@@ -103,7 +104,7 @@ internal fn make_direct<V: Owned + Copy>(
   }
 
   evict(edit direct, edit strays, edit index, span, blank)
-  direct.move_to(span, blank)
+  direct.move_to(span, blank, is_falling)
   absorb(edit direct, edit strays, left, blank)
   if span.keys() is some((first, last)) { _ = index.remove_between(first, last) }
 }
