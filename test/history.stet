@@ -82,6 +82,22 @@ fn overtake_a_long_run() {
   insist(covers(map, 0, 7_499_999) and not covers(map, -1, -1), "the room is above the run")
 }
 
+fn shift(edit map: HalfMap<Int>, amount: Int) {
+  map.shift(amount) catch e { panic("{e}") }
+}
+
+fn shift_two_runs_and_some_old_keys() {
+  var map = HalfMap<Int>.new(0)
+  put_run(edit map, 0, 999_999)
+  map.remove_between(64, 499_999)
+  map.remove_between(650_000, 849_999)
+  shift(edit map, 64)
+  insist(map.size == 300_064, "the size is as it was")
+  insist(covers(map, 500_096, 1_000_063), "both runs stay in the array")
+  insist(not covers(map, 127, 127), "the old keys leave it")
+  insist(map.get(127) == 63 and map.get(500_064) == 500_000, "each has moved")
+}
+
 fn time(name: Str, job: concurrent fn()) {
   start = Clock.monotonic()
   tasks.isolated(limits: tasks.Limits { cpu: :total(10s) }, () => job())
@@ -94,4 +110,5 @@ fn main() {
   time("recover from timestamps", () => recover_from_timestamps())
   time("overtake a short run", () => overtake_a_short_run())
   time("overtake a long run", () => overtake_a_long_run())
+  time("shift two runs and some old keys", () => shift_two_runs_and_some_old_keys())
 }
