@@ -1,5 +1,6 @@
 // Examples of shifting every key.
 import halfmap { HalfMap, KeyOverflow }
+import random
 
 fn entries_of(map: HalfMap<Int>) -> List<(Int, Int)> {
   map.iter().map(((key, value)) => (key, copy value))
@@ -162,4 +163,54 @@ test "shifts don't put off making room for a denser run" {
   }
 
   expect covers(map, 110_400, 111_000)
+}
+
+test "of stretches with as many keys, the lowest keeps the array" {
+  var map = compacted(run(0, 6400))
+  map.remove_between(128, 6271)
+  map.shift(64)
+  expect map.direct_range() == (64, 191)
+}
+
+// The two lower runs have 200 keys in 6 blocks, until they're spread over 7. The upper one has 192.
+test "the stretch that keeps the array is chosen from where the keys land" {
+  var map = compacted(run(0, 6400))
+  for (first, last) in [(100, 283), (384, 6207)] { map.remove_between(first, last) }
+  (amount, range) = each((64, (64, 447)), (31, (6208, 6399)))
+  map.shift(amount)
+  expect map.direct_range() == range
+}
+
+// Returns the first and last keys of the stretch of blocks that has the most of these keys, and is
+// over half occupied. It has no ragged end, and it's the lowest if there's a tie.
+fn fullest_stretch(keys: [Int]) -> (Int, Int)? {
+  var counts = Map<Int, Int>(), best: (Int, Int)? = none, most = 0
+  for key in keys { counts.increment(key.floor_div(64)) }
+  ends = counts.keys().filter(block => counts[block] > 32).sorted()
+  for at, first in ends {
+    for last in ends[at..] {
+      present = counts.keys().sum(block => if first <= block <= last { counts[block] } else { 0 })
+      if 2 * present > 64 * (last + 1 - first) and present > most {
+        (best, most) = ((64 * first, 64 * last + 63), present)
+      }
+    }
+  }
+
+  best
+}
+
+test "a shift keeps as many of the array's keys there as the half rule allows" (seed: u64) {
+  var rng = random.new(seed), map = compacted(run(0, 6400)), key = 0
+
+  // Each run is long enough to have a block that's over half full, wherever it lands.
+  while key < 6200 {
+    key += [66, 128, 128 + rng.below(500)][rng.below(3)]
+    end = key + rng.below([200, 1500][rng.below(2)])
+    map.remove_between(key, if end < 6200 { end } else { 6399 })
+    key = end + 1
+  }
+
+  amount = [64, 1 + rng.below(63), -1000 - rng.below(64)][rng.below(3)]
+  map.shift(amount)
+  expect map.direct_range() == fullest_stretch(entries_of(map).map(entry => entry.0))
 }
