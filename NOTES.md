@@ -70,9 +70,10 @@
 - In a large map, the index makes putting or removing a stray take at most about three times as long.
   That limit doesn't apply to small maps.
 - A shift keeps the array's runs in the array: everything from its first block that's over half full
-  to its last. If that isn't over half occupied, before the shift or after, it keeps the densest part.
-  The densest range of the whole map is added if it overlaps that, or if nothing was kept. A denser
-  run elsewhere waits until the map next needs room.
+  to its last. If that isn't over half occupied where it lands, it keeps the stretch of it that has the
+  most keys and is, and whose end blocks are too. Ties go to the lowest. The densest range of the
+  whole map is added if it overlaps that, or if nothing was kept. A denser run elsewhere waits until
+  the map next needs room.
 - Like `compact`, a shift drops the room for growth, and leaves the hash table the smallest limit that
   holds its keys. Shifting by zero does nothing at all.
 - A shift takes about as long as copying the entries to a new map by hand.

@@ -334,7 +334,8 @@ fn HalfMap.take_end(edit self, key: Int) -> (Int, V) {
 // nothing.
 //
 // It takes time in proportion to the map's size. A run of keys that was in the array stays there,
-// apart from its ragged ends.
+// apart from its ragged ends. If the half rule won't let them all, the stretch of them with the
+// most keys stays.
 pub fn HalfMap.shift(edit self, amount: Int) fails KeyOverflow {
   claim succeeds == (old self).can_shift(amount) and @size == old @size
   claim if succeeds { @is_shift_of(old self, amount) } else { identical(self, old self) }
@@ -343,9 +344,11 @@ pub fn HalfMap.shift(edit self, amount: Int) fails KeyOverflow {
   (key, _) = (if amount < 0 { @lowest() } else { @highest() }) else return
   if key.checked_add(amount) is none { fail KeyOverflow { key, amount } }
 
-  runs = ranges.runs_in(census.tally_blocks(@direct, @strays), @direct.span)
+  // The keys that look set to stay in the array are moved straight to a new one.
+  before = census.tally_blocks(@direct, @strays)
+  runs = ranges.runs_in(before, @direct.span)
   proof @keys().adds_up()
-  window = runs.shifted(amount)
+  window = ranges.fullest(before, runs).shifted(amount)
   moves.shift(edit @direct, edit @strays, edit @index, amount, window, @blank)
   @strays_below = @strays.count_below(first_key(window.first))
   @gap = Gap.around(window)
@@ -355,7 +358,7 @@ pub fn HalfMap.shift(edit self, amount: Int) fails KeyOverflow {
   tallies = census.tally_blocks(@direct, @strays)
   dense = ranges.densest(tallies)
   @densest = dense.span
-  @move_keys(tallies, ranges.after_shift(tallies, dense, window), 0)
+  @move_keys(tallies, ranges.after_shift(tallies, dense, runs.shifted(amount)), 0)
 }
 
 // Removes every key, and releases the memory that they took.

@@ -109,21 +109,54 @@ internal fn with_room(tallies: [Tally], dense: Stretch, growing: Sides, current:
   }
 }
 
-// Returns the part of `window` from its first block that's over half full to its last. If too much
-// of that is empty for it to be direct, it returns the densest part.
-internal fn runs_in(tallies: [Tally], window: Span) -> Span {
+// Returns the part of `window` from its first block that's over half full to its last.
+pub fn runs_in(tallies: [Tally], window: Span) -> Span {
+  lowest = tallies.first_where(tally => is_run(tally, window)) else return no_blocks
+  highest = tallies.last_where(tally => is_run(tally, window)) else lowest
+  Span { first: lowest.block, end: highest.block + 1 }
+}
+
+fn is_run(tally: Tally, window: Span) -> Bool {
+  window.has(tally.block) and tally.keys > half_block
+}
+
+// A block where a span may start, and the number of keys before it.
+data Start { block: Block, keys: Size }
+
+// Whether the span from a start up to `end` is over half occupied, with `keys` keys before `end`.
+fn Start.reaches(self, end: Int, keys: Size) -> Bool {
+  keys - @keys > i128(end - @block) * half_block
+}
+
+// Returns the span in `window` that has the most keys, of those that are over half occupied and
+// whose end blocks are too. Of those that tie, it's the lowest. It's empty if there are none.
+internal fn fullest(tallies: [Tally], window: Span) -> Span {
   proved require is_ascending(tallies)
   claim is_empty_or_over_half(result, occupied(tallies, result))
 
-  inside = tallies.filter(tally => window.has(tally.block))
-  lowest = inside.first_where(tally => tally.keys > half_block) else return no_blocks
-  highest = inside.last_where(tally => tally.keys > half_block) else lowest
-  runs = Span { first: lowest.block, end: highest.block + 1 }
-  if is_over_half(tallies, runs) { runs } else { densest(inside).span }
+  // A start is left out if an earlier one reaches it, since that reaches all that it would. So each
+  // of these reaches all that the one before does, and they can be searched by halves.
+  var starts = List<Start>(), best = no_blocks, most = 0, keys = 0
+  for tally in tallies {
+    here = Start { block: tally.block, keys }
+    keys += tally.keys
+    if not is_run(tally, window) { continue }
+    if not (starts.last() is some(last) and last.reaches(here.block, here.keys)) {
+      starts.push(here)
+    }
+
+    end = tally.block + 1
+    start = starts[starts.partition_point(earlier => not earlier.reaches(end, keys))]
+    if keys - start.keys > most {
+      (best, most) = (Span { first: start.block, end }, keys - start.keys)
+    }
+  }
+
+  best
 }
 
-// Returns the span to make direct after a shift, which has taken the array's runs to `window`. They
-// keep the array, even if `dense`, the densest stretch, is somewhere else.
+// Returns the span to make direct after a shift, which has taken the array's runs to `window`. As
+// many as can keep the array, even if `dense`, the densest stretch, is somewhere else.
 internal fn after_shift(tallies: [Tally], dense: Stretch, window: Span) -> Span {
   proved require is_ascending(tallies)
   proved require is_empty_or_over_half(dense.span, occupied(tallies, dense.span))
@@ -134,7 +167,7 @@ internal fn after_shift(tallies: [Tally], dense: Stretch, window: Span) -> Span 
   claim is_empty_or_over_half(result, occupied(tallies, result))
   claim result.first < result.end or dense.span.first == dense.span.end
 
-  runs = runs_in(tallies, window)
+  runs = fullest(tallies, window)
   proof counts_overlaps_once(tallies, runs, dense.span)
   if runs.is_empty() or runs.overlaps(dense.span) { runs.joined(dense.span) } else { runs }
 }

@@ -44,6 +44,27 @@ test "the densest span is the one that trying every span finds" (drawn: [Count; 
   expect found.keys == counts[found.span.first..found.span.end].sum(count => Int(count))
 }
 
+// The plain version tries every span whose end blocks are over half full, and prefers the lowest.
+fn plain_fullest(counts: [Count], window: Span) -> Span {
+  var best = no_blocks, most = 0
+  for first in window.first..window.end {
+    for end in first + 1..=window.end {
+      present = counts[first..end].sum(count => Int(count))
+      is_allowed = counts[first] > 32 and counts[end - 1] > 32 and 2 * present > 64 * (end - first)
+      if is_allowed and present > most { (best, most) = (span(first, end), present) }
+    }
+  }
+
+  best
+}
+
+test "the fullest span is the one that trying every span finds" (drawn: [u8; 16], is_whole: Bool) {
+  counts = drawn.map(pick => Count([0, 64, 0, 33, 32, 31, 0, 48][pick % 8]))
+  tallies = List.filled_by(16, block => Tally { block, keys: counts[block] })
+  window = if is_whole { span(0, 16) } else { span(3, 14) }
+  expect fullest(tallies.filter(tally => tally.keys > 0), window) == plain_fullest(counts, window)
+}
+
 const neither = Sides { down: false, up: false }
 const down = Sides { down: true, up: false }
 const up = Sides { down: false, up: true }

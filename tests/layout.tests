@@ -67,7 +67,7 @@ pub fn PlainLayout.shift<V>(edit self, amount: Int, before: Map<Int, V>, after: 
     end: Int((64 * i128(kept.end) - 1 + amount) >> 6) + 1,
   }
 
-  @direct = if kept.first == kept.end { kept } else { runs_in(after, landed) }
+  @direct = if kept.first == kept.end { kept } else { fullest(after, landed) }
   @densest = densest(after)
   if @direct.first == @direct.end {
     @direct = @densest
@@ -81,18 +81,34 @@ pub fn PlainLayout.shift<V>(edit self, amount: Int, before: Map<Int, V>, after: 
   @allow_strays(after, 0)
 }
 
+// Returns those of these blocks that are over half full, in ascending order.
+fn crowded_in<V>(keys: Map<Int, V>, blocks: Blocks) -> List<Int> {
+  var counts = Map<Int, Int>()
+  for key, _ in keys { counts.increment(key.floor_div(64)) }
+  counts.keys().filter(block => blocks.has_block(block) and counts[block] > 32).sorted()
+}
+
 fn runs_in<V>(keys: Map<Int, V>, blocks: Blocks) -> Blocks {
-  var inside = Map<Int, Bool>(), counts = Map<Int, Int>()
-  for key, _ in keys {
-    if not blocks.has(key) { continue }
-    inside[key] = true
-    counts.increment(key.floor_div(64))
+  crowded = crowded_in(keys, blocks)
+  if crowded.is_empty() { return Blocks {} }
+  Blocks { first: crowded[0], end: crowded[crowded.size - 1] + 1 }
+}
+
+// Tries every pair of blocks that are over half full, and prefers the lowest.
+fn fullest<V>(keys: Map<Int, V>, blocks: Blocks) -> Blocks {
+  crowded = crowded_in(keys, blocks)
+  var best = Blocks {}, most = 0
+  for at, first in crowded {
+    for last in crowded[at..] {
+      stretch = Blocks { first, end: last + 1 }
+      present = keys_in(keys, stretch)
+      if 2 * present > 64 * (last + 1 - first) and present > most {
+        (best, most) = (stretch, present)
+      }
+    }
   }
 
-  crowded = counts.keys().filter(block => counts[block] > 32).sorted()
-  if crowded.is_empty() { return Blocks {} }
-  all = Blocks { first: crowded[0], end: crowded[crowded.size - 1] + 1 }
-  if 2 * keys_in(keys, all) > 64 * (all.end - all.first) { all } else { densest(inside) }
+  best
 }
 
 fn PlainLayout.allow_strays<V>(edit self, keys: Map<Int, V>, spare: Int) {

@@ -121,7 +121,7 @@ test "the rest of a run joins the array, if it was waiting in the hash table" {
   expect map.direct_range() == (64, 1023)
 }
 
-test "of runs that removals have left far apart, only the densest keeps the array" {
+test "of runs that removals have left far apart, only the one with the most keys keeps the array" {
   var map = compacted(run(0, 6400))
   map.remove_between(128, 6207)
   map.shift(64)
