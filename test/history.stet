@@ -98,6 +98,22 @@ fn shift_two_runs_and_some_old_keys() {
   insist(map.get(127) == 63 and map.get(500_064) == 500_000, "each has moved")
 }
 
+fn shift_emptied_maps() {
+  var map = HalfMap<Int>.new(0)
+  put_run(edit map, 0, 999_999)
+  range = map.direct_range()
+  map.remove_between(0, 999_999)
+  shift(edit map, 0)
+  insist(map.direct_range() == range, "a shift by zero does nothing")
+  shift(edit map, 5 * million)
+  insist(map.direct_range() is none, "any other shift drops the array")
+
+  map = emptied_of_timestamps()
+  shift(edit map, 5 * million)
+  put_run(edit map, 0, 999_999)
+  insist(covers(map, 0, 899_999), "a new run gets the array")
+}
+
 fn time(name: Str, job: concurrent fn()) {
   start = Clock.monotonic()
   tasks.isolated(limits: tasks.Limits { cpu: :total(10s) }, () => job())
@@ -111,4 +127,5 @@ fn main() {
   time("overtake a short run", () => overtake_a_short_run())
   time("overtake a long run", () => overtake_a_long_run())
   time("shift two runs and some old keys", () => shift_two_runs_and_some_old_keys())
+  time("shift emptied maps", () => shift_emptied_maps())
 }
