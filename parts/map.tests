@@ -397,6 +397,15 @@ test "a stray that's taken from an end leaves nothing in the index for a reader 
   expect map.index.remove_between(4_700_000, Int.max_value()).is_empty()
 }
 
+test "a shift of an emptied map releases both parts, and keeps the blank and the seed" {
+  var map = HalfMap<Text>.new("blank", 77)
+  for key in run(0, 500, each(1, -1, 1000)) + run(1 << 40, 100, 1000) { map.put(key, "") }
+  map.remove_between(Int.min_value(), Int.max_value())
+  map.shift(each(1, -64, Int.min_value()))
+  expect map.direct_range() is none and map.strays.slot_count() == 16
+  expect map.blank == "blank" and map.strays.seed == 77
+}
+
 test "a shift keeps the blank and the seed" {
   var map = HalfMap<Text>.new("blank", 77)
   for key in run(0, 100) + run(101, 100) + [1 << 40] { map.put(key, "") }
