@@ -75,5 +75,6 @@
   whole map is added if it overlaps that, or if nothing was kept. A denser run elsewhere waits until
   the map next needs room.
 - Like `compact`, a shift drops the room for growth, and leaves the hash table the smallest limit that
-  holds its keys. Shifting by zero does nothing at all.
+  holds its keys. So it leaves an empty map like a new one, with the same blank and seed. Shifting by
+  zero does nothing at all.
 - A shift takes about as long as copying the entries to a new map by hand.

@@ -64,7 +64,8 @@ An iterator in either direction is a `halfmap.Iter<V>`.
 A shift keeps the size, the blank and the seed, and moves values without copying them. A run that was
 in the array stays there, apart from its ragged ends, so long as the new direct range can be more than
 half occupied. If the runs can't all stay, the shift keeps the stretch of them that has the most keys
-and is more than half occupied, or the lowest of those that tie.
+and is more than half occupied, or the lowest of those that tie. Shifting an empty map by anything but
+zero leaves it like a new one.
 
 The array keeps room for growth above a rising run and below a falling one, whichever run had it
 before. The map tells which from the last few keys that it hashed. If it can't tell, the room is split

@@ -335,13 +335,13 @@ fn HalfMap.take_end(edit self, key: Int) -> (Int, V) {
 //
 // It takes time in proportion to the map's size. A run of keys that was in the array stays there,
 // apart from its ragged ends. If the half rule won't let them all, the stretch of them with the
-// most keys stays.
+// most keys stays. An empty map is left like a new one, unless the amount is zero.
 pub fn HalfMap.shift(edit self, amount: Int) fails KeyOverflow {
   claim succeeds == (old self).can_shift(amount) and @size == old @size
   claim if succeeds { @is_shift_of(old self, amount) } else { identical(self, old self) }
 
   if amount == 0 { return }
-  (key, _) = (if amount < 0 { @lowest() } else { @highest() }) else return
+  (key, _) = (if amount < 0 { @lowest() } else { @highest() }) else return @clear()
   if key.checked_add(amount) is none { fail KeyOverflow { key, amount } }
 
   // The keys that look set to stay in the array are moved straight to a new one.

@@ -60,7 +60,7 @@ pub fn PlainLayout.compact<V>(edit self, keys: Map<Int, V>) {
 
 // Call this with the keys as they were before a shift, and as they are after it.
 pub fn PlainLayout.shift<V>(edit self, amount: Int, before: Map<Int, V>, after: Map<Int, V>) {
-  if amount == 0 or before.is_empty() { return }
+  if amount == 0 { return }
   kept = runs_in(before, @direct)
   landed = Blocks {
     first: Int((64 * i128(kept.first) + amount) >> 6),
