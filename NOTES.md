@@ -61,6 +61,9 @@
   one more for every 256 keys hashed since then. An end that has gained blocks and is still inside the
   array is heading outward. If those signs disagree, or there are none, README.md's rule applies. A
   range that has gained no blocks gets no room.
+- A rising run that joins the densest range from below gets its room above. But if the range next grows
+  in the same way, those are taken for pages of one falling run, which gets its room below. The same
+  goes the other way round.
 - After making room, the hash table may take at least one more key for every 32 in the map. Its limit
   is the smallest of 6, 12, 24 and so on that allows that, whatever the seed. It only takes the memory
   for those keys as they come.

@@ -70,7 +70,7 @@ zero leaves it like a new one.
 The array keeps room for growth above a rising run and below a falling one, whichever run had it
 before. The map tells which from the last few keys that it hashed. If it can't tell, the room is split
 evenly between the ends that have gained keys since the range was last chosen, which is both ends for a
-new run.
+new run. Rising pages that each go just below the last count as one falling run, and the other way round.
 
 Values have to be copyable, and can't hold borrows. If your type has no cheap value to use as the
 blank, store an optional and pass `none`. If an adversary chooses the keys, pass a secret random

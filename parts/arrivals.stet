@@ -39,7 +39,7 @@ pub fn Arrivals.headings(self, tallies: [Tally], stretch: Span) -> Sides {
   // Looking this far sees past keys that came a little out of order, but not past a new run's
   // start.
   reach = @count / (4 * block_size) + 1
-  var headings = Sides { down: false, up: false }, previous: Int? = none
+  var headings = ranges.neither, previous: Int? = none
   for n in max(@count - remembered, 0)..@count {
     key = @latest[n & (remembered - 1)]
     block = block_of(key)

@@ -15,7 +15,7 @@ import ./gap { Gap }
 import ./index { Index }
 import ./keys { Keys }
 import ./moves
-import ./ranges { Tally }
+import ./ranges { Sides, Tally }
 import ./strays { Strays }
 import ./walk { Iter }
 
@@ -41,6 +41,8 @@ pub type HalfMap<V: Owned + Copy> {
   gap: Gap = Gap.around(no_blocks),
   // Where the densest stretch was when the keys were last counted, to tell which way it's growing.
   densest: Span = no_blocks,
+  // The end at which another run has joined that stretch, if that's how it last grew.
+  joined: Sides = ranges.neither,
   // The map needs more room when a key would take the hash table past this many.
   stray_limit: Int = least_stray_limit,
   // It may also need room when the hash table has had enough of these.
@@ -451,7 +453,7 @@ simd fn HalfMap.make_room(edit self) {
   dense = ranges.densest(tallies)
   proof census.finds_the_densest(tallies, @keys(), dense.span)
   headings = @arrivals.headings(tallies, dense.span)
-  sides = ranges.growing_sides(dense.span, @densest, @direct.span, headings)
+  sides = ranges.growing_sides(dense.span, @densest, @direct.span, headings, edit @joined)
   span = ranges.with_room(tallies, dense, sides, @direct.span)
   @densest = dense.span
   @move_keys(tallies, span, @spare_slots())

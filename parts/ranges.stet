@@ -67,21 +67,37 @@ internal fn densest(tallies: [Tally]) -> Stretch {
 
 pub data Sides { down: Bool, up: Bool }
 
+pub const neither = Sides { down: false, up: false }
+const both = Sides { down: true, up: true }
+
 // Returns the sides on which the densest stretch is growing. `previous` is where that was last
-// time, `current` is the span that's direct, and `hashed` is where its latest hashed keys are
-// heading.
-pub fn growing_sides(dense: Span, previous: Span, current: Span, hashed: Sides) -> Sides {
+// time, `current` is the direct span, and `hashed` is where its latest hashed keys are heading.
+// `joined` is kept as the end at which another run has joined it, if that's how it last grew.
+pub fn growing_sides(
+  dense: Span,
+  previous: Span,
+  current: Span,
+  hashed: Sides,
+  edit joined: Sides,
+) -> Sides {
   // The place of another run says nothing about this one.
   if not dense.overlaps(previous) {
-    return if hashed.down or hashed.up { hashed } else { Sides { down: true, up: true } }
+    joined = neither
+    return if hashed == neither { both } else { hashed }
   }
 
-  // An end also gains blocks when another run joins it, so the latest keys count for more. But an
-  // end that's growing inside the array has none that were hashed.
+  // An end that's growing inside the array has no keys that were hashed.
   gained = Sides { down: dense.first < previous.first, up: dense.end > previous.end }
   down = hashed.down or (gained.down and current.has(dense.first - 1))
   up = hashed.up or (gained.up and current.has(dense.end))
-  if down != up and (gained.down or gained.up) { Sides { down, up } } else { gained }
+  if down == up or gained == neither { return gained }
+
+  // Keys that head away from the end that has gained are another run's, and the room is for that.
+  // But if runs keep joining at one end, they're pages of a longer one that's growing there.
+  is_joining = if down { not gained.down } else { not gained.up }
+  if is_joining and joined == gained { return gained }
+  joined = if is_joining { gained } else { neither }
+  Sides { down, up }
 }
 
 // Returns the span to make direct in a map that's growing. `dense` is the densest stretch, and

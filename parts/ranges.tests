@@ -65,16 +65,20 @@ test "the fullest span is the one that trying every span finds" (drawn: [u8; 16]
   expect fullest(tallies.filter(tally => tally.keys > 0), window) == plain_fullest(counts, window)
 }
 
-const neither = Sides { down: false, up: false }
 const down = Sides { down: true, up: false }
 const up = Sides { down: false, up: true }
-const both = Sides { down: true, up: true }
+
+// No other run has joined the stretch before.
+fn sides_for(dense: Span, previous: Span, current: Span, hashed: Sides) -> Sides {
+  var joined = neither
+  growing_sides(dense, previous, current, hashed, edit joined)
+}
 
 // Ten full blocks may be spread over 19.
 fn room_for_ten_blocks(first: Int, previous: Span, current: Span = no_blocks) -> Span {
   tallies = List.filled_by(10, n => Tally { block: first + n, keys: 64 })
   dense = densest(tallies)
-  with_room(tallies, dense, growing_sides(dense.span, previous, current, neither), current)
+  with_room(tallies, dense, sides_for(dense.span, previous, current, neither), current)
 }
 
 test "room is left on the side where the keys have been arriving" {
@@ -88,21 +92,37 @@ test "room is left on the side where the keys have been arriving" {
 test "a run that overtakes another grows where its own keys are heading, or else both ways" {
   previous = each(no_blocks, span(0, 100), span(200, 5000))
   for hashed in [down, up, both] {
-    expect growing_sides(span(100, 200), previous, previous, hashed) == hashed
+    expect sides_for(span(100, 200), previous, previous, hashed) == hashed
   }
 
-  expect growing_sides(span(100, 200), previous, previous, neither) == both
+  expect sides_for(span(100, 200), previous, previous, neither) == both
 }
 
 test "the latest keys outweigh the end that has gained blocks, unless they disagree" {
   previous = span(110, 200)
-  expect growing_sides(span(100, 200), previous, previous, up) == up
-  expect growing_sides(span(100, 200), previous, previous, both) == down
+  expect sides_for(span(100, 200), previous, previous, up) == up
+  expect sides_for(span(100, 200), previous, previous, both) == down
+}
+
+test "an end at which runs keep joining is growing, until the keys head that way themselves" {
+  var joined = neither, previous = span(100, 200)
+  for (hashed, expected) in [
+    (up, up),
+    (neither, down),
+    (up, down),
+    (up, down),
+    (down, down),
+    (up, up),
+  ] {
+    dense = span(previous.first - 10, 200)
+    expect growing_sides(dense, previous, previous, hashed, edit joined) == expected
+    previous = dense
+  }
 }
 
 test "an end that has gained blocks inside the array may still be growing" {
-  expect growing_sides(span(100, 200), span(120, 180), span(60, 180), up) == both
-  expect growing_sides(span(100, 200), span(120, 180), span(120, 180), up) == up
+  expect sides_for(span(100, 200), span(120, 180), span(60, 180), up) == both
+  expect sides_for(span(100, 200), span(120, 180), span(120, 180), up) == up
 }
 
 test "room stops at the ends of Int" {

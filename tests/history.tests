@@ -171,6 +171,19 @@ test "keys that come a little out of order don't move a long run's room to the w
   }
 }
 
+// Each page looks like a new run that's joining the earlier ones, and is heading the other way.
+test "a run that grows by large pages, each in the opposite order, mostly goes straight to the array" {
+  (step, page) = (each(1, -1), each(300, 1000, 4096))
+  var map = HalfMap<Int>.new(0), hashed = 0
+  for n in 0..100 * page {
+    key = (n / page * page + page - 1 - n % page) * step
+    map.put(key, 0)
+    hashed += Int(not covers(map, key))
+  }
+
+  expect hashed < map.size / 8
+}
+
 // Looking for a run again mustn't cost the maps that have none to find.
 
 type Resident = nothing | run | thinned_run | emptied_run | timestamps | two_runs

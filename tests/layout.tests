@@ -15,6 +15,8 @@ fn Blocks.covers(self, other: Blocks) -> Bool {
 pub type PlainLayout {
   direct: Blocks = Blocks {},
   densest: Blocks = Blocks {},
+  // This is 1 or -1 if the densest range last grew by a rising or a falling run that joined it.
+  joined_by: Int = 0,
   stray_limit: Int = 6,
   // The new keys that have been hashed since the keys were counted, and how many may be.
   hashed: List<Int> = [],
@@ -43,10 +45,11 @@ pub fn PlainLayout.prepare_for<V>(edit self, key: Int, keys: Map<Int, V>) {
 
 fn PlainLayout.make_room<V>(edit self, dense: Blocks, keys: Map<Int, V>) {
   is_over_half = 2 * keys_in(keys, @direct) > 64 * (@direct.end - @direct.first)
+  sides = @sides_of(dense, keys)
   if dense.first == dense.end {
     @direct = dense
   } else if not (@direct.covers(dense) and is_over_half) {
-    @direct = with_room(dense, keys_in(keys, dense), @sides_of(dense, keys))
+    @direct = with_room(dense, keys_in(keys, dense), sides)
   }
 
   @densest = dense
@@ -141,9 +144,10 @@ fn densest<V>(keys: Map<Int, V>) -> Blocks {
 }
 
 // Returns whether a range is growing down, and whether it's growing up.
-fn PlainLayout.sides_of<V>(self, dense: Blocks, keys: Map<Int, V>) -> (Bool, Bool) {
+fn PlainLayout.sides_of<V>(edit self, dense: Blocks, keys: Map<Int, V>) -> (Bool, Bool) {
   is_new = max(dense.first, @densest.first) >= min(dense.end, @densest.end)
   (down, up) = (is_new or dense.first < @densest.first, is_new or dense.end > @densest.end)
+  if is_new { @joined_by = 0 }
   if not (down or up) { return (false, false) }
 
   var signs = Set<Int>()
@@ -158,7 +162,11 @@ fn PlainLayout.sides_of<V>(self, dense: Blocks, keys: Map<Int, V>) -> (Bool, Boo
     signs.add((if below == above and at > 0 { key - near[at - 1] } else { below - above }).sign())
   }
 
-  if signs.has(-1) != signs.has(1) { (signs.has(-1), signs.has(1)) } else { (down, up) }
+  if signs.has(-1) == signs.has(1) { return (down, up) }
+  joined_by = if signs.has(1) { Int(not up) } else { -Int(not down) }
+  is_again = joined_by != 0 and joined_by == @joined_by
+  @joined_by = joined_by
+  if is_again { (down, up) } else { (signs.has(-1), signs.has(1)) }
 }
 
 fn with_room(dense: Blocks, keys: Int, sides: (Bool, Bool)) -> Blocks {
