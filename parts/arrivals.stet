@@ -36,8 +36,9 @@ pub inline fn Arrivals.add(edit self, key: Int) {
 // Returns the ways in which the latest arrivals in or beside a stretch are heading. A run's newest
 // keys have more neighbors behind them than ahead, even as it closes in on another run.
 pub fn Arrivals.headings(self, tallies: [Tally], stretch: Span) -> Sides {
-  // Looking this far sees past keys that came a little out of order, but not past a new run's
-  // start.
+  if stretch.is_empty() { return ranges.neither }
+
+  // Looking this far sees past keys that came out of order, but not past a new run's start.
   reach = @count / (4 * block_size) + 1
   var headings = ranges.neither, previous: Int? = none
   for n in max(@count - remembered, 0)..@count {
