@@ -13,7 +13,7 @@ const least_patience = 256
 const remembered = 8
 
 pub type Arrivals {
-  count: Int = 0,
+  count: Int where it >= 0 = 0,
   // How many it takes to pay for counting the keys again.
   patience: Int,
   // Each overwrites the oldest.
@@ -28,7 +28,9 @@ pub fn Arrivals.new(keys: Size, blocks: Int) -> Arrivals {
 
 pub inline fn Arrivals.are_enough(self) -> Bool { @count >= @patience }
 
-pub inline fn Arrivals.add(edit self, key: Int) {
+internal inline fn Arrivals.add(edit self, key: Int) {
+  proved require not @are_enough()
+
   @latest[@count & (remembered - 1)] = key
   @count += 1
 }

@@ -422,7 +422,7 @@ pub inline fn Cursor.pop(edit self) -> (Int, read V) {
 // Makes the array cover another span. Any keys that are outside it are dropped. If the spans don't
 // overlap, `is_falling` says whether to store the new one backward.
 internal fn Direct.move_to(edit self, span: Span, blank: V, is_falling: Bool = false) {
-  proved require span.end - span.first <= widest_span
+  proved require span.end - span.first <= widest_span and not (is_falling and span.is_empty())
   claim @span == span
   claim every key: Int {
     if span.has_key(key) { identical(@lookup(key), (old self).lookup(key)) } else { not @has(key) }

@@ -444,7 +444,7 @@ simd fn HalfMap.needs_room(self) -> Bool {
 fn HalfMap.spare_slots(self) -> Size { @size / keys_per_spare_slot + 1 }
 
 simd fn HalfMap.make_room(edit self) {
-  claim @has_same_entries(old self) and @size == old @size
+  claim @has_same_entries(old self) and @size == old @size and not @arrivals.are_enough()
   claim @is_over_half() and @uses_array_if_dense() and @is_densest(@densest)
   claim @densest.first == @densest.end
     or (@direct.span.first <= @densest.first and @densest.end <= @direct.span.end)
@@ -464,7 +464,7 @@ fn HalfMap.move_keys(edit self, tallies: [Tally], span: Span, spare: Size) {
   proved require census.is_census(tallies, @keys())
   proved require ranges.is_empty_or_over_half(span, ranges.occupied(tallies, span))
   proved require span.first < span.end or not tallies.any(tally => 2 * tally.keys > 64)
-  claim @has_same_entries(old self) and @size == old @size
+  claim @has_same_entries(old self) and @size == old @size and not @arrivals.are_enough()
   claim @direct.span == span and @densest == old @densest
   claim every other: Span { @keys().in_span(other) == (old self).keys().in_span(other) }
   claim @is_over_half() and @uses_array_if_dense()
@@ -486,7 +486,7 @@ fn HalfMap.move_keys(edit self, tallies: [Tally], span: Span, spare: Size) {
 
 // Fits the hash table and its limits to the keys that the map has now, and at least `spare` more.
 fn HalfMap.allow_strays(edit self, spare: Size) {
-  claim @has_same_entries(old self) and @size == old @size
+  claim @has_same_entries(old self) and @size == old @size and not @arrivals.are_enough()
   claim @direct.span == old @direct.span and @densest == old @densest
   claim every other: Span { @keys().in_span(other) == (old self).keys().in_span(other) }
 

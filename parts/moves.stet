@@ -97,7 +97,7 @@ internal fn make_direct<V: Owned + Copy>(
   blank: V,
 ) {
   proved require are_apart(direct, strays) and is_indexed(strays, index)
-  proved require span.end - span.first <= widest_span
+  proved require span.end - span.first <= widest_span and not (is_falling and span.is_empty())
   claim are_apart(direct, strays) and is_indexed(strays, index) and direct.span == span
   claim every key: Int {
     identical(lookup(direct, strays, key), lookup(old direct, old strays, key))

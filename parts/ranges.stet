@@ -126,7 +126,9 @@ internal fn with_room(tallies: [Tally], dense: Stretch, growing: Sides, current:
 }
 
 // Returns the part of `window` from its first block that's over half full to its last.
-pub fn runs_in(tallies: [Tally], window: Span) -> Span {
+internal fn runs_in(tallies: [Tally], window: Span) -> Span {
+  proved require is_ascending(tallies)
+
   lowest = tallies.first_where(tally => is_run(tally, window)) else return no_blocks
   highest = tallies.last_where(tally => is_run(tally, window)) else lowest
   Span { first: lowest.block, end: highest.block + 1 }
@@ -153,7 +155,17 @@ internal fn fullest(tallies: [Tally], window: Span) -> Span {
   // A start is left out if an earlier one reaches it, since that reaches all that it would. So each
   // of these reaches all that the one before does, and they can be searched by halves.
   var starts = List<Start>(), best = no_blocks, most = 0, keys = 0
-  for tally in tallies {
+  for at, tally in tallies {
+    invariant keys == tallies[..at].sum(done => Int(done.keys))
+    invariant is_empty_or_over_half(best, occupied(tallies, best))
+    invariant every start in starts {
+      at > 0
+        and start.block <= tallies[at - 1].block
+        and 0 <= start.keys <= keys
+        and keys - start.keys
+          <= occupied(tallies[..at], Span { first: start.block, end: end_of_blocks })
+    }
+
     here = Start { block: tally.block, keys }
     keys += tally.keys
     if not is_run(tally, window) { continue }
@@ -165,6 +177,7 @@ internal fn fullest(tallies: [Tally], window: Span) -> Span {
     start = starts[starts.partition_point(earlier => not earlier.reaches(end, keys))]
     if keys - start.keys > most {
       (best, most) = (Span { first: start.block, end }, keys - start.keys)
+      proof prefix_is_inside(tallies, at, best)
     }
   }
 
