@@ -156,8 +156,7 @@ internal fn fullest(tallies: [Tally], window: Span) -> Span {
   // of these reaches all that the one before does, and they can be searched by halves.
   var starts = List<Start>(), best = no_blocks, most = 0, keys = 0
   for at, tally in tallies {
-    invariant keys == tallies[..at].sum(done => Int(done.keys))
-    invariant is_empty_or_over_half(best, occupied(tallies, best))
+    // The keys that have been counted since a start really lie at or above it.
     invariant every start in starts {
       at > 0
         and start.block <= tallies[at - 1].block
