@@ -111,13 +111,19 @@ million apart, and were put in ascending or in mixed order.
 
 A shift takes time in proportion to the map's size, whatever the amount. The first after many removals
 also passes over the array's empty blocks. It holds the old parts and the new ones at once, so it
-briefly takes about twice the memory, and repeating it doesn't grow the map. These are nanoseconds per
-key, for a million keys. A hundred million consecutive keys took a second.
+briefly takes about twice the memory, or more for a thinned range, and repeating it doesn't grow the
+map. These are nanoseconds per key, for a million keys. A hundred million consecutive keys took a second.
 
 | | Consecutive | With 1% strays | Two series | Scattered | Timestamps |
 |-|-:|-:|-:|-:|-:|
 | `shift` | 10 | 9 | 28 | 79 | 73 |
 | Copying to a new map by hand | 6 to 10 | 6 | 21 | 79 | 71 |
+
+**A shift moves a thinned range to the hash table.** If removals have left the direct range no more
+than half occupied, only a stretch that's over half stays in the array, and after random removals that's
+next to nothing. The other keys then cost what strays do. With 0 to 9,999,999 put and a random 55%
+removed, a shift took the peak memory from 86 MB to 262, and about ten times as long per key as usual.
+Iterating then took over six times as long, about 20 ns per key in place of 3.
 
 This is what the index costs and saves, for a million strays. The figures in brackets are for this
 package without it. A second series is consecutive.
