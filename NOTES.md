@@ -1,18 +1,17 @@
 # Notes
 
 ## Open questions about the spec
-- **What should a shift do if a key would pass either end of Int?** The ticket doesn't say. Wrapping
-  would change the order, dropping or clamping would lose entries, and rule 5 forbids a panic. So the
-  whole shift is refused with a failure that names the key, and the map is left as it was.
-- **May a shift take a run out of the array, if keeping it would break rule 2?** Here it does, since
-  that rule must always hold. It happens when removals have left runs far apart in the array, or when
-  the new blocks of 64 leave a short or barely dense range no more than half occupied.
+- **Are rising pages that each go just below the last one falling run, or many rising ones?** Here the
+  first that joins the densest range is a rising run, and gets its room above. If the range next grows
+  in the same way, they're one falling run, with its room below. Treating each page as rising made
+  such a load ten times slower. The same goes the other way round.
 
 ## Rules that must always hold
 1. A lookup returns the value that I last stored under that key, or nothing if I removed it. Moving
    keys between the array and the hash table never changes that.
 2. A range is made direct only if more than half of it is occupied, so a stray key never costs me a
    huge array. That holds each time that the range is chosen, and removals may thin it afterwards.
+   This wins over keeping a run in the array through a shift.
 3. Iteration gives every key once, in ascending order, including negative and extreme keys. Each
    comes with the value that a lookup finds, even if it was removed and put back, or moved between
    the two parts. Reading downward gives exactly the same entries in reverse order, for any range.
@@ -36,7 +35,8 @@
 11. No answer depends on which part holds a key, on the order in which keys came, or on the seed. An
     unused place in the array is never an entry, and a stored value that equals the blank always is.
 12. A shift moves all keys by the same amount, and neither loses nor adds an entry. Each entry keeps
-    its value and its place in the order. If any key wouldn't fit in an Int, nothing changes.
+    its value and its place in the order. If any key would pass an end of Int, the shift is refused
+    with a failure that names the key, and nothing changes.
 13. What my map once held doesn't keep a run that I'm still adding to out of the array for good. A
     queue gets the array back within a number of puts in proportion to the most keys that the map has
     held, and then runs like one that never had a backlog. Removals never move the direct range.
@@ -48,7 +48,7 @@
 - The direct range is made of whole blocks of 64 keys, each starting at a multiple of 64. So a map of
   32 keys or fewer is never given an array, and the few keys at a run's ragged end may stay hashed.
 - "Needs more room" means that a new key falls outside the array while the hash table has reached
-  its limit of keys. Until then, keys that have become dense stay in the hash table.
+  its limit of keys, or what the next line says. Until then, keys that have become dense stay hashed.
 - The map also counts its keys when enough new ones have been hashed since it last did, even if
   they've been removed again. That takes two for each key that it had then, one for each block of the
   array, and 256 more. If the densest range isn't all in the array, the map needs more room. Otherwise
@@ -61,9 +61,6 @@
   one more for every 256 keys hashed since then. An end that has gained blocks and is still inside the
   array is heading outward. If those signs disagree, or there are none, README.md's rule applies. A
   range that has gained no blocks gets no room.
-- A rising run that joins the densest range from below gets its room above. But if the range next grows
-  in the same way, those are taken for pages of one falling run, which gets its room below. The same
-  goes the other way round.
 - After making room, the hash table may take at least one more key for every 32 in the map. Its limit
   is the smallest of 6, 12, 24 and so on that allows that, whatever the seed. It only takes the memory
   for those keys as they come.

@@ -70,7 +70,8 @@ zero leaves it like a new one.
 The array keeps room for growth above a rising run and below a falling one, whichever run had it
 before. The map tells which from the last few keys that it hashed. If it can't tell, the room is split
 evenly between the ends that have gained keys since the range was last chosen, which is both ends for a
-new run. Rising pages that each go just below the last count as one falling run, and the other way round.
+new run. Rising pages that keep arriving just below the last soon count as one falling run, and the
+other way round.
 
 Values have to be copyable, and can't hold borrows. If your type has no cheap value to use as the
 blank, store an optional and pass `none`. If an adversary chooses the keys, pass a secret random
@@ -78,8 +79,14 @@ blank, store an optional and pass `none`. If an adversary chooses the keys, pass
 
 ## Speed
 A lookup takes constant time on average, and so does a put or a removal in the array. Putting or
-removing a stray also updates the index, which takes logarithmic time on average. A put that makes
-room takes time in proportion to the map's size.
+removing a stray also updates the index, which takes logarithmic time on average. Now and then a put
+counts the keys, which takes time in proportion to the map's size, or to the size that it had before
+many removals. The puts in between pay for that.
+
+The map counts when its hash table is full, and also once it has hashed about twice as many new keys as
+it had at the last count, even if they've gone again. So a queue gets the array back by itself after a
+backlog. A queue of 10,000 that had held a million keys was over ten times slower for about 1.4 million
+puts, and then as fast as a new one. `compact` ends that wait at once.
 
 Reading or removing a range takes time for the keys that it gives or removes, plus a small cost for
 finding them, which grows no faster than the square of the logarithm of the map's size. That holds
@@ -112,7 +119,8 @@ million apart, and were put in ascending or in mixed order.
 A shift takes time in proportion to the map's size, whatever the amount. The first after many removals
 also passes over the array's empty blocks. It holds the old parts and the new ones at once, so it
 briefly takes about twice the memory, or more for a thinned range, and repeating it doesn't grow the
-map. These are nanoseconds per key, for a million keys. A hundred million consecutive keys took a second.
+map. These are nanoseconds per key, for a million keys. A hundred million consecutive keys took a
+second.
 
 | | Consecutive | With 1% strays | Two series | Scattered | Timestamps |
 |-|-:|-:|-:|-:|-:|
@@ -198,12 +206,15 @@ shortcuts. The claims are in parts/map.stet, on `next` in parts/walk.stet, and i
 **Only tested:**
 - which of two equally dense ranges wins, how much room for growth it gets, and when it's chosen again.
   tests/layout.tests has a plain version of those rules, to compare with.
-- that a shift keeps the array's runs in the array, even if a hashed run is denser, and which key a
-  refused shift names (tests/shift.tests)
+- that a queue gets the array back after a backlog, that a run's room is on the side where it grows,
+  and that a shift leaves an empty map like a new one (tests/history.tests). test/history.stet tries
+  those with millions of keys.
+- that a shift keeps the array's runs in the array, even if a hashed run is denser, that it otherwise
+  keeps the stretch with the most keys, and which key a refused shift names (tests/shift.tests)
 - that a shift keeps the blank, takes time in proportion to the size and doesn't copy values, and that
   repeating it doesn't grow the map. How it compares with copying by hand is only measured.
 - that nearly consecutive keys reach the array in any of five orders, and that the work of making room
-  stays in proportion to the inserts
+  stays in proportion to the inserts, even while keys come and go
 - that a range in either direction, or one entry, costs time for its own keys and next to none for
   the rest, in the array (tests/cost.tests) and among the strays (tests/stray_cost.tests).
   test/ranges.stet tries that with a million keys or more. How the two directions' speeds compare is
