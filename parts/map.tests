@@ -1,13 +1,10 @@
 import random
+import ../tests/helpers { run }
 
 fn map_of(keys: [Int]) -> HalfMap<Text> {
   var map = HalfMap<Text>.new("")
   for key in keys { map.put(key, "{key}") }
   map
-}
-
-fn run(first: Int, count: Int, stride: Int = 1) -> List<Int> {
-  List.filled_by(count, n => first + n * stride)
 }
 
 test "values are stored, replaced, edited and removed, in either part" {

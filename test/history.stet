@@ -1,20 +1,11 @@
 // Checks which keys have the array in large maps with a past, such as a backlog or an earlier run.
 // Each job has ten seconds. Every key is stored as its own value.
 import halfmap { HalfMap }
-import tasks
-
-const million = 1_000_000
-
-fn insist(is_true: Bool, what: Str) {
-  if not is_true { panic("expected that {what}") }
-}
+import ../tests/helpers { covers }
+import ./jobs { insist, million, shift, time }
 
 fn put_run(edit map: HalfMap<Int>, first: Int, last: Int) {
   for key in first..=last { map.put(key, key) }
-}
-
-fn covers(map: HalfMap<Int>, first: Int, last: Int) -> Bool {
-  map.direct_range() is some((low, high)) and low <= first and last <= high
 }
 
 fn emptied_of_timestamps() -> HalfMap<Int> {
@@ -82,10 +73,6 @@ fn overtake_a_long_run() {
   insist(covers(map, 0, 7_499_999) and not covers(map, -1, -1), "the room is above the run")
 }
 
-fn shift(edit map: HalfMap<Int>, amount: Int) {
-  map.shift(amount) catch e { panic("{e}") }
-}
-
 fn shift_two_runs_and_some_old_keys() {
   var map = HalfMap<Int>.new(0)
   put_run(edit map, 0, 999_999)
@@ -112,12 +99,6 @@ fn shift_emptied_maps() {
   shift(edit map, 5 * million)
   put_run(edit map, 0, 999_999)
   insist(covers(map, 0, 899_999), "a new run gets the array")
-}
-
-fn time(name: Str, job: concurrent fn()) {
-  start = Clock.monotonic()
-  tasks.isolated(limits: tasks.Limits { cpu: :total(10s) }, () => job())
-  Console.print("{name}: {(Clock.monotonic() - start).ms()} ms")
 }
 
 fn main() {

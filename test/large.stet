@@ -1,6 +1,7 @@
 // Takes a map of millions of keys through every operation, to catch what only shows at that size.
 import halfmap { HalfMap }
 import random
+import ./jobs { insist }
 
 const dense_count = 5_000_000
 const stray_count = 500_000
@@ -10,10 +11,6 @@ const first_record = -2_000_000
 fn stray_key(n: Int) -> Int { (n + 1) *% 0x5851_f42d_4c95_7f2d }
 
 fn value_for(key: Int) -> Int { ~key }
-
-fn insist(is_true: Bool, what: Str) {
-  if not is_true { panic("expected that {what}") }
-}
 
 // Returns the number of keys that iteration visits, which is the same in both directions.
 fn count_in_order(map: HalfMap<Int>) -> Int {

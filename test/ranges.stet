@@ -2,13 +2,8 @@
 // end. Each job has ten seconds, and would need minutes or hours if a call paid for the whole map.
 // The last few jobs shift large maps.
 import halfmap { HalfMap }
-import tasks
-
-const million = 1_000_000
-
-fn insist(is_true: Bool, what: Str) {
-  if not is_true { panic("expected that {what}") }
-}
+import ../tests/helpers { entries_of, values_of }
+import ./jobs { insist, million, shift, time }
 
 // The key i × 1,000,000 has the value i. They're put in steps of `stride`, going round.
 fn timestamps(stride: Int = 1) -> HalfMap<Int> {
@@ -89,7 +84,7 @@ fn read_the_last_ten() {
 
   kept = List.filled_by(10, n => n * 100_000)
   for _ in 0..100_000 {
-    insist(map.iter().map(((_, value)) => copy value) == kept, "just the ten are left")
+    insist(values_of(map.iter()) == kept, "just the ten are left")
   }
 }
 
@@ -159,10 +154,6 @@ fn cross_an_emptied_array(is_descending: Bool) {
   }
 }
 
-fn shift(edit map: HalfMap<Int>, amount: Int) {
-  map.shift(amount) catch e { panic("{e}") }
-}
-
 fn renumber_records() {
   var map = HalfMap<Int>.new(0)
   for key in 0..10 * million { map.put(key, key) }
@@ -190,14 +181,8 @@ fn shift_again_and_again() {
   var map = HalfMap<Int>.new(0)
   for key in 0..10_000 { map.put(key, key) }
   for _ in 0..1000 { shift(edit map, 1) }
-  entries = map.iter().map(((key, value)) => (key, copy value))
+  entries = entries_of(map.iter())
   insist(entries == List.filled_by(10_000, n => (1000 + n, n)), "the shifts add up")
-}
-
-fn time(name: Str, job: concurrent fn()) {
-  start = Clock.monotonic()
-  tasks.isolated(limits: tasks.Limits { cpu: :total(10s) }, () => job())
-  Console.print("{name}: {(Clock.monotonic() - start).ms()} ms")
 }
 
 fn main() {

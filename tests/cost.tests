@@ -1,19 +1,11 @@
 // The proofs say nothing about time, so these put limits on it, through the calls that a user
-// makes. A test measures CPU time in steps, so the results are the same on every machine.
+// makes.
 import halfmap { HalfMap }
 import random
-import tasks
+import ./time_limit { expect_quick }
 
 // What a call may cost, if it only reads or removes a few keys of the array.
 const time_per_call = 2us
-
-// Fails the test if `work`, which is given a copy of the map, takes longer than `calls` calls may.
-fn expect_quick(map: HalfMap<Int>, calls: Int, work: concurrent fn(edit HalfMap<Int>)) {
-  tasks.isolated(limits: tasks.Limits { cpu: :total(time_per_call * calls) }, () => {
-    var changed = copy map
-    work(edit changed)
-  })
-}
 
 fn consecutive(first: Int, count: Int) -> HalfMap<Int> {
   var map = HalfMap<Int>.new(0)
@@ -25,7 +17,7 @@ fn consecutive(first: Int, count: Int) -> HalfMap<Int> {
 fn first_of(take entries: halfmap.Iter<Int>) -> Int? { (try entries.next()).0 }
 
 test "taking the lowest key again and again is quick" {
-  expect_quick(consecutive(1024, 65_536), 65_536, (edit map) => {
+  expect_quick(consecutive(1024, 65_536), time_per_call * 65_536, (edit map) => {
     for key in 1024..1024 + 65_536 {
       expect first_of(map.iter()) == key
       map.remove(key)
@@ -34,7 +26,7 @@ test "taking the lowest key again and again is quick" {
 }
 
 test "taking from both ends again and again is quick" {
-  expect_quick(consecutive(1024, 65_536), 65_536, (edit map) => {
+  expect_quick(consecutive(1024, 65_536), time_per_call * 65_536, (edit map) => {
     for n in 0..32_768 {
       expect map.take_lowest() == (1024 + n, n)
       expect map.take_highest() == (1024 + 65_535 - n, 65_535 - n)
@@ -85,19 +77,19 @@ test "a range of the array costs time for the keys that it has, and not those th
   for at, low in ends {
     for high in ends[at + 1..] {
       inside = kept.filter(key => low <= key <= high)
-      expect_quick(map, repeats * (inside.size + 1), (edit changed) => {
+      expect_quick(map, time_per_call * repeats * (inside.size + 1), (edit changed) => {
         for _ in 0..repeats {
           expect changed.between(low, high).map(((key, _)) => key) == inside
         }
       })
 
-      expect_quick(map, repeats * (inside.size + 1), (edit changed) => {
+      expect_quick(map, time_per_call * repeats * (inside.size + 1), (edit changed) => {
         for _ in 0..repeats {
           expect changed.descending_between(low, high).map(((key, _)) => key) == inside.reversed()
         }
       })
 
-      expect_quick(map, repeats * (inside.size + 1), (edit changed) => {
+      expect_quick(map, time_per_call * repeats * (inside.size + 1), (edit changed) => {
         for _ in 0..repeats {
           expect changed.remove_between(low, high) == inside.size
           for key in inside { changed.put(key, 0) }
@@ -109,7 +101,7 @@ test "a range of the array costs time for the keys that it has, and not those th
 
 test "the nearest key is found quickly across an emptied array" {
   map = thinned_out(0, [0, records - 1], each(false, true), each(Emptying.all))
-  expect_quick(map, 4 * repeats, (edit changed) => {
+  expect_quick(map, time_per_call * 4 * repeats, (edit changed) => {
     for _ in 0..repeats {
       expect changed.below(records - 1)?.0 == 0 and changed.above(0)?.0 == records - 1
       expect changed.take_highest() == (records - 1, 0) and changed.highest()?.0 == 0
@@ -132,7 +124,7 @@ fn records_with_strays(count: Int) -> HalfMap<Int> {
 test "expiring up to a rising cutoff is quick, after a wide removal elsewhere" {
   var map = records_with_strays(65_536)
   map.remove_between(1 << 40, 1 << 50)
-  expect_quick(map, 65_536, (edit changed) => {
+  expect_quick(map, time_per_call * 65_536, (edit changed) => {
     for cutoff in 1024..1024 + 65_536 { expect changed.remove_between(0, cutoff) == 1 }
   })
 }
@@ -161,7 +153,7 @@ test "expiring up to a moving cutoff is quick, whatever the map did before" (
     }
   }
 
-  expect_quick(map, count, (edit changed) => {
+  expect_quick(map, time_per_call * count, (edit changed) => {
     for n in 0..count {
       if is_falling {
         changed.remove_between(1023 + count - n, above_records[start])
@@ -179,7 +171,7 @@ test "expiring up to a moving cutoff is quick, whatever the map did before" (
 test "taking the lowest key again and again is quick, if some are strays" {
   map = records_with_strays(65_536)
   keys = map.iter().map(((key, _)) => key)
-  expect_quick(map, keys.size, (edit changed) => {
+  expect_quick(map, time_per_call * keys.size, (edit changed) => {
     for key in keys {
       expect first_of(changed.iter()) == key
       changed.remove(key)
@@ -217,13 +209,13 @@ test "a side of the array costs a range no time, once its strays are gone" (
     if rng.below(10) == 0 { map.remove_between(key, key) } else { map.remove(key) }
   }
 
-  expect_quick(map, 2 * repeats, (edit changed) => {
+  expect_quick(map, time_per_call * 2 * repeats, (edit changed) => {
     for _ in 0..repeats {
       expect changed.between(low, high).map(((key, _)) => key) == [middle]
     }
   })
 
-  expect_quick(map, 2 * repeats, (edit changed) => {
+  expect_quick(map, time_per_call * 2 * repeats, (edit changed) => {
     for _ in 0..repeats {
       expect changed.remove_between(low, high) == 1
       changed.put(middle, 0)
@@ -235,5 +227,9 @@ test "a side of the array costs a range no time, once its strays are gone" (
 test "a shift costs time in proportion to the map's size, whatever the amount" {
   map = records_with_strays(65_536)
   amount = each(1, -32, 1 << 61)
-  expect_quick(map, map.size / 10, (edit changed) => changed.shift(amount) catch e { panic("{e}") })
+  expect_quick(
+    map,
+    time_per_call * (map.size / 10),
+    (edit changed) => changed.shift(amount) catch e { panic("{e}") },
+  )
 }

@@ -1,12 +1,7 @@
 // Examples of working from either end, and of finding the nearest key. test/ranges.stet has large
 // ones.
 import halfmap { HalfMap }
-
-fn values_of(take entries: halfmap.Iter<Int>) -> List<Int> {
-  (take entries).map(((_, value)) => copy value)
-}
-
-fn owned(entry: (Int, read Int)?) -> (Int, Int)? { entry.map(((key, value)) => (key, copy value)) }
+import ./helpers { owned, values_of }
 
 test "an empty map has no entry to give" {
   var map = HalfMap<Int>.new(0)

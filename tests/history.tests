@@ -2,11 +2,8 @@
 // would notice, so they don't share the rules that tests/layout.tests has in common with the code.
 import halfmap { HalfMap }
 import random
-import tasks
-
-fn covers(map: HalfMap<Int>, key: Int) -> Bool {
-  map.direct_range() is some((first, last)) and first <= key <= last
-}
+import ./helpers { covers }
+import ./time_limit { expect_quick }
 
 type Past = rising_run | falling_run | timestamps | scattered | thin_out | compact | shift
 
@@ -226,10 +223,7 @@ test "keys that come and go take little time each, whatever else the map has" {
   set_time_limit(120s)
   map = map_with(each(Resident.all))
   (stride, alive) = each((1_000_000, 1), (1, 40), (1, 1500))
-  tasks.isolated(limits: tasks.Limits { cpu: :total(3us * rounds) }, () => {
-    var changed = copy map
-    pass_through(edit changed, stride, alive)
-  })
+  expect_quick(map, 3us * rounds, (edit changed) => pass_through(edit changed, stride, alive))
 }
 
 test "strays that come and go don't take the array from a run, even a thinned one" {

@@ -1,6 +1,7 @@
 // Compares the package, as a user sees it, with a plain Map and a plain choice of the direct range.
 import halfmap { HalfMap, KeyOverflow }
 import random
+import ./helpers { entries_of, owned, values_of }
 import ./layout { PlainLayout }
 
 // Keys are drawn near a few anchors, so that steps meet each other's keys and clusters compete.
@@ -95,10 +96,10 @@ fn Pair.apply(edit self, step: Step) {
       expect @map.remove_between(from.key(), to.key()) == size_before - @model.size
     }
     :between(from, to) => {
-      seen = @map.between(from.key(), to.key()).map(((key, value)) => (key, copy value))
+      seen = entries_of(@map.between(from.key(), to.key()))
       expect seen == @sorted_entries().filter(((key, _)) => from.key() <= key <= to.key())
       downward = @map.descending_between(from.key(), to.key())
-      expect downward.map(((key, value)) => (key, copy value)) == seen.reversed()
+      expect entries_of(downward) == seen.reversed()
     }
     :nearest(spot) => @expect_nearest(spot.key())
     :take_lowest => @expect_taken(@map.take_lowest(), @model.keys().min())
@@ -117,10 +118,6 @@ fn Pair.apply(edit self, step: Step) {
 
 fn Pair.expect_taken(edit self, taken: (Int, Text)?, key: Int?) {
   expect taken == if key is some(end) { (end, try @model.swap_remove(end)) } else { none }
-}
-
-fn owned(entry: (Int, read Text)?) -> (Int, Text)? {
-  entry.map(((key, value)) => (key, copy value))
 }
 
 fn Pair.expect_nearest(self, number: Int) {
@@ -142,8 +139,8 @@ fn Pair.sorted_entries(self) -> List<(Int, Text)> {
 }
 
 fn Pair.expect_same_contents(self) {
-  expect @map.iter().map(((key, value)) => (key, copy value)) == @sorted_entries()
-  expect @map.descending().map(((key, value)) => (key, copy value)) == @sorted_entries().reversed()
+  expect entries_of(@map.iter()) == @sorted_entries()
+  expect entries_of(@map.descending()) == @sorted_entries().reversed()
   for anchor in Anchor.all {
     for offset in 0..512 {
       expect @map.get(anchor.key + offset) == @model.get(anchor.key + offset)
@@ -262,25 +259,23 @@ test "it behaves like a Map with thousands of keys" (seed: u64) {
 
   expect model.all((key, value) => map.get(key) == value)
   sorted = model.map((key, value) => (key, value)).sorted()
-  expect map.iter().map(((key, value)) => (key, copy value)) == sorted
-  expect map.descending().map(((key, value)) => (key, copy value)) == sorted.reversed()
+  expect entries_of(map.iter()) == sorted
+  expect entries_of(map.descending()) == sorted.reversed()
 
   amount = rng.below(20_000) - 10_000
   map.shift(amount)
   expect map.iter().map(((key, value)) => (key - amount, copy value)) == sorted
 }
 
-fn values_of(map: HalfMap<Int>) -> List<Int> { map.iter().map(((_, value)) => copy value) }
-
 test "a stray that's removed and put back is visited once, with its new value" {
   var map = HalfMap<Int>.new(0)
   for at, key in [Int.max_value(), Int.min_value(), -1, 5_000_000_000] { map.put(key, at + 1) }
   map.remove(5_000_000_000)
   map.put(5_000_000_000, 5)
-  expect values_of(map) == [2, 3, 5, 1]
+  expect values_of(map.iter()) == [2, 3, 5, 1]
   expect map.remove_between(Int.min_value(), -1) == 2
   map.put(Int.min_value(), 6)
-  expect values_of(map) == [6, 5, 1]
+  expect values_of(map.iter()) == [6, 5, 1]
 }
 
 test "keys that leave the array and come back to it are visited once" {

@@ -1,45 +1,30 @@
 // Examples of shifting every key.
 import halfmap { HalfMap, KeyOverflow }
 import random
-
-fn entries_of(map: HalfMap<Int>) -> List<(Int, Int)> {
-  map.iter().map(((key, value)) => (key, copy value))
-}
-
-fn owned(entry: (Int, read Int)?) -> (Int, Int)? { entry.map(((key, value)) => (key, copy value)) }
-
-fn run(first: Int, count: Int) -> List<Int> { List.filled_by(count, n => first + n) }
-
-// Each key has itself as its value.
-fn compacted(keys: [Int]) -> HalfMap<Int> {
-  var map = HalfMap<Int>.new(0)
-  for key in keys { map.put(key, key) }
-  map.compact()
-  map
-}
+import ./helpers { compacted, covers, entries_of, owned, run }
 
 test "a shift moves every key, and the opposite one moves them back" {
   entries: List<(Int, Int)> = [(-5, 1), (0, 0), (7, 3), (9_000_000_000, 4)]
   var map = HalfMap<Int>.new(0)
   for (key, value) in entries { map.put(key, value) }
   map.shift(10)
-  expect entries_of(map) == [(5, 1), (10, 0), (17, 3), (9_000_000_010, 4)]
+  expect entries_of(map.iter()) == [(5, 1), (10, 0), (17, 3), (9_000_000_010, 4)]
   expect map.get(-5) is none and map.get(0) is none and map.get(7) is none and map.size == 4
   map.shift(-10)
-  expect entries_of(map) == entries
+  expect entries_of(map.iter()) == entries
 }
 
 test "a key can move to where another was" {
   var map = HalfMap<Int>.new(0)
   map.shift(5)
-  expect map.is_empty() and entries_of(map) == []
+  expect map.is_empty() and entries_of(map.iter()) == []
   for key in 1..=3 { map.put(key, 10 * key) }
   map.shift(1)
   expect map.get(2) == 10 and map.get(3) == 20 and map.get(4) == 30 and map.get(1) is none
   map.shift(-3)
-  expect entries_of(map) == [(-1, 10), (0, 20), (1, 30)]
+  expect entries_of(map.iter()) == [(-1, 10), (0, 20), (1, 30)]
   map.shift(0)
-  expect entries_of(map) == [(-1, 10), (0, 20), (1, 30)]
+  expect entries_of(map.iter()) == [(-1, 10), (0, 20), (1, 30)]
 }
 
 test "the other calls work on the new keys" {
@@ -55,14 +40,14 @@ test "the other calls work on the new keys" {
 test "keys can be shifted right up to either end of Int, and no further" {
   outer = each(99, 5000)
   var map = compacted(run(-99, 199) + [-outer, outer])
-  (before, range) = (entries_of(map), map.direct_range())
+  (before, range) = (entries_of(map.iter()), map.direct_range())
   (key, amount, step) =
     each((outer, Int.max_value() - outer, 1), (-outer, Int.min_value() + outer, -1))
 
   expect map.shift(amount + step) fails KeyOverflow { .. }
-  expect entries_of(map) == before and map.direct_range() == range
+  expect entries_of(map.iter()) == before and map.direct_range() == range
   map.shift(amount)
-  expect entries_of(map) == before.map(((old_key, value)) => (old_key + amount, value))
+  expect entries_of(map.iter()) == before.map(((old_key, value)) => (old_key + amount, value))
   expect map.get(key + amount) == key and map.direct_range() is not none
 }
 
@@ -80,18 +65,14 @@ test "the amount can be either end of Int" {
   map.shift(Int.min_value())
   expect map.direct_range() == (Int.min_value(), Int.min_value() + 127)
   map.shift(Int.max_value())
-  expect entries_of(map) == run(0, 128).map(key => (key - 1, key))
+  expect entries_of(map.iter()) == run(0, 128).map(key => (key - 1, key))
 }
 
 test "keys that were removed don't stop a shift" {
   var map = compacted(run(Int.max_value() - 127, 128) + [0])
   map.remove_between(1, Int.max_value())
   map.shift(Int.max_value())
-  expect entries_of(map) == [(Int.max_value(), 0)]
-}
-
-fn covers(map: HalfMap<Int>, first: Int, last: Int) -> Bool {
-  map.direct_range() is some((low, high)) and low <= first and last <= high
+  expect entries_of(map.iter()) == [(Int.max_value(), 0)]
 }
 
 test "a run stays in the array, even if the shift makes another one denser" {
@@ -212,5 +193,5 @@ test "a shift keeps as many of the array's keys there as the half rule allows" (
 
   amount = [64, 1 + rng.below(63), -1000 - rng.below(64)][rng.below(3)]
   map.shift(amount)
-  expect map.direct_range() == fullest_stretch(entries_of(map).map(entry => entry.0))
+  expect map.direct_range() == fullest_stretch(entries_of(map.iter()).map(entry => entry.0))
 }

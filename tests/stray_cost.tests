@@ -1,7 +1,7 @@
 // Limits the time of ranges among the strays, as tests/cost.tests does for the array.
 import halfmap { HalfMap }
 import random
-import tasks
+import ./time_limit { expect_quick }
 
 const key_count = 32_768
 
@@ -9,6 +9,8 @@ const key_count = 32_768
 // vector loop as a step, so these are far above the real times. A scan would cost over 1 ms.
 const time_per_call = 100us
 const time_per_key = 3us
+
+fn time_for(calls: Int, keys: Int) -> Duration { time_per_call * calls + time_per_key * keys }
 
 // This many calls outweigh the copying of the map.
 const repeats = 50
@@ -62,21 +64,12 @@ fn Subject.apply(edit self, change: Change, from: Int, end: Int) {
   }
 }
 
-// Fails the test if `work`, which is given a copy of the map, takes longer than its calls may.
-fn expect_quick(map: HalfMap<Int>, calls: Int, keys: Int, work: concurrent fn(edit HalfMap<Int>)) {
-  limits = tasks.Limits { cpu: :total(time_per_call * calls + time_per_key * keys) }
-  tasks.isolated(limits: limits, () => {
-    var changed = copy map
-    work(edit changed)
-  })
-}
-
 // Reads `count` keys from a position up again and again, and then expires that many at a time.
 fn Subject.expect_quick_ranges(self, from: Int, count: Int) {
   first = if from == 0 { Int.min_value() } else { @keys[from - 1] + 1 }
   present = @keys[from..].filter(key => @map.has(key))
   page = present.first_items(count)
-  expect_quick(@map, repeats, repeats * page.size, (edit map) => {
+  expect_quick(@map, time_for(repeats, repeats * page.size), (edit map) => {
     for _ in 0..repeats {
       var entries = map.between(first, Int.max_value())
       for key in page { expect (try entries.next()).0 == key }
@@ -84,7 +77,7 @@ fn Subject.expect_quick_ranges(self, from: Int, count: Int) {
     }
   })
 
-  expect_quick(@map, repeats, min(repeats * count, present.size), (edit map) => {
+  expect_quick(@map, time_for(repeats, min(repeats * count, present.size)), (edit map) => {
     for n in 0..repeats {
       last = present.get((n + 1) * count - 1) else Int.max_value()
       expect map.remove_between(first, last) == (present.size - n * count).clamp(0, count)
@@ -96,7 +89,7 @@ fn Subject.expect_quick_ranges(self, from: Int, count: Int) {
 fn Subject.expect_quick_descents(self, end: Int, count: Int) {
   last = if end == key_count { Int.max_value() } else { @keys[end - 1] }
   page = @keys[..end].filter(key => @map.has(key)).last_items(count).reversed()
-  expect_quick(@map, 2 * repeats, repeats * page.size, (edit map) => {
+  expect_quick(@map, time_for(2 * repeats, repeats * page.size), (edit map) => {
     for _ in 0..repeats {
       var entries = map.descending_between(Int.min_value(), last)
       for key in page { expect (try entries.next()).0 == key }
@@ -106,7 +99,7 @@ fn Subject.expect_quick_descents(self, end: Int, count: Int) {
   })
 
   present = @keys.filter(key => @map.has(key))
-  expect_quick(@map, 2 * repeats, 0, (edit map) => {
+  expect_quick(@map, time_for(2 * repeats, 0), (edit map) => {
     for n in 0..min(repeats, present.size / 2) {
       expect map.take_lowest()?.0 == present[n]
       expect map.take_highest()?.0 == present[present.size - 1 - n]
@@ -144,7 +137,7 @@ test "ranges stay quick with puts and removals in between" (seed: u64, shape: Sh
 
   // A put may make room, so there are enough rounds to pay for that.
   rounds = 1000
-  expect_quick(subject.map, 2 * rounds, 10 * rounds, (edit map) => {
+  expect_quick(subject.map, time_for(2 * rounds, 10 * rounds), (edit map) => {
     var picks = random.new(seed)
     for _ in 0..rounds {
       at = picks.below(key_count - 5)
