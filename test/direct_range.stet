@@ -1,19 +1,8 @@
 // Checks which keys have the array in large maps with a past, such as a backlog or an earlier run.
-// Each job has ten seconds. Every key is stored as its own value.
+// Every key is stored as its own value.
 import halfmap { HalfMap }
 import ../tests/helpers { covers }
-import ./jobs { insist, million, shift, time }
-
-fn put_run(edit map: HalfMap<Int>, first: Int, last: Int) {
-  for key in first..=last { map.put(key, key) }
-}
-
-fn emptied_of_timestamps() -> HalfMap<Int> {
-  var map = HalfMap<Int>.new(0)
-  for i in 0..million { map.put(i * million, i * million) }
-  for i in 0..million { map.remove(i * million) }
-  map
-}
+import ./jobs { emptied_of_timestamps, insist, million, put_run, time }
 
 // The map has the 10,000 keys from `lowest` up.
 fn run_a_queue(edit map: HalfMap<Int>, lowest: Int) {
@@ -73,40 +62,10 @@ fn overtake_a_long_run() {
   insist(covers(map, 0, 7_499_999) and not covers(map, -1, -1), "the room is above the run")
 }
 
-fn shift_two_runs_and_some_old_keys() {
-  var map = HalfMap<Int>.new(0)
-  put_run(edit map, 0, 999_999)
-  map.remove_between(64, 499_999)
-  map.remove_between(650_000, 849_999)
-  shift(edit map, 64)
-  insist(map.size == 300_064, "the size is as it was")
-  insist(covers(map, 500_096, 1_000_063), "both runs stay in the array")
-  insist(not covers(map, 127, 127), "the old keys leave it")
-  insist(map.get(127) == 63 and map.get(500_064) == 500_000, "each has moved")
-}
-
-fn shift_emptied_maps() {
-  var map = HalfMap<Int>.new(0)
-  put_run(edit map, 0, 999_999)
-  range = map.direct_range()
-  map.remove_between(0, 999_999)
-  shift(edit map, 0)
-  insist(map.direct_range() == range, "a shift by zero does nothing")
-  shift(edit map, 5 * million)
-  insist(map.direct_range() is none, "any other shift drops the array")
-
-  map = emptied_of_timestamps()
-  shift(edit map, 5 * million)
-  put_run(edit map, 0, 999_999)
-  insist(covers(map, 0, 899_999), "a new run gets the array")
-}
-
 fn main() {
   time("pass strays by a large run", () => pass_strays_by_a_large_run())
   time("recover from a backlog", () => recover_from_a_backlog())
   time("recover from timestamps", () => recover_from_timestamps())
   time("overtake a short run", () => overtake_a_short_run())
   time("overtake a long run", () => overtake_a_long_run())
-  time("shift two runs and some old keys", () => shift_two_runs_and_some_old_keys())
-  time("shift emptied maps", () => shift_emptied_maps())
 }
