@@ -1,4 +1,4 @@
-// Examples of working from either end, and of finding the nearest key. test/ranges.stet has large
+// Examples of working from either end, and of finding the nearest key. test/ends.stet has large
 // ones.
 import halfmap { HalfMap }
 import ./helpers { owned, values_of }

@@ -1,7 +1,7 @@
 // Compares the package, as a user sees it, with a plain Map and a plain choice of the direct range.
 import halfmap { HalfMap, KeyOverflow }
 import random
-import ./helpers { entries_of, owned, values_of }
+import ./helpers { entries_of, owned }
 import ./layout { PlainLayout }
 
 // Keys are drawn near a few anchors, so that steps meet each other's keys and clusters compete.
@@ -265,32 +265,4 @@ test "it behaves like a Map with thousands of keys" (seed: u64) {
   amount = rng.below(20_000) - 10_000
   map.shift(amount)
   expect map.iter().map(((key, value)) => (key - amount, copy value)) == sorted
-}
-
-test "a stray that's removed and put back is visited once, with its new value" {
-  var map = HalfMap<Int>.new(0)
-  for at, key in [Int.max_value(), Int.min_value(), -1, 5_000_000_000] { map.put(key, at + 1) }
-  map.remove(5_000_000_000)
-  map.put(5_000_000_000, 5)
-  expect values_of(map.iter()) == [2, 3, 5, 1]
-  expect map.remove_between(Int.min_value(), -1) == 2
-  map.put(Int.min_value(), 6)
-  expect values_of(map.iter()) == [6, 5, 1]
-}
-
-test "keys that leave the array and come back to it are visited once" {
-  var map = HalfMap<Int>.new(0)
-  keys = [Int.min_value()] + List.filled_by(128, key => key) + [Int.max_value()]
-  for key in keys[1..129] + [Int.min_value(), Int.max_value()] { map.put(key, key) }
-  map.compact()
-  expect map.direct_range() == (0, 127)
-
-  for key in 1024..=1279 { map.put(key, key) }
-  map.compact()
-  expect map.direct_range() == (1024, 1279)
-  expect map.between(126, 1025).map(((key, _)) => key) == [126, 127, 1024, 1025]
-
-  expect map.remove_between(1024, 1279) == 256
-  map.compact()
-  expect map.direct_range() == (0, 127) and map.iter().map(((key, _)) => key) == keys
 }

@@ -1,7 +1,8 @@
-// Examples of shifting every key.
+// Shifting every key, and which of them then have the array. test/shift.stet has large maps.
 import halfmap { HalfMap, KeyOverflow }
 import random
 import ./helpers { compacted, covers, entries_of, owned, run }
+import ./pasts { Past, emptied_after }
 
 test "a shift moves every key, and the opposite one moves them back" {
   entries: List<(Int, Int)> = [(-5, 1), (0, 0), (7, 3), (9_000_000_000, 4)]
@@ -194,4 +195,26 @@ test "a shift keeps as many of the array's keys there as the half rule allows" (
   amount = [64, 1 + rng.below(63), -1000 - rng.below(64)][rng.below(3)]
   map.shift(amount)
   expect map.direct_range() == fullest_stretch(entries_of(map.iter()).map(entry => entry.0))
+}
+
+test "a shift leaves an emptied map to choose its ranges like a new one, whatever it held" (
+  seed: u64,
+  past: [Past; 2],
+  future: [Past; 2],
+  amount: Int,
+) {
+  var rng = random.new(seed), fresh = HalfMap<Int>.new(0)
+  var (map, _) = emptied_after(past, edit rng)
+  map.remove_between(Int.min_value(), Int.max_value())
+  range = map.direct_range()
+  map.shift(amount)
+  expect map.direct_range() == if amount == 0 { range } else { none }
+  if amount == 0 { return }
+
+  var same_rng = copy rng
+  for event in future {
+    event.apply(edit map, edit rng)
+    event.apply(edit fresh, edit same_rng)
+    expect map.direct_range() == fresh.direct_range()
+  }
 }

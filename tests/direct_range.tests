@@ -1,61 +1,10 @@
-// What a map once held shouldn't decide where today's keys go. These tests only ask what a user
-// would notice, so they don't share the rules that tests/layout.tests has in common with the code.
+// Which keys have the array, and where its room goes. These tests only ask what a user would
+// notice, so they don't share the rules that tests/layout.tests has in common with the code.
 import halfmap { HalfMap }
 import random
 import ./helpers { covers }
+import ./pasts { Past, emptied_after }
 import ./time_limit { expect_quick }
-
-type Past = rising_run | falling_run | timestamps | scattered | thin_out | compact | shift
-
-fn Past.apply(self, edit map: HalfMap<Int>, edit rng: random.Rng) {
-  (start, count) = ([0, -5000, 1 << 40][rng.below(3)], 2000 + rng.below(10_000))
-  match self {
-    :rising_run => for n in 0..count { map.put(start + n, 0) }
-    :falling_run => for n in 0..count { map.put(start - n, 0) }
-    :timestamps => for n in 0..count { map.put(start + n * 1_000_000, 0) }
-    :scattered => for _ in 0..count { map.put(rng.below(1 << 60), 0) }
-    :thin_out => for n in -count..count by 2 { map.remove(start + n) }
-    :compact => map.compact()
-    :shift => map.shift(count)
-  }
-}
-
-// Returns a map with this past, which now has only a few of those keys, and the most that it held.
-fn emptied_after(past: [Past], edit rng: random.Rng) -> (HalfMap<Int>, Int) {
-  var map = HalfMap<Int>.new(0, rng.next()), most = 0
-  for event in past {
-    event.apply(edit map, edit rng)
-    most = max(most, map.size)
-  }
-
-  for key in map.iter().map(((key, _)) => key) {
-    if rng.below(2000) != 0 { map.remove(key) }
-  }
-
-  (map, most)
-}
-
-test "a shift leaves an emptied map to choose its ranges like a new one, whatever it held" (
-  seed: u64,
-  past: [Past; 2],
-  future: [Past; 2],
-  amount: Int,
-) {
-  var rng = random.new(seed), fresh = HalfMap<Int>.new(0)
-  var (map, _) = emptied_after(past, edit rng)
-  map.remove_between(Int.min_value(), Int.max_value())
-  range = map.direct_range()
-  map.shift(amount)
-  expect map.direct_range() == if amount == 0 { range } else { none }
-  if amount == 0 { return }
-
-  var same_rng = copy rng
-  for event in future {
-    event.apply(edit map, edit rng)
-    event.apply(edit fresh, edit same_rng)
-    expect map.direct_range() == fresh.direct_range()
-  }
-}
 
 // The keys go from `start` in steps of 1 or -1. After each `batch` of puts, the oldest keys are
 // removed until `length` are left.
