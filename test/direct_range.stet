@@ -1,4 +1,4 @@
-// Checks which keys have the array in large maps with a past, such as a backlog or an earlier run.
+// Checks which keys have the array in large maps, even after a backlog or an earlier run.
 // Every key is stored as its own value.
 import halfmap { HalfMap }
 import ../tests/helpers { covers }
@@ -62,7 +62,20 @@ fn overtake_a_long_run() {
   insist(covers(map, 0, 7_499_999) and not covers(map, -1, -1), "the room is above the run")
 }
 
+fn prefer_a_full_run() {
+  var map = HalfMap<Int>.new(0)
+  put_run(edit map, 0, 199_999)
+  for n in 0..million {
+    if n % 20 < 11 { map.put(1000 * million + n, 1000 * million + n) }
+  }
+
+  map.compact()
+  insist(map.size == 750_000, "every key is new")
+  insist(map.direct_range() == (0, 199_999), "a full run beats more keys that fill 55% of a range")
+}
+
 fn main() {
+  time("prefer a full run", () => prefer_a_full_run())
   time("pass strays by a large run", () => pass_strays_by_a_large_run())
   time("recover from a backlog", () => recover_from_a_backlog())
   time("recover from timestamps", () => recover_from_timestamps())

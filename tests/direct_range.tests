@@ -2,9 +2,38 @@
 // notice, so they don't share the rules that tests/layout.tests has in common with the code.
 import halfmap { HalfMap }
 import random
-import ./helpers { covers }
+import ./helpers { compacted, covers, run }
 import ./pasts { Past, emptied_after }
 import ./time_limit { expect_quick }
+
+test "only a new key makes the map choose a range" {
+  var map = HalfMap<Int>.new(0)
+  for key in 0..=47 { map.put(key, key) }
+  map.put(5, 5)
+  expect map.get_or_insert(6, 6) == 6
+  expect map.size == 48 and map.direct_range() is none
+  expect map.get_or_insert(48, 48) == 48
+  expect map.size == 49 and map.direct_range() == (0, 63)
+}
+
+test "the lower of two runs that tie gets the array, until it loses a key" {
+  var map = compacted(run(0, 128))
+  for key in -6400..=-6273 { map.put(key, key) }
+  map.compact()
+  expect map.direct_range() == (-6400, -6273)
+  map.remove(-6300)
+  map.compact()
+  expect map.direct_range() == (0, 127) and map.size == 255
+}
+
+test "an emptied array stays until the hash table is full" {
+  var map = compacted(run(0, 640))
+  map.remove_between(0, 639)
+  for key in run(1_000_000, 6, 1_000_000) { map.put(key, key) }
+  expect map.direct_range() == (0, 639)
+  map.put(7_000_000, 7_000_000)
+  expect map.direct_range() is none and map.size == 7
+}
 
 // The keys go from `start` in steps of 1 or -1. After each `batch` of puts, the oldest keys are
 // removed until `length` are left.

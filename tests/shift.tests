@@ -61,6 +61,16 @@ test "a refusal names the key that wouldn't fit" {
     == "can't shift the key 7 by 9: the sum doesn't fit in an Int"
 }
 
+test "a refusal names the outermost key, if several wouldn't fit" {
+  (smallest, largest) = (Int.min_value(), Int.max_value())
+  var map = HalfMap<Int>.new(0)
+  for key in [smallest + 1, smallest + 2, largest - 2, largest - 1] { map.put(key, key) }
+  expect map.shift(5) fails KeyOverflow { key: 9_223_372_036_854_775_806, amount: 5 }
+  expect map.shift(-5) fails KeyOverflow { key: -9_223_372_036_854_775_807, amount: -5 }
+  map.shift(1)
+  expect owned(map.highest()) == (largest, largest - 1)
+}
+
 test "the amount can be either end of Int" {
   var map = compacted(run(0, 128))
   map.shift(Int.min_value())
@@ -116,6 +126,15 @@ test "a short run leaves the array while it fills only half of its blocks" {
   expect map.direct_range() is none
   map.shift(32)
   expect map.direct_range() == (64, 127)
+}
+
+test "a range that removals have left exactly half occupied loses the array in a shift" {
+  var map = compacted(run(0, 6400))
+  for key in 1..6400 by 2 { map.remove(key) }
+  expect map.direct_range() == (0, 6399)
+  map.shift(64)
+  expect map.direct_range() is none and map.size == 3200
+  expect owned(map.lowest()) == (64, 0) and owned(map.highest()) == (6462, 6398)
 }
 
 test "shifting by zero leaves a thinned range alone" {
