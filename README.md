@@ -205,7 +205,7 @@ shortcuts. The claims are in parts/map.stet, on `next` in parts/walk.stet, and i
 
 **Only tested:**
 - which of two equally dense ranges wins, how much room for growth it gets, and when it's chosen again.
-  tests/layout.tests has a plain version of those rules, to compare with.
+  tests/plain_chooser.tests has a plain version of those rules, to compare with.
 - that a queue gets the array back after a backlog, that a run's room is on the side where it grows,
   and that a shift leaves an empty map like a new one (tests/history.tests). test/history.stet tries
   those with millions of keys.

@@ -42,7 +42,7 @@ pub fn overwrite(edit map: HalfMap<Int>, key: Int, value: Int) {
   claim map.is_update_of(old map, key, if (old map).has(key) { value } else { none })
   claim map.size == old map.size and map.direct_range() == (old map).direct_range()
 
-  if edit map.get(key) is some(place) { place = value }
+  if edit map.get(key) is some(stored) { stored = value }
 }
 
 // `get_or_insert` lends the value that the key had, or else the new one.

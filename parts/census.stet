@@ -4,7 +4,7 @@ import ./blocks { Block, Span, block_of, end_of_blocks, lowest_block, no_blocks 
 import ./counting { end_of_keys }
 import ./direct { Direct }
 import ./keys { Keys }
-import ./layout { Layout }
+import ./slot_layout { Layout }
 import ./moves
 import ./ranges { Tally, half_block }
 import ./strays { Scan, Strays, group_size, hash }

@@ -18,11 +18,11 @@ fn plain_tallies(keys: [Int]) -> List<Tally> {
   counts.map((block, count) => Tally { block, keys: count }).sorted_by(tally => tally.block)
 }
 
-const places: List<Int> = [lowest_block, -1000, -3, -2, -1, 0, 1, 2, 4, 5, 1000, end_of_blocks - 1]
+const sites: List<Int> = [lowest_block, -1000, -3, -2, -1, 0, 1, 2, 4, 5, 1000, end_of_blocks - 1]
 
 test "no count is wrong, and what's left out doesn't change the densest span" (seed: u64) {
   var rng = random.new(Int.wrap(seed)), keys = List<Int>()
-  for block in places {
+  for block in sites {
     keys.extend(List.filled_by([0, 0, 1, 20, 32, 33, 64][rng.below(7)], n => block * 64 + n))
   }
 

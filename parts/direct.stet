@@ -51,7 +51,7 @@ inline fn Direct.distance_to(self, key: Int) -> Int { (key ^ @flip) -% @origin }
 
 // Returns a key's position in the array, if that part is stored. The key needn't be present.
 pub inline fn Direct.offset_of(self, key: Int) -> Int? {
-  claim if result is some(offset) { offset == @place(key) }
+  claim if result is some(offset) { offset == @offset(key) }
   claim (result is not none) == @is_stored(key)
 
   offset = @distance_to(key)
@@ -122,7 +122,7 @@ internal inline fn Direct.add_at(edit self, offset: Int, take value: V) {
   claim every key: Int {
     identical(
       @lookup(key),
-      if (old self).place(key) == offset { some(value) } else { (old self).lookup(key) },
+      if (old self).offset(key) == offset { some(value) } else { (old self).lookup(key) },
     )
   }
 
@@ -162,7 +162,7 @@ internal inline fn Direct.remove(edit self, offset: Int, blank: V) -> V? {
   proved require @is_offset(offset)
   claim @span == old @span
   claim every key: Int {
-    if (old self).place(key) == offset {
+    if (old self).offset(key) == offset {
       identical(result, (old self).lookup(key)) and not @has(key)
     } else {
       identical(@lookup(key), (old self).lookup(key))
@@ -205,7 +205,7 @@ pub inline fn Direct.pop_from(edit self, block: Block, blank: V) -> (Int, V)? {
   if bits == 0 { return none }
   offset = word * block_size + bits.trailing_zeros()
   key = (@origin + offset) ^ @flip
-  prove @place(key) == offset and 64 * block <= key < 64 * block + 64
+  prove @offset(key) == offset and 64 * block <= key < 64 * block + 64
   (key, try @remove(offset, blank))
 }
 
@@ -293,7 +293,7 @@ inline fn Direct.remove_in_block(edit self, low: Int, high: Int, blank: V) -> In
 
   proof @bitmap().counts_by_offset(low, high)
   (from, to) = (@distance_to(low), @distance_to(high))
-  prove from == @place(low) and to == @place(high)
+  prove from == @offset(low) and to == @offset(high)
 
   @remove_offsets(min(from, to), max(from, to), blank)
 }
@@ -539,11 +539,11 @@ pub spec data Bitmap { span: Span, is_backward: Bool, words: List<u64> }
 pub spec fn Bitmap.is_valid(self) -> Bool { @words.size <= @span.end - @span.first }
 
 // A key's distance from the end of the span that's stored first.
-pub spec fn Bitmap.place(self, key: Int) -> Int {
+pub spec fn Bitmap.offset(self, key: Int) -> Int {
   if @is_backward { 64 * @span.end - 1 - key } else { key - 64 * @span.first }
 }
 
-pub spec fn Bitmap.has(self, key: Int) -> Bool { is_set(@words, @place(key)) }
+pub spec fn Bitmap.has(self, key: Int) -> Bool { is_set(@words, @offset(key)) }
 
 // The number of keys from `first` up to, but not including, `end`.
 pub spec fn Bitmap.count(self, first: Int, end: Int) -> Int {
@@ -554,16 +554,16 @@ pub spec fn Direct.bitmap(self) -> Bitmap {
   Bitmap { span: @span, is_backward: @flip != 0, words: @present }
 }
 
-pub spec fn Direct.place(self, key: Int) -> Int { @bitmap().place(key) }
+pub spec fn Direct.offset(self, key: Int) -> Int { @bitmap().offset(key) }
 
 pub spec fn Direct.is_offset(self, offset: Int) -> Bool { 0 <= offset < @values.size }
 
-pub spec fn Direct.is_stored(self, key: Int) -> Bool { @is_offset(@place(key)) }
+pub spec fn Direct.is_stored(self, key: Int) -> Bool { @is_offset(@offset(key)) }
 
 pub spec fn Direct.has(self, key: Int) -> Bool { @bitmap().has(key) }
 
 pub spec fn Direct.lookup(self, key: Int) -> V? {
-  if @has(key) { @values[@place(key)] } else { none }
+  if @has(key) { @values[@offset(key)] } else { none }
 }
 
 pub spec fn Cursor.direction(self) -> Direction {
@@ -587,5 +587,5 @@ pub spec fn Cursor.lookup(self, key: Int) -> V? {
 
 // A block's word of the bitmap, which gets smaller as its keys are removed.
 pub spec fn Direct.bits_for(self, block: Int) -> Int {
-  @present.get(@place(64 * block).floor_div(64)) else 0
+  @present.get(@offset(64 * block).floor_div(64)) else 0
 }

@@ -79,8 +79,8 @@ test "room to grow isn't stored until keys reach it, on either side" {
   expect [0, near, far].map(key => direct.get(key) else "") == ["zero", "near", "far"]
 }
 
-type Place = Int where -100 <= it < 100
-type Step = move_to(Place, u8) | add(Place, u8) | remove_between(Place, u8, u16)
+type NearBlock = Int where -100 <= it < 100
+type Step = move_to(NearBlock, u8) | add(NearBlock, u8) | remove_between(NearBlock, u8, u16)
 
 // The spans are wider than a step, so that parts of them aren't stored.
 test "it behaves like a Map as it moves and turns around" (steps: List<Step>) {

@@ -3,7 +3,7 @@
 // Callers often expire the array's keys with a range that starts well outside it. This spares each
 // such call a search of the index, which would take five times as long as the rest of it.
 import ./blocks { Span, first_key }
-import ./layout { Layout }
+import ./slot_layout { Layout }
 
 // No stray that's below the array is above `floor`, and none that's above it is below `ceiling`.
 pub data Gap { floor: Int, ceiling: Int }

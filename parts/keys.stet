@@ -4,7 +4,7 @@
 import ./blocks { Span }
 import ./counting { count_in, end_of_keys, is_int }
 import ./direct { Bitmap, Direct }
-import ./layout { Layout }
+import ./slot_layout { Layout }
 import ./strays { Strays }
 
 pub spec data Keys { bitmap: Bitmap, table: Layout }

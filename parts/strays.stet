@@ -10,7 +10,7 @@
 import masks
 import ./counting { end_of_keys, is_int }
 import ./direct { Direct }
-import ./layout { Layout, Scheme, tag_for }
+import ./slot_layout { Layout, Scheme, tag_for }
 import ./probes { is_power_of_two }
 
 part proofs/strays
@@ -37,7 +37,7 @@ pub type Strays<V: Owned + Copy> {
   // The number of groups is a power of two.
   groups: List<Tags>,
   slots: List<Slot<V>>,
-  // The fraction, out of 2^64, by which `place_of` stretches keys.
+  // The fraction, out of 2^64, by which `home_of` stretches keys.
   stretch: u64,
   pub readonly seed: u64,
   pub readonly size: Size = 0,
@@ -55,8 +55,8 @@ pub fn hash(key: Int, seed: u64) -> u64 {
   folded *% 0xbf58_476d_1ce4_e5b9
 }
 
-// The low bits of `home` are the slot that a key prefers, in a table of any size.
-pub data Place { home: Int, tag: u8 }
+// The low bits of `slot` are the one that a key prefers, in a table of any size.
+pub data Home { slot: Int, tag: u8 }
 
 type Lane = Int where 0 <= it < group_size
 
@@ -65,15 +65,15 @@ pub type Vacancy { group: Int, lane: Lane, tag: u8 }
 
 // Multiplies a key by about 1.01. The whole part keeps neighbors together, yet spreads out keys
 // with a large stride. The fraction differs among neighbors, and so makes a good tag.
-pub inline fn place_for(key: Int, stretch: u64) -> Place {
+pub inline fn home_for(key: Int, stretch: u64) -> Home {
   bits = u64.wrap(key)
-  Place {
-    home: Int.wrap(bits +% bits.mul_high(stretch)),
+  Home {
+    slot: Int.wrap(bits +% bits.mul_high(stretch)),
     tag: max(u8.wrap((bits *% stretch) >> 56), tombstone + 1),
   }
 }
 
-inline fn Strays.place_of(self, key: Int) -> Place { place_for(key, @stretch) }
+inline fn Strays.home_of(self, key: Int) -> Home { home_for(key, @stretch) }
 
 // The stride is odd, so a probe reaches every group.
 pub inline fn stride_for(key: Int, seed: u64) -> Int {
@@ -187,9 +187,9 @@ internal fn Strays.key_at(self, at: Int) -> Int {
 
 pub fn Strays.value_at(self, at: Int) -> edit V { @slots[at].value }
 
-inline fn Strays.preferred_slot(self, place: Place) -> Int { place.home & (@slots.size - 1) }
+inline fn Strays.preferred_slot(self, home: Home) -> Int { home.slot & (@slots.size - 1) }
 
-inline fn Strays.first_group(self, place: Place) -> Int { @preferred_slot(place) >> 4 }
+inline fn Strays.first_group(self, home: Home) -> Int { @preferred_slot(home) >> 4 }
 
 inline fn Strays.next_group(self, group: Int, key: Int) -> Int {
   (group +% stride_for(key, @seed)) & (@groups.size - 1)
@@ -197,7 +197,7 @@ inline fn Strays.next_group(self, group: Int, key: Int) -> Int {
 
 // Starts to fetch what `find` is likely to read for a key.
 pub inline fn Strays.prefetch_key(self, key: Int) {
-  group = @first_group(@place_of(key))
+  group = @first_group(@home_of(key))
   @groups.prefetch(group)
   prefetch_group(@slots, group)
 }
@@ -207,12 +207,12 @@ internal inline fn Strays.find(self, key: Int) -> Int? {
   proved require @is_valid()
   claim result == @layout().position(key)
 
-  place = @place_of(key)
-  @prefetch(@preferred_slot(place))
-  group = @first_group(place)
+  home = @home_of(key)
+  @prefetch(@preferred_slot(home))
+  group = @first_group(home)
   proof @starts_probing(key)
   proof @reads_group(key, group)
-  matches = lanes_with(@groups[group], place.tag)
+  matches = lanes_with(@groups[group], home.tag)
   if matches != 0 {
     at = group * group_size + matches.trailing_zeros()
     prove has_lane(matches, matches.trailing_zeros())
@@ -230,17 +230,17 @@ simd fn Strays.find_by_probing(self, key: Int) -> Int? {
   claim if result is some(at) { 0 <= at < @slots.size }
   claim result == @layout().position(key)
 
-  place = @place_of(key)
-  var group = @first_group(place)
+  home = @home_of(key)
+  var group = @first_group(home)
   proof @starts_probing(key)
   loop {
     decreases @steps_left(key, group)
 
     proof @reads_group(key, group)
-    var matches = lanes_with(@groups[group], place.tag)
+    var matches = lanes_with(@groups[group], home.tag)
     while matches != 0 {
       invariant every lane in 0..16 {
-        if has_lane(matches, lane) { @groups[group][lane] == place.tag }
+        if has_lane(matches, lane) { @groups[group][lane] == home.tag }
       }
 
       invariant if @layout().position(key) is some(at) and at / 16 == group {
@@ -266,14 +266,14 @@ internal inline fn Strays.vacancy_for(self, key: Int) -> Vacancy? {
   proved require @is_valid()
   claim if result is some(vacancy) { @can_add(vacancy, key) and not @has(key) }
 
-  place = @place_of(key)
-  @prefetch(@preferred_slot(place))
-  group = @first_group(place)
+  home = @home_of(key)
+  @prefetch(@preferred_slot(home))
+  group = @first_group(home)
   proof @starts_probing(key)
   proof @reads_group(key, group)
   vacancies = lanes_with(@groups[group], vacant)
-  if vacancies == 0 or lanes_with(@groups[group], place.tag) != 0 or @size >= @limit { return none }
-  Vacancy { group, lane: nearest_lane(vacancies, place), tag: place.tag }
+  if vacancies == 0 or lanes_with(@groups[group], home.tag) != 0 or @size >= @limit { return none }
+  Vacancy { group, lane: nearest_lane(vacancies, home), tag: home.tag }
 }
 
 // Stores a key in the slot that `vacancy_for` has just returned for it.
@@ -310,8 +310,8 @@ inline fn Strays.free_slot_for(self, key: Int) -> Vacancy {
   proved require @can_probe() and not @has(key)
   claim @fits(result, key)
 
-  place = @place_of(key)
-  var group = @first_group(place), free = free_lanes(@groups[group])
+  home = @home_of(key)
+  var group = @first_group(home), free = free_lanes(@groups[group])
   proof @starts_probing(key)
   while free == 0 {
     invariant @layout().is_probing(key, group) and free == free_lanes(@groups[group])
@@ -322,15 +322,15 @@ inline fn Strays.free_slot_for(self, key: Int) -> Vacancy {
     free = free_lanes(@groups[group])
   }
 
-  Vacancy { group, lane: nearest_lane(free, place), tag: place.tag }
+  Vacancy { group, lane: nearest_lane(free, home), tag: home.tag }
 }
 
 // Returns the first of these lanes, going round the group from the one that a key prefers.
-inline fn nearest_lane(lanes: u32, place: Place) -> Lane {
+inline fn nearest_lane(lanes: u32, home: Home) -> Lane {
   proved require 0 < lanes < 1 << 16
   claim has_lane(lanes, result)
 
-  preferred = place.home & 15
+  preferred = home.slot & 15
   (preferred + ((lanes | (lanes <<% 16)) >> preferred).trailing_zeros()) & 15
 }
 
@@ -349,7 +349,7 @@ inline fn Strays.occupy(edit self, vacancy: Vacancy, key: Int, take value: V) ->
   at = vacancy.group * group_size + vacancy.lane
   @groups[vacancy.group][vacancy.lane] = vacancy.tag
   @slots[at] = Slot { key, value }
-  proof layout.adding(before, @layout(), key, at)
+  proof slot_layout.adding(before, @layout(), key, at)
   at
 }
 
@@ -404,7 +404,7 @@ inline fn Strays.send_home(edit self, is_doubling: Bool, blank: V) -> List<Slot<
     prefetch_group(@slots, group + groups_ahead)
     (start, tags) = (group * group_size, @groups[group])
     spec unsplit = self
-    Homes { here, twin } = @homes_in(group, old_count)
+    HomeLanes { here, twin } = @homes_in(group, old_count)
     proof before.reads_homes(self, group, count, here, twin)
     var rest = occupied_lanes(tags) & ~(here | twin)
     spec var next = 0
@@ -490,9 +490,9 @@ inline fn add_twin_group<V: Owned + Copy>(
 
 // The lanes of a group whose keys would start their probes there, or in its twin, if the table's
 // `count` groups were doubled.
-data Homes { here: u32, twin: u32 }
+data HomeLanes { here: u32, twin: u32 }
 
-inline fn Strays.homes_in(self, group: Int, count: Int) -> Homes {
+inline fn Strays.homes_in(self, group: Int, count: Int) -> HomeLanes {
   proved require 0 <= group < count <= @groups.size and 16 * count <= @slots.size
   claim @has_homes(group, count, result.here, result.twin)
 
@@ -508,7 +508,7 @@ inline fn Strays.homes_in(self, group: Int, count: Int) -> Homes {
         == (k < lane and doubled_home(slots[k].key, @stretch, count) == count + group)
     }
 
-    first_group = (@place_of(slots[lane].key).home >> 4) & (2 * count - 1)
+    first_group = (@home_of(slots[lane].key).slot >> 4) & (2 * count - 1)
     prove first_group == doubled_home(slots[lane].key, @stretch, count)
 
     here |= u32(first_group == group) << lane
@@ -516,7 +516,7 @@ inline fn Strays.homes_in(self, group: Int, count: Int) -> Homes {
   }
 
   occupied = occupied_lanes(@groups[group])
-  Homes { here: here & occupied, twin: twin & occupied }
+  HomeLanes { here: here & occupied, twin: twin & occupied }
 }
 
 // At least an eighth of the slots always stay vacant, so that probes end soon.
@@ -653,7 +653,7 @@ inline fn Strays.vacate(edit self, at: Int, is_full: Bool, blank: V) -> V {
   @count_tombstones(Int(is_full))
   @size -= 1
   value = replace(edit @slots[at].value, blank)
-  proof layout.removing(before, @layout(), at)
+  proof slot_layout.removing(before, @layout(), at)
   value
 }
 

@@ -9,7 +9,7 @@ fn Strays.displacement(self) -> Int {
   var scan = Scan.new()
   while @next_slot(edit scan) is some(at) {
     key = @key_at(at)
-    var group = @first_group(@place_of(key))
+    var group = @first_group(@home_of(key))
     while group != at / group_size {
       group = @next_group(group, key)
       total += 1
@@ -67,7 +67,7 @@ test "it behaves like a Map" (seed: u64, steps: List<Step>) {
 test "keys that all start at the last group are found after any one is removed" {
   var table = Strays<Int>.new(48, 0, 0), keys = List<Int>(), candidate = 0
   while keys.size < 48 {
-    if table.first_group(table.place_of(candidate)) == table.groups.size - 1 {
+    if table.first_group(table.home_of(candidate)) == table.groups.size - 1 {
       table.add(candidate, -candidate, 0)
       keys.push(candidate)
     }
@@ -137,7 +137,7 @@ test "keys that differ only in their highest bits don't pile up" {
 test "keys that are chosen to share their first group don't pile up" {
   var table = Strays<Int>.new(768, 0, 0), key = 0
   while table.size < 768 {
-    if table.first_group(table.place_of(key)) == 0 { table.add(key, 0, 0) }
+    if table.first_group(table.home_of(key)) == 0 { table.add(key, 0, 0) }
     key += 1
   }
 

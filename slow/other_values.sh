@@ -24,7 +24,7 @@ fn use<V: Owned + Copy>(blank: V, value: V) {
   var map = HalfMap<V>.new(blank)
   for id in 1000..2000 { map.put(id, value) }
   map.get_or_insert(-5, value) = blank
-  if edit map.get(1999) is some(place) { place = value }
+  if edit map.get(1999) is some(stored) { stored = value }
   map.remove(1998)
   map.remove_between(0, 1997)
   map.shift(70)

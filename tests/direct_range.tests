@@ -1,5 +1,5 @@
 // Which keys have the array, and where its room goes. These tests only ask what a user would
-// notice, so they don't share the rules that tests/layout.tests has in common with the code.
+// notice, so they don't share the rules that tests/plain_chooser.tests has in common with the code.
 import halfmap { HalfMap }
 import random
 import ./helpers { compacted, covers, run }
@@ -80,14 +80,14 @@ test "a queue soon uses the array as it would in a new map, whatever the map hel
 }
 
 // Where the earlier run lies, as the new one sees it. The new one catches up with one just ahead.
-type Place = far_behind | just_behind | just_ahead | far_ahead
+type Position = far_behind | just_behind | just_ahead | far_ahead
 
 // What else is put along with the new run.
 type Company = nothing | strays | slower_run
 
 test "a run gets its room on the side where it grows, whichever run had the array before" (
   seed: u64,
-  place: Place,
+  position: Position,
   company: Company,
   is_falling: Bool,
   was_falling: Bool,
@@ -96,7 +96,7 @@ test "a run gets its room on the side where it grows, whichever run had the arra
   var rng = random.new(seed), map = HalfMap<Int>.new(0, seed)
   (start, step) = (rng.below(2000) - 1000, if is_falling { -1 } else { 1 })
   (count, gap) = (200 + rng.below(3000), 200 + rng.below(3000))
-  distance = match place {
+  distance = match position {
     :far_behind => -1_000_000
     :just_behind => -2 * count - 2 * gap
     :just_ahead => count + gap
@@ -124,10 +124,10 @@ test "a run gets its room on the side where it grows, whichever run had the arra
     // The map can't tell which way a run grows while it's inside the array of one that it's
     // joining.
     is_inside = before is some((low, high)) and low <= start + n * step <= high
-    if place == :just_ahead and is_inside { continue }
+    if position == :just_ahead and is_inside { continue }
 
     // A range has just been chosen for the run. It has no room behind its keys, and some ahead.
-    rearmost = if place == :just_behind and not is_emptied { earlier[0] } else { start }
+    rearmost = if position == :just_behind and not is_emptied { earlier[0] } else { start }
     expect not covers(map, rearmost - 64 * step)
     expect n < 300 or covers(map, start + (n + 64) * step)
   }

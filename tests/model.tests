@@ -2,7 +2,7 @@
 import halfmap { HalfMap, KeyOverflow }
 import random
 import ./helpers { entries_of, owned }
-import ./layout { PlainLayout }
+import ./plain_chooser { PlainChooser }
 
 // Keys are drawn near a few anchors, so that steps meet each other's keys and clusters compete.
 table Anchor | key: Int {
@@ -49,14 +49,14 @@ type Step =
 type Pair {
   map: HalfMap<Text>,
   model: Map<Int, Text> = Map(),
-  layout: PlainLayout = PlainLayout.new(),
+  chooser: PlainChooser = PlainChooser.new(),
   writes: Int = 0,
 }
 
 fn Pair.put(edit self, key: Int) {
   @writes += 1
   before = @map.direct_range()
-  @layout.prepare_for(key, @model)
+  @chooser.prepare_for(key, @model)
   expect @map.put(key, "{@writes}") == @model.get(key)
 
   // The range has to deserve it even without the key that's being added.
@@ -75,7 +75,7 @@ fn Pair.shift(edit self, amount: Int) {
   (range, before) = (@map.direct_range(), copy @model)
   @map.shift(amount)
   @model = Map.of_pairs(before.map((key, value) => (key + amount, copy value)))
-  @layout.shift(amount, before, @model)
+  @chooser.shift(amount, before, @model)
   if @map.direct_range() != range { @expect_over_half() }
 }
 
@@ -84,7 +84,7 @@ fn Pair.apply(edit self, step: Step) {
     :put(spot) => @put(spot.key())
     :put_run(run) => for key in run.keys() { @put(key) }
     :get_or_insert(spot) => {
-      @layout.prepare_for(spot.key(), @model)
+      @chooser.prepare_for(spot.key(), @model)
       @map.get_or_insert(spot.key(), "new").add("+")
       @model.get_or_insert(spot.key(), "new").add("+")
     }
@@ -106,14 +106,14 @@ fn Pair.apply(edit self, step: Step) {
     :take_highest => @expect_taken(@map.take_highest(), @model.keys().max())
     :compact => {
       @map.compact()
-      @layout.compact(@model)
+      @chooser.compact(@model)
       @expect_over_half()
     }
     :nudge(amount) => @shift(amount)
     :shift(from, to) => @shift(to.key() -% from.key())
   }
 
-  expect @map.size == @model.size and @map.direct_range() == @layout.direct_range()
+  expect @map.size == @model.size and @map.direct_range() == @chooser.direct_range()
 }
 
 fn Pair.expect_taken(edit self, taken: (Int, Text)?, key: Int?) {
@@ -202,7 +202,7 @@ test "it behaves like a Map while keys come and go after a backlog" {
   for n in 0..1500 {
     pair.put(-1_000_000 + n * stride)
     pair.remove(-1_000_000 + (n - 70) * stride)
-    expect pair.map.direct_range() == pair.layout.direct_range()
+    expect pair.map.direct_range() == pair.chooser.direct_range()
   }
 
   pair.expect_same_contents()

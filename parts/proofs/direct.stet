@@ -4,8 +4,8 @@ part of direct
 proof fn Bitmap.counts_by_offset(self, low: Int, high: Int) {
   require low <= high
   claim @count(low, high + 1) == count_in(
-    min(@place(low), @place(high)),
-    max(@place(low), @place(high)) + 1,
+    min(@offset(low), @offset(high)),
+    max(@offset(low), @offset(high)) + 1,
     at => is_set(@words, at),
   )
 
@@ -64,6 +64,6 @@ proof fn Direct.reads_a_word(self, block: Int, word: Int) {
     word == if @flip == 0 { block - @span.first } else { @span.end - 1 - block }
   claim every key in 64 * block..64 * block + 64 {
     lane = if @flip == 0 { key - 64 * block } else { 63 - (key - 64 * block) }
-    @place(key) == 64 * word + lane and @has(key) == has_bit(@present[word], lane)
+    @offset(key) == 64 * word + lane and @has(key) == has_bit(@present[word], lane)
   }
 }

@@ -31,11 +31,11 @@ spec fn Strays.steps_left(self, key: Int, group: Int) -> Int {
 
 proof fn Strays.starts_probing(self, key: Int) {
   require @layout().is_sound(), is_int(key)
-  claim @layout().is_probing(key, @first_group(@place_of(key)))
-  claim @place_of(key).tag == tag_for(@stretch, key)
+  claim @layout().is_probing(key, @first_group(@home_of(key)))
+  claim @home_of(key).tag == tag_for(@stretch, key)
 
   @layout().starts_probing(key)
-  masks_a_home(@place_of(key).home, @groups.size)
+  masks_a_home(@home_of(key).slot, @groups.size)
 }
 
 proof fn masks_a_home(home: Int, groups: Int) {
@@ -95,7 +95,7 @@ proof fn Strays.lacks_the_next(self, before: Strays<V>, slots: [Slot<V>], done: 
   require @layout().is_sound(), before.layout().is_sound()
   claim not @has(slots[done].key) and @layout().occupied() < before.layout().occupied()
 
-  layout.has_fewer(@layout(), before.layout(), slots[done].key)
+  slot_layout.has_fewer(@layout(), before.layout(), slots[done].key)
 }
 
 proof fn Strays.lacks_one_less(
@@ -121,7 +121,7 @@ proof fn Strays.lacks_nothing(self, before: Strays<V>, slots: [Slot<V>]) {
   claim every key: Int { identical(@lookup(key), before.lookup(key)) }
   claim @layout().occupied() == before.layout().occupied()
 
-  layout.has_as_many(@layout(), before.layout())
+  slot_layout.has_as_many(@layout(), before.layout())
 }
 
 // The groups below `group` have only the keys that stay, their twins have those that move, and the
@@ -210,7 +210,7 @@ proof fn Strays.is_split(self, before: Strays<V>, displaced: [Slot<V>], sources:
   require before.has_displaced(displaced, sources, @groups.size, before.slots.size)
   claim @layout().is_sound() and @layout().tombstones() == 0 and @lacks_just(before, displaced, 0)
 
-  layout.splitting(before.layout(), @layout())
+  slot_layout.splitting(before.layout(), @layout())
   before.layout().positions_are_unique()
   unfold before.has_displaced(displaced, sources, @groups.size, before.slots.size)
   prove every n, slot in displaced { before.layout().position(slot.key) == sources[n] }
@@ -219,7 +219,7 @@ proof fn Strays.is_split(self, before: Strays<V>, displaced: [Slot<V>], sources:
 // A key's first group in a table of twice this many.
 spec fn doubled_home(key: Int, stretch: u64, groups: Int) -> Int {
   opaque
-  if is_int(key) { (place_for(key, stretch).home >> 4) & (2 * groups - 1) } else { 0 }
+  if is_int(key) { (home_for(key, stretch).slot >> 4) & (2 * groups - 1) } else { 0 }
 }
 
 spec fn Strays.has_homes(self, group: Int, groups: Int, here: u32, twin: u32) -> Bool {
@@ -274,6 +274,6 @@ proof fn Strays.reads_a_home(self, at: Int, count: Int) {
   if @layout().is_occupied(at) {
     key = @slots[at].key
     unfold @layout().home(at, count)
-    probes.masks_one_more_bit(@groups.size, @place_of(key).home >> 4)
+    probes.masks_one_more_bit(@groups.size, @home_of(key).slot >> 4)
   }
 }

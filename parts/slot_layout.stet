@@ -3,7 +3,7 @@
 // It leaves out the values, so nothing that a caller writes to one can make a table unsound.
 import ./counting { count_in, end_of_keys, is_int }
 import ./probes { Probe, is_power_of_two }
-import ./strays { place_for, stride_for }
+import ./strays { home_for, stride_for }
 
 // What decides a key's tag and its probe.
 pub spec data Scheme { groups: Int, stretch: u64, seed: u64 }
@@ -16,7 +16,7 @@ pub spec fn tag_for(stretch: u64, key: Int) -> u8 {
 
   claim result > 1
 
-  if is_int(key) { place_for(key, stretch).tag } else { 2 }
+  if is_int(key) { home_for(key, stretch).tag } else { 2 }
 }
 
 pub spec fn Scheme.probe(self, key: Int) -> Probe {
@@ -32,7 +32,7 @@ pub spec fn Scheme.probe(self, key: Int) -> Probe {
   proof probes.masks_a_stride(@groups, stride_for(key, @seed))
   Probe {
     groups: @groups,
-    first: (place_for(key, @stretch).home >> 4) & (@groups - 1),
+    first: (home_for(key, @stretch).slot >> 4) & (@groups - 1),
     stride: stride_for(key, @seed) & (@groups - 1),
   }
 }

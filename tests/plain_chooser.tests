@@ -12,26 +12,26 @@ fn Blocks.covers(self, other: Blocks) -> Bool {
   other.first == other.end or (@first <= other.first and other.end <= @end)
 }
 
-pub type PlainLayout {
+pub type PlainChooser {
   direct: Blocks = Blocks {},
   densest: Blocks = Blocks {},
   // This is 1 or -1 if the densest range last grew by a rising or a falling run that joined it.
-  joined_by: Int = 0,
+  merged_by: Int = 0,
   stray_limit: Int = 6,
   // The new keys that have been hashed since the keys were counted, and how many may be.
   hashed: List<Int> = [],
   patience: Int = 256,
 }
 
-pub fn PlainLayout.new() -> PlainLayout { PlainLayout {} }
+pub fn PlainChooser.new() -> PlainChooser { PlainChooser {} }
 
-pub fn PlainLayout.direct_range(self) -> (Int, Int)? {
+pub fn PlainChooser.direct_range(self) -> (Int, Int)? {
   if @direct.first == @direct.end { return none }
   (@direct.first * 64, (@direct.end - 1) * 64 + 63)
 }
 
 // Call this before `key` is stored in `keys`.
-pub fn PlainLayout.prepare_for<V>(edit self, key: Int, keys: Map<Int, V>) {
+pub fn PlainChooser.prepare_for<V>(edit self, key: Int, keys: Map<Int, V>) {
   if keys.has(key) or @direct.has(key) { return }
   is_full = keys.size - keys_in(keys, @direct) >= @stray_limit
   if is_full or @hashed.size >= @patience {
@@ -43,7 +43,7 @@ pub fn PlainLayout.prepare_for<V>(edit self, key: Int, keys: Map<Int, V>) {
   if not @direct.has(key) { @hashed.push(key) }
 }
 
-fn PlainLayout.make_room<V>(edit self, dense: Blocks, keys: Map<Int, V>) {
+fn PlainChooser.make_room<V>(edit self, dense: Blocks, keys: Map<Int, V>) {
   is_over_half = 2 * keys_in(keys, @direct) > 64 * (@direct.end - @direct.first)
   sides = @sides_of(dense, keys)
   if dense.first == dense.end {
@@ -55,14 +55,14 @@ fn PlainLayout.make_room<V>(edit self, dense: Blocks, keys: Map<Int, V>) {
   @densest = dense
 }
 
-pub fn PlainLayout.compact<V>(edit self, keys: Map<Int, V>) {
+pub fn PlainChooser.compact<V>(edit self, keys: Map<Int, V>) {
   @densest = densest(keys)
   @direct = @densest
   @allow_strays(keys, 0)
 }
 
 // Call this with the keys as they were before a shift, and as they are after it.
-pub fn PlainLayout.shift<V>(edit self, amount: Int, before: Map<Int, V>, after: Map<Int, V>) {
+pub fn PlainChooser.shift<V>(edit self, amount: Int, before: Map<Int, V>, after: Map<Int, V>) {
   if amount == 0 { return }
   kept = runs_in(before, @direct)
   landed = Blocks {
@@ -114,7 +114,7 @@ fn fullest<V>(keys: Map<Int, V>, blocks: Blocks) -> Blocks {
   best
 }
 
-fn PlainLayout.allow_strays<V>(edit self, keys: Map<Int, V>, spare: Int) {
+fn PlainChooser.allow_strays<V>(edit self, keys: Map<Int, V>, spare: Int) {
   needed = keys.size - keys_in(keys, @direct) + spare
   @stray_limit = 6
   while @stray_limit < needed { @stray_limit *= 2 }
@@ -144,10 +144,10 @@ fn densest<V>(keys: Map<Int, V>) -> Blocks {
 }
 
 // Returns whether a range is growing down, and whether it's growing up.
-fn PlainLayout.sides_of<V>(edit self, dense: Blocks, keys: Map<Int, V>) -> (Bool, Bool) {
+fn PlainChooser.sides_of<V>(edit self, dense: Blocks, keys: Map<Int, V>) -> (Bool, Bool) {
   is_new = max(dense.first, @densest.first) >= min(dense.end, @densest.end)
   (down, up) = (is_new or dense.first < @densest.first, is_new or dense.end > @densest.end)
-  if is_new { @joined_by = 0 }
+  if is_new { @merged_by = 0 }
   if not (down or up) { return (false, false) }
 
   var signs = Set<Int>()
@@ -163,9 +163,9 @@ fn PlainLayout.sides_of<V>(edit self, dense: Blocks, keys: Map<Int, V>) -> (Bool
   }
 
   if signs.has(-1) == signs.has(1) { return (down, up) }
-  joined_by = if signs.has(1) { Int(not up) } else { -Int(not down) }
-  is_again = joined_by != 0 and joined_by == @joined_by
-  @joined_by = joined_by
+  merged_by = if signs.has(1) { Int(not up) } else { -Int(not down) }
+  is_again = merged_by != 0 and merged_by == @merged_by
+  @merged_by = merged_by
   if is_again { (down, up) } else { (signs.has(-1), signs.has(1)) }
 }
 
