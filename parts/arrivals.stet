@@ -4,7 +4,8 @@
 // arrivals make the map count its keys again, in case they belong in the array. The latest ones
 // show which way a run is growing.
 import ./blocks { Span, block_of, block_size }
-import ./ranges { Sides, Tally }
+import ./ranges { Sides }
+import ./tallies { Tally, is_ascending, keys_in }
 
 // Even a tiny map takes a while to count its keys, so it waits for this many.
 const least_patience = 256
@@ -37,7 +38,9 @@ internal inline fn Arrivals.add(edit self, key: Int) {
 
 // Returns the ways in which the latest arrivals in or beside a stretch are heading. A run's newest
 // keys have more neighbors behind them than ahead, even as it closes in on another run.
-pub fn Arrivals.headings(self, tallies: [Tally], stretch: Span) -> Sides {
+internal fn Arrivals.headings(self, tallies: [Tally], stretch: Span) -> Sides {
+  proved require is_ascending(tallies)
+
   if stretch.is_empty() { return ranges.neither }
 
   // Looking this far sees past keys that came out of order, but not past a new run's start.
@@ -47,8 +50,8 @@ pub fn Arrivals.headings(self, tallies: [Tally], stretch: Span) -> Sides {
     key = @latest[n & (remembered - 1)]
     block = block_of(key)
     if not (stretch.first - 1 <= block <= stretch.end) { continue }
-    below = keys_between(tallies, max(block - reach, stretch.first), block - 1)
-    above = keys_between(tallies, block + 1, min(block + reach, stretch.end - 1))
+    below = keys_in(tallies, stretch.clipped(block - reach, block))
+    above = keys_in(tallies, stretch.clipped(block + 1, block + 1 + reach))
 
     // The sides are level if the last of a gap is within this block, and then the order decides.
     before = previous else key
@@ -58,10 +61,4 @@ pub fn Arrivals.headings(self, tallies: [Tally], stretch: Span) -> Sides {
   }
 
   headings
-}
-
-// The number of keys in the blocks from `first` to `last`, inclusive.
-fn keys_between(tallies: [Tally], first: Int, last: Int) -> Int {
-  rest = tallies[tallies.partition_point(tally => tally.block < first)..]
-  rest[..rest.partition_point(tally => tally.block <= last)].sum(tally => Int(tally.keys))
 }

@@ -40,6 +40,12 @@ pub fn Span.joined(self, other: Span) -> Span {
   Span { first: min(@first, other.first), end: max(@end, other.end) }
 }
 
+// Returns the span's blocks from `first` up to, but not including, `end`.
+pub fn Span.clipped(self, first: Int, end: Int) -> Span {
+  (low, high) = (max(@first, first), min(@end, end))
+  if low < high { Span { first: low, end: high } } else { no_blocks }
+}
+
 // Returns the blocks that the span's keys land in if `amount` is added to each. It leaves out any
 // that would be past an end of Int, where there are no keys.
 pub fn Span.shifted(self, amount: Int) -> Span {

@@ -6,8 +6,9 @@ import ./direct { Direct }
 import ./keys { Keys }
 import ./slot_layout { Layout }
 import ./moves
-import ./ranges { Tally, half_block }
+import ./ranges { half_block }
 import ./strays { Scan, Strays, group_size, hash }
+import ./tallies { Tally, is_ascending, occupied }
 
 part proofs/census
 
@@ -69,7 +70,7 @@ fn tally_strays<V: Owned + Copy>(strays: Strays<V>, zone: Span, direct: Span) ->
   spec table = strays.layout()
   proved require strays.is_valid()
     and every key: Int { not (strays.has(key) and direct.has_key(key)) }
-  claim ascends(result)
+  claim is_ascending(result)
     and every tally in result { tally.keys == strays_in(table, tally.block) > 0 }
   claim every block in lowest_block..end_of_blocks {
     strays_in(table, block) <= 32 or has_block(result, block)
@@ -255,9 +256,9 @@ fn is_covered(span: Span, a: Span, b: Span) -> Bool {
 // Adds a tally for each run of equal numbers. There's one number for each of `table`'s keys in
 // those blocks.
 fn tally_runs(edit tallies: List<Tally>, sorted: [Int], table: ProofOnly<Layout>) {
-  proved require lists_whole_blocks(sorted, table) and ascends(tallies)
+  proved require lists_whole_blocks(sorted, table) and is_ascending(tallies)
   proved require every tally in tallies { sorted.is_empty() or tally.block < sorted[0] }
-  claim ascends(tallies) and (old tallies).is_prefix_of(tallies)
+  claim is_ascending(tallies) and (old tallies).is_prefix_of(tallies)
   claim every tally in tallies[old tallies.size..] {
     sorted.has(tally.block) and tally.keys == strays_in(table, tally.block) > 0
   }
@@ -283,7 +284,7 @@ fn tally_runs(edit tallies: List<Tally>, sorted: [Int], table: ProofOnly<Layout>
 // The tallies ascend, and each has the right count. Every block that's over half full has one, and
 // so does every block between two tallies, unless it's empty.
 pub spec fn is_census(tallies: [Tally], all: Keys) -> Bool {
-  ascends(tallies)
+  is_ascending(tallies)
     and (every tally in tallies { tally.keys == all.in_block(tally.block) })
     and every block in lowest_block..end_of_blocks {
       has_block(tallies, block)
@@ -294,19 +295,17 @@ pub spec fn is_census(tallies: [Tally], all: Keys) -> Bool {
 // A span really has the keys that its tallies add up to, and may have more.
 pub proof fn never_overcounts(tallies: [Tally], all: Keys, span: Span) {
   require is_census(tallies, all)
-  claim 0 <= ranges.occupied(tallies, span) <= all.in_span(span)
+  claim 0 <= occupied(tallies, span) <= all.in_span(span)
 
   never_overcounts_below(tallies, tallies.size, all, span, span.end)
 }
 
 // A span that no other beats by the tallies isn't beaten by the real counts either.
 pub proof fn finds_the_densest(tallies: [Tally], all: Keys, best: Span) {
-  spec best_margin = ranges.margin(best, ranges.occupied(tallies, best))
+  spec best_margin = ranges.margin(best, occupied(tallies, best))
 
   require is_census(tallies, all)
-  require every span: Span {
-    ranges.margin(span, ranges.occupied(tallies, span)) <= best_margin
-  }
+  require every span: Span { ranges.margin(span, occupied(tallies, span)) <= best_margin }
 
   claim every span: Span {
     ranges.margin(span, all.in_span(span)) <= ranges.margin(best, all.in_span(best))

@@ -15,8 +15,9 @@ import ./gap { Gap }
 import ./index { Index }
 import ./keys { Keys }
 import ./moves
-import ./ranges { Sides, Tally }
+import ./ranges { Sides }
 import ./strays { Strays }
+import ./tallies { Tally, keys_in, occupied }
 import ./walk { Iter }
 
 // Choosing a range again takes time in proportion to the map's size. So the hash table is then
@@ -462,7 +463,7 @@ simd fn HalfMap.make_room(edit self) {
 // Makes a span direct, and lets the hash table take at least `spare` more keys than it's left with.
 fn HalfMap.move_keys(edit self, tallies: [Tally], span: Span, spare: Size) {
   proved require census.is_census(tallies, @keys())
-  proved require ranges.is_empty_or_over_half(span, ranges.occupied(tallies, span))
+  proved require ranges.is_empty_or_over_half(span, occupied(tallies, span))
   proved require span.first < span.end or not tallies.any(tally => 2 * tally.keys > 64)
   claim @has_same_entries(old self) and @size == old @size and not @arrivals.are_enough()
   claim @direct.span == span and @densest == old @densest
@@ -473,7 +474,7 @@ fn HalfMap.move_keys(edit self, tallies: [Tally], span: Span, spare: Size) {
   proof @keys().adds_up()
   proof @keys().has_all_of(span)
   if span != @direct.span {
-    left = @size - ranges.keys_in(tallies, span)
+    left = @size - keys_in(tallies, span)
     is_falling = span.first < @densest.first and span.end == @densest.end
     moves.make_direct(edit @direct, edit @strays, edit @index, span, left, is_falling, @blank)
     @strays_below = @strays.count_below(first_key(span.first))

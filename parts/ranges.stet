@@ -1,11 +1,8 @@
 // Decides which range of keys to make direct, from how many keys each block has.
 import ./blocks { Block, Span, block_size, end_of_blocks, lowest_block, no_blocks }
+import ./tallies { Tally, is_ascending, keys_in, occupied }
 
 pub const half_block = block_size / 2
-
-// The number of keys in one block. A list of these is in ascending order, and may skip empty
-// blocks.
-pub data Tally { block: Block, keys: Int where 0 <= it <= block_size }
 
 // A span that deserves to be direct, and the number of keys that are in it.
 pub type Stretch { pub readonly span: Span, keys: Size }
@@ -103,7 +100,7 @@ pub fn growing_sides(
 // Returns the span to make direct in a map that's growing. `dense` is the densest stretch, and
 // `current` is the span that's direct.
 internal fn with_room(tallies: [Tally], dense: Stretch, growing: Sides, current: Span) -> Span {
-  proved require dense.keys <= occupied(tallies, dense.span)
+  proved require is_ascending(tallies) and dense.keys <= occupied(tallies, dense.span)
   claim is_empty_or_over_half(result, occupied(tallies, result))
   claim if dense.span.first < dense.span.end {
     result.first <= dense.span.first and dense.span.end <= result.end
@@ -200,23 +197,13 @@ internal fn after_shift(tallies: [Tally], dense: Stretch, window: Span) -> Span 
   if runs.is_empty() or runs.overlaps(dense.span) { runs.joined(dense.span) } else { runs }
 }
 
-spec fn is_ascending(tallies: [Tally]) -> Bool {
-  every at in 1..tallies.size { tallies[at - 1].block < tallies[at].block }
-}
-
 fn is_over_half(tallies: [Tally], span: Span) -> Bool {
+  proved require is_ascending(tallies)
+
   keys_in(tallies, span) > i128(span.width()) * half_block
 }
 
-pub fn keys_in(tallies: [Tally], span: Span) -> Int {
-  tallies.sum(tally => if span.has(tally.block) { tally.keys } else { 0 })
-}
-
 // The claims above are written in terms of these, which share nothing with the code.
-
-pub spec fn occupied(tallies: [Tally], span: Span) -> Int {
-  tallies.sum(tally => if span.first <= tally.block < span.end { tally.keys } else { 0 })
-}
 
 // By how many the keys that are present in a span outnumber those that are absent.
 pub spec fn margin(span: Span, keys: Int) -> Int { keys - (64 * (span.end - span.first) - keys) }

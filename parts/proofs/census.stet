@@ -1,11 +1,5 @@
 part of census
 
-spec fn ascends(tallies: [Tally]) -> Bool {
-  every j in 0..tallies.size {
-    every i in 0..j { tallies[i].block < tallies[j].block }
-  }
-}
-
 spec fn is_in_order(blocks: [Int]) -> Bool {
   every j in 0..blocks.size {
     every i in 0..j { blocks[i] <= blocks[j] }
@@ -141,7 +135,7 @@ proof fn never_overcounts_below(tallies: [Tally], size: Int, all: Keys, span: Sp
   require is_census(tallies, all), 0 <= size <= tallies.size, span.first <= end <= span.end
   require every at in 0..size { not span.has(tallies[at].block) or tallies[at].block < end }
   decreases size
-  claim 0 <= ranges.occupied(tallies[..size], span) <= all.count(64 * span.first, 64 * end)
+  claim 0 <= occupied(tallies[..size], span) <= all.count(64 * span.first, 64 * end)
 
   if size > 0 {
     block = tallies[size - 1].block
@@ -157,9 +151,7 @@ proof fn never_overcounts_below(tallies: [Tally], size: Int, all: Keys, span: Sp
 // keys are tallied.
 proof fn is_no_denser(tallies: [Tally], all: Keys, best: Int, span: Span) {
   require is_census(tallies, all)
-  require every other: Span {
-    ranges.margin(other, ranges.occupied(tallies, other)) <= best
-  }
+  require every other: Span { ranges.margin(other, occupied(tallies, other)) <= best }
 
   decreases span.end - span.first
   claim ranges.margin(span, all.in_span(span)) <= best
@@ -181,13 +173,12 @@ proof fn never_undercounts(tallies: [Tally], all: Keys, span: Span) {
   }
 
   decreases span.end - span.first
-  claim all.in_span(span) <= ranges.occupied(tallies, span)
+  claim all.in_span(span) <= occupied(tallies, span)
 
   if span.first < span.end {
     (rest, last) = (Span { ..span, end: span.end - 1 }, Span { ..span, first: span.end - 1 })
     never_undercounts(tallies, all, rest)
-    prove ranges.occupied(tallies, span)
-      == ranges.occupied(tallies, rest) + ranges.occupied(tallies, last)
-    prove all.in_block(span.end - 1) <= ranges.occupied(tallies, last)
+    prove occupied(tallies, span) == occupied(tallies, rest) + occupied(tallies, last)
+    prove all.in_block(span.end - 1) <= occupied(tallies, last)
   }
 }
