@@ -1,10 +1,10 @@
 // The array for the keys of one span of blocks, and the bitmap that says which of them are present.
 //
-// A list can only grow cheaply at its end. So the array is stored backward while its span is
-// growing downward, and the end of it isn't stored until a key arrives there.
+// A list can only grow cheaply at its end. So the array is stored in descending order while its
+// span is growing downward, and the end of it isn't stored until a key arrives there.
 import ./blocks { Block, Span, block_of, block_size, first_key, no_blocks }
 import ./counting { count_in }
-import ./direction { Direction }
+import ./direction { Direction, ascending, descending }
 import ./marks { Marks, bit, is_set }
 
 part proofs/direct
@@ -21,10 +21,9 @@ pub const widest_span = 1 << 52
 
 pub type Direct<V: Owned + Copy> {
   pub readonly span: Span = no_blocks,
-  // This is -1 if the array is stored backward, and otherwise 0. An exclusive or with -1 reverses
-  // the order of all Ints, and maps whole blocks to whole blocks.
-  flip: Int = 0,
-  // The flipped key at offset 0.
+  // The order of the keys in `values`.
+  order: Direction = ascending,
+  // The key at offset 0, as `order` orients it.
   origin: Int = 0,
   // An absent key has the map's blank value.
   values: List<V> = [],
@@ -35,10 +34,10 @@ pub type Direct<V: Owned + Copy> {
   // The number of blocks that `values` has memory for.
   reserved: Int = 0,
 } where values.size == present.size * block_size
-  claim (@flip == 0 and @origin == 64 * @span.first) or (@flip == -1 and @origin == -64 * @span.end)
+  claim @origin == if @order == ascending { 64 * @span.first } else { -64 * @span.end }
   claim @present.size <= @span.end - @span.first <= widest_span
   claim @occupied.room() >= @span.end - @span.first
-  claim every word, bits in @present { bits == 0 or @occupied.has(rank_of(word, @span, @flip)) }
+  claim every word, bits in @present { bits == 0 or @occupied.has(rank_of(word, @span, @order)) }
 
 pub fn Direct.new() -> Direct<V> {
   claim result.span == no_blocks and every key: Int { not result.has(key) }
@@ -47,7 +46,7 @@ pub fn Direct.new() -> Direct<V> {
 }
 
 // The span doesn't pass either end of Int, so a difference that wraps never lands inside it.
-inline fn Direct.distance_to(self, key: Int) -> Int { (key ^ @flip) -% @origin }
+inline fn Direct.distance_to(self, key: Int) -> Int { @order.orient(key) -% @origin }
 
 // Returns a key's position in the array, if that part is stored. The key needn't be present.
 pub inline fn Direct.offset_of(self, key: Int) -> Int? {
@@ -76,11 +75,11 @@ pub inline fn Direct.covers(self, key: Int) -> Bool { @span.has(block_of(key)) }
 pub inline fn Direct.is_above(self, key: Int) -> Bool { block_of(key) < @span.first }
 
 // The position of a block's word in the bitmap, which may be outside it.
-inline fn Direct.word_of(self, block: Block) -> Int { (block ^ @flip) - (@origin >> 6) }
+inline fn Direct.word_of(self, block: Block) -> Int { @order.orient(block) - (@origin >> 6) }
 
 // The number that `occupied` has for the block of a word of the bitmap.
-inline fn rank_of(word: Int, span: Span, flip: Int) -> Int {
-  if flip == 0 { word } else { span.width() - 1 - word }
+inline fn rank_of(word: Int, span: Span, order: Direction) -> Int {
+  if order == ascending { word } else { span.width() - 1 - word }
 }
 
 // Returns the lowest block that has keys from this one up, or the span's end if there's none.
@@ -105,7 +104,8 @@ internal fn Direct.previous_end(self, end: Int) -> Int {
 pub fn Direct.keys_in(self, block: Block) -> Int {
   claim result == @bitmap().count(64 * block, 64 * block + 64)
 
-  prove @word_of(block) == if @flip == 0 { block - @span.first } else { @span.end - 1 - block }
+  prove @word_of(block)
+    == if @order == ascending { block - @span.first } else { @span.end - 1 - block }
   proof @bitmap().counts_by_offset(64 * block, 64 * block + 63)
   proof counts_a_word(
     @present.get(@word_of(block)) else 0,
@@ -128,7 +128,7 @@ internal inline fn Direct.add_at(edit self, offset: Int, take value: V) {
 
   @values[offset] = value
   word = offset >> 6
-  if @present[word] == 0 { @occupied.add(rank_of(word, @span, @flip)) }
+  if @present[word] == 0 { @occupied.add(rank_of(word, @span, @order)) }
   @present[word] |= bit(offset)
 }
 
@@ -151,7 +151,7 @@ internal inline fn Direct.add(edit self, key: Int, take value: V, blank: V) {
 
 simd fn Direct.lengthen(edit self, blocks: Int, blank: V) {
   proved require @present.size <= blocks <= @span.end - @span.first
-  claim @span == old @span and @flip == old @flip and @present.size == blocks
+  claim @span == old @span and @order == old @order and @present.size == blocks
   claim every key: Int { identical(@lookup(key), (old self).lookup(key)) }
 
   @values.grow_to(blocks * block_size, blank)
@@ -169,7 +169,7 @@ internal inline fn Direct.remove(edit self, offset: Int, blank: V) -> V? {
     }
   }
 
-  claim @flip == old @flip and @present.size == old @present.size
+  claim @order == old @order and @present.size == old @present.size
   claim if result is not none { @present[offset / 64] < (old @present)[offset / 64] }
 
   if not @is_present(offset) { return none }
@@ -181,7 +181,7 @@ inline fn Direct.clear_bits(edit self, word: Int, bits: u64) {
   proved require 0 <= word < @present.size
 
   @present[word] &= ~bits
-  if @present[word] == 0 { @occupied.remove(rank_of(word, @span, @flip)) }
+  if @present[word] == 0 { @occupied.remove(rank_of(word, @span, @order)) }
 }
 
 // Removes one of a block's keys and returns it with its value, unless there are none left.
@@ -204,7 +204,7 @@ pub inline fn Direct.pop_from(edit self, block: Block, blank: V) -> (Int, V)? {
   bits = try @present.get(word)
   if bits == 0 { return none }
   offset = word * block_size + bits.trailing_zeros()
-  key = (@origin + offset) ^ @flip
+  key = @order.orient(@origin + offset)
   prove @offset(key) == offset and 64 * block <= key < 64 * block + 64
   (key, try @remove(offset, blank))
 }
@@ -220,7 +220,7 @@ pub fn Direct.stored_between(self, first: Int, last: Int) -> (Int, Int)? {
   }
 
   if @values.is_empty() { return none }
-  (front, back) = (@origin ^ @flip, (@origin + (@values.size - 1)) ^ @flip)
+  (front, back) = (@order.orient(@origin), @order.orient(@origin + (@values.size - 1)))
   (low, high) = (max(first, min(front, back)), min(last, max(front, back)))
   if low <= high { (low, high) } else { none }
 }
@@ -285,7 +285,7 @@ pub fn Direct.remove_between(edit self, first: Int, last: Int, blank: V) -> Int 
 // Does the work of `remove_between` for a range that's within one stored block.
 inline fn Direct.remove_in_block(edit self, low: Int, high: Int, blank: V) -> Int {
   proved require low <= high and low >> 6 == high >> 6 and @is_stored(low)
-  claim @span == old @span and @flip == old @flip and @present.size == old @present.size
+  claim @span == old @span and @order == old @order and @present.size == old @present.size
   claim result == (old self).bitmap().count(low, high + 1)
   claim every key: Int {
     if low <= key <= high { not @has(key) } else { identical(@lookup(key), (old self).lookup(key)) }
@@ -301,7 +301,7 @@ inline fn Direct.remove_in_block(edit self, low: Int, high: Int, blank: V) -> In
 inline fn Direct.remove_offsets(edit self, low: Int, high: Int, blank: V) -> Int {
   spec before = old @present
   proved require 0 <= low <= high < @values.size and low >> 6 == high >> 6
-  claim @span == old @span and @flip == old @flip and @present.size == before.size
+  claim @span == old @span and @order == old @order and @present.size == before.size
   claim result == count_in(low, high + 1, at => is_set(before, at))
   claim every at in 0..@values.size {
     if low <= at <= high {
@@ -324,20 +324,29 @@ inline fn Direct.remove_offsets(edit self, low: Int, high: Int, blank: V) -> Int
   bits.count_ones()
 }
 
-// One block, with a bit for each key that's yet to be visited, and the first key's in the lowest.
+// The keys of one block that are yet to be visited.
 pub type Cursor<V: Owned + Copy> {
-  // This is the block's highest key if it's read downward, so that `pop` is the same either way.
-  first_key: Int,
+  pub readonly direction: ProofOnly<Direction>,
+  // The key at the end of the block that's read first, and the position of its value in `values`.
+  start_key: Int,
+  start_at: Int where 0 <= it < block_size,
+  // There's a bit for each key, with the lowest for `start_key`.
   bits: u64,
   values: [V],
-  flip: Int where 0 <= it < block_size,
 } where bits == 0 or values.size == block_size
-  claim (@first_key % 64 == 0 or @first_key.floor_mod(64) == 63) and (@flip == 0 or @flip == 63)
+  claim @start_key.floor_mod(64) == if @direction == ascending { 0 } else { 63 }
+  claim @start_at == 0 or @start_at == 63
 
 pub inline fn Direct.empty_cursor(self) -> Cursor<V> {
   claim result.is_empty() and every key: Int { not result.has(key) }
 
-  Cursor { first_key: 0, bits: 0, values: @values[..0], flip: 0 }
+  Cursor {
+    direction: proof_only(ascending),
+    start_key: 0,
+    start_at: 0,
+    bits: 0,
+    values: @values[..0],
+  }
 }
 
 // Makes a cursor over the keys of a stored block that are from `low` to `high`, if there are any.
@@ -349,7 +358,7 @@ internal inline fn Direct.cursor(
   direction: Direction,
 ) -> Cursor<V>? {
   proved require low >> 6 <= block <= high >> 6 and @is_stored(low) and @is_stored(high)
-  claim if result is some(cursor) { not cursor.is_empty() and cursor.direction() == direction }
+  claim if result is some(cursor) { not cursor.is_empty() and cursor.direction == direction }
   claim every key: Int {
     identical(
       if result is some(cursor) { cursor.lookup(key) } else { none },
@@ -368,35 +377,42 @@ internal inline fn Direct.cursor(
 
   if bits == 0 { return none }
 
-  later = if direction == :ascending { block + blocks_ahead } else { block - blocks_ahead }
+  later = if direction == ascending { block + blocks_ahead } else { block - blocks_ahead }
   if block_of(low) <= later <= block_of(high) {
     ahead = @word_of(later) * block_size
     for offset in 0..block_size by 8 { @values.prefetch(ahead + offset) }
   }
 
-  values = @values[word * block_size..(word + 1) * block_size]
-  cursor = Cursor { first_key: first_key(block), bits, values, flip: @flip & 63 }
-  if direction == :ascending { cursor } else { cursor.reversed() }
+  upward = Cursor {
+    direction: proof_only(ascending),
+    start_key: first_key(block),
+    start_at: @order.orient(0) & 63,
+    bits,
+    values: @values[word * block_size..(word + 1) * block_size],
+  }
+
+  if direction == ascending { upward } else { upward.reversed() }
 }
 
 inline fn Cursor.reversed(self) -> Cursor<V> {
-  claim result.direction() != @direction() and result.is_empty() == @is_empty()
+  claim result.direction != @direction and result.is_empty() == @is_empty()
   claim every key: Int { identical(result.lookup(key), @lookup(key)) }
 
-  prove (@first_key ^ 63) == @first_key + if @direction() == :ascending { 63 } else { -63 }
+  prove (@start_key ^ 63) == @start_key + if @direction == ascending { 63 } else { -63 }
   prove is_mirror(@bits.reverse_bits(), @bits)
   Cursor {
-    first_key: @first_key ^ 63,
+    direction: proof_only(@direction.opposite()),
+    start_key: @start_key ^ 63,
+    start_at: @start_at ^ 63,
     bits: @bits.reverse_bits(),
     values: @values,
-    flip: @flip ^ 63,
   }
 }
 
 inline fn Direct.in_key_order(self, bits: u64) -> u64 {
-  claim if @flip == 0 { result == bits } else { is_mirror(result, bits) }
+  claim if @order == ascending { result == bits } else { is_mirror(result, bits) }
 
-  if @flip == 0 { bits } else { bits.reverse_bits() }
+  if @order == ascending { bits } else { bits.reverse_bits() }
 }
 
 pub inline fn Cursor.is_empty(self) -> Bool { @bits == 0 }
@@ -404,45 +420,70 @@ pub inline fn Cursor.is_empty(self) -> Bool { @bits == 0 }
 pub inline fn Cursor.pop(edit self) -> (Int, read V) {
   require not @is_empty()
   claim identical(some(result.1), (old self).lookup(result.0))
-  claim @direction() == (old self).direction() and every key: Int {
-    if (old self).has(key) { not @direction().precedes(key, result.0) }
+  claim @direction == (old self).direction and every key: Int {
+    if (old self).has(key) { not @direction.precedes(key, result.0) }
   }
 
   claim every key: Int {
     identical(@lookup(key), if key == result.0 { none } else { (old self).lookup(key) })
   }
 
+  // From either end of a block, an exclusive or steps toward the other.
   lane = @bits.trailing_zeros()
-  prove @lane_of(@first_key ^ lane) == lane
-  prove (lane ^ @flip) == if @flip == 0 { lane } else { 63 - lane }
+  prove @lane_of(@start_key ^ lane) == lane
+  prove (@start_at ^ lane) == if @start_at == 0 { lane } else { 63 - lane }
   @bits &= @bits - 1
-  (@first_key ^ lane, @values[lane ^ @flip])
+  (@start_key ^ lane, @values[@start_at ^ lane])
 }
 
 // Makes the array cover another span. Any keys that are outside it are dropped. If the spans don't
-// overlap, `is_falling` says whether to store the new one backward.
-internal fn Direct.move_to(edit self, span: Span, blank: V, is_falling: Bool = false) {
-  proved require span.end - span.first <= widest_span and not (is_falling and span.is_empty())
+// overlap, the new one is stored in `order`.
+internal fn Direct.move_to(edit self, span: Span, blank: V, order: Direction = ascending) {
+  proved require can_store(span, order)
   claim @span == span
   claim every key: Int {
     if span.has_key(key) { identical(@lookup(key), (old self).lookup(key)) } else { not @has(key) }
   }
 
   if span == @span { return }
-  if not span.overlaps(@span) {
-    (flip, front) = if is_falling { (-1, ~(span.end - 1)) } else { (0, span.first) }
-    self = Direct { span, flip, origin: first_key(front), occupied: Marks.new(span.width()) }
-  } else {
-    (growth_below, growth_above) = (@span.first - span.first, span.end - @span.end)
-    if @flip == 0 and growth_below > max(2 * growth_above, 0) { @turn_around(blank) }
-    if @flip != 0 and growth_above > max(2 * growth_below, 0) { @turn_around(blank) }
+  if span.overlaps(@span) {
+    if @should_turn_for(span) { @turn_around(blank) }
     @reframe(span, blank)
+  } else {
+    self = Direct.covering(span, order)
   }
 
-  // Memory is kept while the span stays about the same size, so that a sliding one isn't copied.
-  if @reserved > 2 * span.width() { @shrink_to_fit() }
-  @values.reserve_exact(span.width() * block_size - @values.size)
-  @reserved = max(@reserved, span.width())
+  @fit_memory()
+}
+
+// Makes an array that has no keys, and no memory for them yet.
+fn Direct.covering(span: Span, order: Direction) -> Direct<V> {
+  proved require can_store(span, order)
+
+  Direct { span, order, origin: origin_of(span, order), occupied: Marks.new(span.width()) }
+}
+
+fn origin_of(span: Span, order: Direction) -> Int {
+  proved require can_store(span, order)
+
+  first_key(order.orient(order.start_of(span.first, span.end - 1)))
+}
+
+// Growth at the lists' front is filled at once, and copies them. Growth at their end is free, but
+// turning around fills and rewrites the whole span. So it's only for growth that's mostly at the
+// front, or else a span that grows about evenly at both ends would keep turning to and fro.
+fn Direct.should_turn_for(self, span: Span) -> Bool {
+  (below, above) = (@span.first - span.first, span.end - @span.end)
+  (at_front, at_end) = if @order == ascending { (below, above) } else { (above, below) }
+  at_front > max(2 * at_end, 0)
+}
+
+// Reserves memory for the whole span. Spare memory is kept while the span stays about the same
+// size, so that a sliding one isn't copied.
+fn Direct.fit_memory(edit self) {
+  if @reserved > 2 * @span.width() { @shrink_to_fit() }
+  @values.reserve_exact(@span.width() * block_size - @values.size)
+  @reserved = max(@reserved, @span.width())
 }
 
 fn Direct.turn_around(edit self, blank: V) {
@@ -451,8 +492,8 @@ fn Direct.turn_around(edit self, blank: V) {
   claim every key: Int { identical(@lookup(key), (old self).lookup(key)) }
 
   @lengthen(@span.width(), blank)
-  @origin = ~(@origin + (@values.size - 1))
-  @flip = ~@flip
+  @order = @order.opposite()
+  @origin = origin_of(@span, @order)
   @values.reverse()
   reverse_bitmap(edit @present)
 }
@@ -480,23 +521,23 @@ fn Direct.reframe(edit self, span: Span, blank: V) {
     if span.has_key(key) { identical(@lookup(key), (old self).lookup(key)) }
   }
 
-  front = if @flip == 0 { span.first } else { ~(span.end - 1) }
-  shift = front - (@origin >> 6)
+  origin = origin_of(span, @order)
+  shift = block_of(origin) - block_of(@origin)
   shift_items(edit @values, shift * block_size, span.width() * block_size, blank)
   shift_items(edit @present, shift, span.width(), 0)
   @span = span
-  @origin = first_key(front)
-  @occupied = occupied_blocks(@present, span, @flip)
+  @origin = origin
+  @occupied = occupied_blocks(@present, span, @order)
 }
 
-fn occupied_blocks(present: [u64], span: Span, flip: Int) -> Marks {
+fn occupied_blocks(present: [u64], span: Span, order: Direction) -> Marks {
   proved require present.size <= span.end - span.first <= widest_span
   claim result.room() >= span.end - span.first
-  claim every word, bits in present { bits == 0 or result.has(rank_of(word, span, flip)) }
+  claim every word, bits in present { bits == 0 or result.has(rank_of(word, span, order)) }
 
   var occupied = Marks.new(span.width())
   for word, bits in present {
-    if bits != 0 { occupied.add(rank_of(word, span, flip)) }
+    if bits != 0 { occupied.add(rank_of(word, span, order)) }
   }
 
   occupied
@@ -533,14 +574,19 @@ pub fn Direct.shrink_to_fit(edit self) {
 
 // The claims above are written in terms of these, which share nothing with the code.
 
+// Whether an array can have this span and order. An empty span has no highest key to start from.
+pub spec fn can_store(span: Span, order: Direction) -> Bool {
+  span.end - span.first <= widest_span and (order == ascending or span.first < span.end)
+}
+
 // Which keys are present, without their values.
-pub spec data Bitmap { span: Span, is_backward: Bool, words: List<u64> }
+pub spec data Bitmap { span: Span, order: Direction, words: List<u64> }
 
 pub spec fn Bitmap.is_valid(self) -> Bool { @words.size <= @span.end - @span.first }
 
 // A key's distance from the end of the span that's stored first.
 pub spec fn Bitmap.offset(self, key: Int) -> Int {
-  if @is_backward { 64 * @span.end - 1 - key } else { key - 64 * @span.first }
+  if @order == descending { 64 * @span.end - 1 - key } else { key - 64 * @span.first }
 }
 
 pub spec fn Bitmap.has(self, key: Int) -> Bool { is_set(@words, @offset(key)) }
@@ -550,9 +596,7 @@ pub spec fn Bitmap.count(self, first: Int, end: Int) -> Int {
   count_in(first, end, key => @has(key))
 }
 
-pub spec fn Direct.bitmap(self) -> Bitmap {
-  Bitmap { span: @span, is_backward: @flip != 0, words: @present }
-}
+pub spec fn Direct.bitmap(self) -> Bitmap { Bitmap { span: @span, order: @order, words: @present } }
 
 pub spec fn Direct.offset(self, key: Int) -> Int { @bitmap().offset(key) }
 
@@ -566,12 +610,8 @@ pub spec fn Direct.lookup(self, key: Int) -> V? {
   if @has(key) { @values[@offset(key)] } else { none }
 }
 
-pub spec fn Cursor.direction(self) -> Direction {
-  if @first_key % 64 == 0 { :ascending } else { :descending }
-}
-
 spec fn Cursor.lane_of(self, key: Int) -> Int {
-  if @direction() == :ascending { key - @first_key } else { @first_key - key }
+  if @direction == ascending { key - @start_key } else { @start_key - key }
 }
 
 pub spec fn Cursor.has(self, key: Int) -> Bool { has_bit(@bits, @lane_of(key)) }
@@ -579,7 +619,7 @@ pub spec fn Cursor.has(self, key: Int) -> Bool { has_bit(@bits, @lane_of(key)) }
 pub spec fn Cursor.lookup(self, key: Int) -> V? {
   lane = @lane_of(key)
   if @has(key) {
-    @values[if @flip == 0 { lane } else { 63 - lane }]
+    @values[if @start_at == 0 { lane } else { 63 - lane }]
   } else {
     none
   }

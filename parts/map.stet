@@ -10,7 +10,7 @@ import ./blocks { Span, block_of, end_of_blocks, first_key, lowest_block, no_blo
 import ./census
 import ./counting { is_int }
 import ./direct { Direct }
-import ./direction { Direction }
+import ./direction { Direction, ascending, descending }
 import ./gap { Gap }
 import ./index { Index }
 import ./keys { Keys }
@@ -233,7 +233,7 @@ pub fn HalfMap.iter(self) -> Iter<V> {
 pub fn HalfMap.between(self, first: Int, last: Int) -> Iter<V> {
   claim not result.is_descending() and @is_range(result, first, last)
 
-  @read(first, last, :ascending)
+  @read(first, last, ascending)
 }
 
 // Like `iter`, in descending order.
@@ -249,11 +249,11 @@ pub fn HalfMap.descending(self) -> Iter<V> {
 pub fn HalfMap.descending_between(self, first: Int, last: Int) -> Iter<V> {
   claim result.is_descending() and @is_range(result, first, last)
 
-  @read(first, last, :descending)
+  @read(first, last, descending)
 }
 
 inline fn HalfMap.read(self, first: Int, last: Int, direction: Direction) -> Iter<V> {
-  claim result.is_descending() == (direction == :descending) and @is_range(result, first, last)
+  claim result.is_descending() == (direction == descending) and @is_range(result, first, last)
 
   (low, high) = @trim(first, last) else (1, 0)
   walk.between(@direct, @strays, @index, low, high, direction)
@@ -476,7 +476,8 @@ fn HalfMap.move_keys(edit self, tallies: [Tally], span: Span, spare: Size) {
   if span != @direct.span {
     left = @size - keys_in(tallies, span)
     is_falling = span.first < @densest.first and span.end == @densest.end
-    moves.make_direct(edit @direct, edit @strays, edit @index, span, left, is_falling, @blank)
+    order = if is_falling { descending } else { ascending }
+    moves.make_direct(edit @direct, edit @strays, edit @index, span, left, order, @blank)
     @strays_below = @strays.count_below(first_key(span.first))
     @gap = Gap.around(span)
   }

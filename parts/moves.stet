@@ -1,7 +1,8 @@
 // Changes that involve both of a map's parts, such as moving keys between them.
 import ./blocks { Span, first_key }
 import ./counting { is_int }
-import ./direct { Direct, widest_span }
+import ./direct { Direct, can_store, widest_span }
+import ./direction { Direction }
 import ./index { Index }
 import ./keys { Keys }
 import ./strays { Strays, keys_ahead }
@@ -85,26 +86,26 @@ internal simd fn remove_strays<V: Owned + Copy>(
   size_before - strays.size
 }
 
-// Makes a span direct. `left` is a guess at how many strays that leaves, and `is_falling` says that
-// its room is below its keys. Those only affect the speed and the memory.
+// Makes a span direct. `left` is a guess at how many strays that leaves, and `order` is how to
+// store a new array. Those only affect the speed and the memory.
 internal fn make_direct<V: Owned + Copy>(
   edit direct: Direct<V>,
   edit strays: Strays<V>,
   edit index: Index,
   span: Span,
   left: Size,
-  is_falling: Bool,
+  order: Direction,
   blank: V,
 ) {
   proved require are_apart(direct, strays) and is_indexed(strays, index)
-  proved require span.end - span.first <= widest_span and not (is_falling and span.is_empty())
+  proved require can_store(span, order)
   claim are_apart(direct, strays) and is_indexed(strays, index) and direct.span == span
   claim every key: Int {
     identical(lookup(direct, strays, key), lookup(old direct, old strays, key))
   }
 
   evict(edit direct, edit strays, edit index, span, blank)
-  direct.move_to(span, blank, is_falling)
+  direct.move_to(span, blank, order)
   absorb(edit direct, edit strays, left, blank)
   if span.keys() is some((first, last)) { _ = index.remove_between(first, last) }
 }

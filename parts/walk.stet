@@ -3,7 +3,7 @@
 // Nothing is done ahead of time, so a caller that stops early only pays for the part that it read.
 import ./blocks { block_of }
 import ./direct { Cursor, Direct }
-import ./direction { Direction }
+import ./direction { Direction, ascending, descending }
 import ./index { Index }
 import ./moves
 import ./strays { Strays, keys_ahead }
@@ -45,7 +45,7 @@ internal inline fn between<V: Owned + Copy>(
   direction: Direction,
 ) -> Iter<V> {
   proved require moves.are_apart(direct, strays) and moves.is_indexed(strays, index)
-  claim result.is_descending() == (direction == :descending)
+  claim result.is_descending() == (direction == descending)
   claim every key: Int {
     identical(
       result.lookup(key),
@@ -126,7 +126,7 @@ simd fn Rest.advance(edit self) -> Cursor<V> {
       decreases @end_block - @block
 
       block = @direction.start_of(@block, @end_block - 1)
-      if @direction == :ascending { @block += 1 } else { @end_block -= 1 }
+      if @direction == ascending { @block += 1 } else { @end_block -= 1 }
       if @direct.cursor(block, @low, @high, @direction) is some(cursor) { return cursor }
       if @block < @end_block { @skip_empty_blocks() }
     }
@@ -142,9 +142,10 @@ simd fn Rest.advance(edit self) -> Cursor<V> {
 inline fn Rest.skip_empty_blocks(edit self) {
   proved require @is_valid() and @block < @end_block
 
-  match @direction {
-    :ascending => @block = @direct.next_block(@block)
-    :descending => @end_block = @direct.previous_end(@end_block)
+  if @direction == ascending {
+    @block = @direct.next_block(@block)
+  } else {
+    @end_block = @direct.previous_end(@end_block)
   }
 }
 
@@ -178,7 +179,7 @@ fn Rest.search_strays(edit self, first: Int, last: Int) {
     and 0 <= @keys_to_search() < (old self).keys_to_search()
 
   (low, high) = @index.read(first, last, @direction.start_of(first, last), edit @batch)
-  if @direction == :descending { @batch.reverse() }
+  if @direction == descending { @batch.reverse() }
   @visited = 0
   @pass(low, high)
   for key in @batch.first_items(keys_ahead) { @strays.prefetch_key(key) }
@@ -187,9 +188,10 @@ fn Rest.search_strays(edit self, first: Int, last: Int) {
 // Records that the search has got to the far end of the stretch from `low` to `high`.
 fn Rest.pass(edit self, low: Int, high: Int) {
   (first, last) = @unsearched else return
-  @unsearched = match @direction {
-    :ascending => if high < last { (high + 1, last) } else { none }
-    :descending => if low > first { (first, low - 1) } else { none }
+  @unsearched = if @direction == ascending {
+    if high < last { (high + 1, last) } else { none }
+  } else {
+    if low > first { (first, low - 1) } else { none }
   }
 }
 
@@ -198,7 +200,7 @@ fn Rest.pass(edit self, low: Int, high: Int) {
 // The value of a key that the iterator has yet to give.
 pub spec fn Iter.lookup(self, key: Int) -> V? { @cursor.lookup(key) else @rest.lookup(key) }
 
-pub spec fn Iter.is_descending(self) -> Bool { @rest.direction == :descending }
+pub spec fn Iter.is_descending(self) -> Bool { @rest.direction == descending }
 
 spec fn Rest.lookup(self, key: Int) -> V? {
   if @has(key) { moves.lookup(@direct, @strays, key) } else { none }
@@ -243,11 +245,11 @@ spec fn Rest.is_valid(self) -> Bool {
 // Whether a key comes before all that it has yet to search for.
 spec fn Rest.has_passed(self, key: Int) -> Bool {
   (first, last) = @unsearched else return true
-  if @direction == :ascending { key < first } else { key > last }
+  if @direction == ascending { key < first } else { key > last }
 }
 
 spec fn Rest.is_after(self, cursor: Cursor<V>) -> Bool {
-  (cursor.is_empty() or cursor.direction() == @direction) and every key: Int {
+  (cursor.is_empty() or cursor.direction == @direction) and every key: Int {
     every later: Int {
       if cursor.has(key) and @has(later) { @direction.precedes(key, later) }
     }
@@ -263,7 +265,7 @@ spec fn Rest.is_finished(self) -> Bool { @is_searching() and @unsearched is none
 spec fn Rest.is_next_to_search(self, low: Int, high: Int) -> Bool {
   @unsearched is some((first, last))
     and first <= low <= high <= last
-    and if @direction == :ascending { low == first } else { high == last }
+    and if @direction == ascending { low == first } else { high == last }
 }
 
 spec fn Rest.has_same_entries(self, before: Rest<V>) -> Bool {

@@ -15,7 +15,7 @@ fn parts_with_stride(stride: Int) -> (Direct<Int>, Strays<Int>, Index) {
 
 test "no stray is searched for until the iterator gets to it" {
   (direct, strays, index) = parts_with_stride(1000)
-  var entries = between(direct, strays, index, 0, Int.max_value(), :ascending)
+  var entries = between(direct, strays, index, 0, Int.max_value(), ascending)
   for key in 0..128 {
     expect (try entries.next()).0 == key and entries.rest.batch.is_empty()
   }
@@ -23,7 +23,7 @@ test "no stray is searched for until the iterator gets to it" {
 
 test "nor is one that's below the array, when descending" {
   (direct, strays, index) = parts_with_stride(-2000)
-  var entries = between(direct, strays, index, Int.min_value(), 127, :descending)
+  var entries = between(direct, strays, index, Int.min_value(), 127, descending)
   for key in reverse 0..128 {
     expect (try entries.next()).0 == key and entries.rest.batch.is_empty()
   }
@@ -32,12 +32,12 @@ test "nor is one that's below the array, when descending" {
 }
 
 test "strays are read a few hundred at a time, however far apart they are" {
-  (stride, direction) = (each(1, 2, 1000), each(Direction.all))
+  (stride, direction) = (each(1, 2, 1000), each(ascending, descending))
   (direct, strays, index) = parts_with_stride(stride)
   var entries = between(direct, strays, index, 128, Int.max_value(), direction), largest_batch = 0
   for n in 0..5000 {
     expect (try entries.next()).0
-      == 1000 + stride * if direction == :ascending { n } else { 4999 - n }
+      == 1000 + stride * if direction == ascending { n } else { 4999 - n }
     largest_batch = max(largest_batch, entries.rest.batch.size)
   }
 

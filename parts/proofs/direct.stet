@@ -9,7 +9,7 @@ proof fn Bitmap.counts_by_offset(self, low: Int, high: Int) {
     at => is_set(@words, at),
   )
 
-  if not @is_backward {
+  if @order == ascending {
     counting.shifts(low, high + 1, -64 * @span.first, key => @has(key), at => is_set(@words, at))
   } else {
     counting.mirrors(low, high + 1, 64 * @span.end, key => @has(key), at => is_set(@words, at))
@@ -55,15 +55,15 @@ spec fn is_mirror(a: u64, b: u64) -> Bool {
 pub proof fn Bitmap.has_few_keys(self, first: Int, end: Int) {
   claim @count(first, end) <= 64 * @words.size
 
-  low = if not @is_backward { 64 * @span.first } else { 64 * @span.end - 64 * @words.size }
+  low = if @order == ascending { 64 * @span.first } else { 64 * @span.end - 64 * @words.size }
   counting.is_bounded(first, end, low, low + 64 * @words.size, key => @has(key))
 }
 
 proof fn Direct.reads_a_word(self, block: Int, word: Int) {
   require 0 <= word < @present.size,
-    word == if @flip == 0 { block - @span.first } else { @span.end - 1 - block }
+    word == if @order == ascending { block - @span.first } else { @span.end - 1 - block }
   claim every key in 64 * block..64 * block + 64 {
-    lane = if @flip == 0 { key - 64 * block } else { 63 - (key - 64 * block) }
+    lane = if @order == ascending { key - 64 * block } else { 63 - (key - 64 * block) }
     @offset(key) == 64 * word + lane and @has(key) == has_bit(@present[word], lane)
   }
 }
