@@ -3,11 +3,11 @@ import sorted/numbers
 import ./blocks { Block, Span, block_of, end_of_blocks, lowest_block, no_blocks }
 import ./counting { end_of_keys }
 import ./direct { Direct }
+import ./hash_table { Scan, HashTable, group_size, hash }
 import ./keys { Keys }
-import ./slot_layout { Layout }
 import ./moves
 import ./ranges { half_block }
-import ./strays { Scan, Strays, group_size, hash }
+import ./slot_layout { Layout }
 import ./tallies { Tally, is_ascending, occupied }
 
 part proofs/census
@@ -17,7 +17,7 @@ const sample_size = 256
 // Returns the number of keys in each block that has any, in ascending order. It may leave out the
 // strays below and above all of the blocks that are over half full, since the densest span starts
 // and ends with such a block. That saves sorting keys that are merely scattered.
-internal fn tally_blocks<V: Owned + Copy>(direct: Direct<V>, strays: Strays<V>) -> List<Tally> {
+internal fn tally_blocks<V: Owned + Copy>(direct: Direct<V>, strays: HashTable<V>) -> List<Tally> {
   proved require moves.are_apart(direct, strays)
   claim is_census(result, Keys.of(direct, strays))
 
@@ -28,7 +28,7 @@ internal fn tally_blocks<V: Owned + Copy>(direct: Direct<V>, strays: Strays<V>) 
 // sorting. So the zone only affects the speed.
 fn tally_with_zone<V: Owned + Copy>(
   direct: Direct<V>,
-  strays: Strays<V>,
+  strays: HashTable<V>,
   zone: Span,
 ) -> List<Tally> {
   proved require moves.are_apart(direct, strays)
@@ -66,7 +66,7 @@ fn tally_with_zone<V: Owned + Copy>(
 }
 
 // Tallies the strays, none of which are in `direct`.
-fn tally_strays<V: Owned + Copy>(strays: Strays<V>, zone: Span, direct: Span) -> List<Tally> {
+fn tally_strays<V: Owned + Copy>(strays: HashTable<V>, zone: Span, direct: Span) -> List<Tally> {
   spec table = strays.layout()
   proved require strays.is_valid()
     and every key: Int { not (strays.has(key) and direct.has_key(key)) }
@@ -121,7 +121,7 @@ fn tally_strays<V: Owned + Copy>(strays: Strays<V>, zone: Span, direct: Span) ->
 }
 
 // Returns the block of each stray that's in `span` and not in `zone`, in ascending order.
-fn sorted_blocks<V: Owned + Copy>(strays: Strays<V>, span: Span, zone: Span) -> List<Int> {
+fn sorted_blocks<V: Owned + Copy>(strays: HashTable<V>, span: Span, zone: Span) -> List<Int> {
   spec table = strays.layout()
   proved require strays.is_valid()
   claim is_in_order(result) and every block in result { span.has(block) and not zone.has(block) }
@@ -153,7 +153,7 @@ fn sorted_blocks<V: Owned + Copy>(strays: Strays<V>, span: Span, zone: Span) -> 
 
 // Guesses from a sample where most strays are. The span has about as many blocks as there are
 // strays at most, so that counting in it takes no longer than reading them.
-fn busiest_zone<V: Owned + Copy>(strays: Strays<V>) -> Span {
+fn busiest_zone<V: Owned + Copy>(strays: HashTable<V>) -> Span {
   proved require strays.is_valid()
 
   var sample = List<Block>()
@@ -191,7 +191,11 @@ data Outside { keys: Int, crowded: Span }
 
 // Outside the zone, blocks share counters by their hash. That can only make a count too high, and
 // so the span too wide.
-simd fn count_blocks<V: Owned + Copy>(strays: Strays<V>, zone: Span, edit counts: [u8]) -> Outside {
+simd fn count_blocks<V: Owned + Copy>(
+  strays: HashTable<V>,
+  zone: Span,
+  edit counts: [u8],
+) -> Outside {
   spec table = strays.layout()
   proved require strays.is_valid()
     and counts.size == zone.end - zone.first

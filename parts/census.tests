@@ -1,8 +1,8 @@
 import random
 
 // Splits keys between the two parts, with `span` as the array.
-fn parts_of(keys: [Int], span: Span, seed: u64) -> (Direct<Int>, Strays<Int>) {
-  var direct = Direct<Int>.new(), strays = Strays<Int>.new(keys.size, 0, seed)
+fn parts_of(keys: [Int], span: Span, seed: u64) -> (Direct<Int>, HashTable<Int>) {
+  var direct = Direct<Int>.new(), strays = HashTable<Int>.new(keys.size, 0, seed)
   direct.move_to(span, 0)
   for key in keys {
     if direct.covers(key) { direct.add(key, 0, 0) } else { strays.add(key, 0, 0) }

@@ -4,12 +4,12 @@
 import ./blocks { Span }
 import ./counting { count_in, end_of_keys, is_int }
 import ./direct { Bitmap, Direct }
+import ./hash_table { HashTable }
 import ./slot_layout { Layout }
-import ./strays { Strays }
 
 pub spec data Keys { bitmap: Bitmap, table: Layout }
 
-pub spec fn Keys.of<V: Owned + Copy>(direct: Direct<V>, strays: Strays<V>) -> Keys {
+pub spec fn Keys.of<V: Owned + Copy>(direct: Direct<V>, strays: HashTable<V>) -> Keys {
   Keys { bitmap: direct.bitmap(), table: strays.layout() }
 }
 

@@ -12,11 +12,11 @@ import ./counting { is_int }
 import ./direct { Direct }
 import ./direction { Direction, ascending, descending }
 import ./gap { Gap }
+import ./hash_table { HashTable }
 import ./index { Index }
 import ./keys { Keys }
 import ./moves
 import ./ranges { Sides }
-import ./strays { Strays }
 import ./tallies { Tally, keys_in, occupied }
 import ./walk { Iter }
 
@@ -31,7 +31,7 @@ const least_stray_limit = 6
 // the hash table.
 pub type HalfMap<V: Owned + Copy> {
   direct: Direct<V>,
-  strays: Strays<V>,
+  strays: HashTable<V>,
   // The keys of `strays`, in order.
   index: Index = Index.new(),
   blank: V,
@@ -80,7 +80,7 @@ pub fn HalfMap.new(take blank: V, seed: u64 = 0) -> HalfMap<V> {
   claim every key: Int { result.lookup(key) is none }
   claim result.direct_range() is none
 
-  strays = Strays.new(0, blank, seed)
+  strays = HashTable.new(0, blank, seed)
   proof strays.layout().counts_each_side(0)
   HalfMap { direct: Direct.new(), strays, blank }
 }

@@ -3,14 +3,14 @@ import ./blocks { Span, first_key }
 import ./counting { is_int }
 import ./direct { Direct, can_store, widest_span }
 import ./direction { Direction }
+import ./hash_table { HashTable, keys_ahead }
 import ./index { Index }
 import ./keys { Keys }
-import ./strays { Strays, keys_ahead }
 
 // Puts an absent key in the part where it belongs.
 internal simd fn store<V: Owned + Copy>(
   edit direct: Direct<V>,
-  edit strays: Strays<V>,
+  edit strays: HashTable<V>,
   key: Int,
   take value: V,
   blank: V,
@@ -43,7 +43,7 @@ internal simd fn store<V: Owned + Copy>(
 // number of strays below the array.
 internal simd fn remove_strays<V: Owned + Copy>(
   edit direct: Direct<V>,
-  edit strays: Strays<V>,
+  edit strays: HashTable<V>,
   edit index: Index,
   edit below: Size,
   low: Int,
@@ -90,7 +90,7 @@ internal simd fn remove_strays<V: Owned + Copy>(
 // store a new array. Those only affect the speed and the memory.
 internal fn make_direct<V: Owned + Copy>(
   edit direct: Direct<V>,
-  edit strays: Strays<V>,
+  edit strays: HashTable<V>,
   edit index: Index,
   span: Span,
   left: Size,
@@ -113,7 +113,7 @@ internal fn make_direct<V: Owned + Copy>(
 // Moves the keys that are outside a span from the array to the hash table.
 fn evict<V: Owned + Copy>(
   edit direct: Direct<V>,
-  edit strays: Strays<V>,
+  edit strays: HashTable<V>,
   edit index: Index,
   span: Span,
   blank: V,
@@ -144,7 +144,7 @@ fn evict<V: Owned + Copy>(
 // in a new table.
 simd fn absorb<V: Owned + Copy>(
   edit direct: Direct<V>,
-  edit strays: Strays<V>,
+  edit strays: HashTable<V>,
   left: Size,
   blank: V,
 ) {
@@ -157,7 +157,7 @@ simd fn absorb<V: Owned + Copy>(
     return
   }
 
-  var larger = replace(edit strays, Strays.new(left, blank, strays.seed)).drain()
+  var larger = replace(edit strays, HashTable.new(left, blank, strays.seed)).drain()
   while larger.pop() is some((key, value)) {
     invariant are_apart(direct, strays) and direct.span == old direct.span
     invariant every other: Int {
@@ -182,7 +182,7 @@ simd fn absorb<V: Owned + Copy>(
 // Moves every entry to new parts, under its key plus `amount`. The new array covers `span`.
 internal fn shift<V: Owned + Copy>(
   edit direct: Direct<V>,
-  edit strays: Strays<V>,
+  edit strays: HashTable<V>,
   edit index: Index,
   amount: Int,
   span: Span,
@@ -199,7 +199,7 @@ internal fn shift<V: Owned + Copy>(
   }
 
   var array = replace(edit direct, Direct.new())
-  var hashed = replace(edit strays, Strays.new(strays.size, blank, strays.seed)).drain()
+  var hashed = replace(edit strays, HashTable.new(strays.size, blank, strays.seed)).drain()
   index = Index.new()
   direct.move_to(span, blank)
   for block in array.span.first..array.span.end {
@@ -253,7 +253,7 @@ internal fn shift<V: Owned + Copy>(
 // Like `store`, but it keeps the index up to date, and is quick for a key of the array.
 inline fn place<V: Owned + Copy>(
   edit direct: Direct<V>,
-  edit strays: Strays<V>,
+  edit strays: HashTable<V>,
   edit index: Index,
   key: Int,
   take value: V,
@@ -276,26 +276,26 @@ inline fn place<V: Owned + Copy>(
 // The claims above are written in terms of these, which are never compiled.
 
 // A key's value, whichever part it's in.
-pub spec fn lookup<V: Owned + Copy>(direct: Direct<V>, strays: Strays<V>, key: Int) -> V? {
+pub spec fn lookup<V: Owned + Copy>(direct: Direct<V>, strays: HashTable<V>, key: Int) -> V? {
   if direct.has(key) { direct.lookup(key) } else { strays.lookup(key) }
 }
 
 // The hash table is valid, and has no key that belongs in the array.
-pub spec fn are_apart<V: Owned + Copy>(direct: Direct<V>, strays: Strays<V>) -> Bool {
+pub spec fn are_apart<V: Owned + Copy>(direct: Direct<V>, strays: HashTable<V>) -> Bool {
   strays.is_valid() and every key: Int { not (strays.has(key) and direct.span.has_key(key)) }
 }
 
 // The index has the hash table's keys, and no others.
-pub spec fn is_indexed<V: Owned + Copy>(strays: Strays<V>, index: Index) -> Bool {
+pub spec fn is_indexed<V: Owned + Copy>(strays: HashTable<V>, index: Index) -> Bool {
   every key: Int { index.has(key) == strays.has(key) }
 }
 
 // Each key that was in one of the parts is still in just one, with the same value.
 spec fn keeps_keys<V: Owned + Copy>(
   direct: Direct<V>,
-  strays: Strays<V>,
+  strays: HashTable<V>,
   direct_before: Direct<V>,
-  strays_before: Strays<V>,
+  strays_before: HashTable<V>,
 ) -> Bool {
   strays.is_valid() and direct.span == direct_before.span and every key: Int {
     identical(lookup(direct, strays, key), lookup(direct_before, strays_before, key))

@@ -2,8 +2,8 @@
 //
 // It leaves out the values, so nothing that a caller writes to one can make a table unsound.
 import ./counting { count_in, end_of_keys, is_int }
+import ./hash_table { home_for, stride_for }
 import ./probes { Probe, is_power_of_two }
-import ./strays { home_for, stride_for }
 
 // What decides a key's tag and its probe.
 pub spec data Scheme { groups: Int, stretch: u64, seed: u64 }

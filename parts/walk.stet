@@ -4,9 +4,9 @@
 import ./blocks { block_of }
 import ./direct { Cursor, Direct }
 import ./direction { Direction, ascending, descending }
+import ./hash_table { HashTable, keys_ahead }
 import ./index { Index }
 import ./moves
-import ./strays { Strays, keys_ahead }
 
 // An iterator over keys and their values, in ascending or descending order. It borrows the map, so
 // the map can't be changed while it's in use.
@@ -20,7 +20,7 @@ pub type Iter<V: Owned + Copy> {
 
 type Rest<V: Owned + Copy> {
   direct: read Direct<V>,
-  strays: read Strays<V>,
+  strays: read HashTable<V>,
   index: read Index,
   direction: Direction,
   // The array's blocks that are yet to be visited, and the range of keys that's wanted from them.
@@ -38,7 +38,7 @@ type Rest<V: Owned + Copy> {
 // Makes an iterator over the keys from `first` to `last`, inclusive.
 internal inline fn between<V: Owned + Copy>(
   direct: Direct<V>,
-  strays: Strays<V>,
+  strays: HashTable<V>,
   index: Index,
   first: Int,
   last: Int,

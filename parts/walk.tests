@@ -1,8 +1,8 @@
 import ./blocks { Span }
 
 // The array has the keys from 0 to 127, and there are 5,000 strays from 1,000 on.
-fn parts_with_stride(stride: Int) -> (Direct<Int>, Strays<Int>, Index) {
-  var direct = Direct<Int>.new(), strays = Strays<Int>.new(0, 0, 0), index = Index.new()
+fn parts_with_stride(stride: Int) -> (Direct<Int>, HashTable<Int>, Index) {
+  var direct = Direct<Int>.new(), strays = HashTable<Int>.new(0, 0, 0), index = Index.new()
   direct.move_to(Span { first: 0, end: 2 }, 0)
   for key in 0..128 { direct.add(key, 0, 0) }
   for n in 0..5000 {

@@ -1,10 +1,10 @@
 import random
 import ./blocks { Span }
 
-fn Strays.get(self, key: Int) -> V? { @value_at(try @find(key)) }
+fn HashTable.get(self, key: Int) -> V? { @value_at(try @find(key)) }
 
 // The number of groups that are passed over on the way to each key, added up.
-fn Strays.displacement(self) -> Int {
+fn HashTable.displacement(self) -> Int {
   var total = 0
   var scan = Scan.new()
   while @next_slot(edit scan) is some(at) {
@@ -22,7 +22,7 @@ fn Strays.displacement(self) -> Int {
 type Key = Int where -32 <= it < 32
 type Step = add(Key, Text) | add_run(Key, Key) | remove(Key) | remove_between(Key, Key) | shrink
 
-type Pair { table: Strays<Text>, model: Map<Int, Text> = Map() }
+type Pair { table: HashTable<Text>, model: Map<Int, Text> = Map() }
 
 fn Pair.add(edit self, key: Int, value: Str) {
   if @model.has(key) { return }
@@ -60,12 +60,12 @@ fn Pair.apply(edit self, step: Step) {
 
 // The table is small, and runs fill whole groups, so probes collide and leave tombstones.
 test "it behaves like a Map" (seed: u64, steps: List<Step>) {
-  var pair = Pair { table: Strays.new(0, "", seed) }
+  var pair = Pair { table: HashTable.new(0, "", seed) }
   for step in steps { pair.apply(step) }
 }
 
 test "keys that all start at the last group are found after any one is removed" {
-  var table = Strays<Int>.new(48, 0, 0), keys = List<Int>(), candidate = 0
+  var table = HashTable<Int>.new(48, 0, 0), keys = List<Int>(), candidate = 0
   while keys.size < 48 {
     if table.first_group(table.home_of(candidate)) == table.groups.size - 1 {
       table.add(candidate, -candidate, 0)
@@ -83,13 +83,13 @@ test "keys that all start at the last group are found after any one is removed" 
 }
 
 test "the key that a vacant slot holds isn't found" (seed: u64) {
-  var table = Strays<Int>.new(6, 0, seed)
+  var table = HashTable<Int>.new(6, 0, seed)
   for key in 1..=6 { table.add(key, key, 0) }
   expect table.find(0) is none
 }
 
 test "keys that come and go don't grow the table, or fill it with tombstones" {
-  var table = Strays<Int>.new(0, 0, 0)
+  var table = HashTable<Int>.new(0, 0, 0)
   stride = each(1, 3, 1 << 20)
   for n in 0..5000 {
     table.add(n * stride, n, 0)
@@ -101,7 +101,7 @@ test "keys that come and go don't grow the table, or fill it with tombstones" {
 }
 
 test "every key survives the table's growing and shrinking" {
-  var table = Strays<Int>.new(0, 0, 0), rng = random.new(1)
+  var table = HashTable<Int>.new(0, 0, 0), rng = random.new(1)
   keys = List.filled_by(5000, n => if n % 2 == 0 { n / 2 } else { Int.wrap(rng.next()) })
   for key in keys { table.add(key, ~key, 0) }
   expect keys.all(key => table.get(key) == ~key)
@@ -113,7 +113,7 @@ test "every key survives the table's growing and shrinking" {
 }
 
 test "consecutive keys are all in their first group" {
-  var table = Strays<Int>.new(3072, 0, 0)
+  var table = HashTable<Int>.new(3072, 0, 0)
   first = each(0, 1 << 50, Int.min_value())
   for n in 0..3072 { table.add(first + n, n, 0) }
   expect table.displacement() == 0
@@ -122,20 +122,20 @@ test "consecutive keys are all in their first group" {
 // These tables are three quarters full.
 test "keys with a regular stride don't pile up" {
   stride = each(1, 3, 1000, 1_000_000_007, 832_040) * (1 << each(0, 6, 16, 21))
-  var table = Strays<Int>.new(3072, 0, 0)
+  var table = HashTable<Int>.new(3072, 0, 0)
   for n in -1536..1536 { table.add(n * stride, n, 0) }
   expect table.slots.size == 4096 and table.displacement() < 2 * table.size
 }
 
 test "keys that differ only in their highest bits don't pile up" {
   shift = each(32, 40, 48, 52)
-  var table = Strays<Int>.new(3072, 0, 0)
+  var table = HashTable<Int>.new(3072, 0, 0)
   for n in -1536..1536 { table.add(n * (1 << shift), n, 0) }
   expect table.displacement() < 2 * table.size
 }
 
 test "keys that are chosen to share their first group don't pile up" {
-  var table = Strays<Int>.new(768, 0, 0), key = 0
+  var table = HashTable<Int>.new(768, 0, 0), key = 0
   while table.size < 768 {
     if table.first_group(table.home_of(key)) == 0 { table.add(key, 0, 0) }
     key += 1

@@ -1,4 +1,4 @@
-part of strays
+part of hash_table
 
 spec fn has_lane(lanes: u32, lane: Int) -> Bool { has_bit32(lanes, lane) }
 
@@ -11,25 +11,25 @@ spec fn flattened(groups: [Tags]) -> [u8] {
   range_list(0, 16 * groups.size).map(at => groups[at / 16][at % 16])
 }
 
-spec fn Strays.has_room(self) -> Bool { @size < @limit }
+spec fn HashTable.has_room(self) -> Bool { @size < @limit }
 
-spec fn Strays.fits(self, vacancy: Vacancy, key: Int) -> Bool {
+spec fn HashTable.fits(self, vacancy: Vacancy, key: Int) -> Bool {
   vacancy.tag == tag_for(@stretch, key)
     and @layout().can_take(key, 16 * vacancy.group + vacancy.lane)
 }
 
 // Some slot is vacant, so a probe can end.
-spec fn Strays.can_probe(self) -> Bool {
+spec fn HashTable.can_probe(self) -> Bool {
   @layout().is_sound() and @layout().occupied() + @layout().tombstones() < @slots.size
 }
 
-spec fn Strays.steps_left(self, key: Int, group: Int) -> Int {
+spec fn HashTable.steps_left(self, key: Int, group: Int) -> Int {
   @groups.size - @layout().scheme.probe(key).steps_to(group)
 }
 
 // These tie the code's probes to the layout's.
 
-proof fn Strays.starts_probing(self, key: Int) {
+proof fn HashTable.starts_probing(self, key: Int) {
   require @layout().is_sound(), is_int(key)
   claim @layout().is_probing(key, @first_group(@home_of(key)))
   claim @home_of(key).tag == tag_for(@stretch, key)
@@ -43,7 +43,7 @@ proof fn masks_a_home(home: Int, groups: Int) {
   claim (home & (16 * groups - 1)) >> 4 == (home >> 4) & (groups - 1)
 }
 
-proof fn Strays.reads_group(self, key: Int, group: Int) {
+proof fn HashTable.reads_group(self, key: Int, group: Int) {
   require @layout().is_sound(), @layout().is_probing(key, group)
   claim @layout().is_full(group) == every lane in 0..16 { @groups[group][lane] != 0 }
   claim if @layout().position(key) is some(at) {
@@ -58,14 +58,14 @@ proof fn Strays.reads_group(self, key: Int, group: Int) {
   @layout().ends_probing(key, group)
 }
 
-proof fn Strays.reads_fullness(self, group: Int) {
+proof fn HashTable.reads_fullness(self, group: Int) {
   require 0 <= group < @groups.size
   claim @layout().is_full(group) == every lane in 0..16 { @groups[group][lane] != 0 }
 
   prove every lane in 0..16 { @groups[group][lane] == @layout().tags[16 * group + lane] }
 }
 
-proof fn Strays.keeps_probing(self, key: Int, group: Int) {
+proof fn HashTable.keeps_probing(self, key: Int, group: Int) {
   require @can_probe(), is_int(key), @layout().is_probing(key, group), @layout().is_full(group)
   require if @layout().position(key) is some(at) { at / 16 != group }
   claim @layout().is_probing(key, @next_group(group, key))
@@ -78,7 +78,7 @@ proof fn Strays.keeps_probing(self, key: Int, group: Int) {
 // The rest is about a rehash.
 
 // The table has all of `before`'s entries, apart from the slots from `done` on.
-spec fn Strays.lacks_just(self, before: Strays<V>, slots: [Slot<V>], done: Int) -> Bool {
+spec fn HashTable.lacks_just(self, before: HashTable<V>, slots: [Slot<V>], done: Int) -> Bool {
   opaque
   slots.all_distinct(slot => slot.key)
     and (every n, slot in slots {
@@ -90,7 +90,7 @@ spec fn Strays.lacks_just(self, before: Strays<V>, slots: [Slot<V>], done: Int) 
     }
 }
 
-proof fn Strays.lacks_the_next(self, before: Strays<V>, slots: [Slot<V>], done: Int) {
+proof fn HashTable.lacks_the_next(self, before: HashTable<V>, slots: [Slot<V>], done: Int) {
   require @lacks_just(before, slots, done), 0 <= done < slots.size
   require @layout().is_sound(), before.layout().is_sound()
   claim not @has(slots[done].key) and @layout().occupied() < before.layout().occupied()
@@ -98,10 +98,10 @@ proof fn Strays.lacks_the_next(self, before: Strays<V>, slots: [Slot<V>], done: 
   slot_layout.has_fewer(@layout(), before.layout(), slots[done].key)
 }
 
-proof fn Strays.lacks_one_less(
+proof fn HashTable.lacks_one_less(
   self,
-  without: Strays<V>,
-  before: Strays<V>,
+  without: HashTable<V>,
+  before: HashTable<V>,
   slots: [Slot<V>],
   done: Int,
 ) {
@@ -116,7 +116,7 @@ proof fn Strays.lacks_one_less(
   claim @lacks_just(before, slots, done + 1)
 }
 
-proof fn Strays.lacks_nothing(self, before: Strays<V>, slots: [Slot<V>]) {
+proof fn HashTable.lacks_nothing(self, before: HashTable<V>, slots: [Slot<V>]) {
   require @lacks_just(before, slots, slots.size), @layout().is_sound(), before.layout().is_sound()
   claim every key: Int { identical(@lookup(key), before.lookup(key)) }
   claim @layout().occupied() == before.layout().occupied()
@@ -126,7 +126,7 @@ proof fn Strays.lacks_nothing(self, before: Strays<V>, slots: [Slot<V>]) {
 
 // The groups below `group` have only the keys that stay, their twins have those that move, and the
 // other groups are as they were.
-spec fn Strays.is_split_below(self, before: Strays<V>, group: Int) -> Bool {
+spec fn HashTable.is_split_below(self, before: HashTable<V>, group: Int) -> Bool {
   (was, half) = (before.layout(), before.slots.size)
   half == was.tags.size and half <= @slots.size <= 16 * @groups.size and every at, slot in @slots {
     from = if at < half { at } else { at - half }
@@ -140,7 +140,7 @@ spec fn Strays.is_split_below(self, before: Strays<V>, group: Int) -> Bool {
   }
 }
 
-proof fn Strays.splits_a_group(self, unsplit: Strays<V>, before: Strays<V>, group: Int) {
+proof fn HashTable.splits_a_group(self, unsplit: HashTable<V>, before: HashTable<V>, group: Int) {
   spec (was, count, half, start) = (before.layout(), @groups.size, before.slots.size, 16 * group)
   spec is_doubling = count != before.groups.size
 
@@ -182,7 +182,7 @@ proof fn Strays.splits_a_group(self, unsplit: Strays<V>, before: Strays<V>, grou
 }
 
 // `slots` are the ones that are displaced before `end`, and `sources` are their positions.
-spec fn Strays.has_displaced(
+spec fn HashTable.has_displaced(
   self,
   slots: [Slot<V>],
   sources: [Int],
@@ -200,7 +200,7 @@ spec fn Strays.has_displaced(
     }
 }
 
-proof fn Strays.is_split(self, before: Strays<V>, displaced: [Slot<V>], sources: [Int]) {
+proof fn HashTable.is_split(self, before: HashTable<V>, displaced: [Slot<V>], sources: [Int]) {
   require before.layout().is_sound(),
     @layout().is_shaped(),
     @stretch == before.stretch,
@@ -222,7 +222,7 @@ spec fn doubled_home(key: Int, stretch: u64, groups: Int) -> Int {
   if is_int(key) { (home_for(key, stretch).slot >> 4) & (2 * groups - 1) } else { 0 }
 }
 
-spec fn Strays.has_homes(self, group: Int, groups: Int, here: u32, twin: u32) -> Bool {
+spec fn HashTable.has_homes(self, group: Int, groups: Int, here: u32, twin: u32) -> Bool {
   0 <= group < @groups.size
     and 16 * group + 16 <= @slots.size
     and here < 1 << 16
@@ -239,7 +239,14 @@ spec fn Strays.has_homes(self, group: Int, groups: Int, here: u32, twin: u32) ->
 }
 
 // Without doubling, a key that would move to the twin is in its first group already.
-proof fn Strays.reads_homes(self, now: Strays<V>, group: Int, count: Int, here: u32, twin: u32) {
+proof fn HashTable.reads_homes(
+  self,
+  now: HashTable<V>,
+  group: Int,
+  count: Int,
+  here: u32,
+  twin: u32,
+) {
   require @layout().is_sound(),
     is_power_of_two(2 * @groups.size),
     count == @groups.size or count == 2 * @groups.size
@@ -261,7 +268,7 @@ proof fn Strays.reads_homes(self, now: Strays<V>, group: Int, count: Int, here: 
   }
 }
 
-proof fn Strays.reads_a_home(self, at: Int, count: Int) {
+proof fn HashTable.reads_a_home(self, at: Int, count: Int) {
   require @layout().is_sound(),
     is_power_of_two(2 * @groups.size),
     count == @groups.size or count == 2 * @groups.size

@@ -10,10 +10,10 @@
 import masks
 import ./counting { end_of_keys, is_int }
 import ./direct { Direct }
-import ./slot_layout { Layout, Scheme, tag_for }
 import ./probes { is_power_of_two }
+import ./slot_layout { Layout, Scheme, tag_for }
 
-part proofs/strays
+part proofs/hash_table
 
 pub const group_size = 16
 
@@ -33,7 +33,7 @@ const tombstone: u8 = 1
 // A slot that isn't occupied holds the map's blank value, and its key means nothing.
 data Slot<V: Owned + Copy> { key: Int, value: V }
 
-pub type Strays<V: Owned + Copy> {
+pub type HashTable<V: Owned + Copy> {
   // The number of groups is a power of two.
   groups: List<Tags>,
   slots: List<Slot<V>>,
@@ -73,7 +73,7 @@ pub inline fn home_for(key: Int, stretch: u64) -> Home {
   }
 }
 
-inline fn Strays.home_of(self, key: Int) -> Home { home_for(key, @stretch) }
+inline fn HashTable.home_of(self, key: Int) -> Home { home_for(key, @stretch) }
 
 // The stride is odd, so a probe reaches every group.
 pub inline fn stride_for(key: Int, seed: u64) -> Int {
@@ -147,7 +147,7 @@ inline fn occupied_lanes(tags: Tags) -> u32 {
 // The most keys that a table may hold. Probes get much longer when it's over three quarters full.
 fn key_limit(slot_count: Int) -> Int { slot_count - (slot_count >> 2) }
 
-internal fn Strays.new(room: Int, blank: V, seed: u64) -> Strays<V> {
+internal fn HashTable.new(room: Int, blank: V, seed: u64) -> HashTable<V> {
   proved require room <= 1 << 56
   claim result.is_valid() and result.size == 0 and every key: Int { not result.has(key) }
 
@@ -160,7 +160,7 @@ internal fn Strays.new(room: Int, blank: V, seed: u64) -> Strays<V> {
     slot_count *= 2
   }
 
-  Strays {
+  HashTable {
     groups: List.filled(slot_count / group_size, [vacant; group_size]),
     slots: List.filled(slot_count, Slot { key: 0, value: blank }),
     stretch: (0x9e37_79b9_7f4a_7c15 ^ (hash(0, seed) >> 4)) >> 6,
@@ -169,41 +169,41 @@ internal fn Strays.new(room: Int, blank: V, seed: u64) -> Strays<V> {
   }
 }
 
-pub fn Strays.slot_count(self) -> Int { @slots.size }
+pub fn HashTable.slot_count(self) -> Int { @slots.size }
 
-fn Strays.prefetch(self, at: Int) { @slots.prefetch(at) }
+fn HashTable.prefetch(self, at: Int) { @slots.prefetch(at) }
 
-internal fn Strays.is_occupied(self, at: Int) -> Bool {
+internal fn HashTable.is_occupied(self, at: Int) -> Bool {
   proved require @is_valid() and 0 <= at < @slot_count()
 
   @groups[at >> 4][at & 15] > tombstone
 }
 
-internal fn Strays.key_at(self, at: Int) -> Int {
+internal fn HashTable.key_at(self, at: Int) -> Int {
   proved require 0 <= at < @slot_count()
 
   @slots[at].key
 }
 
-pub fn Strays.value_at(self, at: Int) -> edit V { @slots[at].value }
+pub fn HashTable.value_at(self, at: Int) -> edit V { @slots[at].value }
 
-inline fn Strays.preferred_slot(self, home: Home) -> Int { home.slot & (@slots.size - 1) }
+inline fn HashTable.preferred_slot(self, home: Home) -> Int { home.slot & (@slots.size - 1) }
 
-inline fn Strays.first_group(self, home: Home) -> Int { @preferred_slot(home) >> 4 }
+inline fn HashTable.first_group(self, home: Home) -> Int { @preferred_slot(home) >> 4 }
 
-inline fn Strays.next_group(self, group: Int, key: Int) -> Int {
+inline fn HashTable.next_group(self, group: Int, key: Int) -> Int {
   (group +% stride_for(key, @seed)) & (@groups.size - 1)
 }
 
 // Starts to fetch what `find` is likely to read for a key.
-pub inline fn Strays.prefetch_key(self, key: Int) {
+pub inline fn HashTable.prefetch_key(self, key: Int) {
   group = @first_group(@home_of(key))
   @groups.prefetch(group)
   prefetch_group(@slots, group)
 }
 
 // Returns the position of the slot that holds a key.
-internal inline fn Strays.find(self, key: Int) -> Int? {
+internal inline fn HashTable.find(self, key: Int) -> Int? {
   proved require @is_valid()
   claim result == @layout().position(key)
 
@@ -225,7 +225,7 @@ internal inline fn Strays.find(self, key: Int) -> Int? {
   @find_by_probing(key)
 }
 
-simd fn Strays.find_by_probing(self, key: Int) -> Int? {
+simd fn HashTable.find_by_probing(self, key: Int) -> Int? {
   proved require @is_valid()
   claim if result is some(at) { 0 <= at < @slots.size }
   claim result == @layout().position(key)
@@ -262,7 +262,7 @@ simd fn Strays.find_by_probing(self, key: Int) -> Int? {
 
 // Returns the slot for a new key, if its first group shows that it's new and has room for it, as it
 // usually does. This is a shortcut for `find` and then `add`.
-internal inline fn Strays.vacancy_for(self, key: Int) -> Vacancy? {
+internal inline fn HashTable.vacancy_for(self, key: Int) -> Vacancy? {
   proved require @is_valid()
   claim if result is some(vacancy) { @can_add(vacancy, key) and not @has(key) }
 
@@ -277,7 +277,7 @@ internal inline fn Strays.vacancy_for(self, key: Int) -> Vacancy? {
 }
 
 // Stores a key in the slot that `vacancy_for` has just returned for it.
-internal inline fn Strays.add_at(
+internal inline fn HashTable.add_at(
   edit self,
   vacancy: Vacancy,
   key: Int,
@@ -294,7 +294,7 @@ internal inline fn Strays.add_at(
 }
 
 // Stores a key that isn't in the table yet, and returns the position of its slot.
-internal inline fn Strays.add(edit self, key: Int, take value: V, blank: V) -> ignorable Int {
+internal inline fn HashTable.add(edit self, key: Int, take value: V, blank: V) -> ignorable Int {
   proved require @is_valid() and not @has(key)
   claim @is_valid() and @size == old @size + 1 and @layout().position(key) == result
   claim every other: Int {
@@ -306,7 +306,7 @@ internal inline fn Strays.add(edit self, key: Int, take value: V, blank: V) -> i
 }
 
 // Finds the first group of a key's probe that has a free slot.
-inline fn Strays.free_slot_for(self, key: Int) -> Vacancy {
+inline fn HashTable.free_slot_for(self, key: Int) -> Vacancy {
   proved require @can_probe() and not @has(key)
   claim @fits(result, key)
 
@@ -334,10 +334,10 @@ inline fn nearest_lane(lanes: u32, home: Home) -> Lane {
   (preferred + ((lanes | (lanes <<% 16)) >> preferred).trailing_zeros()) & 15
 }
 
-inline fn Strays.occupy(edit self, vacancy: Vacancy, key: Int, take value: V) -> ignorable Int {
+inline fn HashTable.occupy(edit self, vacancy: Vacancy, key: Int, take value: V) -> ignorable Int {
   proved require @layout().is_sound() and @fits(vacancy, key)
   claim @layout().is_sound() and @layout().position(key) == result
-  claim identical(self, Strays { ..old self, groups: @groups, slots: @slots })
+  claim identical(self, HashTable { ..old self, groups: @groups, slots: @slots })
     and @slots.size == old @slots.size
   claim @layout().occupied() == (old self).layout().occupied() + 1
   claim @layout().tombstones() <= (old self).layout().tombstones()
@@ -357,7 +357,7 @@ inline fn Strays.occupy(edit self, vacancy: Vacancy, key: Int, take value: V) ->
 //
 // A key that's in its first group keeps its lane, in that group or in its twin in the new half. The
 // few others are taken out, and settled again.
-simd fn Strays.rehash(edit self, blank: V) {
+simd fn HashTable.rehash(edit self, blank: V) {
   proved require @is_valid()
   claim @is_valid() and @size == old @size and @has_room()
   claim every key: Int { identical(@lookup(key), (old self).lookup(key)) }
@@ -380,10 +380,10 @@ simd fn Strays.rehash(edit self, blank: V) {
 }
 
 // Leaves only the keys that are in their first group, and returns the others.
-inline fn Strays.send_home(edit self, is_doubling: Bool, blank: V) -> List<Slot<V>> {
+inline fn HashTable.send_home(edit self, is_doubling: Bool, blank: V) -> List<Slot<V>> {
   proved require @layout().is_sound()
   claim @layout().is_sound() and @layout().tombstones() == 0 and @lacks_just(old self, result, 0)
-  claim identical(self, Strays { ..old self, groups: @groups, slots: @slots })
+  claim identical(self, HashTable { ..old self, groups: @groups, slots: @slots })
   claim @slots.size == if is_doubling { 2 * old @slots.size } else { old @slots.size }
 
   var displaced = List<Slot<V>>()
@@ -492,7 +492,7 @@ inline fn add_twin_group<V: Owned + Copy>(
 // `count` groups were doubled.
 data HomeLanes { here: u32, twin: u32 }
 
-inline fn Strays.homes_in(self, group: Int, count: Int) -> HomeLanes {
+inline fn HashTable.homes_in(self, group: Int, count: Int) -> HomeLanes {
   proved require 0 <= group < count <= @groups.size and 16 * count <= @slots.size
   claim @has_homes(group, count, result.here, result.twin)
 
@@ -520,18 +520,18 @@ inline fn Strays.homes_in(self, group: Int, count: Int) -> HomeLanes {
 }
 
 // At least an eighth of the slots always stay vacant, so that probes end soon.
-inline fn Strays.count_tombstones(edit self, count: Int) {
+inline fn HashTable.count_tombstones(edit self, count: Int) {
   @tombstones += count
   if @tombstones > @slots.size >> 3 { @limit = 0 }
 }
 
 // Moves the keys to the smallest table that holds them, if that's smaller than this one.
-internal fn Strays.shrink_to_fit(edit self, blank: V) {
+internal fn HashTable.shrink_to_fit(edit self, blank: V) {
   proved require @is_valid()
   claim @is_valid() and every key: Int { identical(@lookup(key), (old self).lookup(key)) }
 
   if @groups.size == 1 or @size > key_limit(@slots.size / 2) { return }
-  var larger = replace(edit self, Strays.new(@size, blank, @seed)).drain()
+  var larger = replace(edit self, HashTable.new(@size, blank, @seed)).drain()
   while larger.pop() is some((key, value)) {
     invariant every other: Int {
       identical(larger.lookup(other) else @lookup(other), (old self).lookup(other))
@@ -565,12 +565,12 @@ pub type Drain<V: Owned + Copy> {
       == (16 * @group + lane < @slots.size and @layout.is_occupied(16 * @group + lane))
   }
 
-internal inline fn Strays.drain(take self) -> Drain<V> {
+internal inline fn HashTable.drain(take self) -> Drain<V> {
   proved require @is_valid()
   claim every key: Int { identical(result.lookup(key), @lookup(key)) }
 
   spec whole = @layout()
-  Strays { groups, slots, .. } = take self
+  HashTable { groups, slots, .. } = take self
   Drain { group: groups.size, groups, slots, layout: proof_only(whole) }
 }
 
@@ -618,7 +618,7 @@ pub inline fn Drain.pop(edit self) -> (Int, V)? {
   (key, value)
 }
 
-internal fn Strays.remove(edit self, key: Int, blank: V) -> V? {
+internal fn HashTable.remove(edit self, key: Int, blank: V) -> V? {
   proved require @is_valid()
   claim @is_valid() and identical(result, (old self).lookup(key))
   claim @size == old @size - Int(result is not none)
@@ -632,7 +632,7 @@ internal fn Strays.remove(edit self, key: Int, blank: V) -> V? {
 }
 
 // Removes the key in a slot, and returns its value. `is_full` says whether its group is full.
-inline fn Strays.vacate(edit self, at: Int, is_full: Bool, blank: V) -> V {
+inline fn HashTable.vacate(edit self, at: Int, is_full: Bool, blank: V) -> V {
   spec before = (old self).layout()
   proved require @is_valid() and @layout().is_occupied(at) and is_full == @layout().is_full(at / 16)
   claim @is_valid()
@@ -671,7 +671,7 @@ pub type Scan {
 pub inline fn Scan.new() -> Scan { Scan {} }
 
 // Returns the position of the next slot that has a key.
-internal inline fn Strays.next_slot(self, edit scan: Scan) -> Int? {
+internal inline fn HashTable.next_slot(self, edit scan: Scan) -> Int? {
   proved require @layout().is_sound() and scan.is_in(@layout())
   claim if result is some(at) {
     scan.is_in(@layout())
@@ -705,7 +705,7 @@ internal inline fn Strays.next_slot(self, edit scan: Scan) -> Int? {
 }
 
 // Returns the number of keys that are less than `end`, by a scan.
-internal fn Strays.count_below(self, end: Int) -> Size {
+internal fn HashTable.count_below(self, end: Int) -> Size {
   spec table = @layout()
   proved require @is_valid()
   claim result == table.count_below(end)
@@ -729,11 +729,11 @@ internal fn Strays.count_below(self, end: Int) -> Size {
 }
 
 // The number of keys that can be looked up in about the time that a scan takes.
-pub fn Strays.scan_cost(self) -> Int { @groups.size + @size / 4 }
+pub fn HashTable.scan_cost(self) -> Int { @groups.size + @size / 4 }
 
 // Removes the keys from `first` to `last`, inclusive, by a scan. If `direct` covers that whole
 // range, they're moved there.
-internal fn Strays.remove_between(
+internal fn HashTable.remove_between(
   edit self,
   first: Int,
   last: Int,
@@ -787,7 +787,7 @@ internal fn Strays.remove_between(
 
 // The claims above are written in terms of these, which are never compiled.
 
-pub spec fn Strays.layout(self) -> Layout {
+pub spec fn HashTable.layout(self) -> Layout {
   Layout {
     scheme: Scheme { groups: @groups.size, stretch: @stretch, seed: @seed },
     tags: flattened(@groups),
@@ -795,14 +795,14 @@ pub spec fn Strays.layout(self) -> Layout {
   }
 }
 
-pub spec fn Strays.has(self, key: Int) -> Bool { @layout().has(key) }
+pub spec fn HashTable.has(self, key: Int) -> Bool { @layout().has(key) }
 
 // A key's value, found by trying every slot.
-pub spec fn Strays.lookup(self, key: Int) -> V? {
+pub spec fn HashTable.lookup(self, key: Int) -> V? {
   if @layout().position(key) is some(at) { @slots[at].value } else { none }
 }
 
-pub spec fn Strays.is_valid(self) -> Bool {
+pub spec fn HashTable.is_valid(self) -> Bool {
   @layout().is_sound()
     and @size == @layout().occupied()
     and 4 * @size <= 3 * @slots.size
@@ -811,16 +811,16 @@ pub spec fn Strays.is_valid(self) -> Bool {
     and (@limit == 0 or (4 * @limit == 3 * @slots.size and 8 * @tombstones <= @slots.size))
 }
 
-pub spec fn Strays.can_add(self, vacancy: Vacancy, key: Int) -> Bool {
+pub spec fn HashTable.can_add(self, vacancy: Vacancy, key: Int) -> Bool {
   @has_room() and @fits(vacancy, key)
 }
 
 // If the key is chosen, it has left the table, and is in the array if it's moving there. Nothing
 // else about it has changed.
-pub spec fn Strays.hands_over(
+pub spec fn HashTable.hands_over(
   self,
   direct: Direct<V>,
-  before: Strays<V>,
+  before: HashTable<V>,
   direct_before: Direct<V>,
   key: Int,
   is_chosen: Bool,
