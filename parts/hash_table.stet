@@ -277,14 +277,9 @@ internal inline fn HashTable.vacancy_for(self, key: Int) -> Vacancy? {
 }
 
 // Stores a key in the slot that `vacancy_for` has just returned for it.
-internal inline fn HashTable.add_at(
-  edit self,
-  vacancy: Vacancy,
-  key: Int,
-  take value: V,
-) -> ignorable Int {
+internal inline fn HashTable.add_at(edit self, vacancy: Vacancy, key: Int, take value: V) {
   proved require @is_valid() and @can_add(vacancy, key)
-  claim @is_valid() and @size == old @size + 1 and @layout().position(key) == result
+  claim @is_valid() and @size == old @size + 1
   claim every other: Int {
     identical(@lookup(other), if other == key { some(value) } else { (old self).lookup(other) })
   }
@@ -294,9 +289,9 @@ internal inline fn HashTable.add_at(
 }
 
 // Stores a key that isn't in the table yet, and returns the position of its slot.
-internal inline fn HashTable.add(edit self, key: Int, take value: V, blank: V) -> ignorable Int {
+internal inline fn HashTable.add(edit self, key: Int, take value: V, blank: V) {
   proved require @is_valid() and not @has(key)
-  claim @is_valid() and @size == old @size + 1 and @layout().position(key) == result
+  claim @is_valid() and @size == old @size + 1
   claim every other: Int {
     identical(@lookup(other), if other == key { some(value) } else { (old self).lookup(other) })
   }
@@ -334,9 +329,9 @@ inline fn nearest_lane(lanes: u32, home: Home) -> Lane {
   (preferred + ((lanes | (lanes <<% 16)) >> preferred).trailing_zeros()) & 15
 }
 
-inline fn HashTable.occupy(edit self, vacancy: Vacancy, key: Int, take value: V) -> ignorable Int {
+inline fn HashTable.occupy(edit self, vacancy: Vacancy, key: Int, take value: V) {
   proved require @layout().is_sound() and @fits(vacancy, key)
-  claim @layout().is_sound() and @layout().position(key) == result
+  claim @layout().is_sound()
   claim identical(self, HashTable { ..old self, groups: @groups, slots: @slots })
     and @slots.size == old @slots.size
   claim @layout().occupied() == (old self).layout().occupied() + 1
@@ -350,7 +345,6 @@ inline fn HashTable.occupy(edit self, vacancy: Vacancy, key: Int, take value: V)
   @groups[vacancy.group][vacancy.lane] = vacancy.tag
   @slots[at] = Slot { key, value }
   proof slot_layout.adding(before, @layout(), key, at)
-  at
 }
 
 // Drops the tombstones, and doubles the table if it's full.
@@ -731,46 +725,41 @@ internal fn HashTable.count_below(self, end: Int) -> Size {
 // The number of keys that can be looked up in about the time that a scan takes.
 pub fn HashTable.scan_cost(self) -> Int { @groups.size + @size / 4 }
 
-// Removes the keys from `first` to `last`, inclusive, by a scan. If `direct` covers that whole
-// range, they're moved there.
-internal fn HashTable.remove_between(
-  edit self,
-  first: Int,
-  last: Int,
-  blank: V,
-  edit direct: Direct<V>,
-) {
+// Removes the keys from `first` to `last`, inclusive, by a scan.
+internal fn HashTable.remove_between(edit self, first: Int, last: Int, blank: V) {
   proved require @is_valid()
-  claim @is_valid() and direct.span == old direct.span
-  claim every key: Int {
-    @hands_over(
-      direct,
-      old self,
-      old direct,
-      key,
-      first <= key <= last,
-      (old direct).span.has_key(first) and (old direct).span.has_key(last),
-    )
+  claim @is_valid() and every key: Int {
+    identical(@lookup(key), if first <= key <= last { none } else { (old self).lookup(key) })
   }
 
   spec before = @layout()
-  is_moving = direct.covers(first) and direct.covers(last)
   var scan = Scan.new()
   while @next_slot(edit scan) is some(at) {
-    invariant @is_valid() and direct.span == old direct.span and scan.is_in(@layout())
-    invariant @layout().keys == before.keys
-    invariant every later in scan.done..before.tags.size {
-      @layout().tags[later] == before.tags[later]
-    }
+    invariant scan.is_in(@layout()) and @has_swept(old self, first, last, scan.done)
+    decreases before.tags.size - scan.done
 
-    invariant every key: Int {
-      @hands_over(
-        direct,
-        old self,
-        old direct,
-        key,
-        first <= key <= last and before.is_before(key, scan.done),
-        is_moving,
+    proof before.is_placed(at)
+    if first <= @slots[at].key <= last { _ = @vacate(at, scan.is_full, blank) }
+  }
+}
+
+// Moves the keys that an array covers into it. `left` is a guess at how many that leaves. If most
+// of them go, it's quicker to put the rest in a new table.
+internal simd fn HashTable.hand_over(edit self, edit direct: Direct<V>, left: Size, blank: V) {
+  proved require @is_valid()
+  claim @has_handed_over(direct, old self, old direct)
+
+  (first, last) = direct.span.keys() else return
+  if 2 * left <= @size { return @rebuild_beside(edit direct, left, blank) }
+  spec before = @layout()
+  var scan = Scan.new()
+  while @next_slot(edit scan) is some(at) {
+    invariant scan.is_in(@layout()) and @has_swept(old self, first, last, scan.done)
+    invariant direct.span == old direct.span and every key: Int {
+      has_left = (old self).has(key) and not @has(key)
+      identical(
+        direct.lookup(key),
+        if has_left { (old self).lookup(key) } else { (old direct).lookup(key) },
       )
     }
 
@@ -778,11 +767,34 @@ internal fn HashTable.remove_between(
 
     key = @slots[at].key
     proof before.is_placed(at)
-    if first <= key <= last {
-      value = @vacate(at, scan.is_full, blank)
-      if is_moving { direct.add(key, value, blank) }
-    }
+    if first <= key <= last { direct.add(key, @vacate(at, scan.is_full, blank), blank) }
   }
+}
+
+inline fn HashTable.rebuild_beside(edit self, edit direct: Direct<V>, room: Size, blank: V) {
+  proved require @is_valid()
+  claim @has_handed_over(direct, old self, old direct)
+
+  var larger = replace(edit self, HashTable.new(room, blank, @seed)).drain()
+  while larger.pop() is some((key, value)) {
+    invariant @is_valid() and direct.span == old direct.span
+    invariant every other: Int {
+      (was, is_covered) = ((old self).lookup(other), direct.span.has_key(other))
+      popped = if larger.has(other) { none } else { was }
+      (not larger.has(other) or identical(larger.lookup(other), was))
+        and identical(@lookup(other), if is_covered { none } else { popped })
+        and identical(
+          direct.lookup(other),
+          (if is_covered { popped } else { none }) else (old direct).lookup(other),
+        )
+    }
+
+    decreases larger.slots_left()
+
+    if direct.covers(key) { direct.add(key, value, blank) } else { @add(key, value, blank) }
+  }
+
+  larger.finish()
 }
 
 // The claims above are written in terms of these, which are never compiled.
@@ -815,26 +827,35 @@ pub spec fn HashTable.can_add(self, vacancy: Vacancy, key: Int) -> Bool {
   @has_room() and @fits(vacancy, key)
 }
 
-// If the key is chosen, it has left the table, and is in the array if it's moving there. Nothing
-// else about it has changed.
-pub spec fn HashTable.hands_over(
+// The keys from `first` to `last` have gone from the first `done` slots, and nothing else has
+// changed.
+spec fn HashTable.has_swept(self, before: HashTable<V>, first: Int, last: Int, done: Int) -> Bool {
+  (now, was) = (@layout(), before.layout())
+  @is_valid()
+    and now.keys == was.keys
+    and now.tags.size == was.tags.size
+    and (every later in max(done, 0)..was.tags.size { now.tags[later] == was.tags[later] })
+    and every key: Int {
+      is_gone = first <= key <= last and was.is_before(key, done)
+      identical(@lookup(key), if is_gone { none } else { before.lookup(key) })
+    }
+}
+
+// The keys that the array covers have moved there from the table, and nothing else has changed.
+pub spec fn HashTable.has_handed_over(
   self,
   direct: Direct<V>,
   before: HashTable<V>,
   direct_before: Direct<V>,
-  key: Int,
-  is_chosen: Bool,
-  is_moving: Bool,
 ) -> Bool {
-  identical(@lookup(key), if is_chosen { none } else { before.lookup(key) })
-    and identical(
-      direct.lookup(key),
-      if is_chosen and is_moving and before.has(key) {
-        before.lookup(key)
-      } else {
-        direct_before.lookup(key)
-      },
-    )
+  @is_valid() and direct.span == direct_before.span and every key: Int {
+    has_moved = direct.span.has_key(key) and before.has(key)
+    identical(@lookup(key), if has_moved { none } else { before.lookup(key) })
+      and identical(
+        direct.lookup(key),
+        if has_moved { before.lookup(key) } else { direct_before.lookup(key) },
+      )
+  }
 }
 
 pub spec fn Drain.slots_left(self) -> Int { @slots.size }

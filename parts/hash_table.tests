@@ -20,13 +20,21 @@ fn HashTable.displacement(self) -> Int {
 }
 
 type Key = Int where -32 <= it < 32
-type Step = add(Key, Text) | add_run(Key, Key) | remove(Key) | remove_between(Key, Key) | shrink
+
+type Step =
+  | add(Key, Text)
+  | add_run(Key, Key)
+  | remove(Key)
+  | remove_between(Key, Key)
+  | hand_over(Bool, u8)
+  | shrink
 
 type Pair { table: HashTable<Text>, model: Map<Int, Text> = Map() }
 
 fn Pair.add(edit self, key: Int, value: Str) {
   if @model.has(key) { return }
-  expect @table.add(key, value, "") == @table.find(key)
+  @table.add(key, value, "")
+  expect @table.find(key) is some(at) and @table.key_at(at) == key and @table.value_at(at) == value
   @model[key] = value
 }
 
@@ -36,17 +44,20 @@ fn Pair.apply(edit self, step: Step) {
     :add_run(first, last) => for key in first..=last { @add(key, "{key}") }
     :remove(key) => expect @table.remove(key, "") == @model.swap_remove(key)
     :remove_between(first, last) => {
+      @table.remove_between(first, last, "")
+      @model.retain((key, _) => key < first or key > last)
+    }
+    :hand_over(is_negative, left) => {
+      block = -Int(is_negative)
       var direct = Direct<Text>.new()
-      direct.move_to(Span { first: -1, end: 1 }, "")
-      @table.remove_between(first, last, "", edit direct)
-      expect @model.size - @table.size == direct.keys_in(-1) + direct.keys_in(0)
-      for block in -1..1 {
-        while direct.pop_from(block, "") is some((key, value)) {
-          expect first <= key <= last and @model.swap_remove(key) == value
-        }
+      direct.move_to(Span { first: block, end: block + 1 }, "")
+      @table.hand_over(edit direct, left, "")
+      expect @model.size - @table.size == direct.keys_in(block)
+      while direct.pop_from(block, "") is some((key, value)) {
+        expect @model.swap_remove(key) == value
       }
 
-      expect not @model.any((key, _) => first <= key <= last)
+      expect not @model.any((key, _) => direct.covers(key))
     }
     :shrink => @table.shrink_to_fit("")
   }
@@ -105,8 +116,7 @@ test "every key survives the table's growing and shrinking" {
   keys = List.filled_by(5000, n => if n % 2 == 0 { n / 2 } else { Int.wrap(rng.next()) })
   for key in keys { table.add(key, ~key, 0) }
   expect keys.all(key => table.get(key) == ~key)
-  var direct = Direct<Int>.new()
-  table.remove_between(100, Int.max_value(), 0, edit direct)
+  table.remove_between(100, Int.max_value(), 0)
   table.shrink_to_fit(0)
   expect table.slots.size == 2048
   expect keys.all(key => table.get(key) == if key < 100 { some(~key) } else { none })

@@ -204,7 +204,7 @@ pub fn HalfMap.remove_between(edit self, first: Int, last: Int) -> ignorable Siz
   var removed = @direct.remove_between(low, high, @blank)
   if not (@direct.covers(low) and @direct.covers(high)) {
     removed += moves.remove_strays(
-      edit @direct,
+      @direct,
       edit @strays,
       edit @index,
       edit @strays_below,

@@ -42,7 +42,7 @@ internal simd fn store<V: Owned + Copy>(
 // Removes the strays from `low` to `high`, and returns how many there were. `below` is kept as the
 // number of strays below the array.
 internal simd fn remove_strays<V: Owned + Copy>(
-  edit direct: Direct<V>,
+  direct: Direct<V>,
   edit strays: HashTable<V>,
   edit index: Index,
   edit below: Size,
@@ -50,20 +50,20 @@ internal simd fn remove_strays<V: Owned + Copy>(
   high: Int,
   blank: V,
 ) -> Int {
-  spec middle = 64 * (old direct).span.first
+  spec middle = 64 * direct.span.first
   proved require are_apart(direct, strays) and is_indexed(strays, index)
   proved require below == strays.layout().count_below(middle)
   claim are_apart(direct, strays) and is_indexed(strays, index)
   claim below == strays.layout().count_below(middle)
-  claim direct.span == old direct.span and result == old strays.size - strays.size
+  claim result == old strays.size - strays.size
   claim every key: Int {
-    strays.hands_over(direct, old strays, old direct, key, low <= key <= high, false)
+    identical(strays.lookup(key), if low <= key <= high { none } else { (old strays).lookup(key) })
   }
 
   size_before = strays.size
   keys = index.remove_between(low, high)
   if keys.size >= strays.scan_cost() {
-    strays.remove_between(low, high, blank, edit direct)
+    strays.remove_between(low, high, blank)
     below = strays.count_below(first_key(direct.span.first))
   } else {
     for at, key in keys {
@@ -106,7 +106,7 @@ internal fn make_direct<V: Owned + Copy>(
 
   evict(edit direct, edit strays, edit index, span, blank)
   direct.move_to(span, blank, order)
-  absorb(edit direct, edit strays, left, blank)
+  strays.hand_over(edit direct, left, blank)
   if span.keys() is some((first, last)) { _ = index.remove_between(first, last) }
 }
 
@@ -138,45 +138,6 @@ fn evict<V: Owned + Copy>(
       index.toggle(key)
     }
   }
-}
-
-// Moves the strays that the array covers into it. If most of them go, it's quicker to put the rest
-// in a new table.
-simd fn absorb<V: Owned + Copy>(
-  edit direct: Direct<V>,
-  edit strays: HashTable<V>,
-  left: Size,
-  blank: V,
-) {
-  proved require strays.is_valid() and every key: Int { not (direct.has(key) and strays.has(key)) }
-  claim are_apart(direct, strays) and keeps_keys(direct, strays, old direct, old strays)
-
-  (first, last) = direct.span.keys() else return
-  if 2 * left > strays.size {
-    strays.remove_between(first, last, blank, edit direct)
-    return
-  }
-
-  var larger = replace(edit strays, HashTable.new(left, blank, strays.seed)).drain()
-  while larger.pop() is some((key, value)) {
-    invariant are_apart(direct, strays) and direct.span == old direct.span
-    invariant every other: Int {
-      identical(
-        larger.lookup(other) else lookup(direct, strays, other),
-        lookup(old direct, old strays, other),
-      ) and not (larger.has(other) and (direct.has(other) or strays.has(other)))
-    }
-
-    decreases larger.slots_left()
-
-    if direct.offset_of(key) is some(offset) {
-      direct.add_at(offset, value)
-    } else {
-      store(edit direct, edit strays, key, value, blank)
-    }
-  }
-
-  larger.finish()
 }
 
 // Moves every entry to new parts, under its key plus `amount`. The new array covers `span`.
