@@ -71,9 +71,6 @@ pub inline fn Direct.value_at(self, offset: Int) -> edit V { @values[offset] }
 // Whether a key belongs in the array.
 pub inline fn Direct.covers(self, key: Int) -> Bool { @span.has(block_of(key)) }
 
-// Whether the whole array is above a key.
-pub inline fn Direct.is_above(self, key: Int) -> Bool { block_of(key) < @span.first }
-
 // The position of a block's word in the bitmap, which may be outside it.
 inline fn Direct.word_of(self, block: Block) -> Int { @order.orient(block) - (@origin >> 6) }
 
@@ -147,6 +144,26 @@ internal inline fn Direct.add(edit self, key: Int, take value: V, blank: V) {
   }
 
   @add_at(offset, value)
+}
+
+// Stores the value of an absent key if it belongs in the array, and otherwise gives the value back.
+internal inline fn Direct.offer(edit self, key: Int, take value: V, blank: V) -> V? {
+  claim @span == old @span
+  claim identical(result, if @span.has_key(key) { none } else { some(value) })
+  claim every other: Int {
+    is_new = other == key and @span.has_key(key)
+    identical(@lookup(other), if is_new { some(value) } else { (old self).lookup(other) })
+  }
+
+  if @offset_of(key) is some(offset) {
+    @add_at(offset, value)
+  } else if @covers(key) {
+    @add(key, value, blank)
+  } else {
+    return some(value)
+  }
+
+  none
 }
 
 simd fn Direct.lengthen(edit self, blocks: Int, blank: V) {

@@ -276,7 +276,7 @@ internal inline fn HashTable.vacancy_for(self, key: Int) -> Vacancy? {
   Vacancy { group, lane: nearest_lane(vacancies, home), tag: home.tag }
 }
 
-// Stores a key in the slot that `vacancy_for` has just returned for it.
+// Stores a key in the slot that `vacancy_for` or `make_vacancy` has just returned for it.
 internal inline fn HashTable.add_at(edit self, vacancy: Vacancy, key: Int, take value: V) {
   proved require @is_valid() and @can_add(vacancy, key)
   claim @is_valid() and @size == old @size + 1
@@ -288,7 +288,7 @@ internal inline fn HashTable.add_at(edit self, vacancy: Vacancy, key: Int, take 
   @occupy(vacancy, key, value)
 }
 
-// Stores a key that isn't in the table yet, and returns the position of its slot.
+// Stores a key that isn't in the table yet.
 internal inline fn HashTable.add(edit self, key: Int, take value: V, blank: V) {
   proved require @is_valid() and not @has(key)
   claim @is_valid() and @size == old @size + 1
@@ -296,8 +296,18 @@ internal inline fn HashTable.add(edit self, key: Int, take value: V, blank: V) {
     identical(@lookup(other), if other == key { some(value) } else { (old self).lookup(other) })
   }
 
+  vacancy = @make_vacancy(key, blank)
+  @add_at(vacancy, key, value)
+}
+
+// Returns the slot for a key that isn't in the table yet, after rehashing if there's no room.
+internal inline fn HashTable.make_vacancy(edit self, key: Int, blank: V) -> Vacancy {
+  proved require @is_valid() and not @has(key)
+  claim @is_valid() and @size == old @size and @can_add(result, key)
+  claim every other: Int { identical(@lookup(other), (old self).lookup(other)) }
+
   if @size >= @limit { @rehash(blank) }
-  @add_at(@free_slot_for(key), key, value)
+  @free_slot_for(key)
 }
 
 // Finds the first group of a key's probe that has a free slot.
@@ -791,7 +801,7 @@ inline fn HashTable.rebuild_beside(edit self, edit direct: Direct<V>, room: Size
 
     decreases larger.slots_left()
 
-    if direct.covers(key) { direct.add(key, value, blank) } else { @add(key, value, blank) }
+    if direct.offer(key, value, blank) is some(stray) { @add(key, stray, blank) }
   }
 
   larger.finish()

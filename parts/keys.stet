@@ -57,27 +57,6 @@ pub proof fn Keys.differs_at(self, before: Keys, at: Int) {
   counting.differs_at(Int.min_value(), end_of_keys(), at, key => before.has(key), key => @has(key))
 }
 
-// One key has come or gone, and the count of strays below the array follows it.
-pub proof fn Keys.differs_below(self, before: Keys, at: Int) {
-  spec middle = 64 * @bitmap.span.first
-
-  require @table.is_sound()
-  require every key: Int { key == at or @table.has(key) == before.table.has(key) }
-
-  claim 0 <= @table.count_below(middle) <= @table.occupied()
-  claim @table.count_below(middle) - before.table.count_below(middle)
-    == if is_int(at) and at < middle { Int(@table.has(at)) - Int(before.table.has(at)) } else { 0 }
-
-  @table.counts_each_side(middle)
-  counting.differs_at(
-    Int.min_value(),
-    middle,
-    at,
-    key => before.table.has(key),
-    key => @table.has(key),
-  )
-}
-
 pub proof fn Keys.only_adds(self, before: Keys, span: Span) {
   require every key: Int {
     if before.has(key) { @has(key) }

@@ -6,17 +6,15 @@
 // A function that has a `proved require` is `internal` and not `pub`, or else every importer's
 // release would have to prove it again. That's why the map is in this folder too.
 import ./arrivals { Arrivals }
-import ./blocks { Span, block_of, end_of_blocks, first_key, lowest_block, no_blocks }
+import ./blocks { Span, end_of_blocks, lowest_block, no_blocks }
 import ./census
 import ./counting { is_int }
 import ./direct { Direct }
 import ./direction { Direction, ascending, descending }
-import ./gap { Gap }
-import ./hash_table { HashTable }
-import ./index { Index }
 import ./keys { Keys }
 import ./moves
 import ./ranges { Sides }
+import ./strays { Strays }
 import ./tallies { Tally, keys_in, occupied }
 import ./walk { Iter }
 
@@ -31,15 +29,8 @@ const least_stray_limit = 6
 // the hash table.
 pub type HalfMap<V: Owned + Copy> {
   direct: Direct<V>,
-  strays: HashTable<V>,
-  // The keys of `strays`, in order.
-  index: Index = Index.new(),
+  strays: Strays<V>,
   blank: V,
-  // How many of the strays are below the array. The rest are above it, and a range needn't search a
-  // side that has none.
-  strays_below: Size = 0,
-  // Nor need it search the part of a side that's in this gap.
-  gap: Gap = Gap.around(no_blocks),
   // Where the densest stretch was when the keys were last counted, to tell which way it's growing.
   densest: Span = no_blocks,
   // The end at which another run has joined that stretch, if that's how it last grew.
@@ -51,9 +42,7 @@ pub type HalfMap<V: Owned + Copy> {
   // The number of keys.
   pub readonly size: Size = 0,
 }
-  claim moves.are_apart(@direct, @strays) and moves.is_indexed(@strays, @index)
-  claim @strays_below == @strays.layout().count_below(64 * @direct.span.first)
-  claim @gap.holds(@strays.layout(), @direct.span)
+  claim moves.are_paired(@direct, @strays)
   // The size is the number of keys that a lookup finds.
   claim @size == @count(Int.min_value(), Int.max_value())
   // A range is made direct only if more than half of it is occupied.
@@ -80,9 +69,7 @@ pub fn HalfMap.new(take blank: V, seed: u64 = 0) -> HalfMap<V> {
   claim every key: Int { result.lookup(key) is none }
   claim result.direct_range() is none
 
-  strays = HashTable.new(0, blank, seed)
-  proof strays.layout().counts_each_side(0)
-  HalfMap { direct: Direct.new(), strays, blank }
+  HalfMap { direct: Direct.new(), strays: Strays.new(no_blocks, 0, blank, seed), blank }
 }
 
 pub fn HalfMap.is_empty(self) -> Bool { @size == 0 }
@@ -98,7 +85,7 @@ pub inline fn HalfMap.get(self, key: Int) -> edit V? {
   if @direct.offset_of(key) is some(offset) {
     if @direct.is_present(offset) { @direct.value_at(offset) } else { none }
   } else {
-    @strays.value_at(try @strays.find(key))
+    @strays.get(key)
   }
 }
 
@@ -117,13 +104,9 @@ pub inline fn HalfMap.put(edit self, key: Int, take value: V) -> ignorable V? {
     proof @keys().differs_at((old self).keys(), key)
     return none
   } else if not @is_time_to_count() and not @direct.covers(key) {
-    if @strays.vacancy_for(key) is some(vacancy) {
+    if @strays.table.vacancy_for(key) is some(vacancy) {
       @strays.add_at(vacancy, key, value)
-      @index.toggle(key)
       @arrivals.add(key)
-      proof @keys().differs_below((old self).keys(), key)
-      @strays_below += Int(@direct.is_above(key))
-      @gap.exclude(key, @direct.is_above(key))
       @size += 1
       proof @keys().differs_at((old self).keys(), key)
       return none
@@ -140,7 +123,7 @@ simd fn HalfMap.put_slowly(edit self, key: Int, take value: V) -> V? {
   claim @size == old @size + Int(result is none)
   claim @direct.span == old @direct.span or @is_over_half()
 
-  if @strays.find(key) is some(at) { return replace(edit @strays.value_at(at), value) }
+  if edit @strays.get(key) is some(stored) { return replace(edit stored, value) }
   if @counts_keys_for(key) {
     if @needs_room() { @make_room() } else { @allow_strays(@spare_slots()) }
   }
@@ -148,14 +131,7 @@ simd fn HalfMap.put_slowly(edit self, key: Int, take value: V) -> V? {
   proof @keys().adds_up()
   spec before = @keys()
   moves.store(edit @direct, edit @strays, key, value, @blank)
-  if not @direct.covers(key) {
-    @index.toggle(key)
-    @arrivals.add(key)
-    @gap.exclude(key, @direct.is_above(key))
-  }
-
-  proof @keys().differs_below(before, key)
-  @strays_below += Int(@direct.is_above(key))
+  if not @direct.covers(key) { @arrivals.add(key) }
   @size += 1
   proof @keys().differs_at(before, key)
   proof @keys().only_adds(before, @direct.span)
@@ -176,14 +152,7 @@ pub inline fn HalfMap.remove(edit self, key: Int) -> ignorable V? {
   removed = if @direct.offset_of(key) is some(offset) {
     @direct.remove(offset, @blank)
   } else {
-    stray = @strays.remove(key, @blank)
-    proof @keys().differs_below((old self).keys(), key)
-    if stray is not none {
-      @index.toggle(key)
-      @strays_below -= Int(@direct.is_above(key))
-    }
-
-    stray
+    @strays.remove(key, @blank)
   }
 
   proof @keys().differs_at((old self).keys(), key)
@@ -200,23 +169,15 @@ pub fn HalfMap.remove_between(edit self, first: Int, last: Int) -> ignorable Siz
 
   claim result == (old self).count(first, last) and @size == old @size - result
 
-  (low, high) = @trim(first, last) else return 0
+  (low, high) = @strays.trim(first, last) else return 0
   var removed = @direct.remove_between(low, high, @blank)
   if not (@direct.covers(low) and @direct.covers(high)) {
-    removed += moves.remove_strays(
-      @direct,
-      edit @strays,
-      edit @index,
-      edit @strays_below,
-      low,
-      high,
-      @blank,
-    )
+    removed += @strays.remove_between(low, high, @blank)
   }
 
   proof @keys().loses_a_range((old self).keys(), first, last)
   proof @keys().adds_up_losses((old self).keys(), low, high)
-  @gap.include(first, last)
+  @strays.mark_empty(first, last)
   @size -= removed
   removed
 }
@@ -255,8 +216,8 @@ pub fn HalfMap.descending_between(self, first: Int, last: Int) -> Iter<V> {
 inline fn HalfMap.read(self, first: Int, last: Int, direction: Direction) -> Iter<V> {
   claim result.is_descending() == (direction == descending) and @is_range(result, first, last)
 
-  (low, high) = @trim(first, last) else (1, 0)
-  walk.between(@direct, @strays, @index, low, high, direction)
+  (low, high) = @strays.trim(first, last) else (1, 0)
+  walk.between(@direct, @strays, low, high, direction)
 }
 
 // Returns the lowest key and its value, or none if the map is empty. Like an iterator, this and the
@@ -327,9 +288,8 @@ fn HalfMap.take_end(edit self, key: Int) -> (Int, V) {
 
   value = @remove(key) else panic("a key that was just found is present")
 
-  // This clears the key out of the index's logs, or else each later read at this end would have to
-  // sort them to see that it has gone.
-  if not @direct.covers(key) { _ = @index.remove_between(key, key) }
+  // Later calls are likely to read at this end again.
+  if not @direct.covers(key) { @strays.forget(key) }
   (key, value)
 }
 
@@ -348,17 +308,15 @@ pub fn HalfMap.shift(edit self, amount: Int) fails KeyOverflow {
   if key.checked_add(amount) is none { fail KeyOverflow { key, amount } }
 
   // The keys that look set to stay in the array are moved straight to a new one.
-  before = census.tally_blocks(@direct, @strays)
+  before = census.tally_blocks(@direct, @strays.table)
   runs = ranges.runs_in(before, @direct.span)
   proof @keys().adds_up()
   window = ranges.fullest(before, runs).shifted(amount)
-  moves.shift(edit @direct, edit @strays, edit @index, amount, window, @blank)
-  @strays_below = @strays.count_below(first_key(window.first))
-  @gap = Gap.around(window)
+  moves.shift(edit @direct, edit @strays, amount, window, @blank)
   proof @keys().keeps_size_if_shifted((old self).keys(), amount)
 
   // The keys now fall into different blocks, so they're counted again.
-  tallies = census.tally_blocks(@direct, @strays)
+  tallies = census.tally_blocks(@direct, @strays.table)
   dense = ranges.densest(tallies)
   @densest = dense.span
   @move_keys(tallies, ranges.after_shift(tallies, dense, runs.shifted(amount)), 0)
@@ -368,7 +326,7 @@ pub fn HalfMap.shift(edit self, amount: Int) fails KeyOverflow {
 pub fn HalfMap.clear(edit self) {
   claim every key: Int { @lookup(key) is none }
 
-  self = HalfMap.new(@blank, @strays.seed)
+  self = HalfMap.new(@blank, @strays.table.seed)
 }
 
 // Chooses the direct range again, and releases the room that was kept for more keys. The map never
@@ -378,14 +336,14 @@ pub fn HalfMap.compact(edit self) {
   claim @direct.span == @densest and @is_over_half() and @uses_array_if_dense()
   claim @is_densest(@direct.span)
 
-  tallies = census.tally_blocks(@direct, @strays)
+  tallies = census.tally_blocks(@direct, @strays.table)
   dense = ranges.densest(tallies)
   proof census.finds_the_densest(tallies, @keys(), dense.span)
   @densest = dense.span
   @move_keys(tallies, @densest, 0)
   spec before = @keys()
   @direct.shrink_to_fit()
-  @index.compact()
+  @strays.compact_index()
   proof @keys().keeps_counts(before)
 }
 
@@ -405,28 +363,8 @@ pub fn HalfMap.direct_range(self) -> (Int, Int)? {
   @direct.span.keys()
 }
 
-// Returns the ends of a range, after taking off what's known to have no keys. Returns none if
-// nothing is left.
-fn HalfMap.trim(self, first: Int, last: Int) -> (Int, Int)? {
-  claim if result is some((low, high)) { first <= low <= high <= last }
-  claim every key in first..=last {
-    if @keys().has(key) { result is some((low, high)) and low <= key <= high }
-  }
-
-  var (low, high) = (first, last)
-  span = @direct.span
-  proof @strays.layout().counts_each_side(64 * span.first)
-  if @strays_below == 0 or low > @gap.floor { low = max(low, first_key(span.first)) }
-  if (@strays_below == @strays.size or high < @gap.ceiling) and block_of(high) >= span.end {
-    if block_of(low) >= span.end { return none }
-    high = first_key(span.end) - 1
-  }
-
-  if low <= high { (low, high) } else { none }
-}
-
 inline fn HalfMap.is_time_to_count(self) -> Bool {
-  @strays.size >= @stray_limit or @arrivals.are_enough()
+  @strays.size() >= @stray_limit or @arrivals.are_enough()
 }
 
 // Whether the keys are counted before this new one is stored.
@@ -437,8 +375,8 @@ fn HalfMap.counts_keys_for(self, key: Int) -> Bool {
 // A hash table that's under its limit is only a reason to move the array if it has some of the
 // densest stretch. Otherwise a few strays that came and went would cost a thinned range its array.
 simd fn HalfMap.needs_room(self) -> Bool {
-  if @strays.size >= @stray_limit { return true }
-  dense = ranges.densest(census.tally_blocks(@direct, @strays)).span
+  if @strays.size() >= @stray_limit { return true }
+  dense = ranges.densest(census.tally_blocks(@direct, @strays.table)).span
   not dense.is_empty() and not @direct.span.covers(dense)
 }
 
@@ -450,7 +388,7 @@ simd fn HalfMap.make_room(edit self) {
   claim @densest.first == @densest.end
     or (@direct.span.first <= @densest.first and @densest.end <= @direct.span.end)
 
-  tallies = census.tally_blocks(@direct, @strays)
+  tallies = census.tally_blocks(@direct, @strays.table)
   dense = ranges.densest(tallies)
   proof census.finds_the_densest(tallies, @keys(), dense.span)
   headings = @arrivals.headings(tallies, dense.span)
@@ -477,9 +415,7 @@ fn HalfMap.move_keys(edit self, tallies: [Tally], span: Span, spare: Size) {
     left = @size - keys_in(tallies, span)
     is_falling = span.first < @densest.first and span.end == @densest.end
     order = if is_falling { descending } else { ascending }
-    moves.make_direct(edit @direct, edit @strays, edit @index, span, left, order, @blank)
-    @strays_below = @strays.count_below(first_key(span.first))
-    @gap = Gap.around(span)
+    moves.make_direct(edit @direct, edit @strays, span, left, order, @blank)
   }
 
   proof @keys().keeps_counts((old self).keys())
@@ -492,9 +428,8 @@ fn HalfMap.allow_strays(edit self, spare: Size) {
   claim @direct.span == old @direct.span and @densest == old @densest
   claim every other: Span { @keys().in_span(other) == (old self).keys().in_span(other) }
 
-  @strays.shrink_to_fit(@blank)
-  proof @strays.layout().changes_one_side((old @strays).layout(), 64 * @direct.span.first, false)
-  @stray_limit = limit_for(@strays.size + spare)
+  @strays.shrink_table(@blank)
+  @stray_limit = limit_for(@strays.size() + spare)
   @arrivals = Arrivals.new(@size, @direct.span.width())
   proof @keys().keeps_counts((old self).keys())
 }
@@ -518,7 +453,7 @@ fn limit_for(strays: Int) -> Int {
 // The value that `get` returns for a key, as proved.stet shows.
 pub spec fn HalfMap.lookup(self, key: Int) -> V? { moves.lookup(@direct, @strays, key) }
 
-spec fn HalfMap.keys(self) -> Keys { Keys.of(@direct, @strays) }
+spec fn HalfMap.keys(self) -> Keys { Keys.of(@direct, @strays.table) }
 
 // The number of keys from `first` to `last`, inclusive.
 pub spec fn HalfMap.count(self, first: Int, last: Int) -> Int { @keys().count(first, last + 1) }

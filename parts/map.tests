@@ -194,7 +194,7 @@ test "nearly consecutive keys end up in the array, wherever they are and however
   // In two of the orders, the keys only form one dense range near the end, and the map doesn't look
   // for it until it next needs room.
   expect map.size == keys.size + 18
-  if order is not (:inward | :shuffled) { expect map.strays.size < keys.size / 8 }
+  if order is not (:inward | :shuffled) { expect map.strays.size() < keys.size / 8 }
 
   var n = 0
   while map.cost_of_put(-(1 << 60) + n * 1000, 0) == 0 { n += 1 }
@@ -260,7 +260,7 @@ test "a sliding window of keys doesn't need more and more memory" {
     map.remove(key - 2000)
   }
 
-  expect map.size == 2000 and map.direct.span.width() * 64 < 4000 and map.strays.size < 200
+  expect map.size == 2000 and map.direct.span.width() * 64 < 4000 and map.strays.size() < 200
 }
 
 test "a second series, an emptied stretch and scattered keys are all visited in order" {
@@ -306,7 +306,7 @@ test "after a rising cutoff, only the array is searched" {
   for cutoff in 100..3000 by 100 {
     map.remove_between(-(1 << 39), cutoff)
     map.put((1 << 50) + cutoff, "")
-    expect map.trim(-(1 << 39), cutoff + 100) == (0, cutoff + 100)
+    expect map.strays.trim(-(1 << 39), cutoff + 100) == (0, cutoff + 100)
   }
 }
 
@@ -326,7 +326,7 @@ fn stored_values(map: HalfMap<Text>) -> Int? {
     map.direct.offset_of(key) is some(offset) and map.direct.value_at(offset) != ""
   })
 
-  hashed = run(0, map.strays.slot_count()).count(at => map.strays.value_at(at) != "")
+  hashed = run(0, map.strays.table.slot_count()).count(at => map.strays.table.value_at(at) != "")
   stored + hashed
 }
 
@@ -366,21 +366,21 @@ test "compacting shrinks a hash table that removals have emptied" {
   var map = map_of(run(0, 5000, 1000))
   map.remove_between(10_000, Int.max_value())
   map.compact()
-  expect map.size == 10 and map.strays.slot_count() == 16
+  expect map.size == 10 and map.strays.table.slot_count() == 16
 }
 
 test "the seed outlasts every new hash table" {
   var map = HalfMap<Int>.new(0, 77)
   for key in arranged(run(0, 5000), :shuffled) + run(1 << 40, 500, 1000) {
     map.put(key, 0)
-    expect map.strays.seed == 77
+    expect map.strays.table.seed == 77
   }
 
   map.remove_between(1 << 40, 1 << 41)
   map.compact()
-  expect map.strays.seed == 77
+  expect map.strays.table.seed == 77
   map.clear()
-  expect map.strays.seed == 77
+  expect map.strays.table.seed == 77
 }
 
 test "a stray that's taken from an end leaves nothing in the index for a reader to sort" {
@@ -390,8 +390,9 @@ test "a stray that's taken from an end leaves nothing in the index for a reader 
     map.take_highest()
   }
 
-  expect map.index.remove_between(Int.min_value(), 299_000).is_empty()
-  expect map.index.remove_between(4_700_000, Int.max_value()).is_empty()
+  var index = copy map.strays.index
+  expect index.remove_between(Int.min_value(), 299_000).is_empty()
+  expect index.remove_between(4_700_000, Int.max_value()).is_empty()
 }
 
 test "a shift of an emptied map releases both parts, and keeps the blank and the seed" {
@@ -399,14 +400,14 @@ test "a shift of an emptied map releases both parts, and keeps the blank and the
   for key in run(0, 500, each(1, -1, 1000)) + run(1 << 40, 100, 1000) { map.put(key, "") }
   map.remove_between(Int.min_value(), Int.max_value())
   map.shift(each(1, -64, Int.min_value()))
-  expect map.direct_range() is none and map.strays.slot_count() == 16
-  expect map.blank == "blank" and map.strays.seed == 77
+  expect map.direct_range() is none and map.strays.table.slot_count() == 16
+  expect map.blank == "blank" and map.strays.table.seed == 77
 }
 
 test "a shift keeps the blank and the seed" {
   var map = HalfMap<Text>.new("blank", 77)
   for key in run(0, 100) + run(101, 100) + [1 << 40] { map.put(key, "") }
   map.shift(5)
-  expect map.blank == "blank" and map.strays.seed == 77
+  expect map.blank == "blank" and map.strays.table.seed == 77
   expect map.direct.value_at(try map.direct.offset_of(105)) == "blank"
 }

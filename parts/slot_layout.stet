@@ -373,6 +373,19 @@ pub proof fn Layout.counts_each_side(self, middle: Int) {
   counting.is_zero_just_if_none(middle, end_of_keys(), key => @has(key))
 }
 
+// At most one key has come or gone, and the count below `middle` follows it.
+pub proof fn Layout.differs_below(self, before: Layout, at: Int, middle: Int) {
+  require @is_sound(), is_int(middle)
+  require every key: Int { key == at or @has(key) == before.has(key) }
+
+  claim 0 <= @count_below(middle) <= @occupied()
+  claim @count_below(middle) - before.count_below(middle)
+    == if is_int(at) and at < middle { Int(@has(at)) - Int(before.has(at)) } else { 0 }
+
+  @counts_each_side(middle)
+  counting.differs_at(Int.min_value(), middle, at, key => before.has(key), key => @has(key))
+}
+
 // A table has only changed below `middle`, or only from there up.
 pub proof fn Layout.changes_one_side(self, before: Layout, middle: Int, is_below: Bool) {
   require @is_sound(), before.is_sound(), is_int(middle)

@@ -4,9 +4,9 @@
 import ./blocks { block_of }
 import ./direct { Cursor, Direct }
 import ./direction { Direction, ascending, descending }
-import ./hash_table { HashTable, keys_ahead }
-import ./index { Index }
+import ./hash_table { keys_ahead }
 import ./moves
+import ./strays { Strays }
 
 // An iterator over keys and their values, in ascending or descending order. It borrows the map, so
 // the map can't be changed while it's in use.
@@ -20,8 +20,7 @@ pub type Iter<V: Owned + Copy> {
 
 type Rest<V: Owned + Copy> {
   direct: read Direct<V>,
-  strays: read HashTable<V>,
-  index: read Index,
+  strays: read Strays<V>,
   direction: Direction,
   // The array's blocks that are yet to be visited, and the range of keys that's wanted from them.
   block: Int = 0,
@@ -38,13 +37,12 @@ type Rest<V: Owned + Copy> {
 // Makes an iterator over the keys from `first` to `last`, inclusive.
 internal inline fn between<V: Owned + Copy>(
   direct: Direct<V>,
-  strays: HashTable<V>,
-  index: Index,
+  strays: Strays<V>,
   first: Int,
   last: Int,
   direction: Direction,
 ) -> Iter<V> {
-  proved require moves.are_apart(direct, strays) and moves.is_indexed(strays, index)
+  proved require moves.are_apart(direct, strays.table)
   claim result.is_descending() == (direction == descending)
   claim every key: Int {
     identical(
@@ -56,7 +54,6 @@ internal inline fn between<V: Owned + Copy>(
   rest = Rest {
     direct,
     strays,
-    index,
     direction,
     unsearched: if first <= last { (first, last) } else { none },
   }
@@ -103,9 +100,9 @@ inline fn Rest.next_stray(edit self) -> (Int, read V)? {
   }
 
   key = try @batch.get(@visited)
-  if @batch.get(@visited + keys_ahead) is some(later) { @strays.prefetch_key(later) }
+  if @batch.get(@visited + keys_ahead) is some(later) { @strays.table.prefetch_key(later) }
   @visited += 1
-  (key, @strays.value_at(@strays.find(key) else panic("a key in the index is a stray")))
+  (key, @strays.table.value_at(@strays.table.find(key) else panic("a key in the index is a stray")))
 }
 
 // Returns a cursor over the next keys. If it's empty, they're in the batch, or there are no more.
@@ -178,11 +175,11 @@ fn Rest.search_strays(edit self, first: Int, last: Int) {
     and @has_same_entries(old self)
     and 0 <= @keys_to_search() < (old self).keys_to_search()
 
-  (low, high) = @index.read(first, last, @direction.start_of(first, last), edit @batch)
+  (low, high) = @strays.index.read(first, last, @direction.start_of(first, last), edit @batch)
   if @direction == descending { @batch.reverse() }
   @visited = 0
   @pass(low, high)
-  for key in @batch.first_items(keys_ahead) { @strays.prefetch_key(key) }
+  for key in @batch.first_items(keys_ahead) { @strays.table.prefetch_key(key) }
 }
 
 // Records that the search has got to the far end of the stretch from `low` to `high`.
@@ -225,8 +222,7 @@ spec fn Rest.is_in_batch(self, key: Int) -> Bool {
 // It has either blocks or a batch to visit, and those come before any key that it has yet to search
 // for.
 spec fn Rest.is_valid(self) -> Bool {
-  moves.are_apart(@direct, @strays)
-    and moves.is_indexed(@strays, @index)
+  moves.are_apart(@direct, @strays.table)
     and (if @unsearched is some((first, last)) { first <= last })
     and (@block >= @end_block
       or (@visited >= @batch.size
