@@ -6,13 +6,26 @@ import ./direct { Direct }
 import ./hash_table { Scan, HashTable, group_size, hash }
 import ./keys { Keys }
 import ./moves
-import ./ranges { half_block }
+import ./ranges { Stretch, half_block }
 import ./slot_layout { Layout }
 import ./tallies { Tally, is_ascending, occupied }
 
 part proofs/census
 
 const sample_size = 256
+
+// A map's tallies, and the densest stretch that they show.
+pub type Census { pub readonly tallies: List<Tally>, pub readonly densest: Stretch }
+  claim is_ascending(@tallies) and @densest.is_densest_of(@tallies)
+
+internal fn Census.of<V: Owned + Copy>(direct: Direct<V>, strays: HashTable<V>) -> Census {
+  proved require moves.are_apart(direct, strays)
+  claim is_census(result.tallies, Keys.of(direct, strays))
+
+  tallies = tally_blocks(direct, strays)
+  densest = ranges.densest(tallies)
+  Census { tallies, densest }
+}
 
 // Returns the number of keys in each block that has any, in ascending order. It may leave out the
 // strays below and above all of the blocks that are over half full, since the densest span starts

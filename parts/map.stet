@@ -5,25 +5,18 @@
 //
 // A function that has a `proved require` is `internal` and not `pub`, or else every importer's
 // release would have to prove it again. That's why the map is in this folder too.
-import ./arrivals { Arrivals }
-import ./blocks { Span, end_of_blocks, lowest_block, no_blocks }
-import ./census
+import ./blocks { Span, no_blocks }
+import ./census { Census }
+import ./chooser { Choice, Chooser }
 import ./counting { is_int }
 import ./direct { Direct }
 import ./direction { Direction, ascending, descending }
 import ./keys { Keys }
 import ./moves
-import ./ranges { Sides }
+import ./ranges
 import ./strays { Strays }
-import ./tallies { Tally, keys_in, occupied }
+import ./tallies { keys_in }
 import ./walk { Iter }
-
-// Choosing a range again takes time in proportion to the map's size. So the hash table is then
-// allowed one more stray for every this many keys, and those inserts pay for the next time.
-const keys_per_spare_slot = 32
-
-// The limit on strays is this times a power of two, which makes a hash table three quarters full.
-const least_stray_limit = 6
 
 // A map from any Int to a V. A key is in the array if it's in the direct range, and otherwise in
 // the hash table.
@@ -31,14 +24,7 @@ pub type HalfMap<V: Owned + Copy> {
   direct: Direct<V>,
   strays: Strays<V>,
   blank: V,
-  // Where the densest stretch was when the keys were last counted, to tell which way it's growing.
-  densest: Span = no_blocks,
-  // The end at which another run has joined that stretch, if that's how it last grew.
-  joined: Sides = ranges.neither,
-  // The map needs more room when a key would take the hash table past this many.
-  stray_limit: Int = least_stray_limit,
-  // It may also need room when the hash table has had enough of these.
-  arrivals: Arrivals = Arrivals.new(0, 0),
+  chooser: Chooser = Chooser.new(),
   // The number of keys.
   pub readonly size: Size = 0,
 }
@@ -103,10 +89,10 @@ pub inline fn HalfMap.put(edit self, key: Int, take value: V) -> ignorable V? {
     @size += 1
     proof @keys().differs_at((old self).keys(), key)
     return none
-  } else if not @is_time_to_count() and not @direct.covers(key) {
+  } else if not @chooser.is_count_due(@strays.size()) and not @direct.covers(key) {
     if @strays.table.vacancy_for(key) is some(vacancy) {
       @strays.add_at(vacancy, key, value)
-      @arrivals.add(key)
+      @chooser.record_arrival(key)
       @size += 1
       proof @keys().differs_at((old self).keys(), key)
       return none
@@ -124,14 +110,12 @@ simd fn HalfMap.put_slowly(edit self, key: Int, take value: V) -> V? {
   claim @direct.span == old @direct.span or @is_over_half()
 
   if edit @strays.get(key) is some(stored) { return replace(edit stored, value) }
-  if @counts_keys_for(key) {
-    if @needs_room() { @make_room() } else { @allow_strays(@spare_slots()) }
-  }
+  if not @direct.covers(key) and @chooser.is_count_due(@strays.size()) { @count_keys() }
 
   proof @keys().adds_up()
   spec before = @keys()
   moves.store(edit @direct, edit @strays, key, value, @blank)
-  if not @direct.covers(key) { @arrivals.add(key) }
+  if not @direct.covers(key) { @chooser.record_arrival(key) }
   @size += 1
   proof @keys().differs_at(before, key)
   proof @keys().only_adds(before, @direct.span)
@@ -316,10 +300,9 @@ pub fn HalfMap.shift(edit self, amount: Int) fails KeyOverflow {
   proof @keys().keeps_size_if_shifted((old self).keys(), amount)
 
   // The keys now fall into different blocks, so they're counted again.
-  tallies = census.tally_blocks(@direct, @strays.table)
-  dense = ranges.densest(tallies)
-  @densest = dense.span
-  @move_keys(tallies, ranges.after_shift(tallies, dense, runs.shifted(amount)), 0)
+  counted = Census.of(@direct, @strays.table)
+  @move_keys(counted, @chooser.choose_after_shift(counted, runs.shifted(amount)))
+  @allow_strays(0)
 }
 
 // Removes every key, and releases the memory that they took.
@@ -333,14 +316,12 @@ pub fn HalfMap.clear(edit self) {
 // does this on a removal, so call it after removing many keys, or when you've finished adding them.
 pub fn HalfMap.compact(edit self) {
   claim @has_same_entries(old self) and @size == old @size
-  claim @direct.span == @densest and @is_over_half() and @uses_array_if_dense()
-  claim @is_densest(@direct.span)
+  claim @direct.span == @chooser.densest and @is_over_half() and @is_densest(@direct.span)
 
-  tallies = census.tally_blocks(@direct, @strays.table)
-  dense = ranges.densest(tallies)
-  proof census.finds_the_densest(tallies, @keys(), dense.span)
-  @densest = dense.span
-  @move_keys(tallies, @densest, 0)
+  counted = Census.of(@direct, @strays.table)
+  proof census.finds_the_densest(counted.tallies, @keys(), counted.densest.span)
+  @move_keys(counted, @chooser.choose_densest(counted))
+  @allow_strays(0)
   spec before = @keys()
   @direct.shrink_to_fit()
   @strays.compact_index()
@@ -363,89 +344,55 @@ pub fn HalfMap.direct_range(self) -> (Int, Int)? {
   @direct.span.keys()
 }
 
-inline fn HalfMap.is_time_to_count(self) -> Bool {
-  @strays.size() >= @stray_limit or @arrivals.are_enough()
+// Counts the keys before a put, and makes room if that's called for.
+simd fn HalfMap.count_keys(edit self) {
+  claim @has_same_entries(old self) and @size == old @size and @chooser.has_patience()
+  claim @direct.span == old @direct.span or @is_over_half()
+
+  counted = Census.of(@direct, @strays.table)
+  if @chooser.should_choose(counted, @direct.span, @strays.size()) { @make_room(counted) }
+  @allow_strays(chooser.spare_slots(@size))
 }
 
-// Whether the keys are counted before this new one is stored.
-fn HalfMap.counts_keys_for(self, key: Int) -> Bool {
-  not @direct.covers(key) and @is_time_to_count()
+fn HalfMap.make_room(edit self, counted: Census) {
+  spec dense = counted.densest.span
+  proved require census.is_census(counted.tallies, @keys())
+  claim @has_same_entries(old self) and @size == old @size
+  claim @is_over_half() and @chooser.densest == dense and @is_densest(dense)
+  claim dense.first == dense.end
+    or (@direct.span.first <= dense.first and dense.end <= @direct.span.end)
+
+  proof census.finds_the_densest(counted.tallies, @keys(), dense)
+  @move_keys(counted, @chooser.choose_with_room(counted, @direct.span))
 }
 
-// A hash table that's under its limit is only a reason to move the array if it has some of the
-// densest stretch. Otherwise a few strays that came and went would cost a thinned range its array.
-simd fn HalfMap.needs_room(self) -> Bool {
-  if @strays.size() >= @stray_limit { return true }
-  dense = ranges.densest(census.tally_blocks(@direct, @strays.table)).span
-  not dense.is_empty() and not @direct.span.covers(dense)
-}
-
-fn HalfMap.spare_slots(self) -> Size { @size / keys_per_spare_slot + 1 }
-
-simd fn HalfMap.make_room(edit self) {
-  claim @has_same_entries(old self) and @size == old @size and not @arrivals.are_enough()
-  claim @is_over_half() and @uses_array_if_dense() and @is_densest(@densest)
-  claim @densest.first == @densest.end
-    or (@direct.span.first <= @densest.first and @densest.end <= @direct.span.end)
-
-  tallies = census.tally_blocks(@direct, @strays.table)
-  dense = ranges.densest(tallies)
-  proof census.finds_the_densest(tallies, @keys(), dense.span)
-  headings = @arrivals.headings(tallies, dense.span)
-  sides = ranges.growing_sides(dense.span, @densest, @direct.span, headings, edit @joined)
-  span = ranges.with_room(tallies, dense, sides, @direct.span)
-  @densest = dense.span
-  @move_keys(tallies, span, @spare_slots())
-}
-
-// Makes a span direct, and lets the hash table take at least `spare` more keys than it's left with.
-fn HalfMap.move_keys(edit self, tallies: [Tally], span: Span, spare: Size) {
-  proved require census.is_census(tallies, @keys())
-  proved require ranges.is_empty_or_over_half(span, occupied(tallies, span))
-  proved require span.first < span.end or not tallies.any(tally => 2 * tally.keys > 64)
-  claim @has_same_entries(old self) and @size == old @size and not @arrivals.are_enough()
-  claim @direct.span == span and @densest == old @densest
+// Makes the chosen span direct.
+fn HalfMap.move_keys(edit self, counted: Census, choice: Choice) {
+  proved require census.is_census(counted.tallies, @keys()) and @chooser.has_chosen(choice, counted)
+  claim @has_same_entries(old self) and @size == old @size
+  claim @direct.span == choice.span and @chooser.densest == old @chooser.densest
   claim every other: Span { @keys().in_span(other) == (old self).keys().in_span(other) }
-  claim @is_over_half() and @uses_array_if_dense()
+  claim @is_over_half()
 
-  proof census.never_overcounts(tallies, @keys(), span)
+  span = choice.span
+  proof census.never_overcounts(counted.tallies, @keys(), span)
   proof @keys().adds_up()
   proof @keys().has_all_of(span)
-  if span != @direct.span {
-    left = @size - keys_in(tallies, span)
-    is_falling = span.first < @densest.first and span.end == @densest.end
-    order = if is_falling { descending } else { ascending }
-    moves.make_direct(edit @direct, edit @strays, span, left, order, @blank)
-  }
-
+  if span == @direct.span { return }
+  left = @size - keys_in(counted.tallies, span)
+  moves.make_direct(edit @direct, edit @strays, span, left, choice.order, @blank)
   proof @keys().keeps_counts((old self).keys())
-  @allow_strays(spare)
 }
 
 // Fits the hash table and its limits to the keys that the map has now, and at least `spare` more.
 fn HalfMap.allow_strays(edit self, spare: Size) {
-  claim @has_same_entries(old self) and @size == old @size and not @arrivals.are_enough()
-  claim @direct.span == old @direct.span and @densest == old @densest
+  claim @has_same_entries(old self) and @size == old @size and @chooser.has_patience()
+  claim @direct.span == old @direct.span and @chooser.densest == old @chooser.densest
   claim every other: Span { @keys().in_span(other) == (old self).keys().in_span(other) }
 
   @strays.shrink_table(@blank)
-  @stray_limit = limit_for(@strays.size() + spare)
-  @arrivals = Arrivals.new(@size, @direct.span.width())
+  @chooser.schedule_count(@size, @strays.size(), @direct.span, spare)
   proof @keys().keeps_counts((old self).keys())
-}
-
-fn limit_for(strays: Int) -> Int {
-  proved require strays <= 1 << 57
-  claim result >= strays
-
-  var limit = least_stray_limit
-  while limit < strays {
-    decreases strays - limit
-
-    limit *= 2
-  }
-
-  limit
 }
 
 // The claims above are written in terms of these, which are never compiled.
@@ -523,10 +470,4 @@ spec fn HalfMap.is_densest(self, span: Span) -> Bool {
   every other: Span {
     ranges.margin(other, @keys().in_span(other)) <= ranges.margin(span, @keys().in_span(span))
   }
-}
-
-// There's a direct range if any aligned block of 64 keys is more than half occupied.
-pub spec fn HalfMap.uses_array_if_dense(self) -> Bool {
-  @direct.span.first < @direct.span.end
-    or every block in lowest_block..end_of_blocks { @count(64 * block, 64 * block + 63) <= 32 }
 }

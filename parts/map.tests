@@ -211,6 +211,11 @@ test "consecutive keys mostly go straight into the array" {
   expect hashed < 50_000 / 4
 }
 
+// Whether the keys are counted before this new one is stored.
+fn HalfMap.counts_keys_for(self, key: Int) -> Bool {
+  not @direct.covers(key) and @chooser.is_count_due(@strays.size())
+}
+
 // Adds a key, and returns the number of keys that were counted to make room for it.
 fn HalfMap.cost_of_put(edit self, key: Int, take value: V) -> Int {
   is_counted = @counts_keys_for(key) and not @has(key)

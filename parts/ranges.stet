@@ -13,12 +13,8 @@ pub type Stretch { pub readonly span: Span, keys: Size }
 // and then the shortest.
 internal fn densest(tallies: [Tally]) -> Stretch {
   proved require is_ascending(tallies)
-  claim result.keys <= occupied(tallies, result.span)
-  claim is_empty_or_over_half(result.span, occupied(tallies, result.span))
+  claim result.is_densest_of(tallies)
   claim (result.span.first < result.span.end) == tallies.any(tally => 2 * tally.keys > 64)
-  claim every other: Span {
-    margin(other, occupied(tallies, other)) <= margin(result.span, result.keys)
-  }
 
   // This is Kadane's maximum subarray. A span's lead is how many keys it has beyond half.
   var best = Stretch { span: no_blocks, keys: 0 }, best_lead = 0
@@ -67,34 +63,53 @@ pub data Sides { down: Bool, up: Bool }
 pub const neither = Sides { down: false, up: false }
 const both = Sides { down: true, up: true }
 
-// Returns the sides on which the densest stretch is growing. `previous` is where that was last
-// time, `current` is the direct span, and `hashed` is where its latest hashed keys are heading.
-// `joined` is kept as the end at which another run has joined it, if that's how it last grew.
-pub fn growing_sides(
-  dense: Span,
-  previous: Span,
-  current: Span,
-  hashed: Sides,
-  edit joined: Sides,
-) -> Sides {
-  // The place of another run says nothing about this one.
+fn Sides.mirrored(self) -> Sides { Sides { down: @up, up: @down } }
+
+// How the densest stretch has grown since a range was last chosen.
+pub type Growth =
+  // Its own keys are heading for these sides.
+  | heading(Sides)
+  // It has gained blocks at this end, where the keys head the other way. So they're another run's.
+  | merging(Sides)
+  // There's no telling, but it has gained blocks at these ends.
+  | unclear(Sides)
+
+// `dense` is the densest stretch, `previous` is where that was last time, `current` is the direct
+// span, and `hashed` is where the stretch's latest hashed keys are heading.
+pub fn growth_of(dense: Span, previous: Span, current: Span, hashed: Sides) -> Growth {
+  // Where another run was says nothing about this one.
   if not dense.overlaps(previous) {
-    joined = neither
-    return if hashed == neither { both } else { hashed }
+    return :heading(if hashed == neither { both } else { hashed })
   }
 
   // An end that's growing inside the array has no keys that were hashed.
   gained = Sides { down: dense.first < previous.first, up: dense.end > previous.end }
   down = hashed.down or (gained.down and current.has(dense.first - 1))
   up = hashed.up or (gained.up and current.has(dense.end))
-  if down == up or gained == neither { return gained }
+  if down == up or gained == neither { return :unclear(gained) }
+  heading = Sides { down, up }
+  if gained == heading.mirrored() { :merging(gained) } else { :heading(heading) }
+}
 
-  // Keys that head away from the end that has gained are another run's, and the room is for that.
-  // But if runs keep joining at one end, they're pages of a longer one that's growing there.
-  is_joining = if down { not gained.down } else { not gained.up }
-  if is_joining and joined == gained { return gained }
-  joined = if is_joining { gained } else { neither }
-  Sides { down, up }
+// Returns the sides that need room. `last_merge` is the end at which a run merged last time, if one
+// did.
+//
+// A merging run gets the room where it's heading. But if runs keep merging at one end, they're
+// pages of a longer one that's growing there.
+pub fn Growth.sides(self, last_merge: Sides) -> Sides {
+  match self {
+    :heading(sides) | :unclear(sides) => sides
+    :merging(end) => if end == last_merge { end } else { end.mirrored() }
+  }
+}
+
+// Returns the `last_merge` for next time.
+pub fn Growth.merged_at(self, last_merge: Sides) -> Sides {
+  match self {
+    :heading(_) => neither
+    :merging(end) => end
+    :unclear(_) => last_merge
+  }
 }
 
 // Returns the span to make direct in a map that's growing. `dense` is the densest stretch, and
@@ -204,6 +219,16 @@ fn is_over_half(tallies: [Tally], span: Span) -> Bool {
 }
 
 // The claims above are written in terms of these, which share nothing with the code.
+
+// The stretch has the keys that it says, is over half occupied unless it's empty, and no span beats
+// it.
+pub spec fn Stretch.is_densest_of(self, tallies: [Tally]) -> Bool {
+  @keys <= occupied(tallies, @span)
+    and is_empty_or_over_half(@span, occupied(tallies, @span))
+    and every other: Span {
+      margin(other, occupied(tallies, other)) <= margin(@span, @keys)
+    }
+}
 
 // By how many the keys that are present in a span outnumber those that are absent.
 pub spec fn margin(span: Span, keys: Int) -> Int { keys - (64 * (span.end - span.first) - keys) }

@@ -68,10 +68,9 @@ test "the fullest span is the one that trying every span finds" (drawn: [u8; 16]
 const down = Sides { down: true, up: false }
 const up = Sides { down: false, up: true }
 
-// No other run has joined the stretch before.
+// No other run has merged with the stretch before.
 fn sides_for(dense: Span, previous: Span, current: Span, hashed: Sides) -> Sides {
-  var joined = neither
-  growing_sides(dense, previous, current, hashed, edit joined)
+  growth_of(dense, previous, current, hashed).sides(neither)
 }
 
 // Ten full blocks may be spread over 19.
@@ -105,7 +104,7 @@ test "the latest keys outweigh the end that has gained blocks, unless they disag
 }
 
 test "an end at which runs keep joining is growing, until the keys head that way themselves" {
-  var joined = neither, previous = span(100, 200)
+  var last_merge = neither, previous = span(100, 200)
   for (hashed, expected) in [
     (up, up),
     (neither, down),
@@ -115,8 +114,9 @@ test "an end at which runs keep joining is growing, until the keys head that way
     (up, up),
   ] {
     dense = span(previous.first - 10, 200)
-    expect growing_sides(dense, previous, previous, hashed, edit joined) == expected
-    previous = dense
+    growth = growth_of(dense, previous, previous, hashed)
+    expect growth.sides(last_merge) == expected
+    (last_merge, previous) = (growth.merged_at(last_merge), dense)
   }
 }
 
