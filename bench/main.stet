@@ -3,6 +3,8 @@
 import halfmap { HalfMap }
 import random
 import sorted { SortedMap }
+import ./shapes { Shape }
+import ./timing { checksum }
 
 type BadCount {}
 
@@ -10,21 +12,14 @@ BadCount is Shown {
   fn text(self) -> Text { "the number of keys has to be a positive integer" }
 }
 
-type Shape = ascending | descending | shuffled | with_strays | just_over_half | scattered
-
-fn make_keys(shape: Shape, count: Int, edit rng: random.Rng) -> List<Int> {
-  start = 1_000_000_000
-  var keys = List.filled_by(count, n => match shape {
-    :ascending | :shuffled => start + n
-    :descending => start - n
-    :with_strays => if n % 100 == 99 { rng.below(1 << 62) } else { start + n }
-    :just_over_half => n / 33 * 64 + n % 33
-    :scattered => rng.below(1 << 62) - (1 << 61)
-  })
-
-  if shape == :shuffled { rng.shuffle(edit keys) }
-  keys
-}
+const timed_shapes: List<Shape> = [
+  :ascending,
+  :descending,
+  :shuffled,
+  :with_strays,
+  :just_over_half,
+  :scattered,
+]
 
 // Each step returns a number that depends on its work, so that the maps' answers can be compared.
 type Row { count: Int, cells: Text = "", checksum: Int = 0 }
@@ -45,11 +40,7 @@ fn time_half_map(keys: [Int], hits: [Int], misses: [Int]) -> Row {
 
   row.time(() => hits.sum(key => map.get(key) else 0))
   row.time(() => misses.count(key => map.has(key)))
-  row.time(() => {
-    var total = 0
-    for (key, value) in map.iter() { total = total *% 3 +% key +% value }
-    total
-  })
+  row.time(() => checksum(map.iter()))
 
   row.time(() => map.remove_between(-(1 << 62), 1 << 62))
   row
@@ -111,11 +102,11 @@ fn main() {
   columns = ["put", "hit", "miss", "iterate", "remove"].map(name => name.pad_start(9))
   Console.print("".pad_end(26) + columns.join(""))
   var rng = random.new(1)
-  for shape in Shape.all {
-    keys = make_keys(shape, count, edit rng)
+  for shape in timed_shapes {
+    keys = shape.keys(count, edit rng)
     var hits = copy keys
     rng.shuffle(edit hits)
-    misses = make_keys(:scattered, count, edit rng)
+    misses = Shape.scattered.keys(count, edit rng)
     rows = [
       ("HalfMap", time_half_map(keys, hits, misses)),
       ("Map", time_map(keys, hits, misses)),

@@ -1,4 +1,5 @@
-import halfmap { HalfMap }
+// What the benchmarks share for timing a job.
+import halfmap { HalfMap, Iter }
 
 const runs = 5
 
@@ -15,4 +16,16 @@ pub fn time(map: HalfMap<Int>, count: Int, work: fn(edit HalfMap<Int>) -> Int) -
 
   if answers.size > 1 { panic("the runs' answers differ") }
   best.to_fixed(1)
+}
+
+// Reads all of the entries, or up to a limit, and returns a number that depends on each.
+pub inline fn checksum(take entries: Iter<Int>, limit: Int? = none) -> Int {
+  var total = 0, read = 0
+  for (key, value) in take entries {
+    total = total *% 3 +% key +% value
+    read += 1
+    if read == limit { break }
+  }
+
+  total
 }

@@ -2,59 +2,45 @@
 // million keys. Each figure is the best of five runs.
 import halfmap { HalfMap, Iter }
 import random
-import ../timing { time }
+import ../shapes { Shape }
+import ../timing { checksum, time }
 
 const count = 1_000_000
 const calls = 20_000
 
-type Shape = array | backward_array | scattered | timestamps | mixed_timestamps
-
-fn make_keys(shape: Shape, edit rng: random.Rng) -> List<Int> {
-  List.filled_by(count, n => match shape {
-    :array => n
-    :backward_array => -n
-    :scattered => rng.below(1 << 62)
-    :timestamps => n * 1_000_000
-    :mixed_timestamps => 7919 * n % count * 1_000_000
-  })
-}
-
-inline fn checksum(take entries: Iter<Int>, limit: Int) -> Int {
-  var total = 0, read = 0
-  for (key, value) in take entries {
-    total = total *% 3 +% key +% value
-    read += 1
-    if read == limit { break }
-  }
-
-  total & 255
-}
+const timed_shapes: List<Shape> = [
+  :ascending,
+  :descending,
+  :scattered,
+  :timestamps,
+  :mixed_timestamps,
+]
 
 // Returns the name of each job, and its time.
 fn time_shape(shape: Shape) -> List<(Text, Text)> {
   var rng = random.new(1), full = HalfMap<Int>.new(0)
-  keys = make_keys(shape, edit rng)
+  keys = shape.keys(count, edit rng)
   for key in keys { full.put(key, 1) }
   picks = List.filled_by(calls, _ => keys[rng.below(count)])
   (bottom, top) = (Int.min_value(), Int.max_value())
   [
-    ("ascending, per key", time(full, count, (edit map) => checksum(map.iter(), count))),
-    ("descending, per key", time(full, count, (edit map) => checksum(map.descending(), count))),
+    ("ascending, per key", time(full, count, (edit map) => checksum(map.iter()))),
+    ("descending, per key", time(full, count, (edit map) => checksum(map.descending()))),
     (
       "50 upward",
-      time(full, calls, (edit map) => picks.sum(key => checksum(map.between(key, top), 50))),
+      time(full, calls, (edit map) => picks.sum(key => checksum(map.between(key, top), 50) & 255)),
     ),
     (
       "50 downward",
       time(
         full,
         calls,
-        (edit map) => picks.sum(key => checksum(map.descending_between(bottom, key), 50)),
+        (edit map) => picks.sum(key => checksum(map.descending_between(bottom, key), 50) & 255),
       ),
     ),
     (
       "iterator's first",
-      time(full, calls, (edit map) => picks.sum(key => checksum(map.between(key, top), 1))),
+      time(full, calls, (edit map) => picks.sum(key => checksum(map.between(key, top), 1) & 255)),
     ),
     ("above", time(full, calls, (edit map) => picks.count(key => map.above(key) is not none))),
     ("below", time(full, calls, (edit map) => picks.count(key => map.below(key) is not none))),
@@ -72,8 +58,8 @@ fn time_shape(shape: Shape) -> List<(Text, Text)> {
 }
 
 fn main() {
-  columns = Shape.all.map(shape => time_shape(shape))
-  Console.print("".pad_end(20) + Shape.all.map(shape => shape.name.pad_start(17)).join(""))
+  columns = timed_shapes.map(shape => time_shape(shape))
+  Console.print("".pad_end(20) + timed_shapes.map(shape => shape.name.pad_start(17)).join(""))
   for row, (job, _) in columns[0] {
     Console.print(job.pad_end(20) + columns.map(cells => cells[row].1.pad_start(17)).join(""))
   }

@@ -5,6 +5,7 @@
 import halfmap { HalfMap }
 import io
 import random
+import ../timing { checksum }
 
 const first_record = 7_000_000_000_123
 
@@ -33,23 +34,6 @@ fn look_up(map: HalfMap<Int>, keys: [Int]) -> Int {
   var total = 0
   for key in keys {
     if map.get(key) is some(value) { total = total +% value }
-  }
-
-  total
-}
-
-fn iterate(map: HalfMap<Int>) -> Int {
-  var total = 0
-  for (key, value) in map.iter() { total = total *% 3 +% (key ^ value) }
-  total
-}
-
-fn read_fifty(map: HalfMap<Int>, first: Int) -> Int {
-  var total = 0, count = 0
-  for (key, value) in map.between(first, Int.max_value()) {
-    total = total *% 3 +% (key ^ value)
-    count += 1
-    if count == 50 { break }
   }
 
   total
@@ -91,11 +75,14 @@ fn run_table(edit report: Report, name: Str, records: Records, edit rng: random.
   report.time("{name}: update", () => updated.sum(key => (map.put(key, key >> 2) else 0) & 255))
   removed = records.lookups[..tenth]
   report.time("{name}: remove", () => removed.sum(key => (map.remove(key) else 0) & 255))
-  for _ in 0..5 { report.time("{name}: iterate", () => iterate(map)) }
+  for _ in 0..5 { report.time("{name}: iterate", () => checksum(map.iter())) }
 
   ranges = records.lookups.size / 10_000
   starts = List.filled_by(ranges, _ => first_record + rng.below(records.width))
-  report.time("{name}: read 50", () => starts.sum(first => read_fifty(map, first) & 0xffff))
+  report.time("{name}: read 50", () => {
+    starts.sum(first => checksum(map.between(first, Int.max_value()), 50) & 0xffff)
+  })
+
   report.time("{name}: remove ranges", () => {
     for n, first in starts {
       if n % 2 == 0 {
@@ -132,7 +119,7 @@ fn run_window(edit report: Report, width: Int, edit rng: random.Rng) {
 
   lookups = List.filled_by(2 * width, _ => end - 1 - rng.below(width + width / 9))
   report.time("window: look up", () => look_up(map, lookups))
-  report.time("window: iterate", () => iterate(map))
+  report.time("window: iterate", () => checksum(map.iter()))
 }
 
 fn run_keys(edit report: Report, name: Str, take keys: List<Int>, edit rng: random.Rng) {
@@ -143,7 +130,7 @@ fn run_keys(edit report: Report, name: Str, take keys: List<Int>, edit rng: rand
   })
 
   report.time("{name}: look up", () => look_up(map, lookups))
-  report.time("{name}: iterate", () => iterate(map))
+  report.time("{name}: iterate", () => checksum(map.iter()))
 }
 
 fn main() {

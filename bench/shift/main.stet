@@ -2,28 +2,24 @@
 // million keys. Each figure is the best of five runs.
 import halfmap { HalfMap }
 import random
+import ../shapes { Shape }
 import ../timing { time }
 
 const count = 1_000_000
 const amount = 5_000_001
 
-type Shape = array | backward_array | with_strays | two_series | scattered | timestamps
+const timed_shapes: List<Shape> = [
+  :ascending,
+  :descending,
+  :with_strays,
+  :two_series,
+  :scattered,
+  :timestamps,
+]
 
 fn make_map(shape: Shape) -> HalfMap<Int> {
   var map = HalfMap<Int>.new(0), rng = random.new(1)
-  for n in 0..count {
-    key = match shape {
-      :array => n
-      :backward_array => -n
-      :with_strays => if n % 100 == 0 { rng.below(1 << 62) } else { n }
-      :two_series => if n < count / 2 { n } else { 9_000_000_000 + n }
-      :scattered => rng.below(1 << 62)
-      :timestamps => n * 1_000_000
-    }
-
-    map.put(key, n)
-  }
-
+  for at, key in shape.keys(count, edit rng) { map.put(key, at) }
   map
 }
 
@@ -41,7 +37,7 @@ fn copy_by_hand(edit map: HalfMap<Int>) -> Int {
 
 fn main() {
   Console.print("".pad_end(16) + "shift".pad_start(10) + "by hand".pad_start(10))
-  for shape in Shape.all {
+  for shape in timed_shapes {
     full = make_map(shape)
     times = [
       time(full, count, (edit map) => shift(edit map)),

@@ -2,7 +2,8 @@
 // runs. The argument is the number of strays, which is a million by default.
 import halfmap { HalfMap }
 import random
-import ../timing { time }
+import ../shapes { Shape }
+import ../timing { checksum, time }
 
 type BadCount {}
 
@@ -10,22 +11,12 @@ BadCount is Shown {
   fn text(self) -> Text { "the number of strays has to be at least 10,000" }
 }
 
-type Shape = scattered | timestamps | second_series
+const timed_shapes: List<Shape> = [:scattered, :timestamps, :ascending]
 
-// Returns twice `count` keys, so that the later ones can replace the earlier ones.
-fn make_keys(shape: Shape, count: Int) -> List<Int> {
-  var rng = random.new(1)
-  List.filled_by(2 * count, n => match shape {
-    :scattered => rng.below(1 << 62)
-    :timestamps => n * 1_000_000
-    :second_series => 9_000_000_000 + n
-  })
-}
-
-// A second series only stays hashed beside a longer one, which this puts below 0.
+// Consecutive keys only stay hashed beside a longer series, which this puts below 0.
 fn empty_of_strays(shape: Shape, count: Int) -> HalfMap<Int> {
   var map = HalfMap<Int>.new(0)
-  if shape == :second_series {
+  if shape == :ascending {
     for key in -2 * count..0 { map.put(key, 0) }
     map.compact()
   }
@@ -33,22 +24,13 @@ fn empty_of_strays(shape: Shape, count: Int) -> HalfMap<Int> {
   map
 }
 
-fn read_from(map: HalfMap<Int>, first: Int, limit: Int) -> Int {
-  var total = 0, count = 0
-  for (key, value) in map.between(first, Int.max_value()) {
-    total = total *% 3 +% key +% value
-    count += 1
-    if count == limit { break }
-  }
-
-  total
-}
-
 fn time_shape(shape: Shape, count: Int) -> List<Text> {
-  all = make_keys(shape, count)
+  // There are twice as many keys, so that the later ones can replace the earlier ones.
+  var rng = random.new(1)
+  all = shape.keys(2 * count, edit rng)
   (keys, later) = (all[..count], all[count..])
   sorted = keys.sorted()
-  var shuffled = copy keys, rng = random.new(2)
+  var shuffled = copy keys
   rng.shuffle(edit shuffled)
 
   empty = empty_of_strays(shape, count)
@@ -68,9 +50,15 @@ fn time_shape(shape: Shape, count: Int) -> List<Text> {
 
       0
     }),
-    time(full, count, (edit map) => read_from(map, 0, count)),
+    time(full, count, (edit map) => checksum(map.between(0, Int.max_value()), count)),
     time(full, count, (edit map) => map.remove_between(0, Int.max_value())),
-    time(full, calls, (edit map) => shuffled[..calls].sum(key => read_from(map, key, 50) & 255)),
+    time(
+      full,
+      calls,
+      (edit map) => shuffled[..calls].sum(
+        key => checksum(map.between(key, Int.max_value()), 50) & 255
+      ),
+    ),
     time(full, calls, (edit map) => {
       for _ in 0..calls {
         var entries = map.between(0, Int.max_value())
@@ -104,8 +92,8 @@ fn main() {
     "expire 100, per call",
   ]
 
-  columns = Shape.all.map(shape => time_shape(shape, count))
-  Console.print("".pad_end(22) + Shape.all.map(shape => shape.name.pad_start(15)).join(""))
+  columns = timed_shapes.map(shape => time_shape(shape, count))
+  Console.print("".pad_end(22) + timed_shapes.map(shape => shape.name.pad_start(15)).join(""))
   for row, job in jobs {
     Console.print(job.pad_end(22) + columns.map(cells => cells[row].pad_start(15)).join(""))
   }
