@@ -91,7 +91,7 @@ fill, and `SortedMap` is quicker to read in order, though lookups are still quic
 These are nanoseconds per key, for a million Int values on one x86-64 machine. Lookups are in random
 order, and a `Map`'s entries are sorted to iterate.
 
-| Keys | Map | Put | Lookup | Iterate |
+| Keys | Type | Put | Lookup | Iterate |
 |-|-|-:|-:|-:|
 | Consecutive, with 1% strays | `HalfMap` | 4 | 5 | 1 |
 | | `Map` | 22 | 55 | 22 |
@@ -120,7 +120,8 @@ bench/'s folders time strays, ends, shifts and a larger mixed load.
 
 **Memory**
 - The array takes one value and one bit for each number in its range, so a hundred million consecutive
-  Int values take 830 MB. Its room for growth isn't filled until keys reach it, unless it grows at both ends.
+  Int values take 830 MB. Its room for growth isn't filled until keys reach it, unless it grows at
+  both ends.
 - A stray with an Int value takes about 30 to 60 bytes, depending on how full the hash table is.
 - Keys that come in random order are hashed until over half of their range has arrived. Ten million of
   those briefly take 340 MB, and then 110.

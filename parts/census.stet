@@ -126,8 +126,6 @@ fn tally_strays<V: Owned + Copy>(strays: HashTable<V>, zone: Span, direct: Span)
 
   prove every block in span.first..span.end {
     strays_in(table, block) == 0 or has_block(tallies, block)
-  } by {
-    if not zone.has(block) { count_range(others, other => other == block) }
   }
 
   tallies

@@ -101,8 +101,6 @@ internal fn Direct.previous_end(self, end: Int) -> Int {
 pub fn Direct.keys_in(self, block: Block) -> Int {
   claim result == @bitmap().count(64 * block, 64 * block + 64)
 
-  prove @word_of(block)
-    == if @order == ascending { block - @span.first } else { @span.end - 1 - block }
   proof @bitmap().counts_by_offset(64 * block, 64 * block + 63)
   proof counts_a_word(
     @present.get(@word_of(block)) else 0,
@@ -385,7 +383,6 @@ internal inline fn Direct.cursor(
 
   word = @word_of(block)
   stored = @present[word]
-  proof @reads_a_word(block, word)
   if stored == 0 { return none }
   bits = clip(@in_key_order(stored), block, low, high)
   prove every key in 64 * block..64 * block + 64 {
@@ -448,7 +445,6 @@ pub inline fn Cursor.pop(edit self) -> (Int, read V) {
   // From either end of a block, an exclusive or steps toward the other.
   lane = @bits.trailing_zeros()
   prove @lane_of(@start_key ^ lane) == lane
-  prove (@start_at ^ lane) == if @start_at == 0 { lane } else { 63 - lane }
   @bits &= @bits - 1
   (@start_key ^ lane, @values[@start_at ^ lane])
 }

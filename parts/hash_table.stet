@@ -787,7 +787,6 @@ inline fn HashTable.rebuild_beside(edit self, edit direct: Direct<V>, room: Size
 
   var larger = replace(edit self, HashTable.new(room, blank, @seed)).drain()
   while larger.pop() is some((key, value)) {
-    invariant @is_valid() and direct.span == old direct.span
     invariant every other: Int {
       (was, is_covered) = ((old self).lookup(other), direct.span.has_key(other))
       popped = if larger.has(other) { none } else { was }

@@ -48,8 +48,6 @@ pub proof fn Keys.adds_up(self) {
   @bitmap.has_few_keys(Int.min_value(), end_of_keys())
 }
 
-pub proof fn Keys.has_all_of(self, span: Span) { claim @in_span(span) <= @size() }
-
 pub proof fn Keys.differs_at(self, before: Keys, at: Int) {
   require is_int(at), every key: Int { key == at or @has(key) == before.has(key) }
   claim @size() - Int(@has(at)) == before.size() - Int(before.has(at)) and @size() >= 0

@@ -376,8 +376,6 @@ fn HalfMap.move_keys(edit self, counted: Census, choice: Choice) {
 
   span = choice.span
   proof census.never_overcounts(counted.tallies, @keys(), span)
-  proof @keys().adds_up()
-  proof @keys().has_all_of(span)
   if span == @direct.span { return }
   left = @size - keys_in(counted.tallies, span)
   moves.make_direct(edit @direct, edit @strays, span, left, choice.order, @blank)

@@ -51,7 +51,6 @@ internal fn densest(tallies: [Tally]) -> Stretch {
     if lead > best_lead {
       best = Stretch { span: Span { first, end: tally.block + 1 }, keys }
       best_lead = lead
-      proof prefix_is_inside(tallies, at, best.span)
     }
   }
 

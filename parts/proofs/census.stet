@@ -158,7 +158,6 @@ proof fn is_no_denser(tallies: [Tally], all: Keys, best: Int, span: Span) {
 
   if span.first < span.end and all.in_block(span.end - 1) <= 32 {
     is_no_denser(tallies, all, best, Span { ..span, end: span.end - 1 })
-    counting.splits(64 * span.first, 64 * span.end - 64, 64 * span.end, key => all.has(key))
   } else if span.first < span.end and all.in_block(span.first) <= 32 {
     is_no_denser(tallies, all, best, Span { ..span, first: span.first + 1 })
   } else {
@@ -178,7 +177,6 @@ proof fn never_undercounts(tallies: [Tally], all: Keys, span: Span) {
   if span.first < span.end {
     (rest, last) = (Span { ..span, end: span.end - 1 }, Span { ..span, first: span.end - 1 })
     never_undercounts(tallies, all, rest)
-    prove occupied(tallies, span) == occupied(tallies, rest) + occupied(tallies, last)
     prove all.in_block(span.end - 1) <= occupied(tallies, last)
   }
 }

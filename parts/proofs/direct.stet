@@ -58,12 +58,3 @@ pub proof fn Bitmap.has_few_keys(self, first: Int, end: Int) {
   low = if @order == ascending { 64 * @span.first } else { 64 * @span.end - 64 * @words.size }
   counting.is_bounded(first, end, low, low + 64 * @words.size, key => @has(key))
 }
-
-proof fn Direct.reads_a_word(self, block: Int, word: Int) {
-  require 0 <= word < @present.size,
-    word == if @order == ascending { block - @span.first } else { @span.end - 1 - block }
-  claim every key in 64 * block..64 * block + 64 {
-    lane = if @order == ascending { key - 64 * block } else { 63 - (key - 64 * block) }
-    @offset(key) == 64 * word + lane and @has(key) == has_bit(@present[word], lane)
-  }
-}

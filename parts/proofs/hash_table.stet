@@ -212,7 +212,6 @@ proof fn HashTable.is_split(self, before: HashTable<V>, displaced: [Slot<V>], so
 
   slot_layout.splitting(before.layout(), @layout())
   before.layout().positions_are_unique()
-  unfold before.has_displaced(displaced, sources, @groups.size, before.slots.size)
   prove every n, slot in displaced { before.layout().position(slot.key) == sources[n] }
 }
 
